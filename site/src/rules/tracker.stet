@@ -1,0 +1,30 @@
+// The facts that are saved: the issues, and which waits on which. Nothing here is folded or ranked,
+// so reopening a duplicate gives it back exactly what it had.
+import json { Json }
+
+// An issue's name as people write it, such as "#12", or "owner/project#12" in another project.
+pub type Id = Text
+
+// A handle without its "@", in lower case so that one person has one spelling.
+pub type Person = Text
+
+pub type State =
+  | open
+  | finished
+  | dropped                   // It was closed as not planned.
+  | duplicate(original: Id?)  // A text may say that it's a duplicate, and not of what.
+
+pub data Issue { title: Text, text: Text = "", state: State = :open, supporters: List<Person> = [] }
+
+// One issue can't be finished before another. "Fixed by" is such a link too, since an issue waits
+// for its fix. `read_from` is the issue whose text says so, and is none for a link made by hand.
+pub data Link { waiter: Id, blocker: Id, is_fix: Bool = false, read_from: Id? = none }
+
+// A link may name an issue that hasn't been pasted.
+pub data Tracker { issues: Map<Id, Issue> = Map(), links: List<Link> = [] }
+pub Tracker is Json
+
+// Returns the issue that this one was closed as a duplicate of.
+pub fn Issue.original(self) -> Id? {
+  if @state is :duplicate(original) { original } else { none }
+}
