@@ -123,3 +123,8 @@ pub fn Board.status(self, id: Id) -> Status {
 pub fn Board.is_over(self, id: Id) -> Bool {
   @tracker.issues.get(@survivor(id))?.state is some(:finished | :dropped)
 }
+
+// Whether a link is one of those that make one survivor wait on another.
+pub fn Board.joins(self, link: Link, waiter: Id, blocker: Id) -> Bool {
+  @survivor(link.waiter) == waiter and @survivor(link.blocker) == blocker
+}

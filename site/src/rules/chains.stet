@@ -49,8 +49,11 @@ fn follow(start: Id, steps: Groups, board: Board) -> List<Id> {
     invariant 0 <= done <= found.size and found.size > 0 and found[0] == start
     invariant every id: Id { seen.has(id) == found.has(id) }
     invariant every at in 0..done {
-      every id: Id { if steps.has(found[at], id) and not board.is_over(id) { seen.has(id) } }
+      every id: Id {
+        if steps.has(found[at], id) and not board.is_over(id) { seen.has(id) }
+      }
     }
+
     invariant is_connected(found, steps, board)
 
     for next in steps.of(copy found[done]) {

@@ -14,7 +14,13 @@ pub type State =
   | dropped                   // It was closed as not planned.
   | duplicate(original: Id?)  // A text may say that it's a duplicate, and not of what.
 
-pub data Issue { title: Text, text: Text = "", state: State = :open, supporters: List<Person> = [] }
+pub data Issue {
+  title: Text,
+  text: Text = "",
+  state: State = :open,
+  state_in_text: State = :open,  // This differs from `state` once that has been changed by hand.
+  supporters: List<Person> = [],
+}
 
 // One issue can't be finished before another. "Fixed by" is such a link too, since an issue waits
 // for its fix. `read_from` is the issue whose text says so, and is none for a link made by hand.

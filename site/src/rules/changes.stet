@@ -1,0 +1,92 @@
+// The changes that someone can make to a tracker.
+import ./board { Board }
+import ./folding
+import ./tracker { Id, Issue, Link, Tracker }
+
+pub type Change =
+  | finish(Id)
+  | reopen(Id)
+  | close_as_duplicate(id: Id, original: Id)
+  | link(waiter: Id, blocker: Id)
+  | unlink(waiter: Id, blocker: Id)
+  | remove(Id)
+
+// Returns false, and changes nothing, if the change makes no sense. That can happen when another
+// tab has changed the tracker since a button was drawn.
+pub fn apply(edit tracker: Tracker, change: Change) -> Bool {
+  claim result or identical(tracker, old tracker)
+
+  match change {
+    :finish(id) => finish(edit tracker, id)
+    :reopen(id) => reopen(edit tracker, id)
+    :close_as_duplicate(id, original) => close_as_duplicate(edit tracker, id, original)
+    :link(waiter, blocker) => link(edit tracker, waiter, blocker)
+    :unlink(waiter, blocker) => unlink(edit tracker, waiter, blocker)
+    :remove(id) => remove(edit tracker, id)
+  }
+}
+
+fn finish(edit tracker: Tracker, id: Id) -> Bool {
+  if tracker.issues.get(id)?.state is not some(:open) { return false }
+  tracker.issues[id].state = :finished
+  true
+}
+
+fn reopen(edit tracker: Tracker, id: Id) -> Bool {
+  if tracker.issues.get(id)?.state is none | some(:open) { return false }
+  tracker.issues[id].state = :open
+  true
+}
+
+// An issue can't be a duplicate of itself, or of one of its own duplicates.
+fn close_as_duplicate(edit tracker: Tracker, id: Id, original: Id) -> Bool {
+  claim if result { tracker.issues.get(id)?.state == some(:duplicate(original)) }
+  claim every other: Id {
+    other == id or tracker.issues.get(other) == (old tracker).issues.get(other)
+  }
+
+  claim tracker.issues.get(id)?.supporters == (old tracker).issues.get(id)?.supporters
+  claim tracker.links == old tracker.links
+
+  folded = folding.fold(tracker.issues)
+  if not tracker.issues.has(id) or folded.survivor(id) != id { return false }
+  if folded.survivor(original) == id { return false }
+  tracker.issues[id].state = :duplicate(original)
+  true
+}
+
+fn link(edit tracker: Tracker, waiter: Id, blocker: Id) -> Bool {
+  board = Board(tracker)
+  (from, to) = (board.survivor(waiter), board.survivor(blocker))
+  if from == to or board.blockers.has(from, to) or not tracker.issues.has(waiter) { return false }
+  tracker.links.push(Link { waiter, blocker })
+  true
+}
+
+// Removes the links that the two issues have from their duplicates as well.
+fn unlink(edit tracker: Tracker, waiter: Id, blocker: Id) -> Bool {
+  board = Board(tracker)
+  if not board.blockers.has(waiter, blocker) { return false }
+  tracker.links.retain(link => not board.joins(link, waiter, blocker))
+  true
+}
+
+// Other issues keep their links to this one, so removing a blocker doesn't make them ready.
+fn remove(edit tracker: Tracker, id: Id) -> Bool {
+  if not tracker.issues.has(id) { return false }
+  tracker.issues.retain((other, _) => other != id)
+  tracker.links.retain(link => link.waiter != id or (link.read_from else id) != id)
+  true
+}
+
+// Adds an issue and the links that were read from it, in place of any earlier version. Links that
+// were made by hand stay, and so does a state that was set by hand, unless the text has a new one.
+pub fn put(edit tracker: Tracker, id: Id, take issue: Issue, links: [Link]) {
+  if tracker.issues.get(id) is some(earlier) and earlier.state_in_text == issue.state_in_text {
+    issue.state = earlier.state
+  }
+
+  tracker.issues[id] = issue
+  tracker.links.retain(link => link.read_from != id)
+  tracker.links.extend(links)
+}

@@ -1,0 +1,135 @@
+import ./ranking
+import ./samples { tracker_of }
+import ./tracker { State }
+
+test "an issue can't become a duplicate of itself or of its own duplicate" {
+  var tracker =
+    tracker_of([(1, :open, ""), (2, :duplicate("#1"), ""), (3, :duplicate("#2"), "")], [])
+  for original in ["#1", "#2", "#3"] {
+    expect not apply(edit tracker, :close_as_duplicate("#1", original))
+  }
+}
+
+test "a duplicate can't be finished in its survivor's place" {
+  var tracker = tracker_of([(1, :open, ""), (2, :duplicate("#1"), "")], [])
+  expect not apply(edit tracker, :finish("#2"))
+}
+
+test "unlinking removes the links that came from duplicates too" {
+  var tracker = tracker_of(
+    [(1, :open, ""), (2, :duplicate("#1"), ""), (3, :open, "")],
+    [(1, 3), (2, 3), (1, 4)],
+  )
+  expect apply(edit tracker, :unlink("#1", "#3"))
+  expect Board(tracker).blockers.of("#1").keys() == ["#4"]
+}
+
+test "removing a blocker doesn't make its waiter ready" {
+  var tracker = tracker_of([(1, :open, ""), (2, :open, "")], [])
+  tracker.links = [Link { waiter: "#1", blocker: "#2", read_from: "#2" }]
+  expect apply(edit tracker, :remove("#2"))
+  expect Board(tracker).status("#1") == :blocked
+}
+
+test "pasting again replaces what was read, and keeps what was done by hand" {
+  var tracker = Tracker {}
+  put(edit tracker, "#1", Issue { title: "Old" }, [
+    Link { waiter: "#1", blocker: "#2", read_from: "#1" },
+  ])
+  expect apply(edit tracker, :link("#1", "#3")) and apply(edit tracker, :finish("#1"))
+
+  put(edit tracker, "#1", Issue { title: "New" }, [])
+  expect tracker.issues["#1"].title == "New" and tracker.issues["#1"].state == :finished
+  expect tracker.links == [Link { waiter: "#1", blocker: "#3" }]
+
+  put(edit tracker, "#1", Issue { title: "New", state: :dropped, state_in_text: :dropped }, [])
+  expect tracker.issues["#1"].state == :dropped
+}
+
+// There are few numbers and names, so that chains, circles and shared supporters are common.
+type Number = Int where 1 <= it <= 6
+type Name = ann | bo | cy | di
+
+type Step =
+  | finish(Number)
+  | reopen(Number)
+  | fold(Number, Number)
+  | link(Number, Number)
+  | unlink(Number, Number)
+  | remove(Number)
+
+fn tracker_after(support: [(Number, Name)], steps: [Step]) -> Tracker {
+  var tracker = Tracker {}
+  for number in 1..=6 { tracker.issues["#{number}"] = Issue { title: "" } }
+  for (number, name) in support { tracker.issues["#{number}"].supporters.push(name.name) }
+  for step in steps {
+    _ = apply(edit tracker, match step {
+      :finish(a) => :finish("#{a}")
+      :reopen(a) => :reopen("#{a}")
+      :fold(a, b) => :close_as_duplicate("#{a}", "#{b}")
+      :link(a, b) => :link("#{a}", "#{b}")
+      :unlink(a, b) => :unlink("#{a}", "#{b}")
+      :remove(a) => :remove("#{a}")
+    })
+  }
+
+  tracker
+}
+
+test "closing as a duplicate hands everything over, finishes nothing, and can be taken back" (
+  support: List<(Number, Name)>,
+  steps: List<Step>,
+  a: Number,
+  b: Number,
+) {
+  var tracker = tracker_after(support, steps)
+  (id, before) = ("#{a}", Board(tracker))
+  if tracker.issues.get(id)?.state is not some(:open) { return }
+  if not apply(edit tracker, :close_as_duplicate(id, "#{b}")) { return }
+
+  (after, heir) = (Board(tracker), before.survivor("#{b}"))
+  expect after.survivor(id) == heir
+  expect after.supporters.of(heir) == before.supporters.of(heir).union(before.supporters.of(id))
+  expect before.blockers.of(id).all(blocker => blocker == heir or after.blockers.has(heir, blocker))
+  expect before.waiters.of(id).all(waiter => waiter == heir or after.waiters.has(heir, waiter))
+  if not before.is_over(heir) {
+    for other, _ in tracker.issues { expect after.is_over(other) == before.is_over(other) }
+  }
+
+  expect apply(edit tracker, :reopen(id))
+  expect tracker == before.tracker
+}
+
+// A slow and plain account of the ranking, which shares no code with the real one.
+fn end_of_chain(tracker: Tracker, id: Id) -> Id {
+  if tracker.issues.get(id)?.state is some(:duplicate(some(next))) {
+    end_of_chain(tracker, next)
+  } else {
+    id
+  }
+}
+
+fn open_blockers(tracker: Tracker, id: Id) -> List<Id> {
+  tracker.links
+    .filter(link => end_of_chain(tracker, link.waiter) == id)
+    .map(link => end_of_chain(tracker, link.blocker))
+    .filter(blocker => blocker != id and tracker.issues.get(blocker)?.state != some(State.finished))
+}
+
+fn waits_for(tracker: Tracker, id: Id, task: Id, depth: Int) -> Bool {
+  if tracker.issues.get(id)?.state == some(State.finished) or depth == 0 { return false }
+  id == task or open_blockers(tracker, id).any(next => waits_for(tracker, next, task, depth - 1))
+}
+
+test "the ranking matches a plain model" (support: List<(Number, Name)>, steps: List<Step>) {
+  tracker = tracker_after(support, steps)
+  var expected = Map<Id, Int>()
+  for task, issue in tracker.issues {
+    if issue.state != :open or not open_blockers(tracker, task).is_empty() { continue }
+    expected[task] = Name.all.count(name => tracker.issues.any((id, other) => {
+      other.supporters.has(name.name) and waits_for(tracker, end_of_chain(tracker, id), task, 6)
+    }))
+  }
+
+  expect Map.of(ranking.rank(Board(tracker)), task => (task.id, task.people.size)) == expected
+}
