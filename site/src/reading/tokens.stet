@@ -1,0 +1,71 @@
+// Splits a line into the words, issues and punctuation that phrases are made of.
+import ../rules/tracker { Id }
+import ./references { Scope }
+
+const word_bytes = ascii_set_where(c => c is 'a'..='z' | 'A'..='Z' | '0'..='9')
+
+pub type Kind =
+  | word(Text)  // It's in lower case. An apostrophe splits a word, so "isn't" is "isn" and "t".
+  | issue(Id)
+  | comma
+  | open_bracket
+  | close_bracket
+  | full_stop
+  | question_mark
+
+pub data Token { kind: Kind, start: Int, end: Int }
+
+pub fn Token.word(self) -> Str {
+  if @kind is :word(word) { word } else { "" }
+}
+
+pub fn Token.issue(self) -> Id? {
+  if @kind is :issue(id) { id } else { none }
+}
+
+pub fn Token.ends_sentence(self) -> Bool { @kind is :full_stop | :question_mark }
+
+// Whatever has been struck out is left out.
+pub fn split(line: Str, scope: Scope) -> List<Token> {
+  var tokens = List<Token>(), start = 0
+  while start < line.size {
+    if line[start] >= 128 {
+      start += 1
+      continue
+    }
+
+    (kind, size) = leading(line[start..], scope)
+    if kind is some(found) { tokens.push(Token { kind: found, start, end: start + size }) }
+    start += size
+  }
+
+  tokens
+}
+
+fn leading(text: Str, scope: Scope) -> (Kind?, Int) {
+  if text.strip_prefix("~~")?.find_bytes("~~") is some(struck) { return (none, struck + 4) }
+  if text[0] is not '.' | '/' | '-' | '_' and references.leading(text) is some(reference) {
+    return (:issue(scope.id_of(reference)), reference.size)
+  }
+
+  // C#9 is a language, though PR#9 is an issue.
+  if text[0] is 'C' | 'F' and text[1..].starts_with("#") {
+    return (:word(text[..2].lower_ascii()), 2)
+  }
+
+  size = text.bytes.skip(0, word_bytes)
+  if size > 0 { return (:word(text[..size].lower_ascii()), size) }
+
+  // The dot in "v2.1" doesn't end a sentence.
+  is_in_word = text.size > 1 and word_bytes.has(text[1])
+  (if is_in_word and text[0] == '.' { none } else { punctuation(text[0]) }, 1)
+}
+
+table punctuation(byte: u8) -> Kind? {
+  ',' or '&'        => :comma
+  '('               => :open_bracket
+  ')'               => :close_bracket
+  '.' or '!' or ';' => :full_stop
+  '?'               => :question_mark
+  else              => none
+}
