@@ -1,0 +1,178 @@
+// Finds phrases such as "blocked by #3 and #4" in one line.
+import ../rules/tracker { Id }
+import ./tokens { Token }
+
+pub type Relation = blocked_by | blocks | fixed_by | fixes | duplicate_of
+
+// A phrase is doubted if it's a question or a guess, as in "possible duplicate of #3".
+pub type Mood = stated | doubted | denied
+
+// `subject` is none if the phrase is about the issue that it's written in. `objects` is empty if it
+// names no issue, as in "Blocked by:" above a list. `start` and `end` are its place in the line.
+pub data Phrase {
+  relation: Relation,
+  mood: Mood,
+  subject: Id?,
+  objects: List<Id>,
+  start: Int,
+  end: Int,
+}
+
+// A loose wording may be some way from its issue, as in "blocked by the rewrite in #3". The others
+// are everyday words, which only count when an issue comes next.
+data Wording { relation: Relation, is_loose: Bool = false }
+
+table wording(words: Str) -> Wording? {
+  "blocked by" or "blocked on" or "blocked until" => Wording { relation: :blocked_by, is_loose: true }
+  "depends on" or "depend on" or "dependent on" => Wording { relation: :blocked_by, is_loose: true }
+  "waiting on" or "waiting for"              => Wording { relation: :blocked_by, is_loose: true }
+  "waits on" or "waits for" or "wait for"    => Wording { relation: :blocked_by, is_loose: true }
+  "needs" or "requires" or "blocker"         => Wording { relation: :blocked_by }
+  "blockers" or "dependencies" or "prerequisites" => Wording { relation: :blocked_by }
+  "blocks" or "block" or "blocking" or "blocker for" => Wording { relation: :blocks }
+  "required by" or "required for" or "needed for" => Wording { relation: :blocks }
+  "fixed by" or "resolved by"                => Wording { relation: :fixed_by, is_loose: true }
+  "fixed in" or "resolved in" or "closed by" => Wording { relation: :fixed_by }
+  "fixes" or "closes" or "resolves"          => Wording { relation: :fixes }
+  "duplicate of" or "dupe of" or "dup of"    => Wording { relation: :duplicate_of, is_loose: true }
+  "duplicates" or "superseded by"            => Wording { relation: :duplicate_of }
+  "favor of" or "favour of"                  => Wording { relation: :duplicate_of }
+  else                                       => none
+}
+
+const longest_loose_gap = 14
+
+const fillers = word_set("issue issues pr prs pull request bug ticket both the")
+const denials = word_set("not t no never non isnt doesnt")
+
+const guesses = word_set(
+  "possible possibly potential maybe perhaps probably likely might may could think if seems looks"
+)
+
+// These can stand between a subject and its phrase, as in "#3 is no longer blocked by #4".
+const helpers = word_set(
+  "is was are a an be been also still now currently really actually exact exactly longer not t no never non isn isnt does doesn doesnt wasn will would possible possibly probably likely might may could as"
+)
+
+fn word_set(words: Str) -> Set<Text> { Set.of(words.words().list().map(word => Text(word))) }
+
+// `own` is the issue that the line is written in.
+pub fn find(line: [Token], own: Id) -> List<Phrase> {
+  var phrases = List<Phrase>(), at = 0, unread = 0
+  while at < line.size {
+    (found, size) = wording_at(line[at..]) else {
+      at += 1
+      continue
+    }
+
+    (before, after) = (last_clause(line[unread..at]), line[at + size..])
+    subject = subject_of(before)
+    (objects, used) = if subject is not none and means_this(after) {
+      ([own], 1)
+    } else {
+      objects_of(after, found)
+    }
+
+    end = at + size + used
+
+    // A wording with no issue after it only counts as the heading of a list.
+    if not objects.is_empty() or after.is_empty() {
+      mood = mood_of(before, line[end..], found.relation)
+      start = subject?.start else line[at].start
+      phrases.push(Phrase {
+        relation: found.relation,
+        mood,
+        subject: subject?.issue(),
+        objects,
+        start,
+        end: line[end - 1].end,
+      })
+
+      unread = end
+    }
+
+    at = end
+  }
+
+  phrases
+}
+
+// Returns the wording that the tokens begin with, and how many words it has.
+fn wording_at(rest: [Token]) -> (Wording, Int)? {
+  if rest is [first, second, ..] and wording("{first.word()} {second.word()}") is some(found) {
+    return (found, 2)
+  }
+
+  (try wording((try rest.first()).word()), 1)
+}
+
+fn last_clause(before: [Token]) -> [Token] {
+  last_break = before.find_last_where(token => token.ends_sentence() or token.kind == :comma)
+  before[(last_break else -1) + 1..]
+}
+
+fn subject_of(clause: [Token]) -> Token? {
+  token = try clause.last_where(token => not helpers.has(token.word()))
+  if token.issue() is not none { token } else { none }
+}
+
+// That is how "#3 blocks this" ends.
+fn means_this(after: [Token]) -> Bool { after.first()?.word() is some("this" | "it") }
+
+// Returns the issues that follow a wording, and how many tokens it took to name them.
+fn objects_of(after: [Token], found: Wording) -> (List<Id>, Int) {
+  var objects = List<Id>(), used = 0, at = 0, is_loose = found.is_loose
+  while next_issue(after[at..], is_loose) is some((id, size)) {
+    objects.push(id)
+    used = at + size
+    if found.relation == :duplicate_of { break }
+
+    at = used + (separator_size(after[used..]) else break)
+    is_loose = found.is_loose and after.get(at)?.word() == "the"
+  }
+
+  (objects, used)
+}
+
+fn next_issue(rest: [Token], is_loose: Bool) -> (Id, Int)? {
+  for at, token in rest {
+    if token.issue() is some(id) { return (id, at + 1) }
+    if token.ends_sentence() or token.kind == :comma or wording_at(rest[at..]) is not none { break }
+    if token.word() is "this" | "it" | "since" | "like" | "see" { break }
+    if not fillers.has(token.word()) and not (is_loose and at < longest_loose_gap) { break }
+  }
+
+  none
+}
+
+// Measures what may come between the issues of a list, as in "#3 (the parser), and #4".
+fn separator_size(rest: [Token]) -> Int? {
+  var size = 0
+  if rest.first()?.kind is some(:open_bracket | :close_bracket) {
+    size = (try rest.find_where(token => token.kind == :close_bracket)) + 1
+  }
+
+  while rest.get(size) is some(token)
+      and (token.kind == :comma or token.word() is "and" | "or" | "also" | "by" | "on") {
+    size += 1
+  }
+
+  size
+}
+
+fn mood_of(clause: [Token], rest: [Token], relation: Relation) -> Mood {
+  last_other = clause.find_last_where(token => not helpers.has(token.word()))
+  if has_any(clause[(last_other else -1) + 1..], denials) { return :denied }
+
+  // That's "I don't think this is a duplicate of #3".
+  if relation == :duplicate_of and has_any(clause, denials) and has_any(clause, guesses) {
+    return :denied
+  }
+
+  is_question = rest.first_where(token => token.ends_sentence())?.kind is some(:question_mark)
+  if is_question or has_any(clause, guesses) { :doubted } else { :stated }
+}
+
+fn has_any(tokens: [Token], words: Set<Text>) -> Bool {
+  tokens.any(token => words.has(token.word()))
+}

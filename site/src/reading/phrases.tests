@@ -1,0 +1,63 @@
+import ./references { Scope }
+
+// Describes each phrase in a line of issue #1.
+fn read(line: Str) -> Text {
+  find(tokens.split(line, Scope {}), "#1")
+    .map(phrase => {
+      mood = if phrase.mood == :stated { "" } else { " ({phrase.mood.name})" }
+      "{phrase.subject else "this"} {phrase.relation.name} {phrase.objects.join(" ")}{mood}"
+    })
+    .join("; ")
+}
+
+test "each relation has its usual wordings" {
+  expect read("Blocked by #2") == "this blocked_by #2"
+  expect read("**Depends-on:** PR #2") == "this blocked_by #2"
+  expect read("This is a DUPLICATE OF #2.") == "this duplicate_of #2"
+  expect read("Closing in favour of #2") == "this duplicate_of #2"
+  expect read("Will be fixed by #2") == "this fixed_by #2"
+  expect read("Fixes #2, fixes #3. Blocks #4") == "this fixes #2; this fixes #3; this blocks #4"
+}
+
+test "a phrase can list several issues, but a duplicate has one original" {
+  expect read("blocked by #2, #3 (the parser), and #4 #5") == "this blocked_by #2 #3 #4 #5"
+  expect read("Waiting on the parser (#2) and the lexer (#3)") == "this blocked_by #2 #3"
+  expect read("Blocked by #2 and by #3") == "this blocked_by #2 #3"
+  expect read("Duplicate of #2, #3") == "this duplicate_of #2"
+}
+
+test "an issue that's only mentioned isn't linked" {
+  expect read("See #2, which is related.") == ""
+  expect read("Blocked by #2 and similar to #3") == "this blocked_by #2"
+  expect read("Blocked by legal. See #3") == ""
+  expect read("It needs a test like the one in #3") == ""
+  expect read("I've been waiting for this ever since #3") == ""
+  expect read("Code blocks look wrong since #3") == ""
+}
+
+test "a phrase can be about another issue" {
+  expect read("#2 blocks this") == "#2 blocks #1"
+  expect read("Note that #2 is also blocked by #3") == "#2 blocked_by #3"
+  expect read("Blocked by #2 and blocks #3") == "this blocked_by #2; this blocks #3"
+  expect read("Like #2, blocked by #3") == "this blocked_by #3"
+}
+
+test "denials and guesses are told apart from statements" {
+  expect read("This isn’t a duplicate of #2") == "this duplicate_of #2 (denied)"
+  expect read("I don't think this is a duplicate of #2") == "this duplicate_of #2 (denied)"
+  expect read("No longer blocked by #2") == "this blocked_by #2 (denied)"
+  expect read("Is this a duplicate of #2?") == "this duplicate_of #2 (doubted)"
+  expect read("Possible dupe of #2") == "this duplicate_of #2 (doubted)"
+  expect read("We can't ship because it depends on #2") == "this blocked_by #2"
+  expect read("Not started, blocked by #2. Any takers?") == "this blocked_by #2"
+}
+
+test "a wording at the end of a line heads a list" {
+  expect read("## Blocked by:") == "this blocked_by "
+}
+
+test "a phrase's place covers its subject and its issues" {
+  line = "So #2 blocks #3 and #4, sadly."
+  expect find(tokens.split(line, Scope {}), "#1").map(it => line[it.start..it.end])
+    == ["#2 blocks #3 and #4"]
+}
