@@ -2,14 +2,18 @@
 import ../rules/tracker { Id }
 
 const digits = ascii_set("0123456789")
-const path_bytes = ascii_set_where(c => c is 'a'..='z' | 'A'..='Z' | '0'..='9' | '-' | '_' | '.' | '/')
-const address_bytes = ascii_set_where(c => c is '!'..='~' and c is not ',' | ')' | '>' | ']' | '*' | '~')
+
+const path_bytes =
+  ascii_set_where(c => c is 'a'..='z' | 'A'..='Z' | '0'..='9' | '-' | '_' | '.' | '/')
+
+const address_bytes =
+  ascii_set_where(c => c is '!'..='~' and c is not ',' | ')' | '>' | ']' | '*' | '~')
 
 // `project` is empty if the text didn't name one. `size` is how many bytes it took.
 pub data Reference { project: Text, number: Int, size: Int }
 
-// `home` is the tracker's own project, if that's known, and `project` is the one whose text is being
-// read. Another project's #12 must never be taken for this one's.
+// `home` is the tracker's own project, if that's known, and `project` is the one whose text is
+// being read. Another project's #12 must never be taken for this one's.
 pub data Scope { home: Text = "", project: Text = "" }
 
 pub fn Scope.id_of(self, reference: Reference) -> Id {

@@ -1,0 +1,51 @@
+// Reads the lines that say whether an issue is open, and how it was closed.
+import unicode
+import ../rules/tracker { State }
+
+pub type Event = state(State) | reopened | called_duplicate
+
+// A word such as "Closed" by itself only counts where `allows_bare_word`. Further down a copied
+// page, it's the badge of some other issue.
+pub fn event(line: Str, allows_bare_word: Bool) -> Event? {
+  lower = line.lower_ascii()
+  words =
+    unicode.split_where(lower, c => not unicode.is_word_char(c)).filter(word => not word.is_empty())
+  match words {
+    ["state" | "status", ..] if lower.has(':') => state_named(words[1..])
+    ["labels" | "label", ..] if words.has("duplicate") => :called_duplicate
+    ["this", "is", "a", "duplicate"] => :called_duplicate
+    ["reopened" | "reopening"] | ["reopened" | "reopening", "as" | "this" | "by", ..] => :reopened
+    [_, "reopened", "this", ..] => :reopened
+    ["closed" | "closing", "as", ..] | ["closed" | "closing", "this", "as", ..] => closed(words)
+    [_, "closed", "this"] | [_, "closed", "this", "as" | "on" | "in" | "issue", ..] => closed(words)
+    [_]
+        | ["not", "planned"]
+        | ["closed", "duplicate" | "completed" | "not" | "by" | "in" | "on", ..]
+      if allows_bare_word => state_named(words)
+    ["duplicate"] => :called_duplicate
+    else => none
+  }
+}
+
+fn state_named(words: [Str]) -> Event? {
+  match try words.first() {
+    "open" => :state(:open)
+    "reopened" => :reopened
+    "closed" | "closing" | "done" | "fixed" | "merged" | "resolved" | "completed" | "finished"
+      | "duplicate" | "wontfix" => closed(words)
+    "not" if words.get(1) == "planned" => closed(words)
+    else => none
+  }
+}
+
+// The first reason that's given decides, so "closed as fixed, not a duplicate" is finished.
+fn closed(words: [Str]) -> Event {
+  :state(words.filter_map(word => reason(word)).first() else :finished)
+}
+
+table reason(word: Str) -> State? {
+  "duplicate" or "dupe" or "dup" => :duplicate(none)
+  "planned" or "wontfix" or "won" or "stale" or "invalid" => :dropped
+  "completed" or "fixed"         => :finished
+  else                           => none
+}

@@ -1,0 +1,73 @@
+// Reads who is speaking in a line, and whether they're waiting for the issue.
+import unicode
+import ../rules/tracker { Person }
+
+const agreements = [
+  "me too", "same here", "same for me", "same problem", "same issue", "affects me", "also affected",
+  "also seeing", "seeing this too", "waiting for this", "waiting on this", "need this",
+]
+
+// Reads a handle, with or without its "@" and the punctuation round it. A bot isn't anyone.
+pub fn person(word: Str) -> Person? {
+  name = unicode.lower(unicode.nfc(unicode.trim_where(word, c => not unicode.is_word_char(c))))
+  if name is "" | "i" | "we" | "you" | "he" | "she" | "they" | "someone" | "ghost" { return none }
+  for c in name.chars {
+    if not unicode.is_word_char(c) and c is not '-' | '_' | '.' { return none }
+  }
+
+  name
+}
+
+// Reads "@ana: some words" or "ana commented on May 3", and returns who it is and what they said.
+pub fn speaker(line: Str) -> (Person?, Str)? {
+  (first, rest) = line.cut(' ')
+  if first.starts_with("@") and first.ends_with(":") { return (person(first), rest else "") }
+
+  said = try rest?.strip_prefix("commented")
+  if said.starts_with(" out") { return none }
+  (person(first), said.strip_prefix(":")?.trim() else "")
+}
+
+// Reads "Opened by @ana", "Author: ana" or "ana opened this issue".
+pub fn author(line: Str) -> Person? {
+  lower = line.lower_ascii()
+  match lower.words().list() {
+    ["opened" | "reported" | "filed" | "created", "by", name] | ["author:" | "reporter:", name] =>
+      person(name)
+    ["opened" | "reported" | "filed" | "created", "by", name, ..] | ["by", name, ..]
+      if name.starts_with("@") => person(name)
+    [name, "opened", "this", "issue", ..] | [name, "opened", "on", ..] => person(name)
+    else => none
+  }
+}
+
+// Reads "Supporters: ana, bo" or "+1 from @ana and @bo". Where somebody is speaking, as in "+1
+// @maintainer please fix this", the people that they name aren't the ones who are waiting.
+pub fn listed(line: Str, has_speaker: Bool) -> List<Person> {
+  lower = line.lower_ascii()
+  if lower.strip_prefix("supporters:") is some(names) {
+    return words_of(names).filter(word => word != "and").filter_map(word => person(word))
+  }
+
+  names = after_vote(lower) else return []
+  if has_speaker and not names.starts_with(" from ") { return [] }
+  words_of(names).filter(word => word.starts_with("@")).filter_map(word => person(word))
+}
+
+fn after_vote(line: Str) -> Str? { line.strip_prefix("+1") else line.strip_prefix("👍") }
+
+fn words_of(text: Str) -> List<Str> { unicode.split_where(text, c => c is ' ' | ',' | '\t') }
+
+// Whether the speaker says that they're waiting too. A thumb with a number is a count of reactions.
+pub fn is_agreement(said: Str) -> Bool {
+  lower = said.lower_ascii()
+  if lower.strip_prefix("👍") is some(rest) { return rest.trim().to_int() is none }
+  if words_of(lower).any(word => word is "+1" | "+1." | "+1!" | ":+1:") { return true }
+  agreements.any(words => says(lower, words))
+}
+
+fn says(line: Str, words: Str) -> Bool {
+  (before, some(_)) = line.cut_text(words) else return false
+  if before.bytes.last() is some('a'..='z') { return false }
+  not ["not ", "not the ", "n't ", "n’t "].any(denial => before.ends_with(denial))
+}
