@@ -1,0 +1,36 @@
+// Tells an issue's own words from the code, quotations and template hints among them.
+
+pub data Line { text: Str, is_prose: Bool }
+
+pub fn split(text: Str) -> List<Line> {
+  lines = text.lines()
+  var found = List<Line>(), skipped_until = -1
+  for at, line in lines {
+    if at > skipped_until { skipped_until = at + (block_size(lines[at..]) else 0) - 1 }
+    found.push(Line {
+      text: line,
+      is_prose: at > skipped_until and not line.trim().starts_with(">"),
+    })
+  }
+
+  found
+}
+
+// Measures the code block or HTML comment that the lines begin with. One that's never closed isn't
+// taken for a block, since it would hide every blocker after it.
+fn block_size(lines: [Str]) -> Int? {
+  first = lines[0].trim()
+  if first.starts_with("<!--") {
+    return (try lines.find_where(line => line.contains("-->"))) + 1
+  }
+
+  if not first.starts_with("```") or first[3..].contains("```") { return none }
+  (try lines[1..].find_where(line => line.trim().starts_with("```"))) + 2
+}
+
+// Returns what follows a list item's bullet or number.
+pub fn list_item(line: Str) -> Str? {
+  (marker, some(rest)) = line.trim().cut(' ') else return none
+  is_number = marker.strip_suffix(".")?.to_int() is not none
+  if is_number or marker is "-" | "*" | "+" | "•" { rest.trim() } else { none }
+}

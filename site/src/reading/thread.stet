@@ -1,0 +1,197 @@
+// Reads one issue's text, with its comments, from top to bottom. A later line can take back an
+// earlier one, as "no longer blocked by #3" and "ana reopened this" do.
+import ../rules/tracker { Id, Link, Person, State }
+import ./closing
+import ./lines
+import ./people
+import ./phrases { Mood, Phrase, Relation }
+import ./references { Scope }
+import ./tokens { Token }
+
+pub type Meaning =
+  | link(Relation)
+  | support
+  | state
+  | denial
+  | guess
+  | about_another  // Only an issue's own text can close it as a duplicate.
+
+// What a part of a line was taken to mean, so that the page can show its reasons.
+pub data Mark { line: Int, start: Int, end: Int, meaning: Meaning }
+
+pub data Reading { state: State, supporters: List<Person>, links: List<Link>, marks: List<Mark> }
+
+type Reader {
+  id: Id,
+  scope: Scope,
+  line_number: Int = 0,
+  is_at_top: Bool = true,
+  speaker: Person? = none,
+  list_heading: Phrase? = none,
+  closure: State = :open,
+  original: Id? = none,
+  suspicion: State? = none,  // A guess that it's a duplicate, which counts once it has been closed.
+  supporters: Set<Person> = Set(),
+  links: List<Link> = [],
+  marks: List<Mark> = [],
+}
+
+pub fn scope_of(id: Id, home: Str) -> Scope {
+  project = references.project_of(id)
+  Scope { home, project: if project.is_empty() { home } else { project } }
+}
+
+pub fn read(id: Id, text: Str, home: Str) -> Reading {
+  var reader = Reader { id, scope: scope_of(id, home) }
+  for number, line in lines.split(text) {
+    reader.line_number = number
+    if line.is_prose and not line.text.is_blank() { reader.read_line(line.text) }
+  }
+
+  Reading {
+    state: reader.state(),
+    supporters: reader.supporters.keys(),
+    links: reader.links,
+    marks: reader.marks,
+  }
+}
+
+// "Closed" never finishes an issue that its text calls a duplicate.
+fn Reader.state(self) -> State {
+  if @original is some(original) { return :duplicate(original) }
+  if @closure == :open { :open } else { @suspicion else @closure }
+}
+
+fn Reader.read_line(edit self, line: Str) {
+  var meaning: Meaning? = none
+  for part in line.split_text("·") { meaning = @read_part(part.trim()) else meaning }
+  if meaning is none { @is_at_top = false }
+
+  mark_count = @marks.size
+  @read_links(line)
+  if @marks.size == mark_count and meaning is some(found) { @mark(0, line.size, found) }
+}
+
+// Reads what a line says about people and about the issue's state.
+fn Reader.read_part(edit self, part: Str) -> Meaning? {
+  if people.author(part) is some(author) {
+    @supporters.add(author)
+    return :support
+  }
+
+  // "@ana: +1" is a whole comment, but "ana commented" heads the lines that follow.
+  if people.speaker(part) is some((speaker, said)) {
+    @is_at_top = false
+    @speaker = if said.is_empty() { copy speaker } else { none }
+    return @read_words(said, speaker)
+  }
+
+  @read_words(part, copy @speaker)
+}
+
+fn Reader.read_words(edit self, said: Str, speaker: Person?) -> Meaning? {
+  if closing.event(said, @is_at_top) is some(event) {
+    match event {
+      :state(:finished | :dropped) if @closure is :duplicate(_) => {}
+      :state(state) => @closure = state
+      :reopened => (@closure, @original, @suspicion) = (:open, none, none)
+      :called_duplicate => @suspicion = @suspicion else :duplicate(none)
+    }
+
+    return :state
+  }
+
+  var waiting = people.listed(said, speaker is not none)
+  if waiting.is_empty() and speaker is some(person) and people.is_agreement(said) {
+    waiting.push(person)
+  }
+
+  @supporters.extend(waiting)
+  if waiting.is_empty() { none } else { :support }
+}
+
+fn Reader.read_links(edit self, line: Str) {
+  words = tokens.split(line, @scope)
+  found = phrases.find(words, @id)
+  if @list_phrase(line, words) is some(item) {
+    @follow(item)
+  } else if lines.list_item(line) is none {
+    @list_heading = none
+  }
+
+  for phrase in found {
+    if phrase.objects.is_empty() { @list_heading = phrase } else { @follow(phrase) }
+  }
+}
+
+// Reads an item under a heading such as "Blocked by:". An unticked box that begins with an issue
+// needs no heading, since that's how a large job lists its parts.
+fn Reader.list_phrase(self, line: Str, words: [Token]) -> Phrase? {
+  token = try words.first_where(word => word.issue() is not none)
+  (objects, start, end) = ([try token.issue()], token.start, token.end)
+  lead = line[..start].trim()
+
+  if @list_heading is some(heading) and (lead.is_empty() or lines.list_item(line) is not none) {
+    return Phrase { ..heading, objects, start, end }
+  }
+
+  if lines.list_item(lead) != "[ ]" { return none }
+  Phrase { relation: :blocked_by, mood: :stated, subject: none, objects, start, end }
+}
+
+fn Reader.follow(edit self, phrase: Phrase) {
+  meaning = if phrase.relation == :duplicate_of {
+    @follow_duplicate(phrase)
+  } else {
+    @follow_link(phrase)
+  }
+
+  @mark(phrase.start, phrase.end, meaning)
+}
+
+fn Reader.follow_duplicate(edit self, phrase: Phrase) -> Meaning {
+  if (phrase.subject else @id) != @id { return :about_another }
+
+  original = phrase.objects[0]
+  match phrase.mood {
+    :stated => {
+      @original = original
+      :link(:duplicate_of)
+    }
+    :doubted => {
+      @suspicion = :duplicate(original)
+      :guess
+    }
+    :denied => {
+      if @original == original { @original = none }
+      if @suspicion == some(:duplicate(original)) { @suspicion = none }
+      :denial
+    }
+  }
+}
+
+// A blocker that's only guessed at still counts, since it's worse to offer work that can't start.
+fn Reader.follow_link(edit self, phrase: Phrase) -> Meaning {
+  is_fix = phrase.relation is :fixed_by | :fixes
+  if is_fix and phrase.mood == :doubted { return :guess }
+
+  subject = copy (phrase.subject else @id)
+  for object in phrase.objects {
+    if object == subject { continue }
+    (waiter, blocker) = if phrase.relation is :blocks | :fixes {
+      (object, subject)
+    } else {
+      (subject, object)
+    }
+
+    link = Link { waiter, blocker, is_fix, read_from: @id }
+    @links.retain(other => other != link)
+    if phrase.mood != :denied { @links.push(link) }
+  }
+
+  if phrase.mood == :denied { :denial } else { :link(phrase.relation) }
+}
+
+fn Reader.mark(edit self, start: Int, end: Int, meaning: Meaning) {
+  @marks.push(Mark { line: @line_number, start, end, meaning })
+}

@@ -1,0 +1,71 @@
+fn state_of(text: Str) -> State { read("#1", text, "").state }
+
+fn links_of(text: Str) -> List<Text> {
+  read("#1", text, "").links
+    .map(link => "{link.waiter} {if link.is_fix { "fixed by" } else { "after" }} {link.blocker}")
+}
+
+test "links point from whoever waits, whichever way they were written" {
+  expect links_of("Blocked by #2. Blocks #3.\nFixed by #4\nFixes #5\n#6 blocks this")
+    == ["#1 after #2", "#3 after #1", "#1 fixed by #4", "#5 fixed by #1", "#1 after #6"]
+}
+
+test "a list under a heading is read until it ends" {
+  expect links_of("Blocked by:\n\n- #2 like #7\n- legal\n* the lexer (#3)\n#4\nAlso see\n- #5")
+    == ["#1 after #2", "#1 after #3", "#1 after #4"]
+  expect links_of("Parts\n- [ ] #2\n- [x] #3\n- [ ] like #4") == ["#1 after #2"]
+}
+
+test "code, quotations and template hints are skipped, unless they never end" {
+  expect links_of("```\nblocked by #2\n```\n> blocked by #3\n<!-- e.g.\nFixes #4 -->\nNeeds #5")
+    == ["#1 after #5"]
+  expect links_of("```\nblocked by #2") == ["#1 after #2"]
+}
+
+test "a later line can take a link back, and a guess at a blocker counts" {
+  expect links_of("Blocked by #2 and #3\n@ana: no longer blocked by #2") == ["#1 after #3"]
+  expect links_of("Maybe blocked by #2\nWas this fixed by #3?\nBlocked by #1") == ["#1 after #2"]
+}
+
+test "an issue that's closed as a duplicate is never read as finished" {
+  for text in [
+    "Closed\nDuplicate of #2",
+    "Duplicate of #2\nana closed this as completed",
+    "Closed as a duplicate of #2\nState: closed",
+    "Closed\n@ana: probably a dupe of #2",
+    "Duplicate of:\n#2\nState: done",
+  ] {
+    expect state_of(text) == :duplicate("#2")
+  }
+
+  for text in [
+    "Closed as duplicate\nState: closed",
+    "Closed\nLabels: bug, duplicate",
+    "Closed\n@ana: Duplicate.",
+  ] {
+    expect state_of(text) == :duplicate(none)
+  }
+}
+
+test "an issue stays open if it's only guessed to be a duplicate, or is reopened" {
+  for text in [
+    "Is this a duplicate of #2?",
+    "#2 is a duplicate of this",
+    "Duplicate of #2\n@ana: it's not a duplicate of #2",
+    "Closed as a duplicate of #2\nana reopened this",
+    "Steps\nMerged\nDone",
+    "@ana: Done",
+  ] {
+    expect state_of(text) == :open
+  }
+}
+
+test "the author and those who agree are supporters, each once, and other speakers aren't" {
+  text = "Open · opened by @Ana\n@bo: +1\n@cy: blocked by #2\ndi commented on May 3\nOh no.\nSame here\n@ANA: me too\nSupporters: bo, ed"
+  expect read("#1", text, "").supporters == ["ana", "bo", "di", "ed"]
+}
+
+test "another project's issue names that project's issues by their bare numbers" {
+  links = read("other/lib#1", "Blocked by #2 and ink/well#3", "ink/well").links
+  expect links.map(link => link.blocker) == ["other/lib#2", "#3"]
+}
