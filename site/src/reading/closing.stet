@@ -49,3 +49,12 @@ table reason(word: Str) -> State? {
   "completed" or "fixed"         => :finished
   else                           => none
 }
+
+// Reads a heading that ends in "[closed]" or "(closed)", and returns what comes before that too.
+pub fn tag(heading: Str) -> (Str, Event)? {
+  is_square = heading.ends_with("]")
+  if not is_square and not heading.ends_with(")") { return none }
+  (before, some(inside)) =
+    heading[..heading.size - 1].cut_last(if is_square { '[' } else { '(' }) else return none
+  (before.trim(), try event(inside, true))
+}

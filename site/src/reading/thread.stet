@@ -63,6 +63,10 @@ fn Reader.state(self) -> State {
 }
 
 fn Reader.read_line(edit self, line: Str) {
+  if @line_number == 0 and tokens.split(line, @scope).any(token => token.issue() == @id) {
+    return @read_heading(line)
+  }
+
   var meaning: Meaning? = none
   for part in line.split_text("·") { meaning = @read_part(part.trim()) else meaning }
   if meaning is none { @is_at_top = false }
@@ -70,6 +74,13 @@ fn Reader.read_line(edit self, line: Str) {
   mark_count = @marks.size
   @read_links(line)
   if @marks.size == mark_count and meaning is some(found) { @mark(0, line.size, found) }
+}
+
+fn Reader.read_heading(edit self, line: Str) {
+  if closing.tag(line.trim()) is some((_, event)) { @note(event) }
+  for phrase in phrases.find(tokens.split(line, @scope), @id) {
+    if phrase.objects.any(object => object != @id) { @follow(phrase) }
+  }
 }
 
 // Reads what a line says about people and about the issue's state.
@@ -91,13 +102,7 @@ fn Reader.read_part(edit self, part: Str) -> Meaning? {
 
 fn Reader.read_words(edit self, said: Str, speaker: Person?) -> Meaning? {
   if closing.event(said, @is_at_top) is some(event) {
-    match event {
-      :state(:finished | :dropped) if @closure is :duplicate(_) => {}
-      :state(state) => @closure = state
-      :reopened => (@closure, @original, @suspicion) = (:open, none, none)
-      :called_duplicate => @suspicion = @suspicion else :duplicate(none)
-    }
-
+    @note(event)
     return :state
   }
 
@@ -108,6 +113,15 @@ fn Reader.read_words(edit self, said: Str, speaker: Person?) -> Meaning? {
 
   @supporters.extend(waiting)
   if waiting.is_empty() { none } else { :support }
+}
+
+fn Reader.note(edit self, event: closing.Event) {
+  match event {
+    :state(:finished | :dropped) if @closure is :duplicate(_) => {}
+    :state(state) => @closure = state
+    :reopened => (@closure, @original, @suspicion) = (:open, none, none)
+    :called_duplicate => @suspicion = @suspicion else :duplicate(none)
+  }
 }
 
 fn Reader.read_links(edit self, line: Str) {

@@ -69,3 +69,9 @@ test "another project's issue names that project's issues by their bare numbers"
   links = read("other/lib#1", "Blocked by #2 and ink/well#3", "ink/well").links
   expect links.map(link => link.blocker) == ["other/lib#2", "#3"]
 }
+
+test "a heading can have a state and links, but isn't linked to its own number" {
+  expect state_of("#1 Crash [closed]") == :finished
+  expect links_of("#1 Crash on save, blocked by #2") == ["#1 after #2"]
+  expect state_of("Paste makes a duplicate of each row #1\nClosed") == :finished
+}

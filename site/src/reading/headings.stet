@@ -1,0 +1,113 @@
+// Cuts pasted text into issues, at lines such as "#12 Crash on save".
+import ../rules/tracker { Id }
+import ./closing
+import ./lines { Line }
+import ./people
+import ./phrases
+import ./references { Scope }
+import ./tokens
+
+// `text` begins with the heading.
+pub data Section { id: Id, title: Text, text: Text }
+
+pub data Sections { found: List<Section>, skipped_lines: Int }
+
+// Under "Blocked by:", a line that begins with a number is an item, and not a new issue.
+type Place = in_text | after_rule | under_list_heading | in_list
+
+// An issue that's there twice gets both texts, so that neither one's links are lost.
+pub fn split(text: Str, scope: Scope) -> Sections {
+  all = lines.split(text)
+  var sections = Map<Id, Section>(), current: Id? = none, skipped_lines = 0, place = Place.in_text
+
+  for at, line in all {
+    may_begin = line.is_prose and place is :in_text | :after_rule
+    may_trail = current is none or place == :after_rule
+    if may_begin and heading(all[at..], scope, may_trail) is some((id, title)) {
+      _ = sections.get_or_insert(id, Section { id, title, text: "" })
+      (current, place) = (id, :in_text)
+    } else {
+      place = place_after(line.text.trim(), place, scope)
+    }
+
+    if current is some(id) {
+      sections[id].text.add("{line.text}\n")
+    } else if not line.text.is_blank() {
+      skipped_lines += 1
+    }
+  }
+
+  found = sections.values().map(section => Section { ..section, text: tidy(section.text) })
+  Sections { found, skipped_lines }
+}
+
+fn tidy(text: Str) -> Text { (text.trim().strip_suffix("\n---") else text).trim() }
+
+fn place_after(line: Str, place: Place, scope: Scope) -> Place {
+  if line.is_empty() {
+    return if place == :in_list { :in_text } else { place }
+  }
+
+  if line == "---" { return :after_rule }
+  if place is :under_list_heading | :in_list and references.leading(line) is not none {
+    return :in_list
+  }
+
+  is_heading = line.ends_with(":") or line.starts_with("#") or line.starts_with("*")
+  has_phrase = phrases.find(tokens.split(line, scope), "").any(phrase => phrase.objects.is_empty())
+  if has_phrase and (is_heading or line.lower_ascii().ends_with(" by")) {
+    :under_list_heading
+  } else {
+    :in_text
+  }
+}
+
+// GitHub puts the number after the title. So does many a sentence, so that only counts at the start
+// of a paste or after "---", and if the issue's state or author comes next.
+fn heading(rest: [Line], scope: Scope, may_trail: Bool) -> (Id, Text)? {
+  if number_first(rest[0].text, scope) is some(found) { return found }
+  if not may_trail { return none }
+
+  next = (try rest[1..].first_where(line => not line.text.is_blank())).text
+  if closing.event(next, true) is none and people.author(next) is none { return none }
+  number_last(rest[0].text, scope)
+}
+
+// Reads the heading of a text that's known to be one issue.
+pub fn of_one(text: Str, scope: Scope) -> Section? {
+  first = text.trim().cut('\n').0
+  (id, title) = try (number_first(first, scope) else number_last(first, scope))
+  Section { id, title, text: text.trim() }
+}
+
+fn number_first(line: Str, scope: Scope) -> (Id, Text)? {
+  var rest = line.trim()
+  for prefix in ["# ", "## ", "### ", "Issue ", "PR "] {
+    rest = rest.strip_prefix(prefix) else rest
+  }
+
+  reference = try references.leading(rest)
+  after = rest[reference.size..]
+  if not after.starts_with(" ") and not after.starts_with(":") and not after.starts_with("\t") {
+    return none
+  }
+
+  var title = after.trim()
+  for prefix in [":", "- ", "– ", "— "] { title = (title.strip_prefix(prefix) else title).trim() }
+  if title.is_empty() or goes_on_with_a_sentence(title) { return none }
+  (scope.id_of(reference), without_tag(title))
+}
+
+fn goes_on_with_a_sentence(rest: Str) -> Bool {
+  rest.cut(' ').0 is "is" | "isn't" | "was" | "has" | "and" | "or" | "also" | "still" | "will"
+    | "should" | "might" | "may" | "looks" | "seems" | "blocks" | "fixes" | "needs" | "depends"
+    | "duplicates"
+}
+
+fn number_last(line: Str, scope: Scope) -> (Id, Text)? {
+  (title, some(last)) = line.trim().cut_last(' ') else return none
+  reference = try references.leading(last)
+  if reference.size == last.size { (scope.id_of(reference), without_tag(title)) } else { none }
+}
+
+fn without_tag(title: Str) -> Text { closing.tag(title)?.0 else title }

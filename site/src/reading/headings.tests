@@ -1,0 +1,31 @@
+fn titles(text: Str) -> List<Text> {
+  split(text, Scope {}).found.map(section => "{section.id} {section.title}")
+}
+
+test "each line that begins with a number and a title starts an issue" {
+  expect titles(
+    "#1 Crash\nBlocked by #2\n#2: npm fails [closed]\r\n\n## Issue #3 - Sync (beta)\nink/well#4 Lexer"
+  ) == ["#1 Crash", "#2 npm fails", "#3 Sync (beta)", "ink/well#4 Lexer"]
+}
+
+test "a sentence, a list item or code that begins with a number doesn't" {
+  expect titles("#1 Crash\n#2 blocks this\n#3, maybe\n#4\n```\n#5 main()\n```") == ["#1 Crash"]
+  expect titles("#1 Crash\nBlocked by:\n\n#2 Parser\n#3 Lexer\n\n#4 Sync")
+    == ["#1 Crash", "#4 Sync"]
+}
+
+test "a title can come before its number, as on a copied page" {
+  expect titles(
+    "Crash #1\nOpen\nOther issue #7\nClosed\n---\nSync #2\nana opened this issue\n---\nSee #3\nfor more"
+  ) == ["#1 Crash", "#2 Sync"]
+}
+
+test "no text is lost without a word" {
+  sections = split("Hello\n\nthere\n#1 Crash\nNeeds #5\n---\n#2 Sync\n#1 Again\nNeeds #6", Scope {})
+  expect sections.skipped_lines == 2
+  expect sections.found[0].text == "#1 Crash\nNeeds #5\n---\n#1 Again\nNeeds #6"
+}
+
+test "a title or a sentence that happens to end in a phrase doesn't swallow the next issue" {
+  expect titles("#1 Update dependencies\n\n#2 Sync\nIt has no blockers\n\n#3 Lexer").size == 3
+}
