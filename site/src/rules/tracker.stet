@@ -26,8 +26,9 @@ pub data Issue {
 // for its fix. `read_from` is the issue whose text says so, and is none for a link made by hand.
 pub data Link { waiter: Id, blocker: Id, is_fix: Bool = false, read_from: Id? = none }
 
-// A link may name an issue that hasn't been pasted.
-pub data Tracker { issues: Map<Id, Issue> = Map(), links: List<Link> = [] }
+// A link may name an issue that hasn't been pasted. `home` is the "owner/project" that a bare
+// number belongs to, and is empty until that's known.
+pub data Tracker { issues: Map<Id, Issue> = Map(), links: List<Link> = [], home: Text = "" }
 pub Tracker is Json
 
 // Returns the issue that this one was closed as a duplicate of.

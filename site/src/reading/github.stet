@@ -1,0 +1,75 @@
+// Turns the JSON that `gh issue list --json` prints into the same text that a person might paste.
+import json { Node }
+import ./headings { Section }
+import ./references { Reference, Scope }
+
+pub fn looks_like_json(text: Str) -> Bool {
+  start = text.trim()
+  start.starts_with("\{")
+    or (start.strip_prefix("[") is some(rest)
+      and (rest.trim().starts_with("\{") or rest.trim() == "]"))
+}
+
+pub data Export { sections: List<Section>, home: Text }
+
+// If the tracker has no home project yet, it takes the first issue's.
+pub fn read(text: Str, known_home: Str) -> Export {
+  document = json.parse(text)
+  root = document.root()
+  var sections = List<Section>(), home = Text(known_home)
+  if root.as_list() is some(items) {
+    for item in items { sections.push(section(item, edit home)) }
+  } else {
+    sections.push(section(root, edit home))
+  }
+
+  Export { sections, home }
+}
+
+fn section(issue: Node, edit home: Text) -> Section {
+  project = references.leading(issue.at("url").as_text() else "")?.project else ""
+  if home.is_empty() { home = copy project }
+
+  id = Scope { home, project: home }.id_of(Reference {
+    project,
+    number: issue.at("number").int(min: 0),
+    size: 0,
+  })
+
+  title = issue.at("title").text()
+  var text = "{id} {title}\n"
+  if login(issue) is some(author) { text.add("Opened by @{author}\n") }
+  text.add(paragraph(issue))
+  if issue.at("comments").as_list() is some(comments) {
+    for comment in comments {
+      text.add("\n{login(comment) else "someone"} commented:\n{body(comment)}\n")
+    }
+  }
+
+  // The state comes last, so that nothing in a comment overrules it.
+  text.add("\nState: {state(issue)}")
+  Section { id, title, text }
+}
+
+fn paragraph(issue: Node) -> Text {
+  if body(issue).is_empty() { "" } else { "\n{body(issue)}\n" }
+}
+
+fn body(post: Node) -> Text { (post.at("body").as_text() else "").trim() }
+
+fn login(post: Node) -> Text? {
+  if post.at("author").at("is_bot").as_bool() == true { return none }
+  post.at("author").at("login").as_text().map(name => Text(name))
+}
+
+fn state(issue: Node) -> Str {
+  is_pull = (issue.at("url").as_text() else "").contains("/pull/")
+  match (issue.at("state").as_text() else "", issue.at("stateReason").as_text() else "") {
+    ("CLOSED", "DUPLICATE") => "closed as a duplicate"
+    ("CLOSED", "NOT_PLANNED") => "closed as not planned"
+    ("CLOSED", _) => if is_pull { "closed as not planned" } else { "closed" }
+    ("MERGED", _) => "merged"
+    (_, "REOPENED") => "reopened"
+    else => "open"
+  }
+}
