@@ -128,3 +128,7 @@ pub fn Board.is_over(self, id: Id) -> Bool {
 pub fn Board.joins(self, link: Link, waiter: Id, blocker: Id) -> Bool {
   @survivor(link.waiter) == waiter and @survivor(link.blocker) == blocker
 }
+
+pub fn Board.is_fix(self, waiter: Id, blocker: Id) -> Bool {
+  @tracker.links.any(link => link.is_fix and @joins(link, waiter, blocker))
+}
