@@ -73,3 +73,28 @@ h2 { margin: 0; font-size: 1.25rem; }
 .faces { display: inline-flex; align-items: center; }
 .faces .avatar { width: 1.35rem; height: 1.35rem; margin-inline-end: -0.2rem; outline: 2px solid var(--card); font-size: 0.65rem; }
 .faces .more { margin-inline-start: 0.45rem; color: var(--muted-foreground); font-size: 0.75rem; }
+
+/* An issue's status sets the colors of whatever stands for it. */
+
+[data-status] { --ink: var(--muted-foreground); --tint: var(--muted); }
+[data-status="ready"] { --ink: var(--ready); --tint: var(--ready-tint); }
+[data-status="blocked"] { --ink: var(--blocked); --tint: var(--blocked-tint); }
+[data-status="duplicate"], [data-status="stray"] { --ink: var(--duplicate); --tint: var(--duplicate-tint); }
+
+.pill {
+  padding: 0.15rem 0.6rem;
+  border-radius: 1rem;
+  background: var(--tint);
+  color: var(--ink);
+  font-size: 0.8rem;
+  font-weight: 600;
+  white-space: nowrap;
+}
+
+.status-icon { display: inline-flex; flex: none; color: var(--ink); }
+.issue-number { color: inherit; font-weight: 600; }
+
+.issue-link { display: inline-flex; gap: 0.4rem; align-items: baseline; color: inherit; text-decoration: none; overflow-wrap: anywhere; }
+.issue-link .status-icon { translate: 0 0.15em; }
+.issue-link:hover { text-decoration: underline; }
+.issue-link.over { color: var(--muted-foreground); }

@@ -1,7 +1,10 @@
 // Small pieces that several screens use.
 import avatar { Avatar }
-import ../rules/board { Board }
+import icons { Icon }
+import ../navigation { address_of }
+import ../rules/board { Board, Status }
 import ../rules/tracker { Id, Person }
+import ../workspace
 
 pub fn people_count(count: Int) -> Text { count.with_noun("person", "people") }
 
@@ -9,8 +12,50 @@ pub fn title_of(board: Board, id: Id) -> Text {
   board.tracker.issues.get(id)?.title else "Not pasted yet"
 }
 
-// The address leaves off the "#", which would have to be escaped.
-pub fn address_of(id: Id) -> Href { "?issue={id.strip_prefix("#") else id}" }
+pub table status_label(status: Status) -> Str {
+  :ready    => "Ready"
+  :blocked  => "Blocked"
+  :finished => "Finished"
+  :dropped  => "Not planned"
+  :missing  => "Not pasted"
+  :stray    => "Stray duplicate"
+}
+
+pub view StatusIcon(status: Status) {
+  <span class="status-icon" data-status={status}>
+    match status {
+      :ready => <Icon name={icons.circle_play}/>
+      :blocked => <Icon name={icons.circle_pause}/>
+      :finished => <Icon name={icons.circle_check}/>
+      :dropped => <Icon name={icons.circle_slash}/>
+      :missing => <Icon name={icons.circle_dashed}/>
+      :stray => <Icon name={icons.layers_2}/>
+    }
+  </span>
+}
+
+// An issue's number, which leads to it.
+pub view Number(id: Id) {
+  <a class="issue-number" href={address_of(id)} title={title_of(workspace.board, id)}>{id}</a>
+}
+
+// Writes "#1, #2 and #3".
+pub view Numbers(ids: [Id]) {
+  for at, id in ids key id {
+    if at > 0 {
+      if at == ids.size - 1 { " and " } else { ", " }
+    }
+    <Number id={id}/>
+  }
+}
+
+// An issue's status, number and title.
+pub view IssueLink(id: Id) {
+  <a class="issue-link" class.over={workspace.board.is_over(id)} href={address_of(id)}>
+    <StatusIcon status={workspace.board.status(id)}/>
+    <span><span class="muted">{id}</span> " {title_of(workspace.board, id)}"</span>
+  </a>
+}
 
 const most_faces = 3
 

@@ -1,7 +1,8 @@
 // The ranking, which stays beside every screen.
+import ../navigation { address_of }
 import ../rules/ranking { Demand }
 import ../workspace
-import ./parts { Faces, address_of, people_count, title_of }
+import ./parts { Faces, people_count, title_of }
 
 const page_size = 12
 
@@ -36,7 +37,11 @@ view TaskRow(task: Demand, most: Int) {
   live held_up = task.issues.size - 1
 
   <li>
-    <a class="task" href={address_of(task.id)}>
+    <a
+      class="task"
+      href={address_of(task.id)}
+      aria-current={if navigation.issue == task.id { "page" }}
+    >
       <span class="count"><b>{task.people.size}</b> <small>"waiting"</small></span>
       <span class="title">{title_of(workspace.board, task.id)}</span>
       <span class="detail">

@@ -1,0 +1,14 @@
+// Which screen is showing. That's kept in the query string, so that Back works, and so that the
+// page can be served from any folder of a plain file host.
+import router
+import ./rules/tracing
+import ./rules/tracker { Id }
+import ./workspace
+
+pub live issue: Id? = match router.query("issue") {
+  some(name) => if name.has('#') { name } else { "#{name}" }
+  none => tracing.most_popular(workspace.board)
+}
+
+// The address leaves off the "#", which would have to be escaped.
+pub fn address_of(id: Id) -> Href { "?issue={id.strip_prefix("#") else id}" }

@@ -1,0 +1,31 @@
+// The screen for one issue. A duplicate keeps its own title and text, but all the rest is its
+// survivor's.
+import ../rules/tracker { Id }
+import ../workspace
+import ./parts { status_label, title_of }
+import ./verdict { Verdict }
+import ./waiting { Waiting }
+
+pub view IssuePage(id: Id) {
+  live survivor = workspace.board.survivor(id)
+  live status = workspace.board.status(id)
+
+  <title>"{id} {title_of(workspace.board, id)} · What is really blocking this"</title>
+  <article>
+    <header>
+      <p class="kicker">
+        if @survivor == id {
+          <span class="pill" data-status={@status}>{status_label(@status)}</span>
+        } else {
+          <span class="pill" data-status="duplicate">"Duplicate"</span>
+        }
+        <span class="muted">{id}</span>
+      </p>
+      <h1>{title_of(workspace.board, id)}</h1>
+    </header>
+    <Verdict id={id}/>
+    <div class="details">
+      if not workspace.board.is_over(id) { <Waiting id={@survivor}/> }
+    </div>
+  </article>
+}

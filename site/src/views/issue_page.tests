@@ -1,0 +1,61 @@
+import test_tabs { css, open_tab }
+
+with test_tabs
+
+test "the page opens on the most popular report, and leads from it to work that can start" {
+  tab = open_tab("/")
+  expect tab.texts(css("h1")) == ["My notes vanish when I edit on two devices"]
+  expect tab.texts(css(".answer")) == [
+    "This is a duplicate of #311, which waits on 3 open issues. Underneath, 3 tasks can start today.",
+  ]
+  expect tab.texts(css(".leads small"))
+    == ["#240 · 21 people waiting", "#277 · 16 people waiting", "#402 · 16 people waiting"]
+
+  tab.click(css(".leads a", showing: "Stable ids for paragraphs"))
+  expect tab.texts(css(".answer")) == [
+    "This has no open blocker, and can start today. Finishing it lets #305, #356 and #371 start.",
+  ]
+
+  tab.back()
+  expect tab.texts(css(".pill")) == ["Duplicate"]
+}
+
+test "each kind of issue has its own answer" {
+  for (name, answer) in [
+    (
+      "467",
+      "This is a duplicate of #482, which is a duplicate of #311, which waits on 3 open issues. Underneath, 3 tasks can start today.",
+    ),
+    (
+      "254",
+      "This is a duplicate of #240, which has no open blocker, and can start today. Finishing it lets #305, #356 and #371 start.",
+    ),
+    (
+      "390",
+      "This has no open blocker, and can start today. A fix has landed in #391, so it may only need checking.",
+    ),
+    ("268", "This is finished, and holds nothing up."),
+    ("papermill/core%2388", "This hasn't been pasted. Until it is, it counts as open."),
+  ] {
+    tab = open_tab("/?issue={name}")
+    expect tab.texts(css(".answer")) == [answer]
+  }
+}
+
+test "an issue that leads to no task says what it's stuck on" {
+  tab = open_tab("/?issue=333")
+  expect tab.texts(css(".verdict .snags li"))
+    == ["#333 and #330 wait on each other, so none of them can start."]
+  expect tab.texts(css("aside .snags li")) == [
+    "#330 and #333 wait on each other, so none of them can start.",
+    "papermill/core#88 hasn't been pasted, so it counts as open.",
+  ]
+}
+
+test "the people who are waiting are listed, each once" {
+  tab = open_tab("/?issue=402")
+  expect tab.texts(css(".waiting h2")) == ["16 people waiting"]
+  expect tab.texts(css(".person .handle")).join(" ")
+    == "ravi kofi priya tomas wen amara jonas leila sasha noor diego ingrid felix hana mira oskar"
+  expect tab.texts(css(".repeat .handle")) == ["ravi", "kofi"]
+}
