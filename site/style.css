@@ -60,7 +60,7 @@
   background: var(--paper);
 }
 
-h2 { margin: 0; font-size: 1.25rem; }
+h2 { margin: 0; font: 700 1.3rem var(--font-heading); }
 
 @media (max-width: 62rem) {
   .body { grid-template-columns: minmax(0, 1fr); }

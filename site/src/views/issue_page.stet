@@ -2,6 +2,7 @@
 // survivor's.
 import ../rules/tracker { Id }
 import ../workspace
+import ./issue_map { IssueMap }
 import ./parts { status_label, title_of }
 import ./verdict { Verdict }
 import ./waiting { Waiting }
@@ -24,6 +25,7 @@ pub view IssuePage(id: Id) {
       <h1>{title_of(workspace.board, id)}</h1>
     </header>
     <Verdict id={id}/>
+    <IssueMap id={@survivor}/>
     <div class="details">
       if not workspace.board.is_over(id) { <Waiting id={@survivor}/> }
     </div>

@@ -5,7 +5,7 @@
 
 .leads {
   display: grid;
-  grid-template-columns: repeat(auto-fill, minmax(15rem, 1fr));
+  grid-template-columns: repeat(auto-fill, minmax(17rem, 1fr));
   gap: 0.6rem;
   margin: 0;
   padding: 0;
