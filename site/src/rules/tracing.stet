@@ -38,6 +38,13 @@ pub fn duplicates_of(board: Board, id: Id) -> List<Id> {
   board.tracker.issues.keys().filter(other => other != id and board.survivor(other) == id)
 }
 
+// Returns the duplicates that the link between two survivors was written about.
+pub fn passed_on_by(board: Board, waiter: Id, blocker: Id) -> List<Id> {
+  links = board.tracker.links.filter(link => board.joins(link, waiter, blocker))
+  ends = Set.of(links.flat_map(link => [link.waiter, link.blocker]))
+  ends.keys().filter(id => id != waiter and id != blocker)
+}
+
 // Returns each issue that a duplicate leads through, ending with its survivor.
 pub fn originals_of(board: Board, id: Id) -> List<Id> {
   var originals = List<Id>(), current = id

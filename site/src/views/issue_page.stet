@@ -3,6 +3,8 @@
 import ../rules/tracker { Id }
 import ../workspace
 import ./issue_map { IssueMap }
+import ./issue_text { IssueText }
+import ./relations { Relations }
 import ./parts { status_label, title_of }
 import ./verdict { Verdict }
 import ./waiting { Waiting }
@@ -27,6 +29,13 @@ pub view IssuePage(id: Id) {
     <Verdict id={id}/>
     <IssueMap id={@survivor}/>
     <div class="details">
+      <div class="stack">
+        if workspace.board.tracker.issues.get(id) is some(issue) {
+          <h2>"What {id} says"</h2>
+          <IssueText id={id} text={issue.text} home={workspace.board.tracker.home}/>
+        }
+        <Relations id={@survivor}/>
+      </div>
       if not workspace.board.is_over(id) { <Waiting id={@survivor}/> }
     </div>
   </article>

@@ -59,3 +59,28 @@ test "the people who are waiting are listed, each once" {
     == "ravi kofi priya tomas wen amara jonas leila sasha noor diego ingrid felix hana mira oskar"
   expect tab.texts(css(".repeat .handle")) == ["ravi", "kofi"]
 }
+
+test "the text shows which phrases became links, and which didn't" {
+  tab = open_tab("/?issue=371")
+  expect tab.texts(css("mark[data-tone=unlinked]"))
+    == ["duplicate of", "#356", "duplicate of", "#356"]
+  expect tab.texts(css("mark[data-tone=support]"))
+    == ["Open · opened by @marco", "+1 from @bea, @noor and @zara"]
+
+  tab.visit("/?issue=290")
+  expect tab.texts(css("mark[data-tone=link]")) == ["Blocked by", "#254", "and", "#277"]
+  tab.click(css("mark a", text: "#254"))
+  expect tab.texts(css("mark[data-tone=duplicate]")) == ["duplicate of", "#240"]
+}
+
+test "a link that came from a duplicate says so" {
+  tab = open_tab("/?issue=240")
+  expect tab.texts(css(".blockers li")) == ["#198 Version the file format"]
+  expect tab.texts(css(".waiters li")) == [
+    "#290 Three-way merge for notes through #254",
+    "#305 Show conflicting edits side by side",
+    "#356 Link to a single paragraph",
+    "#371 Comments in the margin",
+  ]
+  expect tab.texts(css(".folded-in li")) == ["#254 Paragraphs lose their identity on save"]
+}
