@@ -98,3 +98,17 @@ h2 { margin: 0; font: 700 1.3rem var(--font-heading); }
 .issue-link .status-icon { translate: 0 0.15em; }
 .issue-link:hover { text-decoration: underline; }
 .issue-link.over { color: var(--muted-foreground); }
+
+/* The dialogs that have a text on one side, and how it was read on the other */
+
+dialog.workbench { width: min(62rem, 100vw - 1.5rem); max-width: none; }
+.workbench form { max-width: none; }
+.workbench .sides { display: grid; grid-template-columns: repeat(2, minmax(0, 1fr)); gap: 1.25rem; height: min(28rem, 62dvh); }
+.workbench textarea { height: 100%; max-height: none; field-sizing: fixed; resize: none; font: 0.85rem/1.5 ui-monospace, monospace; }
+.workbench .reading { display: grid; grid-template-columns: minmax(0, 1fr); gap: 0.75rem; align-content: start; overflow-y: auto; }
+.workbench footer { align-items: center; justify-content: end; }
+.workbench footer .lead { margin-inline-end: auto; }
+
+@media (max-width: 44rem) {
+  .workbench .sides { grid-template: repeat(2, minmax(0, 1fr)) / minmax(0, 1fr); gap: 0.75rem; }
+}

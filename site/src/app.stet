@@ -1,23 +1,31 @@
 // An issue browser that sees through duplicates and chains of blockers.
-import icons { Icon }
 import site
+import widgets/toasts
 import ./navigation
 import ./views/issue_page { IssuePage }
+import ./views/paste_dialog { PasteDialog }
+import ./views/top_bar { TopBar }
 import ./views/start_today { StartToday }
 import ./views/snags { Stuck }
 
 const config = site.Config { base: "./" }
 
+fn take_paste(event: TextEvent) {
+  if event.in_text_field { return }
+  event.prevent_default()
+  paste_dialog.open(event.text)
+}
+
 view Page() {
-  <div class="app">
-    <header class="top">
-      <a class="name" href="?"><Icon name={icons.waypoints}/>"What is really blocking this"</a>
-    </header>
+  <div class="app" on.paste={take_paste(event)}>
+    <TopBar/>
     <div class="body">
       <main>
         if navigation.issue is some(id) { <IssuePage id={id} key={id}/> }
       </main>
       <aside><StartToday/><Stuck/></aside>
     </div>
+    if paste_dialog.is_open { <PasteDialog/> }
+    <toasts.ToastList/>
   </div>
 }

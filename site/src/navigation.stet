@@ -12,3 +12,5 @@ pub live issue: Id? = match router.query("issue") {
 
 // The address leaves off the "#", which would have to be escaped.
 pub fn address_of(id: Id) -> Href { "?issue={id.strip_prefix("#") else id}" }
+
+pub fn open(id: Id) { router.push(address_of(id)) }

@@ -1,7 +1,8 @@
 // The tracker that's on the screen, which is saved in the browser, and all that follows from it.
 import json { Json }
 import storage
-import ./reading/paste
+import extra/undo
+import ./reading/paste { Paste }
 import ./rules/board { Board }
 import ./rules/ranking
 import ./rules/tracker { Tracker }
@@ -17,8 +18,46 @@ fn example() -> Saved {
   Saved { tracker, is_example: true }
 }
 
-live store = storage.slot("tracker", example())
+// Each step is a whole copy of the tracker, so only so many are kept.
+var history = undo.History<Saved>.new(max_steps: 30)
+
+// Undoing past another tab's change would erase it.
+live store = storage.slot("tracker", example(), on.outside_change: @history.clear())
 
 pub live is_example = @store.value.is_example
 pub live board = Board(@store.value.tracker)
 pub live tasks = ranking.rank(@board)
+pub live can_undo = @history.can_undo()
+pub live can_redo = @history.can_redo()
+
+pub fn add(pasted: Paste) {
+  before = @store.change(saved => {
+    earlier = copy saved
+    pasted.add_to(edit saved.tracker)
+    saved.is_example = false
+    earlier
+  })
+
+  @history.record(before)
+}
+
+pub fn start_over_with(pasted: Paste) {
+  var tracker = Tracker {}
+  pasted.add_to(edit tracker)
+  replace_with(Saved { tracker })
+}
+
+fn replace_with(saved: Saved) {
+  @history.record(@store.value)
+  @store.set(saved)
+}
+
+pub fn undo_step() {
+  var saved = copy @store.value
+  if @history.undo(edit saved) { @store.set(saved) }
+}
+
+pub fn redo_step() {
+  var saved = copy @store.value
+  if @history.redo(edit saved) { @store.set(saved) }
+}

@@ -1,7 +1,7 @@
 // The changes that someone can make to a tracker.
 import ./board { Board }
 import ./folding
-import ./tracker { Id, Issue, Link, Tracker }
+import ./tracker { Id, Issue, Link, State, Tracker }
 
 pub type Change =
   | finish(Id)
@@ -79,13 +79,16 @@ fn remove(edit tracker: Tracker, id: Id) -> Bool {
   true
 }
 
-// Adds an issue and the links that were read from it, in place of any earlier version. Links that
-// were made by hand stay, and so does a state that was set by hand, unless the text has a new one.
-pub fn put(edit tracker: Tracker, id: Id, take issue: Issue, links: [Link]) {
-  if tracker.issues.get(id) is some(earlier) and earlier.state_in_text == issue.state_in_text {
-    issue.state = earlier.state
-  }
+// When an issue is pasted again, a state that was set by hand stays, unless the text has a new one.
+pub fn state_after_paste(tracker: Tracker, id: Id, issue: Issue) -> State {
+  earlier = tracker.issues.get(id) else return issue.state
+  if earlier.state_in_text == issue.state_in_text { earlier.state } else { issue.state }
+}
 
+// Adds an issue and the links that were read from it, in place of any earlier version. Links that
+// were made by hand stay.
+pub fn put(edit tracker: Tracker, id: Id, take issue: Issue, links: [Link]) {
+  issue.state = state_after_paste(tracker, id, issue)
   tracker.issues[id] = issue
   tracker.links.retain(link => link.read_from != id)
   tracker.links.extend(links)

@@ -1,0 +1,84 @@
+import test_tabs { css, open_tab }
+import ./steps { answer_on, open_with, paste_issues, ranking_on }
+
+with test_tabs
+
+test "the sample is previewed, replaces the example, and is still there after a reload" {
+  tab = open_tab("/")
+  tab.click("Paste issues")
+  tab.click("Try a sample")
+  expect tab.texts(css(".entry .pill"))
+    == ["duplicate of #2", "open", "blocked by #3", "blocked by #4", "open", "finished"]
+  expect tab.texts(css(".entry small")) == ["2 people", "1 person", "1 person", "0 people"]
+
+  tab.click("Add 4 issues")
+  expect answer_on(tab)
+    == "This is a duplicate of #2, which waits on 1 open issue. Underneath, 1 task can start today."
+  tab.reload()
+  expect ranking_on(tab) == ["#3: 3"]
+}
+
+test "a paste can join the example, and be undone and redone" {
+  tab = open_tab("/")
+  tab.click("Paste issues")
+  tab.type("Issue texts", "#500 Glare at night\nSupporters: luca, new\nDuplicate of #444")
+  tab.click("Replace the example")
+  tab.click("Add 1 issue")
+  expect ranking_on(tab).has("#444: 6")
+  tab.click("Undo")
+  expect ranking_on(tab).has("#444: 5") and tab.is_disabled("Undo")
+  tab.click("Redo")
+  expect ranking_on(tab).has("#444: 6")
+}
+
+test "a second paste adds to the first, and pasting the same twice counts nobody twice" {
+  tab = open_with("#1 Crash\nOpened by @ana\nBlocked by #2")
+  expect ranking_on(tab).is_empty() and tab.is_visible("Nothing can start today.")
+  for _ in 0..2 { paste_issues(tab, "#2 Parser\nOpened by @bo\n@Ana: +1") }
+  expect ranking_on(tab) == ["#2: 2"]
+
+  tab.click("Paste issues")
+  tab.type("Issue texts", "Hello\n#2 Parser [closed]")
+  expect tab.is_visible("replaces the earlier text")
+  expect tab.is_visible("1 line before the first issue will be left out.")
+}
+
+test "text with no issue in it can't be added, and closing the dialog doesn't lose it" {
+  tab = open_tab("/")
+  tab.click("Paste issues")
+  tab.type("Issue texts", "It crashes, blocked by #2")
+  expect tab.is_disabled("Add issues")
+  expect tab.is_visible("No issue was found. Begin each with its number and title.")
+  tab.press("escape")
+  tab.click("Paste issues")
+  expect tab.value("Issue texts") == "It crashes, blocked by #2"
+}
+
+test "pasting anywhere on the page opens the dialog" {
+  tab = open_tab("/")
+  tab.paste(css("h1"), "#1 Crash")
+  expect tab.value("Issue texts") == "#1 Crash"
+}
+
+test "an address links to an issue here once its project has been chosen" {
+  tab = open_tab("/")
+  tab.click("Paste issues")
+  tab.type("Issue texts", "#1 Crash\nBlocked by https://github.com/ink/well/issues/2\n\n#2 Parser")
+  expect tab.is_visible("blocked by ink/well#2")
+  tab.type(css("select"), "ink/well")
+  expect tab.is_visible("blocked by #2")
+  tab.click("Add 2 issues")
+  paste_issues(tab, "#3 Sync\nOpened by @ana\nNeeds ink/well#2")
+  expect ranking_on(tab) == ["#2: 1"]
+}
+
+test "two tabs keep each other's pastes, and neither can undo the other's" {
+  first = open_with("#1 Crash")
+  second = open_tab("/")
+  first.click("Paste issues")
+  first.type("Issue texts", "#2 Parser")
+  paste_issues(second, "#3 Sync")
+  expect first.is_disabled("Undo")
+  first.click("Add 1 issue")
+  for tab in [first, second] { expect ranking_on(tab) == ["#1: 0", "#2: 0", "#3: 0"] }
+}

@@ -1,0 +1,48 @@
+// Says what can be pasted.
+
+pub const sample = """
+  #1 Export crashes on large files
+  Opened by @ana
+  @bo: +1
+  Duplicate of #2
+
+  #2 Export runs out of memory
+  Opened by @cy
+  Blocked by #3 and #4
+
+  #3 Stream rows to disk
+  Opened by @bo
+
+  #4 Upgrade the zip library
+  Closed
+  """
+
+const gh_command = "gh issue list --state all --limit 300 --json number,title,url,state,stateReason,author,body,comments"
+
+pub view PasteHelp() {
+  <dl>
+    <dt>"Each issue"</dt>
+    <dd>"begins with a line such as " <code>"#12 Crash on save"</code> "."</dd>
+    <dt>"Links"</dt>
+    <dd>
+      <Examples
+        all={[
+          "blocked by #3", "depends on #3", "blocks #3", "duplicate of #3", "fixed by #3",
+          "fixes #3",
+        ]}
+      />
+    </dd>
+    <dt>"People"</dt>
+    <dd>
+      <Examples all={["Opened by @ana", "@bo: +1", "+1 from @cy, @di", "Supporters: ed, flo"]}/>
+    </dd>
+    <dt>"State"</dt>
+    <dd><Examples all={["State: closed", "Closed as not planned", "Reopened"]}/></dd>
+    <dt>"A whole GitHub project"</dt>
+    <dd>"Paste what this prints:" <code class="command">{gh_command}</code></dd>
+  </dl>
+}
+
+view Examples(all: [Str]) {
+  for at, example in all key at { <code>{example}</code> " " }
+}
