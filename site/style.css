@@ -112,3 +112,9 @@ dialog.workbench { width: min(62rem, 100vw - 1.5rem); max-width: none; }
 @media (max-width: 44rem) {
   .workbench .sides { grid-template: repeat(2, minmax(0, 1fr)) / minmax(0, 1fr); gap: 0.75rem; }
 }
+
+/* Finding an issue */
+
+dialog.picker { width: min(34rem, 100vw - 1.5rem); margin-top: 12dvh; }
+.picker [role="listbox"] { max-height: min(22rem, 50dvh); overflow-y: auto; }
+.actions { --gap: 0.25rem; }

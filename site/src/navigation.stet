@@ -14,3 +14,8 @@ pub live issue: Id? = match router.query("issue") {
 pub fn address_of(id: Id) -> Href { "?issue={id.strip_prefix("#") else id}" }
 
 pub fn open(id: Id) { router.push(address_of(id)) }
+
+// The page opens on the most popular report, and a change could make that a different one.
+pub fn stay_here() {
+  if router.query("issue") is none and @issue is some(id) { router.replace(address_of(id)) }
+}

@@ -4,6 +4,7 @@ import storage
 import extra/undo
 import ./reading/paste { Paste }
 import ./rules/board { Board }
+import ./rules/changes { Change }
 import ./rules/ranking
 import ./rules/tracker { Tracker }
 
@@ -29,6 +30,17 @@ pub live board = Board(@store.value.tracker)
 pub live tasks = ranking.rank(@board)
 pub live can_undo = @history.can_undo()
 pub live can_redo = @history.can_redo()
+
+// Returns the board before and after, or none if the change was refused.
+pub fn apply(change: Change) -> (Board, Board)? {
+  before = try @store.change(saved => {
+    earlier = copy saved
+    if changes.apply(edit saved.tracker, change) { some(earlier) } else { none }
+  })
+
+  @history.record(before)
+  (Board(before.tracker), @board)
+}
 
 pub fn add(pasted: Paste) {
   before = @store.change(saved => {

@@ -2,6 +2,7 @@
 // survivor's.
 import ../rules/tracker { Id }
 import ../workspace
+import ./issue_actions { IssueActions }
 import ./issue_map { IssueMap }
 import ./issue_text { IssueText }
 import ./relations { Relations }
@@ -24,6 +25,7 @@ pub view IssuePage(id: Id) {
         }
         <span class="muted">{id}</span>
       </p>
+      <IssueActions id={id}/>
       <h1>{title_of(workspace.board, id)}</h1>
     </header>
     <Verdict id={id}/>

@@ -49,15 +49,18 @@ pub view Numbers(ids: [Id]) {
   }
 }
 
-// An issue's status, number and title.
+pub view IssueName(id: Id) {
+  if workspace.board.survivor(id) == id {
+    <StatusIcon status={workspace.board.status(id)}/>
+  } else {
+    <span class="status-icon" data-status="duplicate"><Icon name={icons.layers_2}/></span>
+  }
+  <span><span class="muted">{id}</span> " {title_of(workspace.board, id)}"</span>
+}
+
 pub view IssueLink(id: Id) {
   <a class="issue-link" class.over={workspace.board.is_over(id)} href={address_of(id)}>
-    if workspace.board.survivor(id) == id {
-      <StatusIcon status={workspace.board.status(id)}/>
-    } else {
-      <span class="status-icon" data-status="duplicate"><Icon name={icons.layers_2}/></span>
-    }
-    <span><span class="muted">{id}</span> " {title_of(workspace.board, id)}"</span>
+    <IssueName id={id}/>
   </a>
 }
 

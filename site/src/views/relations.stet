@@ -1,7 +1,9 @@
 // Lists a survivor's direct links, and says which of them came from its duplicates.
+import icons { Icon }
 import ../rules/tracing
 import ../rules/tracker { Id }
 import ../workspace
+import ./issue_actions
 import ./parts { IssueLink, Numbers }
 
 pub view Relations(id: Id) {
@@ -43,5 +45,13 @@ view Row(waiter: Id, blocker: Id, shown: Id) {
       <IssueLink id={shown}/>
       if not @through.is_empty() { " " <small>"through " <Numbers ids={@through}/></small> }
     </span>
+    <button
+      class="ghost icon small"
+      aria-label="Unlink {shown}"
+      title="Remove this link"
+      on.click={issue_actions.make(:unlink(waiter, blocker))}
+    >
+      <Icon name={icons.unlink}/>
+    </button>
   </li>
 }

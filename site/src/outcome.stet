@@ -1,0 +1,33 @@
+// Puts into words what a change has done, including what it did further up the chains.
+import ./rules/board { Board }
+import ./rules/changes { Change }
+import ./rules/tracker { Id }
+
+const most_named = 4
+
+pub fn describe(change: Change, before: Board, after: Board) -> Text {
+  done = match change {
+    :finish(id) => "{id} is finished."
+    :reopen(id) => "{id} is open again."
+    :close_as_duplicate(id, _) => describe_folding(id, before, after)
+    :link(waiter, blocker) => "{waiter} now waits on {blocker}."
+    :unlink(waiter, blocker) => "{waiter} no longer waits on {blocker}."
+    :remove(id) => "{id} is removed."
+  }
+
+  freed = after.tracker.issues.keys().filter(id => {
+    after.survivor(id) == id and after.status(id) == :ready and before.status(id) == :blocked
+  })
+
+  if freed.is_empty() { return done }
+  if freed.size > most_named { return "{done} {freed.size} issues can start now." }
+  "{done} {freed.join(", ")} can start now."
+}
+
+fn describe_folding(id: Id, before: Board, after: Board) -> Text {
+  heir = after.survivor(id)
+  supporters = after.supporters.of(heir).difference(before.supporters.of(heir)).size
+  blockers = after.blockers.of(heir).difference(before.blockers.of(heir)).size
+  gains = "{supporters.with_noun("supporter", "supporters")} and {blockers.with_noun("blocker", "blockers")}"
+  "{id} is folded into {heir}, which gains {gains}."
+}
