@@ -7,6 +7,7 @@ import ../outcome
 import ../rules/changes { Change }
 import ../rules/tracker { Id }
 import ../workspace
+import ./edit_dialog { EditDialog }
 import ./issue_picker { IssuePicker }
 
 pub fn make(change: Change) {
@@ -19,7 +20,7 @@ pub fn make(change: Change) {
   toasts.show(outcome.describe(change, before, after), duration: 7s)
 }
 
-type Question = original | blocker
+type Question = original | blocker | text
 
 pub view IssueActions(id: Id) {
   var question: Question? = none
@@ -54,8 +55,13 @@ pub view IssueActions(id: Id) {
     if @state is not none {
       <menus.Menu class="ghost icon small" aria-label="More for {id}">
         view label() { <Icon name={icons.ellipsis}/> }
+        <menus.MenuItem on.click={@question = :text}>"Edit the text"</menus.MenuItem>
         <menus.MenuItem on.click={make(:remove(id))}>"Remove this issue"</menus.MenuItem>
       </menus.Menu>
+    } else {
+      <button class="small" on.click={@question = :text}>
+        <Icon name={icons.pencil}/>"Fill it in"
+      </button>
     }
   </div>
   match @question {
@@ -72,6 +78,7 @@ pub view IssueActions(id: Id) {
       on.pick={answer(:link(id, value))}
       on.close={@question = none}
     />
+    some(:text) => <EditDialog id={id} on.close={@question = none}/>
     none => {}
   }
 }
