@@ -2,6 +2,7 @@
 import site
 import widgets/toasts
 import ./navigation
+import ./views/all_issues { AllIssues }
 import ./views/issue_page { IssuePage }
 import ./views/paste_dialog { PasteDialog }
 import ./views/top_bar { TopBar }
@@ -21,7 +22,7 @@ view Page() {
     <TopBar/>
     <div class="body">
       <main>
-        if navigation.issue is some(id) { <IssuePage id={id} key={id}/> }
+        if navigation.issue is some(id) { <IssuePage id={id} key={id}/> } else { <AllIssues/> }
       </main>
       <aside><StartToday/><Stuck/></aside>
     </div>

@@ -5,7 +5,10 @@ import ./rules/tracing
 import ./rules/tracker { Id }
 import ./workspace
 
+pub live shows_all = router.query("show") == "all"
+
 pub live issue: Id? = match router.query("issue") {
+  _ if @shows_all => none
   some(name) => if name.has('#') { name } else { "#{name}" }
   none => tracing.most_popular(workspace.board)
 }
@@ -19,3 +22,5 @@ pub fn open(id: Id) { router.push(address_of(id)) }
 pub fn stay_here() {
   if router.query("issue") is none and @issue is some(id) { router.replace(address_of(id)) }
 }
+
+pub fn open_all() { router.push("?show=all") }

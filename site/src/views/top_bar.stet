@@ -1,4 +1,5 @@
 import icons { Icon }
+import ../navigation
 import ../workspace
 import ./paste_dialog
 
@@ -6,6 +7,14 @@ pub view TopBar() {
   <header class="top">
     <a class="name" href="?">
       <Icon name={icons.waypoints}/><span>"What is really blocking this"</span>
+    </a>
+    <a
+      class="button ghost"
+      href="?show=all"
+      aria-label="All issues"
+      aria-current={if navigation.shows_all { "page" }}
+    >
+      <Icon name={icons.list}/><span class="wide-only">"All issues"</span>
     </a>
     <button
       class="ghost icon end"

@@ -1,0 +1,2 @@
+h1 { margin: 0 0 1rem; font-size: 2.1rem; }
+.duplicates { display: block; margin-inline-start: 1.4rem; color: var(--duplicate); white-space: normal; }
