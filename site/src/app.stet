@@ -1,13 +1,16 @@
 // An issue browser that sees through duplicates and chains of blockers.
 import site
+import widgets/dialog
 import widgets/toasts
 import ./navigation
 import ./views/all_issues { AllIssues }
 import ./views/issue_page { IssuePage }
 import ./views/paste_dialog { PasteDialog }
-import ./views/top_bar { TopBar }
-import ./views/start_today { StartToday }
 import ./views/snags { Stuck }
+import ./views/start_today { StartToday }
+import ./views/top_bar { TopBar }
+import ./views/welcome { ExampleNotice, NoIssues }
+import ./workspace
 
 const config = site.Config { base: "./" }
 
@@ -18,15 +21,21 @@ fn take_paste(event: TextEvent) {
 }
 
 view Page() {
-  <div class="app" on.paste={take_paste(event)}>
+  <div class="app" on.paste={take_paste(event)} on.keydown={top_bar.press(event)}>
     <TopBar/>
-    <div class="body">
-      <main>
-        if navigation.issue is some(id) { <IssuePage id={id} key={id}/> } else { <AllIssues/> }
-      </main>
-      <aside><StartToday/><Stuck/></aside>
-    </div>
+    if workspace.board.tracker.issues.is_empty() { <main><NoIssues/></main> } else { <Browser/> }
     if paste_dialog.is_open { <PasteDialog/> }
+    <dialog.ConfirmDialog/>
     <toasts.ToastList/>
+  </div>
+}
+
+view Browser() {
+  <div class="body">
+    <main tabindex="-1">
+      if workspace.is_example { <ExampleNotice/> }
+      if navigation.issue is some(id) { <IssuePage id={id} key={id}/> } else { <AllIssues/> }
+    </main>
+    <aside><StartToday/><Stuck/></aside>
   </div>
 }

@@ -24,3 +24,5 @@ pub fn stay_here() {
 }
 
 pub fn open_all() { router.push("?show=all") }
+
+pub fn open_first_screen() { router.push("?") }

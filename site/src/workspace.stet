@@ -59,6 +59,10 @@ pub fn start_over_with(pasted: Paste) {
   replace_with(Saved { tracker })
 }
 
+pub fn start_over_empty() { replace_with(Saved { tracker: Tracker {} }) }
+
+pub fn start_over_with_example() { replace_with(example()) }
+
 fn replace_with(saved: Saved) {
   @history.record(@store.value)
   @store.set(saved)
