@@ -39,6 +39,7 @@
   font: 700 1.1rem var(--font-heading);
   text-decoration: none;
   white-space: nowrap;
+  margin-inline-end: 0.75rem;
 }
 
 .top .name svg { color: var(--ready); }
@@ -60,9 +61,18 @@
   background: var(--paper);
 }
 
-h2 { margin: 0; font: 700 1.3rem var(--font-heading); }
+h2 { font: 700 1.3rem var(--font-heading); }
+section > h2 { margin: 0; scroll-margin-top: calc(var(--top-height) + 1rem); }
+
+/* The ranking goes below the issue when there's no room beside it, so the bar gets a link to it. */
+.top .to-ranking { display: none; }
 
 @media (max-width: 62rem) {
+  .top { gap: 0.125rem; padding-inline: 0.75rem; }
+  .top .ghost { padding-inline: 0.6rem; }
+  .top .name { margin-inline-end: 0.25rem; }
+  .top .to-ranking { display: inline-flex; }
+  .top .words, .top .redo { display: none; }
   .body { grid-template-columns: minmax(0, 1fr); }
   .body > main { padding: 1rem 1rem 2rem; }
   .body > aside { position: static; height: auto; border: 0; }
@@ -116,5 +126,5 @@ dialog.workbench { width: min(62rem, 100vw - 1.5rem); max-width: none; }
 /* Finding an issue */
 
 dialog.picker { width: min(34rem, 100vw - 1.5rem); margin-top: 12dvh; }
+.picker input { width: 100%; }
 .picker [role="listbox"] { max-height: min(22rem, 50dvh); overflow-y: auto; }
-.actions { --gap: 0.25rem; }

@@ -9,11 +9,14 @@ import ./parts { IssueLink, Numbers }
 pub view Relations(id: Id) {
   live blockers = workspace.board.blockers.of(id).keys()
   live waiters = workspace.board.waiters.of(id).keys()
+  live is_over = workspace.board.is_over(id)
   live duplicates = tracing.duplicates_of(workspace.board, id)
 
   if not @blockers.is_empty() {
     <section class="blockers">
-      <h3>"{id} waits on"</h3>
+      <h3>
+        if @is_over { "{id} waited on" } else { "{id} waits on" }
+      </h3>
       <ul>
         for blocker in @blockers { <Row waiter={id} blocker={blocker} shown={blocker}/> }
       </ul>
@@ -21,7 +24,9 @@ pub view Relations(id: Id) {
   }
   if not @waiters.is_empty() {
     <section class="waiters">
-      <h3>"Waiting on {id}"</h3>
+      <h3>
+        if @is_over { "No longer held up by {id}" } else { "Waiting on {id}" }
+      </h3>
       <ul>
         for waiter in @waiters { <Row waiter={waiter} blocker={id} shown={waiter}/> }
       </ul>

@@ -30,7 +30,7 @@ pub fn press(key: KeyEvent) {
 pub view TopBar() {
   <header class="top">
     <a class="name" href="?" aria-label="What is really blocking this">
-      <Icon name={icons.waypoints}/><span class="wide-only">"What is really blocking this"</span>
+      <Icon name={icons.waypoints}/><span class="words">"What is really blocking this"</span>
     </a>
     <a
       class="button ghost"
@@ -38,7 +38,7 @@ pub view TopBar() {
       aria-label="All issues"
       aria-current={if navigation.shows_all { "page" }}
     >
-      <Icon name={icons.list}/><span class="wide-only">"All issues"</span>
+      <Icon name={icons.list}/><span class="words">"All issues"</span>
     </a>
     <button
       class="ghost"
@@ -47,13 +47,16 @@ pub view TopBar() {
       on.click={@is_finding = true}
     >
       <Icon name={icons.search}/>
-      <span class="wide-only">"Find " <shortcuts.KeyCaps keys="/"/></span>
+      <span class="words">"Find " <shortcuts.KeyCaps keys="/"/></span>
     </button>
+    <a class="button ghost to-ranking" href="#start-today" aria-label="Tasks to start today">
+      <Icon name={icons.circle_play}/>
+    </a>
     <UndoButtons/>
     <StartOverMenu/>
     <button class="primary" aria-label="Paste issues" on.click={paste_dialog.open()}>
       <Icon name={icons.clipboard_paste}/>
-      <span>"Paste" <span class="wide-only">" issues"</span></span>
+      <span>"Paste" <span class="words">" issues"</span></span>
     </button>
   </header>
   if @is_finding {
@@ -80,7 +83,7 @@ view UndoButtons() {
     <Icon name={icons.undo_2}/>
   </button>
   <button
-    class="ghost icon"
+    class="ghost icon redo"
     aria-label="Redo"
     title="Redo"
     disabled={not workspace.can_redo}
