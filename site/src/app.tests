@@ -1,4 +1,5 @@
 import test_tabs { css, open_tab }
+import ./views/steps { answer_on, open_with, paste_issues, ranking_on }
 
 with test_tabs
 
@@ -16,4 +17,54 @@ test "the example's tasks are ranked by the different people behind them" {
   ]
   expect tab.texts(css(".task .count b")) == ["21", "16", "16", "5", "3"]
   expect tab.is_visible("5 tasks have no open blocker, with 25 people waiting in all.")
+}
+
+test "a long ranking comes a dozen at a time" {
+  tab = open_with(List.filled_by(14, at => "#{at + 1} Task").join("\n"))
+  expect ranking_on(tab).size == 12
+  tab.click("Show more (2 left)")
+  expect ranking_on(tab).size == 14
+}
+
+test "following a link from far down the page shows the top of the next issue" {
+  tab = open_tab("/?issue=311")
+  tab.resize(390, 700)
+  tab.click(css(".task[href='?issue=277']"))
+  expect 0.0 < tab.bounding_box(css("h1")).y < 300.0
+  tab.click("Tasks to start today")
+  expect 50.0 < tab.bounding_box(css("#start-today")).y < 300.0
+  expect tab.texts(css("h1")) == ["Fuzz tests for the sync engine"]
+}
+
+test "each screen fits a small phone, even with a title that has no spaces" {
+  tab = open_with(
+    "#1 {"long".repeat(40)}\nOpened by @{"name".repeat(20)}\nNeeds #2 and a-long-owner/a-long-project#3\n#2 Parser"
+  )
+  tab.resize(340, 700)
+  for address in ["/?issue=1", "/?issue=2", "/?show=all"] {
+    tab.visit(address)
+    expect not tab.overflows_horizontally(css("html"))
+  }
+}
+
+test "the page goes on working when the browser has no room to save, and says so" {
+  tab = open_tab("/")
+  tab.set_storage_full(true)
+  paste_issues(tab, "#1 Crash\nNeeds #2\n#2 Parser")
+  expect tab.has_text(css("body"), "couldn't be saved")
+  tab.click("Mark finished")
+  expect answer_on(tab) == "This is finished, and holds nothing up."
+    and ranking_on(tab) == ["#2: 0"]
+}
+
+test "damaged saved data gives the example" {
+  tab = open_tab("/")
+  tab.store(:local, "tracker", `{"tracker": 5`)
+  tab.reload()
+  expect ranking_on(tab).size == 5
+}
+
+test "clicking and typing at random never breaks the page" {
+  set_time_limit(120s)
+  open_tab("/").run_random_steps(120)
 }

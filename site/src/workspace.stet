@@ -42,11 +42,15 @@ pub fn apply(change: Change) -> (Board, Board)? {
   (Board(before.tracker), @board)
 }
 
+// Once someone has added issues of their own to the example, it's no longer offered for replacing.
 pub fn add(pasted: Paste) {
   before = @store.change(saved => {
     earlier = copy saved
+    if pasted.entries.any(entry => not saved.tracker.issues.has(entry.id)) {
+      saved.is_example = false
+    }
+
     pasted.add_to(edit saved.tracker)
-    saved.is_example = false
     earlier
   })
 

@@ -1,6 +1,6 @@
 // A table of every issue, with duplicates folded into their survivors.
 import fields
-import extra/data_table { DataTable }
+import extra/data_table { DataTable, Query }
 import ../navigation { address_of }
 import ../rules/board { Board }
 import ../rules/ranking
@@ -37,9 +37,19 @@ fn rows_of(board: Board) -> List<Row> {
   })
 }
 
+// This outlasts the table, so that Back from an issue finds the same search and order.
+var query = Query {}
+
 pub view AllIssues() {
   live rows = rows_of(workspace.board)
-  live table = data_table.table(@rows, row => row.id, columns, default_sort: "-people")
+  live table = data_table.table(
+    @rows,
+    row => row.id,
+    columns,
+    @query,
+    default_sort: "-people",
+    on.query: @query = value,
+  )
 
   <title>"All issues · What is really blocking this"</title>
   <h1>"All issues"</h1>

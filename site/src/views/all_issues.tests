@@ -21,4 +21,6 @@ test "a search for a duplicate finds its survivor" {
   expect tab.texts(css(".row-link")) == ["#311 Offline edits overwrite each other"]
   tab.click(css(".row-link"))
   expect tab.texts(css("h1")) == ["Offline edits overwrite each other"]
+  tab.back()
+  expect tab.count(css(".row-link")) == 1
 }

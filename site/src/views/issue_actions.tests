@@ -112,3 +112,11 @@ test "a pick that another tab has made impossible is refused" {
   expect first.is_visible("That can't be done now, since the issue has changed.")
   expect ranking_on(first) == ["#3: 4"]
 }
+
+test "a double click makes one change" {
+  tab = open_with("#1 Crash\nNeeds #2, #3 and #4")
+  tab.double_click("Unlink #2")
+  expect tab.count(css(".blockers li")) == 2
+  tab.double_click("Mark finished")
+  expect answer_on(tab) == "This is finished, and holds nothing up."
+}

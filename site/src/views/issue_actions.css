@@ -1,0 +1,1 @@
+.actions { --gap: 0.25rem; }
