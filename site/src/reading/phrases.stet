@@ -127,7 +127,7 @@ fn objects_of(after: [Token], found: Wording) -> (List<Id>, Int) {
     used = at + size
     if found.relation == :duplicate_of { break }
 
-    at = used + (separator_size(after[used..]) else break)
+    at = used + (separator_size(after[used..], after[used - 1].is_before_pause) else break)
     is_loose = found.is_loose and after.get(at)?.word() == "the"
   }
 
@@ -145,32 +145,46 @@ fn next_issue(rest: [Token], is_loose: Bool) -> (Id, Int)? {
   none
 }
 
-// Measures what may come between the issues of a list, as in "#3 (the parser), and #4".
-fn separator_size(rest: [Token]) -> Int? {
+// Measures what may come between the issues of a list, as in "#3 (the parser), and #4" or
+// "#3 - the parser, #4".
+fn separator_size(rest: [Token], is_described: Bool) -> Int? {
   var size = 0
+  if is_described {
+    size = try rest.find_where(token => token.kind == :comma or token.ends_sentence())
+  }
+
   if rest.first()?.kind is some(:open_bracket | :close_bracket) {
     size = (try rest.find_where(token => token.kind == :close_bracket)) + 1
   }
 
-  while rest.get(size) is some(token)
-      and (token.kind == :comma or token.word() is "and" | "or" | "also" | "by" | "on") {
-    size += 1
-  }
+  while rest.get(size) is some(token) and is_joiner(token) { size += 1 }
 
   size
 }
 
-fn mood_of(clause: [Token], rest: [Token], relation: Relation) -> Mood {
-  last_other = clause.find_last_where(token => not helpers.has(token.word()))
-  if has_any(clause[(last_other else -1) + 1..], denials) { return :denied }
+pub fn is_joiner(token: Token) -> Bool {
+  token.kind == :comma or token.word() is "and" | "or" | "but" | "also" | "by" | "on"
+}
 
-  // That's "I don't think this is a duplicate of #3".
-  if relation == :duplicate_of and has_any(clause, denials) and has_any(clause, guesses) {
+// Only a plain denial takes a link back. "Is this no longer blocked by #3?" doesn't.
+fn mood_of(clause: [Token], rest: [Token], relation: Relation) -> Mood {
+  if rest.first_where(token => token.ends_sentence())?.kind is some(:question_mark) {
+    return :doubted
+  }
+
+  if relation == :duplicate_of
+      and has_any(clause, denials)
+      and clause.any(token => token.word() == "think") {
     return :denied
   }
 
-  is_question = rest.first_where(token => token.ends_sentence())?.kind is some(:question_mark)
-  if is_question or has_any(clause, guesses) { :doubted } else { :stated }
+  if has_any(clause, guesses) { return :doubted }
+
+  last_other =
+    clause.find_last_where(token => token.is_before_pause or not helpers.has(token.word()))
+  run = clause[(last_other else -1) + 1..]
+  if not has_any(run, denials) { return :stated }
+  if run.any(token => token.word() is "will" | "would") { :doubted } else { :denied }
 }
 
 fn has_any(tokens: [Token], words: Set<Text>) -> Bool {

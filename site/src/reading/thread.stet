@@ -136,6 +136,12 @@ fn Reader.read_links(edit self, line: Str) {
   for phrase in found {
     if phrase.objects.is_empty() { @list_heading = phrase } else { @follow(phrase) }
   }
+
+  // A list can run on to the next line, as after "Blocked by #3 and".
+  if found.last() is some(last) and last.relation != :duplicate_of {
+    rest = words.filter(token => token.start >= last.end)
+    if not rest.is_empty() and rest.all(token => phrases.is_joiner(token)) { @list_heading = last }
+  }
 }
 
 // Reads an item under a heading such as "Blocked by:". An unticked box that begins with an issue

@@ -75,3 +75,25 @@ test "a heading can have a state and links, but isn't linked to its own number" 
   expect links_of("#1 Crash on save, blocked by #2") == ["#1 after #2"]
   expect state_of("Paste makes a duplicate of each row #1\nClosed") == :finished
 }
+
+test "only a plain denial takes a blocker back" {
+  for later in [
+    "Is this no longer blocked by #2?",
+    "Soon this will no longer be blocked by #2",
+    "Ready? No - blocked by #2",
+    "Can't: blocked by #2",
+    "@john-t: blocked by #2",
+  ] {
+    expect links_of("Blocked by #2\n{later}") == ["#1 after #2"]
+  }
+}
+
+test "a list of blockers can describe each one, and run on to the next line" {
+  for text in [
+    "Blocked by #2 - parser, #3 - lexer",
+    "Blocked by #2 and\n#3",
+    "Not only blocked by #2 but also by #3",
+  ] {
+    expect links_of(text) == ["#1 after #2", "#1 after #3"]
+  }
+}

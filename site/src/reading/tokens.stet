@@ -13,7 +13,8 @@ pub type Kind =
   | full_stop
   | question_mark
 
-pub data Token { kind: Kind, start: Int, end: Int }
+// A pause is a colon or a dash, as in "No - blocked by #3".
+pub data Token { kind: Kind, start: Int, end: Int, is_before_pause: Bool }
 
 pub fn Token.word(self) -> Str {
   if @kind is :word(word) { word } else { "" }
@@ -35,11 +36,23 @@ pub fn split(line: Str, scope: Scope) -> List<Token> {
     }
 
     (kind, size) = leading(line[start..], scope)
-    if kind is some(found) { tokens.push(Token { kind: found, start, end: start + size }) }
+    if kind is some(found) {
+      tokens.push(Token {
+        kind: found,
+        start,
+        end: start + size,
+        is_before_pause: begins_with_pause(line[start + size..]),
+      })
+    }
+
     start += size
   }
 
   tokens
+}
+
+fn begins_with_pause(text: Str) -> Bool {
+  [":", " - ", " –", " —", "—"].any(pause => text.starts_with(pause))
 }
 
 fn leading(text: Str, scope: Scope) -> (Kind?, Int) {
