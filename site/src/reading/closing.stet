@@ -8,23 +8,39 @@ pub type Event = state(State) | reopened | called_duplicate
 // page, it's the badge of some other issue.
 pub fn event(line: Str, allows_bare_word: Bool) -> Event? {
   lower = line.lower_ascii()
-  words =
-    unicode.split_where(lower, c => not unicode.is_word_char(c)).filter(word => not word.is_empty())
+  words = words_of(lower)
   match words {
     ["state" | "status", ..] if lower.has(':') => state_named(words[1..])
     ["labels" | "label", ..] if words.has("duplicate") => :called_duplicate
-    ["this", "is", "a", "duplicate"] => :called_duplicate
     ["reopened" | "reopening"] | ["reopened" | "reopening", "as" | "this" | "by", ..] => :reopened
     [_, "reopened", "this", ..] => :reopened
     ["closed" | "closing", "as", ..] | ["closed" | "closing", "this", "as", ..] => closed(words)
     [_, "closed", "this"] | [_, "closed", "this", "as" | "on" | "in" | "issue", ..] => closed(words)
     [_]
         | ["not", "planned"]
-        | ["closed", "duplicate" | "completed" | "not" | "by" | "in" | "on", ..]
+        | ["closed", "duplicate" | "completed" | "fixed" | "not" | "by" | "in" | "on", ..]
       if allows_bare_word => state_named(words)
-    ["duplicate"] => :called_duplicate
+    ["duplicate"] | ["duplicate", "of", ..] => :called_duplicate
     else => none
   }
+}
+
+fn words_of(line: Str) -> List<Str> {
+  unicode.split_where(line, c => not unicode.is_word_char(c)).filter(word => not word.is_empty())
+}
+
+// Whether a line calls the issue a duplicate in passing, as "looks like a dupe of an old one" does.
+pub fn calls_it_a_duplicate(line: Str) -> Bool {
+  lower = line.lower_ascii()
+  words = words_of(lower)
+  at = words.find_where(word => word is "duplicate" | "dupe" | "dup") else return false
+  before = words[max(0, at - 4)..at]
+  if line.has('?') or before.any(word => word is "not" | "t") { return false }
+  if words.get(at + 1) is some(next) and next is not "of" | "see" | "by" | "closing" {
+    return false
+  }
+
+  before is [.., "as" | "closing" | "closed"] | [.., "is" | "s" | "as" | "like" | "be", "a"]
 }
 
 fn state_named(words: [Str]) -> Event? {

@@ -23,6 +23,13 @@ pub fn speaker(line: Str) -> (Person?, Str)? {
   (first, rest) = line.cut(' ')
   if first.starts_with("@") and first.ends_with(":") { return (person(first), rest else "") }
 
+  // Without its "@", a name could be any word, as in "Note: same here".
+  if first.ends_with(":")
+      and rest is some(vote)
+      and (after_vote(vote) is not none or vote.lower_ascii() == "me too") {
+    return (person(first), vote)
+  }
+
   said = try rest?.strip_prefix("commented")
   if said.starts_with(" out") { return none }
   (person(first), said.strip_prefix(":")?.trim() else "")

@@ -60,7 +60,7 @@ fn word_set(words: Str) -> Set<Text> { Set.of(words.words().list().map(word => T
 pub fn find(line: [Token], own: Id) -> List<Phrase> {
   var phrases = List<Phrase>(), at = 0, unread = 0
   while at < line.size {
-    (found, size) = wording_at(line[at..]) else {
+    (found, size) = (wording_at(line[at..]) else label_at(line, at)) else {
       at += 1
       continue
     }
@@ -104,6 +104,16 @@ fn wording_at(rest: [Token]) -> (Wording, Int)? {
   }
 
   (try wording((try rest.first()).word()), 1)
+}
+
+// That's "Duplicate: #3". Inside a sentence, "the duplicate #3" would mean the opposite.
+fn label_at(line: [Token], at: Int) -> (Wording, Int)? {
+  is_first = at == 0 or line[at - 1].is_before_pause
+  if not is_first or line[at].word() != "duplicate" or line.get(at + 1)?.issue() is none {
+    return none
+  }
+
+  (Wording { relation: :duplicate_of }, 1)
 }
 
 fn last_clause(before: [Token]) -> [Token] {

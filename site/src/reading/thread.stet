@@ -43,10 +43,14 @@ pub fn scope_of(id: Id, home: Str) -> Scope {
 
 pub fn read(id: Id, text: Str, home: Str) -> Reading {
   var reader = Reader { id, scope: scope_of(id, home) }
-  for number, line in lines.split(text) {
+  all = lines.split(text)
+  for number, line in all {
     reader.line_number = number
     if line.is_prose and not line.text.is_blank() { reader.read_line(line.text) }
   }
+
+  // Nothing can follow a last word, so it isn't the badge of another issue.
+  if all.last()?.text.lower_ascii() is some("closed" | "closed.") { reader.note(:state(:finished)) }
 
   Reading {
     state: reader.state(),
@@ -137,6 +141,10 @@ fn Reader.read_links(edit self, line: Str) {
     if phrase.objects.is_empty() { @list_heading = phrase } else { @follow(phrase) }
   }
 
+  if found.all(phrase => phrase.relation != :duplicate_of) and closing.calls_it_a_duplicate(line) {
+    @note(:called_duplicate)
+  }
+
   // A list can run on to the next line, as after "Blocked by #3 and".
   if found.last() is some(last) and last.relation != :duplicate_of {
     rest = words.filter(token => token.start >= last.end)
@@ -184,7 +192,10 @@ fn Reader.follow_duplicate(edit self, phrase: Phrase) -> Meaning {
     }
     :denied => {
       if @original == original { @original = none }
-      if @suspicion == some(:duplicate(original)) { @suspicion = none }
+      if @suspicion is some(:duplicate(guess)) and (guess else original) == original {
+        @suspicion = none
+      }
+
       :denial
     }
   }

@@ -33,6 +33,9 @@ test "an issue that's closed as a duplicate is never read as finished" {
     "Duplicate of #2\nana closed this as completed",
     "Closed as a duplicate of #2\nState: closed",
     "Closed\n@ana: probably a dupe of #2",
+    "Closed\nDuplicate: #2",
+    "Crashes.\nDuplicate of #2\nClosed",
+    "Closed\n@ana: Can't repro but looks like a duplicate of #2",
     "Duplicate of:\n#2\nState: done",
   ] {
     expect state_of(text) == :duplicate("#2")
@@ -42,6 +45,11 @@ test "an issue that's closed as a duplicate is never read as finished" {
     "Closed as duplicate\nState: closed",
     "Closed\nLabels: bug, duplicate",
     "Closed\n@ana: Duplicate.",
+    "Closed\n@ana: This is a duplicate of an older report.",
+    "Closed\nDuplicate of PROJ-12",
+    "Closed\n@ana: Closing, duplicate.",
+    "Closed\n@ana: This looks like a dupe, see #2",
+    "Marked as duplicate by @ana\nState: closed",
   ] {
     expect state_of(text) == :duplicate(none)
   }
@@ -96,4 +104,21 @@ test "a list of blockers can describe each one, and run on to the next line" {
   ] {
     expect links_of(text) == ["#1 after #2", "#1 after #3"]
   }
+}
+
+test "an issue is finished if it only talks about duplicates, or ends in the word" {
+  for text in [
+    "Closed, fixed by #2",
+    "Crashes.\nClosed",
+    "Closed\nSaving makes a duplicate of each row",
+    "Closed\nIt's not a duplicate",
+    "Closed\nThere is a duplicate key",
+    "Closed\nSee the duplicate #2",
+  ] {
+    expect state_of(text) == :finished
+  }
+}
+
+test "a +1 counts even if its name has no @" {
+  expect read("#1", "ana: +1\nbo: Me too\nNote: same here", "").supporters == ["ana", "bo"]
 }
