@@ -1,4 +1,5 @@
 // Cuts an issue's text into pieces, so that the page can show what it read and where.
+import ../rules/board { Board }
 import ../rules/tracker { Id }
 import ./lines
 import ./thread { Mark, Meaning }
@@ -20,6 +21,18 @@ pub fn mark_up(id: Id, text: Str, home: Str) -> List<MarkedLine> {
     named =
       tokens.split(line.text, scope).filter(token => line.is_prose and token.issue() is not none)
     MarkedLine { is_prose: line.is_prose, pieces: cut(line.text, marks[at], named) }
+  })
+}
+
+// Returns the open issues that a survivor's text names outside any phrase, and isn't linked to. One
+// of them could be a blocker, in words that the page doesn't know.
+pub fn loose_ends(board: Board, id: Id) -> List<Id> {
+  issue = board.tracker.issues.get(id) else return []
+  pieces = mark_up(id, issue.text, board.tracker.home).flat_map(line => line.pieces)
+  named =
+    pieces.filter(piece => piece.meaning is none | some(:support)).filter_map(piece => piece.target)
+  Set.of(named.map(other => board.survivor(other))).keys().filter(other => {
+    other != id and board.status(other) is :ready | :blocked and not board.waiters.has(id, other)
   })
 }
 

@@ -1,4 +1,5 @@
 import test_tabs { css, open_tab }
+import ./steps { open_with }
 
 with test_tabs
 
@@ -83,4 +84,13 @@ test "a link that came from a duplicate says so" {
     "#371 Comments in the margin",
   ]
   expect tab.texts(css(".folded-in li")) == ["#254 Paragraphs lose their identity on save"]
+}
+
+test "a ready task points out the open issues that it only mentions" {
+  tab = open_with(
+    "#1 Crash\nNot before #2 lands. See #3, #4 and #9.\n#2 Parser\n#3 Lexer [closed]\n#4 Sync\nNeeds #1"
+  )
+  expect tab.texts(css(".loose-ends")) == [
+    "The text of #1 also mentions #2, still open, though not as a blocker. Have a look before you start.",
+  ]
 }

@@ -2,6 +2,7 @@
 // help.
 import icons { Icon }
 import ../navigation { address_of }
+import ../reading/highlights
 import ../rules/chains
 import ../rules/ranking { Demand }
 import ../rules/tracing
@@ -35,6 +36,7 @@ pub view Verdict(id: Id) {
       }
     }
     if @status == :blocked and not @snags.is_empty() { <Snags snags={@snags}/> }
+    if @status == :ready { <LooseEnds id={@survivor}/> }
   </section>
 }
 
@@ -65,6 +67,18 @@ view Ready(id: Id) {
     " A fix has landed in " <Numbers ids={@fixes}/> ", so it may only need checking."
   }
   if not @freed.is_empty() { " Finishing it lets " <Numbers ids={@freed}/> " start." }
+}
+
+view LooseEnds(id: Id) {
+  live others = highlights.loose_ends(workspace.board, id)
+
+  if not @others.is_empty() {
+    <p class="loose-ends muted">
+      "The text of {id} also mentions "
+      <Numbers ids={@others}/>
+      ", still open, though not as a blocker. Have a look before you start."
+    </p>
+  }
 }
 
 view Lead(task: Demand) {
