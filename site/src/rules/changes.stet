@@ -81,7 +81,11 @@ fn remove(edit tracker: Tracker, id: Id) -> Bool {
 
 // When an issue is pasted again, a state that was set by hand stays, unless the text has a new one.
 pub fn state_after_paste(tracker: Tracker, id: Id, issue: Issue) -> State {
+  // A text that only says "Closed" doesn't turn a duplicate into a finished issue.
+  claim if tracker.issues.get(id)?.state is some(:duplicate(_)) { result is :open | :duplicate(_) }
+
   earlier = tracker.issues.get(id) else return issue.state
+  if earlier.state is :duplicate(_) and issue.state is :finished | :dropped { return earlier.state }
   if earlier.state_in_text == issue.state_in_text { earlier.state } else { issue.state }
 }
 

@@ -1,5 +1,5 @@
 import test_tabs { BrowserTab, css, open_tab }
-import ./steps { answer_on, open_with, ranking_on }
+import ./steps { answer_on, open_with, paste_issues, ranking_on }
 
 with test_tabs
 
@@ -119,4 +119,11 @@ test "a double click makes one change" {
   expect tab.count(css(".blockers li")) == 2
   tab.double_click("Mark finished")
   expect answer_on(tab) == "This is finished, and holds nothing up."
+}
+
+test "pasting a duplicate again as closed doesn't finish it" {
+  tab = open_with(four_issues)
+  pick(tab, "Duplicate of…", "2")
+  paste_issues(tab, "#1 Export crashes\nClosed\nSupporters: ana, bo\nBlocked by #3")
+  expect ranking_on(tab) == ["#3: 4"]
 }
