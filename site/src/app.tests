@@ -68,3 +68,15 @@ test "clicking and typing at random never breaks the page" {
   set_time_limit(120s)
   open_tab("/").run_random_steps(120)
 }
+
+test "a chain of a thousand issues is traced to its end" {
+  set_time_limit(120s)
+  chain =
+    List.filled_by(1000, at => "#{at + 1} Step\nOpened by @user{at % 700}\nBlocked by #{at + 2}")
+  tab = open_tab("/")
+  tab.paste(css("h1"), "{chain.join("\n")}\n#1001 The last step")
+  tab.click("Add 1,001 issues")
+  expect ranking_on(tab) == ["#1001: 700"]
+  expect tab.texts(css(".leads small")) == ["#1001 · 700 people waiting"]
+  expect tab.has_text(css("figcaption"), "977 farther issues are left out.")
+}
