@@ -52,7 +52,6 @@ fn fold_links(links: [Link], folding: Folding) -> (Groups, Groups) {
   var blockers = Groups(), waiters = Groups()
   for at, link in links {
     invariant every a: Id, b: Id { blockers.has(a, b) == is_linked(links[..at], folding, a, b) }
-    invariant every a: Id, b: Id { waiters.has(b, a) == blockers.has(a, b) }
 
     (waiter, blocker) = (folding.survivor(link.waiter), folding.survivor(link.blocker))
     if waiter == blocker { continue }

@@ -34,6 +34,7 @@ pub fn fold(issues: Map<Id, Issue>) -> Folding {
         or (issues.has(other) and issues[other].original() is not none and not _rest.has(other))
     }
 
+    // A merge moves a whole group, so it never parts a duplicate from its original.
     invariant every other, done in issues {
       _rest.has(other) or folding.keeps_together(other, done)
     }
