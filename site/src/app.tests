@@ -80,3 +80,11 @@ test "a chain of a thousand issues is traced to its end" {
   expect tab.texts(css(".leads small")) == ["#1001 · 700 people waiting"]
   expect tab.has_text(css("figcaption"), "977 farther issues are left out.")
 }
+
+test "a task's bar and faces agree with its count" {
+  tab = open_with("#1 Crash\nSupporters: a, b, c, d, e\n#2 Sync\nSupporters: a, b")
+  expect tab.texts(css(".task .more")) == ["+2"]
+  expect tab.count(css(".task .avatar")) == 5
+  widths = [1, 2].map(number => tab.bounding_box(css(".task[href='?issue={number}'] .bar")).width)
+  expect (widths[1] * 100.0 / widths[0]).round() == 40.0
+}

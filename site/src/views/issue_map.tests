@@ -43,3 +43,15 @@ test "a blocker is drawn below its waiter, and a click on it opens it" {
 }
 
 test "an issue with no links has no map" { expect open_tab("/?issue=444").count(css(".map")) == 0 }
+
+test "an arrow's tip touches its blocker, even where a circle makes it point up" {
+  tab = open_tab("/?issue=330")
+  (upper, lower) = (
+    tab.bounding_box(css(".node[href='?issue=330']")),
+    tab.bounding_box(css(".node[href='?issue=333']")),
+  )
+  down = tab.bounding_box(css("[data-ends='#330 #333'] .tip"))
+  up = tab.bounding_box(css("[data-ends='#333 #330'] .tip"))
+  expect (down.y + down.height - lower.y).abs() < 1.0
+  expect (up.y - upper.y - upper.height).abs() < 1.0
+}

@@ -94,3 +94,10 @@ test "a ready task points out the open issues that it only mentions" {
     "The text of #1 also mentions #2, still open, though not as a blocker. Have a look before you start.",
   ]
 }
+
+test "a duplicate shows everyone who waits for its survivor, and a finished issue shows nobody" {
+  tab = open_tab("/?issue=467")
+  expect tab.texts(css(".waiting h2")) == ["15 people waiting"]
+  tab.visit("/?issue=268")
+  expect tab.count(css(".waiting")) == 0
+}

@@ -82,3 +82,13 @@ test "two tabs keep each other's pastes, and neither can undo the other's" {
   first.click("Add 1 issue")
   for tab in [first, second] { expect ranking_on(tab) == ["#1: 0", "#2: 0", "#3: 0"] }
 }
+
+test "the preview says which way each link points" {
+  tab = open_tab("/")
+  tab.paste(
+    css("h1"),
+    "#1 Crash\nClosed as duplicate\nBlocks #2. Fixes #3. Fixed by #4. Also, #5 needs #6.",
+  )
+  expect tab.texts(css(".entry .pill"))
+    == ["duplicate, but of what?", "blocks #2", "fixes #3", "fixed by #4", "#5 blocked by #6"]
+}
