@@ -2,6 +2,7 @@
 import site
 import widgets/dialog
 import widgets/toasts
+import widgets/tooltips
 import ./navigation
 import ./views/all_issues { AllIssues }
 import ./views/issue_page { IssuePage }
@@ -27,6 +28,7 @@ view Page() {
     if paste_dialog.is_open { <PasteDialog/> }
     <dialog.ConfirmDialog/>
     <toasts.ToastList/>
+    <tooltips.Tooltips/>
   </div>
 }
 

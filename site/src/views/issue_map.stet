@@ -49,7 +49,7 @@ view IssueCard(card: Card, is_focus: Bool) {
     aria-current={if is_focus { "true" }}
     href={address_of(card.id)}
     draggable="false"
-    title={title_of(workspace.board, card.id)}
+    data-tip={title_of(workspace.board, card.id)}
     style.left="{card.corner.x / units_per_em}em"
     style.top="{card.corner.y / units_per_em}em"
     style.width="{layout.box_width / units_per_em}em"
@@ -62,7 +62,7 @@ view IssueCard(card: Card, is_focus: Bool) {
         {status_label(card.status)}
       </span>
       if not card.duplicates.is_empty() {
-        <span class="duplicates" title="Folded in: {card.duplicates.join(", ")}">
+        <span class="duplicates" data-tip="Folded in: {card.duplicates.join(", ")}">
           <Icon name={icons.layers_2}/>
           "{card.duplicates.size}"
           <span class="sr-only">" folded in"</span>

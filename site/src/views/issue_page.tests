@@ -1,4 +1,4 @@
-import test_tabs { css, open_tab }
+import test_tabs { css, open_tab, wait }
 import ./steps { open_with }
 
 with test_tabs
@@ -100,4 +100,11 @@ test "a duplicate shows everyone who waits for its survivor, and a finished issu
   expect tab.texts(css(".waiting h2")) == ["15 people waiting"]
   tab.visit("/?issue=268")
   expect tab.count(css(".waiting")) == 0
+}
+
+test "pointing at a marked phrase says how it was read" {
+  tab = open_tab("/?issue=298")
+  tab.hover(css("mark", text: "fixed by"))
+  wait(1s)
+  expect tab.is_visible("Read as: waits for a fix")
 }

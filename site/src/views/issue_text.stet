@@ -41,7 +41,7 @@ pub view IssueText(id: Id, text: Str, home: Str) {
 
 view MarkedPiece(piece: Piece) {
   if piece.meaning is some(meaning) {
-    <mark data-tone={tone(meaning)} title={explanation(meaning)}><Words piece={piece}/></mark>
+    <mark data-tone={tone(meaning)} data-tip={explanation(meaning)}><Words piece={piece}/></mark>
   } else {
     <Words piece={piece}/>
   }

@@ -36,7 +36,7 @@ pub view StatusIcon(status: Status) {
 
 // An issue's number, which leads to it.
 pub view Number(id: Id) {
-  <a class="issue-number" href={address_of(id)} title={title_of(workspace.board, id)}>{id}</a>
+  <a class="issue-number" href={address_of(id)} data-tip={title_of(workspace.board, id)}>{id}</a>
 }
 
 // Writes "#1, #2 and #3".

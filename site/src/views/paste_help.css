@@ -2,4 +2,3 @@ dl { display: block; margin: 0; font-size: 0.875rem; }
 dt { color: var(--foreground); font-weight: 600; }
 dd { margin: 0.1rem 0 0.75rem; color: var(--muted-foreground); line-height: 1.8; }
 code { color: var(--foreground); white-space: nowrap; }
-.command { display: block; padding: 0.4rem 0.6rem; line-height: 1.5; overflow-wrap: anywhere; white-space: normal; user-select: all; }

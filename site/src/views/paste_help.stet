@@ -1,4 +1,5 @@
 // Says what can be pasted.
+import extra/code_view
 
 pub const sample = """
   #1 Export crashes on large files
@@ -39,7 +40,9 @@ pub view PasteHelp() {
     <dt>"State"</dt>
     <dd><Examples all={["State: closed", "Closed as not planned", "Reopened"]}/></dd>
     <dt>"A whole GitHub project"</dt>
-    <dd>"Paste what this prints:" <code class="command">{gh_command}</code></dd>
+    <dd>
+      <code_view.Code text={gh_command} title="Paste what this prints" line_numbers={false} wrap/>
+    </dd>
   </dl>
 }
 

@@ -53,7 +53,7 @@ view Row(waiter: Id, blocker: Id, shown: Id) {
     <button
       class="ghost icon small"
       aria-label="Unlink {shown}"
-      title="Remove this link"
+      data-tip="Remove this link"
       on.click={issue_actions.make(:unlink(waiter, blocker))}
     >
       <Icon name={icons.unlink}/>

@@ -76,7 +76,7 @@ view UndoButtons() {
   <button
     class="ghost icon end"
     aria-label="Undo"
-    title="Undo"
+    data-tip="Undo"
     disabled={not workspace.can_undo}
     on.click={workspace.undo_step()}
   >
@@ -85,7 +85,7 @@ view UndoButtons() {
   <button
     class="ghost icon redo"
     aria-label="Redo"
-    title="Redo"
+    data-tip="Redo"
     disabled={not workspace.can_redo}
     on.click={workspace.redo_step()}
   >
@@ -108,7 +108,7 @@ action start_over(with_example: Bool) {
 }
 
 view StartOverMenu() {
-  <menus.Menu class="ghost icon" aria-label="Start over" title="Start over">
+  <menus.Menu class="ghost icon" aria-label="Start over" data-tip="Start over">
     view label() { <Icon name={icons.eraser}/> }
     <menus.MenuItem on.click={start_over(false)}>"Remove all issues"</menus.MenuItem>
     <menus.MenuItem on.click={start_over(true)}>"Go back to the example"</menus.MenuItem>

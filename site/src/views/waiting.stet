@@ -29,7 +29,7 @@ view Supporters(share: Share) {
     <ul>
       for person in share.people { <li class="person"><Name person={person}/></li> }
       for person in share.repeats {
-        <li class="repeat" title="Already counted"><Name person={person}/></li>
+        <li class="repeat" data-tip="Already counted"><Name person={person}/></li>
       }
     </ul>
   </div>
