@@ -121,6 +121,8 @@ dialog.workbench { width: min(62rem, 100vw - 1.5rem); max-width: none; }
 
 @media (max-width: 44rem) {
   .workbench .sides { grid-template: repeat(2, minmax(0, 1fr)) / minmax(0, 1fr); gap: 0.75rem; }
+  .workbench footer { flex-wrap: wrap; }
+  .workbench footer .lead { flex: 1 0 100%; }
 }
 
 /* Finding an issue */
