@@ -81,9 +81,6 @@ fn remove(edit tracker: Tracker, id: Id) -> Bool {
 
 // When an issue is pasted again, a state that was set by hand stays, unless the text has a new one.
 pub fn state_after_paste(tracker: Tracker, id: Id, issue: Issue) -> State {
-  // A text that only says "Closed" doesn't turn a duplicate into a finished issue.
-  claim if tracker.issues.get(id)?.state is some(:duplicate(_)) { result is :open | :duplicate(_) }
-
   earlier = tracker.issues.get(id) else return issue.state
   if earlier.state is :duplicate(_) and issue.state is :finished | :dropped { return earlier.state }
   if earlier.state_in_text == issue.state_in_text { earlier.state } else { issue.state }
@@ -92,6 +89,11 @@ pub fn state_after_paste(tracker: Tracker, id: Id, issue: Issue) -> State {
 // Adds an issue and the links that were read from it, in place of any earlier version. Links that
 // were made by hand stay.
 pub fn put(edit tracker: Tracker, id: Id, take issue: Issue, links: [Link]) {
+  // A text that only says "Closed" doesn't turn a duplicate into a finished issue.
+  claim if (old tracker).issues.get(id)?.state is some(:duplicate(_)) {
+    tracker.issues.get(id)?.state is some(:open | :duplicate(_))
+  }
+
   issue.state = state_after_paste(tracker, id, issue)
   tracker.issues[id] = issue
   tracker.links.retain(link => link.read_from != id)
