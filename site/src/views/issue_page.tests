@@ -104,6 +104,9 @@ test "a duplicate shows everyone who waits for its survivor, and a finished issu
 
 test "pointing at a marked phrase says how it was read" {
   tab = open_tab("/?issue=298")
+
+  // A scroll hides a tooltip, so the phrase has to be in view already.
+  tab.resize(1280, 1400)
   tab.hover(css("mark", text: "fixed by"))
   wait(1s)
   expect tab.is_visible("Read as: waits for a fix")
