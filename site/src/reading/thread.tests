@@ -122,3 +122,17 @@ test "an issue is finished if it only talks about duplicates, or ends in the wor
 test "a +1 counts even if its name has no @" {
   expect read("#1", "ana: +1\nbo: Me too\nNote: same here", "").supporters == ["ana", "bo"]
 }
+
+test "a list is read under a whole sentence, and to the end of each item" {
+  text = each(
+    "Blocked by the following issues:\n- #2\n- #3",
+    "Blocked by these:\n- #2\n- #3",
+    "This depends on the following:\n- #2\n- #3",
+    "Blocked by:\n1) #2\n2) #3",
+    "Blocked by:\n- #2, #3",
+    "Blocked by:\n- #2\n  which needs a rewrite\n- #3",
+    "Blocked by:\n- #2 for code blocks\n- #3",
+    "- [ ] #2 and #3",
+  )
+  expect links_of(text) == ["#1 after #2", "#1 after #3"]
+}
