@@ -1,0 +1,157 @@
+// Draws what an issue means to say, writes that in the forms that README.md lists, and expects to
+// read the same thing back. No form may leave an issue that waits on an open one in the ranking.
+import json
+import ../rules/board { Board }
+import ../rules/ranking
+import ../rules/tracker { Id, Link, Tracker }
+import ./paste
+
+table Wording | words: Str    | is_waiting: Bool | is_fix: Bool {
+  blocked_by  | "blocked by"  | true             | false
+  depends_on  | "depends on"  | true             | false
+  waiting_on  | "waiting on"  | true             | false
+  needs       | "needs"       | true             | false
+  blocks      | "blocks"      | false            | false
+  fixed_by    | "fixed by"    | true             | true
+  resolved_by | "resolved by" | true             | true
+  fixes       | "fixes"       | false            | true
+  closes      | "closes"      | false            | true
+}
+
+type Mood = stated | guessed | denied
+
+table Opening      | before: Str {
+  bare             | ""
+  pronoun          | "this "
+  after_a_sentence | "Nothing blocks the release. It "
+  after_a_clause   | "It needs thought, and "
+}
+
+table Ending | after: Str {
+  colon      | ":"
+  following  | " the following issues:"
+  these      | " these:  "
+  counted    | " two things:\n"
+  fixes      | " the following fixes:"
+  explained  | " these, which block the release:"
+  bold       | " **the following:**"
+}
+
+table Bullet | marker: Str {
+  dash       | "- "
+  star       | "* "
+  dot        | "1. "
+  bracket    | "2) "
+  box        | "- [ ] "
+  described  | "- the parser, in "
+  wrapped    | "- the parser, which is\n  tracked in "
+}
+
+table Joiner     | between: Str {
+  comma          | ", "
+  word           | " and "
+  ampersand      | " & "
+  bracketed      | " (the parser), and "
+  described      | " - the parser, "
+  loose          | " and the lexer in "
+  before_a_break | " and\n   "
+  after_a_break  | "\n   and "
+}
+
+table Aside         | after: Str {
+  nothing           | ""
+  mention           | " like #99"
+  wording           | " for code blocks"
+  continued         | "\n  which needs a rewrite"
+  continued_mention | "\n  much like #99"
+  paragraph         | "\n\n\tIt has two fixes"
+  introduction      | ", which fixes the following:\n  a hang"
+}
+
+type Source = text | comment | json_body | json_comment
+
+data Item { bullet: Bullet, joiners: List<Joiner>, aside: Aside }
+
+// Returns the list, and the issues that it names, which are numbered from 2.
+fn write_list(items: [Item]) -> (Text, List<Id>) {
+  var text = "", named = List<Id>()
+  for item in items {
+    text.add("\n")
+    for before in [item.bullet.marker] + item.joiners.map(joiner => joiner.between) {
+      id = "#{named.size + 2}"
+      text.add("{before}{id}")
+      named.push(id)
+    }
+
+    text.add(item.aside.after)
+  }
+
+  (text, named)
+}
+
+// Returns a tracker in which #1 says this.
+fn tracker_saying(said: Str, source: Source) -> Tracker {
+  quoted = json.encode(Text(said))
+  text = match source {
+    :text => "#1 Crash\n{said}"
+    :comment => "#1 Crash\nbo commented on May 4\n{said}"
+    :json_body => `{"number": 1, "title": "Crash", "body": ` + quoted + "}"
+    :json_comment => `{"number": 1, "title": "Crash", "comments": [{"body": ` + quoted + "}]}"
+  }
+
+  var tracker = Tracker {}
+  paste.read(text, "").add_to(edit tracker)
+  tracker
+}
+
+fn link_to(other: Id, wording: Wording) -> Link {
+  (waiter, blocker) = if wording.is_waiting { ("#1", other) } else { (other, "#1") }
+  Link { waiter, blocker, is_fix: wording.is_fix, read_from: "#1" }
+}
+
+test "a list gives a link for each issue that its items name, and no other" (
+  opening: Opening,
+  mood: Mood,
+  wording: Wording,
+  ending: Ending,
+  items: List<Item>,
+  source: Source,
+) {
+  (list, named) = write_list(items)
+  (earlier, adverb) = match mood {
+    :stated => ("", "")
+    :guessed => ("", "probably ")
+    :denied => (named.map(id => "{wording.words} {id}\n").join(""), "no longer ")
+  }
+
+  heading = "{opening.before}{adverb}{wording.words}{ending.after}"
+  tracker = tracker_saying("{earlier}{heading}{list}\nRelated:\n- #98", source)
+  counts = mood == :stated or (mood == :guessed and not wording.is_fix)
+  expect tracker.links == if counts { named.map(id => link_to(id, wording)) } else { [] }
+}
+
+test "an issue isn't offered while any one of the blockers that it lists is open" (
+  ending: Ending?,
+  first: Item,
+  others: List<Item>,
+  source: Source,
+  pick: u8,
+) {
+  // Unticked boxes need no heading.
+  heading = ending.map(it => "Blocked by{it.after}") else "Parts"
+  items = ([first] + others).map(item => if ending is none {
+    Item { ..item, bullet: :box }
+  } else {
+    item
+  })
+
+  (list, named) = write_list(items)
+  open = named[Int(pick) % named.size]
+
+  var tracker = tracker_saying("{heading}{list}", source)
+  for id in named {
+    paste.read("{id} Task\n{if id == open { "Open" } else { "Closed" }}", "").add_to(edit tracker)
+  }
+
+  expect ranking.rank(Board(tracker)).map(task => task.id) == [open]
+}
