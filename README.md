@@ -24,13 +24,16 @@ It opens on a made-up project. Follow the report down its map, mark a task finis
 | For | It reads, among others |
 |-|-|
 | A new issue | `#12 Title` at the start of a line. After `---` or at the top, `Title #12` with its state or author below |
-| Blockers | blocked by, depends on, waiting on, needs, blocks, a list under `Blocked by:`, and `- [ ] #3` |
+| Blockers | blocked by, depends on, waiting on, needs, blocks, and `- [ ] #3` |
+| Lists | A list under `Blocked by:`, or under a line that ends in a colon and whose last sentence has a blocker or fix phrase that names no issue, such as `This blocks the following:` |
 | Fixes | fixed by, resolved by, fixes, closes |
 | Duplicates | duplicate of, dupe of, superseded by, in favor of |
 | Supporters | `Opened by @ana`, `@bo: +1`, `@cy: same here`, `+1 from @di`, `Supporters: ed, flo` |
 | State | `Closed` under the title, `State: closed`, `Closed as not planned`, `ana reopened this` |
 
 It also takes the JSON from `gh issue list --json` and `gh pr list --json`. Code blocks, quotations and struck-out text are skipped, and "no longer blocked by #3" takes a link back.
+
+A list's items may have bullets, or be numbered `1.` or `1)`. Each may name several issues, as in `- #2, #3`, and may go on over indented lines. The phrase keeps its direction, and a guess or a denial covers the whole list. A heading inside an item is only for the list that's indented under it. Where "blocks" or "fixes" isn't about this issue, as in `Code blocks look wrong in these:` or `The following issues block this:`, the list isn't linked.
 
 You can finish, reopen, link, unlink, edit and close issues as duplicates by hand. `/` finds an issue, and Ctrl+Z or ⌘Z undoes up to 30 steps, until a reload or a change in another tab.
 

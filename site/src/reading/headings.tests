@@ -29,3 +29,8 @@ test "no text is lost without a word" {
 test "a title or a sentence that happens to end in a phrase doesn't swallow the next issue" {
   expect titles("#1 Update dependencies\n\n#2 Sync\nIt has no blockers\n\n#3 Lexer").size == 3
 }
+
+test "outside a comment, only a bare heading such as \"Blocked by:\" keeps a titled line in its list" {
+  expect titles("#1 Crash\nIt needs the following:\n\n#2 Parser") == ["#1 Crash", "#2 Parser"]
+  expect titles("#1 Crash\nBlocked by:\n- #2 and\n  #3 Lexer") == ["#1 Crash", "#3 Lexer"]
+}

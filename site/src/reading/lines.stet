@@ -1,5 +1,7 @@
 // Tells an issue's own words from the code, quotations and template hints among them.
 
+const blanks = ascii_set(" \t")
+
 pub data Line { text: Str, is_prose: Bool }
 
 pub fn split(text: Str) -> List<Line> {
@@ -31,6 +33,14 @@ fn block_size(lines: [Str]) -> Int? {
 // Returns what follows a list item's bullet or number.
 pub fn list_item(line: Str) -> Str? {
   (marker, some(rest)) = line.trim().cut(' ') else return none
-  is_number = marker.strip_suffix(".")?.to_int() is not none
+  is_number = (marker.strip_suffix(".") else marker.strip_suffix(")"))?.to_int() is not none
   if is_number or marker is "-" | "*" | "+" | "•" { rest.trim() } else { none }
+}
+
+pub fn indent(line: Str) -> Int { line.bytes.skip(0, blanks) }
+
+// The colon may be in bold, as in "**Blocked by these:**".
+pub fn ends_in_colon(line: Str) -> Bool {
+  (_, some(rest)) = line.trim().cut_last(':') else return false
+  rest.bytes.all(c => c is '*' | '_')
 }

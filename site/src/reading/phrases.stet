@@ -54,10 +54,41 @@ const helpers = word_set(
   "is was are a an be been also still now currently really actually exact exactly longer not t no never non isn isnt does doesn doesnt wasn will would possible possibly probably likely might may could as"
 )
 
+// These point at a list, and `counts` can begin to describe one.
+const pointers = word_set("following these those below")
+const counts = word_set("the these those two three four five several some many both all other a an")
+
 fn word_set(words: Str) -> Set<Text> { Set.of(words.words().list().map(word => Text(word))) }
 
 // `own` is the issue that the line is written in.
-pub fn find(line: [Token], own: Id) -> List<Phrase> {
+pub fn find(line: [Token], own: Id) -> List<Phrase> { scan(line, own) }
+
+// Returns the phrase that leads into a list, from the last sentence of a line that ends in a colon.
+// Of several that name no issue, it's the one that ends the line or points at the list, or else the
+// last that doesn't merely describe something, as in "depends on a patch that fixes the crash:".
+pub fn introduction(line: [Token], own: Id) -> Phrase? {
+  sentence = line[(line.find_last_where(token => token.ends_sentence()) else -1) + 1..]
+  open = scan(sentence, own, before_list: true).filter(phrase => phrase.objects.is_empty())
+  last = try open.last()
+  if sentence is [.., before, final] and final.end == last.end and not pointers.has(before.word()) {
+    return last
+  }
+
+  if sentence.last_where(token => pointers.has(token.word())) is some(pointer)
+      and open.last_where(phrase => phrase.end <= pointer.start) is some(pointing) {
+    return pointing
+  }
+
+  open.last_where(phrase => not is_description(sentence, phrase)) else last
+}
+
+fn is_description(sentence: [Token], phrase: Phrase) -> Bool {
+  at = sentence.partition_point(token => token.start < phrase.start)
+  word_before(sentence[..at]) is "that" | "which"
+}
+
+// `before_list` says that a list follows, so that a wording needn't end the line to head it.
+fn scan(line: [Token], own: Id, before_list: Bool = false) -> List<Phrase> {
   var phrases = List<Phrase>(), at = 0, unread = 0
   while at < line.size {
     (found, size) = (wording_at(line[at..]) else label_at(line, at)) else {
@@ -76,7 +107,9 @@ pub fn find(line: [Token], own: Id) -> List<Phrase> {
     end = at + size + used
 
     // A wording with no issue after it only counts as the heading of a list.
-    if not objects.is_empty() or after.is_empty() {
+    may_head = after.is_empty() or (before_list and found.relation != :duplicate_of)
+    is_heading = may_head and not (before_list and is_noun(before, line[at], after))
+    if not objects.is_empty() or is_heading {
       mood = mood_of(before, line[end..], found.relation)
       start = subject?.start else line[at].start
       phrases.push(Phrase {
@@ -88,7 +121,7 @@ pub fn find(line: [Token], own: Id) -> List<Phrase> {
         end: line[end - 1].end,
       })
 
-      unread = end
+      if not objects.is_empty() { unread = end }
     }
 
     at = end
@@ -126,8 +159,26 @@ fn subject_of(clause: [Token]) -> Token? {
   if token.issue() is not none { token } else { none }
 }
 
+fn word_before(before: [Token]) -> Str {
+  before.last_where(token => not helpers.has(token.word()))?.word() else ""
+}
+
+// "Code blocks are cut off in:" and "Remaining fixes for 2.0:" don't say that this issue comes
+// first. A verb begins its clause, or has a subject such as "this" or an object such as "these".
+fn is_noun(clause: [Token], token: Token, after: [Token]) -> Bool {
+  token.word() is "blocks" | "block" | "blocking" | "fixes"
+    and not counts.has(after.first()?.word() else "")
+    and word_before(clause) is not "" | "this" | "it" | "and" | "but" | "that" | "which" | "issue"
+      | "pr" | "one"
+}
+
 // That is how "#3 blocks this" ends.
 fn means_this(after: [Token]) -> Bool { after.first()?.word() is some("this" | "it") }
+
+// Reads the issues that a list item names, from its first one on, as they're read after a wording.
+pub fn joined_issues(item: [Token], relation: Relation) -> (List<Id>, Int) {
+  objects_of(item, Wording { relation, is_loose: true })
+}
 
 // Returns the issues that follow a wording, and how many tokens it took to name them.
 fn objects_of(after: [Token], found: Wording) -> (List<Id>, Int) {

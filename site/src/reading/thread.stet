@@ -3,6 +3,7 @@
 import ../rules/tracker { Id, Link, Person, State }
 import ./closing
 import ./lines
+import ./lists { Lists }
 import ./people
 import ./phrases { Mood, Phrase, Relation }
 import ./references { Scope }
@@ -27,7 +28,7 @@ type Reader {
   line_number: Int = 0,
   is_at_top: Bool = true,
   speaker: Person? = none,
-  list_heading: Phrase? = none,
+  lists: Lists = Lists(),
   closure: State = :open,
   original: Id? = none,
   suspicion: State? = none,  // A guess that it's a duplicate, which counts once it has been closed.
@@ -82,8 +83,13 @@ fn Reader.read_line(edit self, line: Str) {
 
 fn Reader.read_heading(edit self, line: Str) {
   if closing.tag(line.trim()) is some((_, event)) { @note(event) }
-  for phrase in phrases.find(tokens.split(line, @scope), @id) {
+  words = tokens.split(line, @scope)
+  for phrase in phrases.find(words, @id) {
     if phrase.objects.any(object => object != @id) { @follow(phrase) }
+  }
+
+  if lines.ends_in_colon(line) and phrases.introduction(words, @id) is some(heading) {
+    @lists.open(line, heading)
   }
 }
 
@@ -131,40 +137,28 @@ fn Reader.note(edit self, event: closing.Event) {
 fn Reader.read_links(edit self, line: Str) {
   words = tokens.split(line, @scope)
   found = phrases.find(words, @id)
-  if @list_phrase(line, words) is some(item) {
-    @follow(item)
-  } else if lines.list_item(line) is none {
-    @list_heading = none
-  }
-
+  if @lists.read(line, words) is some(item) { @follow(item) }
   for phrase in found {
-    if phrase.objects.is_empty() { @list_heading = phrase } else { @follow(phrase) }
+    if not phrase.objects.is_empty() { @follow(phrase) }
   }
 
   if found.all(phrase => phrase.relation != :duplicate_of) and closing.calls_it_a_duplicate(line) {
     @note(:called_duplicate)
   }
 
+  if @list_heading(line, words, found) is some(heading) { @lists.open(line, heading) }
+}
+
+// Returns the phrase that a line passes on to the list below it. `found` has the line's phrases.
+fn Reader.list_heading(self, line: Str, words: [Token], found: [Phrase]) -> Phrase? {
   // A list can run on to the next line, as after "Blocked by #3 and".
   if found.last() is some(last) and last.relation != :duplicate_of {
     rest = words.filter(token => token.start >= last.end)
-    if not rest.is_empty() and rest.all(token => phrases.is_joiner(token)) { @list_heading = last }
-  }
-}
-
-// Reads an item under a heading such as "Blocked by:". An unticked box that begins with an issue
-// needs no heading, since that's how a large job lists its parts.
-fn Reader.list_phrase(self, line: Str, words: [Token]) -> Phrase? {
-  token = try words.first_where(word => word.issue() is not none)
-  (objects, start, end) = ([try token.issue()], token.start, token.end)
-  lead = line[..start].trim()
-
-  if @list_heading is some(heading) and (lead.is_empty() or lines.list_item(line) is not none) {
-    return Phrase { ..heading, objects, start, end }
+    if not rest.is_empty() and rest.all(token => phrases.is_joiner(token)) { return last }
   }
 
-  if lines.list_item(lead) != "[ ]" { return none }
-  Phrase { relation: :blocked_by, mood: :stated, subject: none, objects, start, end }
+  introduction = if lines.ends_in_colon(line) { phrases.introduction(words, @id) } else { none }
+  introduction else found.last_where(phrase => phrase.objects.is_empty())
 }
 
 fn Reader.follow(edit self, phrase: Phrase) {

@@ -136,3 +136,61 @@ test "a list is read under a whole sentence, and to the end of each item" {
   )
   expect links_of(text) == ["#1 after #2", "#1 after #3"]
 }
+
+test "a list takes the phrase that leads into it, and not another that's in the line" {
+  for heading in [
+    "#1 Crash, blocked by these:",
+    "Waiting on two fixes:",
+    "Depends on a patch that fixes the crash:",
+    "This blocks the release, and depends on the following:",
+    "Blocked by the following, and blocks the release:",
+    "Not blocked by these any more, but depends on:",
+    "Fixes nothing. Blocked by this:",
+  ] {
+    expect links_of("{heading}\n- #2") == ["#1 after #2"]
+  }
+
+  expect links_of("#3 depends on these:\n- #2") == ["#3 after #2"]
+  expect links_of("Needs #2\nNo longer blocked by these dependencies:\n- #2").is_empty()
+}
+
+test "a list isn't linked unless the sentence before its colon has a phrase to spare" {
+  for heading in [
+    "Blocked by legal. Related issues:",
+    "Blocked by the following issues",
+    "Duplicate of the following:",
+    "Code blocks look wrong in these:",
+    "The following issues block this:",
+  ] {
+    expect links_of("{heading}\n- #2").is_empty() and state_of("{heading}\n- #2") == :open
+  }
+
+  expect links_of("Blocked by #3, as found in:\n- #2") == ["#1 after #3"]
+  expect links_of("Remaining fixes for 2.0:\n- [ ] #2") == ["#1 after #2"]
+}
+
+test "a heading inside an item is for that item's own list" {
+  expect links_of("Blocked by:\n- a patch that fixes these:\n  - #5\n- #2")
+    == ["#5 fixed by #1", "#1 after #2"]
+  expect links_of("- [ ] #2, which blocks these:\n  - #5\n- [ ] #3")
+    == ["#1 after #2", "#5 after #1", "#1 after #3"]
+  expect links_of("- [ ] #2 for code blocks\n- [ ] #3 and\n  #4")
+    == ["#1 after #2", "#1 after #3", "#1 after #4"]
+  for text in [
+    "- Blocks:\n  - #5\n- Blocked by:\n  - #2",
+    "- Blocks these:\n- #5\n- Blocked by these:\n- #2",
+    "Blocks:\n - #5\n Blocked by:\n - #2",
+  ] {
+    expect links_of(text) == ["#5 after #1", "#1 after #2"]
+  }
+}
+
+test "a list ends at a line that's no more indented than it is" {
+  expect links_of("  Blocked by:\n  - #2\n  Also see\n  - #5") == ["#1 after #2"]
+}
+
+test "an item's issues are marked on the lines where they stand" {
+  text = "Blocked by these:\n- #2, #3 like #9\n- the lexer (#4)\n  and #5, sadly"
+  expect read("#1", text, "").marks.map(mark => Text(text.lines()[mark.line][mark.start..mark.end]))
+    == ["#2, #3", "#4", "#5"]
+}

@@ -1,0 +1,82 @@
+// Follows the lists in an issue's text from line to line, so that each item gets its heading's
+// phrase.
+import ./lines
+import ./phrases { Phrase }
+import ./tokens { Token }
+
+// An unticked box that begins with an issue needs no heading, since that's how a large job lists
+// its parts.
+const unticked_box =
+  Phrase { relation: :blocked_by, mood: :stated, subject: none, objects: [], start: 0, end: 0 }
+
+// A heading is for the items that are indented by at least `depth`. One that's inside an item is
+// only for that item's own list, so "- #2, which fixes:" doesn't turn the items after it round. A
+// label, such as "- Blocks:", is for the items beside it if it has none of its own.
+type Heading { phrase: Phrase, depth: Int, is_label: Bool = false }
+
+// `words` runs from the latest issue that the item has named, and is empty until it names one.
+// `depth` is how far a bullet has to be indented to be inside it.
+type Item { phrase: Phrase?, depth: Int, words: List<Token> = [] }
+
+pub type Lists {
+  headings: List<Heading>,  // The outermost comes first.
+  item: Item?,
+  margin: Int,  // A line has to be indented by more than this to continue an item.
+}
+
+pub fn Lists.new() -> Lists { Lists { headings: [], item: none, margin: 0 } }
+
+// Takes the next line that isn't blank, and returns what it says as part of an item.
+pub fn Lists.read(edit self, line: Str, words: [Token]) -> Phrase? {
+  indent = lines.indent(line)
+  first = words.find_where(word => word.issue() is not none)
+  lead = first.map(at => line[..words[at].start].trim())
+
+  if lines.list_item(line) is not none or (lead == "" and not @headings.is_empty()) {
+    @begin_item(indent, lines.list_item(lead else "") == "[ ]")
+  } else if indent > @margin and edit @item is some(item) {
+    item.depth = min(item.depth, indent)
+  } else {
+    (@headings, @item) = ([], none)
+  }
+
+  if edit @item is some(item) { item.read(words, first) } else { none }
+}
+
+fn Lists.begin_item(edit self, indent: Int, is_box: Bool) {
+  @margin = if @headings.is_empty() { indent } else { min(@margin, indent) }
+  if edit @headings.last() is some(heading) and heading.is_label {
+    (heading.depth, heading.is_label) = (min(heading.depth, indent), false)
+  }
+
+  while @headings.size > 1 and @headings[@headings.size - 1].depth > indent { _ = @headings.pop() }
+
+  if is_box and @headings.all(heading => heading.depth > indent) { @headings.clear() }
+  phrase = @headings.last()?.phrase else if is_box { some(unticked_box) } else { none }
+  @item = Item { phrase, depth: indent + 1 }
+}
+
+// `first` is where the first issue is among `words`.
+fn Item.read(edit self, words: [Token], first: Int?) -> Phrase? {
+  earlier = @words.size
+  @words.extend(if earlier > 0 { words } else { words[(try first)..] })
+  start = words[try first].start
+  phrase = try @phrase
+
+  (objects, used) = phrases.joined_issues(@words, phrase.relation)
+  if used <= earlier { return none }
+  @words.remove_range(0, used - 1)
+  Phrase { ..phrase, objects, start, end: @words[0].end }
+}
+
+// Notes that the line which was just read heads a list.
+pub fn Lists.open(edit self, line: Str, phrase: Phrase) {
+  item = @item else {
+    (@headings, @margin) = ([Heading { phrase, depth: 0 }], lines.indent(line))
+    return
+  }
+
+  is_bullet = lines.list_item(line) is not none
+  is_label = is_bullet and item.words.is_empty() and lines.ends_in_colon(line)
+  @headings.push(Heading { phrase, depth: item.depth, is_label })
+}
