@@ -194,3 +194,10 @@ test "an item's issues are marked on the lines where they stand" {
   expect read("#1", text, "").marks.map(mark => Text(text.lines()[mark.line][mark.start..mark.end]))
     == ["#2, #3", "#4", "#5"]
 }
+
+test "\"this issue\" doesn't hide the number after it" {
+  text = each("Blocked by this issue: #2", "Depends on this PR #2", "Blocked by this: #2")
+  expect links_of(text) == ["#1 after #2"]
+  expect links_of("Fixed by this PR: #2") == ["#1 fixed by #2"]
+  expect state_of("Closed\nDuplicate of this one: #2") == :duplicate("#2")
+}

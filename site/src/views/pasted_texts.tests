@@ -1,6 +1,6 @@
 // Pastes issues as people really write them, and reads back the work that's offered.
 import test_tabs { BrowserTab, css }
-import ./steps { open_with, ranking_on }
+import ./steps { answer_on, open_with, ranking_on }
 
 with test_tabs
 
@@ -31,4 +31,28 @@ test "an issue holds up the list that it says it blocks" {
   tab = open_crash("This blocks the following:\n- #2\n- #3")
   expect ranking_on(tab) == ["#1: 1"]
   expect tab.texts(css(".task .about")) == ["#1 · holds up 2 issues"]
+}
+
+test "an issue waits on the one that's named after \"this\"" {
+  tab = open_crash(each("Blocked by this issue: #2", "Depends on this PR #2"))
+  expect ranking_on(tab) == ["#2: 1", "#3: 0"]
+}
+
+test "an upstream bug that's named after \"this\" needs untangling" {
+  tab = open_crash("Blocked by this upstream bug: ink/well#9")
+  expect ranking_on(tab) == ["#2: 0", "#3: 0"]
+  expect tab.texts(css("[aria-labelledby=stuck] li"))
+    == ["ink/well#9 hasn't been pasted, so it counts as open."]
+}
+
+test "a duplicate of \"this one\" is folded into it" {
+  tab = open_crash("Closed\nDuplicate of this one: #2")
+  expect answer_on(tab)
+    == "This is a duplicate of #2, which has no open blocker, and can start today."
+  expect ranking_on(tab) == ["#2: 1", "#3: 0"]
+}
+
+test "waiting for \"this\" links nothing, and nor does a list of related issues" {
+  tab = open_crash("I've been waiting for this ever since #2.\nRelated issues:\n- #3")
+  expect ranking_on(tab) == ["#1: 1", "#2: 0", "#3: 0"]
 }
