@@ -158,3 +158,77 @@ test "an issue isn't offered while any one of the blockers that it lists is open
 
   expect ranking.rank(Board(tracker)).map(task => task.id) == [open]
 }
+
+table Noun     | word: Str {
+  issue        | "issue"
+  bug          | "bug"
+  ticket       | "ticket"
+  pr           | "PR"
+  pull_request | "pull request"
+  one          | "one"
+}
+
+table Adjective | word: Str {
+  upstream      | "upstream"
+  hyphenated    | "off-by-one"
+  possessive    | "team's"
+  accented      | "naïve"
+  wording       | "blocking"
+}
+
+table Gap | text: Str {
+  space   | " "
+  colon   | ": "
+  bold    | "**: "
+}
+
+table Spelling | before: Str {
+  number       | "#"
+  project      | "ink/well#"
+  address      | "https://github.com/ink/well/issues/"
+}
+
+type Pointer = plain | colon | described(List<Adjective>, Noun, Gap)
+
+// Returns what's written before an issue's name. At most three words follow "this".
+fn write_pointer(pointer: Pointer) -> Text {
+  match pointer {
+    :plain => ""
+    :colon => "this: "
+    :described(adjectives, noun, gap) => {
+      room = if noun == :pull_request { 1 } else { 2 }
+      words = adjectives[..min(adjectives.size, room)].map(adjective => "{adjective.word} ")
+      "this {words.join("")}{noun.word}{gap.text}"
+    }
+  }
+}
+
+fn id_of(spelling: Spelling, number: Int) -> Id {
+  if spelling == :number { "#{number}" } else { "ink/well#{number}" }
+}
+
+test "a phrase gives a link for each issue that it points at, however it does so" (
+  opening: Opening,
+  wording: Wording,
+  names: List<(Pointer, Spelling)>,
+  source: Source,
+) {
+  var written = List<Text>(), meant = List<Link>()
+  for at, (pointer, spelling) in names {
+    written.push("{write_pointer(pointer)}{spelling.before}{at + 2}")
+    meant.push(link_to(id_of(spelling, at + 2), wording))
+  }
+
+  said = "{opening.before}{wording.words} {written.join(" and ")}. See this issue: #99"
+  expect tracker_saying(said, source).links == meant
+}
+
+test "a duplicate's people reach its original, however it's pointed at" (
+  pointer: Pointer,
+  spelling: Spelling,
+  source: Source,
+) {
+  said = "Supporters: ana\nDuplicate of {write_pointer(pointer)}{spelling.before}2"
+  board = Board(tracker_saying(said, source))
+  expect board.supporters.has(id_of(spelling, 2), "ana")
+}
