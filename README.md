@@ -28,6 +28,7 @@ It opens on a made-up project. Follow the report down its map, mark a task finis
 | Lists | A list under `Blocked by:`, or under a line that ends in a colon and whose last sentence has a blocker or fix phrase that names no issue, such as `This blocks the following:` |
 | Fixes | fixed by, resolved by, fixes, closes |
 | Duplicates | duplicate of, dupe of, superseded by, in favor of |
+| The issue after a phrase | `#3`, `ink/well#3` or its address. It may follow `this:`, or `this` and up to three words that end in issue, bug, ticket, PR, pull request or one, as in `blocked by this upstream bug: #3`. `waiting for this since PR #3` is only a mention |
 | Supporters | `Opened by @ana`, `@bo: +1`, `@cy: same here`, `+1 from @di`, `Supporters: ed, flo` |
 | State | `Closed` under the title, `State: closed`, `Closed as not planned`, `ana reopened this` |
 

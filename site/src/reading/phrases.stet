@@ -41,6 +41,7 @@ table wording(words: Str) -> Wording? {
 }
 
 const longest_loose_gap = 14
+const most_words_after_this = 3
 
 const fillers = word_set("issue issues pr prs pull request bug ticket both the")
 const denials = word_set("not t no never non isnt doesnt")
@@ -98,7 +99,7 @@ fn scan(line: [Token], own: Id, before_list: Bool = false) -> List<Phrase> {
 
     (before, after) = (last_clause(line[unread..at]), line[at + size..])
     subject = subject_of(before)
-    (objects, used) = if subject is not none and means_this(after) {
+    (objects, used) = if subject?.issue() is some(id) and means_this(after, id) {
       ([own], 1)
     } else {
       objects_of(after, found)
@@ -172,8 +173,39 @@ fn is_noun(clause: [Token], token: Token, after: [Token]) -> Bool {
       | "pr" | "one"
 }
 
-// That is how "#3 blocks this" ends.
-fn means_this(after: [Token]) -> Bool { after.first()?.word() is some("this" | "it") }
+// That is how "#3 blocks this" ends. So do "#3 blocks this and PR #4" and "#3 blocks this: #3 has
+// to land first", but "#3 blocks this PR #4" is about #4.
+fn means_this(after: [Token], subject: Id) -> Bool {
+  (id, _) = pointed_at(after) else return after.first()?.word() is some("this" | "it")
+  id == subject or after[1].word() is "and" | "or" | "but"
+}
+
+// Reads "this: #3" or "this upstream bug #3", and returns the issue and how many tokens that took.
+fn pointed_at(rest: [Token]) -> (Id, Int)? {
+  if rest.first()?.word() != "this" { return none }
+
+  var size = 1, word_count = 0
+  while rest.get(size) is some(token) and token.kind is :word(_) {
+    if token.is_after_space { word_count += 1 }
+    if word_count > most_words_after_this or (token.is_after_space and begins_an_aside(token)) {
+      return none
+    }
+
+    size += 1
+  }
+
+  is_pointing = match rest[..size].map(token => token.word()) {
+    [_] => rest[0].is_before_colon
+    [.., "issue" | "bug" | "ticket" | "pr" | "one"] | [.., "pull", "request"] => true
+    else => false
+  }
+
+  if not is_pointing { return none }
+  if rest.get(size)?.kind is some(:open_bracket) { size += 1 }
+  (try rest.get(size)?.issue(), size + 1)
+}
+
+fn begins_an_aside(token: Token) -> Bool { token.word() is "since" | "like" | "see" }
 
 // Reads the issues that a list item names, from its first one on, as they're read after a wording.
 pub fn joined_issues(item: [Token], relation: Relation) -> (List<Id>, Int) {
@@ -199,7 +231,8 @@ fn next_issue(rest: [Token], is_loose: Bool) -> (Id, Int)? {
   for at, token in rest {
     if token.issue() is some(id) { return (id, at + 1) }
     if token.ends_sentence() or token.kind == :comma or wording_at(rest[at..]) is not none { break }
-    if token.word() is "this" | "it" | "since" | "like" | "see" { break }
+    if pointed_at(rest[at..]) is some((id, size)) { return (id, at + size) }
+    if token.word() is "this" | "it" or begins_an_aside(token) { break }
     if not fillers.has(token.word()) and not (is_loose and at < longest_loose_gap) { break }
   }
 

@@ -42,6 +42,37 @@ test "a phrase can be about another issue" {
   expect read("Like #2, blocked by #3") == "this blocked_by #3"
 }
 
+test "\"this\" points at the issue that's named right after it, with its subject and its mood" {
+  expect read("Blocked by this issue (#2)") == "this blocked_by #2"
+  expect read("Blocked by this: PR #2") == "this blocked_by #2"
+  expect read("#3 depends on this PR: #2") == "#3 blocked_by #2"
+  expect read("No longer blocked by this one: #2") == "this blocked_by #2 (denied)"
+  expect read("Is it a duplicate of this bug #2?") == "this duplicate_of #2 (doubted)"
+}
+
+test "otherwise \"this\" is the issue that it's written in" {
+  for line in [
+    "#3 depends on this",
+    "#3 depends on this issue, #2 doesn't",
+    "#3 depends on this and PR #2",
+    "#3 depends on this: #3 needs its parser",
+  ] {
+    expect read(line) == "#3 blocked_by #1"
+  }
+
+  for line in [
+    "Waiting for this #2",
+    "Waiting for this - #2 is similar",
+    "Waiting for this: it broke in #2",
+    "Waiting for this since PR #2",
+    "Waiting for this feature #2",
+    "Waiting for this one. #2 is similar",
+    "Waiting for this very old upstream bug #2",
+  ] {
+    expect read(line) == ""
+  }
+}
+
 test "denials and guesses are told apart from statements" {
   expect read("This isn’t a duplicate of #2") == "this duplicate_of #2 (denied)"
   expect read("I don't think this is a duplicate of #2") == "this duplicate_of #2 (denied)"

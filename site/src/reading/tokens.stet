@@ -3,6 +3,7 @@ import ../rules/tracker { Id }
 import ./references { Scope }
 
 const word_bytes = ascii_set_where(c => c is 'a'..='z' | 'A'..='Z' | '0'..='9')
+const padding = ascii_set(" *_")
 
 pub type Kind =
   | word(Text)  // It's in lower case. An apostrophe splits a word, so "isn't" is "isn" and "t".
@@ -13,8 +14,14 @@ pub type Kind =
   | full_stop
   | question_mark
 
-// A pause is a colon or a dash, as in "No - blocked by #3".
-pub data Token { kind: Kind, start: Int, end: Int, is_before_pause: Bool }
+pub data Token {
+  kind: Kind,
+  start: Int,
+  end: Int,
+  is_after_space: Bool,   // "off-by-one" is three tokens, and only the first comes after a space.
+  is_before_pause: Bool,  // A pause is a colon or a dash, as in "No - blocked by #3".
+  is_before_colon: Bool,
+}
 
 pub fn Token.word(self) -> Str {
   if @kind is :word(word) { word } else { "" }
@@ -41,7 +48,9 @@ pub fn split(line: Str, scope: Scope) -> List<Token> {
         kind: found,
         start,
         end: start + size,
+        is_after_space: line.bytes[(tokens.last()?.end else 0)..start].any(c => c.is_space()),
         is_before_pause: begins_with_pause(line[start + size..]),
+        is_before_colon: line.bytes.get(line.bytes.skip(start + size, padding)) == ':',
       })
     }
 
