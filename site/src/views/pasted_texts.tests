@@ -1,5 +1,5 @@
 // Pastes issues as people really write them, and reads back the work that's offered.
-import test_tabs { BrowserTab, css }
+import test_tabs { BrowserTab, css, open_tab }
 import ./steps { answer_on, open_with, ranking_on }
 
 with test_tabs
@@ -55,4 +55,49 @@ test "a duplicate of \"this one\" is folded into it" {
 test "waiting for \"this\" links nothing, and nor does a list of related issues" {
   tab = open_crash("I've been waiting for this ever since #2.\nRelated issues:\n- #3")
   expect ranking_on(tab) == ["#1: 1", "#2: 0", "#3: 0"]
+}
+
+const thread = """
+  #1 Crash
+  Opened by @ana
+  bo commented on May 4
+  #2 would help here.
+  cy commented on May 5
+  Blocked by #3
+  """
+
+test "a comment that begins with a number leaves that issue alone" {
+  tab = open_with("#2 Parser\nOpened by @bo\n+1 from @cy, @di\n#3 Lexer")
+  tab.click("Paste issues")
+  tab.type("Issue texts", thread)
+  expect tab.texts(css(".entry b")) == ["#1 Crash"]
+
+  tab.click("Add 1 issue")
+  expect ranking_on(tab) == ["#2: 3", "#3: 1"]
+  expect tab.texts(css(".task .title")) == ["Parser", "Lexer"]
+}
+
+const backtrace = """
+  #1 Crash
+  bo commented on May 4
+  #0 0x7f in write ()
+  #1 0x7a in save ()
+  #2 0x7b in main ()
+  Blocked by #4
+  #4 Sync
+  Opened by @di
+  cy commented on May 5
+  +1
+  ---
+  #5 Export
+  """
+
+test "a backtrace in a comment makes up no issues" {
+  tab = open_tab("/")
+  tab.click("Paste issues")
+  tab.type("Issue texts", backtrace)
+  expect tab.texts(css(".entry b")) == ["#1 Crash", "#4 Sync", "#5 Export"]
+
+  tab.click("Add 3 issues")
+  expect ranking_on(tab) == ["#4: 2", "#5: 0"]
 }
