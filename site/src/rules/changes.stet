@@ -94,6 +94,11 @@ pub fn put(edit tracker: Tracker, id: Id, take issue: Issue, links: [Link]) {
     tracker.issues.get(id)?.state is some(:open | :duplicate(_))
   }
 
+  // No other issue's title, text, state or supporters change, whatever the text says.
+  claim every other: Id {
+    other == id or tracker.issues.get(other) == (old tracker).issues.get(other)
+  }
+
   issue.state = state_after_paste(tracker, id, issue)
   tracker.issues[id] = issue
   tracker.links.retain(link => link.read_from != id)

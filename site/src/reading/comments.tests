@@ -1,0 +1,82 @@
+// Draws threads whose comments have lines that look like headings, and pastes them over a tracker
+// that has the issues which those lines name.
+import ../rules/tracker { Tracker }
+import ./paste
+
+table Byline | line: Str {
+  dated      | "bo commented on May 4"
+  recent     | "@bo commented 3 days ago · edited"
+  from_json  | "bo commented:"
+  deleted    | "ghost commented on May 4"
+  handle     | "@bo:"
+}
+
+// Each of these could head an issue.
+table Numbered | before: Str | after: Str {
+  remark       | ""          | " would help here."
+  frame        | ""          | "  0x7f in write ()"
+  label        | ""          | ": same cause"
+  prefixed     | "PR "       | " touches it"
+  markdown     | "## "       | " again"
+  indented     | "  "        | " too"
+  wording      | ""          | " updates the dependencies"
+}
+
+// None of these is what stands under a title, though some look a little like it.
+table Talk  | line: Str {
+  blank     | ""
+  prose     | "Open the file, and it crashes."
+  vote      | "+1"
+  event     | "ana closed this as completed"
+  reopening | "ana reopened this"
+  closing   | "Closing as stale"
+  duplicate | "Duplicate of #2"
+  quotation | "> Closed"
+  byline    | "cy commented on May 5"
+}
+
+// The ways to start an issue after a comment.
+table Start   | above: Str  | below: Str {
+  rule        | "---\n"     | ""
+  spaced_rule | "\n---\n\n" | ""
+  open        | ""          | "\nOpen"
+  closed      | "\n"        | "\n\nClosed"
+  not_planned | ""          | "\nClosed as not planned"
+  state       | ""          | "\nState: in review"
+  author      | ""          | "\nOpened by @di"
+  both        | ""          | "\nMerged · opened by @di"
+}
+
+type Number = Int where 0 <= it <= 3
+type Said = numbered(Numbered, Number) | talk(Talk)
+data Thread { start: Start, byline: Byline, lines: List<Said> }
+
+fn write_comment(thread: Thread) -> Text {
+  lines = thread.lines.map(said => match said {
+    :numbered(form, number) => "\n{form.before}#{number}{form.after}"
+    :talk(talk) => "\n{talk.line}"
+  })
+
+  "{thread.byline.line}{lines.join("")}".trim()
+}
+
+test "each comment stays whole in its own issue, and changes no other" (threads: List<Thread>) {
+  var tracker = Tracker {}
+  paste.read("#1 Parser\nOpened by @ed\n#2 Lexer\nSupporters: flo, gus", "").add_to(edit tracker)
+  before = copy tracker.issues
+
+  var text = ""
+  for at, thread in threads {
+    text.add("{thread.start.above}#{at + 10} Crash{thread.start.below}\n{write_comment(thread)}\n")
+  }
+
+  pasted = paste.read(text, "")
+  pasted.add_to(edit tracker)
+
+  for id, issue in before { expect tracker.issues[id] == issue }
+  expect tracker.issues.size == before.size + threads.size
+  for at, thread in threads {
+    expect tracker.issues["#{at + 10}"].text
+      == "#{at + 10} Crash{thread.start.below}\n{write_comment(thread)}"
+  }
+}
