@@ -23,7 +23,7 @@ It opens on a made-up project. Follow the report down its map, mark a task finis
 
 | For | It reads, among others |
 |-|-|
-| A new issue | `#12 Title` at the start of a line. After `---` or at the top, `Title #12` with its state or author below |
+| A new issue | `#12 Title` at the start of a line. After `---` or at the top, `Title #12` with its state or author below. After a comment, see below |
 | Blockers | blocked by, depends on, waiting on, needs, blocks, and `- [ ] #3` |
 | Lists | A list under `Blocked by:`, or under a line that ends in a colon and whose last sentence has a blocker or fix phrase that names no issue, such as `This blocks the following:` |
 | Fixes | fixed by, resolved by, fixes, closes |
@@ -35,6 +35,13 @@ It opens on a made-up project. Follow the report down its map, mark a task finis
 It also takes the JSON from `gh issue list --json` and `gh pr list --json`. Code blocks, quotations and struck-out text are skipped, and "no longer blocked by #3" takes a link back.
 
 A list's items may have bullets, or be numbered `1.` or `1)`. Each may name several issues, as in `- #2, #3`, and may go on over indented lines. The phrase keeps its direction, and a guess or a denial covers the whole list. A heading inside an item is only for the list that's indented under it. Where "blocks" or "fixes" isn't about this issue, as in `Code blocks look wrong in these:` or `The following issues block this:`, the list isn't linked.
+
+**Once an issue's text has a comment heading** such as `bo commented on May 4`, a line that begins with a number only starts a new issue after `---`, or when the next line that isn't blank gives a state (`Open`, `Closed`, `State: …`) or an author. Otherwise it stays in the text and is read like any other line, and the preview says how many were kept. An event such as `ana closed this` isn't such a state.
+
+The text can't always settle this, so the rule has limits:
+
+- A real issue that follows a comment, with no `---`, state or author, is kept as part of that comment. A comment's line that happens to be followed by a state or an author starts an issue.
+- Before any comment heading, a line such as `#2 Parser` starts an issue even in a backtrace or a list, unless it's in a code block or directly under a bare heading such as `Blocked by:`. Give it a bullet to keep it in a list.
 
 You can finish, reopen, link, unlink, edit and close issues as duplicates by hand. `/` finds an issue, and Ctrl+Z or ⌘Z undoes up to 30 steps, until a reload or a change in another tab.
 
@@ -53,7 +60,7 @@ The brief leaves some things open, and these are the choices made here.
 - "Fixed by" makes an issue wait for its fix. Once that has landed, the issue is offered with a note that it may only need checking. It isn't closed for you.
 - A guessed blocker counts. A guessed duplicate only counts once the issue is closed. Only an issue's own text can make it a duplicate.
 - Another project's #12 is a different issue from this one's. If links name a project in full, the preview asks whether it's yours.
-- Pasting or editing an issue again replaces what was read from it, so a link that you removed comes back if the text still has it. Links that you added stay, and so does a state that you set, unless the text has a new one. A duplicate stays a duplicate if the new text only says that it's closed.
+- A saved issue keeps the links that were read when it was pasted. Pasting or editing it again replaces what was read from it, so a link that you removed comes back if the text still has it. Links that you added stay, and so does a state that you set, unless the text has a new one. A duplicate stays a duplicate if the new text only says that it's closed.
 - A tie in the ranking goes to the task that holds up more issues, and then to the lower number.
 
 ## What's proved, and what's only tested
@@ -62,11 +69,11 @@ These are proved in site/src/rules, for any issues and links. They're about call
 
 - A duplicate always ends up with its original, however long the chain, and nothing else is folded away (folding.stet).
 - A survivor has exactly its own blockers and supporters and those of its duplicates. An issue only counts as finished if its survivor was itself finished (board.stet).
-- Closing an issue as a duplicate changes no other issue, no link and none of its supporters. Pasting a duplicate again never marks it finished (changes.stet).
+- Closing an issue as a duplicate changes no other issue, no link and none of its supporters. Storing a pasted issue changes no other issue's title, text, state or supporters, and pasting a duplicate again never marks it finished (changes.stet).
 - The ranking has each open survivor whose blockers are all finished or not planned, once, and nothing else (board.stet, ranking.stet).
 - A task's people are exactly the supporters of it and of the open issues that wait on it through any chain, each once. No task comes after one that has fewer (chains.stet, ranking.stet).
 
-The rest is only tested: reading text into links, states and names, the order of ties, the other changes, the map, saving, undo, and all that's drawn. The ranking is also compared with a plain model after random changes.
+The rest is only tested: cutting a paste into issues, reading text into links, states and names, the order of ties, the other changes, the map, saving, undo, and all that's drawn. The ranking is also compared with a plain model after random changes. Lists, "this issue" and threads of comments are drawn at random, written out, and have to read back as they were meant.
 
 **The proofs begin where the reading ends.** A blocker that's written in words the page doesn't know isn't a link. So each text is shown with what was read marked in it, and a ready task points out the open issues that its text only mentions. The readers for GitHub's pages and JSON were tested on handwritten samples, and not against GitHub.
 

@@ -25,6 +25,20 @@ pub fn event(line: Str, allows_bare_word: Bool) -> Event? {
   }
 }
 
+// Whether a line gives a state as it stands under a title. An event such as "ana closed this" or
+// "Closing as stale" doesn't, since that follows a comment.
+pub fn is_badge(line: Str) -> Bool {
+  lower = line.lower_ascii()
+  words = words_of(lower)
+  is_state = event(line, true) is some(:state(_) | :reopened)
+  match words {
+    ["state", ..] => is_state or lower.starts_with("state:")
+    ["status", ..] => is_state
+    ["closing", ..] => false
+    else => is_state and state_named(words) is not none
+  }
+}
+
 fn words_of(line: Str) -> List<Str> {
   unicode.split_where(line, c => not unicode.is_word_char(c)).filter(word => not word.is_empty())
 }

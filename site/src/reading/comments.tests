@@ -73,6 +73,8 @@ test "each comment stays whole in its own issue, and changes no other" (threads:
   pasted = paste.read(text, "")
   pasted.add_to(edit tracker)
 
+  expect pasted.kept_lines
+    == threads.sum(thread => thread.lines.count(said => said is :numbered(_, _)))
   for id, issue in before { expect tracker.issues[id] == issue }
   expect tracker.issues.size == before.size + threads.size
   for at, thread in threads {

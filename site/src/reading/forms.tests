@@ -93,11 +93,10 @@ fn write_list(items: [Item]) -> (Text, List<Id>) {
 fn tracker_saying(said: Str, source: Source) -> Tracker {
   quoted = json.encode(Text(said))
 
-  // In a plain paste, a line that begins with a number and goes on starts another issue.
-  plain = said.replace("\n   #", "\n   issue #")
   text = match source {
-    :text => "#1 Crash\n{plain}"
-    :comment => "#1 Crash\nbo commented on May 4\n{plain}"
+    // Outside a comment, a line that begins with a number and goes on starts another issue.
+    :text => "#1 Crash\n{said.replace("\n   #", "\n   issue #")}"
+    :comment => "#1 Crash\nbo commented on May 4\n{said}"
     :json_body => `{"number": 1, "title": "Crash", "body": ` + quoted + "}"
     :json_comment => `{"number": 1, "title": "Crash", "comments": [{"body": ` + quoted + "}]}"
   }

@@ -10,7 +10,8 @@ import ./tokens
 // `text` begins with the heading.
 pub data Section { id: Id, title: Text, text: Text }
 
-pub data Sections { found: List<Section>, skipped_lines: Int }
+// `kept_lines` counts the would-be headings that were kept as part of a comment.
+pub data Sections { found: List<Section>, skipped_lines: Int, kept_lines: Int }
 
 // Under "Blocked by:", a line that begins with a number is an item, and not a new issue.
 type Place = in_text | after_rule | under_list_heading | in_list
@@ -19,26 +20,44 @@ type Place = in_text | after_rule | under_list_heading | in_list
 pub fn split(text: Str, scope: Scope) -> Sections {
   all = lines.split(text)
   var sections = Map<Id, Section>(), current: Id? = none, skipped_lines = 0, place = Place.in_text
+  var commented = Set<Id>(), kept_lines = 0
 
   for at, line in all {
     may_begin = line.is_prose and place is :in_text | :after_rule
     may_trail = current is none or place == :after_rule
     if may_begin and heading(all[at..], scope, may_trail) is some((id, title)) {
-      _ = sections.get_or_insert(id, Section { id, title, text: "" })
-      (current, place) = (id, :in_text)
+      is_in_comments = place != :after_rule and current is some(own) and commented.has(own)
+      if is_in_comments and not has_state_or_author(all[at + 1..]) {
+        kept_lines += 1
+      } else {
+        _ = sections.get_or_insert(id, Section { id, title, text: "" })
+        current = id
+      }
+
+      place = :in_text
     } else {
       place = place_after(line.text.trim(), place, scope)
     }
 
     if current is some(id) {
       sections[id].text.add("{line.text}\n")
+      if line.is_prose and people.is_comment_heading(line.text) { commented.add(id) }
     } else if not line.text.is_blank() {
       skipped_lines += 1
     }
   }
 
   found = sections.values().map(section => Section { ..section, text: tidy(section.text) })
-  Sections { found, skipped_lines }
+  Sections { found, skipped_lines, kept_lines }
+}
+
+// A comment can begin with a number too, as "#2 would help here" and a backtrace do. There, only
+// what comes next shows that a line is a title.
+fn has_state_or_author(below: [Line]) -> Bool {
+  next = below.first_where(line => not line.text.is_blank()) else return false
+  next.is_prose and next.text.split_text("·").list().any(part => {
+    closing.is_badge(part.trim()) or people.author(part.trim()) is not none
+  })
 }
 
 fn tidy(text: Str) -> Text { (text.trim().strip_suffix("\n---") else text).trim() }

@@ -34,3 +34,26 @@ test "outside a comment, only a bare heading such as \"Blocked by:\" keeps a tit
   expect titles("#1 Crash\nIt needs the following:\n\n#2 Parser") == ["#1 Crash", "#2 Parser"]
   expect titles("#1 Crash\nBlocked by:\n- #2 and\n  #3 Lexer") == ["#1 Crash", "#3 Lexer"]
 }
+
+test "a text is split as usual until its own issue has a comment heading" {
+  for above in [
+    "#1 Crash\n@bo: +1",
+    "#1 Crash\nI commented on the old report",
+    "#1 Crash\nNobody commented yet.",
+    "#1 Crash\nAna commented that it's slow",
+    "#1 Crash\n> bo commented on May 4",
+    "#1 Crash\n```\nbo commented on May 4\n```",
+    "bo commented on May 4\n#1 Crash",
+    "#7 Sync\nbo commented on May 4\n---\n#1 Crash",
+  ] {
+    expect titles("{above}\n#2 Parser").last() == "#2 Parser"
+  }
+
+  expect titles("#1 Crash\nbo commented:\n---\n#1 Again\n#2 Parser") == ["#1 Crash"]
+}
+
+test "in a comment, an item under \"Blocked by:\" is never a heading, even above a state" {
+  sections =
+    split("#1 Crash\nbo commented:\nBlocked by:\n#2 Parser\n#3 Lexer\nState: open", Scope {})
+  expect sections.found.size == 1 and sections.kept_lines == 0
+}

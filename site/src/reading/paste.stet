@@ -12,6 +12,7 @@ pub data Paste {
   entries: List<Entry> = [],
   home: Text,
   skipped_lines: Int = 0,
+  kept_lines: Int = 0,
   problem: Text? = none,
 }
 
@@ -30,6 +31,7 @@ pub fn read(text: Str, home: Str) -> Paste {
     entries: sections.found.map(section => entry(section, home)),
     home,
     skipped_lines: sections.skipped_lines,
+    kept_lines: sections.kept_lines,
   }
 }
 

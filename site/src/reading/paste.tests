@@ -62,3 +62,16 @@ test "any jumble of the things that issues say can be read, and each mark is wit
     }
   }
 }
+
+test "a line that's kept in a comment is read like any other" {
+  pasted = read(
+    "#1 Crash\nbo commented on May 4\n#2 would help, but it depends on #3\nBlocked by these:\n#4 Sync",
+    "",
+  )
+  expect pasted.entries.flat_map(entry => entry.links).map(link => "{link.waiter} {link.blocker}")
+    == ["#1 #3", "#1 #4"]
+}
+
+test "a commenter's name doesn't head a list" {
+  expect read("#1 Crash\nneeds-coffee commented:\n#2 would help", "").entries[0].links.is_empty()
+}

@@ -10,12 +10,23 @@ const agreements = [
 // Reads a handle, with or without its "@" and the punctuation round it. A bot isn't anyone.
 pub fn person(word: Str) -> Person? {
   name = unicode.lower(unicode.nfc(unicode.trim_where(word, c => not unicode.is_word_char(c))))
-  if name is "" | "i" | "we" | "you" | "he" | "she" | "they" | "someone" | "ghost" { return none }
+  if name is "" | "someone" | "ghost" or is_pronoun(name) { return none }
   for c in name.chars {
     if not unicode.is_word_char(c) and c is not '-' | '_' | '.' { return none }
   }
 
   name
+}
+
+fn is_pronoun(word: Str) -> Bool { word is "i" | "we" | "you" | "he" | "she" | "they" }
+
+// That's "ana commented on May 3", and not a sentence such as "I commented on the old report".
+pub fn is_comment_heading(line: Str) -> Bool {
+  heading = line.cut_text("·").0.trim()
+  if speaker(heading) is not some((_, "")) { return false }
+  not is_pronoun(heading.cut(' ').0.lower_ascii())
+    and not heading.ends_with(".")
+    and not heading.contains(" commented that ")
 }
 
 // Reads "@ana: some words" or "ana commented on May 3", and returns who it is and what they said.

@@ -157,8 +157,13 @@ fn Reader.list_heading(self, line: Str, words: [Token], found: [Phrase]) -> Phra
     if not rest.is_empty() and rest.all(token => phrases.is_joiner(token)) { return last }
   }
 
-  introduction = if lines.ends_in_colon(line) { phrases.introduction(words, @id) } else { none }
-  introduction else found.last_where(phrase => phrase.objects.is_empty())
+  if lines.ends_in_colon(line)
+      and not people.is_comment_heading(line)
+      and phrases.introduction(words, @id) is some(introduction) {
+    return introduction
+  }
+
+  found.last_where(phrase => phrase.objects.is_empty())
 }
 
 fn Reader.follow(edit self, phrase: Phrase) {

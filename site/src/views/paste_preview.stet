@@ -13,6 +13,11 @@ pub view PastePreview(pasted: Paste, tracker: Tracker) {
       "{pasted.skipped_lines.with_noun("line", "lines")} before the first issue will be left out."
     </p>
   }
+  if pasted.kept_lines > 0 {
+    <p class="alert warning">
+      "{pasted.kept_lines.with_noun("line that looks like a heading was", "lines that look like headings were")} kept as text in a comment. Put --- above one to start a new issue."
+    </p>
+  }
   <ul class="entries">
     for entry in pasted.entries[..min(pasted.entries.size, most_shown)] {
       <EntryRow entry={entry} tracker={tracker}/>

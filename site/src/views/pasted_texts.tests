@@ -71,10 +71,20 @@ test "a comment that begins with a number leaves that issue alone" {
   tab.click("Paste issues")
   tab.type("Issue texts", thread)
   expect tab.texts(css(".entry b")) == ["#1 Crash"]
+  expect tab.texts(css(".reading .alert")) == [
+    "1 line that looks like a heading was kept as text in a comment. Put --- above one to start a new issue.",
+  ]
 
   tab.click("Add 1 issue")
   expect ranking_on(tab) == ["#2: 3", "#3: 1"]
   expect tab.texts(css(".task .title")) == ["Parser", "Lexer"]
+}
+
+test "a rule above a kept line makes it an issue, as the preview says" {
+  tab = open_tab("/")
+  tab.paste(css("h1"), thread.replace("#2 would", "---\n#2 would"))
+  expect tab.texts(css(".entry b")) == ["#1 Crash", "#2 would help here."]
+  expect tab.count(css(".reading .alert")) == 0
 }
 
 const backtrace = """
@@ -97,6 +107,7 @@ test "a backtrace in a comment makes up no issues" {
   tab.click("Paste issues")
   tab.type("Issue texts", backtrace)
   expect tab.texts(css(".entry b")) == ["#1 Crash", "#4 Sync", "#5 Export"]
+  expect tab.has_text(css(".reading .alert"), "3 lines that look like headings were kept as text")
 
   tab.click("Add 3 issues")
   expect ranking_on(tab) == ["#4: 2", "#5: 0"]
