@@ -11,7 +11,7 @@ const unticked_box =
 
 // A heading is for the items that are indented by at least `depth`. One that's inside an item is
 // only for that item's own list, so "- #2, which fixes:" doesn't turn the items after it round. A
-// label, such as "- Blocks:", is for the items beside it if it has none of its own.
+// label, such as "- Blocks:", is for the items beside it if nothing is indented under it.
 type Heading { phrase: Phrase, depth: Int, is_label: Bool = false }
 
 // `words` runs from the latest issue that the item has named, and is empty until it names one.
@@ -36,6 +36,7 @@ pub fn Lists.read(edit self, line: Str, words: [Token]) -> Phrase? {
     @begin_item(indent, lines.list_item(lead else "") == "[ ]")
   } else if indent > @margin and edit @item is some(item) {
     item.depth = min(item.depth, indent)
+    if edit @headings.last() is some(heading) { heading.is_label = false }
   } else {
     (@headings, @item) = ([], none)
   }
@@ -70,13 +71,14 @@ fn Item.read(edit self, words: [Token], first: Int?) -> Phrase? {
 }
 
 // Notes that the line which was just read heads a list.
-pub fn Lists.open(edit self, line: Str, phrase: Phrase) {
+pub fn Lists.open(edit self, line: Str, words: [Token], phrase: Phrase) {
   item = @item else {
     (@headings, @margin) = ([Heading { phrase, depth: 0 }], lines.indent(line))
     return
   }
 
-  is_bullet = lines.list_item(line) is not none
-  is_label = is_bullet and item.words.is_empty() and lines.ends_in_colon(line)
+  is_whole_line = words.all(word => phrase.start <= word.start < phrase.end)
+  stands_apart = if lines.list_item(line) is none { lines.indent(line) <= @margin } else { item.words.is_empty() }
+  is_label = if lines.ends_in_colon(line) { is_whole_line or stands_apart } else { is_whole_line and phrase.subject is none }
   @headings.push(Heading { phrase, depth: item.depth, is_label })
 }

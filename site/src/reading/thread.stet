@@ -89,7 +89,7 @@ fn Reader.read_heading(edit self, line: Str) {
   }
 
   if lines.ends_in_colon(line) and phrases.introduction(words, @id) is some(heading) {
-    @lists.open(line, heading)
+    @lists.open(line, words, heading)
   }
 }
 
@@ -146,7 +146,7 @@ fn Reader.read_links(edit self, line: Str) {
     @note(:called_duplicate)
   }
 
-  if @list_heading(line, words, found) is some(heading) { @lists.open(line, heading) }
+  if @list_heading(line, words, found) is some(heading) { @lists.open(line, words, heading) }
 }
 
 // Returns the phrase that a line passes on to the list below it. `found` has the line's phrases.

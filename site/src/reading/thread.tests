@@ -180,9 +180,25 @@ test "a heading inside an item is for that item's own list" {
     "- Blocks:\n  - #5\n- Blocked by:\n  - #2",
     "- Blocks these:\n- #5\n- Blocked by these:\n- #2",
     "Blocks:\n - #5\n Blocked by:\n - #2",
+    "Blocks:\n- #5\n  Blocked by:\n#2",
+    "- Blocks\n- #5\n- Blocked by\n- #2",
   ] {
     expect links_of(text) == ["#5 after #1", "#1 after #2"]
   }
+}
+
+test "an item that only looks like a heading doesn't take the items beside it" {
+  for item in [
+    "#2 fixes",
+    "#2 fixes the crash:",
+    "#2\n- a patch that fixes the crash:\n  it hangs",
+  ] {
+    expect links_of("Blocked by:\n- {item}\n- #3") == ["#1 after #2", "#1 after #3"]
+  }
+}
+
+test "another issue's list can come straight after this one's" {
+  expect links_of("Blocked by:\n- #2\n#2 depends on these:\n- #3") == ["#1 after #2", "#2 after #3"]
 }
 
 test "a list ends at a line that's no more indented than it is" {
