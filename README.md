@@ -41,7 +41,7 @@ A list's items may have bullets, or be numbered `1.` or `1)`. Each may name seve
 The text can't always settle this, so the rule has limits:
 
 - A real issue that follows a comment, with no `---`, state or author, is kept as part of that comment. A comment's line that happens to be followed by a state or an author starts an issue.
-- Before any comment heading, a line such as `#2 Parser` starts an issue even in a backtrace or a list, unless it's in a code block or directly under a bare heading such as `Blocked by:`. Give it a bullet to keep it in a list.
+- Before any comment heading, a line such as `#2 Parser` starts an issue even in a backtrace or a list, unless it's in a code block or directly under a bare heading such as `Blocked by:`. That goes for an indented line too. Give it a bullet to keep it in a list.
 
 You can finish, reopen, link, unlink, edit and close issues as duplicates by hand. `/` finds an issue, and Ctrl+Z or ⌘Z undoes up to 30 steps, until a reload or a change in another tab.
 
@@ -49,7 +49,8 @@ You can finish, reopen, link, unlink, edit and close issues as duplicates by han
 
 1. **Closing an issue as a duplicate passes its blockers and supporters to the survivor, and never finishes it.** Whatever waited on it now waits on the survivor.
 2. **Each supporter counts once per ranking.**
-3. **An issue with an open blocker is never offered as ready.**
+3. **An issue with an open blocker is never offered as ready.** That includes a blocker that its text names in any of the forms above.
+4. **A line that's kept as part of a comment never changes another issue's title, text or supporters.**
 
 The brief leaves some things open, and these are the choices made here.
 

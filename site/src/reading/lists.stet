@@ -6,8 +6,14 @@ import ./tokens { Token }
 
 // An unticked box that begins with an issue needs no heading, since that's how a large job lists
 // its parts.
-const unticked_box =
-  Phrase { relation: :blocked_by, mood: :stated, subject: none, objects: [], start: 0, end: 0 }
+const unticked_box = Phrase {
+  relation: :blocked_by,
+  mood: :stated,
+  subject: none,
+  objects: [],
+  start: 0,
+  end: 0,
+}
 
 // A heading is for the items that are indented by at least `depth`. One that's inside an item is
 // only for that item's own list, so "- #2, which fixes:" doesn't turn the items after it round. A
@@ -77,8 +83,15 @@ pub fn Lists.open(edit self, line: Str, words: [Token], phrase: Phrase) {
     return
   }
 
+  // "- Blocks" and "- Blocked by these:" are labels, but "- #2 fixes" only describes #2.
   is_whole_line = words.all(word => phrase.start <= word.start < phrase.end)
-  stands_apart = if lines.list_item(line) is none { lines.indent(line) <= @margin } else { item.words.is_empty() }
-  is_label = if lines.ends_in_colon(line) { is_whole_line or stands_apart } else { is_whole_line and phrase.subject is none }
+  is_label = if not lines.ends_in_colon(line) {
+    is_whole_line and phrase.subject is none
+  } else if lines.list_item(line) is none {
+    is_whole_line or lines.indent(line) <= @margin
+  } else {
+    is_whole_line or item.words.is_empty()
+  }
+
   @headings.push(Heading { phrase, depth: item.depth, is_label })
 }

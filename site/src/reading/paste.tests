@@ -47,7 +47,8 @@ test "an address is another project's until that project is known to be this one
 const scraps = [
   "#1", "#2", " Title", "\n", "\n\n", " ", "blocked by ", "duplicate of ", "not ", "blocks ",
   "this", ":", "- ", "[ ] ", "(", ")", "[", "](", "https://github.com/a/b/issues/3", "```", "<!--",
-  "-->", "~~", "---", "@ana", "+1", "👍", "é", "·", "Closed", "?", ",", "\r\n",
+  "-->", "~~", "---", "@ana", "+1", "👍", "é", "·", "Closed", "?", ",", "\r\n", "\n  ", "\n1) ",
+  " and ", " these:", " issue ", "\nbo commented\n",
 ]
 
 test "any jumble of the things that issues say can be read, and each mark is within its line" (

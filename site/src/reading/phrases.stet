@@ -55,9 +55,10 @@ const helpers = word_set(
   "is was are a an be been also still now currently really actually exact exactly longer not t no never non isn isnt does doesn doesnt wasn will would possible possibly probably likely might may could as"
 )
 
-// These point at a list, and `counts` can begin to describe one.
 const pointers = word_set("following these those below")
-const counts = word_set("the these those two three four five several some many both all other a an")
+
+const determiners =
+  word_set("the these those two three four five several some many both all other a an")
 
 fn word_set(words: Str) -> Set<Text> { Set.of(words.words().list().map(word => Text(word))) }
 
@@ -168,7 +169,7 @@ fn word_before(before: [Token]) -> Str {
 // first. A verb begins its clause, or has a subject such as "this" or an object such as "these".
 fn is_noun(clause: [Token], token: Token, after: [Token]) -> Bool {
   token.word() is "blocks" | "block" | "blocking" | "fixes"
-    and not counts.has(after.first()?.word() else "")
+    and not determiners.has(after.first()?.word() else "")
     and word_before(clause) is not "" | "this" | "it" | "and" | "but" | "that" | "which" | "issue"
       | "pr" | "one"
 }
