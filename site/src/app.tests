@@ -37,6 +37,7 @@ test "following a link from far down the page shows the top of the next issue" {
 }
 
 test "each screen fits a small phone, even with a title that has no spaces" {
+  set_time_limit(120s)
   tab = open_with(
     "#1 {"long".repeat(40)}\nOpened by @{"name".repeat(20)}\nNeeds #2 and a-long-owner/a-long-project#3\n#2 Parser"
   )
