@@ -135,3 +135,48 @@ test "a saved issue opens as it was read, and is read afresh when it's edited" {
   tab.click("Save")
   expect ranking_on(tab) == ["#2: 1"]
 }
+
+// Each issue has an author here, so a ranking also shows whose people reach a task.
+fn open_three(lines: Str) -> BrowserTab {
+  open_with(
+    "#1 Crash\nOpened by @ana\n{lines}\n\n---\n#2 Parser\nOpened by @bo\n#3 Lexer\nOpened by @cy"
+  )
+}
+
+test "the issues that are \"blocked by this\" wait on it" {
+  tab = open_three(
+    each(
+      "Issues blocked by this:\n- #2\n- #3",
+      "These are waiting on this one: #2, #3",
+      "Other issues that depend on this:\n- #2\n- #3",
+    )
+  )
+  expect ranking_on(tab) == ["#1: 3"]
+  expect tab.texts(css(".task .about")) == ["#1 · holds up 2 issues"]
+}
+
+test "an issue waits on the ones that \"block this\"" {
+  tab = open_three("The following issues block this:\n- #2\n- #3")
+  expect ranking_on(tab) == ["#2: 2", "#3: 2"]
+}
+
+test "an issue waits on a PR that \"fixes this\"" {
+  tab = open_three("bo commented on May 4\nI opened a PR that fixes this: #2")
+  expect ranking_on(tab) == ["#2: 2", "#3: 1"]
+  expect tab.attribute(css("mark[data-tone=link]"), "data-tip") == "Read as: waits for a fix"
+}
+
+test "the issues that are \"fixed by this PR\" wait on it" {
+  tab = open_three("Issues fixed by this PR:\n- #2")
+  expect ranking_on(tab) == ["#1: 2", "#3: 1"]
+  expect tab.attribute(css("mark[data-tone=link]"), "data-tip") == "Read as: is a fix for"
+}
+
+test "an issue that's \"no longer blocked by this\" is set free" {
+  tab = open_three("Blocks #2 and #3\nIssues no longer blocked by this:\n- #3")
+  expect ranking_on(tab) == ["#1: 2", "#3: 1"]
+}
+
+test "an issue that says it's \"blocked by this PR\" itself waits on that" {
+  expect ranking_on(open_three("This issue is blocked by this PR: #2")) == ["#2: 2", "#3: 1"]
+}
