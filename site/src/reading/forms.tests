@@ -231,3 +231,119 @@ test "a duplicate's people reach its original, however it's pointed at" (
   board = Board(tracker_saying(said, source))
   expect board.supporters.has(id_of(spelling, 2), "ana")
 }
+
+// These stand for the issues that come after the colon.
+table Subject | words: Str {
+  these       | "These"
+  following   | "The following"
+  issues      | "Other issues"
+  prs         | "PRs"
+  pulls       | "### Open pull requests"
+  bugs        | "It's slow. Bugs"
+  tickets     | "@bo: Tickets"
+  tasks       | "- Sub-tasks"
+  things      | "It needs thought, and two things"
+  these_that  | "These that"
+  bugs_which  | "**Bugs** which"
+  issue_that  | "An issue that"
+  pr_that     | "I opened a PR that"
+  pull_which  | "There's a pull request, which"
+  bug_that    | "A bug that"
+  ticket_that | "The ticket that"
+  task_which  | "One task which"
+  thing_that  | "The only thing that"
+}
+
+// `is_waiting` says that the verb's subject is the one that waits.
+table Verb   | helper: Str | words: Str   | is_waiting: Bool | is_fix: Bool {
+  blocked_by | ""          | "blocked by" | true             | false
+  waiting_on | "are "      | "waiting on" | true             | false
+  depend_on  | "also "     | "depend on"  | true             | false
+  needs      | ""          | "needs"      | true             | false
+  block      | ""          | "block"      | false            | false
+  blocking   | "were "     | "blocking"   | false            | false
+  needed_for | "are all "  | "needed for" | false            | false
+  fixed_by   | "are "      | "fixed by"   | true             | true
+  closed_by  | "get "      | "closed by"  | true             | true
+  fixes      | ""          | "fixes"      | false            | true
+  fix        | ""          | "fix"        | false            | true
+  close      | "should "   | "close"      | false            | true
+  resolve    | "do "       | "resolve"    | false            | true
+}
+
+table Adverb | words: Str   | mood: Mood {
+  nothing    | ""           | :stated
+  still      | "still "     | :stated
+  probably   | "probably "  | :guessed
+  maybe      | "maybe "     | :guessed
+  no_longer  | "no longer " | :denied
+  contracted | "aren't "    | :denied
+}
+
+// The issues that follow a colon are on its line, or in a list below.
+type Naming = inline(more: u8) | listed(first: Item, others: List<Item>)
+
+// Returns what follows the colon, and the issues that it names, which are numbered from 2.
+fn write_naming(naming: Naming) -> (Text, List<Id>) {
+  match naming {
+    :inline(more) => {
+      named = List.filled_by(Int(more) % 4 + 1, at => "#{at + 2}")
+      (" {named.join(", ")}", named)
+    }
+    :listed(first, others) => write_list([first] + others)
+  }
+}
+
+fn write_this(words: (List<Adjective>, Noun)?) -> Text {
+  (adjectives, noun) = words else return "this:"
+  write_pointer(:described(adjectives, noun, :colon)).trim()
+}
+
+test "issues that are a phrase's subject are linked as if they'd been written before it" (
+  subject: Subject,
+  adverb: Adverb,
+  verb: Verb,
+  this: (List<Adjective>, Noun)?,
+  naming: Naming,
+  source: Source,
+) {
+  (names, named) = write_naming(naming)
+  meant = named.map(id => {
+    (waiter, blocker) = if verb.is_waiting { (id, "#1") } else { ("#1", id) }
+    Link { waiter, blocker, is_fix: verb.is_fix, read_from: "#1" }
+  })
+
+  // A denial needs links to take back.
+  stated = meant.map(link => {
+    "So {link.waiter} is {if link.is_fix { "fixed" } else { "blocked" }} by {link.blocker}\n"
+  })
+
+  earlier = if adverb.mood == :denied { stated.join("") } else { "" }
+  words = "{verb.helper}{adverb.words}{verb.words}"
+  said = "{earlier}{subject.words} {words} {write_this(this)}{names}\nRelated:\n- #98"
+  counts = adverb.mood == :stated or (adverb.mood == :guessed and not verb.is_fix)
+  expect tracker_saying(said, source).links == if counts { meant } else { [] }
+}
+
+// Adds the named issues as open ones, and returns what's then offered.
+fn offered(take tracker: Tracker, named: [Id]) -> List<Id> {
+  for id in named { paste.read("{id} Task", "").add_to(edit tracker) }
+  ranking.rank(Board(tracker)).map(task => task.id)
+}
+
+test "whichever side of a phrase this issue is on, the blocker is offered and not the blocked" (
+  subject: Subject?,
+  verb: Verb,
+  this: (List<Adjective>, Noun)?,
+  naming: Naming,
+  source: Source,
+) {
+  // These don't go with "This issue".
+  if subject is none and verb is :blocking | :fix | :close | :resolve { return }
+
+  (names, named) = write_naming(naming)
+  said = "{subject?.words else "This issue"} {verb.helper}{verb.words} {write_this(this)}{names}"
+  is_crash_waiting = if subject is none { verb.is_waiting } else { not verb.is_waiting }
+  expect offered(tracker_saying(said, source), named)
+    == if is_crash_waiting { named } else { ["#1"] }
+}
