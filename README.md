@@ -28,13 +28,20 @@ It opens on a made-up project. Follow the report down its map, mark a task finis
 | Lists | A list under `Blocked by:`, or under a line that ends in a colon and whose last sentence has a blocker or fix phrase that names no issue, such as `This blocks the following:` |
 | Fixes | fixed by, resolved by, fixes, closes |
 | Duplicates | duplicate of, dupe of, superseded by, in favor of |
-| The issue after a phrase | `#3`, `ink/well#3` or its address. It may follow `this:`, or `this` and up to three words that end in issue, bug, ticket, PR, pull request or one, as in `blocked by this upstream bug: #3`. `waiting for this since PR #3` is only a mention |
+| The issue after a phrase | `#3`, `ink/well#3` or its address. It may follow `this:`, or `this` and up to three words that end in issue, bug, ticket, PR, pull request or one, as in `blocked by this upstream bug: #3`. `waiting for this since PR #3` is only a mention. For `Issues blocked by this: #3`, see below |
 | Supporters | `Opened by @ana`, `@bo: +1`, `@cy: same here`, `+1 from @di`, `Supporters: ed, flo` |
 | State | `Closed` under the title, `State: closed`, `Closed as not planned`, `ana reopened this` |
 
 It also takes the JSON from `gh issue list --json` and `gh pr list --json`. Code blocks, quotations and struck-out text are skipped, and "no longer blocked by #3" takes a link back.
 
-A list's items may have bullets, or be numbered `1.` or `1)`. Each may name several issues, as in `- #2, #3`, and may go on over indented lines. The phrase keeps its direction, and a guess or a denial covers the whole list. A heading inside an item is only for the list that's indented under it. Where "blocks" or "fixes" isn't about this issue, as in `Code blocks look wrong in these:` or `The following issues block this:`, the list isn't linked.
+A list's items may have bullets, or be numbered `1.` or `1)`. Each may name several issues, as in `- #2, #3`, and may go on over indented lines. The phrase keeps its direction, and a guess or a denial covers the whole list. A heading inside an item is only for the list that's indented under it. Where "blocks" or "fixes" isn't about this issue, as in `Code blocks look wrong in these:`, the list isn't linked.
+
+**In `Issues blocked by this: #2, #3`, the named issues are the subject,** and "this" is the issue that it's written in. So it goes for any blocker or fix phrase that's followed by "this" or "this issue" and the like, and then by a colon, with issues after it or in a list below, when the phrase comes right after:
+
+- "these", "the following", or one of issues, PRs, pull requests, bugs, tickets, tasks and things; or
+- any of those, or its singular, and then "that" or "which", as in `I opened a PR that fixes this: #2`.
+
+Words such as "are", "also" and "no longer" may come between. Here "fix", "close" and "resolve" count like "fixes", and "this task" and "this thing" like "this issue". Guesses and denials work as usual. **The rule goes by these words alone,** and not by what the sentence means. `This issue is blocked by this PR: #2` waits on #2, but so does `Features blocked by this: #2`, and `This is a bug that is fixed by this PR: #2` is read as a fix for #2.
 
 **Once an issue's text has a comment heading** such as `bo commented on May 4`, a line that begins with a number only starts a new issue after `---`, or when the next line that isn't blank gives a state (`Open`, `Closed`, `State: …`) or an author. Otherwise it stays in the text and is read like any other line, and the preview says how many were kept. An event such as `ana closed this` isn't such a state.
 
@@ -49,7 +56,7 @@ You can finish, reopen, link, unlink, edit and close issues as duplicates by han
 
 1. **Closing an issue as a duplicate passes its blockers and supporters to the survivor, and never finishes it.** Whatever waited on it now waits on the survivor.
 2. **Each supporter counts once per ranking.**
-3. **An issue with an open blocker is never offered as ready.** That includes a blocker that its text names in any of the forms above.
+3. **An issue with an open blocker is never offered as ready.** That includes a blocker that its text names in any of the forms above. In each of them, a link points from the issue that waits to the one that it waits on.
 4. **A line that's kept as part of a comment never changes another issue's title, text or supporters.**
 
 The brief leaves some things open, and these are the choices made here.
@@ -74,7 +81,7 @@ These are proved in site/src/rules, for any issues and links. They're about call
 - The ranking has each open survivor whose blockers are all finished or not planned, once, and nothing else (board.stet, ranking.stet).
 - A task's people are exactly the supporters of it and of the open issues that wait on it through any chain, each once. No task comes after one that has fewer (chains.stet, ranking.stet).
 
-The rest is only tested: cutting a paste into issues, reading text into links, states and names, the order of ties, the other changes, the map, saving, undo, and all that's drawn. The ranking is also compared with a plain model after random changes. Lists, "this issue" and threads of comments are drawn at random, written out, and have to read back as they were meant.
+The rest is only tested: cutting a paste into issues, reading text into links, states and names, the order of ties, the other changes, the map, saving, undo, and all that's drawn. The ranking is also compared with a plain model after random changes. Lists, "this issue" on either side of a phrase, and threads of comments are drawn at random, written out, and have to read back as they were meant.
 
 **The proofs begin where the reading ends.** A blocker that's written in words the page doesn't know isn't a link. So each text is shown with what was read marked in it, and a ready task points out the open issues that its text only mentions. The readers for GitHub's pages and JSON were tested on handwritten samples, and not against GitHub.
 

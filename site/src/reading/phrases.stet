@@ -19,8 +19,9 @@ pub data Phrase {
 }
 
 // A loose wording may be some way from its issue, as in "blocked by the rewrite in #3". The others
-// are everyday words, which only count when an issue comes next.
-data Wording { relation: Relation, is_loose: Bool = false }
+// are everyday words, which only count when an issue comes next. A turned one has its subject after
+// it, so "issues blocked by this: #3" has the relation of "blocks #3".
+data Wording { relation: Relation, is_loose: Bool = false, is_turned: Bool = false }
 
 table wording(words: Str) -> Wording? {
   "blocked by" or "blocked on" or "blocked until" => Wording { relation: :blocked_by, is_loose: true }
@@ -40,6 +41,14 @@ table wording(words: Str) -> Wording? {
   else                                       => none
 }
 
+table converse(relation: Relation) -> Relation? {
+  :blocked_by   => :blocks
+  :blocks       => :blocked_by
+  :fixed_by     => :fixes
+  :fixes        => :fixed_by
+  :duplicate_of => none
+}
+
 const longest_loose_gap = 14
 const most_words_after_this = 3
 
@@ -55,6 +64,13 @@ const helpers = word_set(
   "is was are a an be been also still now currently really actually exact exactly longer not t no never non isn isnt does doesn doesnt wasn will would possible possibly probably likely might may could as"
 )
 
+// So can these, and a guess, where the subject is a word such as "issues".
+const more_helpers = word_set(
+  "were weren aren do don did didn have haven has hasn had being get gets got can should must won seem to all both just already yet directly indirectly partly partially potentially"
+)
+
+const singulars = word_set("issue pr bug ticket task thing")
+const plurals = word_set("issues prs bugs tickets tasks things")
 const pointers = word_set("following these those below")
 
 const determiners =
@@ -93,7 +109,7 @@ fn is_description(sentence: [Token], phrase: Phrase) -> Bool {
 fn scan(line: [Token], own: Id, before_list: Bool = false) -> List<Phrase> {
   var phrases = List<Phrase>(), at = 0, unread = 0
   while at < line.size {
-    (found, size) = (wording_at(line[at..]) else label_at(line, at)) else {
+    (found, size) = (turned_at(line, at) else wording_at(line[at..]) else label_at(line, at)) else {
       at += 1
       continue
     }
@@ -110,7 +126,12 @@ fn scan(line: [Token], own: Id, before_list: Bool = false) -> List<Phrase> {
 
     // A wording with no issue after it only counts as the heading of a list.
     may_head = after.is_empty() or (before_list and found.relation != :duplicate_of)
-    is_heading = may_head and not (before_list and is_noun(before, line[at], after))
+    is_heading = if found.is_turned {
+      before_list
+    } else {
+      may_head and not (before_list and is_noun(before, line[at], after))
+    }
+
     if not objects.is_empty() or is_heading {
       mood = mood_of(before, line[end..], found.relation)
       start = subject?.start else line[at].start
@@ -126,7 +147,8 @@ fn scan(line: [Token], own: Id, before_list: Bool = false) -> List<Phrase> {
       if not objects.is_empty() { unread = end }
     }
 
-    at = end
+    // No phrase begins inside the "this blocking bug:" that one points at.
+    at = end + if objects.is_empty() { this_before_colon(after) else 0 } else { 0 }
   }
 
   phrases
@@ -139,6 +161,56 @@ fn wording_at(rest: [Token]) -> (Wording, Int)? {
   }
 
   (try wording((try rest.first()).word()), 1)
+}
+
+// That's "blocked by this:" in "Issues blocked by this: #3". Its size runs to the colon.
+fn turned_at(line: [Token], at: Int) -> (Wording, Int)? {
+  size = try line[at..min(at + 3, line.size)].find_where(token => token.word() == "this")
+  words = line[at..at + size].map(token => token.word()).join(" ")
+  found = try wording(if words is "fix" | "close" | "resolve" { "fixes" } else { words })
+  rest = line[at + size..]
+  this_size = try this_before_colon(rest)
+  if not ends_in_subject(line[..at]) { return none }
+
+  // "A PR that fixes this:" often goes on to say how, as in "the same way as #3".
+  is_loose = found.relation != :fixes or pointed_at(rest) is not none
+  (Wording { relation: try converse(found.relation), is_loose, is_turned: true }, size + this_size)
+}
+
+// Whether the words before a phrase stand for issues that are named later, as "these are" and "a PR
+// that" do. "This issue is" doesn't.
+fn ends_in_subject(before: [Token]) -> Bool {
+  last = before.find_last_where(token => token.is_before_pause or not is_between(token.word()))
+  subject = before[..=(last else return false)]
+  match subject {
+    [.., token] if token.is_before_pause => false
+    [.., comma, which] if comma.kind == :comma and which.word() == "which" =>
+      ends_in_noun(subject[..subject.size - 2])
+    [.., token] if token.word() is "that" | "which" => ends_in_noun(subject[..subject.size - 1])
+    else => ends_in_plural(subject)
+  }
+}
+
+fn is_between(word: Str) -> Bool {
+  helpers.has(word) or more_helpers.has(word) or guesses.has(word)
+}
+
+fn ends_in_noun(words: [Token]) -> Bool { ends_in_plural(words) or ends_in_singular(words) }
+
+fn ends_in_plural(words: [Token]) -> Bool {
+  match last_two(words) {
+    (_, "these") | ("the", "following") | ("pull", "requests") => true
+    (_, word) => plurals.has(word)
+  }
+}
+
+fn ends_in_singular(words: [Token]) -> Bool {
+  (before, word) = last_two(words)
+  singulars.has(word) or (before, word) == ("pull", "request")
+}
+
+fn last_two(words: [Token]) -> (Str, Str) {
+  (words.get(words.size - 2)?.word() else "", words.last()?.word() else "")
 }
 
 // That's "Duplicate: #3". Inside a sentence, "the duplicate #3" would mean the opposite.
@@ -183,27 +255,43 @@ fn means_this(after: [Token], subject: Id) -> Bool {
 
 // Reads "this: #3" or "this upstream bug #3", and returns the issue and how many tokens that took.
 fn pointed_at(rest: [Token]) -> (Id, Int)? {
-  if rest.first()?.word() != "this" { return none }
-
-  var size = 1, word_count = 0
-  while rest.get(size) is some(token) and token.kind is :word(_) {
-    if token.is_after_space { word_count += 1 }
-    if word_count > most_words_after_this or (token.is_after_space and begins_an_aside(token)) {
-      return none
-    }
-
-    size += 1
-  }
-
-  is_pointing = match rest[..size].map(token => token.word()) {
+  this = try this_and_words(rest)
+  is_pointing = match this.map(token => token.word()) {
     [_] => rest[0].is_before_colon
     [.., "issue" | "bug" | "ticket" | "pr" | "one"] | [.., "pull", "request"] => true
     else => false
   }
 
   if not is_pointing { return none }
-  if rest.get(size)?.kind is some(:open_bracket) { size += 1 }
+  size = this.size + if rest.get(this.size)?.kind is some(:open_bracket) { 1 } else { 0 }
   (try rest.get(size)?.issue(), size + 1)
+}
+
+// Measures "this:" or "this upstream bug:".
+fn this_before_colon(rest: [Token]) -> Int? {
+  size = (try (try this_and_words(rest)).find_where(token => token.is_before_colon)) + 1
+  if size == 1 or rest[size - 1].word() == "one" or ends_in_singular(rest[..size]) {
+    size
+  } else {
+    none
+  }
+}
+
+// Returns the "this" that the tokens begin with, and the few words that follow it.
+fn this_and_words(rest: [Token]) -> [Token]? {
+  if rest.first()?.word() != "this" { return none }
+
+  var size = 1, word_count = 0
+  while rest.get(size) is some(token) and token.kind is :word(_) {
+    if token.is_after_space { word_count += 1 }
+    if word_count > most_words_after_this or (token.is_after_space and begins_an_aside(token)) {
+      break
+    }
+
+    size += 1
+  }
+
+  rest[..size]
 }
 
 fn begins_an_aside(token: Token) -> Bool { token.word() is "since" | "like" | "see" }
@@ -232,6 +320,7 @@ fn next_issue(rest: [Token], is_loose: Bool) -> (Id, Int)? {
   for at, token in rest {
     if token.issue() is some(id) { return (id, at + 1) }
     if token.ends_sentence() or token.kind == :comma or wording_at(rest[at..]) is not none { break }
+    if turned_at(rest, at) is not none { break }
     if pointed_at(rest[at..]) is some((id, size)) { return (id, at + size) }
     if token.word() is "this" | "it" or begins_an_aside(token) { break }
     if not fillers.has(token.word()) and not (is_loose and at < longest_loose_gap) { break }

@@ -73,6 +73,40 @@ test "otherwise \"this\" is the issue that it's written in" {
   }
 }
 
+test "after a word such as \"issues\", the issues that follow \"this:\" are the subject" {
+  expect read("Issues blocked by this: #2 and #3") == "this blocks #2 #3"
+  expect read("Issues that block this task: the parser (#2), PR #3") == "this blocked_by #2 #3"
+  expect read("Bugs no longer fixed by this one: issues #2, #3") == "this fixes #2 #3 (denied)"
+  expect read("Will these fix this: #2, #3?") == "this fixed_by #2 #3 (doubted)"
+  expect read("A PR that fixes this: draft PR #2") == "this fixed_by #2"
+  expect read("Waiting on PRs that close this: #2") == "this fixed_by #2"
+  expect read("I have a PR that fixes this: the same way as #2") == ""
+}
+
+test "no other sentence is turned round" {
+  for line in [
+    "This issue is blocked by this PR: #2",
+    "Features blocked by this: #2",
+    "The following issue is blocked by this: #2",
+    "A feature that is blocked by this: #2",
+    "It has issues, blocked by this: #2",
+    "It has issues. Blocked by this: #2",
+    "It has issues and is blocked by this: #2",
+    "Known issues: blocked by this: #2",
+    "These are blocked by this PR #2",
+    "These are blocked by this PR #2: it's slow",
+    "These are blocked by: #2",
+    "Blocked by the fix in #2",
+  ] {
+    expect read(line) == "this blocked_by #2"
+  }
+
+  expect read("These are a duplicate of this one: #2") == "this duplicate_of #2"
+  for line in ["We should fix this: #2", "These fix #2", "These are blocked by this feature: #2"] {
+    expect read(line) == ""
+  }
+}
+
 test "denials and guesses are told apart from statements" {
   expect read("This isn’t a duplicate of #2") == "this duplicate_of #2 (denied)"
   expect read("I don't think this is a duplicate of #2") == "this duplicate_of #2 (denied)"

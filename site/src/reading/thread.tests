@@ -146,6 +146,7 @@ test "a list takes the phrase that leads into it, and not another that's in the 
     "Blocked by the following, and blocks the release:",
     "Not blocked by these any more, but depends on:",
     "Fixes nothing. Blocked by this:",
+    "Depends on this blocking ticket:",
   ] {
     expect links_of("{heading}\n- #2") == ["#1 after #2"]
   }
@@ -160,7 +161,6 @@ test "a list isn't linked unless the sentence before its colon has a phrase to s
     "Blocked by the following issues",
     "Duplicate of the following:",
     "Code blocks look wrong in these:",
-    "The following issues block this:",
   ] {
     expect links_of("{heading}\n- #2").is_empty() and state_of("{heading}\n- #2") == :open
   }

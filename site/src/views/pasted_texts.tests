@@ -163,13 +163,13 @@ test "an issue waits on the ones that \"block this\"" {
 test "an issue waits on a PR that \"fixes this\"" {
   tab = open_three("bo commented on May 4\nI opened a PR that fixes this: #2")
   expect ranking_on(tab) == ["#2: 2", "#3: 1"]
-  expect tab.attribute(css("mark[data-tone=link]"), "data-tip") == "Read as: waits for a fix"
+  expect tab.attribute(css("mark:has(a)"), "data-tip") == "Read as: waits for a fix"
 }
 
 test "the issues that are \"fixed by this PR\" wait on it" {
   tab = open_three("Issues fixed by this PR:\n- #2")
   expect ranking_on(tab) == ["#1: 2", "#3: 1"]
-  expect tab.attribute(css("mark[data-tone=link]"), "data-tip") == "Read as: is a fix for"
+  expect tab.attribute(css("mark:has(a)"), "data-tip") == "Read as: is a fix for"
 }
 
 test "an issue that's \"no longer blocked by this\" is set free" {
