@@ -180,3 +180,12 @@ test "an issue that's \"no longer blocked by this\" is set free" {
 test "an issue that says it's \"blocked by this PR\" itself waits on that" {
   expect ranking_on(open_three("This issue is blocked by this PR: #2")) == ["#2: 2", "#3: 1"]
 }
+
+test "an issue waits on its \"blocking issues\"" {
+  tab = open_three(each("Blocking issues: #2, #3", "### Blocking issues\n- #2\n- #3"))
+  expect ranking_on(tab) == ["#2: 2", "#3: 2"]
+}
+
+test "an issue holds up what it says it's \"blocking\"" {
+  expect ranking_on(open_three("Blocking:\n- #2")) == ["#1: 2", "#3: 1"]
+}
