@@ -347,3 +347,47 @@ test "whichever side of a phrase this issue is on, the blocker is offered and no
   expect offered(tracker_saying(said, source), named)
     == if is_crash_waiting { named } else { ["#1"] }
 }
+
+table Plural | word: Str {
+  issues     | "issues"
+  prs        | "PRs"
+  pulls      | "Pull Requests"
+  bugs       | "bugs"
+  tickets    | "tickets"
+  tasks      | "tasks"
+  things     | "things"
+}
+
+// The ways to write a label at the start of a line. One without a colon can only head a list.
+table Label | before: Str | after: Str {
+  plain     | ""          | ":"
+  bold      | "**"        | ":**"
+  italic    | "_"         | "_:"
+  bullet    | "- "        | ":"
+  numbered  | "1. "       | ":"
+  spoken    | "@jo-ann: " | ":"
+  heading   | "### "      | ""
+  pictured  | "## 🚧 "    | "\n"
+  section   | "## 2) "    | ""
+}
+
+// Returns a label with its issues, and those issues.
+fn write_labeled(words: Str, label: Label, naming: Naming) -> (Text, List<Id>) {
+  (names, named) = write_naming(naming)
+  after = if naming is :inline(_) and not label.after.has(':') { ":" } else { label.after }
+  ("{label.before}{words}{after}{names}", named)
+}
+
+test "\"Blocking issues\" are offered in place of this one, but what it's \"Blocking\" isn't" (
+  plural: Plural?,
+  label: Label,
+  naming: Naming,
+  source: Source,
+) {
+  words = plural.map(it => "Blocking {it.word}") else "Blocking"
+  (said, named) = write_labeled(words, label, naming)
+  tracker = tracker_saying("{said}\nRelated:\n- #98", source)
+  wording = if plural is none { Wording.blocks } else { :blocked_by }
+  expect tracker.links == named.map(id => link_to(id, wording))
+  expect offered(tracker, named) == if plural is none { ["#1"] } else { named }
+}
