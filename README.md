@@ -43,6 +43,8 @@ A list's items may have bullets, or be numbered `1.` or `1)`. Each may name seve
 
 Words such as "are", "also" and "no longer" may come between. Here "fix", "close" and "resolve" count like "fixes", and "this task" and "this thing" like "this issue". Guesses and denials work as usual. **The rule goes by these words alone,** and not by what the sentence means. `This issue is blocked by this PR: #2` waits on #2, but so does `Features blocked by this: #2`, and `This is a bug that is fixed by this PR: #2` is read as a fix for #2.
 
+**`Blocking issues:` lists what this issue waits on.** At the start of a line, "Blocking" and one of those plurals means the same as "Blockers", before a colon or as a heading such as `### Blocking issues`. A bullet, an item's number or `@ana:` may come first, but no other word. `Blocking:`, `Blocking #2` and `This is blocking issues: #2` mean that this issue blocks.
+
 **Once an issue's text has a comment heading** such as `bo commented on May 4`, a line that begins with a number only starts a new issue after `---`, or when the next line that isn't blank gives a state (`Open`, `Closed`, `State: …`) or an author. Otherwise it stays in the text and is read like any other line, and the preview says how many were kept. An event such as `ana closed this` isn't such a state.
 
 The text can't always settle this, so the rule has limits:
@@ -81,7 +83,7 @@ These are proved in site/src/rules, for any issues and links. They're about call
 - The ranking has each open survivor whose blockers are all finished or not planned, once, and nothing else (board.stet, ranking.stet).
 - A task's people are exactly the supporters of it and of the open issues that wait on it through any chain, each once. No task comes after one that has fewer (chains.stet, ranking.stet).
 
-The rest is only tested: cutting a paste into issues, reading text into links, states and names, the order of ties, the other changes, the map, saving, undo, and all that's drawn. The ranking is also compared with a plain model after random changes. Lists, "this issue" on either side of a phrase, and threads of comments are drawn at random, written out, and have to read back as they were meant.
+The rest is only tested: cutting a paste into issues, reading text into links, states and names, the order of ties, the other changes, the map, saving, undo, and all that's drawn. The ranking is also compared with a plain model after random changes. Lists, labels, "this issue" on either side of a phrase, and threads of comments are drawn at random, written out, and have to read back as they were meant.
 
 **The proofs begin where the reading ends.** A blocker that's written in words the page doesn't know isn't a link. So each text is shown with what was read marked in it, and a ready task points out the open issues that its text only mentions. The readers for GitHub's pages and JSON were tested on handwritten samples, and not against GitHub.
 

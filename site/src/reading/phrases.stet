@@ -109,7 +109,10 @@ fn is_description(sentence: [Token], phrase: Phrase) -> Bool {
 fn scan(line: [Token], own: Id, before_list: Bool = false) -> List<Phrase> {
   var phrases = List<Phrase>(), at = 0, unread = 0
   while at < line.size {
-    (found, size) = (turned_at(line, at) else wording_at(line[at..]) else label_at(line, at)) else {
+    (found, size) = (turned_at(line, at)
+        else blockers_at(line[at..], before_list)
+        else wording_at(line[at..])
+        else label_at(line, at)) else {
       at += 1
       continue
     }
@@ -187,7 +190,7 @@ fn ends_in_subject(before: [Token]) -> Bool {
     [.., comma, which] if comma.kind == :comma and which.word() == "which" =>
       ends_in_noun(subject[..subject.size - 2])
     [.., token] if token.word() is "that" | "which" => ends_in_noun(subject[..subject.size - 1])
-    else => ends_in_plural(subject)
+    else => ends_in_several(subject)
   }
 }
 
@@ -195,13 +198,15 @@ fn is_between(word: Str) -> Bool {
   helpers.has(word) or more_helpers.has(word) or guesses.has(word)
 }
 
-fn ends_in_noun(words: [Token]) -> Bool { ends_in_plural(words) or ends_in_singular(words) }
+fn ends_in_noun(words: [Token]) -> Bool { ends_in_several(words) or ends_in_singular(words) }
+
+fn ends_in_several(words: [Token]) -> Bool {
+  last_two(words) is (_, "these") | ("the", "following") or ends_in_plural(words)
+}
 
 fn ends_in_plural(words: [Token]) -> Bool {
-  match last_two(words) {
-    (_, "these") | ("the", "following") | ("pull", "requests") => true
-    (_, word) => plurals.has(word)
-  }
+  (before, word) = last_two(words)
+  plurals.has(word) or (before, word) == ("pull", "requests")
 }
 
 fn ends_in_singular(words: [Token]) -> Bool {
@@ -211,6 +216,16 @@ fn ends_in_singular(words: [Token]) -> Bool {
 
 fn last_two(words: [Token]) -> (Str, Str) {
   (words.get(words.size - 2)?.word() else "", words.last()?.word() else "")
+}
+
+// That's "Blocking issues: #3", or the same words as a heading. Elsewhere "blocking" is a verb, as
+// in "Blocking issues #3 and #4".
+fn blockers_at(rest: [Token], before_list: Bool) -> (Wording, Int)? {
+  if not rest[0].is_first or rest[0].word() != "blocking" or rest[0].is_before_pause { return none }
+  size = if rest.get(1)?.word() == "pull" { 3 } else { 2 }
+  if size > rest.size or not ends_in_plural(rest[..size]) { return none }
+  if not (rest[size - 1].is_before_colon or rest.size == size or before_list) { return none }
+  (try wording("blockers"), size)
 }
 
 // That's "Duplicate: #3". Inside a sentence, "the duplicate #3" would mean the opposite.

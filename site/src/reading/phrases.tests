@@ -107,6 +107,21 @@ test "no other sentence is turned round" {
   }
 }
 
+test "\"blocking\" is a verb, unless it begins a label such as \"Blocking issues:\"" {
+  expect read("Blocking pull requests: #2 and #3") == "this blocked_by #2 #3"
+  for line in [
+    "Blocking #2",
+    "Blocking: #2",
+    "Blocking: issues: #2",
+    "Blocking issue: #2",
+    "Blocking issues #2",
+    "This is blocking issues: #2",
+    "#1 Crash, blocking issues: #2",
+  ] {
+    expect read(line) == "this blocks #2"
+  }
+}
+
 test "denials and guesses are told apart from statements" {
   expect read("This isn’t a duplicate of #2") == "this duplicate_of #2 (denied)"
   expect read("I don't think this is a duplicate of #2") == "this duplicate_of #2 (denied)"

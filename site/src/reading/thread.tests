@@ -147,10 +147,12 @@ test "a list takes the phrase that leads into it, and not another that's in the 
     "Not blocked by these any more, but depends on:",
     "Fixes nothing. Blocked by this:",
     "Depends on this blocking ticket:",
+    "Blocking issues for 2.0:",
   ] {
     expect links_of("{heading}\n- #2") == ["#1 after #2"]
   }
 
+  expect links_of("Blocking these:\n- #2") == ["#2 after #1"]
   expect links_of("#3 depends on these:\n- #2") == ["#3 after #2"]
   expect links_of("Needs #2\nNo longer blocked by these dependencies:\n- #2").is_empty()
 }

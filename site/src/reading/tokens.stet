@@ -1,5 +1,6 @@
 // Splits a line into the words, issues and punctuation that phrases are made of.
 import ../rules/tracker { Id }
+import ./people
 import ./references { Scope }
 
 const word_bytes = ascii_set_where(c => c is 'a'..='z' | 'A'..='Z' | '0'..='9')
@@ -21,6 +22,7 @@ pub data Token {
   is_after_space: Bool,   // "off-by-one" is three tokens, and only the first comes after a space.
   is_before_pause: Bool,  // A pause is a colon or a dash, as in "No - blocked by #3".
   is_before_colon: Bool,
+  is_first: Bool = false,  // It starts the line, but for any "@ana:" or an item's number.
 }
 
 pub fn Token.word(self) -> Str {
@@ -57,7 +59,18 @@ pub fn split(line: Str, scope: Scope) -> List<Token> {
     start += size
   }
 
+  if edit tokens.get(lead_size(line, tokens)) is some(first) { first.is_first = true }
   tokens
+}
+
+// Counts the tokens that come before what a line says.
+fn lead_size(line: Str, tokens: [Token]) -> Int {
+  said = people.speaker(line.trim())?.1 else line.trim()
+  at = tokens.partition_point(token => token.start < line.trim_end().size - said.size)
+  is_numbered = tokens[at..] is [number, mark, ..]
+    and number.word().to_int() is not none
+    and mark.kind is :full_stop | :close_bracket
+  if is_numbered { at + 2 } else { at }
 }
 
 fn begins_with_pause(text: Str) -> Bool {
