@@ -189,3 +189,62 @@ test "an issue waits on its \"blocking issues\"" {
 test "an issue holds up what it says it's \"blocking\"" {
   expect ranking_on(open_three("Blocking:\n- #2")) == ["#1: 2", "#3: 1"]
 }
+
+test "an open issue with a lone \"Duplicates: #2\" isn't folded" {
+  expect ranking_on(open_three("Duplicates: #2")) == ["#1: 1", "#2: 1", "#3: 1"]
+}
+
+test "a closed issue with a lone \"Duplicates: #2\" is folded" {
+  tab = open_three("Closed\nDuplicates: #2")
+  expect answer_on(tab)
+    == "This is a duplicate of #2, which has no open blocker, and can start today."
+  expect ranking_on(tab) == ["#2: 2", "#3: 1"]
+}
+
+const known_duplicates = """
+  #1 Crash
+  Opened by @ana
+  Known duplicates: #2, #3
+  #2 Parser
+  Closed
+  Opened by @bo
+  Duplicate of #1
+  #3 Lexer
+  Closed
+  Opened by @cy
+  Duplicate of #1
+  """
+
+test "a report that lists its duplicates is offered, with everyone's support" {
+  tab = open_with(known_duplicates)
+  expect ranking_on(tab) == ["#1: 3"]
+  expect not tab.is_visible("Needs untangling")
+}
+
+const possible_duplicates = """
+  #1 Crash
+  Closed
+  Opened by @ana
+  bot commented on May 3
+  Possible duplicates:
+  - #2
+  bo commented on May 4
+  Fixed in 2.1
+  ---
+  #2 Parser
+  Opened by @bo
+  #3 Lexer
+  Opened by @cy
+  Blocked by #1
+  """
+
+test "a fixed issue is finished, whatever duplicates a bot suggested" {
+  tab = open_with(possible_duplicates)
+  expect answer_on(tab) == "This is finished, and holds nothing up."
+  expect ranking_on(tab) == ["#2: 1", "#3: 1"]
+}
+
+test "the duplicates that a ready issue lists are pointed out as mentions" {
+  tab = open_three("Possible duplicates: #2, #3")
+  expect tab.has_text(css(".loose-ends"), "The text of #1 also mentions #2 and #3, still open")
+}
