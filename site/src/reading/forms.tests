@@ -90,15 +90,16 @@ fn write_list(items: [Item]) -> (Text, List<Id>) {
 }
 
 // Returns a tracker in which #1 says this.
-fn tracker_saying(said: Str, source: Source) -> Tracker {
+fn tracker_saying(said: Str, source: Source, state: Str = "OPEN") -> Tracker {
   quoted = json.encode(Text(said))
+  fields = `{"number": 1, "title": "Crash", "state": "` + state + `", `
 
   text = match source {
     // Outside a comment, a line that begins with a number and goes on starts another issue.
-    :text => "#1 Crash\n{said.replace("\n   #", "\n   issue #")}"
-    :comment => "#1 Crash\nbo commented on May 4\n{said}"
-    :json_body => `{"number": 1, "title": "Crash", "body": ` + quoted + "}"
-    :json_comment => `{"number": 1, "title": "Crash", "comments": [{"body": ` + quoted + "}]}"
+    :text => "#1 Crash\n{state}\n{said.replace("\n   #", "\n   issue #")}"
+    :comment => "#1 Crash\n{state}\nbo commented on May 4\n{said}"
+    :json_body => fields + `"body": ` + quoted + "}"
+    :json_comment => fields + `"comments": [{"body": ` + quoted + "}]}"
   }
 
   var tracker = Tracker {}
@@ -390,4 +391,59 @@ test "\"Blocking issues\" are offered in place of this one, but what it's \"Bloc
   wording = if plural is none { Wording.blocks } else { :blocked_by }
   expect tracker.links == named.map(id => link_to(id, wording))
   expect offered(tracker, named) == if plural is none { ["#1"] } else { named }
+}
+
+table Listing | words: Str {
+  bare        | "Duplicates"
+  known       | "Known duplicates"
+  possible    | "Possible duplicates"
+  found       | "It needs triage. I found these duplicates"
+  closed      | "Closed as duplicates"
+}
+
+// What's said of the last issue that's listed.
+table Remark | words: Str {
+  nothing    | ""
+  closed     | " (closed as a duplicate)"
+  of_crash   | " (duplicate of #1)"
+  of_another | " (a dupe of #97)"
+}
+
+table Standing | state: Str | said: Str {
+  open         | "OPEN"     | "Blocked by #50"
+  finished     | "CLOSED"   | "Blocks #50"
+  folded       | "CLOSED"   | "Duplicate of #50"
+  suspected    | "CLOSED"   | "Possible duplicate of #50"
+}
+
+test "listing an issue's duplicates changes no state, link or supporter" (
+  standing: Standing,
+  listing: Listing,
+  label: Label,
+  naming: Naming,
+  remark: Remark,
+  source: Source,
+) {
+  (list, named) = write_labeled(listing.words, label, naming)
+
+  // README.md gives this limit, and the next test has it.
+  if listing == :bare and naming is :inline(_) and named.size == 1 and remark == :nothing { return }
+
+  said = "Supporters: ana\n{standing.said}"
+  without = tracker_saying(said, source, state: standing.state)
+  tracker = tracker_saying("{said}\n{list}{remark.words}", source, state: standing.state)
+  expect tracker.issues.map((id, issue) => (id, issue.state, issue.supporters))
+    == without.issues.map((id, issue) => (id, issue.state, issue.supporters))
+  expect tracker.links == without.links
+}
+
+test "a line that's only \"Duplicates: #2\" moves an issue's people just when it's closed" (
+  label: Label,
+  is_closed: Bool,
+  source: Source,
+) {
+  (line, _) = write_labeled("Duplicates", label, :inline(0))
+  state = if is_closed { "CLOSED" } else { "OPEN" }
+  board = Board(tracker_saying("Supporters: ana\n{line}", source, state: state))
+  expect board.supporters.has(if is_closed { "#2" } else { "#1" }, "ana")
 }
