@@ -14,6 +14,8 @@ pub fn event(line: Str, allows_bare_word: Bool) -> Event? {
     ["labels" | "label", ..] if words.has("duplicate") => :called_duplicate
     ["reopened" | "reopening"] | ["reopened" | "reopening", "as" | "this" | "by", ..] => :reopened
     [_, "reopened", "this", ..] => :reopened
+    // That heads a list of other issues.
+    ["closed" | "closing", "as", "duplicates", ..] if words.size == 3 or lower.has(':') => none
     ["closed" | "closing", "as", ..] | ["closed" | "closing", "this", "as", ..] => closed(words)
     [_, "closed", "this"] | [_, "closed", "this", "as" | "on" | "in" | "issue", ..] => closed(words)
     [_]

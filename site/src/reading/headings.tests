@@ -33,6 +33,7 @@ test "a title or a sentence that happens to end in a phrase doesn't swallow the 
 test "outside a comment, only a bare heading such as \"Blocked by:\" keeps a titled line in its list" {
   expect titles("#1 Crash\nIt needs the following:\n\n#2 Parser") == ["#1 Crash", "#2 Parser"]
   expect titles("#1 Crash\nBlocking issues:\n#2 Parser") == ["#1 Crash"]
+  expect titles("#1 Crash\nPossible duplicates:\n#2 Parser") == ["#1 Crash"]
   expect titles("#1 Crash\nIssues blocked by this:\n#2 Parser") == ["#1 Crash", "#2 Parser"]
   expect titles("#1 Crash\nBlocked by:\n- #2 and\n  #3 Lexer") == ["#1 Crash", "#3 Lexer"]
 }

@@ -76,6 +76,11 @@ fn Item.read(edit self, words: [Token], first: Int?) -> Phrase? {
   Phrase { ..phrase, objects, start, end: @words[0].end }
 }
 
+// Whether the line which was just read is part of an item that names a listed duplicate.
+pub fn Lists.is_at_a_duplicate(self) -> Bool {
+  @item is some(item) and item.phrase?.mood is some(:mentioned) and not item.words.is_empty()
+}
+
 // Notes that the line which was just read heads a list.
 pub fn Lists.open(edit self, line: Str, words: [Token], phrase: Phrase) {
   item = @item else {

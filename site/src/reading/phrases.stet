@@ -4,8 +4,10 @@ import ./tokens { Token }
 
 pub type Relation = blocked_by | blocks | fixed_by | fixes | duplicate_of
 
-// A phrase is doubted if it's a question or a guess, as in "possible duplicate of #3".
-pub type Mood = stated | doubted | denied
+// A phrase is doubted if it's a question or a guess, as in "possible duplicate of #3". One that
+// lists duplicates, as "Known duplicates: #3, #4" does, says nothing of this issue, and only
+// mentions the others.
+pub type Mood = stated | doubted | denied | mentioned
 
 // `subject` is none if the phrase is about the issue that it's written in. `objects` is empty if it
 // names no issue, as in "Blocked by:" above a list. `start` and `end` are its place in the line.
@@ -136,7 +138,16 @@ fn scan(line: [Token], own: Id, before_list: Bool = false) -> List<Phrase> {
     }
 
     if not objects.is_empty() or is_heading {
-      mood = mood_of(before, line[end..], found.relation)
+      // In "Duplicates: #3 (a dupe of #1)", the remark is about #3.
+      is_remark = found.relation == :duplicate_of
+        and phrases.last()?.mood is some(:mentioned)
+        and is_in_brackets(line[unread..at])
+      mood = if is_remark {
+        Mood.mentioned
+      } else {
+        listing_mood(line[at], after, used) else mood_of(before, line[end..], found.relation)
+      }
+
       start = subject?.start else line[at].start
       phrases.push(Phrase {
         relation: found.relation,
@@ -363,6 +374,19 @@ fn separator_size(rest: [Token], is_described: Bool) -> Int? {
 
 pub fn is_joiner(token: Token) -> Bool {
   token.kind == :comma or token.word() is "and" | "or" | "but" | "also" | "by" | "on"
+}
+
+// "Duplicates" is a noun before a colon or above a list. But a line that's only "Duplicates: #3"
+// could mean either, so that's a guess. It took `used` tokens of `after` to name an issue.
+fn listing_mood(token: Token, after: [Token], used: Int) -> Mood? {
+  if token.word() != "duplicates" or not (token.is_before_colon or after.is_empty()) { return none }
+  is_alone = token.is_first and used > 0 and after[used..].all(next => next.ends_sentence())
+  if is_alone { :doubted } else { :mentioned }
+}
+
+fn is_in_brackets(before: [Token]) -> Bool {
+  bracket = before.last_where(token => token.kind is :open_bracket | :close_bracket)
+  bracket?.kind is some(:open_bracket)
 }
 
 // Only a plain denial takes a link back. "Is this no longer blocked by #3?" doesn't.

@@ -137,12 +137,20 @@ fn Reader.note(edit self, event: closing.Event) {
 fn Reader.read_links(edit self, line: Str) {
   words = tokens.split(line, @scope)
   found = phrases.find(words, @id)
-  if @lists.read(line, words) is some(item) { @follow(item) }
+  item = @lists.read(line, words)
+  if item is some(phrase) { @follow(phrase) }
+
+  // In a list of duplicates, "- #3, closed as a duplicate" is about #3.
+  is_listed = @lists.is_at_a_duplicate()
   for phrase in found {
-    if not phrase.objects.is_empty() { @follow(phrase) }
+    is_remark =
+      phrase.relation == :duplicate_of and is_listed and phrase.start >= (item?.start else 0)
+    if not phrase.objects.is_empty() and not is_remark { @follow(phrase) }
   }
 
-  if found.all(phrase => phrase.relation != :duplicate_of) and closing.calls_it_a_duplicate(line) {
+  if not is_listed
+      and found.all(phrase => phrase.relation != :duplicate_of)
+      and closing.calls_it_a_duplicate(line) {
     @note(:called_duplicate)
   }
 
@@ -168,7 +176,7 @@ fn Reader.list_heading(self, line: Str, words: [Token], found: [Phrase]) -> Phra
 
 fn Reader.follow(edit self, phrase: Phrase) {
   meaning = if phrase.relation == :duplicate_of {
-    @follow_duplicate(phrase)
+    @follow_duplicate(phrase) else return
   } else {
     @follow_link(phrase)
   }
@@ -176,11 +184,13 @@ fn Reader.follow(edit self, phrase: Phrase) {
   @mark(phrase.start, phrase.end, meaning)
 }
 
-fn Reader.follow_duplicate(edit self, phrase: Phrase) -> Meaning {
+// Returns none for a mere mention, which isn't marked.
+fn Reader.follow_duplicate(edit self, phrase: Phrase) -> Meaning? {
   if (phrase.subject else @id) != @id { return :about_another }
 
   original = phrase.objects[0]
   match phrase.mood {
+    :mentioned => none
     :stated => {
       @original = original
       :link(:duplicate_of)

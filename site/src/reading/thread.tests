@@ -219,3 +219,33 @@ test "\"this issue\" doesn't hide the number after it" {
   expect links_of("Fixed by this PR: #2") == ["#1 fixed by #2"]
   expect state_of("Closed\nDuplicate of this one: #2") == :duplicate("#2")
 }
+
+test "\"duplicates\" is still a verb before a bare number, and a list doesn't hide a real closing" {
+  text = each(
+    "Duplicates #2",
+    "This duplicates this one: #2",
+    "Duplicate of:\n- #2",
+    "Closed\nDuplicates: #2.",
+    "Possible duplicates: #2, #3. Closing as a duplicate of #2",
+    "Possible duplicates:\n- #3\n@ana: Duplicate of #2",
+    "- Duplicates:\n- Duplicate of: #2",
+  )
+  expect state_of(text) == :duplicate("#2")
+}
+
+test "a closed issue stays finished unless \"Duplicates: #2\" is the whole line" {
+  text = each(
+    "Duplicates: #2 and #3",
+    "Duplicates: #2, among others",
+    "This duplicates: #2",
+    "Duplicates:\n#2",
+    "Duplicates:\n- #2 - closed as a duplicate of #1",
+    "Duplicates:\n- #2\n  (a dupe of #9)",
+  )
+  expect state_of("Closed\n{text}") == :finished
+}
+
+test "a list of duplicates inside a list of blockers isn't linked" {
+  expect links_of("Blocked by:\n- #2, which has duplicates:\n  - #5\n- #3")
+    == ["#1 after #2", "#1 after #3"]
+}
