@@ -249,3 +249,16 @@ test "a list of duplicates inside a list of blockers isn't linked" {
   expect links_of("Blocked by:\n- #2, which has duplicates:\n  - #5\n- #3")
     == ["#1 after #2", "#1 after #3"]
 }
+
+test "a label beside a list isn't one of its items" {
+  text = each(
+    "- Blocking issues:\n  - #2\n- Issues blocked by this: #3",
+    "- Blocked by:\n  - #2\n- Blocks: #3\n- Known duplicates: #4, #5",
+    "Dependencies:\n- #2\n- Blocks: #3\n- Duplicates: #4, #5",
+  )
+  expect links_of(text) == ["#1 after #2", "#3 after #1"]
+}
+
+test "an item that only has a phrase's word in it stays in its list" {
+  expect links_of("Blocked by:\n- {each("remove duplicates", "the parser")}: #2") == ["#1 after #2"]
+}
