@@ -447,3 +447,40 @@ test "a line that's only \"Duplicates: #2\" moves an issue's people just when it
   board = Board(tracker_saying("Supporters: ana\n{line}", source, state: state))
   expect board.supporters.has(if is_closed { "#2" } else { "#1" }, "ana")
 }
+
+// `wording` is what the field means, and is none if its issues are only mentioned.
+table Field | label: Str               | wording: Wording? {
+  blockers  | "Blocked by"             | :blocked_by
+  blocking  | "Blocking issues"        | :blocked_by
+  blocks    | "Blocks"                 | :blocks
+  waiters   | "Issues blocked by this" | :blocks
+  fix       | "A PR that fixes this"   | :fixed_by
+  fixed     | "Bugs fixed by this PR"  | :fixes
+  copies    | "Duplicates"             | none
+}
+
+type Filling = blank | on_its_line | nested | beside
+
+test "each field of a form gives its own links, whatever fields are next to it" (
+  fields: List<(Field, Filling)>,
+  has_bullets: Bool,
+  source: Source,
+) {
+  var said = "", meant = List<Link>()
+  for at, (field, filling) in fields {
+    (first, second) = ("#{2 * at + 2}", "#{2 * at + 3}")
+    said.add("{if has_bullets { "- " } else { "" }}{field.label}:")
+    said.add(match filling {
+      :blank => "\n"
+      :on_its_line => " {first}, {second}\n"
+      :nested => "\n  - {first}\n  - {second}\n"
+      :beside => "\n- {first}\n- {second}\n"
+    })
+
+    if filling != :blank and field.wording is some(wording) {
+      meant.extend([link_to(first, wording), link_to(second, wording)])
+    }
+  }
+
+  expect tracker_saying(said, source).links == meant
+}
