@@ -34,7 +34,7 @@ It opens on a made-up project. Follow the report down its map, mark a task finis
 
 It also takes the JSON from `gh issue list --json` and `gh pr list --json`. Code blocks, quotations and struck-out text are skipped, and "no longer blocked by #3" takes a link back.
 
-A list's items may have bullets, or be numbered `1.` or `1)`. Each may name several issues, as in `- #2, #3`, and may go on over indented lines. The phrase keeps its direction, and a guess or a denial covers the whole list. A heading inside an item is only for the list that's indented under it. Where "blocks" or "fixes" isn't about this issue, as in `Code blocks look wrong in these:`, the list isn't linked.
+A list's items may have bullets, or be numbered `1.` or `1)`. Each may name several issues, as in `- #2, #3`, and may go on over indented lines. The phrase keeps its direction, and a guess or a denial covers the whole list. A heading inside an item is only for the list that's indented under it, and an item with a label of its own, such as `- Blocks: #3`, doesn't take its list's phrase. Where "blocks" or "fixes" isn't about this issue, as in `Code blocks look wrong in these:`, the list isn't linked.
 
 **In `Issues blocked by this: #2, #3`, the named issues are the subject,** and "this" is the issue that it's written in. So it goes for any blocker or fix phrase that's followed by "this" or "this issue" and the like, and then by a colon, with issues after it or in a list below, when the phrase comes right after:
 

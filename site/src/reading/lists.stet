@@ -18,7 +18,7 @@ const unticked_box = Phrase {
 // A heading is for the items that are indented by at least `depth`. One that's inside an item is
 // only for that item's own list, so "- #2, which fixes:" doesn't turn the items after it round. A
 // label, such as "- Blocks:", is for the items beside it if nothing is indented under it.
-type Heading { phrase: Phrase, depth: Int, is_label: Bool = false }
+type Heading { phrase: Phrase, depth: Int, is_label: Bool = false, has_items: Bool = false }
 
 // `words` runs from the latest issue that the item has named, and is empty until it names one.
 // `depth` is how far a bullet has to be indented to be inside it.
@@ -32,14 +32,19 @@ pub type Lists {
 
 pub fn Lists.new() -> Lists { Lists { headings: [], item: none, margin: 0 } }
 
-// Takes the next line that isn't blank, and returns what it says as part of an item.
-pub fn Lists.read(edit self, line: Str, words: [Token]) -> Phrase? {
+// Takes the next line that isn't blank, and returns what it says as part of an item. `found` has
+// the line's phrases.
+pub fn Lists.read(edit self, line: Str, words: [Token], found: [Phrase]) -> Phrase? {
   indent = lines.indent(line)
   first = words.find_where(word => word.issue() is not none)
   lead = first.map(at => line[..words[at].start].trim())
 
   if lines.list_item(line) is not none or (lead == "" and not @headings.is_empty()) {
     @begin_item(indent, lines.list_item(lead else "") == "[ ]")
+    if first is some(at)
+        and found.any(own => own.is_label and own.start < words[at].start < own.end) {
+      @item = Item { phrase: none, depth: indent + 1 }
+    }
   } else if indent > @margin and edit @item is some(item) {
     item.depth = min(item.depth, indent)
     if edit @headings.last() is some(heading) { heading.is_label = false }
@@ -56,7 +61,14 @@ fn Lists.begin_item(edit self, indent: Int, is_box: Bool) {
     (heading.depth, heading.is_label) = (min(heading.depth, indent), false)
   }
 
-  while @headings.size > 1 and @headings[@headings.size - 1].depth > indent { _ = @headings.pop() }
+  // The only heading there is may have its list beside it, until it has had one under it.
+  while @headings.last() is some(last)
+      and last.depth > indent
+      and (@headings.size > 1 or last.has_items) {
+    _ = @headings.pop()
+  }
+
+  if edit @headings.last() is some(heading) and heading.depth <= indent { heading.has_items = true }
 
   if is_box and @headings.all(heading => heading.depth > indent) { @headings.clear() }
   phrase = @headings.last()?.phrase else if is_box { some(unticked_box) } else { none }

@@ -18,6 +18,7 @@ pub data Phrase {
   objects: List<Id>,
   start: Int,
   end: Int,
+  is_label: Bool = false,  // It's a field of its own, as "- Blocks: #3" is, even in another's list.
 }
 
 // A loose wording may be some way from its issue, as in "blocked by the rewrite in #3". The others
@@ -156,6 +157,7 @@ fn scan(line: [Token], own: Id, before_list: Bool = false) -> List<Phrase> {
         objects,
         start,
         end: line[end - 1].end,
+        is_label: found.is_turned or (line[at].is_first and line[at + size - 1].is_before_colon),
       })
 
       if not objects.is_empty() { unread = end }

@@ -137,7 +137,7 @@ fn Reader.note(edit self, event: closing.Event) {
 fn Reader.read_links(edit self, line: Str) {
   words = tokens.split(line, @scope)
   found = phrases.find(words, @id)
-  item = @lists.read(line, words)
+  item = @lists.read(line, words, found)
   if item is some(phrase) { @follow(phrase) }
 
   // In a list of duplicates, "- #3, closed as a duplicate" is about #3.
