@@ -262,3 +262,17 @@ test "a label beside a list isn't one of its items" {
 test "an item that only has a phrase's word in it stays in its list" {
   expect links_of("Blocked by:\n- {each("remove duplicates", "the parser")}: #2") == ["#1 after #2"]
 }
+
+test "a heading that only ends in \"duplicates\" still has its list of blockers" {
+  heading = each(
+    "Depends on two PRs that remove duplicates:",
+    "Blocked by the following, which are duplicates:",
+    "Blocked by these duplicates:",
+  )
+  expect links_of("{heading}\n- #2") == ["#1 after #2"]
+}
+
+test "a list of duplicates isn't taken by a phrase that was over before it" {
+  heading = each("Needs triage, possible duplicates:", "Needs triage - these are duplicates:")
+  expect links_of("{heading}\n- #2").is_empty() and state_of("Closed\n{heading}\n- #2") == :finished
+}
