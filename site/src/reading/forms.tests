@@ -35,6 +35,8 @@ table Ending | after: Str {
   fixes      | " the following fixes:"
   explained  | " these, which block the release:"
   bold       | " **the following:**"
+  deduping   | " two changes that remove duplicates:"
+  duplicated | " these, which are duplicates:"
 }
 
 table Bullet | marker: Str {
