@@ -45,7 +45,7 @@ Words such as "are", "also" and "no longer" may come between. Here "fix", "close
 
 **`Blocking issues:` lists what this issue waits on.** At the start of a line, "Blocking" and one of those plurals means the same as "Blockers", before a colon or as a heading such as `### Blocking issues`. A bullet, an item's number or `@ana:` may come first, but no other word. `Blocking:`, `Blocking #2` and `This is blocking issues: #2` mean that this issue blocks.
 
-**`Known duplicates: #2, #3` folds nothing,** in either direction. The issues after "duplicates" and a colon, or in a list that it heads, are only mentioned. `Duplicates #2` and `Duplicate of: #2` make this issue the duplicate. The text can't settle a line that's only `Duplicates: #2`, with one issue, so that's taken as a guess: once this issue is closed it's folded into #2, even if the line was meant as a list.
+**`Known duplicates: #2, #3` folds nothing,** in either direction. The issues after "duplicates" and a colon, or in a list that it heads, are only mentioned. A blocker or fix phrase keeps its own list, though, as in `Depends on two PRs that remove duplicates:`. `Duplicates #2` and `Duplicate of: #2` make this issue the duplicate. The text can't settle a line that's only `Duplicates: #2`, with one issue, so that's taken as a guess: once this issue is closed it's folded into #2, even if the line was meant as a list.
 
 **Once an issue's text has a comment heading** such as `bo commented on May 4`, a line that begins with a number only starts a new issue after `---`, or when the next line that isn't blank gives a state (`Open`, `Closed`, `State: …`) or an author. Otherwise it stays in the text and is read like any other line, and the preview says how many were kept. An event such as `ana closed this` isn't such a state.
 

@@ -89,7 +89,13 @@ pub fn find(line: [Token], own: Id) -> List<Phrase> { scan(line, own) }
 // last that doesn't merely describe something, as in "depends on a patch that fixes the crash:".
 pub fn introduction(line: [Token], own: Id) -> Phrase? {
   sentence = line[(line.find_last_where(token => token.ends_sentence()) else -1) + 1..]
-  open = scan(sentence, own, before_list: true).filter(phrase => phrase.objects.is_empty())
+  var open = scan(sentence, own, before_list: true).filter(phrase => phrase.objects.is_empty())
+  if open is [.., earlier, listing]
+      and listing.mood == :mentioned
+      and reaches_colon(sentence, earlier) {
+    _ = open.pop()
+  }
+
   last = try open.last()
   if sentence is [.., before, final] and final.end == last.end and not pointers.has(before.word()) {
     return last
@@ -101,6 +107,14 @@ pub fn introduction(line: [Token], own: Id) -> Phrase? {
   }
 
   open.last_where(phrase => not is_description(sentence, phrase)) else last
+}
+
+// "Depends on two PRs that remove duplicates:" and "Blocked by these, which are duplicates:" do, so
+// they head lists of blockers. The "needs" of "Needs triage, possible duplicates:" doesn't.
+fn reaches_colon(sentence: [Token], phrase: Phrase) -> Bool {
+  rest = sentence[sentence.partition_point(token => token.start < phrase.end)..]
+  pause = rest.find_where(token => token.kind == :comma or token.is_before_pause) else return true
+  pause == rest.size - 1 or rest[..=pause].any(token => pointers.has(token.word()))
 }
 
 fn is_description(sentence: [Token], phrase: Phrase) -> Bool {
