@@ -48,7 +48,8 @@ const scraps = [
   "#1", "#2", " Title", "\n", "\n\n", " ", "blocked by ", "duplicate of ", "not ", "blocks ",
   "this", ":", "- ", "[ ] ", "(", ")", "[", "](", "https://github.com/a/b/issues/3", "```", "<!--",
   "-->", "~~", "---", "@ana", "+1", "👍", "é", "·", "Closed", "?", ",", "\r\n", "\n  ", "\n1) ",
-  " and ", " these:", " issue ", "\nbo commented\n",
+  " and ", " these:", " issue ", "\nbo commented\n", "Issues ", "that ", "fix ", "Blocking ",
+  "pull ", "duplicates", "@ana: ",
 ]
 
 test "any jumble of the things that issues say can be read, and each mark is within its line" (

@@ -1,5 +1,6 @@
 // Finds phrases such as "blocked by #3 and #4" in one line.
 import ../rules/tracker { Id }
+import ./nouns
 import ./tokens { Token }
 
 pub type Relation = blocked_by | blocks | fixed_by | fixes | duplicate_of
@@ -72,8 +73,6 @@ const more_helpers = word_set(
   "were weren aren do don did didn have haven has hasn had being get gets got can should must won seem to all both just already yet directly indirectly partly partially potentially"
 )
 
-const singulars = word_set("issue pr bug ticket task thing")
-const plurals = word_set("issues prs bugs tickets tasks things")
 const pointers = word_set("following these those below")
 
 const determiners =
@@ -109,8 +108,8 @@ pub fn introduction(line: [Token], own: Id) -> Phrase? {
   open.last_where(phrase => not is_description(sentence, phrase)) else last
 }
 
-// "Depends on two PRs that remove duplicates:" and "Blocked by these, which are duplicates:" do, so
-// they head lists of blockers. The "needs" of "Needs triage, possible duplicates:" doesn't.
+// Whether a phrase is still going at the colon, as in "Depends on two PRs that remove duplicates:"
+// and "Blocked by these, which are duplicates:". In "Needs triage, possible duplicates:" it's over.
 fn reaches_colon(sentence: [Token], phrase: Phrase) -> Bool {
   rest = sentence[sentence.partition_point(token => token.start < phrase.end)..]
   pause = rest.find_where(token => token.kind == :comma or token.is_before_pause) else return true
@@ -125,8 +124,10 @@ fn is_description(sentence: [Token], phrase: Phrase) -> Bool {
 // `before_list` says that a list follows, so that a wording needn't end the line to head it.
 fn scan(line: [Token], own: Id, before_list: Bool = false) -> List<Phrase> {
   var phrases = List<Phrase>(), at = 0, unread = 0
+  may_turn = line.any(token => token.is_before_colon)
   while at < line.size {
-    (found, size) = (turned_at(line, at)
+    turned = if may_turn { turned_at(line, at) } else { none }
+    (found, size) = (turned
         else blockers_at(line[at..], before_list)
         else wording_at(line[at..])
         else label_at(line, at)) else {
@@ -186,20 +187,23 @@ fn scan(line: [Token], own: Id, before_list: Bool = false) -> List<Phrase> {
 
 // Returns the wording that the tokens begin with, and how many words it has.
 fn wording_at(rest: [Token]) -> (Wording, Int)? {
-  if rest is [first, second, ..] and wording("{first.word()} {second.word()}") is some(found) {
+  if rest.first()?.kind is not some(:word(_)) { return none }
+  if rest is [first, second, ..]
+      and second.kind is :word(_)
+      and wording("{first.word()} {second.word()}") is some(found) {
     return (found, 2)
   }
 
-  (try wording((try rest.first()).word()), 1)
+  (try wording(rest[0].word()), 1)
 }
 
 // That's "blocked by this:" in "Issues blocked by this: #3". Its size runs to the colon.
 fn turned_at(line: [Token], at: Int) -> (Wording, Int)? {
   size = try line[at..min(at + 3, line.size)].find_where(token => token.word() == "this")
-  words = line[at..at + size].map(token => token.word()).join(" ")
-  found = try wording(if words is "fix" | "close" | "resolve" { "fixes" } else { words })
   rest = line[at + size..]
   this_size = try this_before_colon(rest)
+  words = line[at..at + size].map(token => token.word()).join(" ")
+  found = try wording(if words is "fix" | "close" | "resolve" { "fixes" } else { words })
   if not ends_in_subject(line[..at]) { return none }
 
   // "A PR that fixes this:" often goes on to say how, as in "the same way as #3".
@@ -215,9 +219,10 @@ fn ends_in_subject(before: [Token]) -> Bool {
   match subject {
     [.., token] if token.is_before_pause => false
     [.., comma, which] if comma.kind == :comma and which.word() == "which" =>
-      ends_in_noun(subject[..subject.size - 2])
-    [.., token] if token.word() is "that" | "which" => ends_in_noun(subject[..subject.size - 1])
-    else => ends_in_several(subject)
+      nouns.ends_in_any(subject[..subject.size - 2])
+    [.., token] if token.word() is "that" | "which" =>
+      nouns.ends_in_any(subject[..subject.size - 1])
+    else => nouns.ends_in_several(subject)
   }
 }
 
@@ -225,40 +230,20 @@ fn is_between(word: Str) -> Bool {
   helpers.has(word) or more_helpers.has(word) or guesses.has(word)
 }
 
-fn ends_in_noun(words: [Token]) -> Bool { ends_in_several(words) or ends_in_singular(words) }
-
-fn ends_in_several(words: [Token]) -> Bool {
-  last_two(words) is (_, "these") | ("the", "following") or ends_in_plural(words)
-}
-
-fn ends_in_plural(words: [Token]) -> Bool {
-  (before, word) = last_two(words)
-  plurals.has(word) or (before, word) == ("pull", "requests")
-}
-
-fn ends_in_singular(words: [Token]) -> Bool {
-  (before, word) = last_two(words)
-  singulars.has(word) or (before, word) == ("pull", "request")
-}
-
-fn last_two(words: [Token]) -> (Str, Str) {
-  (words.get(words.size - 2)?.word() else "", words.last()?.word() else "")
-}
-
 // That's "Blocking issues: #3", or the same words as a heading. Elsewhere "blocking" is a verb, as
 // in "Blocking issues #3 and #4".
 fn blockers_at(rest: [Token], before_list: Bool) -> (Wording, Int)? {
   if not rest[0].is_first or rest[0].word() != "blocking" or rest[0].is_before_pause { return none }
   size = if rest.get(1)?.word() == "pull" { 3 } else { 2 }
-  if size > rest.size or not ends_in_plural(rest[..size]) { return none }
+  if size > rest.size or not nouns.ends_in_plural(rest[..size]) { return none }
   if not (rest[size - 1].is_before_colon or rest.size == size or before_list) { return none }
   (try wording("blockers"), size)
 }
 
 // That's "Duplicate: #3". Inside a sentence, "the duplicate #3" would mean the opposite.
 fn label_at(line: [Token], at: Int) -> (Wording, Int)? {
-  is_first = at == 0 or line[at - 1].is_before_pause
-  if not is_first or line[at].word() != "duplicate" or line.get(at + 1)?.issue() is none {
+  begins_clause = at == 0 or line[at - 1].is_before_pause
+  if not begins_clause or line[at].word() != "duplicate" or line.get(at + 1)?.issue() is none {
     return none
   }
 
@@ -312,7 +297,7 @@ fn pointed_at(rest: [Token]) -> (Id, Int)? {
 // Measures "this:" or "this upstream bug:".
 fn this_before_colon(rest: [Token]) -> Int? {
   size = (try (try this_and_words(rest)).find_where(token => token.is_before_colon)) + 1
-  if size == 1 or rest[size - 1].word() == "one" or ends_in_singular(rest[..size]) {
+  if size == 1 or rest[size - 1].word() == "one" or nouns.ends_in_singular(rest[..size]) {
     size
   } else {
     none

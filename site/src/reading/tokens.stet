@@ -65,11 +65,11 @@ pub fn split(line: Str, scope: Scope) -> List<Token> {
 
 // Counts the tokens that come before what a line says.
 fn lead_size(line: Str, tokens: [Token]) -> Int {
-  said = people.speaker(line.trim())?.1 else line.trim()
-  at = tokens.partition_point(token => token.start < line.trim_end().size - said.size)
+  start = people.speaker(line.trim()).map(((_, said)) => line.trim_end().size - said.size) else 0
+  at = tokens.find_where(token => token.start >= start) else tokens.size
   is_numbered = tokens[at..] is [number, mark, ..]
-    and number.word().to_int() is not none
     and mark.kind is :full_stop | :close_bracket
+    and number.word().to_int() is not none
   if is_numbered { at + 2 } else { at }
 }
 
