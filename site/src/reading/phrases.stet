@@ -150,7 +150,8 @@ fn scan(line: [Token], own: Id, before_list: Bool = false) -> List<Phrase> {
     is_heading = if found.is_turned {
       before_list
     } else {
-      may_head and not (before_list and is_noun(before, line[at], after))
+      may_head
+        and not (before_list and found.relation != :blocked_by and is_noun(before, line[at], after))
     }
 
     if not objects.is_empty() or is_heading {

@@ -148,6 +148,7 @@ test "a list takes the phrase that leads into it, and not another that's in the 
     "Fixes nothing. Blocked by this:",
     "Depends on this blocking ticket:",
     "Blocking issues for 2.0:",
+    "@bo: Blocking issues for 2.0:",
   ] {
     expect links_of("{heading}\n- #2") == ["#1 after #2"]
   }
