@@ -41,11 +41,11 @@ A list's items may have bullets, or be numbered `1.` or `1)`. Each may name seve
 - "these", "the following", or one of issues, PRs, pull requests, bugs, tickets, tasks and things; or
 - any of those, or its singular, and then "that" or "which", as in `I opened a PR that fixes this: #2`.
 
-Words such as "are", "also" and "no longer" may come between. Here "fix", "close" and "resolve" count like "fixes", and "this task" and "this thing" like "this issue". Guesses and denials work as usual. **The rule goes by these words alone,** and not by what the sentence means. `This issue is blocked by this PR: #2` waits on #2, but so does `Features blocked by this: #2`, and `This is a bug that is fixed by this PR: #2` is read as a fix for #2.
+Words such as "are", "also" and "no longer" may come between. Here "fix", "close" and "resolve" count like "fixes", and "this task" and "this thing" like "this issue". Guesses and denials work as usual. **The rule goes by these words alone,** and not by what the sentence means. Any other sentence is about this issue, as `This issue is blocked by this PR: #2` is. So a few are still read backwards, such as `Features blocked by this: #2` and `The following PR fixes this: #2`, which lack those words, and `This is a bug that is fixed by this PR: #2`, which happens to have them.
 
 **`Blocking issues:` lists what this issue waits on.** At the start of a line, "Blocking" and one of those plurals means the same as "Blockers", before a colon or as a heading such as `### Blocking issues`. A bullet, an item's number or `@ana:` may come first, but no other word. `Blocking:`, `Blocking #2` and `This is blocking issues: #2` mean that this issue blocks.
 
-**`Known duplicates: #2, #3` folds nothing,** in either direction. The issues after "duplicates" and a colon, or in a list that it heads, are only mentioned. A blocker or fix phrase keeps its own list, though, as in `Depends on two PRs that remove duplicates:`. `Duplicates #2` and `Duplicate of: #2` make this issue the duplicate. The text can't settle a line that's only `Duplicates: #2`, with one issue, so that's taken as a guess: once this issue is closed it's folded into #2, even if the line was meant as a list.
+**`Known duplicates: #2, #3` folds nothing,** in either direction. The issues after "duplicates" and a colon, or in a list that it heads, are only mentioned, even in unticked boxes. A blocker or fix phrase keeps its own list, though, as in `Depends on two PRs that remove duplicates:`. `Duplicates #2` and `Duplicate of: #2` make this issue the duplicate. The text can't settle a line that's only `Duplicates: #2`, with one issue, so that's taken as a guess: once this issue is closed it's folded into #2, even if the line was meant as a list.
 
 **Once an issue's text has a comment heading** such as `bo commented on May 4`, a line that begins with a number only starts a new issue after `---`, or when the next line that isn't blank gives a state (`Open`, `Closed`, `State: …`) or an author. Otherwise it stays in the text and is read like any other line, and the preview says how many were kept. An event such as `ana closed this` isn't such a state.
 
@@ -60,7 +60,7 @@ You can finish, reopen, link, unlink, edit and close issues as duplicates by han
 
 1. **Closing an issue as a duplicate passes its blockers and supporters to the survivor, and never finishes it.** Whatever waited on it now waits on the survivor.
 2. **Each supporter counts once per ranking.**
-3. **An issue with an open blocker is never offered as ready.** That includes a blocker that its text names in any of the forms above. In each of them, a link points from the issue that waits to the one that it waits on.
+3. **An issue with an open blocker is never offered as ready.** That includes a blocker that its text names in any of the forms above. In each of them, within the limits given there, a link points from the issue that waits to the one that it waits on.
 4. **A line that's kept as part of a comment never changes another issue's title, text or supporters.**
 5. **Listing an issue's duplicates never folds that issue away, and never moves its supporters.** That's for a list after the word "duplicates", with the one limit above. `Issues superseded by this: #2` still makes this issue the duplicate.
 
@@ -86,7 +86,7 @@ These are proved in site/src/rules, for any issues and links. They're about call
 - The ranking has each open survivor whose blockers are all finished or not planned, once, and nothing else (board.stet, ranking.stet).
 - A task's people are exactly the supporters of it and of the open issues that wait on it through any chain, each once. No task comes after one that has fewer (chains.stet, ranking.stet).
 
-The rest is only tested: cutting a paste into issues, reading text into links, states and names, the order of ties, the other changes, the map, saving, undo, and all that's drawn. The ranking is also compared with a plain model after random changes. Lists, labels, "this issue" on either side of a phrase, and threads of comments are drawn at random, written out, and have to read back as they were meant.
+The rest is only tested: cutting a paste into issues, reading text into links, states and names, the order of ties, the other changes, the map, saving, undo, and all that's drawn. The ranking is also compared with a plain model after random changes. Lists, labels, "this issue" on either side of a phrase, and threads of comments are drawn at random, written out, and have to read back as they were meant. A drawn list of duplicates has to change no state, link or supporter.
 
 **The proofs begin where the reading ends.** A blocker that's written in words the page doesn't know isn't a link. So each text is shown with what was read marked in it, and a ready task points out the open issues that its text only mentions. The readers for GitHub's pages and JSON were tested on handwritten samples, and not against GitHub.
 
