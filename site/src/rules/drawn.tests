@@ -1,0 +1,81 @@
+// Draws trackers, and compares all that follows from them with the plain model.
+import ./board { Board }
+import ./changes
+import ./model { Offer }
+import ./ranking
+import ./tracing
+import ./tracker { Id, Issue, Link, State, Tracker }
+
+// There are few issues and names, so that chains, circles, ties and shared supporters are common.
+// As text, the numbers would sort in another order.
+pub table Number | id: Str {
+  ten            | "#10"
+  nine           | "#9"
+  two            | "#2"
+  hundred        | "#100"
+  eleven         | "#11"
+  thirty         | "#30"
+}
+
+pub type Name = ann | bo | cy | di
+pub type Closing = finished | dropped | duplicate(Number) | duplicate_of_nothing
+
+// An issue as its text gives it.
+pub data Draft {
+  number: Number,
+  closing: Closing?,
+  supporters: [Name?; 3],
+  waits_on: [Number?; 2],
+  blocks: Number?,
+}
+
+pub fn Draft.issue(self) -> Issue {
+  state: State = match @closing {
+    none => :open
+    some(:finished) => :finished
+    some(:dropped) => :dropped
+    some(:duplicate(original)) => :duplicate(Text(original.id))
+    some(:duplicate_of_nothing) => :duplicate(none)
+  }
+
+  supporters = @supporters.filter_map(name => name).map(name => Text(name.name))
+  Issue { title: "Crash", state, state_in_text: state, supporters }
+}
+
+pub fn Draft.links(self) -> List<Link> {
+  own: Id = @number.id
+  var links = @waits_on
+    .filter_map(blocker => blocker)
+    .map(blocker => Link { waiter: own, blocker: blocker.id, read_from: own })
+  if @blocks is some(waiter) {
+    links.push(Link { waiter: waiter.id, blocker: own, read_from: own })
+  }
+
+  links
+}
+
+// The real code is given `tracker`, and the model is given `meant`.
+pub fn expect_agreement(tracker: Tracker, meant: Tracker) {
+  board = Board(tracker)
+  tasks = ranking.rank(board)
+  offers = tasks.map(task => Offer {
+    id: task.id,
+    people: task.people.keys().sorted(),
+    held_up: task.issues.size - 1,
+  })
+
+  expect offers == model.ranking(meant)
+  for number in Number.all {
+    id: Id = number.id
+    expect board.status(id) == model.status(meant, id)
+    expect tracing.tasks_ahead(board, tasks, id).map(task => task.id) == model.leads(meant, id)
+  }
+}
+
+test "any tracker is ranked and traced as the model says" (first: [Draft; 6], more: List<Draft>) {
+  var tracker = Tracker {}
+  for draft in first + more {
+    changes.put(edit tracker, draft.number.id, draft.issue(), draft.links())
+    expect_agreement(tracker, tracker)
+  }
+}
