@@ -1,4 +1,4 @@
-import ./ranking
+import ./drawn
 import ./samples { tracker_of }
 import ./tracker { State }
 
@@ -100,36 +100,7 @@ test "closing as a duplicate hands everything over, finishes nothing, and can be
   expect tracker == before.tracker
 }
 
-// A slow and plain account of the ranking, which shares no code with the real one.
-fn end_of_chain(tracker: Tracker, id: Id) -> Id {
-  if tracker.issues.get(id)?.state is some(:duplicate(some(next))) {
-    end_of_chain(tracker, next)
-  } else {
-    id
-  }
-}
-
-fn open_blockers(tracker: Tracker, id: Id) -> List<Id> {
-  tracker.links
-    .filter(link => end_of_chain(tracker, link.waiter) == id)
-    .map(link => end_of_chain(tracker, link.blocker))
-    .filter(blocker => blocker != id and tracker.issues.get(blocker)?.state != some(State.finished))
-}
-
-fn waits_for(tracker: Tracker, id: Id, task: Id, depth: Int) -> Bool {
-  if tracker.issues.get(id)?.state == some(State.finished) or depth == 0 { return false }
-  id == task or open_blockers(tracker, id).any(next => waits_for(tracker, next, task, depth - 1))
-}
-
 test "the ranking matches a plain model" (support: List<(Number, Name)>, steps: List<Step>) {
   tracker = tracker_after(support, steps)
-  var expected = Map<Id, Int>()
-  for task, issue in tracker.issues {
-    if issue.state != :open or not open_blockers(tracker, task).is_empty() { continue }
-    expected[task] = Name.all.count(name => tracker.issues.any((id, other) => {
-      other.supporters.has(name.name) and waits_for(tracker, end_of_chain(tracker, id), task, 6)
-    }))
-  }
-
-  expect Map.of(ranking.rank(Board(tracker)), task => (task.id, task.people.size)) == expected
+  drawn.expect_agreement(tracker, tracker)
 }

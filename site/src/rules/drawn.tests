@@ -1,6 +1,6 @@
 // Draws trackers, and compares all that follows from them with the plain model.
 import ./board { Board }
-import ./changes
+import ./changes { Change }
 import ./model { Offer }
 import ./ranking
 import ./tracing
@@ -78,4 +78,43 @@ test "any tracker is ranked and traced as the model says" (first: [Draft; 6], mo
     changes.put(edit tracker, draft.number.id, draft.issue(), draft.links())
     expect_agreement(tracker, tracker)
   }
+}
+
+type Step =
+  | paste(Draft)
+  | finish(Number)
+  | reopen(Number)
+  | fold(Number, Number)
+  | link(Number, Number)
+  | unlink(Number, Number)
+  | remove(Number)
+
+test "pastes and changes by hand, in any order, do what the model says" (
+  first: [Draft; 6],
+  steps: List<Step>,
+) {
+  var tracker = Tracker {}, meant = Tracker {}
+  for step in first.map(draft => Step.paste(draft)) + steps {
+    match step {
+      :paste(draft) => {
+        changes.put(edit tracker, draft.number.id, draft.issue(), draft.links())
+        meant = model.after_paste(meant, draft.number.id, draft.issue(), draft.links())
+      }
+      :finish(a) => change_both(edit tracker, edit meant, :finish(a.id))
+      :reopen(a) => change_both(edit tracker, edit meant, :reopen(a.id))
+      :fold(a, b) => change_both(edit tracker, edit meant, :close_as_duplicate(a.id, b.id))
+      :link(a, b) => change_both(edit tracker, edit meant, :link(a.id, b.id))
+      :unlink(a, b) => change_both(edit tracker, edit meant, :unlink(a.id, b.id))
+      :remove(a) => change_both(edit tracker, edit meant, :remove(a.id))
+    }
+
+    expect tracker == meant
+    expect_agreement(tracker, meant)
+  }
+}
+
+fn change_both(edit tracker: Tracker, edit meant: Tracker, change: Change) {
+  after = model.after_change(meant, change)
+  expect changes.apply(edit tracker, change) == (after is not none)
+  if after is some(changed) { meant = changed }
 }

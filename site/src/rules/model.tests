@@ -1,17 +1,21 @@
 // A slow and plain account of the rules in README.md. It shares only types with the real code.
 import ./board { Status }
-import ./tracker { Id, Person, State, Tracker }
+import ./changes { Change }
+import ./tracker { Id, Issue, Link, Person, State, Tracker }
 
 // A row of the ranking. `held_up` counts the other issues that wait on it.
 pub data Offer { id: Id, people: List<Person>, held_up: Int }
 
 fn state_of(tracker: Tracker, id: Id) -> State? { tracker.issues.get(id)?.state }
 
-// A circle of duplicates has no end, so the name that sorts first stands for it.
+// A circle of duplicates has no end, so the one that was added last stands for it.
 pub fn survivor(tracker: Tracker, id: Id) -> Id {
   var path: List<Id> = [id]
   while state_of(tracker, path[path.size - 1]) is some(:duplicate(some(next))) {
-    if path.find(next) is some(at) { return path[at..].sorted()[0] }
+    if path.find(next) is some(at) {
+      return tracker.issues.keys().filter(other => path[at..].has(other)).reversed()[0]
+    }
+
     path.push(next)
   }
 
@@ -75,4 +79,59 @@ pub fn number_of(id: Id) -> Int { id.cut('#').1?.to_int() else panic("an id ends
 pub fn leads(tracker: Tracker, id: Id) -> List<Id> {
   others = awaited(tracker, id).filter(other => other != survivor(tracker, id))
   ranking(tracker).map(row => row.id).filter(task => others.has(task))
+}
+
+// Returns none if the change is refused.
+pub fn after_change(take tracker: Tracker, change: Change) -> Tracker? {
+  before = copy tracker
+  match change {
+    :finish(id) if state_of(before, id) is some(:open) => tracker.issues[id].state = :finished
+    :reopen(id) if (state_of(before, id) else :open) != :open => tracker.issues[id].state = :open
+    :close_as_duplicate(id, original) if can_fold(before, id, original) =>
+      tracker.issues[id].state = :duplicate(original)
+    :link(waiter, blocker) if can_link(before, Link { waiter, blocker }) =>
+      tracker.links.push(Link { waiter, blocker })
+    :unlink(waiter, blocker) if waiter != blocker and is_linked(before, (waiter, blocker)) =>
+      tracker.links = before.links.filter(link => ends(before, link) != (waiter, blocker))
+    :remove(id) if before.issues.has(id) => {
+      tracker.issues.retain((other, _) => other != id)
+      tracker.links = before.links.filter(link => not is_own_blocker(link, id))
+    }
+    else => return none
+  }
+
+  tracker
+}
+
+fn can_fold(tracker: Tracker, id: Id, original: Id) -> Bool {
+  tracker.issues.has(id) and survivor(tracker, id) == id and survivor(tracker, original) != id
+}
+
+fn can_link(tracker: Tracker, link: Link) -> Bool {
+  pair = ends(tracker, link)
+  tracker.issues.has(link.waiter) and pair.0 != pair.1 and not is_linked(tracker, pair)
+}
+
+fn is_linked(tracker: Tracker, pair: (Id, Id)) -> Bool {
+  tracker.links.any(link => ends(tracker, link) == pair)
+}
+
+fn ends(tracker: Tracker, link: Link) -> (Id, Id) {
+  (survivor(tracker, link.waiter), survivor(tracker, link.blocker))
+}
+
+fn is_own_blocker(link: Link, id: Id) -> Bool {
+  link.waiter == id and (link.read_from is none or link.read_from == id)
+}
+
+pub fn after_paste(take tracker: Tracker, id: Id, issue: Issue, links: [Link]) -> Tracker {
+  state = match (state_of(tracker, id), issue.state) {
+    (some(:duplicate(original)), :finished | :dropped) => State.duplicate(original)
+    (some(earlier), said) if tracker.issues[id].state_in_text == said => earlier
+    else => issue.state
+  }
+
+  tracker.issues[id] = Issue { ..issue, state }
+  tracker.links = tracker.links.filter(link => link.read_from != id) + links
+  tracker
 }
