@@ -80,9 +80,11 @@ fn remove(edit tracker: Tracker, id: Id) -> Bool {
 }
 
 // When an issue is pasted again, a state that was set by hand stays, unless the text has a new one.
+// A duplicate keeps its original unless the text opens it or names another.
 pub fn state_after_paste(tracker: Tracker, id: Id, issue: Issue) -> State {
   earlier = tracker.issues.get(id) else return issue.state
-  if earlier.state is :duplicate(_) and issue.state is :finished | :dropped { return earlier.state }
+  is_only_closed = issue.state is :finished | :dropped | :duplicate(none)
+  if earlier.state is :duplicate(_) and is_only_closed { return earlier.state }
   if earlier.state_in_text == issue.state_in_text { earlier.state } else { issue.state }
 }
 

@@ -46,6 +46,16 @@ test "pasting again replaces what was read, and keeps what was done by hand" {
   expect tracker.issues["#1"].state == :dropped
 }
 
+test "pasting a duplicate again, as a duplicate of nothing, leaves its survivor blocked" {
+  var tracker = tracker_of([(1, :open, "ann"), (2, :open, ""), (3, :open, "")], [(1, 3)])
+  expect apply(edit tracker, :close_as_duplicate("#1", "#2"))
+
+  state = State.duplicate(none)
+  put(edit tracker, "#1", Issue { title: "", state, state_in_text: state, supporters: ["ann"] }, [])
+  expect Board(tracker).status("#2") == :blocked
+  expect Board(tracker).supporters.of("#2").keys() == ["ann"]
+}
+
 // There are few numbers and names, so that chains, circles and shared supporters are common.
 type Number = Int where 1 <= it <= 6
 type Name = ann | bo | cy | di

@@ -127,3 +127,13 @@ test "pasting a duplicate again as closed doesn't finish it" {
   paste_issues(tab, "#1 Export crashes\nClosed\nSupporters: ana, bo\nBlocked by #3")
   expect ranking_on(tab) == ["#3: 4"]
 }
+
+test "a duplicate keeps its original when gh's JSON only says that it's a duplicate" {
+  tab = open_with(four_issues)
+  pick(tab, "Duplicate of…", "2")
+  paste_issues(
+    tab,
+    `{"number": 1, "title": "Export crashes", "state": "CLOSED", "stateReason": "DUPLICATE", "body": "Supporters: ana, bo\nBlocked by #3"}`,
+  )
+  expect ranking_on(tab) == ["#3: 4"]
+}
