@@ -74,7 +74,7 @@ The brief leaves some things open, and these are the choices made here.
 - A guessed blocker counts. A guessed duplicate only counts once the issue is closed. Only an issue's own text can make it a duplicate.
 - Another project's #12 is a different issue from this one's. If links name a project in full, the preview asks whether it's yours.
 - A saved issue keeps the links that were read when it was pasted, even if its text is now marked with more. Pasting or editing it again replaces what was read from it, so a link that you removed comes back if the text still has it. Links that you added stay, and so does a state that you set, unless the text has a new one. A duplicate keeps its original if the new text only says that it's closed, or that it's a duplicate and not of what. So to mend a finished issue that was folded by mistake, press **Not a duplicate** and then **Mark finished**.
-- A tie in the ranking goes to the task that holds up more issues, and then to the lower number.
+- A tie in the ranking goes to the task that holds up more issues, then to the lower number, and then to this project's issue.
 
 ## What's proved, and what's only tested
 

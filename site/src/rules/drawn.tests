@@ -7,14 +7,14 @@ import ./tracing
 import ./tracker { Id, Issue, Link, State, Tracker }
 
 // There are few issues and names, so that chains, circles, ties and shared supporters are common.
-// As text, the numbers would sort in another order.
+// As text, the numbers would sort in another order, and two projects have a #9.
 pub table Number | id: Str {
   ten            | "#10"
   nine           | "#9"
   two            | "#2"
   hundred        | "#100"
   eleven         | "#11"
-  thirty         | "#30"
+  upstream       | "ink/lib#9"
 }
 
 pub type Name = ann | bo | cy | di

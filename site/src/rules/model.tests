@@ -70,7 +70,7 @@ pub fn ranking(tracker: Tracker) -> List<Offer> {
   tracker.issues.keys()
     .filter(id => tracker.issues[id].state == :open and open_blockers(tracker, id).is_empty())
     .map(id => offer(tracker, id))
-    .sorted_by(row => (-row.people.size, -row.held_up, number_of(row.id)))
+    .sorted_by(row => (-row.people.size, -row.held_up, number_of(row.id), row.id[..]))
 }
 
 pub fn number_of(id: Id) -> Int { id.cut('#').1?.to_int() else panic("an id ends in a number") }

@@ -45,9 +45,15 @@ pub fn rank(board: Board) -> List<Demand> {
     if is_task(board, id) { tasks.push(demand_for(board, id)) }
   }
 
-  tasks.sort_by(task => (-task.people.size, -task.issues.size, task.id.size, task.id[..]))
+  tasks.sort_by(task => {
+    digits = digits_of(task.id)
+    (-task.people.size, -task.issues.size, digits.size, digits, task.id[..])
+  })
+
   tasks
 }
+
+fn digits_of(id: Str) -> Str { id.cut('#').1 else id }
 
 fn is_task(board: Board, id: Id) -> Bool { board.survivor(id) == id and board.status(id) == :ready }
 

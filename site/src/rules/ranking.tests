@@ -1,5 +1,5 @@
 import ./samples { tracker_of }
-import ./tracker { State, Tracker }
+import ./tracker { Issue, State, Tracker }
 
 fn scores(tracker: Tracker) -> List<Text> {
   rank(Board(tracker)).map(task => "{task.id}: {task.people.size}")
@@ -25,6 +25,13 @@ test "a tie goes to the task that holds up more issues, and then to the lower nu
     [(31, 30)],
   )
   expect scores(tracker) == ["#30: 1", "#9: 1", "#10: 1"]
+}
+
+test "a tie goes to the lower number in any project, and then to this project" {
+  var tracker = tracker_of([(100, :open, ""), (30, :open, "")], [])
+  for id in ["ink/lib#30", "a/b#11", "ink/lib#9"] { tracker.issues[id] = Issue { title: "" } }
+  expect rank(Board(tracker)).map(task => task.id)
+    == ["ink/lib#9", "a/b#11", "#30", "ink/lib#30", "#100"]
 }
 
 test "no issue in a circle is offered, but work that the circle waits on is" {
