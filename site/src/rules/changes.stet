@@ -82,6 +82,17 @@ fn remove(edit tracker: Tracker, id: Id) -> Bool {
 // When an issue is pasted again, a state that was set by hand stays, unless the text has a new one.
 // A duplicate keeps its original unless the text opens it or names another.
 pub fn state_after_paste(tracker: Tracker, id: Id, issue: Issue) -> State {
+  spec saved = tracker.issues.get(id)
+
+  claim if saved is none { result == issue.state }
+  claim if saved is some(last) {
+    match (last.state, issue.state) {
+      (:duplicate(_), :finished | :dropped | :duplicate(none)) => result == last.state
+      _ if last.state_in_text == issue.state_in_text => result == last.state
+      else => result == issue.state
+    }
+  }
+
   earlier = tracker.issues.get(id) else return issue.state
   is_only_closed = issue.state is :finished | :dropped | :duplicate(none)
   if earlier.state is :duplicate(_) and is_only_closed { return earlier.state }
@@ -91,15 +102,33 @@ pub fn state_after_paste(tracker: Tracker, id: Id, issue: Issue) -> State {
 // Adds an issue and the links that were read from it, in place of any earlier version. Links that
 // were made by hand stay.
 pub fn put(edit tracker: Tracker, id: Id, take issue: Issue, links: [Link]) {
+  // The issue is stored as it was read, with all its supporters, in the state that was previewed.
+  claim tracker.issues.get(id)
+    == Issue { ..old issue, state: state_after_paste(old tracker, id, old issue) }
+
+  // No link is made up, and the only ones that can go were read from this issue's earlier text.
+  claim every link: Link {
+    tracker.links.has(link)
+      == (links.has(link) or ((old tracker).links.has(link) and link.read_from != id))
+  }
+
   // A text that only says "Closed" doesn't turn a duplicate into a finished issue.
   claim if (old tracker).issues.get(id)?.state is some(:duplicate(_)) {
     tracker.issues.get(id)?.state is some(:open | :duplicate(_))
+  }
+
+  // A survivor only loses a duplicate to a text that opens it, or that names another original.
+  claim if (old tracker).issues.get(id)?.state is some(:duplicate(some(original))) {
+    tracker.issues[id].state == :duplicate(original)
+      or (old issue).state is :open | :duplicate(some(_))
   }
 
   // No other issue's title, text, state or supporters change, whatever the text says.
   claim every other: Id {
     other == id or tracker.issues.get(other) == (old tracker).issues.get(other)
   }
+
+  claim tracker.home == old tracker.home
 
   issue.state = state_after_paste(tracker, id, issue)
   tracker.issues[id] = issue

@@ -126,7 +126,8 @@ fn is_own_blocker(link: Link, id: Id) -> Bool {
 
 pub fn after_paste(take tracker: Tracker, id: Id, issue: Issue, links: [Link]) -> Tracker {
   state = match (state_of(tracker, id), issue.state) {
-    (some(:duplicate(original)), :finished | :dropped | :duplicate(none)) => State.duplicate(original)
+    (some(:duplicate(original)), :finished | :dropped | :duplicate(none)) =>
+      State.duplicate(original)
     (some(earlier), said) if tracker.issues[id].state_in_text == said => earlier
     else => issue.state
   }
