@@ -18,11 +18,17 @@ type Place = in_text | after_rule | under_list_heading | in_list
 
 // An issue that's there twice gets both texts, so that neither one's links are lost.
 pub fn split(text: Str, scope: Scope) -> Sections {
+  claim every later in 0..result.found.size {
+    every earlier in 0..later { result.found[earlier].id != result.found[later].id }
+  }
+
   all = lines.split(text)
   var sections = Map<Id, Section>(), current: Id? = none, skipped_lines = 0, place = Place.in_text
   var commented = Set<Id>(), kept_lines = 0
 
   for at, line in all {
+    invariant every id, section in sections { section.id == id }
+
     may_begin = line.is_prose and place is :in_text | :after_rule
     may_trail = current is none or place == :after_rule
     if may_begin and heading(all[at..], scope, may_trail) is some((id, title)) {

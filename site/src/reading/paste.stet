@@ -6,15 +6,25 @@ import ./headings { Section }
 import ./references { Scope }
 import ./thread
 
-pub data Entry { key id: Id, issue: Issue, links: List<Link> }
-
-pub data Paste {
-  entries: List<Entry> = [],
-  home: Text,
-  skipped_lines: Int = 0,
-  kept_lines: Int = 0,
-  problem: Text? = none,
+pub type Entry {
+  pub readonly key id: Id,
+  pub readonly issue: Issue,
+  pub readonly links: List<Link>,
 }
+  // Otherwise pasting some other issue again could take the link away.
+  claim every link in @links { link.read_from == @id }
+
+pub type Paste {
+  pub readonly entries: List<Entry> = [],
+  pub readonly home: Text,
+  pub readonly skipped_lines: Int = 0,
+  pub readonly kept_lines: Int = 0,
+  pub readonly problem: Text? = none,
+}
+  // Otherwise adding the later entry would take the earlier one's links away.
+  claim every later in 0..@entries.size {
+    every earlier in 0..later { @entries[earlier].id != @entries[later].id }
+  }
 
 pub fn read(text: Str, home: Str) -> Paste {
   if github.looks_like_json(text) {
@@ -45,6 +55,8 @@ pub fn read_again(id: Id, text: Str, home: Str) -> Paste {
 }
 
 fn entry(section: Section, home: Str) -> Entry {
+  claim result.id == section.id
+
   reading = thread.read(section.id, section.text, home)
   issue = Issue {
     title: section.title,
@@ -67,8 +79,32 @@ pub fn Paste.other_projects(self) -> List<Text> {
 }
 
 pub fn Paste.add_to(self, edit tracker: Tracker) {
+  // Each issue is stored as it was read, in the state that was previewed, and no other changes.
+  claim every entry in @entries { entry.is_stored(old tracker, tracker) }
+  claim every id: Id {
+    has_entry(@entries, id) or tracker.issues.get(id) == (old tracker).issues.get(id)
+  }
+
+  // The links are those that were read, those of the other issues, and those made by hand.
+  claim every link: Link {
+    tracker.links.has(link) == is_read_or_kept(link, @entries, (old tracker).links)
+  }
+
   tracker.home = @home
   for entry in @entries {
     changes.put(edit tracker, entry.id, entry.issue, entry.links)
   }
+}
+
+spec fn Entry.is_stored(self, before: Tracker, after: Tracker) -> Bool {
+  after.issues.get(@id) == Issue { ..@issue, state: changes.state_after_paste(before, @id, @issue) }
+}
+
+spec fn has_entry(entries: [Entry], id: Id) -> Bool {
+  any entry in entries { entry.id == id }
+}
+
+spec fn is_read_or_kept(link: Link, entries: [Entry], before: [Link]) -> Bool {
+  (any entry in entries { entry.links.has(link) })
+    or (before.has(link) and every entry in entries { link.read_from != entry.id })
 }

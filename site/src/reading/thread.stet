@@ -36,6 +36,7 @@ type Reader {
   links: List<Link> = [],
   marks: List<Mark> = [],
 }
+  claim every link in @links { link.read_from == @id }
 
 pub fn scope_of(id: Id, home: Str) -> Scope {
   project = references.project_of(id)
@@ -43,9 +44,13 @@ pub fn scope_of(id: Id, home: Str) -> Scope {
 }
 
 pub fn read(id: Id, text: Str, home: Str) -> Reading {
+  claim every link in result.links { link.read_from == id }
+
   var reader = Reader { id, scope: scope_of(id, home) }
   all = lines.split(text)
   for number, line in all {
+    invariant reader.id == id
+
     reader.line_number = number
     if line.is_prose and not line.text.is_blank() { reader.read_line(line.text) }
   }
@@ -68,6 +73,8 @@ fn Reader.state(self) -> State {
 }
 
 fn Reader.read_line(edit self, line: Str) {
+  claim @id == old @id
+
   if @line_number == 0 and tokens.split(line, @scope).any(token => token.issue() == @id) {
     return @read_heading(line)
   }
