@@ -1,5 +1,6 @@
 // The changes that someone can make to a tracker.
 import ./board { Board }
+import ./change_spec { is_carried_out, makes_sense }
 import ./folding
 import ./tracker { Id, Issue, Link, State, Tracker }
 
@@ -14,6 +15,8 @@ pub type Change =
 // Returns false, and changes nothing, if the change makes no sense. That can happen when another
 // tab has changed the tracker since a button was drawn.
 pub fn apply(edit tracker: Tracker, change: Change) -> Bool {
+  claim result == makes_sense(change, old tracker)
+  claim if result { is_carried_out(change, old tracker, tracker) }
   claim result or identical(tracker, old tracker)
 
   match change {
