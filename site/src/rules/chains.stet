@@ -66,6 +66,29 @@ fn follow(start: Id, steps: Groups, board: Board) -> List<Id> {
   found
 }
 
+// One open issue is ahead of another just when that one is behind it.
+pub proof fn ahead_mirrors_behind(
+  board: Board,
+  waiter: Id,
+  down: List<Id>,
+  blocker: Id,
+  up: List<Id>,
+) {
+  require is_chain(down, waiter, board.blockers, board) and not board.is_over(waiter)
+  require is_chain(up, blocker, board.waiters, board) and not board.is_over(blocker)
+
+  claim down.has(blocker) == up.has(waiter)
+
+  // Wherever one chain meets the other, it can follow that one back to its start.
+  prove every at in 0..down.size {
+    if up.has(down[at]) { up.has(waiter) }
+  }
+
+  prove every at in 0..up.size {
+    if down.has(up[at]) { down.has(blocker) }
+  }
+}
+
 // Returns the issues that wait on this one while it waits on them, so that none can ever start.
 pub fn circle(board: Board, id: Id) -> List<Id> {
   if board.is_over(id) { return [] }

@@ -10,10 +10,32 @@ pub type Snag = missing(Id) | stray(Id) | circle(List<Id>)
 // Returns the ranked tasks that an issue waits on, however indirectly, in their order.
 pub fn tasks_ahead(board: Board, tasks: [Demand], id: Id) -> List<Demand> {
   claim every task in result { tasks.has(task) }
+  claim if board.is_over(id) { result.is_empty() }
 
   survivor = board.survivor(id)
   if board.is_over(survivor) { return [] }
   tasks.filter(task => task.id != survivor and task.issues.has(survivor))
+}
+
+// An open issue's page leads to each ranked task that the issue waits on, and to no other. The code
+// looks up from each task, but `ahead` is found by going down the issue's own blockers.
+pub proof fn a_page_leads_to_what_it_waits_on(
+  board: Board,
+  tasks: List<Demand>,
+  id: Id,
+  ahead: List<Id>,
+) {
+  require identical(tasks, ranking.rank(board)) and not board.is_over(id)
+  require chains.is_chain(ahead, board.survivor(id), board.blockers, board)
+
+  claim tasks_ahead(board, tasks, id)
+    == tasks.filter(task => task.id != board.survivor(id) and ahead.has(task.id))
+
+  ranking.no_offered_task_is_held_up(board)
+  prove every task in tasks { tasks.count(other => other.id == task.id) > 0 }
+  prove every task in tasks { task.issues.has(board.survivor(id)) == ahead.has(task.id) } by {
+    chains.ahead_mirrors_behind(board, board.survivor(id), ahead, task.id, task.issues)
+  }
 }
 
 pub fn open_blockers(board: Board, id: Id) -> List<Id> {
