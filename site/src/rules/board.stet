@@ -99,6 +99,8 @@ pub fn Board.status(self, id: Id) -> Status {
   // Being closed as a duplicate finishes nothing. Only the survivor's own state can.
   claim (result == :finished) == (state is some(:finished))
   claim (result == :dropped) == (state is some(:dropped))
+  claim (result == :stray) == (state is some(:duplicate(_)))
+  claim (result == :missing) == (state is none)
 
   // An issue is ready just when it's open, and all that it or a duplicate of it waits on is over.
   claim (result == :ready)
@@ -120,6 +122,9 @@ pub fn Board.status(self, id: Id) -> Status {
 
 // Whether an issue has stopped holding up others.
 pub fn Board.is_over(self, id: Id) -> Bool {
+  // The claims about chains call this too, so they wouldn't notice a slip in it.
+  claim result == (@status(id) is :finished | :dropped)
+
   @tracker.issues.get(@survivor(id))?.state is some(:finished | :dropped)
 }
 

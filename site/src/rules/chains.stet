@@ -5,12 +5,19 @@ import ./groups { Groups }
 import ./tracker { Id }
 
 // `found` is exactly `start` and the open issues that `steps` lead to from it. No step leads out of
-// it, and each issue in it is a step from an earlier one.
+// it, and each issue in it is a step from an earlier one. None is there twice.
 pub spec fn is_chain(found: [Id], start: Id, steps: Groups, board: Board) -> Bool {
   found.size > 0
     and found[0] == start
     and (every id in found { has_steps_from(found, id, steps, board) })
     and is_connected(found, steps, board)
+    and has_no_repeats(found)
+}
+
+spec fn has_no_repeats(found: [Id]) -> Bool {
+  every later in 0..found.size {
+    every earlier in 0..later { found[earlier] != found[later] }
+  }
 }
 
 spec fn has_steps_from(found: [Id], id: Id, steps: Groups, board: Board) -> Bool {
@@ -55,6 +62,7 @@ fn follow(start: Id, steps: Groups, board: Board) -> List<Id> {
     }
 
     invariant is_connected(found, steps, board)
+    invariant has_no_repeats(found)
 
     for next in steps.of(copy found[done]) {
       if not board.is_over(next) and seen.add(next) { found.push(next) }

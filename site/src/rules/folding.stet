@@ -22,9 +22,26 @@ spec fn Folding.keeps_together(self, id: Id, issue: Issue) -> Bool {
   if issue.state is :duplicate(some(original)) { @survivor(id) == @survivor(original) }
 }
 
+spec fn has_its_originals(family: Set<Id>, issues: Map<Id, Issue>) -> Bool {
+  every id, issue in issues {
+    if family.has(id) and issue.state is :duplicate(some(original)) { family.has(original) }
+  }
+}
+
+spec fn Folding.stays_within(self, family: Set<Id>) -> Bool {
+  every id: Id {
+    if family.has(id) { family.has(@survivor(id)) }
+  }
+}
+
 // Issues that are closed as duplicates of each other end up together too, under one of them.
 pub fn fold(issues: Map<Id, Issue>) -> Folding {
   claim result.is_right_for(issues)
+
+  // A survivor is on its duplicate's own chain, so not even a circle joins an unrelated issue.
+  claim every family: Set<Id> {
+    if has_its_originals(family, issues) { result.stays_within(family) }
+  }
 
   var folding = Folding { survivors: Map() }
   for id, issue in issues {
@@ -32,6 +49,10 @@ pub fn fold(issues: Map<Id, Issue>) -> Folding {
     invariant every other: Id {
       folding.survivor(other) == other
         or (issues.has(other) and issues[other].original() is not none and not _rest.has(other))
+    }
+
+    invariant every family: Set<Id> {
+      if has_its_originals(family, issues) { folding.stays_within(family) }
     }
 
     // A merge moves a whole group, so it never parts a duplicate from its original.

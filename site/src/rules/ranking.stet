@@ -39,6 +39,10 @@ pub fn rank(board: Board) -> List<Demand> {
 
   claim every task in result { task.is_right_for(board) }
   claim every i in 1..result.size { result[i - 1].people.size >= result[i].people.size }
+  claim every i in 1..result.size {
+    result[i - 1].people.size > result[i].people.size
+      or result[i - 1].issues.size >= result[i].issues.size
+  }
 
   var tasks = List<Demand>()
   for id, _ in board.tracker.issues {
