@@ -32,7 +32,7 @@ It opens on a made-up project. Follow the report down its map, mark a task finis
 | Supporters | `Opened by @ana`, `@bo: +1`, `@cy: same here`, `+1 from @di`, `Supporters: ed, flo` |
 | State | `Closed` under the title, `State: closed`, `Closed as not planned`, `ana reopened this` |
 
-It also takes the JSON from `gh issue list --json` and `gh pr list --json`. Code blocks, quotations and struck-out text are skipped, and "no longer blocked by #3" takes a link back.
+It also takes the JSON from `gh issue list --json` and `gh pr list --json`. Code blocks, quotations and struck-out text are skipped, and "no longer blocked by #3" takes a link back. A code block or an HTML comment that's never closed is read as ordinary text. In JSON that goes for each post by itself, and the saved text gets a backslash before the opening line. In plain text, a fence in a later comment closes the block, and hides all that's between.
 
 A list's items may have bullets, or be numbered `1.` or `1)`. Each may name several issues, as in `- #2, #3`, and may go on over indented lines. The phrase keeps its direction, and a guess or a denial covers the whole list. A heading inside an item is only for the list that's indented under it, and an item with a label of its own, such as `- Blocks: #3`, doesn't take its list's phrase. Where "blocks" or "fixes" isn't about this issue, as in `Code blocks look wrong in these:`, the list isn't linked.
 

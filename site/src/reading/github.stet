@@ -1,6 +1,7 @@
 // Turns the JSON that `gh issue list --json` prints into the same text that a person might paste.
 import json { Node }
 import ./headings { Section }
+import ./lines
 import ./references { Reference, Scope }
 
 pub fn looks_like_json(text: Str) -> Bool {
@@ -55,7 +56,8 @@ fn paragraph(issue: Node) -> Text {
   if body(issue).is_empty() { "" } else { "\n{body(issue)}\n" }
 }
 
-fn body(post: Node) -> Text { (post.at("body").as_text() else "").trim() }
+// The posts are joined into one text, where a block that's left open would run on into the next.
+fn body(post: Node) -> Text { lines.escape_unclosed((post.at("body").as_text() else "").trim()) }
 
 fn login(post: Node) -> Text? {
   if post.at("author").at("is_bot").as_bool() == true { return none }

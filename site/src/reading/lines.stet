@@ -26,8 +26,22 @@ fn block_size(lines: [Str]) -> Int? {
     return (try lines.find_where(line => line.contains("-->"))) + 1
   }
 
-  if not first.starts_with("```") or first[3..].contains("```") { return none }
+  if not opens_code(first) { return none }
   (try lines[1..].find_where(line => line.trim().starts_with("```"))) + 2
+}
+
+fn opens_code(line: Str) -> Bool { line.starts_with("```") and not line[3..].contains("```") }
+
+// Puts a backslash before each block that's never closed, so that no text added later can close it.
+pub fn escape_unclosed(text: Str) -> Text {
+  if not text.contains("```") and not text.contains("<!--") { return text }
+  all = split(text)
+  if not all.any(is_unclosed) { return text }
+  all.map(line => if is_unclosed(line) { "\\{line.text.trim()}" } else { Text(line.text) }).join("\n")
+}
+
+fn is_unclosed(line: Line) -> Bool {
+  line.is_prose and (opens_code(line.text.trim()) or line.text.trim().starts_with("<!--"))
 }
 
 // Returns what follows a list item's bullet or number.

@@ -1,3 +1,4 @@
+import json
 import ../rules/tracker { State }
 
 const gh_output = `
@@ -76,4 +77,19 @@ test "a line that's kept in a comment is read like any other" {
 
 test "a commenter's name doesn't head a list" {
   expect read("#1 Crash\nneeds-coffee commented:\n#2 would help", "").entries[0].links.is_empty()
+}
+
+test "a block that one post in gh's JSON leaves open hides nothing in the next" {
+  opener = each("```", "  ```js", "```\nboom```", "```\nlog\n```\n```", "<!--", "<!--\n```")
+  body = json.encode("Log:\n{opener}\nNeeds #2")
+  later = json.encode(Text("```\nNeeds #8\n```\n<!--\nNeeds #9\n-->\nNeeds #4"))
+  text = """
+    \{"number": 1, "title": "Crash", "body": {body},
+     "comments": [\{"author": \{"login": "bo"}, "body": "+1, but it needs #3"}, \{"body": {later}}]}
+    """
+
+  entry = read(text, "").entries[0]
+  expect entry.links.map(link => link.blocker) == ["#2", "#3", "#4"]
+  expect entry.issue.supporters == ["bo"]
+  expect read_again("#1", entry.issue.text, "").entries == [entry]
 }
