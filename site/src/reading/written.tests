@@ -58,8 +58,8 @@ data Style {
   links_in_comment: Bool,
 }
 
-pub type Format = text | windows_text | json
-pub data Written { issues: [(Draft, Style); 7], format: Format }
+type Format = text | windows_text | json
+data Written { issues: [(Draft, Style); 7], format: Format }
 
 fn project_of(number: Number) -> Str {
   if number == :upstream { "ink/lib" } else { home }
@@ -159,7 +159,7 @@ fn Written.unique(self) -> List<(Draft, Style)> {
   Map.of(@issues, issue => (issue.0.number, issue)).values()
 }
 
-pub fn Written.text(self) -> Text {
+fn Written.text(self) -> Text {
   if @format == :json {
     return "[{@unique().map(((draft, style)) => write_json(draft, style)).join(",\n")}]"
   }
@@ -169,7 +169,7 @@ pub fn Written.text(self) -> Text {
 }
 
 // Returns what the tracker is meant to be once this has been pasted over it.
-pub fn Written.over(self, take meant: Tracker) -> Tracker {
+fn Written.over(self, take meant: Tracker) -> Tracker {
   for (draft, _) in @unique() {
     meant = model.after_paste(meant, draft.number.id, draft.issue(), draft.links())
   }
