@@ -57,7 +57,9 @@ fn paragraph(issue: Node) -> Text {
 }
 
 // The posts are joined into one text, where a block that's left open would run on into the next.
-fn body(post: Node) -> Text { lines.escape_unclosed((post.at("body").as_text() else "").trim()) }
+fn body(post: Node) -> Text {
+  lines.escape_unclosed((post.at("body").as_text() else "").trim())
+}
 
 fn login(post: Node) -> Text? {
   if post.at("author").at("is_bot").as_bool() == true { return none }

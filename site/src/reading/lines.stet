@@ -37,7 +37,9 @@ pub fn escape_unclosed(text: Str) -> Text {
   if not text.contains("```") and not text.contains("<!--") { return text }
   all = split(text)
   if not all.any(is_unclosed) { return text }
-  all.map(line => if is_unclosed(line) { "\\{line.text.trim()}" } else { Text(line.text) }).join("\n")
+  all
+    .map(line => if is_unclosed(line) { "\\{line.text.trim()}" } else { Text(line.text) })
+    .join("\n")
 }
 
 fn is_unclosed(line: Line) -> Bool {
