@@ -39,11 +39,23 @@ pub proof fn a_page_leads_to_what_it_waits_on(
 }
 
 pub fn open_blockers(board: Board, id: Id) -> List<Id> {
+  claim every other: Id {
+    result.has(other)
+      == (board.blockers.has(board.survivor(id), other) and not board.is_over(other))
+  }
+
   board.blockers.of(board.survivor(id)).keys().filter(blocker => not board.is_over(blocker))
 }
 
 // Returns the issues for which this one is the last open blocker.
 pub fn freed_by(board: Board, id: Id) -> List<Id> {
+  // Nobody is told that an issue will be able to start while it has another open blocker.
+  claim every waiter in result {
+    every other: Id {
+      if board.blockers.has(board.survivor(waiter), other) { (other == id) != board.is_over(other) }
+    }
+  }
+
   board.waiters.of(id).keys().filter(waiter => {
     board.status(waiter) == :blocked and open_blockers(board, waiter) == [id]
   })
