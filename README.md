@@ -78,15 +78,21 @@ The brief leaves some things open, and these are the choices made here.
 
 ## What's proved, and what's only tested
 
-These are proved in site/src/rules, for any issues and links. They're about calls that return, so they don't show that the code ends or never panics.
+These are proved for any issues and links. They're about calls that return, so they don't show that the code ends or never panics.
 
-- A duplicate always ends up with its original, however long the chain, and nothing else is folded away (folding.stet).
-- A survivor has exactly its own blockers and supporters and those of its duplicates. An issue only counts as finished if its survivor was itself finished (board.stet).
-- Closing an issue as a duplicate changes no other issue, no link and none of its supporters. Storing a pasted issue changes no other issue's title, text, state or supporters, and pasting a duplicate again never marks it finished (changes.stet).
-- The ranking has each open survivor whose blockers are all finished or not planned, once, and nothing else (board.stet, ranking.stet).
-- A task's people are exactly the supporters of it and of the open issues that wait on it through any chain, each once. No task comes after one that has fewer (chains.stet, ranking.stet).
+- **Folding.** A duplicate always ends up with its original, however long the chain, and nothing else is folded away. Its survivor is on its own chain, even in a circle (folding.stet).
+- **Survivors.** A survivor has exactly its own blockers and supporters and those of its duplicates, apart from links among them. An issue only counts as finished if its survivor was itself finished (board.stet).
+- **Changes by hand.** Each of the six is accepted just when it makes sense, and then does what was asked and nothing else. A refused one changes nothing. So closing an issue as a duplicate only sets its state to that. Its supporters, its blockers and whatever waited on it pass to the survivor, and it only counts as finished if that other issue already was (changes.stet, change_spec.stet).
+- **Pasting.** Each issue is stored with the title, text, supporters and links that were read from it. No other issue's title, text, state or supporters change, no link is made up, and the only links that can go were read from a pasted issue's earlier text. A state that you set stays unless the text has a new one. A duplicate's own state never becomes finished, and it keeps its original unless the text is read as open or names another (changes.stet, paste.stet).
+- **What's offered.** The ranking has each open survivor whose blockers are all finished or not planned, once, and nothing else (board.stet, ranking.stet).
+- **The order.** A task's people are exactly the supporters of it and of the open issues that wait on it through any chain, each once. No task comes after one that has fewer, or after one that has as many and holds up fewer issues (chains.stet, ranking.stet).
+- **An issue's page.** It leads to exactly the ranked tasks that the issue waits on through any chain of open issues, in the ranking's order, and to none if it's finished or not planned. An issue that finishing a task is said to let start has no other open blocker (tracing.stet).
 
-The rest is only tested: cutting a paste into issues, reading text into links, states and names, the order of ties, the other changes, the map, saving, undo, and all that's drawn. The ranking is also compared with a plain model after random changes. Lists, labels, "this issue" on either side of a phrase, and threads of comments are drawn at random, written out, and have to read back as they were meant. A drawn list of duplicates has to change no state, link or supporter.
+The rest is only tested: cutting a paste into issues, reading text into links, states and names, the last tie by number, "Needs untangling", the map, saving, undo, which change a button asks for, and all that's on the screen. Of rules 4 and 5, only the storing is proved. No rule is left to a check at run time.
+
+- A plain model of the rules (rules/model.tests) is compared with the code after each random paste, paste again and change by hand. The trackers have issues that are missing or not planned, duplicates of nothing, circles and ties. The two have to agree on the ranking's order and people, and on each issue's status and the tasks that it leads to.
+- Whole trackers of up to six issues are drawn at random, written out as text or JSON, and pasted over each other. They have to give the model's answers for what was meant (reading/written.tests).
+- Lists, labels, "this issue" on either side of a phrase, and threads of comments are drawn too, and have to read back as they were meant. A drawn list of duplicates has to change no state, link or supporter.
 
 **The proofs begin where the reading ends.** A blocker that's written in words the page doesn't know isn't a link. So each text is shown with what was read marked in it, and a ready task points out the open issues that its text only mentions. The readers for GitHub's pages and JSON were tested on handwritten samples, and not against GitHub.
 
