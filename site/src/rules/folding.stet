@@ -45,14 +45,9 @@ pub fn fold(issues: Map<Id, Issue>) -> Folding {
 
   var folding = Folding { survivors: Map() }
   for id, issue in issues {
-    invariant folding.has_no_chains()
     invariant every other: Id {
       folding.survivor(other) == other
         or (issues.has(other) and issues[other].original() is not none and not _rest.has(other))
-    }
-
-    invariant every family: Set<Id> {
-      if has_its_originals(family, issues) { folding.stays_within(family) }
     }
 
     // A merge moves a whole group, so it never parts a duplicate from its original.

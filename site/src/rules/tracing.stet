@@ -31,7 +31,6 @@ pub proof fn a_page_leads_to_what_it_waits_on(
   claim tasks_ahead(board, tasks, id)
     == tasks.filter(task => task.id != board.survivor(id) and ahead.has(task.id))
 
-  ranking.no_offered_task_is_held_up(board)
   prove every task in tasks { tasks.count(other => other.id == task.id) > 0 }
   prove every task in tasks { task.issues.has(board.survivor(id)) == ahead.has(task.id) } by {
     chains.ahead_mirrors_behind(board, board.survivor(id), ahead, task.id, task.issues)
