@@ -29,9 +29,12 @@ test "a tie goes to the task that holds up more issues, and then to the lower nu
 
 test "a tie goes to the lower number in any project, and then to this project" {
   var tracker = tracker_of([(100, :open, ""), (30, :open, "")], [])
-  for id in ["ink/lib#30", "a/b#11", "ink/lib#9"] { tracker.issues[id] = Issue { title: "" } }
+  for id in ["ink/lib#30", "a/b#11", "ink/lib#9", "#11"] {
+    tracker.issues[id] = Issue { title: "" }
+  }
+
   expect rank(Board(tracker)).map(task => task.id)
-    == ["ink/lib#9", "a/b#11", "#30", "ink/lib#30", "#100"]
+    == ["ink/lib#9", "#11", "a/b#11", "#30", "ink/lib#30", "#100"]
 }
 
 test "no issue in a circle is offered, but work that the circle waits on is" {
