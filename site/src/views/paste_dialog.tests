@@ -92,3 +92,12 @@ test "the preview says which way each link points" {
   expect tab.texts(css(".entry .pill"))
     == ["duplicate, but of what?", "blocks #2", "fixes #3", "fixed by #4", "#5 blocked by #6"]
 }
+
+test "a link that named the project in full still holds once the project has been chosen" {
+  tab = open_with("#1 Crash\nBlocks ink/well#2")
+  tab.click("Paste issues")
+  tab.type("Issue texts", "#2 Parser\n#3 Lexer\nNeeds ink/well#1")
+  tab.type(css("select"), "ink/well")
+  tab.click("Add 2 issues")
+  expect ranking_on(tab) == ["#1: 0"]
+}
