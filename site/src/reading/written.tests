@@ -193,6 +193,19 @@ test "a whole tracker is ranked as it was meant, and so is another that's pasted
   }
 }
 
+test "a tracker is ranked as it was meant, even if its project is only chosen in a later paste" (
+  issues: [(Draft, Style); 7],
+  later: Written?,
+) {
+  first = Written { issues, format: :text }
+  var tracker = Tracker {}, meant = first.over(Tracker {})
+  paste.read(first.text(), "").add_to(edit tracker)
+
+  paste.read(later?.text() else "", home).add_to(edit tracker)
+  if later is some(second) { meant = second.over(meant) }
+  drawn.expect_agreement(tracker, meant)
+}
+
 test "pasting the same again, or saving an issue's text unedited, changes nothing" (
   written: Written,
 ) {
