@@ -1,5 +1,6 @@
 // Reads all that someone has pasted, so that it can be previewed and then added.
 import ../rules/changes
+import ../rules/renaming
 import ../rules/tracker { Id, Issue, Link, Tracker }
 import ./github
 import ./headings { Section }
@@ -79,18 +80,23 @@ pub fn Paste.other_projects(self) -> List<Text> {
 }
 
 pub fn Paste.add_to(self, edit tracker: Tracker) {
+  // That's the tracker as it was, unless this is the paste that says which project it is.
+  spec before = renaming.with_home(old tracker, @home)
+
   // Each issue is stored as it was read, in the state that was previewed, and no other changes.
-  claim every entry in @entries { entry.is_stored(old tracker, tracker) }
+  claim every entry in @entries { entry.is_stored(before, tracker) }
   claim every id: Id {
-    has_entry(@entries, id) or tracker.issues.get(id) == (old tracker).issues.get(id)
+    has_entry(@entries, id) or tracker.issues.get(id) == before.issues.get(id)
   }
 
   // The links are those that were read, those of the other issues, and those made by hand.
   claim every link: Link {
-    tracker.links.has(link) == is_read_or_kept(link, @entries, (old tracker).links)
+    tracker.links.has(link) == is_read_or_kept(link, @entries, before.links)
   }
 
-  tracker.home = @home
+  claim tracker.home == @home
+
+  tracker = renaming.with_home(tracker, @home)
   for entry in @entries {
     changes.put(edit tracker, entry.id, entry.issue, entry.links)
   }

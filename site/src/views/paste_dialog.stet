@@ -3,6 +3,7 @@ import widgets/dialog
 import widgets/toasts
 import ../navigation
 import ../reading/paste
+import ../rules/renaming
 import ../rules/tracker { Tracker }
 import ../workspace
 import ./paste_help { PasteHelp }
@@ -34,6 +35,7 @@ pub view PasteDialog() {
     @first_reading
   }
 
+  live renamed = renaming.with_home(@tracker, @pasted.home)
   live count = @pasted.entries.size.with_noun("issue", "issues")
 
   fn add() {
@@ -70,7 +72,7 @@ pub view PasteDialog() {
           if @pasted.entries.is_empty() {
             <PasteHelp/>
           } else {
-            <PastePreview pasted={@pasted} tracker={@tracker}/>
+            <PastePreview pasted={@pasted} tracker={@renamed}/>
           }
         </div>
       </div>
