@@ -101,3 +101,11 @@ test "a link that named the project in full still holds once the project has bee
   tab.click("Add 2 issues")
   expect ranking_on(tab) == ["#1: 0"]
 }
+
+const upstream_json = `[{"number": 2, "title": "Upstream", "state": "OPEN", "url": "https://github.com/ink/lib/issues/2"}]`
+
+test "another project's JSON doesn't overwrite this one's issues" {
+  tab = open_with("#1 Crash\nOpened by @ana\nBlocked by ink/lib#2\n#2 Parser\nSupporters: bo, cy")
+  paste_issues(tab, upstream_json)
+  expect ranking_on(tab) == ["#2: 2", "ink/lib#2: 1"]
+}
