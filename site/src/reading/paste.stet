@@ -27,6 +27,15 @@ pub type Paste {
     every earlier in 0..later { @entries[earlier].id != @entries[later].id }
   }
 
+// Reads what's to be added to a tracker.
+pub fn read_for(tracker: Tracker, text: Str) -> Paste {
+  // Only a person can say which project the saved numbers belong to. After a wrong guess, another
+  // project's #2 would replace this one's.
+  claim tracker.issues.is_empty() or result.home == tracker.home
+
+  read(text, tracker.home)
+}
+
 pub fn read(text: Str, home: Str) -> Paste {
   if github.looks_like_json(text) {
     export = github.read(text, home) catch error {

@@ -27,7 +27,7 @@ pub view PasteDialog() {
 
   live starts_over = workspace.is_example and @replaces_example
   live tracker = if @starts_over { Tracker {} } else { workspace.board.tracker }
-  live first_reading = paste.read(@draft, @tracker.home)
+  live first_reading = paste.read_for(@tracker, @draft)
   live projects = if @first_reading.home.is_empty() { @first_reading.other_projects() } else { [] }
   live pasted = if @projects.has(@chosen_home) {
     paste.read(@draft, @chosen_home)
