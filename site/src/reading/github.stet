@@ -13,23 +13,27 @@ pub fn looks_like_json(text: Str) -> Bool {
 
 pub data Export { sections: List<Section>, home: Text }
 
-// If the tracker has no home project yet, it takes the first issue's.
-pub fn read(text: Str, known_home: Str) -> Export {
+// If the home project isn't known and may be guessed, it's the first issue's.
+pub fn read(text: Str, known_home: Str, may_guess_home: Bool) -> Export {
+  claim if succeeds { may_guess_home or result.home == known_home }
+
   document = json.parse(text)
   root = document.root()
   var sections = List<Section>(), home = Text(known_home)
   if root.as_list() is some(items) {
-    for item in items { sections.push(section(item, edit home)) }
+    for item in items { sections.push(section(item, edit home, may_guess_home)) }
   } else {
-    sections.push(section(root, edit home))
+    sections.push(section(root, edit home, may_guess_home))
   }
 
   Export { sections, home }
 }
 
-fn section(issue: Node, edit home: Text) -> Section {
+fn section(issue: Node, edit home: Text, may_guess_home: Bool) -> Section {
+  claim may_guess_home or home == old home
+
   project = references.leading(issue.at("url").as_text() else "")?.project else ""
-  if home.is_empty() { home = copy project }
+  if may_guess_home and home.is_empty() { home = copy project }
 
   id = Scope { home, project: home }.id_of(Reference {
     project,

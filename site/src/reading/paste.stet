@@ -33,12 +33,14 @@ pub fn read_for(tracker: Tracker, text: Str) -> Paste {
   // project's #2 would replace this one's.
   claim tracker.issues.is_empty() or result.home == tracker.home
 
-  read(text, tracker.home)
+  read(text, tracker.home, may_guess_home: tracker.issues.is_empty())
 }
 
-pub fn read(text: Str, home: Str) -> Paste {
+pub fn read(text: Str, home: Str, may_guess_home: Bool = true) -> Paste {
+  claim may_guess_home or result.home == home
+
   if github.looks_like_json(text) {
-    export = github.read(text, home) catch error {
+    export = github.read(text, home, may_guess_home) catch error {
       return Paste { home, problem: "This looks like JSON, but it can't be read: {error}" }
     }
 
@@ -79,10 +81,12 @@ fn entry(section: Section, home: Str) -> Entry {
   Entry { id: section.id, issue, links: reading.links }
 }
 
-// The other projects that the links name. One of them may really be this one, spelled in full.
+// The other projects that the paste names. One of them may really be this one, spelled in full.
 pub fn Paste.other_projects(self) -> List<Text> {
   linked = @entries.flat_map(entry => entry.links).flat_map(link => [link.waiter, link.blocker])
-  ids = linked + @entries.filter_map(entry => entry.issue.original())
+  ids = @entries.map(entry => entry.id)
+    + linked
+    + @entries.filter_map(entry => entry.issue.original())
   Set.of(ids.map(id => Text(references.project_of(id))))
     .keys()
     .filter(project => not project.is_empty())

@@ -98,7 +98,7 @@ pub view PasteDialog() {
 
 view HomeChoice(projects: [Text], edit chosen: Text) {
   <label>
-    "Some links name a project. Which are these issues from?"
+    "A project is named in full. Which one do plain numbers, such as #12, belong to?"
     <select value={edit @chosen}>
       <option value="">"None of those"</option>
       for project in projects { <option value={project}>{project}</option> }

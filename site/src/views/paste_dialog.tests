@@ -109,3 +109,13 @@ test "another project's JSON doesn't overwrite this one's issues" {
   paste_issues(tab, upstream_json)
   expect ranking_on(tab) == ["#2: 2", "ink/lib#2: 1"]
 }
+
+test "JSON replaces the issues that were pasted as text, once it's said to be their project's" {
+  tab = open_with("#1 Crash\nOpened by @ana\nBlocked by ink/lib#2\n#2 Parser\nSupporters: bo, cy")
+  tab.paste(css("h1"), upstream_json)
+  expect not tab.is_visible("replaces the earlier text")
+  tab.type(css("select"), "ink/lib")
+  expect tab.is_visible("replaces the earlier text")
+  tab.click("Add 1 issue")
+  expect ranking_on(tab) == ["#2: 1"] and tab.count(css(".snags")) == 0
+}
