@@ -277,3 +277,30 @@ test "a list of duplicates isn't taken by a phrase that was over before it" {
   heading = each("Needs triage, possible duplicates:", "Needs triage - these are duplicates:")
   expect links_of("{heading}\n- #2").is_empty() and state_of("Closed\n{heading}\n- #2") == :finished
 }
+
+test "looking forward to a blocker's end doesn't take it back" {
+  later = each(
+    "@bo: Can't wait for #2!",
+    "@bo: I'll start once this is no longer blocked by #2",
+    "@bo: I wish this wasn't blocked by #2",
+  )
+  expect links_of("Blocked by #2\n{later}") == ["#1 after #2"]
+}
+
+test "a denial stops short of the issue that still blocks" {
+  text = each(
+    "No longer blocked by #2, but by #3",
+    "Blocked by #2 and #3\nNo longer blocked by #2, #3 is the last one",
+    "Blocked by #2 and #3\nNo longer blocked by:\n- #2, but #3 remains",
+  )
+  expect links_of(text) == ["#1 after #3"]
+}
+
+test "an objection to being called a duplicate doesn't fold an open issue" {
+  text = each(
+    "Please don't close this as a duplicate of #2",
+    "This is not quite a duplicate of #2",
+    "Not sure this is a duplicate of #2",
+  )
+  expect state_of(text) == :open
+}
