@@ -6,7 +6,7 @@ import ../rules/ranking
 import ../rules/tracker { Id, Link, Tracker }
 import ./paste
 
-table Wording | words: Str    | is_waiting: Bool | is_fix: Bool {
+pub table Wording | words: Str    | is_waiting: Bool | is_fix: Bool {
   blocked_by  | "blocked by"  | true             | false
   depends_on  | "depends on"  | true             | false
   waiting_on  | "waiting on"  | true             | false
@@ -70,7 +70,7 @@ table Aside         | after: Str {
   introduction      | ", which fixes the following:\n  a hang"
 }
 
-type Source = text | comment | json_body | json_comment
+pub type Source = text | comment | json_body | json_comment
 
 data Item { bullet: Bullet, joiners: List<Joiner>, aside: Aside }
 
@@ -92,7 +92,7 @@ fn write_list(items: [Item]) -> (Text, List<Id>) {
 }
 
 // Returns a tracker in which #1 says this.
-fn tracker_saying(said: Str, source: Source, state: Str = "OPEN") -> Tracker {
+pub fn tracker_saying(said: Str, source: Source, state: Str = "OPEN") -> Tracker {
   quoted = json.encode(Text(said))
   fields = `{"number": 1, "title": "Crash", "state": "` + state + `", `
 
@@ -109,7 +109,7 @@ fn tracker_saying(said: Str, source: Source, state: Str = "OPEN") -> Tracker {
   tracker
 }
 
-fn link_to(other: Id, wording: Wording) -> Link {
+pub fn link_to(other: Id, wording: Wording) -> Link {
   (waiter, blocker) = if wording.is_waiting { ("#1", other) } else { (other, "#1") }
   Link { waiter, blocker, is_fix: wording.is_fix, read_from: "#1" }
 }
