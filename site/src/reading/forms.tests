@@ -7,15 +7,15 @@ import ../rules/tracker { Id, Link, Tracker }
 import ./paste
 
 pub table Wording | words: Str    | is_waiting: Bool | is_fix: Bool {
-  blocked_by  | "blocked by"  | true             | false
-  depends_on  | "depends on"  | true             | false
-  waiting_on  | "waiting on"  | true             | false
-  needs       | "needs"       | true             | false
-  blocks      | "blocks"      | false            | false
-  fixed_by    | "fixed by"    | true             | true
-  resolved_by | "resolved by" | true             | true
-  fixes       | "fixes"       | false            | true
-  closes      | "closes"      | false            | true
+  blocked_by      | "blocked by"  | true             | false
+  depends_on      | "depends on"  | true             | false
+  waiting_on      | "waiting on"  | true             | false
+  needs           | "needs"       | true             | false
+  blocks          | "blocks"      | false            | false
+  fixed_by        | "fixed by"    | true             | true
+  resolved_by     | "resolved by" | true             | true
+  fixes           | "fixes"       | false            | true
+  closes          | "closes"      | false            | true
 }
 
 type Mood = stated | guessed | denied

@@ -82,7 +82,7 @@ fn Item.read(edit self, words: [Token], first: Int?) -> Phrase? {
   start = words[try first].start
   phrase = try @phrase
 
-  (objects, used) = phrases.joined_issues(@words, phrase.relation)
+  (objects, used) = phrases.joined_issues(@words, phrase)
   if used <= earlier { return none }
   @words.remove_range(0, used - 1)
   Phrase { ..phrase, objects, start, end: @words[0].end }

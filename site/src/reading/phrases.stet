@@ -63,6 +63,9 @@ const guesses = word_set(
   "possible possibly potential maybe perhaps probably likely might may could think if seems looks"
 )
 
+// After one of these, a denial is only looked forward to, as in "once it's not blocked by #3".
+const hopes = word_set("once when until till soon after unless wish hope hoping hopefully sure")
+
 // These can stand between a subject and its phrase, as in "#3 is no longer blocked by #4".
 const helpers = word_set(
   "is was are a an be been also still now currently really actually exact exactly longer not t no never non isn isnt does doesn doesnt wasn will would possible possibly probably likely might may could as"
@@ -136,6 +139,11 @@ fn scan(line: [Token], own: Id, before_list: Bool = false) -> List<Phrase> {
     }
 
     (before, after) = (last_clause(line[unread..at]), line[at + size..])
+    if is_cheer(before, line[at]) {
+      at += size
+      continue
+    }
+
     subject = subject_of(before)
     (objects, used) = if subject?.issue() is some(id) and means_this(after, id) {
       ([own], 1)
@@ -143,7 +151,7 @@ fn scan(line: [Token], own: Id, before_list: Bool = false) -> List<Phrase> {
       objects_of(after, found)
     }
 
-    end = at + size + used
+    var end = at + size + used
 
     // A wording with no issue after it only counts as the heading of a list.
     may_head = after.is_empty() or (before_list and found.relation != :duplicate_of)
@@ -166,7 +174,7 @@ fn scan(line: [Token], own: Id, before_list: Bool = false) -> List<Phrase> {
       }
 
       start = subject?.start else line[at].start
-      phrases.push(Phrase {
+      phrase = Phrase {
         relation: found.relation,
         mood,
         subject: subject?.issue(),
@@ -174,8 +182,11 @@ fn scan(line: [Token], own: Id, before_list: Bool = false) -> List<Phrase> {
         start,
         end: line[end - 1].end,
         is_label: found.is_turned or (line[at].is_first and line[at + size - 1].is_before_colon),
-      })
+      }
 
+      parts = if mood == :denied { split_denial(phrase, after) } else { [phrase] }
+      end = line.partition_point(token => token.end <= parts[parts.size - 1].end)
+      phrases.extend(parts)
       if not objects.is_empty() { unread = end }
     }
 
@@ -184,6 +195,65 @@ fn scan(line: [Token], own: Id, before_list: Bool = false) -> List<Phrase> {
   }
 
   phrases
+}
+
+// "Can't wait for #3!" says neither that this waits on #3, nor that it doesn't.
+fn is_cheer(before: [Token], token: Token) -> Bool {
+  token.word() == "wait"
+    and before[max(0, before.size - 2)..].map(word => word.word()) is [.., "cannot" | "cant"]
+      | ["can", "t" | "not"]
+}
+
+// Cuts a denial down to the issues that it's about. "Not blocked by #2, but by #3" gives a second
+// phrase, which states its link. `after` has the tokens that follow the wording.
+fn split_denial(phrase: Phrase, after: [Token]) -> List<Phrase> {
+  first = after.find_where(token => token.issue() is not none and token.end <= phrase.end)
+  rest = after[(first else return [phrase])..]
+  named = rest[..min(denial_size(rest), rest.count(token => token.end <= phrase.end))]
+  (denied, used) = objects_of(named, Wording { relation: phrase.relation, is_loose: true })
+  denial = Phrase { ..phrase, objects: denied, end: rest[used - 1].end }
+
+  turn = rest[used..]
+  gap = turn.find_where(token => not is_joiner(token) and not is_contrast(token)) else turn.size
+  if phrase.relation == :duplicate_of
+      or not turn[..gap].any(is_contrast)
+      or turn.get(gap)?.issue() is none
+      or begins_a_clause(turn[gap..]) {
+    return [denial]
+  }
+
+  (objects, size) = objects_of(turn[gap..], Wording { relation: phrase.relation })
+  [
+    denial,
+    Phrase {
+      ..phrase,
+      mood: :stated,
+      objects,
+      start: turn[gap].start,
+      end: turn[gap + size - 1].end,
+    },
+  ]
+}
+
+// Counts the tokens from a denial's first issue to where it ends, as it does at a contrast or a new
+// clause.
+fn denial_size(rest: [Token]) -> Int {
+  var size = 1
+  while size < rest.size and not is_contrast(rest[size]) and not begins_a_clause(rest[size..]) {
+    size += 1
+  }
+
+  size
+}
+
+fn is_contrast(token: Token) -> Bool { token.word() is "but" | "still" | "only" }
+
+// That's "#3 is the last one".
+fn begins_a_clause(rest: [Token]) -> Bool {
+  rest is [subject, verb, ..]
+    and subject.issue() is not none
+    and (verb.word() is "is" | "are" | "has" | "does" | "still" | "remains"
+      or wording_at(rest[1..]) is not none)
 }
 
 // Returns the wording that the tokens begin with, and how many words it has.
@@ -325,8 +395,9 @@ fn this_and_words(rest: [Token]) -> [Token]? {
 fn begins_an_aside(token: Token) -> Bool { token.word() is "since" | "like" | "see" }
 
 // Reads the issues that a list item names, from its first one on, as they're read after a wording.
-pub fn joined_issues(item: [Token], relation: Relation) -> (List<Id>, Int) {
-  objects_of(item, Wording { relation, is_loose: true })
+pub fn joined_issues(item: [Token], phrase: Phrase) -> (List<Id>, Int) {
+  size = if phrase.mood == :denied { denial_size(item) } else { item.size }
+  objects_of(item[..size], Wording { relation: phrase.relation, is_loose: true })
 }
 
 // Returns the issues that follow a wording, and how many tokens it took to name them.
@@ -408,8 +479,26 @@ fn mood_of(clause: [Token], rest: [Token], relation: Relation) -> Mood {
   last_other =
     clause.find_last_where(token => token.is_before_pause or not helpers.has(token.word()))
   run = clause[(last_other else -1) + 1..]
-  if not has_any(run, denials) { return :stated }
-  if run.any(token => token.word() is "will" | "would") { :doubted } else { :denied }
+  statement = last_statement(clause)
+
+  // That's "Please don't close this as a duplicate of #3".
+  is_objection = relation == :duplicate_of and has_any(statement, denials)
+  if not has_any(run, denials) {
+    return if is_objection { :doubted } else { :stated }
+  }
+
+  is_future = has_any(statement, hopes) or run.any(token => token.word() is "will" | "would")
+  if is_future { :doubted } else { :denied }
+}
+
+fn last_statement(clause: [Token]) -> [Token] {
+  last_break = clause.find_last_where(token => {
+    token.is_before_pause
+      or token.kind == :open_bracket
+      or token.word() is "but" | "and" | "so" | "because"
+  })
+
+  clause[(last_break else -1) + 1..]
 }
 
 fn has_any(tokens: [Token], words: Set<Text>) -> Bool {
