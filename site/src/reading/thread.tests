@@ -304,3 +304,24 @@ test "an objection to being called a duplicate doesn't fold an open issue" {
   )
   expect state_of(text) == :open
 }
+
+test "a remark that another issue is a duplicate doesn't fold this one" {
+  text = each(
+    "Blocked by #2, which is a duplicate of #3",
+    "Blocked by #2 (duplicate of #3)",
+    "Blocked by:\n- #2 (dupe of #3)",
+    "Blocked by #2. Note that #5 was closed as a duplicate of #3",
+    "Blocked by #2\n@ana: Closing #5 in favor of #1",
+    "Blocked by #2. Saving makes a duplicate of the row that was added in #3",
+  )
+  expect state_of(text) == :open and links_of(text) == ["#1 after #2"]
+}
+
+test "a remark on another issue's links doesn't change this one's" {
+  expect links_of("Blocked by #2, which blocks #3") == ["#1 after #2", "#3 after #2"]
+  expect links_of("Blocked by #2. See #3, which is not blocked by #2") == ["#1 after #2"]
+}
+
+test "each of several issues before a phrase is linked" {
+  expect links_of("#2 and #3 block this") == ["#1 after #2", "#1 after #3"]
+}
