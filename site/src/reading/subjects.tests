@@ -1,0 +1,94 @@
+// Draws sentences that name issues before their phrase, and expects the phrase to be about those.
+import ../rules/tracker { Link, State }
+import ./forms { Source, Wording, link_to, tracker_saying }
+
+// Each ends in #2, and says at most that this issue waits on it.
+table Mention | words: Str             | is_blocker: Bool {
+  blocker     | "Blocked by #2"        | true
+  item        | "Blocked by:\n- #2"    | true
+  box         | "- [ ] #2"             | true
+  pointer     | "See also #2"          | false
+  spoken      | "@bo: It's like PR #2" | false
+  link        | "Look at **#2**"       | false
+}
+
+table Remark | before: Str                           | after: Str {
+  which      | ", which is a duplicate of "          | ""
+  that       | " that was closed as a dupe of "      | "."
+  bracketed  | " (duplicate of "                     | ")"
+  explained  | " (which has been superseded by "     | ")"
+  marked     | ", which got marked as duplicate of " | ""
+  favor      | ", which was closed in favor of "     | ""
+  guessed    | ", which looks like a duplicate of "  | ""
+  contracted | " that's a duplicate of "             | ""
+}
+
+test "calling another issue a duplicate changes no state, and no link" (
+  mention: Mention,
+  remark: Remark,
+  is_closed: Bool,
+  source: Source,
+) {
+  said = "{mention.words}{remark.before}{each("#1", "#3")}{remark.after}"
+  tracker = tracker_saying(said, source, state: if is_closed { "CLOSED" } else { "OPEN" })
+  expect tracker.issues["#1"].state == if is_closed { State.finished } else { :open }
+  expect tracker.links == if mention.is_blocker { [link_to("#2", :blocked_by)] } else { [] }
+}
+
+test "an issue that calls itself a duplicate is folded, whatever it has mentioned" (
+  mention: Mention,
+  source: Source,
+) {
+  own = each(
+    ". Duplicate of",
+    ", so this is a duplicate of",
+    " - this is a dupe of",
+    ", closing in favor of",
+  )
+  tracker = tracker_saying("{mention.words}{own} #3", source)
+  expect tracker.issues["#1"].state == :duplicate("#3")
+}
+
+test "\"which\" gives its link to the issue before it" (
+  mention: Mention,
+  wording: Wording,
+  source: Source,
+) {
+  said = "{mention.words}, which {each("", "also ", "has been ")}{wording.words} #3"
+  (waiter, blocker) = if wording.is_waiting { ("#2", "#3") } else { ("#3", "#2") }
+  own: List<Link> = if mention.is_blocker { [link_to("#2", :blocked_by)] } else { [] }
+  expect tracker_saying(said, source).links
+    == own + [Link { waiter, blocker, is_fix: wording.is_fix, read_from: "#1" }]
+}
+
+// `wording` says the same of one issue that comes after it.
+table Plural | words: Str                | wording: Wording {
+  block      | "block this"              | :blocked_by
+  blocking   | "are still blocking this" | :blocked_by
+  needed     | "are both needed for it"  | :blocked_by
+  depend     | "depend on this"          | :blocks
+  waiting    | "have been waiting on it" | :blocks
+  fixed      | "will be fixed by this"   | :fixes
+}
+
+table Joiner | between: Str {
+  comma      | ", "
+  word       | " and "
+  both       | ", and "
+  ampersand  | " & "
+  noun       | " and PR "
+}
+
+test "each issue that's the subject of a phrase is linked" (
+  joiners: List<Joiner>,
+  plural: Plural,
+  source: Source,
+) {
+  var said = "See #99. So #2", meant: List<Link> = [link_to("#2", plural.wording)]
+  for at, joiner in joiners {
+    said.add("{joiner.between}#{at + 3}")
+    meant.push(link_to("#{at + 3}", plural.wording))
+  }
+
+  expect tracker_saying("{said} {plural.words}", source).links == meant
+}
