@@ -9,7 +9,7 @@ import ./tokens { Token }
 const unticked_box = Phrase {
   relation: :blocked_by,
   mood: :stated,
-  subject: none,
+  subjects: [],
   objects: [],
   start: 0,
   end: 0,
@@ -103,7 +103,7 @@ pub fn Lists.open(edit self, line: Str, words: [Token], phrase: Phrase) {
   // "- Blocks" and "- Blocked by these:" are labels, but "- #2 fixes" only describes #2.
   is_whole_line = words.all(word => phrase.start <= word.start < phrase.end)
   is_label = if not lines.ends_in_colon(line) {
-    is_whole_line and phrase.subject is none
+    is_whole_line and phrase.subjects.is_empty()
   } else if lines.list_item(line) is none {
     is_whole_line or lines.indent(line) <= @margin
   } else {

@@ -10,12 +10,12 @@ pub type Relation = blocked_by | blocks | fixed_by | fixes | duplicate_of
 // mentions the others.
 pub type Mood = stated | doubted | denied | mentioned
 
-// `subject` is none if the phrase is about the issue that it's written in. `objects` is empty if it
-// names no issue, as in "Blocked by:" above a list. `start` and `end` are its place in the line.
+// `subjects` is empty if the phrase is about the issue that it's written in. `objects` is empty if
+// it names no issue, as in "Blocked by:" above a list. `start` and `end` are its place in the line.
 pub data Phrase {
   relation: Relation,
   mood: Mood,
-  subject: Id?,
+  subjects: List<Id>,
   objects: List<Id>,
   start: Int,
   end: Int,
@@ -139,13 +139,14 @@ fn scan(line: [Token], own: Id, before_list: Bool = false) -> List<Phrase> {
     }
 
     (before, after) = (last_clause(line[unread..at]), line[at + size..])
-    if is_cheer(before, line[at]) {
+    if is_idiom(before, line[at]) {
       at += size
       continue
     }
 
-    subject = subject_of(before)
-    (objects, used) = if subject?.issue() is some(id) and means_this(after, id) {
+    named = subjects_of(line[..=at], unread, found.relation)
+    subjects = named.filter_map(token => token.issue())
+    (objects, used) = if subjects.last() is some(id) and means_this(after, id) {
       ([own], 1)
     } else {
       objects_of(after, found)
@@ -173,11 +174,12 @@ fn scan(line: [Token], own: Id, before_list: Bool = false) -> List<Phrase> {
         listing_mood(line[at], after, used) else mood_of(before, line[end..], found.relation)
       }
 
-      start = subject?.start else line[at].start
+      start =
+        named.first_where(token => token.start >= line[unread].start)?.start else line[at].start
       phrase = Phrase {
         relation: found.relation,
         mood,
-        subject: subject?.issue(),
+        subjects,
         objects,
         start,
         end: line[end - 1].end,
@@ -197,11 +199,14 @@ fn scan(line: [Token], own: Id, before_list: Bool = false) -> List<Phrase> {
   phrases
 }
 
-// "Can't wait for #3!" says neither that this waits on #3, nor that it doesn't.
-fn is_cheer(before: [Token], token: Token) -> Bool {
-  token.word() == "wait"
-    and before[max(0, before.size - 2)..].map(word => word.word()) is [.., "cannot" | "cant"]
-      | ["can", "t" | "not"]
+// "Can't wait for #3!" and "Saving makes a duplicate of the row from #3" only look like phrases.
+fn is_idiom(before: [Token], token: Token) -> Bool {
+  match (token.word(), before[max(0, before.size - 2)..].map(word => word.word())) {
+    ("wait", [.., "cannot" | "cant"] | ["can", "t" | "not"]) => true
+    ("duplicate", ["make" | "makes" | "create" | "creates" | "adds" | "leaves" | "shows", "a"]) =>
+      true
+    else => false
+  }
 }
 
 // Cuts a denial down to the issues that it's about. "Not blocked by #2, but by #3" gives a second
@@ -326,9 +331,50 @@ fn last_clause(before: [Token]) -> [Token] {
   before[(last_break else -1) + 1..]
 }
 
-fn subject_of(clause: [Token]) -> Token? {
-  token = try clause.last_where(token => not helpers.has(token.word()))
-  if token.issue() is not none { token } else { none }
+// Returns the issues that a phrase is about. `line` ends at the phrase's first word, and what's
+// before `unread` belongs to an earlier phrase, so only a remark can be about that.
+fn subjects_of(line: [Token], unread: Int, relation: Relation) -> List<Token> {
+  last = line[..line.size - 1].find_last_where(token => {
+    not is_between(token.word())
+      and not (relation == :duplicate_of
+        and token.word() is "closed" | "marked" | "like" | "in" | "s")
+  }) else return []
+
+  if line[last].issue() is none { return remarked_on(line[..=last], relation) }
+  if last < unread { return [] }
+
+  // "The crash from #2 should be fixed by #3" is about this issue.
+  if line.get(last - 1)?.word() is some("from" | "since" | "after" | "in" | "by" | "with")
+      and not line[last + 1..line.size - 1].all(token => helpers.has(token.word())) {
+    return []
+  }
+
+  // In "Like #2, #3 is blocked", the verb shows that there's only one.
+  if line[last + 1..].any(token => token.word().ends_with("s")) { return [line[last]] }
+  edge = line[..last].find_last_where(token => {
+    token.issue() is none
+      and token.kind != :comma
+      and token.word() != "and"
+      and not fillers.has(token.word())
+  })
+
+  line[max(unread, (edge else -1) + 1)..=last].filter(token => token.issue() is not none)
+}
+
+// Finds the #2 of "#2, which", "#2 that" or "#2 (". The last two only count before a duplicate,
+// since "Fixes #2 (depends on #3)" is about this issue.
+fn remarked_on(before: [Token], relation: Relation) -> List<Token> {
+  named = match before {
+    [.., issue, mark, which] if which.word() == "which" and mark.kind is :comma | :open_bracket =>
+      issue
+    [.., issue, which] if which.word() == "which" => issue
+    [.., issue, opener]
+      if relation == :duplicate_of and (opener.word() == "that" or opener.kind == :open_bracket) =>
+        issue
+    else => return []
+  }
+
+  if named.issue() is none { [] } else { [named] }
 }
 
 fn word_before(before: [Token]) -> Str {

@@ -5,7 +5,8 @@ fn read(line: Str) -> Text {
   find(tokens.split(line, Scope {}), "#1")
     .map(phrase => {
       mood = if phrase.mood == :stated { "" } else { " ({phrase.mood.name})" }
-      "{phrase.subject else "this"} {phrase.relation.name} {phrase.objects.join(" ")}{mood}"
+      subjects = if phrase.subjects.is_empty() { "this" } else { phrase.subjects.join(" ") }
+      "{subjects} {phrase.relation.name} {phrase.objects.join(" ")}{mood}"
     })
     .join("; ")
 }
@@ -40,6 +41,10 @@ test "a phrase can be about another issue" {
   expect read("Note that #2 is also blocked by #3") == "#2 blocked_by #3"
   expect read("Blocked by #2 and blocks #3") == "this blocked_by #2; this blocks #3"
   expect read("Like #2, blocked by #3") == "this blocked_by #3"
+  expect read("Like #2, #3 is blocked by #4") == "#3 blocked_by #4"
+  expect read("Fixes #2 (depends on #3)") == "this fixes #2; this blocked_by #3"
+  expect read("The crash from #2 should be fixed by #3") == "this fixed_by #3"
+  expect read("A regression from #2 that depends on #3") == "this blocked_by #3"
 }
 
 test "\"this\" points at the issue that's named right after it, with its subject and its mood" {

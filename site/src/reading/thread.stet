@@ -193,7 +193,7 @@ fn Reader.follow(edit self, phrase: Phrase) {
 
 // Returns none for a mere mention, which isn't marked.
 fn Reader.follow_duplicate(edit self, phrase: Phrase) -> Meaning? {
-  if (phrase.subject else @id) != @id { return :about_another }
+  if not @subjects_of(phrase).has(@id) { return :about_another }
 
   original = phrase.objects[0]
   match phrase.mood {
@@ -222,8 +222,8 @@ fn Reader.follow_link(edit self, phrase: Phrase) -> Meaning {
   is_fix = phrase.relation is :fixed_by | :fixes
   if is_fix and phrase.mood == :doubted { return :guess }
 
-  subject = copy (phrase.subject else @id)
-  for object in phrase.objects {
+  pairs = @subjects_of(phrase).flat_map(subject => phrase.objects.map(object => (subject, object)))
+  for (subject, object) in pairs {
     if object == subject { continue }
     (waiter, blocker) = if phrase.relation is :blocks | :fixes {
       (object, subject)
@@ -237,6 +237,10 @@ fn Reader.follow_link(edit self, phrase: Phrase) -> Meaning {
   }
 
   if phrase.mood == :denied { :denial } else { :link(phrase.relation) }
+}
+
+fn Reader.subjects_of(self, phrase: Phrase) -> List<Id> {
+  if phrase.subjects.is_empty() { [@id] } else { phrase.subjects }
 }
 
 fn Reader.mark(edit self, start: Int, end: Int, meaning: Meaning) {
