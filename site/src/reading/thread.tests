@@ -325,3 +325,26 @@ test "a remark on another issue's links doesn't change this one's" {
 test "each of several issues before a phrase is linked" {
   expect links_of("#2 and #3 block this") == ["#1 after #2", "#1 after #3"]
 }
+
+test "a name with a hyphen can close and reopen an issue" {
+  expect state_of("Closed\nmary-jo reopened this") == :open
+  expect state_of("Open\nmary-jo closed this as completed") == :finished
+}
+
+test "talk of closing an issue doesn't finish it, and nor does another issue's badge" {
+  text = each(
+    "@ana: Who closed this?",
+    "@ana: Closing as soon as #3 lands",
+    "bo mentioned this issue\nAnother crash #7\nClosed",
+  )
+  expect state_of("Open\n{text}") == :open
+}
+
+test "an issue is open once it's reopened with a reason" {
+  expect state_of("Closed\n@ana: Reopening, since it still crashes") == :open
+}
+
+test "a text that has an issue twice gives the later state" {
+  expect state_of("#1 Crash\nClosed\nIt crashes.\n#1 Crash\nOpen\nIt crashes.") == :open
+  expect state_of("#1 Crash\nOpen\nIt crashes.\n#1 Crash\nClosed\nIt crashes.") == :finished
+}
