@@ -2,14 +2,38 @@
 import unicode
 import ../rules/tracker { State }
 
+const clause_ends = ascii_set(",.!?")
+
+const name_bytes =
+  ascii_set_where(c => c is 'a'..='z' | '0'..='9' | '@' | '-' | '_' | '.' | '[' | ']')
+
 pub type Event = state(State) | reopened | called_duplicate
 
 // A word such as "Closed" by itself only counts where `allows_bare_word`. Further down a copied
 // page, it's the badge of some other issue.
 pub fn event(line: Str, allows_bare_word: Bool) -> Event? {
   lower = line.lower_ascii()
-  words = words_of(lower)
+  end = lower.find_in(clause_ends) else lower.size
+  if lower.bytes.get(end) == '?' {
+    // A question changes nothing, but like any guess at a duplicate, it counts once that's closed.
+    return if statement(lower, allows_bare_word)
+        is some(:called_duplicate | :state(:duplicate(_))) {
+      :called_duplicate
+    } else {
+      none
+    }
+  }
+
+  match words_of(lower[..end]) {
+    ["reopened" | "reopening"] | ["reopened" | "reopening", "since" | "because", ..] => :reopened
+    else => statement(lower, allows_bare_word)
+  }
+}
+
+fn statement(lower: Str, allows_bare_word: Bool) -> Event? {
+  words = words_of(with_a_plain_name(lower))
   match words {
+    ["closing", "as", "soon", ..] | ["closing", "this", "as", "soon", ..] => none
     ["state" | "status", ..] if lower.has(':') => state_named(words[1..])
     ["labels" | "label", ..] if words.has("duplicate") => :called_duplicate
     ["reopened" | "reopening"] | ["reopened" | "reopening", "as" | "this" | "by", ..] => :reopened
@@ -27,12 +51,21 @@ pub fn event(line: Str, allows_bare_word: Bool) -> Event? {
   }
 }
 
+// A name such as "mary-jo" or "github-actions bot" would be split into several words.
+fn with_a_plain_name(line: Str) -> Text {
+  size = line.bytes.skip(0, name_bytes)
+  rest = line[size..].strip_prefix(" ") else return line
+  deed = rest.strip_prefix("bot ") else rest
+  is_event = deed.starts_with("closed this") or deed.starts_with("reopened this")
+  if is_event { "someone {deed}" } else { line }
+}
+
 // Whether a line gives a state as it stands under a title. An event such as "ana closed this" or
 // "Closing as stale" doesn't, since that follows a comment.
 pub fn is_badge(line: Str) -> Bool {
   lower = line.lower_ascii()
   words = words_of(lower)
-  is_state = event(line, true) is some(:state(_) | :reopened)
+  is_state = statement(lower, true) is some(:state(_) | :reopened)
   match words {
     ["state", ..] => is_state or lower.starts_with("state:")
     ["status", ..] => is_state

@@ -98,6 +98,11 @@ fn heading(rest: [Line], scope: Scope, may_trail: Bool) -> (Id, Text)? {
   number_last(rest[0].text, scope)
 }
 
+// Whether a line in an issue's text is its heading again, as when a paste has the issue twice.
+pub fn repeats(line: Str, id: Id, scope: Scope, is_after_rule: Bool) -> Bool {
+  number_first(line, scope)?.0 == id or (is_after_rule and number_last(line, scope)?.0 == id)
+}
+
 // Reads the heading of a text that's known to be one issue.
 pub fn of_one(text: Str, scope: Scope) -> Section? {
   first = text.trim().cut('\n').0

@@ -29,6 +29,7 @@ table Talk  | lines: Str {
   ready     | "Closing as fixed?"
   status    | "Status: done?"
   who_else  | "Who reopened this?"
+  not_yet   | "Haven't closed this issue yet"
   promise   | "@bo: Closing as soon as #3 lands"
   file      | "Reopening the file crashes it"
   badge     | "bo mentioned this issue\nAnother crash #7\nClosed"

@@ -2,6 +2,7 @@
 // earlier one, as "no longer blocked by #3" and "ana reopened this" do.
 import ../rules/tracker { Id, Link, Person, State }
 import ./closing
+import ./headings
 import ./lines
 import ./lists { Lists }
 import ./people
@@ -27,6 +28,8 @@ type Reader {
   scope: Scope,
   line_number: Int = 0,
   is_at_top: Bool = true,
+  is_after_rule: Bool = false,
+  has_state: Bool = false,
   speaker: Person? = none,
   lists: Lists = Lists(),
   closure: State = :open,
@@ -55,8 +58,10 @@ pub fn read(id: Id, text: Str, home: Str) -> Reading {
     if line.is_prose and not line.text.is_blank() { reader.read_line(line.text) }
   }
 
-  // Nothing can follow a last word, so it isn't the badge of another issue.
-  if all.last()?.text.lower_ascii() is some("closed" | "closed.") { reader.note(:state(:finished)) }
+  // A copied page has its own state at the top, and may end in the badge of another issue.
+  if not reader.has_state and all.last()?.text.lower_ascii() is some("closed" | "closed.") {
+    reader.note(:state(:finished))
+  }
 
   Reading {
     state: reader.state(),
@@ -86,10 +91,22 @@ fn Reader.read_line(edit self, line: Str) {
   mark_count = @marks.size
   @read_links(line)
   if @marks.size == mark_count and meaning is some(found) { @mark(0, line.size, found) }
+
+  if headings.repeats(line, @id, Scope { ..@scope, project: @scope.home }, @is_after_rule) {
+    @begin_copy(line)
+  }
+
+  @is_after_rule = line.trim() == "---"
+}
+
+// A text may have its issue more than once, and each copy gives the state anew.
+fn Reader.begin_copy(edit self, heading: Str) {
+  (@is_at_top, @has_state) = (true, false)
+  if closing.tag(heading.trim()) is some((_, event)) { @note(event) }
 }
 
 fn Reader.read_heading(edit self, line: Str) {
-  if closing.tag(line.trim()) is some((_, event)) { @note(event) }
+  @begin_copy(line)
   words = tokens.split(line, @scope)
   for phrase in phrases.find(words, @id) {
     if phrase.objects.any(object => object != @id) { @follow(phrase) }
@@ -133,7 +150,9 @@ fn Reader.read_words(edit self, said: Str, speaker: Person?) -> Meaning? {
 }
 
 fn Reader.note(edit self, event: closing.Event) {
+  if event != :called_duplicate { @has_state = true }
   match event {
+    :state(:open) if @is_at_top and @closure != :open => @note(:reopened)
     :state(:finished | :dropped) if @closure is :duplicate(_) => {}
     :state(state) => @closure = state
     :reopened => (@closure, @original, @suspicion) = (:open, none, none)

@@ -347,4 +347,5 @@ test "an issue is open once it's reopened with a reason" {
 test "a text that has an issue twice gives the later state" {
   expect state_of("#1 Crash\nClosed\nIt crashes.\n#1 Crash\nOpen\nIt crashes.") == :open
   expect state_of("#1 Crash\nOpen\nIt crashes.\n#1 Crash\nClosed\nIt crashes.") == :finished
+  expect state_of("#1 Crash\nClosed\nDuplicate of #2\n#1 Crash\nOpen") == :open
 }
