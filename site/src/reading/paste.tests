@@ -93,3 +93,13 @@ test "a block that one post in gh's JSON leaves open hides nothing in the next" 
   expect entry.issue.supporters == ["bo"]
   expect read_again("#1", entry.issue.text, "").entries == [entry]
 }
+
+test "a block that's left open in plain text hides no later comment or issue" {
+  opener = each("```", "<!--")
+  later = "Needs #3\n```\nlog\n```\n<!-- hint -->"
+  expect read("#1 Crash\n{opener}\nboom\nbo commented on May 4\n{later}", "").entries[0].links
+    == [Link { waiter: "#1", blocker: "#3", read_from: "#1" }]
+  expect read("#1 Crash\n{opener}\nboom\n\n#2 Sync\nOpen\n{later}", "").entries
+      .map(entry => entry.id)
+    == ["#1", "#2"]
+}

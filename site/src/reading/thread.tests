@@ -349,3 +349,22 @@ test "a text that has an issue twice gives the later state" {
   expect state_of("#1 Crash\nOpen\nIt crashes.\n#1 Crash\nClosed\nIt crashes.") == :finished
   expect state_of("#1 Crash\nClosed\nDuplicate of #2\n#1 Crash\nOpen") == :open
 }
+
+test "a hint in a line hides itself, and nothing else" {
+  text = each(
+    "<!-- List the blockers --> Blocked by #2",
+    "<!-- List\nthe blockers --> Blocked by #2",
+    "Blocked by #2 <!-- or: Duplicate of #4 -->",
+    "Blocked by: <!-- such as #4 -->\n- #2",
+  )
+  expect links_of(text) == ["#1 after #2"] and state_of(text) == :open
+}
+
+test "a state that's struck out doesn't count" {
+  expect state_of(each("~~Closed~~\nStill broken", "Open\n~~Status: done~~")) == :open
+}
+
+test "a code block may be fenced by tildes, or by more backticks than it quotes" {
+  expect state_of(each("~~~\nDuplicate of #3\n~~~", "````\n```\nDuplicate of #3\n```\n````"))
+    == :open
+}
