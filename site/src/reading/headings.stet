@@ -29,7 +29,7 @@ pub fn split(text: Str, scope: Scope) -> Sections {
   for at, line in all {
     invariant every id, section in sections { section.id == id }
 
-    may_begin = line.is_prose and place is :in_text | :after_rule
+    may_begin = line.begins_in_prose() and place is :in_text | :after_rule
     may_trail = current is none or place == :after_rule
     if may_begin and heading(all[at..], scope, may_trail) is some((id, title)) {
       is_in_comments = place != :after_rule and current is some(own) and commented.has(own)
@@ -42,12 +42,13 @@ pub fn split(text: Str, scope: Scope) -> Sections {
 
       place = :in_text
     } else {
-      place = place_after(line.text.trim(), place, scope)
+      place =
+        place_after(if line.is_prose { line.words.trim() } else { line.text.trim() }, place, scope)
     }
 
     if current is some(id) {
       sections[id].text.add("{line.text}\n")
-      if line.is_prose and people.is_comment_heading(line.text) { commented.add(id) }
+      if people.is_comment_heading(line.words) { commented.add(id) }
     } else if not line.text.is_blank() {
       skipped_lines += 1
     }
@@ -61,9 +62,31 @@ pub fn split(text: Str, scope: Scope) -> Sections {
 // what comes next shows that a line is a title.
 fn has_state_or_author(below: [Line]) -> Bool {
   next = below.first_where(line => not line.text.is_blank()) else return false
-  next.is_prose and next.text.split_text("·").list().any(part => {
+  gives_state_or_author(next.words)
+}
+
+fn gives_state_or_author(line: Str) -> Bool {
+  line.split_text("·").list().any(part => {
     closing.is_badge(part.trim()) or people.author(part.trim()) is not none
   })
+}
+
+// Finds the next line after `start` that surely begins a comment or an issue.
+pub fn end_of_post(lines: [Str], start: Int) -> Int {
+  for at in start + 1..lines.size {
+    if people.is_comment_heading(lines[at]) { return at }
+
+    is_after_rule = lines[at - 1].trim() == "---"
+    if number_first(lines[at], Scope {}) is none
+        and not (is_after_rule and number_last(lines[at], Scope {}) is not none) {
+      continue
+    }
+
+    next = lines[at + 1..].first_where(line => not line.is_blank()) else ""
+    if is_after_rule or gives_state_or_author(next) { return at }
+  }
+
+  lines.size
 }
 
 fn tidy(text: Str) -> Text { (text.trim().strip_suffix("\n---") else text).trim() }

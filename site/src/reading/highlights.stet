@@ -18,8 +18,7 @@ pub fn mark_up(id: Id, text: Str, home: Str) -> List<MarkedLine> {
   scope = thread.scope_of(id, home)
   List.filled_by(all.size, at => {
     line = all[at]
-    named =
-      tokens.split(line.text, scope).filter(token => line.is_prose and token.issue() is not none)
+    named = tokens.split(line.words, scope).filter(token => token.issue() is not none)
     MarkedLine { is_prose: line.is_prose, pieces: cut(line.text, marks[at], named) }
   })
 }

@@ -50,7 +50,7 @@ const scraps = [
   "this", ":", "- ", "[ ] ", "(", ")", "[", "](", "https://github.com/a/b/issues/3", "```", "<!--",
   "-->", "~~", "---", "@ana", "+1", "👍", "é", "·", "Closed", "?", ",", "\r\n", "\n  ", "\n1) ",
   " and ", " these:", " issue ", "\nbo commented\n", "Issues ", "that ", "fix ", "Blocking ",
-  "pull ", "duplicates", "@ana: ",
+  "pull ", "duplicates", "@ana: ", "~~~", "`", " but ", ", which ", "can't wait for ",
 ]
 
 test "any jumble of the things that issues say can be read, and each mark is within its line" (

@@ -55,7 +55,7 @@ pub fn read(id: Id, text: Str, home: Str) -> Reading {
     invariant reader.id == id
 
     reader.line_number = number
-    if line.is_prose and not line.text.is_blank() { reader.read_line(line.text) }
+    if not line.words.is_blank() { reader.read_line(line.words) }
   }
 
   // A copied page has its own state at the top, and may end in the badge of another issue.

@@ -360,6 +360,16 @@ test "a hint in a line hides itself, and nothing else" {
   expect links_of(text) == ["#1 after #2"] and state_of(text) == :open
 }
 
+test "a struck-out item doesn't end its list, and a hint that's only spoken of hides nothing" {
+  text = each(
+    "Blocked by:\n- ~~#3~~\n~~- #4~~\n- #2",
+    "Type `<!--`\nNeeds #2\nand then `-->`",
+    "Type <!--\n\nNeeds #2\nand then -->",
+    "~~~~~~\nNeeds #2\n~~~~~~",
+  )
+  expect links_of(text) == ["#1 after #2"]
+}
+
 test "a state that's struck out doesn't count" {
   expect state_of(each("~~Closed~~\nStill broken", "Open\n~~Status: done~~")) == :open
 }

@@ -35,7 +35,6 @@ pub fn Token.issue(self) -> Id? {
 
 pub fn Token.ends_sentence(self) -> Bool { @kind is :full_stop | :question_mark }
 
-// Whatever has been struck out is left out.
 pub fn split(line: Str, scope: Scope) -> List<Token> {
   var tokens = List<Token>(), start = 0
   while start < line.size {
@@ -78,7 +77,6 @@ fn begins_with_pause(text: Str) -> Bool {
 }
 
 fn leading(text: Str, scope: Scope) -> (Kind?, Int) {
-  if text.strip_prefix("~~")?.find_bytes("~~") is some(struck) { return (none, struck + 4) }
   if text[0] is not '.' | '/' | '-' | '_' and references.leading(text) is some(reference) {
     return (:issue(scope.id_of(reference)), reference.size)
   }

@@ -1,5 +1,7 @@
+import ./lines
+
 fn issues_in(line: Str, scope: Scope = Scope {}) -> List<Id> {
-  split(line, scope).filter_map(token => token.issue())
+  split(lines.split(line)[0].words, scope).filter_map(token => token.issue())
 }
 
 test "an issue is named by its number, its address or a link" {
