@@ -378,3 +378,7 @@ test "a code block may be fenced by tildes, or by more backticks than it quotes"
   expect state_of(each("~~~\nDuplicate of #3\n~~~", "````\n```\nDuplicate of #3\n```\n````"))
     == :open
 }
+
+test "an item is read though its number is in bold, or a tab follows its bullet" {
+  expect links_of(each("- [ ] **#2**", "Blocked by:\n-\t#2")) == ["#1 after #2"]
+}
