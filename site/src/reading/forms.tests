@@ -135,6 +135,21 @@ test "a list gives a link for each issue that its items name, and no other" (
   expect tracker.links == if counts { named.map(id => link_to(id, wording)) } else { [] }
 }
 
+test "a list gives the same links however it's spaced and stressed" (
+  has_heading: Bool,
+  items: List<Item>,
+  source: Source,
+) {
+  (space, stress) = (each(" ", "   ", "\t", " \t"), each("", "**", "_", "`"))
+  (list, named) =
+    write_list(items.map(item => if has_heading { item } else { Item { ..item, bullet: :box } }))
+  var said = list.replace("[ ] ", "[ ]{space}{stress}")
+  for marker in ["-", "*", "1.", "2)"] { said = said.replace("\n{marker} ", "\n{marker}{space}") }
+
+  expect tracker_saying("{if has_heading { "Blocked by:" } else { "Parts" }}{said}", source).links
+    == named.map(id => link_to(id, :blocked_by))
+}
+
 test "an issue isn't offered while any one of the blockers that it lists is open" (
   ending: Ending?,
   first: Item,
