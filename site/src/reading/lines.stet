@@ -108,9 +108,15 @@ fn is_unclosed_code(line: Line) -> Bool { line.begins_in_prose() and fence_of(li
 
 // Returns what follows a list item's bullet or number, which is nothing if that's struck out.
 pub fn list_item(line: Str) -> Str? {
-  (marker, rest) = line.trim().cut(' ')
+  item = line.trim()
+  marker = item[..item.find_in(blanks) else item.size]
   is_number = (marker.strip_suffix(".") else marker.strip_suffix(")"))?.to_int() is not none
-  if is_number or marker is "-" | "*" | "+" | "•" { (rest else "").trim() } else { none }
+  if is_number or marker is "-" | "*" | "+" | "•" { item[marker.size..].trim() } else { none }
+}
+
+// `lead` is all that comes before an item's first issue, which may be in bold or the like.
+pub fn is_unticked_box(lead: Str) -> Bool {
+  list_item(lead)?.strip_prefix("[ ]") is some(rest) and rest.trim().bytes.all(c => c is '*' | '_' | '`')
 }
 
 pub fn indent(line: Str) -> Int { line.bytes.skip(0, blanks) }

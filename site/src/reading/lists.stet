@@ -40,7 +40,7 @@ pub fn Lists.read(edit self, line: Str, words: [Token], found: [Phrase]) -> Phra
   lead = first.map(at => line[..words[at].start].trim())
 
   if lines.list_item(line) is not none or (lead == "" and not @headings.is_empty()) {
-    @begin_item(indent, lines.list_item(lead else "") == "[ ]")
+    @begin_item(indent, lines.is_unticked_box(lead else ""))
     if first is some(at)
         and found.any(own => own.is_label and own.start < words[at].start < own.end) {
       @item = Item { phrase: none, depth: indent + 1 }
