@@ -382,3 +382,19 @@ test "a code block may be fenced by tildes, or by more backticks than it quotes"
 test "an item is read though its number is in bold, or a tab follows its bullet" {
   expect links_of(each("- [ ] **#2**", "Blocked by:\n-\t#2")) == ["#1 after #2"]
 }
+
+test "a comment's +1 is its author's, whoever else it names" {
+  comment = each(
+    "@cy: thanks\n+1",
+    "I commented on the old one\n+1",
+    "Ana commented that it's slow.\nSame here",
+    "+1 from me, cc @cy",
+    "+1\nEdit: +1 again",
+  )
+  expect read("#1", "bo commented on May 4\n{comment}", "").supporters == ["bo"]
+}
+
+test "a supporter with two names is one person" {
+  expect read("#1", "Supporters: Ana Lopez, Bo Chen", "").supporters == ["ana lopez", "bo chen"]
+  expect read("#1", "Supporters: none", "").supporters.is_empty()
+}
