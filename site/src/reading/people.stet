@@ -10,7 +10,7 @@ const agreements = [
 // Reads a handle, with or without its "@" and the punctuation round it. A bot isn't anyone.
 pub fn person(word: Str) -> Person? {
   name = unicode.lower(unicode.nfc(unicode.trim_where(word, c => not unicode.is_word_char(c))))
-  if name is "" | "someone" | "ghost" or is_pronoun(name) { return none }
+  if name is "" | "someone" | "ghost" | "none" | "nobody" or is_pronoun(name) { return none }
   for c in name.chars {
     if not unicode.is_word_char(c) and c is not '-' | '_' | '.' { return none }
   }
@@ -20,13 +20,10 @@ pub fn person(word: Str) -> Person? {
 
 fn is_pronoun(word: Str) -> Bool { word is "i" | "we" | "you" | "he" | "she" | "they" }
 
-// That's "ana commented on May 3", and not a sentence such as "I commented on the old report".
+// That's "ana commented on May 3", or "@ana:" by itself.
 pub fn is_comment_heading(line: Str) -> Bool {
   heading = line.cut_text("·").0.trim()
-  if speaker(heading) is not some((_, "")) { return false }
-  not is_pronoun(heading.cut(' ').0.lower_ascii())
-    and not heading.ends_with(".")
-    and not heading.contains(" commented that ")
+  speaker(heading) is some((_, "")) and not heading.ends_with(".")
 }
 
 // Reads "@ana: some words" or "ana commented on May 3", and returns who it is and what they said.
@@ -36,14 +33,23 @@ pub fn speaker(line: Str) -> (Person?, Str)? {
 
   // Without its "@", a name could be any word, as in "Note: same here".
   if first.ends_with(":")
+      and first.lower_ascii() is not "edit:" | "update:" | "note:" | "ps:"
       and rest is some(vote)
       and (after_vote(vote) is not none or vote.lower_ascii() == "me too") {
     return (person(first), vote)
   }
 
   said = try rest?.strip_prefix("commented")
-  if said.starts_with(" out") { return none }
-  (person(first), said.strip_prefix(":")?.trim() else "")
+  if said.strip_prefix(":") is some(words) and not is_pronoun(first.lower_ascii()) {
+    return (person(first), words.trim())
+  }
+
+  // That's "I commented on the old report", or "Nobody commented yet."
+  is_sentence = is_pronoun(first.lower_ascii())
+    or said.starts_with(" out")
+    or said.starts_with(" that ")
+    or (said.ends_with(".") and not said.bytes.any(c => c.is_digit()))
+  if is_sentence { none } else { (person(first), "") }
 }
 
 // Reads "Opened by @ana", "Author: ana" or "ana opened this issue".
@@ -63,13 +69,38 @@ pub fn author(line: Str) -> Person? {
 // @maintainer please fix this", the people that they name aren't the ones who are waiting.
 pub fn listed(line: Str, has_speaker: Bool) -> List<Person> {
   lower = line.lower_ascii()
-  if lower.strip_prefix("supporters:") is some(names) {
-    return words_of(names).filter(word => word != "and").filter_map(word => person(word))
-  }
+  if lower.strip_prefix("supporters:") is some(names) { return people_listed(names) }
 
   names = after_vote(lower) else return []
   if has_speaker and not names.starts_with(" from ") { return [] }
-  words_of(names).filter(word => word.starts_with("@")).filter_map(word => person(word))
+
+  all = words_of(names).filter(word => not word.is_empty())
+  words = all[..all.find_where(word => word is "cc" | "/cc" | "cc:" | "(cc") else all.size]
+
+  // That's "+1 from me, @maintainer please fix this".
+  if words is ["from", "me", ..] and not words.has("and") { return [] }
+  handles_among(words)
+}
+
+// Whether a vote is the speaker's too, though it may name others.
+pub fn includes_speaker(said: Str) -> Bool { words_of(said.lower_ascii()) is [_, "from", "me", ..] }
+
+// Where a list has commas, each part is one person, such as "Ana Lopez".
+fn people_listed(names: Str) -> List<Person> {
+  if not names.has(',') {
+    return words_of(names).filter(word => word != "and").filter_map(word => person(word))
+  }
+
+  parts = names.replace(" and ", ",").replace("&", ",")
+  parts.split(',').list().flat_map(part => {
+    if part.has('@') { return handles_among(words_of(part)) }
+    name = words_of(part.cut('(').0).filter_map(word => person(word)).join(" ")
+    if name.is_empty() { List<Person>() } else { [name] }
+  })
+}
+
+fn handles_among(words: [Str]) -> List<Person> {
+  words.filter(word => word.starts_with("@")).filter_map(word => person(word))
 }
 
 fn after_vote(line: Str) -> Str? { line.strip_prefix("+1") else line.strip_prefix("👍") }

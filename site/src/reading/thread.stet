@@ -31,6 +31,7 @@ type Reader {
   is_after_rule: Bool = false,
   has_state: Bool = false,
   speaker: Person? = none,
+  is_in_comment: Bool = false,  // It's below a heading such as "ana commented".
   lists: Lists = Lists(),
   closure: State = :open,
   original: Id? = none,
@@ -124,10 +125,16 @@ fn Reader.read_part(edit self, part: Str) -> Meaning? {
     return :support
   }
 
-  // "@ana: +1" is a whole comment, but "ana commented" heads the lines that follow.
+  // "@ana: +1" is a whole comment, but "ana commented" heads the lines that follow, even if one of
+  // them is "@bo: thanks".
   if people.speaker(part) is some((speaker, said)) {
     @is_at_top = false
-    @speaker = if said.is_empty() { copy speaker } else { none }
+    if said.is_empty() {
+      (@speaker, @is_in_comment) = (copy speaker, part.contains(" commented"))
+    } else if not @is_in_comment or part.contains(" commented:") {
+      (@speaker, @is_in_comment) = (none, false)
+    }
+
     return @read_words(said, speaker)
   }
 
@@ -140,8 +147,10 @@ fn Reader.read_words(edit self, said: Str, speaker: Person?) -> Meaning? {
     return :state
   }
 
-  var waiting = people.listed(said, speaker is not none)
-  if waiting.is_empty() and speaker is some(person) and people.is_agreement(said) {
+  var waiting = people.listed(said, speaker is not none or @is_in_comment)
+  if (waiting.is_empty() or people.includes_speaker(said))
+      and speaker is some(person)
+      and people.is_agreement(said) {
     waiting.push(person)
   }
 

@@ -54,6 +54,7 @@ table Listed | written: Str  | person: Str {
   handle     | "@Bo"         | "bo"
   full_name  | "Cy de Luca"  | "cy de luca"
   hyphenated | "Mary-Jo  Li" | "mary-jo li"
+  remarked   | "Ana (again)" | "ana"
   described  | "@di at Acme" | "di"
 }
 
@@ -63,8 +64,7 @@ test "a list with commas has one supporter for each of its parts" (
   last: Listed,
 ) {
   names = [first] + others
-  text =
-    "Supporters: {names.map(name => name.written).join(", ")}{each(", ", ", and ")}{last.written}"
+  text = "Supporters: {names.map(name => name.written).join(", ")}{each(", ", ", and ", ", & ")}{last.written}"
   expect thread.read("#1", text, "").supporters
     == Set.of((names + [last]).map(name => Text(name.person))).keys()
 }
