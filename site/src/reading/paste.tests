@@ -103,3 +103,10 @@ test "a block that's left open in plain text hides no later comment or issue" {
       .map(entry => entry.id)
     == ["#1", "#2"]
 }
+
+test "an issue whose title begins with a verb can be pasted and edited" {
+  pasted = read("#1 Crash\nOpen\n\n#2 should support tabs\nState: closed", "")
+  expect pasted.entries.map(entry => (entry.id, entry.issue.state))
+    == [("#1", State.open), ("#2", :finished)]
+  expect read_again("#2", "#2 should support tabs", "").problem is none
+}
