@@ -82,3 +82,29 @@ test "each comment stays whole in its own issue, and changes no other" (threads:
       == "#{at + 10} Crash{thread.start.below}\n{write_comment(thread)}"
   }
 }
+
+table Title | text: Str {
+  noun      | "Parser"
+  should    | "should support tabs"
+  still     | "still crashes"
+  has       | "has no title"
+  blocks    | "blocks aren't highlighted"
+  needs     | "needs a changelog"
+}
+
+test "an issue that's set apart and has a state or an author is read, whatever its title" (
+  issues: List<(Title, Start)>,
+) {
+  var text = "", meant = List<(Text, Text)>()
+  for at, (title, start) in issues {
+    below = if start.below.is_empty() { "\nOpen" } else { start.below }
+    text.add("\n{start.above}#{at + 1} {title.text}{below}\nIt's slow.\n\n#99 is similar\n")
+    meant.push(("#{at + 1}", title.text))
+  }
+
+  entries = paste.read(text, "").entries
+  expect entries.map(entry => (entry.id, entry.issue.title)) == meant
+  for entry in entries {
+    expect paste.read_again(entry.id, entry.issue.text, "").entries == [entry]
+  }
+}
