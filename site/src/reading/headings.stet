@@ -31,7 +31,8 @@ pub fn split(text: Str, scope: Scope) -> Sections {
 
     may_begin = line.begins_in_prose() and place is :in_text | :after_rule
     may_trail = current is none or place == :after_rule
-    if may_begin and heading(all[at..], scope, may_trail) is some((id, title)) {
+    is_set_apart = may_trail or all[at - 1].text.is_blank()
+    if may_begin and heading(all[at..], scope, may_trail, is_set_apart) is some((id, title)) {
       is_in_comments = place != :after_rule and current is some(own) and commented.has(own)
       if is_in_comments and not has_state_or_author(all[at + 1..]) {
         kept_lines += 1
@@ -112,8 +113,20 @@ fn place_after(line: Str, place: Place, scope: Scope) -> Place {
 
 // GitHub puts the number after the title. So does many a sentence, so that only counts at the start
 // of a paste or after "---", and if the issue's state or author comes next.
-fn heading(rest: [Line], scope: Scope, may_trail: Bool) -> (Id, Text)? {
+fn heading(rest: [Line], scope: Scope, may_trail: Bool, is_set_apart: Bool) -> (Id, Text)? {
   if number_first(rest[0].text, scope) is some(found) { return found }
+
+  // "#2 should support tabs" could be a sentence, but not where it stands like a title and links
+  // nothing.
+  if is_set_apart
+      and numbered_line(rest[0].text, scope) is some(found)
+      and not found.1.ends_with(".")
+      and has_state_or_author(rest[1..])
+      and phrases.find(tokens.split(rest[0].words, scope), "")
+        .all(phrase => phrase.objects.is_empty()) {
+    return found
+  }
+
   if not may_trail { return none }
 
   next = (try rest[1..].first_where(line => not line.text.is_blank())).text
@@ -129,11 +142,16 @@ pub fn repeats(line: Str, id: Id, scope: Scope, is_after_rule: Bool) -> Bool {
 // Reads the heading of a text that's known to be one issue.
 pub fn of_one(text: Str, scope: Scope) -> Section? {
   first = text.trim().cut('\n').0
-  (id, title) = try (number_first(first, scope) else number_last(first, scope))
+  (id, title) = try (numbered_line(first, scope) else number_last(first, scope))
   Section { id, title, text: text.trim() }
 }
 
 fn number_first(line: Str, scope: Scope) -> (Id, Text)? {
+  found = try numbered_line(line, scope)
+  if goes_on_with_a_sentence(found.1) { none } else { found }
+}
+
+fn numbered_line(line: Str, scope: Scope) -> (Id, Text)? {
   var rest = line.trim()
   for prefix in ["# ", "## ", "### ", "Issue ", "PR "] {
     rest = rest.strip_prefix(prefix) else rest
@@ -147,7 +165,7 @@ fn number_first(line: Str, scope: Scope) -> (Id, Text)? {
 
   var title = after.trim()
   for prefix in [":", "- ", "– ", "— "] { title = (title.strip_prefix(prefix) else title).trim() }
-  if title.is_empty() or goes_on_with_a_sentence(title) { return none }
+  if title.is_empty() { return none }
   (scope.id_of(reference), without_tag(title))
 }
 

@@ -10,6 +10,7 @@ test "each line that begins with a number and a title starts an issue" {
 
 test "a sentence, a list item or code that begins with a number doesn't" {
   expect titles("#1 Crash\n#2 blocks this\n#3, maybe\n#4\n```\n#5 main()\n```") == ["#1 Crash"]
+  expect titles("#1 Crash\n\n#2 blocks this\nOpen\n\n#3 is similar.\nClosed") == ["#1 Crash"]
   expect titles("#1 Crash\nBlocked by:\n\n#2 Parser\n#3 Lexer\n\n#4 Sync")
     == ["#1 Crash", "#4 Sync"]
 }
