@@ -110,3 +110,8 @@ test "an issue whose title begins with a verb can be pasted and edited" {
     == [("#1", State.open), ("#2", :finished)]
   expect read_again("#2", "#2 should support tabs", "").problem is none
 }
+
+test "a closed issue that gh's JSON labels a duplicate isn't finished" {
+  text = `{"number": 1, "title": "Crash", "state": "CLOSED", "labels": [{"name": "Duplicate"}]}`
+  expect read(text, "").entries[0].issue.state == :duplicate(none)
+}
