@@ -133,8 +133,13 @@ fn write_json(draft: Draft, style: Style) -> Text {
     (none, _) => ("OPEN", "")
     (some(:finished), _) | (some(:duplicate(_)), :word) => ("CLOSED", "COMPLETED")
     (some(:dropped), _) | (some(:duplicate(_)), :field) => ("CLOSED", "NOT_PLANNED")
+    (some(:duplicate_of_nothing), :event) => ("CLOSED", "COMPLETED")
     else => ("CLOSED", "DUPLICATE")
   }
+
+  // As in the text, the label only matters once the issue is closed.
+  is_labeled = style.badge == :event and draft.closing is none | some(:duplicate_of_nothing)
+  label = if is_labeled { "status: duplicate" } else { "deduplicate" }
 
   var body = Text(style.noise.lines)
   var comments = draft.supporters[1..]
@@ -149,6 +154,7 @@ fn write_json(draft: Draft, style: Style) -> Text {
   """
     \{"number": {model.number_of(draft.number.id)}, "url": "{address_of(draft.number)}",
      "title": "Crash", "state": "{state}", "stateReason": "{reason}",
+     "labels": [\{"name": "blocker"}, \{"name": "{label}"}],
      {write_post(draft.supporters[0].map(author => style.handle(author)), body)},
      "comments": [{comments.map(comment => "\{{comment}}").join(", ")}]}
     """
