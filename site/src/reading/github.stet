@@ -1,5 +1,6 @@
 // Turns the JSON that `gh issue list --json` prints into the same text that a person might paste.
 import json { Node }
+import ./closing
 import ./headings { Section }
 import ./lines
 import ./references { Reference, Scope }
@@ -51,6 +52,8 @@ fn section(issue: Node, edit home: Text, may_guess_home: Bool) -> Section {
     }
   }
 
+  if is_labeled_a_duplicate(issue) { text.add("\nLabels: duplicate") }
+
   // The state comes last, so that nothing in a comment overrules it.
   text.add("\nState: {state(issue)}")
   Section { id, title, text }
@@ -63,6 +66,15 @@ fn paragraph(issue: Node) -> Text {
 // The posts are joined into one text, where a block that's left open would run on into the next.
 fn body(post: Node) -> Text {
   lines.escape_unclosed((post.at("body").as_text() else "").trim())
+}
+
+fn is_labeled_a_duplicate(issue: Node) -> Bool {
+  for label in issue.at("labels").as_list() else return false {
+    name = label.at("name").as_text() else continue
+    if closing.event("Labels: {name}", false) is some(:called_duplicate) { return true }
+  }
+
+  false
 }
 
 fn login(post: Node) -> Text? {

@@ -18,7 +18,7 @@ pub const sample = """
   Closed
   """
 
-const gh_command = "gh issue list --state all --limit 300 --json number,title,url,state,stateReason,author,body,comments"
+const gh_command = "gh issue list --state all --limit 300 --json number,title,url,state,stateReason,labels,author,body,comments"
 
 pub view PasteHelp() {
   <dl>
