@@ -1,4 +1,4 @@
-import test_tabs { open_tab }
+import test_tabs { BrowserTab, open_tab }
 import ./steps { open_with, ranking_on }
 
 with test_tabs
@@ -32,4 +32,18 @@ test "a missing blocker can be filled in" {
   tab.type("Issue text", "papermill/core#88 Split tables over pages")
   tab.click("Save")
   expect ranking_on(tab).has("papermill/core#88: 3")
+}
+
+test "Escape doesn't lose what was typed" {
+  tab = open_tab("/?issue=444")
+  edit_text(tab, "#444")
+  tab.type("Issue text", "#444 A long account")
+  tab.press("escape")
+  edit_text(tab, "#444")
+  expect tab.value("Issue text") == "#444 A long account"
+}
+
+fn edit_text(tab: BrowserTab, id: Str) {
+  tab.click("More for {id}")
+  tab.click("Edit the text")
 }

@@ -119,3 +119,12 @@ test "JSON replaces the issues that were pasted as text, once it's said to be th
   tab.click("Add 1 issue")
   expect ranking_on(tab) == ["#2: 1"] and tab.count(css(".snags")) == 0
 }
+
+test "an issue that takes one of the example's numbers isn't replaced with the example" {
+  tab = open_tab("/")
+  tab.paste(css("h1"), "#444 My own bug\nSupporters: a, b, c, d, e, f")
+  tab.click("Replace the example")
+  tab.click("Add 1 issue")
+  paste_issues(tab, "#1 Crash")
+  expect ranking_on(tab).has("#444: 6")
+}
