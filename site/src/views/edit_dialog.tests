@@ -1,5 +1,5 @@
-import test_tabs { BrowserTab, open_tab }
-import ./steps { open_with, ranking_on }
+import test_tabs { BrowserTab, css, open_tab }
+import ./steps { open_with, paste_issues, ranking_on }
 
 with test_tabs
 
@@ -46,4 +46,53 @@ test "Escape doesn't lose what was typed" {
 fn edit_text(tab: BrowserTab, id: Str) {
   tab.click("More for {id}")
   tab.click("Edit the text")
+}
+
+type WayOut = escape | back | cancel | save
+
+test "what's typed is only dropped by Cancel, and never shows in another issue" {
+  set_time_limit(120s)
+  way = each(WayOut.all)
+  tab = open_with("#1 Crash\nNeeds #2\n#2 Parser")
+  tab.click(css(".task"))
+  edit_text(tab, "#2")
+  tab.type("Issue text", "#2 Parser\nA long account")
+  match way {
+    :escape => tab.press("escape")
+    :back => tab.back()
+    :cancel => tab.click("Cancel")
+    :save => tab.click("Save")
+  }
+
+  if way != :back { tab.back() }
+  edit_text(tab, "#1")
+  expect tab.value("Issue text") == "#1 Crash\nNeeds #2"
+  tab.press("escape")
+
+  tab.click(css(".task"))
+  edit_text(tab, "#2")
+  expect tab.value("Issue text")
+    == if way == :cancel { "#2 Parser" } else { "#2 Parser\nA long account" }
+}
+
+test "what was typed and left doesn't hide a newer text" {
+  tab = open_with("#1 Crash")
+  edit_text(tab, "#1")
+  tab.type("Issue text", "#1 An old draft")
+  tab.press("escape")
+  paste_issues(tab, "#1 Crash\nNeeds #2")
+  edit_text(tab, "#1")
+  expect tab.value("Issue text") == "#1 Crash\nNeeds #2"
+}
+
+test "the example is only offered for replacing until it has an issue that's someone's own" {
+  set_time_limit(120s)
+  (text, is_own) =
+    each(("#444 Scrollbars are white in dark mode\nClosed", false), ("#444 My own bug", true))
+  tab = open_tab("/?issue=444")
+  edit_text(tab, "#444")
+  tab.type("Issue text", text)
+  tab.click("Save")
+  tab.click("Paste issues")
+  expect tab.is_visible("Replace the example") == not is_own
 }
