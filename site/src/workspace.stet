@@ -46,7 +46,7 @@ pub fn apply(change: Change) -> (Board, Board)? {
 pub fn add(pasted: Paste) {
   before = @store.change(saved => {
     earlier = copy saved
-    if pasted.entries.any(entry => not saved.tracker.issues.has(entry.id)) {
+    if pasted.entries.any(entry => saved.tracker.issues.get(entry.id)?.title != entry.issue.title) {
       saved.is_example = false
     }
 

@@ -7,15 +7,28 @@ import ../workspace
 import ./paste_help { PasteHelp }
 import ./paste_preview { PastePreview }
 
-// A click outside doesn't close it, since that would lose what has been typed.
+// What's typed outlasts the dialog, so that Escape or Back loses nothing. It's filed under the text
+// that it began from, so it never hides a newer one.
+var drafts = Map<Text, Text>()
+
+fn keep_draft(original: Text, draft: Text) { @drafts[original] = draft }
+
+fn drop_draft(original: Text) { _ = @drafts.swap_remove(original) }
+
 pub view EditDialog(id: Id, on.close) {
-  var text = workspace.board.tracker.issues.get(id)?.text else "{id} "
+  var original = workspace.board.tracker.issues.get(id)?.text else "{id} "
+  var text = @drafts.get(@original) else @original
   live pasted = paste.read_again(id, @text, workspace.board.tracker.home)
 
   fn save() {
     if @pasted.entries.is_empty() { return }
     navigation.stay_here()
     workspace.add(copy @pasted)
+    finish()
+  }
+
+  fn finish() {
+    drop_draft(copy @original)
     on.close()
   }
 
@@ -27,7 +40,11 @@ pub view EditDialog(id: Id, on.close) {
           aria-label="Issue text"
           autofocus
           spellcheck="false"
-          value={edit @text}
+          value={@text}
+          on.input={
+            @text = value
+            keep_draft(copy @original, value)
+          }
         ></textarea>
         <div class="reading">
           if @pasted.problem is some(problem) {
@@ -39,7 +56,7 @@ pub view EditDialog(id: Id, on.close) {
         </div>
       </div>
       <footer>
-        <button type="button" on.click={on.close()}>"Cancel"</button>
+        <button type="button" on.click={finish()}>"Cancel"</button>
         <button class="primary" disabled={@pasted.entries.is_empty()}>"Save"</button>
       </footer>
     </form>
