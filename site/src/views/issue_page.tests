@@ -111,3 +111,14 @@ test "pointing at a marked phrase says how it was read" {
   wait(1s)
   expect tab.is_visible("Read as: waits for a fix")
 }
+
+test "the keyboard can find out how each phrase was read" {
+  (name, explanation) =
+    each(("298", "Read as: waits for a fix"), ("482", "Read as: is a duplicate"))
+  tab = open_tab("/?issue={name}")
+  tab.resize(1280, 1400)
+  tab.press_in(css("mark a"), "tab")
+  tab.press("shift+tab")
+  wait(1s)
+  expect tab.is_visible(explanation)
+}
