@@ -59,7 +59,13 @@ pub fn rank(board: Board) -> List<Demand> {
 
 fn digits_of(id: Str) -> Str { id.cut('#').1 else id }
 
-fn is_task(board: Board, id: Id) -> Bool { board.survivor(id) == id and board.status(id) == :ready }
+fn is_task(board: Board, id: Id) -> Bool {
+  // The ranking's claim calls this too, so it wouldn't notice a task being left out.
+  claim result
+    == (board.tracker.issues.get(id)?.state is some(:open) and board.status(id) == :ready)
+
+  board.survivor(id) == id and board.status(id) == :ready
+}
 
 // The harm to rule out is that someone takes up an offered task, and finds that it's closed, or
 // that it's linked to an open issue which has to come first.
