@@ -24,13 +24,16 @@ fn read(lines: [Str], code_may_span_posts: Bool = false) -> List<Line> {
   var found = List<Line>(), code_end = -1, hint_end = -1, post_end = 0
   for at, line in lines {
     fence = if at > max(code_end, hint_end) { fence_of(line) } else { none }
-    if at >= post_end and (line.contains("<!--") or (fence is not none and not code_may_span_posts)) {
+    if at >= post_end
+        and (line.contains("<!--") or (fence is not none and not code_may_span_posts)) {
       post_end = headings.end_of_post(lines, at)
     }
 
     if fence is some(opener) {
       below = lines[at + 1..if code_may_span_posts { lines.size } else { post_end }]
-      if below.find_where(other => other.trim().starts_with(opener)) is some(size) { code_end = at + size + 1 }
+      if below.find_where(other => other.trim().starts_with(opener)) is some(size) {
+        code_end = at + size + 1
+      }
     }
 
     if at <= code_end or at < hint_end or (at > hint_end and line.trim().starts_with(">")) {
@@ -55,7 +58,9 @@ fn read(lines: [Str], code_may_span_posts: Bool = false) -> List<Line> {
 // A longer row of tildes is likelier to be a ruled line than a fence.
 fn fence_of(line: Str) -> Str? {
   start = line.trim()
-  if start.strip_prefix("~~~") is some(rest) { return if rest.has('~') { none } else { "~~~" } }
+  if start.strip_prefix("~~~") is some(rest) {
+    return if rest.has('~') { none } else { "~~~" }
+  }
 
   size = start.bytes.skip(0, backticks)
   if size >= 3 and not start[size..].contains("```") { start[..size] } else { none }
@@ -73,13 +78,16 @@ fn without_hints(line: Str, is_in_one: Bool = false) -> Text {
 // in that paragraph, and isn't a hint if it's escaped or in backticks.
 fn hint_size(before: Str, below: [Str]) -> Int? {
   if before.ends_with("\\") or before.bytes.count(c => c == '`') % 2 == 1 { return none }
-  last = try below.find_where(line => line.contains("-->") or (line.is_blank() and not before.is_blank()))
+  last = try below.find_where(
+    line => line.contains("-->") or (line.is_blank() and not before.is_blank())
+  )
   if below[last].is_blank() { none } else { last + 1 }
 }
 
 fn blank_between(line: Str, opener: Str, closer: Str) -> Text {
   var words = "", rest = line
-  while rest.cut_text(opener) is (before, some(inside)) and inside.cut_text(closer) is (_, some(after)) {
+  while rest.cut_text(opener) is (before, some(inside))
+      and inside.cut_text(closer) is (_, some(after)) {
     words.add(before)
     words.add(" ".repeat(rest.size - before.size - after.size))
     rest = after
@@ -104,7 +112,9 @@ fn is_unclosed(line: Line) -> Bool {
   is_unclosed_code(line) or (line.begins_in_prose() and line.words.trim().starts_with("<!--"))
 }
 
-fn is_unclosed_code(line: Line) -> Bool { line.begins_in_prose() and fence_of(line.text) is not none }
+fn is_unclosed_code(line: Line) -> Bool {
+  line.begins_in_prose() and fence_of(line.text) is not none
+}
 
 // Returns what follows a list item's bullet or number, which is nothing if that's struck out.
 pub fn list_item(line: Str) -> Str? {
@@ -116,7 +126,8 @@ pub fn list_item(line: Str) -> Str? {
 
 // `lead` is all that comes before an item's first issue, which may be in bold or the like.
 pub fn is_unticked_box(lead: Str) -> Bool {
-  list_item(lead)?.strip_prefix("[ ]") is some(rest) and rest.trim().bytes.all(c => c is '*' | '_' | '`')
+  list_item(lead)?.strip_prefix("[ ]") is some(rest)
+    and rest.trim().bytes.all(c => c is '*' | '_' | '`')
 }
 
 pub fn indent(line: Str) -> Int { line.bytes.skip(0, blanks) }

@@ -49,5 +49,11 @@ view MarkedPiece(piece: Piece) {
 
 // A link has its mark's tip too, since the keyboard can only stop at the link.
 view Words(piece: Piece) {
-  if piece.target is some(id) { <a href={address_of(id)} data-tip={piece.meaning.map(meaning => explanation(meaning))}>{piece.text}</a> } else { {piece.text} }
+  if piece.target is some(id) {
+    <a href={address_of(id)} data-tip={piece.meaning.map(meaning => explanation(meaning))}>
+      {piece.text}
+    </a>
+  } else {
+    {piece.text}
+  }
 }
