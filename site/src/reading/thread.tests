@@ -398,3 +398,9 @@ test "a supporter with two names is one person" {
   expect read("#1", "Supporters: Ana Lopez, Bo Chen", "").supporters == ["ana lopez", "bo chen"]
   expect read("#1", "Supporters: none", "").supporters.is_empty()
 }
+
+test "an issue that's only referred to doesn't take the phrase after it" {
+  expect links_of(each("Part of #2 - depends on #3", "Part of #2: just waiting on #3"))
+    == ["#1 after #3"]
+  expect state_of("Closed\n@ana: See #2 (duplicate of #2)") == :duplicate("#2")
+}
