@@ -49,6 +49,33 @@ test "an issue that calls itself a duplicate is folded, whatever it has mentione
   expect tracker.issues["#1"].state == :duplicate("#3")
 }
 
+table Reference | words: Str {
+  part          | "Part of #2"
+  related       | "Related to #2"
+  same          | "@bo: Same as #2"
+  split         | "Split from #2"
+  follow_up     | "A follow-up for #2"
+  seen          | "First seen in #2"
+}
+
+test "a phrase after a reference and a pause is this issue's own" (
+  reference: Reference,
+  wording: Wording,
+  source: Source,
+) {
+  lead = "{reference.words}{each(" - ", ": ", " — just ", ", ")}"
+  expect tracker_saying("{lead}{wording.words} #3", source).links == [link_to("#3", wording)]
+  expect tracker_saying("{lead}duplicate of #3", source).issues["#1"].state == :duplicate("#3")
+}
+
+test "no issue is taken for a duplicate of itself, in place of this one" (
+  mention: Mention,
+  source: Source,
+) {
+  said = "{mention.words}{each(" (duplicate of #2)", " - closed as a dupe of #2")}"
+  expect tracker_saying(said, source).issues["#1"].state == :duplicate("#2")
+}
+
 test "\"which\" gives its link to the issue before it" (
   mention: Mention,
   wording: Wording,
