@@ -76,6 +76,7 @@ const more_helpers = word_set(
   "were weren aren do don did didn have haven has hasn had being get gets got can should must won seem to all both just already yet directly indirectly partly partially potentially"
 )
 
+const prepositions = word_set("of to for from in by with as since after")
 const pointers = word_set("following these those below")
 
 const determiners =
@@ -343,11 +344,10 @@ fn subjects_of(line: [Token], unread: Int, relation: Relation) -> List<Token> {
   if line[last].issue() is none { return remarked_on(line[..=last], relation) }
   if last < unread { return [] }
 
-  // "The crash from #2 should be fixed by #3" is about this issue.
-  if line.get(last - 1)?.word() is some("from" | "since" | "after" | "in" | "by" | "with")
-      and not line[last + 1..line.size - 1].all(token => helpers.has(token.word())) {
-    return []
-  }
+  // "Part of #2 - needs #3" and "The crash from #2 should be fixed by #3" are about this issue.
+  is_adjacent = not line[last].is_before_pause
+    and line[last + 1..line.size - 1].all(token => helpers.has(token.word()))
+  if not is_adjacent and prepositions.has(line.get(last - 1)?.word() else "") { return [] }
 
   // In "Like #2, #3 is blocked", the verb shows that there's only one.
   if line[last + 1..].any(token => token.word().ends_with("s")) { return [line[last]] }

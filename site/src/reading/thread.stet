@@ -221,9 +221,11 @@ fn Reader.follow(edit self, phrase: Phrase) {
 
 // Returns none for a mere mention, which isn't marked.
 fn Reader.follow_duplicate(edit self, phrase: Phrase) -> Meaning? {
-  if not @subjects_of(phrase).has(@id) { return :about_another }
-
   original = phrase.objects[0]
+
+  // In "See #2 (duplicate of #2)", it can't be #2 that's meant.
+  if not @subjects_of(phrase).has(@id) and phrase.subjects != [original] { return :about_another }
+
   match phrase.mood {
     :mentioned => none
     :stated => {
