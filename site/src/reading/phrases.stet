@@ -1,7 +1,10 @@
 // Finds phrases such as "blocked by #3 and #4" in one line.
 import ../rules/tracker { Id }
+import ./moods { denial_size, mood_of, split_denial }
 import ./nouns
+import ./subjects { subjects_of }
 import ./tokens { Token }
+import ./vocabulary { determiners, fillers, helpers, is_between, pointers }
 
 pub type Relation = blocked_by | blocks | fixed_by | fixes | duplicate_of
 
@@ -55,34 +58,6 @@ table converse(relation: Relation) -> Relation? {
 
 const longest_loose_gap = 14
 const most_words_after_this = 3
-
-const fillers = word_set("issue issues pr prs pull request bug ticket both the")
-const denials = word_set("not t no never non isnt doesnt")
-
-const guesses = word_set(
-  "possible possibly potential maybe perhaps probably likely might may could think if seems looks"
-)
-
-// After one of these, a denial is only looked forward to, as in "once it's not blocked by #3".
-const hopes = word_set("once when until till soon after unless wish hope hoping hopefully sure")
-
-// These can stand between a subject and its phrase, as in "#3 is no longer blocked by #4".
-const helpers = word_set(
-  "is was are a an be been also still now currently really actually exact exactly longer not t no never non isn isnt does doesn doesnt wasn will would possible possibly probably likely might may could as"
-)
-
-// So can these, and a guess, where the subject is a word such as "issues".
-const more_helpers = word_set(
-  "were weren aren do don did didn have haven has hasn had being get gets got can should must won seem to all both just already yet directly indirectly partly partially potentially"
-)
-
-const prepositions = word_set("of to for from in by with as since after")
-const pointers = word_set("following these those below")
-
-const determiners =
-  word_set("the these those two three four five several some many both all other a an")
-
-fn word_set(words: Str) -> Set<Text> { Set.of(words.words().list().map(word => Text(word))) }
 
 // `own` is the issue that the line is written in.
 pub fn find(line: [Token], own: Id) -> List<Phrase> { scan(line, own) }
@@ -146,8 +121,8 @@ fn scan(line: [Token], own: Id, before_list: Bool = false) -> List<Phrase> {
     }
 
     named = subjects_of(line[..=at], unread, found.relation)
-    subjects = named.filter_map(token => token.issue())
-    (objects, used) = if subjects.last() is some(id) and means_this(after, id) {
+    about = named.filter_map(token => token.issue())
+    (objects, used) = if about.last() is some(id) and means_this(after, id) {
       ([own], 1)
     } else {
       objects_of(after, found)
@@ -180,7 +155,7 @@ fn scan(line: [Token], own: Id, before_list: Bool = false) -> List<Phrase> {
       phrase = Phrase {
         relation: found.relation,
         mood,
-        subjects,
+        subjects: about,
         objects,
         start,
         end: line[end - 1].end,
@@ -210,57 +185,7 @@ fn is_idiom(before: [Token], token: Token) -> Bool {
   }
 }
 
-// Cuts a denial down to the issues that it's about. "Not blocked by #2, but by #3" gives a second
-// phrase, which states its link. `after` has the tokens that follow the wording.
-fn split_denial(phrase: Phrase, after: [Token]) -> List<Phrase> {
-  first = after.find_where(token => token.issue() is not none and token.end <= phrase.end)
-  rest = after[(first else return [phrase])..]
-  named = rest[..min(denial_size(rest), rest.count(token => token.end <= phrase.end))]
-  (denied, used) = objects_of(named, Wording { relation: phrase.relation, is_loose: true })
-  denial = Phrase { ..phrase, objects: denied, end: rest[used - 1].end }
-
-  turn = rest[used..]
-  gap = turn.find_where(token => not is_joiner(token) and not is_contrast(token)) else turn.size
-  if phrase.relation == :duplicate_of
-      or not turn[..gap].any(is_contrast)
-      or turn.get(gap)?.issue() is none
-      or begins_a_clause(turn[gap..]) {
-    return [denial]
-  }
-
-  (objects, size) = objects_of(turn[gap..], Wording { relation: phrase.relation })
-  [
-    denial,
-    Phrase {
-      ..phrase,
-      mood: :stated,
-      objects,
-      start: turn[gap].start,
-      end: turn[gap + size - 1].end,
-    },
-  ]
-}
-
-// Counts the tokens from a denial's first issue to where it ends, as it does at a contrast or a new
-// clause.
-fn denial_size(rest: [Token]) -> Int {
-  var size = 1
-  while size < rest.size and not is_contrast(rest[size]) and not begins_a_clause(rest[size..]) {
-    size += 1
-  }
-
-  size
-}
-
-fn is_contrast(token: Token) -> Bool { token.word() is "but" | "still" | "only" }
-
-// That's "#3 is the last one".
-fn begins_a_clause(rest: [Token]) -> Bool {
-  rest is [subject, verb, ..]
-    and subject.issue() is not none
-    and (verb.word() is "is" | "are" | "has" | "does" | "still" | "remains"
-      or wording_at(rest[1..]) is not none)
-}
+pub fn begins_with_wording(rest: [Token]) -> Bool { wording_at(rest) is not none }
 
 // Returns the wording that the tokens begin with, and how many words it has.
 fn wording_at(rest: [Token]) -> (Wording, Int)? {
@@ -303,10 +228,6 @@ fn ends_in_subject(before: [Token]) -> Bool {
   }
 }
 
-fn is_between(word: Str) -> Bool {
-  helpers.has(word) or more_helpers.has(word) or guesses.has(word)
-}
-
 // That's "Blocking issues: #3", or the same words as a heading. Elsewhere "blocking" is a verb, as
 // in "Blocking issues #3 and #4".
 fn blockers_at(rest: [Token], before_list: Bool) -> (Wording, Int)? {
@@ -330,51 +251,6 @@ fn label_at(line: [Token], at: Int) -> (Wording, Int)? {
 fn last_clause(before: [Token]) -> [Token] {
   last_break = before.find_last_where(token => token.ends_sentence() or token.kind == :comma)
   before[(last_break else -1) + 1..]
-}
-
-// Returns the issues that a phrase is about. `line` ends at the phrase's first word, and what's
-// before `unread` belongs to an earlier phrase, so only a remark can be about that.
-fn subjects_of(line: [Token], unread: Int, relation: Relation) -> List<Token> {
-  last = line[..line.size - 1].find_last_where(token => {
-    not is_between(token.word())
-      and not (relation == :duplicate_of
-        and token.word() is "closed" | "marked" | "like" | "in" | "s")
-  }) else return []
-
-  if line[last].issue() is none { return remarked_on(line[..=last], relation) }
-  if last < unread { return [] }
-
-  // "Part of #2 - needs #3" and "The crash from #2 should be fixed by #3" are about this issue.
-  is_adjacent = not line[last].is_before_pause
-    and line[last + 1..line.size - 1].all(token => helpers.has(token.word()))
-  if not is_adjacent and prepositions.has(line.get(last - 1)?.word() else "") { return [] }
-
-  // In "Like #2, #3 is blocked", the verb shows that there's only one.
-  if line[last + 1..].any(token => token.word().ends_with("s")) { return [line[last]] }
-  edge = line[..last].find_last_where(token => {
-    token.issue() is none
-      and token.kind != :comma
-      and token.word() != "and"
-      and not fillers.has(token.word())
-  })
-
-  line[max(unread, (edge else -1) + 1)..=last].filter(token => token.issue() is not none)
-}
-
-// Finds the #2 of "#2, which", "#2 that" or "#2 (". The last two only count before a duplicate,
-// since "Fixes #2 (depends on #3)" is about this issue.
-fn remarked_on(before: [Token], relation: Relation) -> List<Token> {
-  named = match before {
-    [.., issue, mark, which] if which.word() == "which" and mark.kind is :comma | :open_bracket =>
-      issue
-    [.., issue, which] if which.word() == "which" => issue
-    [.., issue, opener]
-      if relation == :duplicate_of and (opener.word() == "that" or opener.kind == :open_bracket) =>
-        issue
-    else => return []
-  }
-
-  if named.issue() is none { [] } else { [named] }
 }
 
 fn word_before(before: [Token]) -> Str {
@@ -506,47 +382,4 @@ fn listing_mood(token: Token, after: [Token], used: Int) -> Mood? {
 fn is_in_brackets(before: [Token]) -> Bool {
   bracket = before.last_where(token => token.kind is :open_bracket | :close_bracket)
   bracket?.kind is some(:open_bracket)
-}
-
-// Only a plain denial takes a link back. "Is this no longer blocked by #3?" doesn't.
-fn mood_of(clause: [Token], rest: [Token], relation: Relation) -> Mood {
-  if rest.first_where(token => token.ends_sentence())?.kind is some(:question_mark) {
-    return :doubted
-  }
-
-  if relation == :duplicate_of
-      and has_any(clause, denials)
-      and clause.any(token => token.word() == "think") {
-    return :denied
-  }
-
-  if has_any(clause, guesses) { return :doubted }
-
-  last_other =
-    clause.find_last_where(token => token.is_before_pause or not helpers.has(token.word()))
-  run = clause[(last_other else -1) + 1..]
-  statement = last_statement(clause)
-
-  // That's "Please don't close this as a duplicate of #3".
-  is_objection = relation == :duplicate_of and has_any(statement, denials)
-  if not has_any(run, denials) {
-    return if is_objection { :doubted } else { :stated }
-  }
-
-  is_future = has_any(statement, hopes) or run.any(token => token.word() is "will" | "would")
-  if is_future { :doubted } else { :denied }
-}
-
-fn last_statement(clause: [Token]) -> [Token] {
-  last_break = clause.find_last_where(token => {
-    token.is_before_pause
-      or token.kind == :open_bracket
-      or token.word() is "but" | "and" | "so" | "because"
-  })
-
-  clause[(last_break else -1) + 1..]
-}
-
-fn has_any(tokens: [Token], words: Set<Text>) -> Bool {
-  tokens.any(token => words.has(token.word()))
 }

@@ -1,0 +1,96 @@
+// Tells statements from guesses and denials, and finds how far a denial reaches.
+import ./phrases { Mood, Phrase, Relation }
+import ./tokens { Token }
+import ./vocabulary { denials, guesses, has_any, helpers, hopes }
+
+// Only a plain denial takes a link back. "Is this no longer blocked by #3?" doesn't.
+pub fn mood_of(clause: [Token], rest: [Token], relation: Relation) -> Mood {
+  if rest.first_where(token => token.ends_sentence())?.kind is some(:question_mark) {
+    return :doubted
+  }
+
+  if relation == :duplicate_of
+      and has_any(clause, denials)
+      and clause.any(token => token.word() == "think") {
+    return :denied
+  }
+
+  if has_any(clause, guesses) { return :doubted }
+
+  last_other =
+    clause.find_last_where(token => token.is_before_pause or not helpers.has(token.word()))
+  run = clause[(last_other else -1) + 1..]
+  statement = last_statement(clause)
+
+  // That's "Please don't close this as a duplicate of #3".
+  is_objection = relation == :duplicate_of and has_any(statement, denials)
+  if not has_any(run, denials) {
+    return if is_objection { :doubted } else { :stated }
+  }
+
+  is_future = has_any(statement, hopes) or run.any(token => token.word() is "will" | "would")
+  if is_future { :doubted } else { :denied }
+}
+
+fn last_statement(clause: [Token]) -> [Token] {
+  last_break = clause.find_last_where(token => {
+    token.is_before_pause
+      or token.kind == :open_bracket
+      or token.word() is "but" | "and" | "so" | "because"
+  })
+
+  clause[(last_break else -1) + 1..]
+}
+
+// Cuts a denial down to the issues that it's about. "Not blocked by #2, but by #3" gives a second
+// phrase, which states its link. `after` has the tokens that follow the wording.
+pub fn split_denial(phrase: Phrase, after: [Token]) -> List<Phrase> {
+  first = after.find_where(token => token.issue() is not none and token.end <= phrase.end)
+  rest = after[(first else return [phrase])..]
+  named = rest[..min(denial_size(rest), rest.count(token => token.end <= phrase.end))]
+  (denied, used) = phrases.joined_issues(named, phrase)
+  denial = Phrase { ..phrase, objects: denied, end: rest[used - 1].end }
+
+  turn = rest[used..]
+  gap = turn.find_where(token => not phrases.is_joiner(token) and not is_contrast(token))
+    else turn.size
+  if phrase.relation == :duplicate_of
+      or not turn[..gap].any(is_contrast)
+      or turn.get(gap)?.issue() is none
+      or begins_a_clause(turn[gap..]) {
+    return [denial]
+  }
+
+  (objects, size) = phrases.joined_issues(turn[gap..], Phrase { ..phrase, mood: :stated })
+  [
+    denial,
+    Phrase {
+      ..phrase,
+      mood: :stated,
+      objects,
+      start: turn[gap].start,
+      end: turn[gap + size - 1].end,
+    },
+  ]
+}
+
+// Counts the tokens from a denial's first issue to where it ends, as it does at a contrast or a new
+// clause.
+pub fn denial_size(rest: [Token]) -> Int {
+  var size = 1
+  while size < rest.size and not is_contrast(rest[size]) and not begins_a_clause(rest[size..]) {
+    size += 1
+  }
+
+  size
+}
+
+fn is_contrast(token: Token) -> Bool { token.word() is "but" | "still" | "only" }
+
+// That's "#3 is the last one".
+fn begins_a_clause(rest: [Token]) -> Bool {
+  rest is [subject, verb, ..]
+    and subject.issue() is not none
+    and (verb.word() is "is" | "are" | "has" | "does" | "still" | "remains"
+      or phrases.begins_with_wording(rest[1..]))
+}
