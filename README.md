@@ -9,6 +9,16 @@ It's a web page with no server, and your issues stay in your browser. It's writt
     stet prove          # proves the claims
     stet release        # writes the site to site/dist, which works in any folder
 
+## Open questions
+
+Each of these can get blocked work offered, or the wrong person counted. They stay as they are until the owner decides.
+
+1. **Should anyone's "Duplicate of #2" fold an issue that's still open?** It does, even if gh's JSON says OPEN. If #2 is finished, the open issue counts as finished too, and what waits on it is offered. The alternative is to take it as a guess wherever the text says that the issue is open.
+2. **Should "not a duplicate of #2" finish a closed issue?** Under `Closed` and `Duplicate of #2`, it does, since the issue may have been fixed afterwards. But it may be only a reporter's protest. The alternative is to list the issue under "Needs untangling". That's done already if the text says "closed as a duplicate".
+3. **Should the word rule for "this:" be widened?** It reads `Features blocked by this: #2`, `The following PR fixes this: #2` and `This is a bug that is fixed by this PR: #2` backwards, and `Issues superseded by this: #2` folds the wrong issue. The alternative is to add words, or to wait in both directions until someone unlinks one.
+4. **Should a line such as `#2 resolves this` or `#2 must land first` start an issue?** Before any comment it does, as `#2 Parser` does, and so replaces #2's text and links. The preview says so. The alternative is to ask for a state, an author or `---` wherever #2 is already there.
+5. **Whose vote is `@cy: same here` inside bo's comment?** It's cy's, though bo may only be answering cy. The alternative is to give it to bo.
+
 ## Using it
 
 It opens on a made-up project. Follow the report down its map, mark a task finished, and watch the ranking change. Then press **Paste issues**, or paste anywhere on the page. A preview shows what was read before anything is added.
@@ -23,16 +33,22 @@ It opens on a made-up project. Follow the report down its map, mark a task finis
 
 | For | It reads, among others |
 |-|-|
-| A new issue | `#12 Title` at the start of a line. After `---` or at the top, `Title #12` with its state or author below. After a comment, see below |
+| A new issue | `#12 Title` at the start of a line. After `---` or at the top, `Title #12` with its state or author below. After a comment, see below. A title that begins like a sentence, as `#12 should support tabs` does, needs a blank line or `---` above it, and its state or author below |
 | Blockers | blocked by, depends on, waiting on, needs, blocks, and `- [ ] #3` |
 | Lists | A list under `Blocked by:`, or under a line that ends in a colon and whose last sentence has a blocker or fix phrase that names no issue, such as `This blocks the following:` |
 | Fixes | fixed by, resolved by, fixes, closes |
 | Duplicates | duplicate of, dupe of, superseded by, in favor of |
 | The issue after a phrase | `#3`, `ink/well#3` or its address. It may follow `this:`, or `this` and up to three words that end in issue, bug, ticket, PR, pull request or one, as in `blocked by this upstream bug: #3`. `waiting for this since PR #3` is only a mention. For `Issues blocked by this: #3`, see below |
-| Supporters | `Opened by @ana`, `@bo: +1`, `@cy: same here`, `+1 from @di`, `Supporters: ed, flo` |
-| State | `Closed` under the title, `State: closed`, `Closed as not planned`, `ana reopened this` |
+| Supporters | `Opened by @ana`, `@bo: +1`, `@cy: same here`, `+1 from @di`, `Supporters: ed, flo`. In a list with commas each part is one person, and in one without, each word is |
+| State | `Closed` under the title, `State: closed`, `Closed as not planned`, `ana reopened this`. A question changes no state, and a last word `Closed` only counts if no state came before. If a text has an issue twice, the later state counts |
 
-It also takes the JSON from `gh issue list --json` and `gh pr list --json`. Code blocks, quotations and struck-out text are skipped, and "no longer blocked by #3" takes a link back. A code block or an HTML comment that's never closed is read as ordinary text. In JSON that goes for each post by itself, and the saved text gets a backslash before the opening line. In plain text, a fence in a later comment closes the block, and hides all that's between.
+It also takes the JSON from `gh issue list --json` and `gh pr list --json`. There, as in text, a closed issue with the label "duplicate" isn't finished.
+
+Fenced code blocks, HTML comments, quotations and struck-out text are skipped. A code block or an HTML comment that's never closed is read as ordinary text. In JSON that goes for each post by itself, and the saved text gets a backslash before the opening line. In plain text, a post ends at a comment heading, or at a title that has `---` above it or a state or an author below. But two fences that are each left open look like one block, which hides all that's between.
+
+"No longer blocked by #3" takes a link back, as far as a "but" or a new clause, so `not blocked by #2, but by #3` links #3. A denial after "once", "when", "wish" and the like takes nothing back, and "can't wait for #3" is only a mention. "Please don't close this as a duplicate of #3" is taken as a guess.
+
+A phrase is about the issues that are named just before it, as in `#2 and #3 block this`, `#2, which blocks #3` and `#2 (duplicate of #3)`. Otherwise it's about this issue, as in `Part of #2 - depends on #3`.
 
 A list's items may have bullets, or be numbered `1.` or `1)`. Each may name several issues, as in `- #2, #3`, and may go on over indented lines. The phrase keeps its direction, and a guess or a denial covers the whole list. A heading inside an item is only for the list that's indented under it, and an item with a label of its own, such as `- Blocks: #3`, doesn't take its list's phrase. Where "blocks" or "fixes" isn't about this issue, as in `Code blocks look wrong in these:`, the list isn't linked.
 
@@ -41,7 +57,7 @@ A list's items may have bullets, or be numbered `1.` or `1)`. Each may name seve
 - "these", "the following", or one of issues, PRs, pull requests, bugs, tickets, tasks and things; or
 - any of those, or its singular, and then "that" or "which", as in `I opened a PR that fixes this: #2`.
 
-Words such as "are", "also" and "no longer" may come between. Here "fix", "close" and "resolve" count like "fixes", and "this task" and "this thing" like "this issue". Guesses and denials work as usual. **The rule goes by these words alone,** and not by what the sentence means. Any other sentence is about this issue, as `This issue is blocked by this PR: #2` is. So a few are still read backwards, such as `Features blocked by this: #2` and `The following PR fixes this: #2`, which lack those words, and `This is a bug that is fixed by this PR: #2`, which happens to have them.
+Words such as "are", "also" and "no longer" may come between. Here "fix", "close" and "resolve" count like "fixes", and "this task" and "this thing" like "this issue". Guesses and denials work as usual. **The rule goes by these words alone,** and not by what the sentence means. No other sentence is turned round, so `This issue is blocked by this PR: #2` waits on #2. A few are still read backwards, such as `Features blocked by this: #2` and `The following PR fixes this: #2`, which lack those words, and `This is a bug that is fixed by this PR: #2`, which happens to have them.
 
 **`Blocking issues:` lists what this issue waits on.** At the start of a line, "Blocking" and one of those plurals means the same as "Blockers", before a colon or as a heading such as `### Blocking issues`. A bullet, an item's number or `@ana:` may come first, but no other word. `Blocking:`, `Blocking #2` and `This is blocking issues: #2` mean that this issue blocks.
 
@@ -54,7 +70,7 @@ The text can't always settle this, so the rule has limits:
 - A real issue that follows a comment, with no `---`, state or author, is kept as part of that comment. A comment's line that happens to be followed by a state or an author starts an issue.
 - Before any comment heading, a line such as `#2 Parser` starts an issue even in a backtrace or a list, unless it's in a code block or directly under a bare heading such as `Blocked by:`. That goes for an indented line too. Give it a bullet to keep it in a list.
 
-You can finish, reopen, link, unlink, edit and close issues as duplicates by hand. `/` finds an issue, and Ctrl+Z or ⌘Z undoes up to 30 steps, until a reload or a change in another tab.
+You can finish, reopen, link, unlink, edit and close issues as duplicates by hand. `/` finds an issue, and Ctrl+Z or ⌘Z undoes up to 30 steps, until a reload or a change in another tab. An edit that you leave by Escape or Back is still there when you edit that issue again, until a reload.
 
 ## The rules
 
@@ -72,7 +88,7 @@ The brief leaves some things open, and these are the choices made here.
 - An issue that was closed as not planned stops blocking. Nobody waits through such an issue, or through a finished one. An issue doesn't wait on its own duplicate.
 - "Fixed by" makes an issue wait for its fix. Once that has landed, the issue is offered with a note that it may only need checking. It isn't closed for you.
 - A guessed blocker counts. A guessed duplicate only counts once the issue is closed. Only an issue's own text can make it a duplicate.
-- Another project's #12 is a different issue from this one's. If links name a project in full, the preview asks whether it's yours.
+- Another project's #12 is a different issue from this one's. Until the page knows your project, the preview asks whenever a paste names one in full. Only JSON that's pasted into an empty tracker settles it without asking. Saved issues and links that name your project then get plain numbers, and an issue that was pasted under both names gets both texts.
 - A saved issue keeps the links that were read when it was pasted, even if its text is now marked with more. Pasting or editing it again replaces what was read from it, so a link that you removed comes back if the text still has it. Links that you added stay, and so does a state that you set, unless the text has a new one. A duplicate keeps its original if the new text only says that it's closed, or that it's a duplicate and not of what. So to mend a finished issue that was folded by mistake, press **Not a duplicate** and then **Mark finished**.
 - A tie in the ranking goes to the task that holds up more issues, then to the lower number, and then to this project's issue.
 
@@ -83,7 +99,7 @@ These are proved for any issues and links. They're about calls that return, so t
 - **Folding.** A duplicate always ends up with its original, however long the chain, and nothing else is folded away. Its survivor is on its own chain, even in a circle (folding.stet).
 - **Survivors.** A survivor has exactly its own blockers and supporters and those of its duplicates, apart from links among them. An issue only counts as finished if its survivor was itself finished (board.stet).
 - **Changes by hand.** Each of the six is accepted just when it makes sense, and then does what was asked and nothing else. A refused one changes nothing. So closing an issue as a duplicate only sets its state to that. Its supporters, its blockers and whatever waited on it pass to the survivor, and it only counts as finished if that other issue already was (changes.stet, change_spec.stet).
-- **Pasting.** Each issue is stored with the title, text, supporters and links that were read from it. No other issue's title, text, state or supporters change, no link is made up, and the only links that can go were read from a pasted issue's earlier text. A state that you set stays unless the text has a new one. A duplicate's own state never becomes finished, and it keeps its original unless the text is read as open or names another (changes.stet, paste.stet).
+- **Pasting.** Once a tracker has issues, reading a paste never picks its project for you. Apart from shortening the saved names when you do pick one, which is only tested, a paste does just this. Each issue is stored with the title, text, supporters and links that were read from it. No other issue's title, text, state or supporters change, no link is made up, and the only links that can go were read from a pasted issue's earlier text. A state that you set stays unless the text has a new one. A duplicate's own state never becomes finished, and it keeps its original unless the text is read as open or names another (changes.stet, paste.stet).
 - **What's offered.** The ranking has each open survivor whose blockers are all finished or not planned, once, and nothing else (board.stet, ranking.stet).
 - **The order.** A task's people are exactly the supporters of it and of the open issues that wait on it through any chain, each once. No task comes after one that has fewer, or after one that has as many and holds up fewer issues (chains.stet, ranking.stet).
 - **An issue's page.** It leads to exactly the ranked tasks that the issue waits on through any chain of open issues, in the ranking's order, and to none if it's finished or not planned. An issue that finishing a task is said to let start has no other open blocker (tracing.stet).
@@ -93,6 +109,7 @@ The rest is only tested: cutting a paste into issues, reading text into links, s
 - A plain model of the rules (rules/model.tests) is compared with the code after each random paste, paste again and change by hand. The trackers have issues that are missing or not planned, duplicates of nothing, circles and ties. The two have to agree on the ranking's order and people, and on each issue's status and the tasks that it leads to.
 - Whole trackers of up to six issues are drawn at random, written out as text or JSON, and pasted over each other. They have to give the model's answers for what was meant (reading/written.tests).
 - Lists, labels, "this issue" on either side of a phrase, and threads of comments are drawn too, and have to read back as they were meant. A drawn list of duplicates has to change no state, link or supporter.
+- So are denials, remarks on other issues, histories of closing and reopening, votes among other talk, and threads with code, hints and struck-out text.
 
 **The proofs begin where the reading ends.** A blocker that's written in words the page doesn't know isn't a link. So each text is shown with what was read marked in it, and a ready task points out the open issues that its text only mentions. The readers for GitHub's pages and JSON were tested on handwritten samples, and not against GitHub.
 

@@ -54,7 +54,8 @@ fn section(issue: Node, edit home: Text, may_guess_home: Bool) -> Section {
 
   if is_labeled_a_duplicate(issue) { text.add("\nLabels: duplicate") }
 
-  // The state comes last, so that nothing in a comment overrules it.
+  // The state comes last, so that no comment can open or finish the issue. One can still make it a
+  // duplicate.
   text.add("\nState: {state(issue)}")
   Section { id, title, text }
 }
