@@ -1,6 +1,6 @@
 // Pastes issues as people really write them, and reads back the work that's offered.
 import test_tabs { BrowserTab, css, open_tab }
-import ./steps { answer_on, open_with, ranking_on }
+import ./steps { answer_on, open_three, open_with, ranking_on }
 
 with test_tabs
 
@@ -134,13 +134,6 @@ test "a saved issue opens as it was read, and is read afresh when it's edited" {
   tab.click("Edit the text")
   tab.click("Save")
   expect ranking_on(tab) == ["#2: 1"]
-}
-
-// Each issue has an author here, so a ranking also shows whose people reach a task.
-fn open_three(lines: Str) -> BrowserTab {
-  open_with(
-    "#1 Crash\nOpened by @ana\n{lines}\n\n---\n#2 Parser\nOpened by @bo\n#3 Lexer\nOpened by @cy"
-  )
 }
 
 test "the issues that are \"blocked by this\" wait on it" {

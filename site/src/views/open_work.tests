@@ -1,0 +1,31 @@
+// Pastes texts that could make open work count as done, and reads back the work that's offered.
+import test_tabs { css }
+import ./steps { open_three, open_with, ranking_on }
+
+with test_tabs
+
+const open_in_json = `
+  [{"number": 1, "title": "Crash", "state": "OPEN", "author": {"login": "ana"},
+    "comments": [{"author": {"login": "bo"}, "body": "COMMENT"}]},
+   {"number": 2, "title": "Parser", "state": "CLOSED", "stateReason": "COMPLETED"},
+   {"number": 3, "title": "Lexer", "state": "OPEN", "author": {"login": "cy"}, "body": "Blocked by #1"}]
+  `
+
+test "no comment folds an issue that gh says is open" {
+  comment = each("Duplicate of #2", "Closing as a duplicate of #2")
+  expect ranking_on(open_with(open_in_json.replace("COMMENT", comment))) == ["#1: 2"]
+}
+
+test "\"Duplicate of\" is shown as a guess while an issue is said to be open" {
+  tab = open_three("State: open\nBlocks #3\nDuplicate of #2")
+  expect ranking_on(tab) == ["#1: 2", "#2: 1"]
+  expect tab.texts(css("mark[data-tone=unlinked]")) == ["Duplicate of", "#2"]
+}
+
+test "\"Duplicate of\" folds an issue that's then closed, or that gives no state" {
+  tab = open_three(
+    each("State: open\nBlocks #3\nDuplicate of #2\nbo closed this", "Blocks #3\nDuplicate of #2")
+  )
+  expect ranking_on(tab) == ["#2: 3"]
+  expect tab.texts(css("mark[data-tone=duplicate]")) == ["Duplicate of", "#2"]
+}
