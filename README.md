@@ -13,7 +13,6 @@ It's a web page with no server, and your issues stay in your browser. It's writt
 
 Each of these can get blocked work offered, or the wrong person counted. They stay as they are until the owner decides.
 
-1. **Should anyone's "Duplicate of #2" fold an issue that's still open?** It does, even if gh's JSON says OPEN. If #2 is finished, the open issue counts as finished too, and what waits on it is offered. The alternative is to take it as a guess wherever the text says that the issue is open.
 2. **Should "not a duplicate of #2" finish a closed issue?** Under `Closed` and `Duplicate of #2`, it does, since the issue may have been fixed afterwards. But it may be only a reporter's protest. The alternative is to list the issue under "Needs untangling". That's done already if the text says "closed as a duplicate".
 3. **Should the word rule for "this:" be widened?** It reads `Features blocked by this: #2`, `The following PR fixes this: #2` and `This is a bug that is fixed by this PR: #2` backwards, and `Issues superseded by this: #2` folds the wrong issue. The alternative is to add words, or to wait in both directions until someone unlinks one.
 4. **Should a line such as `#2 resolves this` or `#2 must land first` start an issue?** Before any comment it does, as `#2 Parser` does, and so replaces #2's text and links. The preview says so. The alternative is to ask for a state, an author or `---` wherever #2 is already there.
@@ -63,6 +62,8 @@ Words such as "are", "also" and "no longer" may come between. Here "fix", "close
 
 **`Known duplicates: #2, #3` folds nothing,** in either direction. The issues after "duplicates" and a colon, or in a list that it heads, are only mentioned, even in unticked boxes. A blocker or fix phrase keeps its own list, though, as in `Depends on two PRs that remove duplicates:`. `Duplicates #2` and `Duplicate of: #2` make this issue the duplicate. The text can't settle a line that's only `Duplicates: #2`, with one issue, so that's taken as a guess: once this issue is closed it's folded into #2, even if the line was meant as a list.
 
+**An issue that's said to be open isn't folded.** While its last state is `Open`, `State: open` or a reopening, `Duplicate of #2` and its like are only a guess, which counts once the issue is closed. In plain text, a later closing does that. So does one on the phrase's own line, as in `Thanks! Closing in favor of #2` or `Duplicate of #2, closing`, but not `I'll close this as a duplicate of #2`. In JSON, OPEN outranks every comment. A text or JSON that gives no state is folded by the phrase alone.
+
 **Once an issue's text has a comment heading** such as `bo commented on May 4`, a line that begins with a number only starts a new issue after `---`, or when the next line that isn't blank gives a state (`Open`, `Closed`, `State: …`) or an author. Otherwise it stays in the text and is read like any other line, and the preview says how many were kept. An event such as `ana closed this` isn't such a state.
 
 The text can't always settle this, so the rule has limits:
@@ -79,6 +80,7 @@ You can finish, reopen, link, unlink, edit and close issues as duplicates by han
 3. **An issue with an open blocker is never offered as ready.** That includes a blocker that its text names in any of the forms above. In each of them, within the limits given there, a link points from the issue that waits to the one that it waits on.
 4. **A line that's kept as part of a comment never changes another issue's title, text or supporters.**
 5. **Listing an issue's duplicates never folds that issue away, and never moves its supporters.** That's for a list after the word "duplicates", with the one limit above. `Issues superseded by this: #2` still makes this issue the duplicate.
+6. **An issue that gh's JSON says is open is never folded or finished by its text.**
 
 The brief leaves some things open, and these are the choices made here.
 

@@ -1,13 +1,18 @@
 // Reads the lines that say whether an issue is open, and how it was closed.
 import unicode
 import ../rules/tracker { State }
+import ./tokens { Token }
 
 const clause_ends = ascii_set(",.!?")
 
 const name_bytes =
   ascii_set_where(c => c is 'a'..='z' | '0'..='9' | '@' | '-' | '_' | '.' | '[' | ']')
 
-pub type Event = state(State) | reopened | called_duplicate
+pub type Event =
+  | state(State)
+  | reopened
+  | called_duplicate
+  | no_state  // gh's JSON gave none.
 
 // A word such as "Closed" by itself only counts where `allows_bare_word`. Further down a copied
 // page, it's the badge of some other issue.
@@ -92,6 +97,35 @@ pub fn calls_it_a_duplicate(line: Str) -> Bool {
   before is [.., "as" | "closing" | "closed"] | [.., "is" | "s" | "as" | "like" | "be", "a"]
 }
 
+// Whether a line with a duplicate phrase at `start` closes the issue too, as "Thanks! Closing in
+// favor of #2" and "Duplicate of #2, closing" do. In "Duplicate of #2, closed", it's #2 that is.
+pub fn closes_in_passing(line: [Token], start: Int) -> Bool {
+  for at, token in line {
+    is_verb = token.word() == "closing" or (token.word() == "closed" and token.start < start)
+    if is_verb and begins_a_deed(line[..at]) and is_done_now(line[at..]) { return true }
+  }
+
+  false
+}
+
+// That's "so I'm", and not "it should be".
+fn begins_a_deed(before: [Token]) -> Bool {
+  lead = before.last_where(token => token.word() is not "i" | "m" | "am" | "we" | "re" | "are")
+    else return true
+  lead.ends_clause() or lead.word() is "so" | "and"
+}
+
+// That's "closing this as", and not "closing the lid" or "closing as soon as".
+fn is_done_now(deed: [Token]) -> Bool {
+  more = deed[1..].find_where(token => token.word() is not "this" | "it" | "issue" | "one" | "out")
+    else return true
+  match deed[more + 1..min(more + 3, deed.size)].map(token => token.word()) {
+    ["as", "soon"] => false
+    ["as" | "since" | "because" | "now", ..] | ["in", "favor" | "favour"] => true
+    else => deed[more].is_before_pause or deed[more + 1].kind is :comma | :full_stop
+  }
+}
+
 fn state_named(words: [Str]) -> Event? {
   match try words.first() {
     "open" => :state(:open)
@@ -99,6 +133,7 @@ fn state_named(words: [Str]) -> Event? {
     "closed" | "closing" | "done" | "fixed" | "merged" | "resolved" | "completed" | "finished"
       | "duplicate" | "wontfix" => closed(words)
     "not" if words.get(1) == "planned" => closed(words)
+    "not" if words.get(1) == "given" => :no_state
     else => none
   }
 }

@@ -23,7 +23,8 @@ table Statement | line: Str {
   marked        | "Marked as duplicate of #2"
   advice        | "@bo: This should be closed as a duplicate of #2"
   promise       | "@bo: Duplicate of #2. Closing as soon as it lands"
-  of_the_other  | "Duplicate of #2, closed long ago"
+  of_the_other  | "Duplicate of #2, closed."
+  of_a_lid      | "Closing the lid crashes it too, so it's a duplicate of #2"
 }
 
 // Each of these closes it as a duplicate of #2.
@@ -35,6 +36,9 @@ table Folding | line: Str {
   thanking    | "@bo: Thanks! Closing this issue as a dupe of #2"
   reasoned    | "It's the same bug, so I'm closing it as a duplicate of #2"
   trailing    | "@bo: Duplicate of #2, closing."
+  leading     | "@bo: Closing, duplicate of #2"
+  paused      | "Closed - superseded by #2"
+  because     | "Closing this out since it's a duplicate of #2"
 }
 
 table Closing | line: Str                       | state: State {
@@ -85,7 +89,7 @@ fn state_in(text: Str) -> State {
 
 test "a text folds an issue that it calls a duplicate, unless it ends with the issue open" (
   badge: Badge,
-  steps: List<Step>,
+  steps: [Step; 6],
 ) {
   var text = "#1 Crash\n{badge.line}"
   for at, step in steps {
@@ -108,8 +112,8 @@ fn json_of(fields: Fields, title: Text, posts: [Text]) -> Text {
   "\{\"number\": 1, \"title\": {json.encode(title)}, \"comments\": [{comments}]{fields.text}}"
 }
 
-test "in JSON, only gh says whether an issue is closed" (fields: Fields, steps: List<Step>) {
-  for size in 0..=min(steps.size, 8) {
+test "in JSON, only gh says whether an issue is closed" (fields: Fields, steps: [Step; 6]) {
+  for size in 0..=steps.size {
     said = steps[..size]
     given = fields.state
       else if last_state(:nothing, said) == State.open { some(State.open) } else { none }

@@ -91,8 +91,9 @@ fn write_list(items: [Item]) -> (Text, List<Id>) {
   (text, named)
 }
 
-// Returns a tracker in which #1 says this.
-pub fn tracker_saying(said: Str, source: Source, state: Str = "OPEN") -> Tracker {
+// Returns a tracker in which #1 says this. It has no state unless it's given one, since an issue
+// that's said to be open can't be folded.
+pub fn tracker_saying(said: Str, source: Source, state: Str = "") -> Tracker {
   quoted = json.encode(Text(said))
   fields = `{"number": 1, "title": "Crash", "state": "` + state + `", `
 
@@ -427,7 +428,7 @@ table Remark | words: Str {
 }
 
 table Standing | state: Str | said: Str {
-  open         | "OPEN"     | "Blocked by #50"
+  open         | ""         | "Blocked by #50"
   finished     | "CLOSED"   | "Blocks #50"
   folded       | "CLOSED"   | "Duplicate of #50"
   suspected    | "CLOSED"   | "Possible duplicate of #50"
@@ -460,7 +461,7 @@ test "a line that's only \"Duplicates: #2\" moves an issue's people just when it
   source: Source,
 ) {
   (line, _) = write_labeled("Duplicates", label, :inline(0))
-  state = if is_closed { "CLOSED" } else { "OPEN" }
+  state = if is_closed { "CLOSED" } else { "" }
   board = Board(tracker_saying("Supporters: ana\n{line}", source, state: state))
   expect board.supporters.has(if is_closed { "#2" } else { "#1" }, "ana")
 }

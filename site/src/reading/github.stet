@@ -55,7 +55,7 @@ fn section(issue: Node, edit home: Text, may_guess_home: Bool) -> Section {
   if is_labeled_a_duplicate(issue) { text.add("\nLabels: duplicate") }
 
   // The state comes last, so that no comment can open or finish the issue. One can still make it a
-  // duplicate.
+  // duplicate, unless it's open.
   text.add("\nState: {state(issue)}")
   Section { id, title, text }
 }
@@ -91,6 +91,7 @@ fn state(issue: Node) -> Str {
     ("CLOSED", _) => if is_pull { "closed as not planned" } else { "closed" }
     ("MERGED", _) => "merged"
     (_, "REOPENED") => "reopened"
+    ("", _) => "not given"
     else => "open"
   }
 }

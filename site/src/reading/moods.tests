@@ -80,7 +80,7 @@ table Lead | words: Str                               | objects: Bool {
   pause    | "Won't fix here: it's"                   | false
 }
 
-test "an open issue is folded by a sentence with \"not\" in it, unless that objects" (
+test "an issue with no state is folded by a sentence with \"not\" in it, unless that objects" (
   lead: Lead,
   source: Source,
 ) {

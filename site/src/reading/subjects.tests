@@ -30,7 +30,7 @@ test "calling another issue a duplicate changes no state, and no link" (
   source: Source,
 ) {
   said = "{mention.words}{remark.before}{each("#1", "#3")}{remark.after}"
-  tracker = tracker_saying(said, source, state: if is_closed { "CLOSED" } else { "OPEN" })
+  tracker = tracker_saying(said, source, state: if is_closed { "CLOSED" } else { "" })
   expect tracker.issues["#1"].state == if is_closed { State.finished } else { :open }
   expect tracker.links == if mention.is_blocker { [link_to("#2", :blocked_by)] } else { [] }
 }

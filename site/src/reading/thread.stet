@@ -33,7 +33,7 @@ type Reader {
   speaker: Person? = none,
   is_in_comment: Bool = false,  // It's below a heading such as "ana commented".
   lists: Lists = Lists(),
-  closure: State = :open,
+  closure: State? = none,  // The latest state that the text has given.
   original: Id? = none,
   suspicion: State? = none,  // A guess that it's a duplicate, which counts once it has been closed.
   supporters: Set<Person> = Set(),
@@ -64,6 +64,8 @@ pub fn read(id: Id, text: Str, home: Str) -> Reading {
     reader.note(:state(:finished))
   }
 
+  if reader.closure == State.open and reader.original is not none { reader.mark_as_guesses() }
+
   Reading {
     state: reader.state(),
     supporters: reader.supporters.keys(),
@@ -72,10 +74,13 @@ pub fn read(id: Id, text: Str, home: Str) -> Reading {
   }
 }
 
-// "Closed" never finishes an issue that its text calls a duplicate.
+// Nothing folds an issue that's said to be open, and "Closed" never finishes one that its text
+// calls a duplicate.
 fn Reader.state(self) -> State {
+  if @closure == State.open { return :open }
   if @original is some(original) { return :duplicate(original) }
-  if @closure == :open { :open } else { @suspicion else @closure }
+  closure = @closure else return :open
+  @suspicion else closure
 }
 
 fn Reader.read_line(edit self, line: Str) {
@@ -161,10 +166,11 @@ fn Reader.read_words(edit self, said: Str, speaker: Person?) -> Meaning? {
 fn Reader.note(edit self, event: closing.Event) {
   if event != :called_duplicate { @has_state = true }
   match event {
-    :state(:open) if @is_at_top and @closure != :open => @note(:reopened)
-    :state(:finished | :dropped) if @closure is :duplicate(_) => {}
+    :state(:open) if @is_at_top and (@closure else :open) != :open => @note(:reopened)
+    :state(:finished | :dropped) if @closure is some(:duplicate(_)) => {}
     :state(state) => @closure = state
-    :reopened => (@closure, @original, @suspicion) = (:open, none, none)
+    :no_state => if @closure != State.open { @closure = none }
+    :reopened => (@closure, @original, @suspicion) = (State.open, none, none)
     :called_duplicate => @suspicion = @suspicion else :duplicate(none)
   }
 }
@@ -183,6 +189,12 @@ fn Reader.read_links(edit self, line: Str) {
     if not phrase.objects.is_empty() and not is_remark { @follow(phrase) }
   }
 
+  if @closure == State.open
+      and found.last_where(phrase => @is_folded_by(phrase)) is some(folding)
+      and closing.closes_in_passing(words, folding.start) {
+    @note(:state(:finished))
+  }
+
   if not is_listed
       and found.all(phrase => phrase.relation != :duplicate_of)
       and closing.calls_it_a_duplicate(line) {
@@ -190,6 +202,13 @@ fn Reader.read_links(edit self, line: Str) {
   }
 
   if @list_heading(line, words, found) is some(heading) { @lists.open(line, words, heading) }
+}
+
+fn Reader.is_folded_by(self, phrase: Phrase) -> Bool {
+  phrase.relation == :duplicate_of
+    and phrase.mood == :stated
+    and @original is some(original)
+    and phrase.objects.has(original)
 }
 
 // Returns the phrase that a line passes on to the list below it. `found` has the line's phrases.
@@ -275,4 +294,11 @@ fn Reader.subjects_of(self, phrase: Phrase) -> List<Id> {
 
 fn Reader.mark(edit self, start: Int, end: Int, meaning: Meaning) {
   @marks.push(Mark { line: @line_number, start, end, meaning })
+}
+
+// A state further down can show that "Duplicate of #2" was only a guess.
+fn Reader.mark_as_guesses(edit self) {
+  for edit mark in @marks {
+    if mark.meaning == :link(:duplicate_of) { mark.meaning = :guess }
+  }
 }

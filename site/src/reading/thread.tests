@@ -61,6 +61,7 @@ test "an issue stays open if it's only guessed to be a duplicate, or is reopened
     "#2 is a duplicate of this",
     "Duplicate of #2\n@ana: it's not a duplicate of #2",
     "Closed as a duplicate of #2\nana reopened this",
+    "Closed\nana reopened this\nDuplicate of #2",
     "Steps\nMerged\nDone",
     "@ana: Done",
   ] {

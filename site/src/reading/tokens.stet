@@ -35,6 +35,8 @@ pub fn Token.issue(self) -> Id? {
 
 pub fn Token.ends_sentence(self) -> Bool { @kind is :full_stop | :question_mark }
 
+pub fn Token.ends_clause(self) -> Bool { @ends_sentence() or @kind == :comma or @is_before_pause }
+
 pub fn split(line: Str, scope: Scope) -> List<Token> {
   var tokens = List<Token>(), start = 0
   while start < line.size {
