@@ -405,3 +405,8 @@ test "an issue that's only referred to doesn't take the phrase after it" {
     == ["#1 after #3"]
   expect state_of("Closed\n@ana: See #2 (duplicate of #2)") == :duplicate("#2")
 }
+
+test "a denial doesn't finish an issue that was called a duplicate without naming its original" {
+  called = each("Labels: duplicate", "@bo: This is a duplicate of an older report")
+  expect state_of("Closed\n{called}\n@ana: it's not a duplicate of #2") == :duplicate(none)
+}

@@ -29,3 +29,30 @@ test "\"Duplicate of\" folds an issue that's then closed, or that gives no state
   expect ranking_on(tab) == ["#2: 3"]
   expect tab.texts(css("mark[data-tone=duplicate]")) == ["Duplicate of", "#2"]
 }
+
+const protest = "State: closed\nBlocks #3\nDuplicate of #2\n@ana: it's not a duplicate of #2"
+
+const protest_in_json = `
+  [{"number": 1, "title": "Crash", "state": "CLOSED", "stateReason": "REASON",
+    "author": {"login": "ana"}, "body": "Blocks #3",
+    "comments": [{"author": {"login": "bo"}, "body": "Duplicate of #2"},
+                 {"author": {"login": "ana"}, "body": "it's not a duplicate of #2"}]},
+   {"number": 2, "title": "Parser", "state": "OPEN", "author": {"login": "bo"}},
+   {"number": 3, "title": "Lexer", "state": "OPEN", "author": {"login": "cy"}}]
+  `
+
+test "a closed duplicate that's denied needs untangling, and goes on blocking" {
+  tab = match each("text", "COMPLETED", "NOT_PLANNED") {
+    "text" => open_three(protest)
+    reason => open_with(protest_in_json.replace("REASON", reason))
+  }
+
+  expect ranking_on(tab) == ["#2: 1"]
+  expect tab.texts(css("[aria-labelledby=stuck] li"))
+    == ["#1 was closed as a duplicate, but no issue survives it."]
+}
+
+test "a denied duplicate is finished once it has been reopened and completed" {
+  tab = open_three("{protest}\nbo reopened this\nbo closed this as completed")
+  expect ranking_on(tab) == ["#2: 1", "#3: 1"]
+}
