@@ -27,18 +27,18 @@ table Statement | line: Str {
   of_a_lid      | "Closing the lid crashes it too, so it's a duplicate of #2"
 }
 
-// Each of these closes it as a duplicate of #2.
-table Folding | line: Str {
-  closing     | "Closing as a duplicate of #2"
-  event       | "bo closed this as a duplicate of #2"
-  favor       | "@bo: Closing in favor of #2"
-  past        | "Closed in favour of #2."
-  thanking    | "@bo: Thanks! Closing this issue as a dupe of #2"
-  reasoned    | "It's the same bug, so I'm closing it as a duplicate of #2"
-  trailing    | "@bo: Duplicate of #2, closing."
-  leading     | "@bo: Closing, duplicate of #2"
-  paused      | "Closed - superseded by #2"
-  because     | "Closing this out since it's a duplicate of #2"
+// Each of these closes it as a duplicate of #2. After an event, only a reopening undoes that.
+table Folding | line: Str                                         | is_event: Bool {
+  closing     | "Closing as a duplicate of #2"                    | true
+  event       | "bo closed this as a duplicate of #2"             | true
+  favor       | "@bo: Closing in favor of #2"                     | false
+  past        | "Closed in favour of #2."                         | false
+  thanking    | "@bo: Thanks! Closing this issue as a dupe of #2" | false
+  reasoned    | "It's the same bug, so I'm closing it as a duplicate of #2" | false
+  trailing    | "@bo: Duplicate of #2, closing."                  | false
+  leading     | "@bo: Closing, duplicate of #2"                   | false
+  paused      | "Closed - superseded by #2"                       | false
+  because     | "Closing this out since it's a duplicate of #2"   | false
 }
 
 table Closing | line: Str                       | state: State {
@@ -48,37 +48,93 @@ table Closing | line: Str                       | state: State {
   dropped     | "bo closed this as not planned" | :dropped
 }
 
-type Step = statement(Statement) | folding(Folding) | closing(Closing) | reopening
+// Each of these calls it a duplicate, and doesn't say of what.
+table Unnamed | line: Str {
+  label       | "Labels: bug, duplicate"
+  older       | "@bo: This is a duplicate of an older report."
+  marked      | "Marked as duplicate by @bo"
+}
+
+table Guess | line: Str                                      | original: Str? {
+  possible  | "Possible duplicate of #2"                     | "#2"
+  question  | "Duplicate of #2?"                             | "#2"
+  objection | "Please don't close this as a duplicate of #2" | "#2"
+  looks     | "@bo: This looks like a dupe"                  | none
+  opinion   | "@bo: I think that this one is a duplicate"    | none
+  asked     | "@bo: Duplicate?"                              | none
+}
+
+table Denial | line: Str {
+  plain      | "Not a duplicate of #2"
+  spoken     | "@ana: it's not a duplicate of #2"
+  opinion    | "@ana: I don't think this is a dupe of #2"
+}
+
+type Step =
+  | statement(Statement)
+  | folding(Folding)
+  | unnamed(Unnamed)
+  | guess(Guess)
+  | denial(Denial)
+  | closing(Closing)
+  | reopening
 
 fn line_of(step: Step) -> Str {
   match step {
     :statement(statement) => statement.line
     :folding(folding) => folding.line
+    :unnamed(unnamed) => unnamed.line
+    :guess(guess) => guess.line
+    :denial(denial) => denial.line
     :closing(closing) => closing.line
     :reopening => "bo reopened this"
   }
 }
 
-// Whether the issue has been called a duplicate since it was last reopened.
-fn is_duplicate(steps: [Step]) -> Bool {
-  since = steps[(steps.find_last_where(step => step == :reopening) else -1) + 1..]
-  since.any(step => step is :statement(_) | :folding(_))
+fn after_last(steps: [Step], is_cut: fn(Step) -> Bool) -> [Step] {
+  steps[(steps.find_last_where(is_cut) else -1) + 1..]
 }
+
+fn is_event(step: Step) -> Bool { step is :folding(folding) and folding.is_event }
 
 // Returns the last state that's given, and takes no notice of duplicates.
 fn last_state(badge: Badge, steps: [Step]) -> State? {
-  given = steps.filter_map(step => match step {
-    :closing(closing) => some(closing.state)
-    :folding(_) => State.finished
-    :reopening => State.open
-    else => none
-  })
+  var state = copy badge.state
+  for step in steps {
+    match step {
+      :closing(closing) => state = closing.state
+      :folding(_) if is_event(step) or state == State.open => state = State.finished
+      :reopening => state = State.open
+      else => {}
+    }
+  }
 
-  given.last() else badge.state
+  state
+}
+
+// Whether it was called a duplicate, and hasn't been closed since that was denied.
+fn is_disputed(steps: [Step]) -> Bool {
+  called = steps.find_last_where(step => step is :statement(_) | :folding(_) | :unnamed(_))
+    else return false
+  denied = steps[called..].find_where(step => step is :denial(_)) else return false
+  not steps[called + denied..].any(step => step is :closing(_))
 }
 
 fn meant(given: State?, steps: [Step]) -> State {
-  if given != State.open and is_duplicate(steps) { :duplicate("#2") } else { given else :open }
+  since = after_last(steps, step => step == :reopening)
+  standing = after_last(since, step => step is :denial(_))
+  if given == State.open { return :open }
+  if standing.any(step => step is :statement(_) | :folding(_)) { return :duplicate("#2") }
+
+  closure = given else return :open
+  if standing.any(step => step is :guess(guess) and guess.original is not none) {
+    return :duplicate("#2")
+  }
+
+  is_stray = standing.any(step => step is :unnamed(_) | :guess(_))
+    or since.any(is_event)
+    or is_disputed(since)
+  if is_stray { :duplicate(none) } else { closure }
 }
 
 fn state_in(text: Str) -> State {
@@ -87,7 +143,7 @@ fn state_in(text: Str) -> State {
   entry.issue.state
 }
 
-test "a text folds an issue that it calls a duplicate, unless it ends with the issue open" (
+test "a text's state follows from its closings and reopenings, and what it says of duplicates" (
   badge: Badge,
   steps: [Step; 6],
 ) {
@@ -120,6 +176,24 @@ test "in JSON, only gh says whether an issue is closed" (fields: Fields, steps: 
     expect state_in(json_of(fields, "Crash", said.map(step => Text(line_of(step)))))
       == meant(given, said)
   }
+}
+
+test "a denial alone never finishes an issue that has been called a duplicate" (
+  badge: Badge,
+  fields: Fields?,
+  earlier: [Step; 3],
+  call: (Statement, Unnamed?),
+  later: [(Guess?, Denial); 2],
+) {
+  var posts = earlier.map(step => Text(line_of(step)))
+  posts.push(call.1?.line else call.0.line)
+  for (guess, denial) in later {
+    posts.extend([Text(guess?.line else "Why?"), Text(denial.line)])
+  }
+
+  text =
+    fields.map(it => json_of(it, "Crash", posts)) else "#1 Crash\n{badge.line}\n{posts.join("\n")}"
+  expect state_in(text) is :open | :duplicate(none)
 }
 
 // These could hide the line that gh's state is saved in, or seem to come after it.
