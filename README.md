@@ -13,7 +13,6 @@ It's a web page with no server, and your issues stay in your browser. It's writt
 
 Each of these can get blocked work offered, or the wrong person counted. They stay as they are until the owner decides.
 
-2. **Should "not a duplicate of #2" finish a closed issue?** Under `Closed` and `Duplicate of #2`, it does, since the issue may have been fixed afterwards. But it may be only a reporter's protest. The alternative is to list the issue under "Needs untangling". That's done already if the text says "closed as a duplicate".
 3. **Should the word rule for "this:" be widened?** It reads `Features blocked by this: #2`, `The following PR fixes this: #2` and `This is a bug that is fixed by this PR: #2` backwards, and `Issues superseded by this: #2` folds the wrong issue. The alternative is to add words, or to wait in both directions until someone unlinks one.
 4. **Should a line such as `#2 resolves this` or `#2 must land first` start an issue?** Before any comment it does, as `#2 Parser` does, and so replaces #2's text and links. The preview says so. The alternative is to ask for a state, an author or `---` wherever #2 is already there.
 5. **Whose vote is `@cy: same here` inside bo's comment?** It's cy's, though bo may only be answering cy. The alternative is to give it to bo.
@@ -64,6 +63,8 @@ Words such as "are", "also" and "no longer" may come between. Here "fix", "close
 
 **An issue that's said to be open isn't folded.** While its last state is `Open`, `State: open` or a reopening, `Duplicate of #2` and its like are only a guess, which counts once the issue is closed. In plain text, a later closing does that. So does one on the phrase's own line, as in `Thanks! Closing in favor of #2` or `Duplicate of #2, closing`, but not `I'll close this as a duplicate of #2`. In JSON, OPEN outranks every comment. A text or JSON that gives no state is folded by the phrase alone.
 
+**A denial doesn't finish a closed duplicate.** After `Closed`, `Duplicate of #2` and `it's not a duplicate of #2`, the issue is a duplicate with no known survivor, so it needs untangling and goes on blocking. So is one that was only labeled or called a duplicate, with no number. That ends if the text reopens it after calling it a duplicate, or closes it on a line below the denial, though "closed as a duplicate" is only undone by a reopening. Denying a mere guess leaves the issue as it was closed. JSON's own state doesn't come after the denial, and nor does the state at the top of a closed issue's second copy. JSON is saved as text, so any text that has a blank line under its title and author, and another above its last `State:`, is taken for JSON here.
+
 **Once an issue's text has a comment heading** such as `bo commented on May 4`, a line that begins with a number only starts a new issue after `---`, or when the next line that isn't blank gives a state (`Open`, `Closed`, `State: …`) or an author. Otherwise it stays in the text and is read like any other line, and the preview says how many were kept. An event such as `ana closed this` isn't such a state.
 
 The text can't always settle this, so the rule has limits:
@@ -81,6 +82,7 @@ You can finish, reopen, link, unlink, edit and close issues as duplicates by han
 4. **A line that's kept as part of a comment never changes another issue's title, text or supporters.**
 5. **Listing an issue's duplicates never folds that issue away, and never moves its supporters.** That's for a list after the word "duplicates", with the one limit above. `Issues superseded by this: #2` still makes this issue the duplicate.
 6. **An issue that gh's JSON says is open is never folded or finished by its text.**
+7. **A denial alone never turns a duplicate into finished work.** A guess that's denied was never a duplicate.
 
 The brief leaves some things open, and these are the choices made here.
 

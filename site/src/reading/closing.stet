@@ -2,6 +2,7 @@
 import unicode
 import ../rules/tracker { State }
 import ./tokens { Token }
+import ./vocabulary { denials, guesses }
 
 const clause_ends = ascii_set(",.!?")
 
@@ -11,7 +12,7 @@ const name_bytes =
 pub type Event =
   | state(State)
   | reopened
-  | called_duplicate
+  | called_duplicate(is_guess: Bool)
   | no_state  // gh's JSON gave none.
 
 // A word such as "Closed" by itself only counts where `allows_bare_word`. Further down a copied
@@ -22,8 +23,8 @@ pub fn event(line: Str, allows_bare_word: Bool) -> Event? {
   if lower.bytes.get(end) == '?' {
     // A question changes nothing, but like any guess at a duplicate, it counts once that's closed.
     return if statement(lower, allows_bare_word)
-        is some(:called_duplicate | :state(:duplicate(_))) {
-      :called_duplicate
+        is some(:called_duplicate(_) | :state(:duplicate(_))) {
+      :called_duplicate(true)
     } else {
       none
     }
@@ -40,7 +41,7 @@ fn statement(lower: Str, allows_bare_word: Bool) -> Event? {
   match words {
     ["closing", "as", "soon", ..] | ["closing", "this", "as", "soon", ..] => none
     ["state" | "status", ..] if lower.has(':') => state_named(words[1..])
-    ["labels" | "label", ..] if words.has("duplicate") => :called_duplicate
+    ["labels" | "label", ..] if words.has("duplicate") => called(lower, words)
     ["reopened" | "reopening"] | ["reopened" | "reopening", "as" | "this" | "by", ..] => :reopened
     [_, "reopened", "this", ..] => :reopened
     // That heads a list of other issues.
@@ -51,9 +52,14 @@ fn statement(lower: Str, allows_bare_word: Bool) -> Event? {
         | ["not", "planned"]
         | ["closed", "duplicate" | "completed" | "fixed" | "not" | "by" | "in" | "on", ..]
       if allows_bare_word => state_named(words)
-    ["duplicate"] | ["duplicate", "of", ..] => :called_duplicate
+    ["duplicate"] | ["duplicate", "of", ..] => called(lower, [])
     else => none
   }
+}
+
+// `lead` has the words that could make a guess of it.
+fn called(line: Str, lead: [Str]) -> Event {
+  :called_duplicate(line.has('?') or lead.any(word => guesses.has(word) or denials.has(word)))
 }
 
 // A name such as "mary-jo" or "github-actions bot" would be split into several words.
@@ -83,18 +89,21 @@ fn words_of(line: Str) -> List<Str> {
   unicode.split_where(line, c => not unicode.is_word_char(c)).filter(word => not word.is_empty())
 }
 
-// Whether a line calls the issue a duplicate in passing, as "looks like a dupe of an old one" does.
-pub fn calls_it_a_duplicate(line: Str) -> Bool {
+// Reads a line that calls the issue a duplicate in passing, such as "looks like a dupe of an old
+// one".
+pub fn called_in_passing(line: Str) -> Event? {
   lower = line.lower_ascii()
   words = words_of(lower)
-  at = words.find_where(word => word is "duplicate" | "dupe" | "dup") else return false
+  at = try words.find_where(word => word is "duplicate" | "dupe" | "dup")
   before = words[max(0, at - 4)..at]
-  if line.has('?') or before.any(word => word is "not" | "t") { return false }
-  if words.get(at + 1) is some(next) and next is not "of" | "see" | "by" | "closing" {
-    return false
-  }
+  if line.has('?') or before.any(word => word is "not" | "t") { return none }
+  if words.get(at + 1) is some(next) and next is not "of" | "see" | "by" | "closing" { return none }
 
-  before is [.., "as" | "closing" | "closed"] | [.., "is" | "s" | "as" | "like" | "be", "a"]
+  match before {
+    [.., "as" | "closing" | "closed"] | [.., "is" | "s" | "as" | "like" | "be", "a"] =>
+      called(line, words[..at])
+    else => none
+  }
 }
 
 // Whether a line with a duplicate phrase at `start` closes the issue too, as "Thanks! Closing in

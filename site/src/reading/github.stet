@@ -60,6 +60,16 @@ fn section(issue: Node, edit home: Text, may_guess_home: Bool) -> Section {
   Section { id, title, text }
 }
 
+// Finds the line that holds gh's state. Only the text is saved, so this goes by the layout that
+// `section` gives it: a blank line above the posts, and another above the state.
+pub fn state_line(text: Str) -> Int? {
+  all = text.lines()
+  head_size = if (try all.get(1)).starts_with("Opened by @") { 2 } else { 1 }
+  if all.get(head_size) != "" { return none }
+  at = try all.find_last_where(line => line.starts_with("State: "))
+  if all[..at] is [.., ""] | [.., "", "Labels: duplicate"] { at } else { none }
+}
+
 fn paragraph(issue: Node) -> Text {
   if body(issue).is_empty() { "" } else { "\n{body(issue)}\n" }
 }
@@ -72,7 +82,7 @@ fn body(post: Node) -> Text {
 fn is_labeled_a_duplicate(issue: Node) -> Bool {
   for label in issue.at("labels").as_list() else return false {
     name = label.at("name").as_text() else continue
-    if closing.event("Labels: {name}", false) is some(:called_duplicate) { return true }
+    if closing.event("Labels: {name}", false) is some(:called_duplicate(_)) { return true }
   }
 
   false

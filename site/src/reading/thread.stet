@@ -2,6 +2,7 @@
 // earlier one, as "no longer blocked by #3" and "ana reopened this" do.
 import ../rules/tracker { Id, Link, Person, State }
 import ./closing
+import ./github
 import ./headings
 import ./lines
 import ./lists { Lists }
@@ -23,9 +24,13 @@ pub data Mark { line: Int, start: Int, end: Int, meaning: Meaning }
 
 pub data Reading { state: State, supporters: List<Person>, links: List<Link>, marks: List<Mark> }
 
+// Whether the text has called the issue a duplicate, by more than a guess.
+type Charge = not_made | made | denied
+
 type Reader {
   id: Id,
   scope: Scope,
+  gh_state_line: Int?,
   line_number: Int = 0,
   is_at_top: Bool = true,
   is_after_rule: Bool = false,
@@ -36,6 +41,7 @@ type Reader {
   closure: State? = none,  // The latest state that the text has given.
   original: Id? = none,
   suspicion: State? = none,  // A guess that it's a duplicate, which counts once it has been closed.
+  charge: Charge = :not_made,
   supporters: Set<Person> = Set(),
   links: List<Link> = [],
   marks: List<Mark> = [],
@@ -50,7 +56,7 @@ pub fn scope_of(id: Id, home: Str) -> Scope {
 pub fn read(id: Id, text: Str, home: Str) -> Reading {
   claim every link in result.links { link.read_from == id }
 
-  var reader = Reader { id, scope: scope_of(id, home) }
+  var reader = Reader { id, scope: scope_of(id, home), gh_state_line: github.state_line(text) }
   all = lines.split(text)
   for number, line in all {
     invariant reader.id == id
@@ -80,7 +86,7 @@ fn Reader.state(self) -> State {
   if @closure == State.open { return :open }
   if @original is some(original) { return :duplicate(original) }
   closure = @closure else return :open
-  @suspicion else closure
+  @suspicion else if @charge == :not_made { closure } else { :duplicate(none) }
 }
 
 fn Reader.read_line(edit self, line: Str) {
@@ -164,16 +170,30 @@ fn Reader.read_words(edit self, said: Str, speaker: Person?) -> Meaning? {
 }
 
 fn Reader.note(edit self, event: closing.Event) {
-  if event != :called_duplicate { @has_state = true }
+  if event is not :called_duplicate(_) { @has_state = true }
+  if @charge == :denied and event is :state(:finished | :dropped) and not @only_restates() {
+    @charge = :not_made
+  }
+
   match event {
-    :state(:open) if @is_at_top and (@closure else :open) != :open => @note(:reopened)
+    :state(:open) if @is_at_top and @is_closed() => @note(:reopened)
     :state(:finished | :dropped) if @closure is some(:duplicate(_)) => {}
     :state(state) => @closure = state
     :no_state => if @closure != State.open { @closure = none }
-    :reopened => (@closure, @original, @suspicion) = (State.open, none, none)
-    :called_duplicate => @suspicion = @suspicion else :duplicate(none)
+    :reopened => (@closure, @original, @suspicion, @charge) = (State.open, none, none, :not_made)
+    :called_duplicate(is_guess) => {
+      @suspicion = @suspicion else :duplicate(none)
+      if not is_guess { @charge = :made }
+    }
   }
 }
+
+// gh's state doesn't say when the issue was closed, and nor does the top of a closed issue's copy.
+fn Reader.only_restates(self) -> Bool {
+  @line_number == @gh_state_line or (@is_at_top and @is_closed())
+}
+
+fn Reader.is_closed(self) -> Bool { (@closure else :open) != :open }
 
 fn Reader.read_links(edit self, line: Str) {
   words = tokens.split(line, @scope)
@@ -197,8 +217,8 @@ fn Reader.read_links(edit self, line: Str) {
 
   if not is_listed
       and found.all(phrase => phrase.relation != :duplicate_of)
-      and closing.calls_it_a_duplicate(line) {
-    @note(:called_duplicate)
+      and closing.called_in_passing(line) is some(event) {
+    @note(event)
   }
 
   if @list_heading(line, words, found) is some(heading) { @lists.open(line, words, heading) }
@@ -248,7 +268,7 @@ fn Reader.follow_duplicate(edit self, phrase: Phrase) -> Meaning? {
   match phrase.mood {
     :mentioned => none
     :stated => {
-      @original = original
+      (@original, @charge) = (copy original, :made)
       :link(:duplicate_of)
     }
     :doubted => {
@@ -256,13 +276,19 @@ fn Reader.follow_duplicate(edit self, phrase: Phrase) -> Meaning? {
       :guess
     }
     :denied => {
-      if @original == original { @original = none }
-      if @suspicion is some(:duplicate(guess)) and (guess else original) == original {
-        @suspicion = none
-      }
-
+      @deny(original)
       :denial
     }
+  }
+}
+
+// A denial takes the survivor away, but it may be only a protest, so it finishes nothing.
+fn Reader.deny(edit self, original: Id) {
+  is_suspected = @suspicion is some(:duplicate(guess)) and (guess else original) == original
+  if is_suspected { @suspicion = none }
+  if @original == original or (@original is none and is_suspected) {
+    @original = none
+    if @charge == :made { @charge = :denied }
   }
 }
 

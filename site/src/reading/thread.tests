@@ -410,3 +410,17 @@ test "a denial doesn't finish an issue that was called a duplicate without namin
   called = each("Labels: duplicate", "@bo: This is a duplicate of an older report")
   expect state_of("Closed\n{called}\n@ana: it's not a duplicate of #2") == :duplicate(none)
 }
+
+test "a closed issue's second copy doesn't close it after a denial" {
+  thread = "Duplicate of #2\nNot a duplicate of #2\n#1 Crash\nClosed"
+  expect state_of("#1 Crash\nClosed\n{thread}") == :duplicate(none)
+  expect state_of("#1 Crash\nOpen\n{thread}") == :finished
+}
+
+test "a last \"State:\" closes an issue after a denial, unless the text is laid out as JSON is saved" {
+  thread =
+    "bo commented:\nDuplicate of #2\n\nana commented:\nNot a duplicate of #2\n\nState: closed"
+  expect state_of("#1 Crash\nOpened by @ana\n{thread}") == :finished
+  expect state_of("#1 Crash\nOpened by @ana\n\n{thread}{each("", "\nBlocks #3")}")
+    == :duplicate(none)
+}
