@@ -424,3 +424,11 @@ test "a last \"State:\" closes an issue after a denial, unless the text is laid 
   expect state_of("#1 Crash\nOpened by @ana\n\n{thread}{each("", "\nBlocks #3")}")
     == :duplicate(none)
 }
+
+test "a phrase is shared until an issue doesn't share it, and a denial isn't shared" {
+  expect links_of("Blocked by #2, see also #3 and #4") == ["#1 after #2"]
+  expect links_of("Blocked by #2 and #3\nNo longer blocked by #2; #3 is still open")
+    == ["#1 after #3"]
+  expect links_of("Blocked by #2{each(";", ",", " and")} #3 depends on this")
+    == ["#1 after #2", "#3 after #1"]
+}

@@ -56,3 +56,26 @@ test "a denied duplicate is finished once it has been reopened and completed" {
   tab = open_three("{protest}\nbo reopened this\nbo closed this as completed")
   expect ranking_on(tab) == ["#2: 1", "#3: 1"]
 }
+
+test "an issue waits on a second blocker, even once the first is finished" {
+  tab = open_three(
+    each(
+      "Blocked by #2; #3",
+      "Blocked by #2 as well as #3",
+      "Blocked by #2 Parser, #3 Lexer",
+      "Blocked by #2 in the parser and #3 in the lexer",
+    )
+  )
+  expect ranking_on(tab) == ["#2: 2", "#3: 2"]
+  tab.visit("/?issue=2")
+  tab.click("Mark finished")
+  expect ranking_on(tab) == ["#3: 2"]
+}
+
+test "an issue holds up both of the titled issues that it blocks" {
+  expect ranking_on(open_three("Blocks #2 Parser, #3 Lexer")) == ["#1: 3"]
+}
+
+test "a second issue with a phrase of its own isn't a blocker" {
+  expect ranking_on(open_three("Blocked by #2; #3 depends on this")) == ["#2: 3"]
+}
