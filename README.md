@@ -48,6 +48,13 @@ Fenced code blocks, HTML comments, quotations and struck-out text are skipped. A
 
 A phrase is about the issues that are named just before it, as in `#2 and #3 block this`, `#2, which blocks #3` and `#2 (duplicate of #3)`. Otherwise it's about this issue, as in `Part of #2 - depends on #3`.
 
+**A sentence's later issues can share a blocker or fix phrase.** After the phrase and its issue, the sentence's next issue shares it if it comes right after a comma, a semicolon, "and" or "&", "plus" or "as well as", and has no phrase of its own. So it goes on, until an issue doesn't. `Blocked by #2; #3` and `Blocked by #2 Parser, #3 Lexer` link both, but `Blocked by #2; #3 depends on this` and `Blocked by #2, see also #3 and #4` wait only on #2. It's the same in a list's item. A plain list, such as `#2 or PR #3` or `#2 (see #9), #3`, is linked as well. A denial only reaches along a plain list, so `No longer blocked by #2; #3 is still open` takes back just #2.
+
+The words can't always settle this, so the rule has limits:
+
+- It goes by the joiner, and not by what's meant. `Blocked by #2; #3 is unrelated` links #3. `Blocked by #2; PR #3` and `Blocked by #2 Parser or #3 Lexer` don't, and nor is a phrase shared past a full stop or another phrase, or on to the next line outside a list.
+- An issue only has a phrase of its own if that names an issue or "this", or heads a list. A remark such as `#3, which blocks #4` isn't one, so #3 still shares. In a plain list, the phrase has to follow directly, so `Blocked by #2, #3 | Blocks #4` is all about this issue.
+
 A list's items may have bullets, or be numbered `1.` or `1)`. Each may name several issues, as in `- #2, #3`, and may go on over indented lines. The phrase keeps its direction, and a guess or a denial covers the whole list. A heading inside an item is only for the list that's indented under it, and an item with a label of its own, such as `- Blocks: #3`, doesn't take its list's phrase. Where "blocks" or "fixes" isn't about this issue, as in `Code blocks look wrong in these:`, the list isn't linked.
 
 **In `Issues blocked by this: #2, #3`, the named issues are the subject,** and "this" is the issue that it's written in. So it goes for any blocker or fix phrase that's followed by "this" or "this issue" and the like, and then by a colon, with issues after it or in a list below, when the phrase comes right after:

@@ -131,7 +131,7 @@ fn is_done_now(deed: [Token]) -> Bool {
   match deed[more + 1..min(more + 3, deed.size)].map(token => token.word()) {
     ["as", "soon"] => false
     ["as" | "since" | "because" | "now", ..] | ["in", "favor" | "favour"] => true
-    else => deed[more].is_before_pause or deed[more + 1].kind is :comma | :full_stop
+    else => deed[more].is_before_pause or deed[more + 1].kind is :comma | :semicolon | :full_stop
   }
 }
 

@@ -92,5 +92,5 @@ fn begins_a_clause(rest: [Token]) -> Bool {
   rest is [subject, verb, ..]
     and subject.issue() is not none
     and (verb.word() is "is" | "are" | "has" | "does" | "still" | "remains"
-      or phrases.begins_with_wording(rest[1..]))
+      or phrases.wording_at(rest[1..]) is not none)
 }

@@ -2,6 +2,7 @@
 import ../rules/tracker { Id }
 import ./moods { denial_size, mood_of, split_denial }
 import ./nouns
+import ./sharing
 import ./subjects { subjects_of }
 import ./tokens { Token }
 import ./vocabulary { determiners, fillers, helpers, is_between, pointers }
@@ -28,7 +29,7 @@ pub data Phrase {
 // A loose wording may be some way from its issue, as in "blocked by the rewrite in #3". The others
 // are everyday words, which only count when an issue comes next. A turned one has its subject after
 // it, so "issues blocked by this: #3" has the relation of "blocks #3".
-data Wording { relation: Relation, is_loose: Bool = false, is_turned: Bool = false }
+pub data Wording { relation: Relation, is_loose: Bool = false, is_turned: Bool = false }
 
 table wording(words: Str) -> Wording? {
   "blocked by" or "blocked on" or "blocked until" => Wording { relation: :blocked_by, is_loose: true }
@@ -122,11 +123,9 @@ fn scan(line: [Token], own: Id, before_list: Bool = false) -> List<Phrase> {
 
     named = subjects_of(line[..=at], unread, found.relation)
     about = named.filter_map(token => token.issue())
-    (objects, used) = if about.last() is some(id) and means_this(after, id) {
-      ([own], 1)
-    } else {
-      objects_of(after, found)
-    }
+    is_about_own = about.last() is some(id) and means_this(after, id)
+    joined = if is_about_own { List<Int>() } else { joined_places(after, found) }
+    (objects, used) = if is_about_own { ([own], 1) } else { issues_at(after, joined) }
 
     var end = at + size + used
 
@@ -162,7 +161,12 @@ fn scan(line: [Token], own: Id, before_list: Bool = false) -> List<Phrase> {
         is_label: found.is_turned or (line[at].is_first and line[at + size - 1].is_before_colon),
       }
 
-      parts = if mood == :denied { split_denial(phrase, after) } else { [phrase] }
+      parts = if mood == :denied {
+        split_denial(phrase, after)
+      } else {
+        [shared(phrase, after, found, joined)]
+      }
+
       end = line.partition_point(token => token.end <= parts[parts.size - 1].end)
       phrases.extend(parts)
       if not objects.is_empty() { unread = end }
@@ -175,6 +179,13 @@ fn scan(line: [Token], own: Id, before_list: Bool = false) -> List<Phrase> {
   phrases
 }
 
+// Gives a phrase the issues that share it, in place of those that are plainly joined to it.
+fn shared(phrase: Phrase, after: [Token], found: Wording, joined: [Int]) -> Phrase {
+  if joined.is_empty() { return phrase }
+  (objects, used) = issues_at(after, sharing.places(after, found, joined, false))
+  Phrase { ..phrase, objects, end: after[used - 1].end }
+}
+
 // "Can't wait for #3!" and "Saving makes a duplicate of the row from #3" only look like phrases.
 fn is_idiom(before: [Token], token: Token) -> Bool {
   match (token.word(), before[max(0, before.size - 2)..].map(word => word.word())) {
@@ -185,10 +196,8 @@ fn is_idiom(before: [Token], token: Token) -> Bool {
   }
 }
 
-pub fn begins_with_wording(rest: [Token]) -> Bool { wording_at(rest) is not none }
-
 // Returns the wording that the tokens begin with, and how many words it has.
-fn wording_at(rest: [Token]) -> (Wording, Int)? {
+pub fn wording_at(rest: [Token]) -> (Wording, Int)? {
   if rest.first()?.kind is not some(:word(_)) { return none }
   if rest is [first, second, ..]
       and second.kind is :word(_)
@@ -200,7 +209,7 @@ fn wording_at(rest: [Token]) -> (Wording, Int)? {
 }
 
 // That's "blocked by this:" in "Issues blocked by this: #3". Its size runs to the colon.
-fn turned_at(line: [Token], at: Int) -> (Wording, Int)? {
+pub fn turned_at(line: [Token], at: Int) -> (Wording, Int)? {
   size = try line[at..min(at + 3, line.size)].find_where(token => token.word() == "this")
   rest = line[at + size..]
   this_size = try this_before_colon(rest)
@@ -318,31 +327,42 @@ fn begins_an_aside(token: Token) -> Bool { token.word() is "since" | "like" | "s
 
 // Reads the issues that a list item names, from its first one on, as they're read after a wording.
 pub fn joined_issues(item: [Token], phrase: Phrase) -> (List<Id>, Int) {
-  size = if phrase.mood == :denied { denial_size(item) } else { item.size }
-  objects_of(item[..size], Wording { relation: phrase.relation, is_loose: true })
-}
-
-// Returns the issues that follow a wording, and how many tokens it took to name them.
-fn objects_of(after: [Token], found: Wording) -> (List<Id>, Int) {
-  var objects = List<Id>(), used = 0, at = 0, is_loose = found.is_loose
-  while next_issue(after[at..], is_loose) is some((id, size)) {
-    objects.push(id)
-    used = at + size
-    if found.relation == :duplicate_of { break }
-
-    at = used + (separator_size(after[used..], after[used - 1].is_before_pause) else break)
-    is_loose = found.is_loose and after.get(at)?.word() == "the"
+  found = Wording { relation: phrase.relation, is_loose: true }
+  if phrase.mood == :denied {
+    return issues_at(item, joined_places(item[..denial_size(item)], found))
   }
 
-  (objects, used)
+  issues_at(item, sharing.places(item, found, joined_places(item, found), true))
 }
 
-fn next_issue(rest: [Token], is_loose: Bool) -> (Id, Int)? {
+// Returns the issues at some places, and how many tokens it took to name them.
+fn issues_at(after: [Token], places: [Int]) -> (List<Id>, Int) {
+  (places.filter_map(place => after[place].issue()), (places.last() else -1) + 1)
+}
+
+// Finds the issues that are plainly listed after a wording.
+fn joined_places(after: [Token], found: Wording) -> List<Int> {
+  var places = List<Int>(), next = next_issue(after, found.is_loose)
+  while next is some(place) {
+    places.push(place)
+    next = if found.relation == :duplicate_of { none } else { next_joined(after, place, found) }
+  }
+
+  places
+}
+
+// Finds the issue that's listed next after the one at `last`.
+pub fn next_joined(after: [Token], last: Int, found: Wording) -> Int? {
+  at = last + 1 + try separator_size(after[last + 1..], after[last].is_before_pause)
+  at + try next_issue(after[at..], found.is_loose and after.get(at)?.word() == "the")
+}
+
+pub fn next_issue(rest: [Token], is_loose: Bool) -> Int? {
   for at, token in rest {
-    if token.issue() is some(id) { return (id, at + 1) }
+    if token.issue() is not none { return at }
     if token.ends_sentence() or token.kind == :comma or wording_at(rest[at..]) is not none { break }
     if turned_at(rest, at) is not none { break }
-    if pointed_at(rest[at..]) is some((id, size)) { return (id, at + size) }
+    if pointed_at(rest[at..]) is some((_, size)) { return at + size - 1 }
     if token.word() is "this" | "it" or begins_an_aside(token) { break }
     if not fillers.has(token.word()) and not (is_loose and at < longest_loose_gap) { break }
   }

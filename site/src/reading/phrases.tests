@@ -146,3 +146,36 @@ test "a phrase's place covers its subject and its issues" {
   expect find(tokens.split(line, Scope {}), "#1").map(it => line[it.start..it.end])
     == ["#2 blocks #3 and #4"]
 }
+
+test "an issue shares a phrase unless it's plainly the subject of the next" {
+  expect read("Blocked by #2; #3 and #4 depend on this")
+    == "this blocked_by #2; #3 #4 blocked_by #1"
+  expect read("Blocked by #2, #3 and #4 depend on this")
+    == "this blocked_by #2; #3 #4 blocked_by #1"
+  expect read("Blocked by #2 and #3, #4 fixed by #5") == "this blocked_by #2 #3; #4 fixed_by #5"
+  expect read("Blocked by #2; #3 - duplicate of #4") == "this blocked_by #2; #3 duplicate_of #4"
+  expect read("Blocked by #2; #3, which blocks #4") == "this blocked_by #2 #3; #3 blocks #4"
+  expect read("Blocked by #2 Parser, #3 Dependencies").starts_with("this blocked_by #2 #3")
+  for gap in [" | Blocks", " · Blocks", " - blocks", " Blocks:", ", blocks"] {
+    expect read("Blocked by #2, #3{gap} #4") == "this blocked_by #2 #3; this blocks #4"
+  }
+}
+
+test "an issue that a later phrase leads to doesn't share an earlier one" {
+  expect read("Blocks #2 and is waiting on the lexer and #3")
+    == "this blocks #2; this blocked_by #3"
+  expect read("Fixes #2, which depends on this; #3") == "this fixes #2; #2 blocked_by #1"
+}
+
+test "sharing doesn't change a phrase's mood, and no duplicate is shared" {
+  expect read("Fixes #2; #3?") == "this fixes #2 #3"
+  expect read("Not blocked by #2, but by #3; #4")
+    == "this blocked_by #2 (denied); this blocked_by #3 #4"
+  expect read("Duplicate of #2; #3") == "this duplicate_of #2"
+}
+
+test "a list goes on past an issue that's only mentioned after a dash or in brackets" {
+  expect read("Blocked by #2 - the parser and similar to #9, #3") == "this blocked_by #2 #3"
+  expect read("Blocked by #2 (see #9), #3") == "this blocked_by #2 #3"
+  expect read("Blocked by #2 - the parser plus #3 like #9, #4") == "this blocked_by #2 #3 #4"
+}

@@ -1,6 +1,6 @@
 // Draws sentences that go on after a phrase and its issue, and expects the issues that share it.
 import ../rules/tracker { Id, Link, State }
-import ./forms { Source, Wording, link_to, tracker_saying }
+import ./forms { Source, link_to, tracker_saying }
 
 // What's said of an issue before the next one's joiner.
 table Description | words: Str {
@@ -10,7 +10,7 @@ table Description | words: Str {
   bracketed       | " (the parser)"
   dashed          | " - the parser"
   commas          | " Lexer, parser and printer"
-  long            | " Make the parser accept a tab or a space, or any other blank, after each of the bullets in v2.1"
+  long            | " Make the parser accept a tab or a space, or any other blank, behind each of the bullets in v2.1"
   wording         | " Code blocks"
   verb            | " Needs more tests"
   pronoun         | " since it's like this one"
@@ -30,7 +30,7 @@ table Joiner | words: Str {
 table Break | words: Str {
   see_also  | ", see also "
   see       | "; see "
-  similar   | " and similar to "
+  similar   | ", and similar to "
   unlike    | ", not "
   sentence  | ". And "
   exclaimed | "! Plus "
@@ -40,7 +40,7 @@ table Break | words: Str {
 
 type Form = sentence | item | pointing
 
-data Sentence { form: Form, wording: Wording, more: List<(Description, Joiner)> }
+data Sentence { form: Form, wording: forms.Wording, more: List<(Description, Joiner)> }
 
 // Returns its text, and the issues that it names, which are numbered from 2.
 fn Sentence.write(self, adverb: Str = "") -> (Text, List<Id>) {
@@ -98,7 +98,7 @@ test "an issue with a phrase of its own keeps that, and doesn't share another" (
 
 test "a denial doesn't reach an issue that could only share it by this rule" (
   form: Form,
-  wording: Wording,
+  wording: forms.Wording,
   source: Source,
 ) {
   rest = each("; #3", " plus #3", " as well as #3", " Parser, #3 Lexer", " in the parser and #3")

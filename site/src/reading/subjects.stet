@@ -18,7 +18,7 @@ pub fn subjects_of(line: [Token], unread: Int, relation: Relation) -> List<Token
   // "Part of #2 - needs #3" and "The crash from #2 should be fixed by #3" are about this issue.
   is_adjacent = not line[last].is_before_pause
     and line[last + 1..line.size - 1].all(token => helpers.has(token.word()))
-  if not is_adjacent and prepositions.has(line.get(last - 1)?.word() else "") { return [] }
+  if not is_adjacent and ends_in_preposition(line[..last]) { return [] }
 
   // In "Like #2, #3 is blocked", the verb shows that there's only one.
   if line[last + 1..].any(token => token.word().ends_with("s")) { return [line[last]] }
@@ -30,6 +30,11 @@ pub fn subjects_of(line: [Token], unread: Int, relation: Relation) -> List<Token
   })
 
   line[max(unread, (edge else -1) + 1)..=last].filter(token => token.issue() is not none)
+}
+
+// "As well as" only joins.
+fn ends_in_preposition(before: [Token]) -> Bool {
+  prepositions.has(before.last()?.word() else "") and before.get(before.size - 2)?.word() != "well"
 }
 
 // Finds the #2 of "#2, which", "#2 that" or "#2 (". The last two only count before a duplicate,

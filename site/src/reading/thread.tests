@@ -432,3 +432,13 @@ test "a phrase is shared until an issue doesn't share it, and a denial isn't sha
   expect links_of("Blocked by #2{each(";", ",", " and")} #3 depends on this")
     == ["#1 after #2", "#3 after #1"]
 }
+
+test "an item's issues all stay in its list when they're the subject of a phrase together" {
+  expect links_of("- [ ] #2 and #3 depend on #4")
+    == ["#1 after #2", "#1 after #3", "#2 after #4", "#3 after #4"]
+}
+
+test "an issue after \"as well as\" can be the subject of a remark" {
+  text = "Blocked by #2 as well as #3 was closed as a duplicate of #4"
+  expect state_of(text) == :open and links_of(text) == ["#1 after #2"]
+}

@@ -5,11 +5,13 @@ import ./references { Scope }
 
 const word_bytes = ascii_set_where(c => c is 'a'..='z' | 'A'..='Z' | '0'..='9')
 const padding = ascii_set(" *_")
+const spacing = ascii_set(" *_`'")
 
 pub type Kind =
   | word(Text)  // It's in lower case. An apostrophe splits a word, so "isn't" is "isn" and "t".
   | issue(Id)
   | comma
+  | semicolon
   | open_bracket
   | close_bracket
   | full_stop
@@ -22,6 +24,7 @@ pub data Token {
   is_after_space: Bool,   // "off-by-one" is three tokens, and only the first comes after a space.
   is_before_pause: Bool,  // A pause is a colon or a dash, as in "No - blocked by #3".
   is_before_colon: Bool,
+  is_before_word: Bool,    // No sign such as "|" or "→" comes first.
   is_first: Bool = false,  // It starts the line, but for any "@ana:" or an item's number.
 }
 
@@ -33,7 +36,8 @@ pub fn Token.issue(self) -> Id? {
   if @kind is :issue(id) { id } else { none }
 }
 
-pub fn Token.ends_sentence(self) -> Bool { @kind is :full_stop | :question_mark }
+// Moods and subjects stop at a semicolon, though an issue after one can share a phrase.
+pub fn Token.ends_sentence(self) -> Bool { @kind is :full_stop | :question_mark | :semicolon }
 
 pub fn Token.ends_clause(self) -> Bool { @ends_sentence() or @kind == :comma or @is_before_pause }
 
@@ -54,6 +58,8 @@ pub fn split(line: Str, scope: Scope) -> List<Token> {
         is_after_space: line.bytes[(tokens.last()?.end else 0)..start].any(c => c.is_space()),
         is_before_pause: begins_with_pause(line[start + size..]),
         is_before_colon: line.bytes.get(line.bytes.skip(start + size, padding)) == ':',
+        is_before_word: line.bytes.get(line.bytes.skip(start + size, spacing)) is some(c)
+          and word_bytes.has(c),
       })
     }
 
@@ -97,10 +103,11 @@ fn leading(text: Str, scope: Scope) -> (Kind?, Int) {
 }
 
 table punctuation(byte: u8) -> Kind? {
-  ',' or '&'        => :comma
-  '('               => :open_bracket
-  ')'               => :close_bracket
-  '.' or '!' or ';' => :full_stop
-  '?'               => :question_mark
-  else              => none
+  ',' or '&' => :comma
+  '('        => :open_bracket
+  ')'        => :close_bracket
+  ';'        => :semicolon
+  '.' or '!' => :full_stop
+  '?'        => :question_mark
+  else       => none
 }
