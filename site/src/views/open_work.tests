@@ -79,3 +79,10 @@ test "an issue holds up both of the titled issues that it blocks" {
 test "a second issue with a phrase of its own isn't a blocker" {
   expect ranking_on(open_three("Blocked by #2; #3 depends on this")) == ["#2: 3"]
 }
+
+test "owning up to a mistaken closing doesn't close the issue again" {
+  tab = open_three(
+    "Blocks #3\nbo closed this\nbo reopened this\nbo commented on May 4\nI closed this issue by mistake"
+  )
+  expect ranking_on(tab) == ["#1: 2", "#2: 1"]
+}
