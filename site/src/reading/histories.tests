@@ -58,3 +58,38 @@ test "an issue has the state that its last event gave it, whatever is said in be
       == [if is_open { State.open } else { :finished }]
   }
 }
+
+// Each of these would close the issue, but for the words that take the place of "SLIP".
+table Slip  | line: Str {
+  own       | "I closed this issue SLIP"
+  spoken    | "@bo: Closed this as completed SLIP, sorry"
+  in_front  | "SLIP closed this"
+  oops      | "Oops! Closed this issue SLIP"
+  dropped   | "@bo: Closing as not planned was done SLIP"
+  version   | "bo closed this in v2.1; it was SLIP."
+  field     | "State: closed (SLIP)"
+  badge     | "Closed SLIP"
+  duplicate | "bo closed this as a duplicate SLIP"
+  folded    | "I closed this as a duplicate of #2 SLIP"
+  favor     | "@bo: Closed in favor of #2 SLIP"
+  marked    | "@bo: I SLIP marked it as a duplicate of #2"
+}
+
+table Excuse | words: Str {
+  mistake    | "by mistake"
+  accident   | "by accident"
+  adverb     | "accidentally"
+  stressed   | "**By Mistake**"
+}
+
+test "a sentence that owns up to a mistake closes nothing" (slips: List<(Slip, Excuse)>) {
+  start = each("", "Open\n", "bo closed this\nbo reopened this\n")
+  said = slips.map(((slip, excuse)) => slip.line.replace("SLIP", excuse.words))
+  expect paste.read("#1 Crash\n{start}{said.join("\n")}", "").entries[0].issue.state == :open
+}
+
+test "a mistake in another sentence doesn't keep an issue from closing" (excuse: Excuse) {
+  closing = each("bo closed this as completed.", "Status: done!", "@bo: Closing as fixed.")
+  text = "#1 Crash {excuse.words}\nOpen\n{closing} We had deleted the file {excuse.words}"
+  expect paste.read(text, "").entries[0].issue.state == :finished
+}
