@@ -38,7 +38,7 @@ It opens on a made-up project. Follow the report down its map, mark a task finis
 | Duplicates | duplicate of, dupe of, superseded by, in favor of |
 | The issue after a phrase | `#3`, `ink/well#3` or its address. It may follow `this:`, or `this` and up to three words that end in issue, bug, ticket, PR, pull request or one, as in `blocked by this upstream bug: #3`. `waiting for this since PR #3` is only a mention. For `Issues blocked by this: #3`, see below |
 | Supporters | `Opened by @ana`, `@bo: +1`, `@cy: same here`, `+1 from @di`, `Supporters: ed, flo`. In a list with commas each part is one person, and in one without, each word is |
-| State | `Closed` under the title, `State: closed`, `Closed as not planned`, `ana reopened this`. A question changes no state, and a last word `Closed` only counts if no state came before. If a text has an issue twice, the later state counts |
+| State | `Closed` under the title, `State: closed`, `Closed as not planned`, `ana reopened this`. A question changes no state, and a sentence with "by mistake", "by accident" or "accidentally" closes nothing. If it tells of closing or marking the issue as a duplicate, that counts once the issue is closed. A last word `Closed` only counts if no state came before. If a text has an issue twice, the later state counts |
 
 It also takes the JSON from `gh issue list --json` and `gh pr list --json`. There, as in text, a closed issue with the label "duplicate" isn't finished.
 

@@ -1,6 +1,8 @@
 // Reads the lines that say whether an issue is open, and how it was closed.
 import unicode
 import ../rules/tracker { State }
+import ./moods
+import ./references { Scope }
 import ./tokens { Token }
 import ./vocabulary { denials, guesses }
 
@@ -13,6 +15,7 @@ pub type Event =
   | state(State)
   | reopened
   | called_duplicate(is_guess: Bool)
+  | mistaken_closing
   | no_state  // gh's JSON gave none.
 
 // A word such as "Closed" by itself only counts where `allows_bare_word`. Further down a copied
@@ -32,8 +35,20 @@ pub fn event(line: Str, allows_bare_word: Bool) -> Event? {
 
   match words_of(lower[..end]) {
     ["reopened" | "reopening"] | ["reopened" | "reopening", "since" | "because", ..] => :reopened
-    else => statement(lower, allows_bare_word)
+    else => match try statement(lower, allows_bare_word) {
+      :state(:duplicate(_)) if is_mistaken(lower, allows_bare_word) => :called_duplicate(false)
+      :state(:finished | :dropped) if is_mistaken(lower, allows_bare_word) => :mistaken_closing
+      found => found
+    }
   }
+}
+
+// Whether a line only closes the issue once it gets to a sentence with "by mistake" or the like.
+fn is_mistaken(line: Str, allows_bare_word: Bool) -> Bool {
+  words = tokens.split(line, Scope {})
+  sentence = tokens.sentence_at(words, moods.find_mistake(words) else return false)
+  earlier = statement(line[..sentence[0].start], allows_bare_word)
+  earlier is not some(:state(:finished | :dropped | :duplicate(_)))
 }
 
 fn statement(lower: Str, allows_bare_word: Bool) -> Event? {
@@ -111,7 +126,8 @@ pub fn called_in_passing(line: Str) -> Event? {
 pub fn closes_in_passing(line: [Token], start: Int) -> Bool {
   for at, token in line {
     is_verb = token.word() == "closing" or (token.word() == "closed" and token.start < start)
-    if is_verb and begins_a_deed(line[..at]) and is_done_now(line[at..]) { return true }
+    if not is_verb or not begins_a_deed(line[..at]) or not is_done_now(line[at..]) { continue }
+    if moods.find_mistake(tokens.sentence_at(line, at)) is none { return true }
   }
 
   false

@@ -32,6 +32,29 @@ pub fn mood_of(clause: [Token], rest: [Token], relation: Relation) -> Mood {
   if is_future { :doubted } else { :denied }
 }
 
+// Weakens the mood of the duplicate phrase at `at`, where its words aren't meant to fold the issue.
+pub fn of_duplicate(mood: Mood, line: [Token], at: Int) -> Mood {
+  if mood == :stated and regrets_a_closing(tokens.sentence_at(line, at)) { :mistaken } else { mood }
+}
+
+// Finds "by mistake", "by accident" or "accidentally".
+pub fn find_mistake(line: [Token]) -> Int? {
+  for at, token in line {
+    if token.word() == "accidentally" { return at }
+    if token.word() == "by" and line.get(at + 1)?.word() is some("mistake" | "accident") {
+      return at
+    }
+  }
+
+  none
+}
+
+// That's "I closed this as a dupe of #3 by mistake", but not "Opened by mistake, dupe of #3".
+fn regrets_a_closing(sentence: [Token]) -> Bool {
+  find_mistake(sentence) is not none
+    and sentence.any(token => token.word() is "close" | "closed" | "closing" | "marked")
+}
+
 fn last_statement(clause: [Token]) -> [Token] {
   last_break = clause.find_last_where(token => {
     token.is_before_pause

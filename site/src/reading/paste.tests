@@ -115,3 +115,8 @@ test "a closed issue that gh's JSON labels a duplicate isn't finished" {
   text = `{"number": 1, "title": "Crash", "state": "CLOSED", "labels": [{"name": "Duplicate"}]}`
   expect read(text, "").entries[0].issue.state == :duplicate(none)
 }
+
+test "a title is still a title above \"Closed by mistake\"" {
+  entries = read(each("Crash #1\nClosed by mistake", "#1 Crash [closed by mistake]"), "").entries
+  expect entries.map(entry => (entry.issue.title, entry.issue.state)) == [("Crash", State.open)]
+}

@@ -11,8 +11,8 @@ pub type Relation = blocked_by | blocks | fixed_by | fixes | duplicate_of
 
 // A phrase is doubted if it's a question or a guess, as in "possible duplicate of #3". One that
 // lists duplicates, as "Known duplicates: #3, #4" does, says nothing of this issue, and only
-// mentions the others.
-pub type Mood = stated | doubted | denied | mentioned
+// mentions the others. A mistaken one tells of closing the issue as a duplicate by mistake.
+pub type Mood = stated | doubted | denied | mentioned | mistaken
 
 // `subjects` is empty if the phrase is about the issue that it's written in. `objects` is empty if
 // it names no issue, as in "Blocked by:" above a list. `start` and `end` are its place in the line.
@@ -143,11 +143,13 @@ fn scan(line: [Token], own: Id, before_list: Bool = false) -> List<Phrase> {
       is_remark = found.relation == :duplicate_of
         and phrases.last()?.mood is some(:mentioned)
         and is_in_brackets(line[unread..at])
-      mood = if is_remark {
+      var mood = if is_remark {
         Mood.mentioned
       } else {
         listing_mood(line[at], after, used) else mood_of(before, line[end..], found.relation)
       }
+
+      if found.relation == :duplicate_of { mood = moods.of_duplicate(mood, line, at) }
 
       start =
         named.first_where(token => token.start >= line[unread].start)?.start else line[at].start

@@ -24,9 +24,8 @@ pub fn places(after: [Token], wording: Wording, joined: [Int], is_item: Bool) ->
 
 // Finds the sentence's next issue, if it's right after a joiner and no other phrase comes first.
 fn next_sharer(line: [Token], from: Int) -> Int? {
-  next = from + try line[from..].find_where(token => {
-    token.issue() is not none or token.kind is :full_stop | :question_mark
-  })
+  next = from
+    + try line[from..].find_where(token => token.issue() is not none or token.ends_whole_sentence())
 
   if line[next].issue() is none or not ends_in_joiner(line[from..next]) { return none }
   for at in from..next {

@@ -153,7 +153,7 @@ fn Reader.read_part(edit self, part: Str) -> Meaning? {
 }
 
 fn Reader.read_words(edit self, said: Str, speaker: Person?) -> Meaning? {
-  if closing.event(said, @is_at_top) is some(event) {
+  if closing.event(said, @is_at_top) is some(event) and event != :mistaken_closing {
     @note(event)
     return :state
   }
@@ -170,7 +170,7 @@ fn Reader.read_words(edit self, said: Str, speaker: Person?) -> Meaning? {
 }
 
 fn Reader.note(edit self, event: closing.Event) {
-  if event is not :called_duplicate(_) { @has_state = true }
+  if event is not :called_duplicate(_) | :mistaken_closing { @has_state = true }
   if @charge == :denied and event is :state(:finished | :dropped) and not @only_restates() {
     @charge = :not_made
   }
@@ -179,6 +179,7 @@ fn Reader.note(edit self, event: closing.Event) {
     :state(:open) if @is_at_top and @is_closed() => @note(:reopened)
     :state(:finished | :dropped) if @closure is some(:duplicate(_)) => {}
     :state(state) => @closure = state
+    :mistaken_closing => {}
     :no_state => if @closure != State.open { @closure = none }
     :reopened => (@closure, @original, @suspicion, @charge) = (State.open, none, none, :not_made)
     :called_duplicate(is_guess) => {
@@ -271,8 +272,9 @@ fn Reader.follow_duplicate(edit self, phrase: Phrase) -> Meaning? {
       (@original, @charge) = (copy original, :made)
       :link(:duplicate_of)
     }
-    :doubted => {
+    :doubted | :mistaken => {
       @suspicion = :duplicate(original)
+      if phrase.mood == :mistaken { @charge = :made }
       :guess
     }
     :denied => {

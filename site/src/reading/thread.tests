@@ -442,3 +442,19 @@ test "an issue after \"as well as\" can be the subject of a remark" {
   text = "Blocked by #2 as well as #3 was closed as a duplicate of #4"
   expect state_of(text) == :open and links_of(text) == ["#1 after #2"]
 }
+
+test "a duplicate that's closed by mistake isn't finished, even by a denial" {
+  text = "Closed\nClosed as a duplicate of #2 by mistake"
+  expect state_of(text) == :duplicate("#2")
+  expect state_of("{text}\nNot a duplicate of #2") == :duplicate(none)
+  expect state_of("Closed\nbo closed this as a duplicate by accident") == :duplicate(none)
+}
+
+test "a mistake doesn't keep an issue from being reopened, or folded for another reason" {
+  expect state_of("Closed\nReopening, since I closed it by mistake") == :open
+  expect state_of("I filed this by mistake, it's a duplicate of #2") == :duplicate("#2")
+}
+
+test "a closing beside a duplicate phrase doesn't count if it was a mistake" {
+  expect state_of("Open\nI closed it, by mistake. It's a duplicate of #2") == :open
+}

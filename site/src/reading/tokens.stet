@@ -37,9 +37,19 @@ pub fn Token.issue(self) -> Id? {
 }
 
 // Moods and subjects stop at a semicolon, though an issue after one can share a phrase.
-pub fn Token.ends_sentence(self) -> Bool { @kind is :full_stop | :question_mark | :semicolon }
+pub fn Token.ends_sentence(self) -> Bool { @ends_whole_sentence() or @kind == :semicolon }
 
 pub fn Token.ends_clause(self) -> Bool { @ends_sentence() or @kind == :comma or @is_before_pause }
+
+pub fn Token.ends_whole_sentence(self) -> Bool { @kind is :full_stop | :question_mark }
+
+// Returns the whole sentence that has the token at `at`.
+pub fn sentence_at(line: [Token], at: Int) -> [Token] {
+  start = (line[..at].find_last_where(token => token.ends_whole_sentence()) else -1) + 1
+  line[
+    start..at + (line[at..].find_where(token => token.ends_whole_sentence()) else line.size - at)
+  ]
+}
 
 pub fn split(line: Str, scope: Scope) -> List<Token> {
   var tokens = List<Token>(), start = 0
