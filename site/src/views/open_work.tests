@@ -1,6 +1,6 @@
 // Pastes texts that could make open work count as done, and reads back the work that's offered.
 import test_tabs { css }
-import ./steps { open_three, open_with, ranking_on }
+import ./steps { open_three, open_with, paste_issues, ranking_on }
 
 with test_tabs
 
@@ -85,4 +85,12 @@ test "owning up to a mistaken closing doesn't close the issue again" {
     "Blocks #3\nbo closed this\nbo reopened this\nbo commented on May 4\nI closed this issue by mistake"
   )
   expect ranking_on(tab) == ["#1: 2", "#2: 1"]
+}
+
+test "a duplicate phrase in backticks folds nothing, but one with its number in them does" {
+  tab = open_three("Type `Duplicate of #3` to mark it")
+  expect ranking_on(tab) == ["#1: 1", "#2: 1", "#3: 1"]
+
+  paste_issues(tab, "#1 Crash\nOpened by @ana\nDuplicate of `#3`")
+  expect ranking_on(tab) == ["#3: 2", "#2: 1"]
 }
