@@ -1,0 +1,63 @@
+// Draws phrases in and among backticks, and expects only a duplicate phrase that's inside them to
+// become a guess.
+import ../rules/tracker { State }
+import ./forms { Source, Wording, link_to, tracker_saying }
+
+table Duplicate | words: Str {
+  plain         | "Duplicate of"
+  sentence      | "This is a dupe of"
+  label         | "Duplicate:"
+  superseded    | "Superseded by"
+  closing       | "Closing as a duplicate of"
+  event         | "bo closed this as a duplicate of"
+  favor         | "Closing in favor of"
+}
+
+// "WORDS" stands for a phrase's words, and "ISSUE" for its issue.
+table Frame | line: Str                                         | is_inside: Bool {
+  alone     | "`WORDS ISSUE`"                                   | true
+  advice    | "Type `WORDS ISSUE` to mark it"                   | true
+  item      | "- `WORDS ISSUE`"                                 | true
+  doubled   | "Type ``WORDS `ISSUE` `` there"                   | true
+  tripled   | "@bo: ```WORDS ISSUE```"                          | true
+  second    | "`é` is lost. Try `WORDS ISSUE`"                  | true
+  words     | "`WORDS` ISSUE"                                   | true
+  number    | "WORDS `ISSUE`"                                   | false
+  between   | "`save()` fails. WORDS ISSUE, in `load()`"        | false
+  unclosed  | "The ` key fails. WORDS ISSUE"                    | false
+  unmatched | "The `` key fails. WORDS ISSUE. So does `"        | false
+  quoted    | "The `` ` `` key fails. WORDS ISSUE. So does `x`" | false
+}
+
+fn Frame.around(self, words: Str) -> Text { @line.replace("WORDS", words).replace("ISSUE", "#3") }
+
+test "a duplicate phrase is a guess just where it's inside backticks" (
+  duplicate: Duplicate,
+  frame: Frame,
+  source: Source,
+) {
+  said = frame.around(duplicate.words)
+
+  // That's only a phrase where it begins a clause.
+  if duplicate == :label and frame is :advice | :doubled | :second { return }
+
+  expect tracker_saying(said, source).issues["#1"].state
+    == if frame.is_inside { State.open } else { :duplicate("#3") }
+  expect tracker_saying(said, source, state: "CLOSED").issues["#1"].state == :duplicate("#3")
+  if frame.is_inside {
+    expect tracker_saying(said, source, state: "OPEN").issues["#1"].state == :open
+    expect tracker_saying(
+      "{said}\nNot a duplicate of #3",
+      source,
+      state: "CLOSED",
+    ).issues["#1"].state == :finished
+  }
+}
+
+test "backticks change nothing about a blocker or a fix" (
+  wording: Wording,
+  frame: Frame,
+  source: Source,
+) {
+  expect tracker_saying(frame.around(wording.words), source).links == [link_to("#3", wording)]
+}
