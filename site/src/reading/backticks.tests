@@ -38,8 +38,8 @@ test "a duplicate phrase is a guess just where it's inside backticks" (
 ) {
   said = frame.around(duplicate.words)
 
-  // That's only a phrase where it begins a clause.
-  if duplicate == :label and frame is :advice | :doubled | :second { return }
+  // That's only a phrase at the start of a line, or after a colon or a dash.
+  if duplicate == :label and frame is not :alone | :item | :tripled | :words | :number { return }
 
   expect tracker_saying(said, source).issues["#1"].state
     == if frame.is_inside { State.open } else { :duplicate("#3") }

@@ -1,6 +1,7 @@
 // Reads the lines that say whether an issue is open, and how it was closed.
 import unicode
 import ../rules/tracker { State }
+import ./lines
 import ./moods
 import ./references { Scope }
 import ./tokens { Token }
@@ -36,11 +37,20 @@ pub fn event(line: Str, allows_bare_word: Bool) -> Event? {
   match words_of(lower[..end]) {
     ["reopened" | "reopening"] | ["reopened" | "reopening", "since" | "because", ..] => :reopened
     else => match try statement(lower, allows_bare_word) {
+      _ if only_shows_a_duplicate(lower) => :called_duplicate(true)
       :state(:duplicate(_)) if is_mistaken(lower, allows_bare_word) => :called_duplicate(false)
       :state(:finished | :dropped) if is_mistaken(lower, allows_bare_word) => :mistaken_closing
       found => found
     }
   }
+}
+
+// That's a line that begins with "`Closing as a duplicate of #3`".
+fn only_shows_a_duplicate(line: Str) -> Bool {
+  (start, end) = lines.inline_code(line).first() else return false
+  words_of(line[..start]).is_empty()
+    and words_of(line[start..end])
+      .any(word => word is "duplicate" | "dupe" | "dup" | "favor" | "favour")
 }
 
 // Whether a line only closes the issue once it gets to a sentence with "by mistake" or the like.

@@ -66,6 +66,28 @@ fn fence_of(line: Str) -> Str? {
   if size >= 3 and not start[size..].contains("```") { start[..size] } else { none }
 }
 
+// Finds where each piece of code in a line starts and ends. A row of backticks is closed by the
+// next row of its own length, and is ordinary text if there's none.
+pub fn inline_code(line: Str) -> List<(Int, Int)> {
+  var found = List<(Int, Int)>(), from = 0
+  while next_backticks(line, from) is some((start, inside)) {
+    var closer = next_backticks(line, inside)
+    while closer is some((at, end)) and end - at != inside - start {
+      closer = next_backticks(line, end)
+    }
+
+    from = closer?.1 else inside
+    if closer is not none { found.push((start, from)) }
+  }
+
+  found
+}
+
+fn next_backticks(line: Str, from: Int) -> (Int, Int)? {
+  start = from + try line[from..].find('`')
+  (start, line.bytes.skip(start, backticks))
+}
+
 fn without_hints(line: Str, is_in_one: Bool = false) -> Text {
   if is_in_one and line.cut_text("-->") is (hint, some(rest)) {
     return "{spaces_for(hint)}   {blank_between(rest, "<!--", "-->")}"

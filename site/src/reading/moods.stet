@@ -32,9 +32,19 @@ pub fn mood_of(clause: [Token], rest: [Token], relation: Relation) -> Mood {
   if is_future { :doubted } else { :denied }
 }
 
-// Weakens the mood of the duplicate phrase at `at`, where its words aren't meant to fold the issue.
-pub fn of_duplicate(mood: Mood, line: [Token], at: Int) -> Mood {
-  if mood == :stated and regrets_a_closing(tokens.sentence_at(line, at)) { :mistaken } else { mood }
+// Weakens the mood of a duplicate phrase whose wording is the `size` tokens from `at`, where that's
+// only shown in backticks, or regretted. A denial that's in the backticks too says nothing.
+pub fn of_duplicate(mood: Mood, line: [Token], at: Int, size: Int) -> Mood {
+  is_shown = line[at..at + size].all(token => token.is_in_backticks)
+  match mood {
+    :stated if is_shown => :doubted
+    :stated if regrets_a_closing(tokens.sentence_at(line, at)) => :mistaken
+    :denied
+      if is_shown
+        and line[..at].last_where(token => denials.has(token.word()))?.is_in_backticks == true =>
+          :mentioned
+    else => mood
+  }
 }
 
 // Finds "by mistake", "by accident" or "accidentally".

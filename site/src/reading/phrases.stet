@@ -149,7 +149,7 @@ fn scan(line: [Token], own: Id, before_list: Bool = false) -> List<Phrase> {
         listing_mood(line[at], after, used) else mood_of(before, line[end..], found.relation)
       }
 
-      if found.relation == :duplicate_of { mood = moods.of_duplicate(mood, line, at) }
+      if found.relation == :duplicate_of { mood = moods.of_duplicate(mood, line, at, size) }
 
       start =
         named.first_where(token => token.start >= line[unread].start)?.start else line[at].start

@@ -458,3 +458,15 @@ test "a mistake doesn't keep an issue from being reopened, or folded for another
 test "a closing beside a duplicate phrase doesn't count if it was a mistake" {
   expect state_of("Open\nI closed it, by mistake. It's a duplicate of #2") == :open
 }
+
+test "a denial in backticks says nothing, but one in front of them counts" {
+  shown = "Type `not a duplicate of #2` to undo it"
+  expect state_of("Closed\n{shown}") == :finished
+  expect state_of("Duplicate of #2\n{shown}") == :duplicate("#2")
+  expect state_of("Duplicate of #2\nIt's not a `duplicate of #2`") == :open
+}
+
+test "a closing still counts where only its duplicate phrase is in backticks" {
+  expect state_of("Open\nClosing as `duplicate of #2`") == :duplicate("#2")
+  expect state_of("Open\n`bo closed this in favor of #2`") == :open
+}

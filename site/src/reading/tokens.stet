@@ -1,5 +1,6 @@
 // Splits a line into the words, issues and punctuation that phrases are made of.
 import ../rules/tracker { Id }
+import ./lines
 import ./people
 import ./references { Scope }
 
@@ -24,7 +25,8 @@ pub data Token {
   is_after_space: Bool,   // "off-by-one" is three tokens, and only the first comes after a space.
   is_before_pause: Bool,  // A pause is a colon or a dash, as in "No - blocked by #3".
   is_before_colon: Bool,
-  is_before_word: Bool,    // No sign such as "|" or "→" comes first.
+  is_before_word: Bool,  // No sign such as "|" or "→" comes first.
+  is_in_backticks: Bool = false,
   is_first: Bool = false,  // It starts the line, but for any "@ana:" or an item's number.
 }
 
@@ -74,6 +76,13 @@ pub fn split(line: Str, scope: Scope) -> List<Token> {
     }
 
     start += size
+  }
+
+  for (from, to) in lines.inline_code(line) {
+    inside = tokens.partition_point(token => token.start < from)
+    for at in inside..tokens.partition_point(token => token.start < to) {
+      tokens[at].is_in_backticks = true
+    }
   }
 
   if edit tokens.get(lead_size(line, tokens)) is some(first) { first.is_first = true }
