@@ -1,4 +1,4 @@
-import test_tabs { css, open_tab }
+import test_tabs { BrowserTab, css, open_tab }
 import ./steps { answer_on, open_with, paste_issues, ranking_on }
 
 with test_tabs
@@ -127,4 +127,25 @@ test "an issue that takes one of the example's numbers isn't replaced with the e
   tab.click("Add 1 issue")
   paste_issues(tab, "#1 Crash")
   expect ranking_on(tab).has("#444: 6")
+}
+
+fn paste_and_choose(tab: BrowserTab, text: Str, project: Str) {
+  tab.click("Paste issues")
+  tab.type("Issue texts", text)
+  tab.type(css("select"), project)
+  tab.click(css(".workbench .primary"))
+}
+
+test "a blocker that a text has dropped goes, though the text was saved under its full name" {
+  tab = open_with("ink/well#1 Crash\nBlocked by ink/well#2\n---\n#2 Parser")
+  paste_and_choose(tab, "ink/well#1 Crash\nOpen", "ink/well")
+  expect ranking_on(tab) == ["#1: 0", "#2: 0"]
+}
+
+test "a state that was set by hand stays when the same text is pasted and its project chosen" {
+  text = "#1 Crash\nDuplicate of ink/well#2\n---\n#2 Parser"
+  tab = open_with(text)
+  tab.click("Not a duplicate")
+  paste_and_choose(tab, text, "ink/well")
+  expect ranking_on(tab) == ["#1: 0", "#2: 0"]
 }
