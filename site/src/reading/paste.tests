@@ -120,3 +120,13 @@ test "a title is still a title above \"Closed by mistake\"" {
   entries = read(each("Crash #1\nClosed by mistake", "#1 Crash [closed by mistake]"), "").entries
   expect entries.map(entry => (entry.issue.title, entry.issue.state)) == [("Crash", State.open)]
 }
+
+test "an issue that gh says is open isn't folded by the text that it's joined with" {
+  var tracker = Tracker {}
+  for text in ["#1 Crash\nDuplicate of #2", gh_output] {
+    read_for(tracker, text).add_to(edit tracker)
+  }
+
+  read("#9 Sync", "ink/well").add_to(edit tracker)
+  expect tracker.issues["#1"].state == :open
+}
