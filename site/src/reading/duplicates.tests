@@ -1,7 +1,7 @@
 // Draws threads in which an issue is called a duplicate among its closings and reopenings, and
 // expects the state that README.md gives it.
 import json
-import ../rules/tracker { State }
+import ../rules/tracker { State, Tracker }
 import ./paste
 
 // What stands under the title.
@@ -214,4 +214,23 @@ test "an issue that gh says is open stays open, whatever its title and posts say
   bodies = posts.map(((step, trick, words)) => "{line_of(step)}\n{words}\n{trick?.text else ""}")
   text = json_of(fields, "Crash [{line_of(title)}]", bodies)
   expect paste.read(text, "").entries[0].issue.state == :open
+}
+
+test "an issue that gh says is open stays open when it's joined with any text of it" (
+  badge: Badge,
+  steps: [Step; 2],
+  is_json_first: Bool,
+) {
+  fields = each(Fields.open, Fields.reopened, Fields.labeled)
+  exported = json_of(fields, "Crash", [])
+    .replace(`"title"`, `"url": "https://github.com/ink/well/issues/1", "title"`)
+  written = "#1 Crash\n{badge.line}\n{steps.map(step => line_of(step)).join("\n")}"
+
+  var tracker = Tracker {}
+  for text in if is_json_first { [exported, written] } else { [written, exported] } {
+    paste.read(text, "", may_guess_home: false).add_to(edit tracker)
+  }
+
+  paste.read("", "ink/well").add_to(edit tracker)
+  expect tracker.issues.map((id, issue) => (id, issue.state)) == [("#1", State.open)]
 }
