@@ -99,7 +99,7 @@ The brief leaves some things open, and these are the choices made here.
 - An issue that was closed as not planned stops blocking. Nobody waits through such an issue, or through a finished one. An issue doesn't wait on its own duplicate.
 - "Fixed by" makes an issue wait for its fix. Once that has landed, the issue is offered with a note that it may only need checking. It isn't closed for you.
 - A guessed blocker counts. A guessed duplicate only counts once the issue is closed. Only an issue's own text can make it a duplicate.
-- Another project's #12 is a different issue from this one's. Until the page knows your project, the preview asks whenever a paste names one in full. Only JSON that's pasted into an empty tracker settles it without asking. Saved issues and links that name your project then get plain numbers, and an issue that was pasted under both names gets both texts.
+- Another project's #12 is a different issue from this one's. Until the page knows your project, the preview asks whenever a paste names one in full. Only JSON that's pasted into an empty tracker settles it without asking. Saved issues and links that name your project then get plain numbers, and an issue that was pasted under both names gets both texts. It keeps the state of the one that was saved first, unless that's finished or not planned, or was only read from its text and gh's JSON says that the other is open.
 - A saved issue keeps the links that were read when it was pasted, even if its text is now marked with more. Pasting or editing it again replaces what was read from it, so a link that you removed comes back if the text still has it. Links that you added stay, and so does a state that you set, unless the text has a new one. A duplicate keeps its original if the new text only says that it's closed, or that it's a duplicate and not of what. So to mend a finished issue that was folded by mistake, press **Not a duplicate** and then **Mark finished**.
 - A tie in the ranking goes to the task that holds up more issues, then to the lower number, and then to this project's issue.
 

@@ -70,6 +70,10 @@ pub fn state_line(text: Str) -> Int? {
   if all[..at] is [.., ""] | [.., "", "Labels: duplicate"] { at } else { none }
 }
 
+pub fn says_open(text: Str) -> Bool {
+  text.lines()[state_line(text) else return false] is "State: open" | "State: reopened"
+}
+
 fn paragraph(issue: Node) -> Text {
   if body(issue).is_empty() { "" } else { "\n{body(issue)}\n" }
 }

@@ -1,5 +1,6 @@
 // Until a tracker knows its project, "ink/well#2" and "#2" are two issues. Once it's told that it's
 // ink/well, they have to become one.
+import ../reading/github
 import ./tracker { Id, Issue, Link, State, Tracker }
 
 pub fn with_home(take tracker: Tracker, home: Str) -> Tracker {
@@ -17,25 +18,38 @@ pub fn with_home(take tracker: Tracker, home: Str) -> Tracker {
   Tracker { issues: shorten_issues(tracker.issues, home), links, home }
 }
 
-// An issue that was pasted under both names gets both texts, and everyone who supports either. It's
-// only over if both were.
 fn shorten_issues(issues: Map<Id, Issue>, home: Str) -> Map<Id, Issue> {
   var renamed = Map<Id, Issue>()
   for id, issue in issues {
-    if edit renamed.get(shorten(id, home)) is some(first) {
-      first.text.add("\n---\n{issue.text}")
-      first.supporters = Set.of(first.supporters + issue.supporters).keys()
-      if first.state is :finished | :dropped { first.state = shorten_original(issue.state, home) }
-    } else {
-      renamed[shorten(id, home)] = Issue {
-        ..issue,
-        state: shorten_original(issue.state, home),
-        state_in_text: shorten_original(issue.state_in_text, home),
-      }
+    name = shorten(id, home)
+    shortened = Issue {
+      ..issue,
+      state: shorten_original(issue.state, home),
+      state_in_text: shorten_original(issue.state_in_text, home),
     }
+
+    renamed[name] = if renamed.get(name) is some(first) { join(first, shortened) } else { shortened }
   }
 
   renamed
+}
+
+// An issue that was pasted under both names gets both texts, and everyone who supports either. It's
+// only finished if both were over, and the earlier text doesn't close one that gh says is open.
+fn join(first: Issue, second: Issue) -> Issue {
+  var joined = Issue {
+    ..first,
+    text: "{first.text}\n---\n{second.text}",
+    supporters: Set.of(first.supporters + second.supporters).keys(),
+  }
+
+  if second.state == :open and first.state == first.state_in_text and github.says_open(second.text) {
+    (joined.state, joined.state_in_text) = (second.state, second.state_in_text)
+  } else if first.state is :finished | :dropped {
+    joined.state = second.state
+  }
+
+  joined
 }
 
 fn shorten_original(state: State, home: Str) -> State {
