@@ -1,6 +1,7 @@
 // Reads all that someone has pasted, so that it can be previewed and then added.
 import ../rules/changes
 import ../rules/renaming
+import ../rules/renaming_spec { is_carried_over, is_renamed, short_link }
 import ../rules/tracker { Id, Issue, Link, Tracker }
 import ./github
 import ./headings { Section }
@@ -96,6 +97,8 @@ pub fn Paste.add_to(self, edit tracker: Tracker) {
   // That's the tracker as it was, unless this is the paste that says which project it is.
   spec before = renaming.with_home(old tracker, @home)
 
+  claim is_renamed(old tracker, before)
+
   // Each issue is stored as it was read, in the state that was previewed, and no other changes.
   claim every entry in @entries { entry.is_stored(before, tracker) }
   claim every id: Id {
@@ -105,6 +108,18 @@ pub fn Paste.add_to(self, edit tracker: Tracker) {
   // The links are those that were read, those of the other issues, and those made by hand.
   claim every link: Link {
     tracker.links.has(link) == is_read_or_kept(link, @entries, before.links)
+  }
+
+  // So a paste that picks the project loses no other issue's link, and changes no other issue but
+  // for shortening and joining.
+  claim (old tracker).home == @home or every link in (old tracker).links {
+    tracker.links.has(short_link(link, @home))
+      or (link.read_from is some(source) and has_entry(@entries, renaming.shorten(source, @home)))
+  }
+
+  claim (old tracker).home == @home or every id, _ in (old tracker).issues {
+    has_entry(@entries, renaming.shorten(id, @home))
+      or is_carried_over(id, (old tracker).issues, tracker.issues, @home)
   }
 
   claim tracker.home == @home

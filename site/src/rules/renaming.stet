@@ -1,11 +1,12 @@
 // Until a tracker knows its project, "ink/well#2" and "#2" are two issues. Once it's told that it's
 // ink/well, they have to become one.
 import ../reading/github
-import ./tracker { Id, Issue, Link, State, Tracker }
+import ./renaming_spec { is_carried_over, is_renamed, loses_no_issue, makes_up_nothing, takes_in }
+import ./tracker { Id, Issue, Link, Person, State, Tracker }
 
 pub fn with_home(take tracker: Tracker, home: Str) -> Tracker {
   claim result.home == home
-  claim if (old tracker).home == home { identical(result, old tracker) }
+  claim is_renamed(old tracker, result)
 
   if tracker.home == home { return tracker }
   links = tracker.links.map(link => Link {
@@ -19,16 +20,33 @@ pub fn with_home(take tracker: Tracker, home: Str) -> Tracker {
 }
 
 fn shorten_issues(issues: Map<Id, Issue>, home: Str) -> Map<Id, Issue> {
+  claim loses_no_issue(issues, result, home)
+  claim makes_up_nothing(issues, result, home)
+
   var renamed = Map<Id, Issue>()
   for id, issue in issues {
-    name = shorten(id, home)
+    invariant every other, _ in issues {
+      _rest.has(other) or is_carried_over(other, issues, renamed, home)
+    }
+
+    invariant every name, _ in renamed {
+      any other, _ in issues { not _rest.has(other) and shorten(other, home) == name }
+    }
+
+    invariant makes_up_nothing(issues, renamed, home)
+
+    short = shorten(id, home)
     shortened = Issue {
       ..issue,
       state: shorten_original(issue.state, home),
       state_in_text: shorten_original(issue.state_in_text, home),
     }
 
-    renamed[name] = if renamed.get(name) is some(first) { join(first, shortened) } else { shortened }
+    renamed[short] = if renamed.get(short) is some(first) {
+      join(first, shortened)
+    } else {
+      shortened
+    }
   }
 
   renamed
@@ -37,13 +55,24 @@ fn shorten_issues(issues: Map<Id, Issue>, home: Str) -> Map<Id, Issue> {
 // An issue that was pasted under both names gets both texts, and everyone who supports either. It's
 // only finished if both were over, and the earlier text doesn't close one that gh says is open.
 fn join(first: Issue, second: Issue) -> Issue {
+  claim result.title == first.title and result.text == "{first.text}\n---\n{second.text}"
+  claim every person: Person {
+    result.supporters.has(person) == (first.supporters.has(person) or second.supporters.has(person))
+  }
+
+  claim takes_in(result, first) and takes_in(result, second)
+  claim result.state == first.state or result.state == second.state
+  claim result.state_in_text == first.state_in_text or result.state_in_text == second.state_in_text
+
   var joined = Issue {
     ..first,
     text: "{first.text}\n---\n{second.text}",
     supporters: Set.of(first.supporters + second.supporters).keys(),
   }
 
-  if second.state == :open and first.state == first.state_in_text and github.says_open(second.text) {
+  if second.state == :open
+      and first.state == first.state_in_text
+      and github.says_open(second.text) {
     (joined.state, joined.state_in_text) = (second.state, second.state_in_text)
   } else if first.state is :finished | :dropped {
     joined.state = second.state
@@ -56,7 +85,10 @@ fn shorten_original(state: State, home: Str) -> State {
   if state is :duplicate(some(original)) { :duplicate(shorten(original, home)) } else { state }
 }
 
-fn shorten(id: Id, home: Str) -> Id {
+pub fn shorten(id: Id, home: Str) -> Id {
+  // The other claims call this too, so they wouldn't notice a slip in it.
+  claim if id.starts_with("{home}#") { "{home}{result}" == id } else { result == id }
+
   if id.strip_prefix("{home}#") is some(number) { "#{number}" } else { id }
 }
 
