@@ -9,14 +9,6 @@ It's a web page with no server, and your issues stay in your browser. It's writt
     stet prove          # proves the claims
     stet release        # writes the site to site/dist, which works in any folder
 
-## Open questions
-
-Each of these can get blocked work offered, or the wrong person counted. They stay as they are until the owner decides.
-
-3. **Should the word rule for "this:" be widened?** It reads `Features blocked by this: #2`, `The following PR fixes this: #2` and `This is a bug that is fixed by this PR: #2` backwards, and `Issues superseded by this: #2` folds the wrong issue. The alternative is to add words, or to wait in both directions until someone unlinks one.
-4. **Should a line such as `#2 resolves this` or `#2 must land first` start an issue?** Before any comment it does, as `#2 Parser` does, and so replaces #2's text and links. The preview says so. The alternative is to ask for a state, an author or `---` wherever #2 is already there.
-5. **Whose vote is `@cy: same here` inside bo's comment?** It's cy's, though bo may only be answering cy. The alternative is to give it to bo.
-
 ## Using it
 
 It opens on a made-up project. Follow the report down its map, mark a task finished, and watch the ranking change. Then press **Paste issues**, or paste anywhere on the page. A preview shows what was read before anything is added.
@@ -37,7 +29,7 @@ It opens on a made-up project. Follow the report down its map, mark a task finis
 | Fixes | fixed by, resolved by, fixes, closes |
 | Duplicates | duplicate of, dupe of, superseded by, in favor of |
 | The issue after a phrase | `#3`, `ink/well#3` or its address. It may follow `this:`, or `this` and up to three words that end in issue, bug, ticket, PR, pull request or one, as in `blocked by this upstream bug: #3`. `waiting for this since PR #3` is only a mention. For `Issues blocked by this: #3`, see below |
-| Supporters | `Opened by @ana`, `@bo: +1`, `@cy: same here`, `+1 from @di`, `Supporters: ed, flo`. In a list with commas each part is one person, and in one without, each word is |
+| Supporters | `Opened by @ana`, `@bo: +1`, `@cy: same here`, `+1 from @di`, `Supporters: ed, flo`. In a list with commas each part is one person, and in one without, each word is. `@cy: same here` counts cy even inside bo's comment, where bo may only be answering cy |
 | State | `Closed` under the title, `State: closed`, `Closed as not planned`, `ana reopened this`. A question changes no state, and a sentence with "by mistake", "by accident" or "accidentally" closes nothing. If it tells of closing or marking the issue as a duplicate, that counts once the issue is closed. A last word `Closed` only counts if no state came before. If a text has an issue twice, the later state counts |
 
 It also takes the JSON from `gh issue list --json` and `gh pr list --json`. There, as in text, a closed issue with the label "duplicate" isn't finished.
@@ -62,22 +54,22 @@ A list's items may have bullets, or be numbered `1.` or `1)`. Each may name seve
 - "these", "the following", or one of issues, PRs, pull requests, bugs, tickets, tasks and things; or
 - any of those, or its singular, and then "that" or "which", as in `I opened a PR that fixes this: #2`.
 
-Words such as "are", "also" and "no longer" may come between. Here "fix", "close" and "resolve" count like "fixes", and "this task" and "this thing" like "this issue". Guesses and denials work as usual. **The rule goes by these words alone,** and not by what the sentence means. No other sentence is turned round, so `This issue is blocked by this PR: #2` waits on #2. A few are still read backwards, such as `Features blocked by this: #2` and `The following PR fixes this: #2`, which lack those words, and `This is a bug that is fixed by this PR: #2`, which happens to have them.
+Words such as "are", "also" and "no longer" may come between. Here "fix", "close" and "resolve" count like "fixes", and "this task" and "this thing" like "this issue". Guesses and denials work as usual. **The rule goes by these words alone,** and not by what the sentence means. No other sentence is turned round, so `This issue is blocked by this PR: #2` waits on #2. So a few are read backwards, such as `Features blocked by this: #2` and `The following PR fixes this: #2`, which lack those words, and `This is a bug that is fixed by this PR: #2`, which happens to have them. So are unticked boxes under `Issues blocked by this` with no colon: this issue waits on them. And `Issues superseded by this: #2` folds this issue, and not #2.
 
-**`Blocking issues:` lists what this issue waits on.** At the start of a line, "Blocking" and one of those plurals means the same as "Blockers", before a colon or as a heading such as `### Blocking issues`. A bullet, an item's number or `@ana:` may come first, but no other word. `Blocking:`, `Blocking #2` and `This is blocking issues: #2` mean that this issue blocks.
+**`Blocking issues:` lists what this issue waits on.** At the start of a line, "Blocking" and one of those plurals means the same as "Blockers", before a colon or as a heading such as `### Blocking issues`. A bullet, an item's number or `@ana:` may come first, but no other word, so `Known blocking issues: #2` is read backwards. `Blocking:`, `Blocking #2` and `This is blocking issues: #2` mean that this issue blocks.
 
-**`Known duplicates: #2, #3` folds nothing,** in either direction. The issues after "duplicates" and a colon, or in a list that it heads, are only mentioned, even in unticked boxes. A blocker or fix phrase keeps its own list, though, as in `Depends on two PRs that remove duplicates:`. `Duplicates #2` and `Duplicate of: #2` make this issue the duplicate. The text can't settle a line that's only `Duplicates: #2`, with one issue, so that's taken as a guess: once this issue is closed it's folded into #2, even if the line was meant as a list.
+**`Known duplicates: #2, #3` folds nothing,** in either direction. The issues after "duplicates" and a colon, or in a list that it heads, are only mentioned, even in unticked boxes. A blocker or fix phrase keeps its own list, though, as in `Depends on two PRs that remove duplicates:`. That goes by whether the phrase runs on to the colon or points at the list, so `Needs checking for duplicates:` links its list too, and `Blocked by two PRs, both about duplicates:` doesn't. `Duplicates #2` and `Duplicate of: #2` make this issue the duplicate. The text can't settle a line that's only `Duplicates: #2`, with one issue, so that's taken as a guess: once this issue is closed it's folded into #2, even if the line was meant as a list.
 
 **An issue that's said to be open isn't folded.** While its last state is `Open`, `State: open` or a reopening, `Duplicate of #2` and its like are only a guess, which counts once the issue is closed. In plain text, a later closing does that. So does one on the phrase's own line, as in `Thanks! Closing in favor of #2` or `Duplicate of #2, closing`, but not `I'll close this as a duplicate of #2`. In JSON, OPEN outranks every comment. A text or JSON that gives no state is folded by the phrase alone.
 
-**A denial doesn't finish a closed duplicate.** After `Closed`, `Duplicate of #2` and `it's not a duplicate of #2`, the issue is a duplicate with no known survivor, so it needs untangling and goes on blocking. So is one that was only labeled or called a duplicate, with no number. That ends if the text reopens it after calling it a duplicate, or closes it on a line below the denial, though "closed as a duplicate" is only undone by a reopening. Denying a mere guess leaves the issue as it was closed. JSON's own state doesn't come after the denial, and nor does the state at the top of a closed issue's second copy. JSON is saved as text, so any text that has a blank line under its title and author, and another above its last `State:`, is taken for JSON here.
+**A denial doesn't finish a closed duplicate.** After `Closed`, `Duplicate of #2` and `it's not a duplicate of #2`, the issue is a duplicate with no known survivor, so it needs untangling and goes on blocking. So is one that was only labeled or called a duplicate, with no number. That ends if the text reopens it after calling it a duplicate, or closes it on a line below the denial, though "closed as a duplicate" is only undone by opening it again. Denying a mere guess leaves the issue as it was closed. JSON's own state doesn't come after the denial, and nor does the state at the top of a closed issue's second copy. JSON is saved as text, so any text that has a blank line under its title and author, and another above its last `State:`, is taken for JSON here.
 
 **Once an issue's text has a comment heading** such as `bo commented on May 4`, a line that begins with a number only starts a new issue after `---`, or when the next line that isn't blank gives a state (`Open`, `Closed`, `State: …`) or an author. Otherwise it stays in the text and is read like any other line, and the preview says how many were kept. An event such as `ana closed this` isn't such a state.
 
 The text can't always settle this, so the rule has limits:
 
 - A real issue that follows a comment, with no `---`, state or author, is kept as part of that comment. A comment's line that happens to be followed by a state or an author starts an issue.
-- Before any comment heading, a line such as `#2 Parser` starts an issue even in a backtrace or a list, unless it's in a code block or directly under a bare heading such as `Blocked by:`. That goes for an indented line too. Give it a bullet to keep it in a list.
+- Before any comment heading, a line such as `#2 Parser` starts an issue even in a backtrace or a list, unless it's in a code block or directly under a bare heading such as `Blocked by:`. That goes for an indented line too, and for `#2 resolves this` or `#2 must land first`, which replace #2's text and links. The preview says so. Give it a bullet to keep it in a list.
 
 You can finish, reopen, link, unlink, edit and close issues as duplicates by hand. `/` finds an issue, and Ctrl+Z or ⌘Z undoes up to 30 steps, until a reload or a change in another tab. An edit that you leave by Escape or Back is still there when you edit that issue again, until a reload.
 
@@ -90,6 +82,7 @@ You can finish, reopen, link, unlink, edit and close issues as duplicates by han
 5. **Listing an issue's duplicates never folds that issue away, and never moves its supporters.** That's for a list after the word "duplicates", with the one limit above. `Issues superseded by this: #2` still makes this issue the duplicate.
 6. **An issue that gh's JSON says is open is never folded or finished by its text.**
 7. **A denial alone never turns a duplicate into finished work.** A guess that's denied was never a duplicate.
+8. **Choosing the project loses no link and no supporter.**
 
 The brief leaves some things open, and these are the choices made here.
 
@@ -100,7 +93,7 @@ The brief leaves some things open, and these are the choices made here.
 - "Fixed by" makes an issue wait for its fix. Once that has landed, the issue is offered with a note that it may only need checking. It isn't closed for you.
 - A guessed blocker counts. A guessed duplicate only counts once the issue is closed. Only an issue's own text can make it a duplicate.
 - Another project's #12 is a different issue from this one's. Until the page knows your project, the preview asks whenever a paste names one in full. Only JSON that's pasted into an empty tracker settles it without asking. Saved issues and links that name your project then get plain numbers, and an issue that was pasted under both names gets both texts. It keeps the state of the one that was saved first, unless that's finished or not planned, or was only read from its text and gh's JSON says that the other is open.
-- A saved issue keeps the links that were read when it was pasted, even if its text is now marked with more. Pasting or editing it again replaces what was read from it, so a link that you removed comes back if the text still has it. Links that you added stay, and so does a state that you set, unless the text has a new one. A duplicate keeps its original if the new text only says that it's closed, or that it's a duplicate and not of what. So to mend a finished issue that was folded by mistake, press **Not a duplicate** and then **Mark finished**.
+- A saved issue keeps the state and the links that were read when it was pasted, even if its text is now marked with more. Pasting or editing it again replaces what was read from it, so a link that you removed comes back if the text still has it. Links that you added stay, and so does a state that you set, unless the text has a new one. A duplicate keeps its original if the new text only says that it's closed, or that it's a duplicate and not of what. So to mend a finished issue that was folded by mistake, press **Not a duplicate** and then **Mark finished**.
 - A tie in the ranking goes to the task that holds up more issues, then to the lower number, and then to this project's issue.
 
 ## What's proved, and what's only tested
@@ -110,17 +103,19 @@ These are proved for any issues and links. They're about calls that return, so t
 - **Folding.** A duplicate always ends up with its original, however long the chain, and nothing else is folded away. Its survivor is on its own chain, even in a circle (folding.stet).
 - **Survivors.** A survivor has exactly its own blockers and supporters and those of its duplicates, apart from links among them. An issue only counts as finished if its survivor was itself finished (board.stet).
 - **Changes by hand.** Each of the six is accepted just when it makes sense, and then does what was asked and nothing else. A refused one changes nothing. So closing an issue as a duplicate only sets its state to that. Its supporters, its blockers and whatever waited on it pass to the survivor, and it only counts as finished if that other issue already was (changes.stet, change_spec.stet).
-- **Pasting.** Once a tracker has issues, reading a paste never picks its project for you. Apart from shortening the saved names when you do pick one, which is only tested, a paste does just this. Each issue is stored with the title, text, supporters and links that were read from it. No other issue's title, text, state or supporters change, no link is made up, and the only links that can go were read from a pasted issue's earlier text. A state that you set stays unless the text has a new one. A duplicate's own state never becomes finished, and it keeps its original unless the text is read as open or names another (changes.stet, paste.stet).
+- **Pasting.** Once a tracker has issues, reading a paste never picks its project for you. Apart from shortening and joining when you do pick one, a paste does just this. Each issue is stored with the title, text, supporters and links that were read from it. No other issue's title, text, state or supporters change, no link is made up, and the only links that can go were read from a pasted issue's earlier text. A state that you set stays unless the text has a new one. A duplicate's own state never becomes finished, and it keeps its original unless the text is read as open or names another (changes.stet, paste.stet).
+- **Choosing the project.** Every link stays, with its names shortened, unless it was read from an issue that's in the same paste. Every other saved issue stays too. One that's saved under a single name has nothing changed but the names of itself and its original. One that's saved under both has both texts and exactly the supporters of both. Its title and state come from one of the two, and it's only finished or not planned if both were. Which of the two it takes is only tested (renaming.stet, renaming_spec.stet, paste.stet).
 - **What's offered.** The ranking has each open survivor whose blockers are all finished or not planned, once, and nothing else (board.stet, ranking.stet).
 - **The order.** A task's people are exactly the supporters of it and of the open issues that wait on it through any chain, each once. No task comes after one that has fewer, or after one that has as many and holds up fewer issues (chains.stet, ranking.stet).
 - **An issue's page.** It leads to exactly the ranked tasks that the issue waits on through any chain of open issues, in the ranking's order, and to none if it's finished or not planned. An issue that finishing a task is said to let start has no other open blocker (tracing.stet).
 
-The rest is only tested: cutting a paste into issues, reading text into links, states and names, the last tie by number, "Needs untangling", the map, saving, undo, which change a button asks for, and all that's on the screen. Of rules 4 and 5, only the storing is proved. No rule is left to a check at run time.
+The rest is only tested: cutting a paste into issues, reading text into links, states and names, the last tie by number, "Needs untangling", the map, saving, undo, which change a button asks for, and all that's on the screen. Of rules 4 to 7, only the storing is proved. No rule is left to a check at run time.
 
 - A plain model of the rules (rules/model.tests) is compared with the code after each random paste, paste again and change by hand. The trackers have issues that are missing or not planned, duplicates of nothing, circles and ties. The two have to agree on the ranking's order and people, and on each issue's status and the tasks that it leads to.
 - Whole trackers of up to six issues are drawn at random, written out as text or JSON, and pasted over each other. They have to give the model's answers for what was meant (reading/written.tests).
 - Lists, labels, "this issue" on either side of a phrase, and threads of comments are drawn too, and have to read back as they were meant. A drawn list of duplicates has to change no state, link or supporter.
-- So are denials, remarks on other issues, histories of closing and reopening, votes among other talk, and threads with code, hints and struck-out text.
+- So are denials, remarks on other issues, histories of closing and reopening, votes among other talk, and threads with code, hints and struck-out text. So are sentences that share a phrase, mistaken closings, and phrases in backticks.
+- Threads that call an issue a duplicate, guess at it, deny it, close it and reopen it are drawn as text and as JSON, and have to end in the state that a plain model gives (reading/duplicates.tests).
 
 **The proofs begin where the reading ends.** A blocker that's written in words the page doesn't know isn't a link. So each text is shown with what was read marked in it, and a ready task points out the open issues that its text only mentions. The readers for GitHub's pages and JSON were tested on handwritten samples, and not against GitHub.
 
