@@ -114,8 +114,7 @@ fn words_of(line: Str) -> List<Str> {
   unicode.split_where(line, c => not unicode.is_word_char(c)).filter(word => not word.is_empty())
 }
 
-// Reads a line that calls the issue a duplicate in passing, such as "looks like a dupe of an old
-// one".
+// Reads a passing remark such as "looks like a dupe of an old one".
 pub fn called_in_passing(line: Str) -> Event? {
   lower = line.lower_ascii()
   words = words_of(lower)

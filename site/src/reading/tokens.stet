@@ -25,7 +25,7 @@ pub data Token {
   is_after_space: Bool,   // "off-by-one" is three tokens, and only the first comes after a space.
   is_before_pause: Bool,  // A pause is a colon or a dash, as in "No - blocked by #3".
   is_before_colon: Bool,
-  is_before_word: Bool,  // No sign such as "|" or "→" comes first.
+  is_before_word: Bool,  // A word comes next, with no sign such as "|" in between.
   is_in_backticks: Bool = false,
   is_first: Bool = false,  // It starts the line, but for any "@ana:" or an item's number.
 }
@@ -48,9 +48,8 @@ pub fn Token.ends_whole_sentence(self) -> Bool { @kind is :full_stop | :question
 // Returns the whole sentence that has the token at `at`.
 pub fn sentence_at(line: [Token], at: Int) -> [Token] {
   start = (line[..at].find_last_where(token => token.ends_whole_sentence()) else -1) + 1
-  line[
-    start..at + (line[at..].find_where(token => token.ends_whole_sentence()) else line.size - at)
-  ]
+  size = line[start..].find_where(token => token.ends_whole_sentence()) else line.size - start
+  line[start..start + size]
 }
 
 pub fn split(line: Str, scope: Scope) -> List<Token> {
