@@ -29,10 +29,12 @@ It opens on a made-up project. Follow the report down its map, mark a task finis
 | Fixes | fixed by, resolved by, fixes, closes |
 | Duplicates | duplicate of, dupe of, superseded by, in favor of |
 | The issue after a phrase | `#3`, `ink/well#3` or its address. It may follow `this:`, or `this` and up to three words that end in issue, bug, ticket, PR, pull request or one, as in `blocked by this upstream bug: #3`. `waiting for this since PR #3` is only a mention. For `Issues blocked by this: #3`, see below |
+| Fixes, in a pull request's description | also fix, fixed, close, closed, resolve and resolved, directly before an issue |
+| Assignees, labels and pull requests | The lines `Assignees: @bo, @cy` (or `Assignee:`, or `Assigned to`), `Labels: bug, good first issue` and `Type: pull request`. The last line of each kind counts, and "none" or "no one" assigns nobody. Case doesn't matter |
 | Supporters | `Opened by @ana`, `@bo: +1`, `@cy: same here`, `+1 from @di`, `Supporters: ed, flo`. In a list with commas each part is one person, and in one without, each word is. `@cy: same here` counts cy even inside bo's comment, where bo may only be answering cy |
 | State | `Closed` under the title, `State: closed`, `Closed as not planned`, `ana reopened this`. A question changes no state, and a sentence with "by mistake", "by accident" or "accidentally" closes nothing. If it tells of closing or marking the issue as a duplicate, that counts once the issue is closed. A last word `Closed` only counts if no state came before. If a text has an issue twice, the later state counts |
 
-It also takes the JSON from `gh issue list --json` and `gh pr list --json`. There, as in text, a closed issue with the label "duplicate" isn't finished.
+It also takes the JSON from `gh issue list --json` and `gh pr list --json`. There, as in text, a closed issue with the label "duplicate" isn't finished. Only its own fields and address give the assignees and labels, and say whether it's a pull request. A post's words never do, and those fields make no other link, supporter or state.
 
 Fenced code blocks, HTML comments, quotations and struck-out text are skipped. A code block or an HTML comment that's never closed is read as ordinary text. In JSON that goes for each post by itself, and the saved text gets a backslash before the opening line. In plain text, a post ends at a comment heading, or at a title that has `---` above it or a state or an author below. But two fences that are each left open look like one block, which hides all that's between.
 
@@ -73,6 +75,14 @@ The text can't always settle this, so the rule has limits:
 
 You can finish, reopen, link, unlink, edit and close issues as duplicates by hand. `/` finds an issue, and Ctrl+Z or ⌘Z undoes up to 30 steps, until a reload or a change in another tab. An edit that you leave by Escape or Back is still there when you edit that issue again, until a reload.
 
+## Finding work that's free
+
+A ready task is **yours** if you've taken it. Otherwise it's **taken** if it has an assignee or is a pull request, and **free** if not. They're listed under "Yours", "Start today" and "Already taken". An issue's page leads to yours, then the free and then the taken, and the map and "All issues" tell them apart. **A comment such as "I'm working on this" assigns nobody,** so read a free task's comments before you start.
+
+- **Taking.** A ready task's page has **I'll take this**, and then **Give it up**. Your mark stays in this browser, and outlasts a reload, pasting again and choosing the project. If your task stops being ready, it stays under "Yours", below the ready ones, and says why. It isn't listed while it's finished or not planned.
+- **Duplicates.** Your mark passes to the survivor, and goes back with **Not a duplicate**. Giving up a survivor gives up its duplicates too. A duplicate's assignees and labels don't pass, and nor does being a pull request.
+- **Labels.** Above the lists, set any label to "only" or "without". A task shows if it has no "without" label and, if any are set, at least one "only" label. That narrows "Start today", its total and "Already taken", and nothing else. The choice outlasts a reload.
+
 ## The rules
 
 1. **Closing an issue as a duplicate passes its blockers and supporters to the survivor, and never finishes it.** Whatever waited on it now waits on the survivor.
@@ -83,6 +93,8 @@ You can finish, reopen, link, unlink, edit and close issues as duplicates by han
 6. **An issue that gh's JSON says is open is never folded or finished by its text.**
 7. **A denial alone never turns a duplicate into finished work.** A guess that's denied was never a duplicate.
 8. **Choosing the project loses no link and no supporter.**
+9. **Each ready task is in exactly one list or counted as hidden, and one that anybody has is never offered as free.**
+10. **Taking, assigning and narrowing never finish, block or unblock an issue, or change how many people wait on it.**
 
 The brief leaves some things open, and these are the choices made here.
 
