@@ -101,6 +101,20 @@ section > h2 { margin: 0; scroll-margin-top: calc(var(--top-height) + 1rem); }
   white-space: nowrap;
 }
 
+.tag {
+  display: inline-flex;
+  gap: 0.3rem;
+  align-items: center;
+  padding: 0.1rem 0.5rem;
+  border: 1px solid var(--border);
+  border-radius: 0.35rem;
+  color: var(--muted-foreground);
+  font-size: 0.8rem;
+  overflow-wrap: anywhere;
+}
+
+.tag.holder { color: var(--foreground); }
+
 .status-icon { display: inline-flex; flex: none; color: var(--ink); }
 .issue-number { color: inherit; font-weight: 600; }
 

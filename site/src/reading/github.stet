@@ -1,6 +1,7 @@
 // Turns the JSON that `gh issue list --json` prints into the same text that a person might paste.
 import json { Node }
 import ./closing
+import ./details
 import ./headings { Section }
 import ./lines
 import ./references { Reference, Scope }
@@ -64,8 +65,9 @@ fn section(issue: Node, edit home: Text, may_guess_home: Bool) -> Section {
 // `section` gives it: a blank line above the posts, and another above the state.
 pub fn state_line(text: Str) -> Int? {
   all = text.lines()
-  head_size = if (try all.get(1)).starts_with("Opened by @") { 2 } else { 1 }
-  if all.get(head_size) != "" { return none }
+  head = all.filter(line => not details.only_assigns(line))
+  head_size = if (try head.get(1)).starts_with("Opened by @") { 2 } else { 1 }
+  if head.get(head_size) != "" { return none }
   at = try all.find_last_where(line => line.starts_with("State: "))
   if all[..at] is [.., ""] | [.., "", "Labels: duplicate"] { at } else { none }
 }

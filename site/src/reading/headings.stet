@@ -1,6 +1,7 @@
 // Cuts pasted text into issues, at lines such as "#12 Crash on save".
 import ../rules/tracker { Id }
 import ./closing
+import ./details
 import ./lines { Line }
 import ./people
 import ./phrases
@@ -62,8 +63,13 @@ pub fn split(text: Str, scope: Scope) -> Sections {
 // A comment can begin with a number too, as "#2 would help here" and a backtrace do. There, only
 // what comes next shows that a line is a title.
 fn has_state_or_author(below: [Line]) -> Bool {
-  next = below.first_where(line => not line.text.is_blank()) else return false
+  next = below.first_where(line => is_next(line.text)) else return false
   gives_state_or_author(next.words)
+}
+
+// A line such as "Assignees: @bo" may come between a title and its state or author.
+fn is_next(line: Str) -> Bool {
+  not line.is_blank() and (not details.is_field(line) or closing.event(line, true) is not none)
 }
 
 fn gives_state_or_author(line: Str) -> Bool {
@@ -83,7 +89,7 @@ pub fn end_of_post(lines: [Str], start: Int) -> Int {
       continue
     }
 
-    next = lines[at + 1..].first_where(line => not line.is_blank()) else ""
+    next = lines[at + 1..].first_where(line => is_next(line)) else ""
     if is_after_rule or gives_state_or_author(next) { return at }
   }
 
@@ -93,6 +99,7 @@ pub fn end_of_post(lines: [Str], start: Int) -> Int {
 fn tidy(text: Str) -> Text { (text.trim().strip_suffix("\n---") else text).trim() }
 
 fn place_after(line: Str, place: Place, scope: Scope) -> Place {
+  if details.only_assigns(line) and place != :after_rule { return place }
   if line.is_empty() {
     return if place == :in_list { :in_text } else { place }
   }
@@ -129,7 +136,7 @@ fn heading(rest: [Line], scope: Scope, may_trail: Bool, is_set_apart: Bool) -> (
 
   if not may_trail { return none }
 
-  next = (try rest[1..].first_where(line => not line.text.is_blank())).text
+  next = (try rest[1..].first_where(line => is_next(line.text))).text
   if closing.event(next, true) is none and people.author(next) is none { return none }
   number_last(rest[0].text, scope)
 }

@@ -29,7 +29,7 @@ pub fn loose_ends(board: Board, id: Id) -> List<Id> {
   issue = board.tracker.issues.get(id) else return []
   pieces = mark_up(id, issue.text, board.tracker.home).flat_map(line => line.pieces)
   named =
-    pieces.filter(piece => piece.meaning is none | some(:support)).filter_map(piece => piece.target)
+    pieces.filter(piece => piece.meaning is none | some(:support | :details)).filter_map(piece => piece.target)
   Set.of(named.map(other => board.survivor(other))).keys().filter(other => {
     other != id and board.status(other) is :ready | :blocked and not board.waiters.has(id, other)
   })

@@ -77,6 +77,7 @@ fn entry(section: Section, home: Str) -> Entry {
     state: reading.state,
     state_in_text: reading.state,
     supporters: reading.supporters,
+    details: reading.details,
   }
 
   Entry { id: section.id, issue, links: reading.links }

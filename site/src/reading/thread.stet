@@ -1,7 +1,8 @@
 // Reads one issue's text, with its comments, from top to bottom. A later line can take back an
 // earlier one, as "no longer blocked by #3" and "ana reopened this" do.
-import ../rules/tracker { Id, Link, Person, State }
+import ../rules/tracker { Details, Id, Link, Person, State }
 import ./closing
+import ./details
 import ./github
 import ./headings
 import ./lines
@@ -15,6 +16,7 @@ pub type Meaning =
   | link(Relation)
   | support
   | state
+  | details
   | denial
   | guess
   | about_another  // Only an issue's own text can close it as a duplicate.
@@ -22,7 +24,13 @@ pub type Meaning =
 // What a part of a line was taken to mean, so that the page can show its reasons.
 pub data Mark { line: Int, start: Int, end: Int, meaning: Meaning }
 
-pub data Reading { state: State, supporters: List<Person>, links: List<Link>, marks: List<Mark> }
+pub data Reading {
+  state: State,
+  supporters: List<Person>,
+  details: Details,
+  links: List<Link>,
+  marks: List<Mark>,
+}
 
 // Whether the text has called the issue a duplicate, by more than a guess.
 type Charge = not_made | made | denied
@@ -31,6 +39,7 @@ type Reader {
   id: Id,
   scope: Scope,
   gh_state_line: Int?,
+  detail_lines: List<Int>,
   line_number: Int = 0,
   is_at_top: Bool = true,
   is_after_rule: Bool = false,
@@ -56,8 +65,15 @@ pub fn scope_of(id: Id, home: Str) -> Scope {
 pub fn read(id: Id, text: Str, home: Str) -> Reading {
   claim every link in result.links { link.read_from == id }
 
-  var reader = Reader { id, scope: scope_of(id, home), gh_state_line: github.state_line(text) }
   all = lines.split(text)
+  found = details.read(all)
+  var reader = Reader {
+    id,
+    scope: scope_of(id, home),
+    gh_state_line: github.state_line(text),
+    detail_lines: found.line_numbers,
+  }
+
   for number, line in all {
     invariant reader.id == id
 
@@ -66,7 +82,8 @@ pub fn read(id: Id, text: Str, home: Str) -> Reading {
   }
 
   // A copied page has its own state at the top, and may end in the badge of another issue.
-  if not reader.has_state and all.last()?.text.lower_ascii() is some("closed" | "closed.") {
+  last = all.last_where(line => not line.text.is_blank() and not details.is_field(line.words))
+  if not reader.has_state and last?.text.lower_ascii() is some("closed" | "closed.") {
     reader.note(:state(:finished))
   }
 
@@ -75,6 +92,7 @@ pub fn read(id: Id, text: Str, home: Str) -> Reading {
   Reading {
     state: reader.state(),
     supporters: reader.supporters.keys(),
+    details: found.details,
     links: reader.links,
     marks: reader.marks,
   }
@@ -98,10 +116,11 @@ fn Reader.read_line(edit self, line: Str) {
 
   var meaning: Meaning? = none
   for part in line.split_text("·") { meaning = @read_part(part.trim()) else meaning }
-  if meaning is none { @is_at_top = false }
+  if meaning is none and not details.is_field(line) { @is_at_top = false }
+  if meaning is none and @detail_lines.has(@line_number) { meaning = :details }
 
   mark_count = @marks.size
-  @read_links(line)
+  if not details.only_assigns(line) { @read_links(line) }
   if @marks.size == mark_count and meaning is some(found) { @mark(0, line.size, found) }
 
   if headings.repeats(line, @id, Scope { ..@scope, project: @scope.home }, @is_after_rule) {

@@ -8,11 +8,22 @@ pub type Id = Text
 // A handle without its "@", in lower case so that one person has one spelling.
 pub type Person = Text
 
+// It's in lower case too.
+pub type Label = Text
+
 pub type State =
   | open
   | finished
   | dropped                   // It was closed as not planned.
   | duplicate(original: Id?)  // A text may say that it's a duplicate, and not of what.
+
+// Who has an issue, and what kind of work it is. None of this affects what's ready, or who waits.
+pub data Details {
+  author: Person? = none,
+  assignees: List<Person> = [],
+  labels: List<Label> = [],
+  is_pull_request: Bool = false,
+}
 
 pub data Issue {
   title: Text,
@@ -20,6 +31,7 @@ pub data Issue {
   state: State = :open,
   state_in_text: State = :open,  // This differs from `state` once that has been changed by hand.
   supporters: List<Person> = [],
+  details: Details = Details {},
 }
 
 // One issue can't be finished before another. "Fixed by" is such a link too, since an issue waits

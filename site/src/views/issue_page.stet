@@ -6,7 +6,7 @@ import ./issue_actions { IssueActions }
 import ./issue_map { IssueMap }
 import ./issue_text { IssueText }
 import ./relations { Relations }
-import ./parts { status_label, title_of }
+import ./parts { DetailTags, status_label, title_of }
 import ./verdict { Verdict }
 import ./waiting { Waiting }
 
@@ -27,6 +27,9 @@ pub view IssuePage(id: Id) {
       </p>
       <IssueActions id={id}/>
       <h1>{title_of(workspace.board, id)}</h1>
+      if workspace.board.tracker.issues.get(id) is some(issue) {
+        <p class="tags"><DetailTags details={issue.details}/></p>
+      }
     </header>
     <Verdict id={id}/>
     <IssueMap id={@survivor}/>

@@ -8,7 +8,7 @@ table tone(meaning: Meaning) -> Literal {
   :link(:duplicate_of)                => "duplicate"
   :link(_)                            => "link"
   :support                            => "support"
-  :state                              => "state"
+  :state or :details                  => "state"
   :denial or :guess or :about_another => "unlinked"
 }
 
@@ -20,6 +20,7 @@ table explanation(meaning: Meaning) -> Str {
   :link(:duplicate_of) => "Read as: is a duplicate"
   :support             => "Read as: somebody is waiting"
   :state               => "Read as: opens or closes the issue"
+  :details             => "Read as: its assignees, labels or type"
   :denial              => "Not linked, since it says that this isn't so"
   :guess               => "A guess. It only counts if it's about a duplicate, and the issue is closed"
   :about_another       => "Not linked, since only an issue's own text can make it a duplicate"

@@ -3,7 +3,7 @@ import avatar { Avatar }
 import icons { Icon }
 import ../navigation { address_of }
 import ../rules/board { Board, Status }
-import ../rules/tracker { Id, Person }
+import ../rules/tracker { Details, Id, Person }
 import ../workspace
 
 pub fn people_count(count: Int) -> Text { count.with_noun("person", "people") }
@@ -62,6 +62,25 @@ pub view IssueLink(id: Id) {
   <a class="issue-link" class.over={workspace.board.is_over(id)} href={address_of(id)}>
     <IssueName id={id}/>
   </a>
+}
+
+// Writes "ana, bo and cy".
+pub fn in_words(names: [Text]) -> Text {
+  [.., _, last] = names else return names.join("")
+  "{names[..names.size - 1].join(", ")} and {last}"
+}
+
+pub view DetailTags(details: Details) {
+  if details.is_pull_request {
+    <span class="tag holder">
+      <Icon name={icons.git_pull_request}/>
+      if details.author is some(author) { "Pull request by {author}" } else { "Pull request" }
+    </span>
+  }
+  if not details.assignees.is_empty() {
+    <span class="tag holder"><Icon name={icons.user_check}/>"Assigned to {in_words(details.assignees)}"</span>
+  }
+  for label in details.labels { <span class="tag label">{label}</span> }
 }
 
 const most_faces = 3

@@ -37,6 +37,8 @@ pub view PasteHelp() {
     <dd>
       <Examples all={["Opened by @ana", "@bo: +1", "+1 from @cy, @di", "Supporters: ed, flo"]}/>
     </dd>
+    <dt>"Who has it, and its kind"</dt>
+    <dd><Examples all={["Assignees: @bo, @cy", "Labels: bug, docs", "Type: pull request"]}/></dd>
     <dt>"State"</dt>
     <dd><Examples all={["State: closed", "Closed as not planned", "Reopened"]}/></dd>
     <dt>"A whole GitHub project"</dt>

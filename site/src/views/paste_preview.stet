@@ -2,7 +2,7 @@
 import ../reading/paste { Entry, Paste }
 import ../rules/changes
 import ../rules/tracker { Id, Link, State, Tracker }
-import ./parts { people_count }
+import ./parts { DetailTags, people_count }
 
 const most_shown = 50
 
@@ -40,6 +40,7 @@ view EntryRow(entry: Entry, tracker: Tracker) {
       for at, link in entry.links key at {
         <span class="pill" data-status="blocked">{describe_link(link, entry.id)}</span>
       }
+      <DetailTags details={entry.issue.details}/>
       <small>{people_count(entry.issue.supporters.size)}</small>
       if tracker.issues.has(entry.id) {
         <small class="replaces">"replaces the earlier text"</small>

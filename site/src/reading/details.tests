@@ -1,0 +1,104 @@
+import ../rules/tracker { Tracker }
+import ./paste
+import ./thread
+
+fn details_in(said: Str) -> Details { paste.read("#1 Crash\n{said}", "").entries[0].issue.details }
+
+test "assignees are read in each of their forms" {
+  for said in [
+    "Assignees: @bo, @cy",
+    "assignee: @Bo and @CY",
+    "Assigned to @bo & @cy.",
+    "Assigned to: bo, cy",
+    "Assigned to bo and cy",
+    "**Assignees:** @bo @cy @BO",
+    "- **Assignees**: `@bo`; `@cy`",
+    "assignees:\tbo (Bo Lind), cy (Cy)",
+    "Open · Assignees: @bo, @cy · Labels: bug",
+    "Assigned to @bo and @cy by @di, as we agreed on Monday",
+    "di commented\nAssigned to @bo, @cy",
+  ] {
+    expect details_in(said).assignees == ["bo", "cy"]
+  }
+}
+
+test "an assignee may be a bot, a team, or have a name that's also a word" {
+  expect details_in("Assignees: @robot[bot], @ink/core, @none, @ghost, Éva López").assignees
+    == ["robot", "ink/core", "none", "ghost", "éva lópez"]
+  expect details_in("Assignee: the whole core team").assignees == ["the whole core team"]
+}
+
+test "the last line of each kind counts, and may say that there's nobody" {
+  nobody =
+    each("Assignees: None", "Assigned to no one.", "Assignee: No one—assign yourself", "Assignees:")
+  first = "Assignees: @maya\nLabels: bug\nType: pull request"
+  expect details_in(first)
+    == Details { assignees: ["maya"], labels: ["bug"], is_pull_request: true }
+  expect details_in("{first}\n{nobody}") == Details { labels: ["bug"], is_pull_request: true }
+  expect details_in("{nobody}\n{first}\nLabels: Docs, `Good First Issue`, docs,\nType: issue")
+    == Details { assignees: ["maya"], labels: ["docs", "good first issue"] }
+  expect details_in("{first}\nLabels: None yet").labels.is_empty()
+}
+
+test "talk, code and quotations assign nobody, and take nobody off" {
+  said = each(
+    "@bo: I'm working on this",
+    "Assigned to a variable, the value is lost",
+    "> Assignees: @bo",
+    "```\nAssignees: @bo\ntype: Int\n```",
+    "<!-- Assignees: @bo -->",
+    "~~Assignees: @bo~~",
+    "It should be assigned to @bo",
+    "Assigned tokens are lost",
+    "Types: none",
+    "Labels are cut off",
+  )
+  expect details_in(said) == Details {}
+  expect details_in("Assignees: @maya\nType: PR\n{said}")
+    == Details { assignees: ["maya"], is_pull_request: true }
+}
+
+test "the author is the first that's named above the comments" {
+  expect details_in("Open · opened by @Pat\nReported by @ana").author == "pat"
+  expect details_in("bo commented on May 4\nReported by @ana").author is none
+}
+
+test "a line of details keeps its links, and only the one that counts is marked" {
+  reading = thread.read("#1", "#1 Crash\nLabels: a\nAssigned to @bo, blocked by #2\nLabels: b", "")
+  expect reading.details.assignees == ["bo"] and reading.links.map(link => link.blocker) == ["#2"]
+  expect reading.marks.map(mark => (mark.line, mark.meaning))
+    == [(2, thread.Meaning.link(:blocked_by)), (3, :details)]
+}
+
+// What each of these means depends on the line above it or below it.
+const touchy = [
+  "Closed", "Open", "Opened by @ana", "It crashes.", "Blocked by:", "- #2", "#3", "  #4", "",
+  "bo commented on May 4", "+1", "#2 Parser", "---\nLexer #3", "Duplicate of #4", "State: closed",
+  "Not a duplicate of #4",
+]
+
+table Assigning | line: Str {
+  handles       | "Assignees: @maya, @zed"
+  sentence      | "Assigned to maya"
+  nobody        | "Assignee: no one"
+  wording       | "Assignees: @code-blocks"
+}
+
+// Returns all that decides what's ready, and who waits.
+fn without_details(text: Str) -> Tracker {
+  var tracker = Tracker {}
+  paste.read(text, "").add_to(edit tracker)
+  for _, edit issue in tracker.issues { (issue.text, issue.details) = ("", Details {}) }
+  tracker
+}
+
+test "a line of assignees changes no state, link or supporter, wherever it's put" (
+  picks: [u8; 6],
+  assigning: Assigning,
+) {
+  said = ["#1 Crash"] + picks.map(pick => touchy[Int(pick) % touchy.size])
+  for at in 1..=said.size {
+    expect without_details((said[..at] + [assigning.line] + said[at..]).join("\n"))
+      == without_details(said.join("\n"))
+  }
+}
