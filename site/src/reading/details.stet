@@ -1,4 +1,5 @@
 // Reads who has an issue, its labels, and whether it's a pull request.
+import json
 import unicode
 import ../rules/tracker { Details, Label, Person }
 import ./lines { Line }
@@ -15,6 +16,9 @@ pub data Found { details: Details, line_numbers: List<Int> }
 pub fn read(all: [Line]) -> Found {
   var details = Details { author: author_of(all) }, latest: [Int?; 3] = [none, none, none]
   for number, line in all {
+    // It comes after the posts, so it outranks all that they say.
+    if read_gh_line(line.text) is some(given) { (details, latest) = (given, [none, none, none]) }
+
     for part in line.words.split_text("·") {
       match field(part) else continue {
         :assignees(names) => (details.assignees, latest[0]) = (names, number)
@@ -25,6 +29,25 @@ pub fn read(all: [Line]) -> Found {
   }
 
   Found { details, line_numbers: latest.filter_map(number => number) }
+}
+
+// JSON is saved as text, with its own fields on one line. That's a quotation, so a label such as
+// "blocked by #2" is never read as a phrase.
+const gh_prefix = "> From gh: "
+
+// A label mustn't close an HTML comment that a post has opened.
+pub fn write_gh_line(details: Details) -> Text {
+  "{gh_prefix}{json.encode(details).replace("-->", `--\u003e`)}"
+}
+
+fn read_gh_line(line: Str) -> Details? {
+  given = try json.try_decode<Details>(try line.strip_prefix(gh_prefix))
+  Details {
+    ..given,
+    author: given.author.map(name => unicode.name_key(name)),
+    assignees: tidy(given.assignees),
+    labels: tidy(given.labels),
+  }
 }
 
 fn author_of(all: [Line]) -> Person? {

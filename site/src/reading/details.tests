@@ -1,4 +1,5 @@
-import ../rules/tracker { Tracker }
+import json
+import ../rules/tracker { State, Tracker }
 import ./paste
 import ./thread
 
@@ -101,4 +102,62 @@ test "a line of assignees changes no state, link or supporter, wherever it's put
     expect without_details((said[..at] + [assigning.line] + said[at..]).join("\n"))
       == without_details(said.join("\n"))
   }
+}
+
+fn objects(field: Str, names: [Text]) -> Text {
+  names.map(name => "\{\"{field}\": {json.encode(name)}}").join(", ")
+}
+
+// Each is tried as a post, as a label and as a login.
+const sly = [
+  "status: closed", "blocked by #2", "ui, mobile", "Assignees: @bo", "Labels: easy", "+1 from @bo",
+  "Type: pull request", "Opened by @bo", "a · Closed", "```", "<!-- a --> <!--", "-->", "~~a~~",
+  "\"\nState: closed", `> From gh: {"assignees": ["bo"]}`, "Good First Issue",
+]
+
+fn sly_words(picks: [u8]) -> List<Text> { picks.map(pick => Text(sly[Int(pick) % sly.size])) }
+
+test "JSON's details come from its fields alone, and make no link, supporter or state" (
+  posts: List<u8>,
+  labels: List<u8>,
+  assignees: List<u8>,
+  is_pull_request: Bool,
+) {
+  rest = """
+    "number": 1, "title": "Crash", "state": "OPEN", "author": \{"login": "Ana"},
+    "url": "https://github.com/ink/pull/{if is_pull_request { "pull" } else { "issues" }}/1",
+    "comments": [{objects("body", sly_words(posts))}]
+    """
+  fields = """
+    "labels": [{objects("name", sly_words(labels))}],
+    "assignees": [{objects("login", sly_words(assignees))}]
+    """
+
+  (bare, entry) =
+    (paste.read("\{{rest}}", "").entries[0], paste.read("\{{rest}, {fields}}", "").entries[0])
+  expect entry.issue.details == Details {
+    author: "ana",
+    assignees: Set.of(sly_words(assignees).map(name => name.lower_ascii())).keys(),
+    labels: Set.of(sly_words(labels).map(name => name.lower_ascii())).keys(),
+    is_pull_request,
+  }
+
+  expect (entry.issue.state, entry.issue.supporters, entry.links)
+    == (State.open, bare.issue.supporters, bare.links)
+  expect paste.read_again("#1", paste.text_to_edit(entry.issue), "ink/pull").entries == [entry]
+}
+
+test "a bot has its pull request, though it isn't waiting for it" {
+  issue = paste.read(
+    `{"number": 1, "title": "Bump", "isDraft": false, "author": {"login": "app/robot", "is_bot": true}}`,
+    "",
+  ).entries[0].issue
+  expect issue.details == Details { author: "app/robot", is_pull_request: true }
+  expect issue.supporters.is_empty()
+}
+
+test "plain text keeps its details, even if it's laid out as JSON is saved" {
+  entry = paste.read("#1 Crash\n\nAssignees: @maya\n\nState: open", "").entries[0]
+  expect entry.issue.details.assignees == ["maya"]
+  expect paste.read_again("#1", paste.text_to_edit(entry.issue), "").entries == [entry]
 }

@@ -1,5 +1,6 @@
 // Turns the JSON that `gh issue list --json` prints into the same text that a person might paste.
 import json { Node }
+import ../rules/tracker { Details }
 import ./closing
 import ./details
 import ./headings { Section }
@@ -55,9 +56,9 @@ fn section(issue: Node, edit home: Text, may_guess_home: Bool) -> Section {
 
   if is_labeled_a_duplicate(issue) { text.add("\nLabels: duplicate") }
 
-  // The state comes last, so that no comment can open or finish the issue. One can still make it a
-  // duplicate, unless it's open.
-  text.add("\nState: {state(issue)}")
+  // The state comes after the posts, so that no comment can open or finish the issue. One can still
+  // make it a duplicate, unless it's open.
+  text.add("\nState: {state(issue)}\n{details.write_gh_line(details_of(issue))}")
   Section { id, title, text }
 }
 
@@ -70,6 +71,20 @@ pub fn state_line(text: Str) -> Int? {
   if head.get(head_size) != "" { return none }
   at = try all.find_last_where(line => line.starts_with("State: "))
   if all[..at] is [.., ""] | [.., "", "Labels: duplicate"] { at } else { none }
+}
+
+// JSON that was saved before its details were read has no line for them, so a post's words would
+// count once it's edited. This gives it one, with all that's still known.
+pub fn with_gh_line(text: Str) -> Text {
+  at = state_line(text) else return text
+  var all = text.lines().map(line => Text(line))
+  labels: List<Text> = if all[at - 1] == "Labels: duplicate" { ["duplicate"] } else { [] }
+  all.insert(at + 1, details.write_gh_line(Details {
+    labels,
+    is_pull_request: all[at] == "State: merged",
+  }))
+
+  all.join("\n")
 }
 
 pub fn says_open(text: Str) -> Bool {
@@ -86,12 +101,32 @@ fn body(post: Node) -> Text {
 }
 
 fn is_labeled_a_duplicate(issue: Node) -> Bool {
-  for label in issue.at("labels").as_list() else return false {
-    name = label.at("name").as_text() else continue
-    if closing.event("Labels: {name}", false) is some(:called_duplicate(_)) { return true }
-  }
+  names_in(issue.at("labels"), "name")
+    .any(name => closing.event("Labels: {name}", false) is some(:called_duplicate(_)))
+}
 
-  false
+// A bot isn't a supporter, but it can have a pull request.
+fn details_of(issue: Node) -> Details {
+  Details {
+    author: issue.at("author").at("login").as_text().map(name => Text(name)),
+    assignees: names_in(issue.at("assignees"), "login"),
+    labels: names_in(issue.at("labels"), "name"),
+    is_pull_request: has_pull_address(issue)
+      or issue.at("state").as_text() == "MERGED"
+      or issue.at("isDraft").has_value(),
+  }
+}
+
+fn names_in(list: Node, field: Str) -> List<Text> {
+  var names = List<Text>()
+  for item in list.as_list() else return [] { names.push(item.at(field).as_text() else continue) }
+  names
+}
+
+// A project may itself be called "pull".
+fn has_pull_address(issue: Node) -> Bool {
+  parts = (issue.at("url").as_text() else "").split('/').list()
+  parts.last_where(part => part is "issues" | "pull") == "pull"
 }
 
 fn login(post: Node) -> Text? {
@@ -100,11 +135,10 @@ fn login(post: Node) -> Text? {
 }
 
 fn state(issue: Node) -> Str {
-  is_pull = (issue.at("url").as_text() else "").contains("/pull/")
   match (issue.at("state").as_text() else "", issue.at("stateReason").as_text() else "") {
     ("CLOSED", "DUPLICATE") => "closed as a duplicate"
     ("CLOSED", "NOT_PLANNED") => "closed as not planned"
-    ("CLOSED", _) => if is_pull { "closed as not planned" } else { "closed" }
+    ("CLOSED", _) => if has_pull_address(issue) { "closed as not planned" } else { "closed" }
     ("MERGED", _) => "merged"
     (_, "REOPENED") => "reopened"
     ("", _) => "not given"

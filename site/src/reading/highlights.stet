@@ -28,8 +28,9 @@ pub fn mark_up(id: Id, text: Str, home: Str) -> List<MarkedLine> {
 pub fn loose_ends(board: Board, id: Id) -> List<Id> {
   issue = board.tracker.issues.get(id) else return []
   pieces = mark_up(id, issue.text, board.tracker.home).flat_map(line => line.pieces)
-  named =
-    pieces.filter(piece => piece.meaning is none | some(:support | :details)).filter_map(piece => piece.target)
+  named = pieces
+    .filter(piece => piece.meaning is none | some(:support | :details))
+    .filter_map(piece => piece.target)
   Set.of(named.map(other => board.survivor(other))).keys().filter(other => {
     other != id and board.status(other) is :ready | :blocked and not board.waiters.has(id, other)
   })

@@ -58,6 +58,10 @@ pub fn read(text: Str, home: Str, may_guess_home: Bool = true) -> Paste {
   }
 }
 
+pub fn text_to_edit(issue: Issue) -> Text {
+  if issue.were_details_read { issue.text } else { github.with_gh_line(issue.text) }
+}
+
 // Reads a new text for one issue. No line in it starts another, and it keeps its number.
 pub fn read_again(id: Id, text: Str, home: Str) -> Paste {
   if headings.of_one(text, Scope { home, project: home }) is some(section) and section.id == id {
@@ -78,6 +82,7 @@ fn entry(section: Section, home: Str) -> Entry {
     state_in_text: reading.state,
     supporters: reading.supporters,
     details: reading.details,
+    were_details_read: true,
   }
 
   Entry { id: section.id, issue, links: reading.links }

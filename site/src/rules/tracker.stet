@@ -25,6 +25,8 @@ pub data Details {
   is_pull_request: Bool = false,
 }
 
+pub Details is Json
+
 pub data Issue {
   title: Text,
   text: Text = "",
@@ -32,6 +34,7 @@ pub data Issue {
   state_in_text: State = :open,  // This differs from `state` once that has been changed by hand.
   supporters: List<Person> = [],
   details: Details = Details {},
+  were_details_read: Bool = false,  // They weren't in a save from before the page knew of them.
 }
 
 // One issue can't be finished before another. "Fixed by" is such a link too, since an issue waits

@@ -16,7 +16,8 @@ fn keep_draft(original: Text, draft: Text) { @drafts[original] = draft }
 fn drop_draft(original: Text) { _ = @drafts.swap_remove(original) }
 
 pub view EditDialog(id: Id, on.close) {
-  var original = workspace.board.tracker.issues.get(id)?.text else "{id} "
+  var original =
+    workspace.board.tracker.issues.get(id).map(issue => paste.text_to_edit(issue)) else "{id} "
   var text = @drafts.get(@original) else @original
   live pasted = paste.read_again(id, @text, workspace.board.tracker.home)
 

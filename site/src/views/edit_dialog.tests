@@ -1,5 +1,5 @@
-import test_tabs { BrowserTab, css, open_tab }
-import ./steps { open_with, paste_issues, ranking_on }
+import test_tabs { css, open_tab }
+import ./steps { edit_text, open_with, paste_issues, ranking_on }
 
 with test_tabs
 
@@ -41,11 +41,6 @@ test "Escape doesn't lose what was typed" {
   tab.press("escape")
   edit_text(tab, "#444")
   expect tab.value("Issue text") == "#444 A long account"
-}
-
-fn edit_text(tab: BrowserTab, id: Str) {
-  tab.click("More for {id}")
-  tab.click("Edit the text")
 }
 
 type WayOut = escape | back | cancel | save

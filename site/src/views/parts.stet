@@ -78,7 +78,9 @@ pub view DetailTags(details: Details) {
     </span>
   }
   if not details.assignees.is_empty() {
-    <span class="tag holder"><Icon name={icons.user_check}/>"Assigned to {in_words(details.assignees)}"</span>
+    <span class="tag holder">
+      <Icon name={icons.user_check}/>"Assigned to {in_words(details.assignees)}"
+    </span>
   }
   for label in details.labels { <span class="tag label">{label}</span> }
 }

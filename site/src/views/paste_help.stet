@@ -18,7 +18,11 @@ pub const sample = """
   Closed
   """
 
-const gh_command = "gh issue list --state all --limit 300 --json number,title,url,state,stateReason,labels,author,body,comments"
+const gh_fields = "number,title,url,state,labels,assignees,author,body,comments"
+
+// A pull request has no stateReason, and gh refuses to be asked for one.
+const issues_command = "gh issue list --state all --limit 300 --json {gh_fields},stateReason"
+const pulls_command = "gh pr list --state all --limit 300 --json {gh_fields}"
 
 pub view PasteHelp() {
   <dl>
@@ -43,7 +47,20 @@ pub view PasteHelp() {
     <dd><Examples all={["State: closed", "Closed as not planned", "Reopened"]}/></dd>
     <dt>"A whole GitHub project"</dt>
     <dd>
-      <code_view.Code text={gh_command} title="Paste what this prints" line_numbers={false} wrap/>
+      <code_view.Code
+        text={issues_command}
+        title="Paste what this prints, for its issues"
+        line_numbers={false}
+        wrap
+      />
+    </dd>
+    <dd>
+      <code_view.Code
+        text={pulls_command}
+        title="Add those, then paste its pull requests"
+        line_numbers={false}
+        wrap
+      />
     </dd>
   </dl>
 }

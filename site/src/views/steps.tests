@@ -27,3 +27,8 @@ pub fn ranking_on(tab: BrowserTab) -> List<Text> {
 }
 
 pub fn answer_on(tab: BrowserTab) -> Text { tab.texts(css(".answer")).join("") }
+
+pub fn edit_text(tab: BrowserTab, id: Str) {
+  tab.click("More for {id}")
+  tab.click("Edit the text")
+}
