@@ -10,14 +10,18 @@ const emphasis = ascii_set("*_")
 
 type Field = assignees(List<Person>) | labels(List<Label>) | kind(is_pull_request: Bool)
 
-// `line_numbers` has the lines that counted, which are the last of each kind.
-pub data Found { details: Details, line_numbers: List<Int> }
+// `line_numbers` has the lines that counted, which are the last of each kind. `gh_line` ends the
+// part of the text that came from JSON.
+pub data Found { details: Details, line_numbers: List<Int>, gh_line: Int? }
 
 pub fn read(all: [Line]) -> Found {
   var details = Details { author: author_of(all) }, latest: [Int?; 3] = [none, none, none]
+  var gh_line: Int? = none
   for number, line in all {
     // It comes after the posts, so it outranks all that they say.
-    if read_gh_line(line.text) is some(given) { (details, latest) = (given, [none, none, none]) }
+    if read_gh_line(line.text) is some(given) {
+      (details, latest, gh_line) = (given, [none, none, none], number)
+    }
 
     for part in line.words.split_text("·") {
       match field(part) else continue {
@@ -28,7 +32,7 @@ pub fn read(all: [Line]) -> Found {
     }
   }
 
-  Found { details, line_numbers: latest.filter_map(number => number) }
+  Found { details, line_numbers: latest.filter_map(number => number), gh_line }
 }
 
 // JSON is saved as text, with its own fields on one line. That's a quotation, so a label such as

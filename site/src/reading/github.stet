@@ -87,6 +87,9 @@ pub fn with_gh_line(text: Str) -> Text {
   all.join("\n")
 }
 
+// Whether a line is one that `section` puts above a comment.
+pub fn is_comment_heading(line: Str) -> Bool { line.words().list() is [_, "commented:"] }
+
 pub fn says_open(text: Str) -> Bool {
   text.lines()[state_line(text) else return false] is "State: open" | "State: reopened"
 }

@@ -3,6 +3,7 @@
 import ../rules/tracker { Details, Id, Link, Person, State }
 import ./closing
 import ./details
+import ./fixing
 import ./github
 import ./headings
 import ./lines
@@ -39,13 +40,14 @@ type Reader {
   id: Id,
   scope: Scope,
   gh_state_line: Int?,
-  detail_lines: List<Int>,
+  described: details.Found,
   line_number: Int = 0,
   is_at_top: Bool = true,
   is_after_rule: Bool = false,
   has_state: Bool = false,
   speaker: Person? = none,
   is_in_comment: Bool = false,  // It's below a heading such as "ana commented".
+  is_below_description: Bool = false,
   lists: Lists = Lists(),
   closure: State? = none,  // The latest state that the text has given.
   original: Id? = none,
@@ -66,12 +68,11 @@ pub fn read(id: Id, text: Str, home: Str) -> Reading {
   claim every link in result.links { link.read_from == id }
 
   all = lines.split(text)
-  found = details.read(all)
   var reader = Reader {
     id,
     scope: scope_of(id, home),
     gh_state_line: github.state_line(text),
-    detail_lines: found.line_numbers,
+    described: details.read(all),
   }
 
   for number, line in all {
@@ -92,7 +93,7 @@ pub fn read(id: Id, text: Str, home: Str) -> Reading {
   Reading {
     state: reader.state(),
     supporters: reader.supporters.keys(),
-    details: found.details,
+    details: reader.described.details,
     links: reader.links,
     marks: reader.marks,
   }
@@ -114,10 +115,12 @@ fn Reader.read_line(edit self, line: Str) {
     return @read_heading(line)
   }
 
+  if @ends_description(line) { @is_below_description = true }
+
   var meaning: Meaning? = none
   for part in line.split_text("·") { meaning = @read_part(part.trim()) else meaning }
   if meaning is none and not details.is_field(line) { @is_at_top = false }
-  if meaning is none and @detail_lines.has(@line_number) { meaning = :details }
+  if meaning is none and @described.line_numbers.has(@line_number) { meaning = :details }
 
   mark_count = @marks.size
   if not details.only_assigns(line) { @read_links(line) }
@@ -130,9 +133,23 @@ fn Reader.read_line(edit self, line: Str) {
   @is_after_rule = line.trim() == "---"
 }
 
+fn Reader.is_in_json(self) -> Bool { @described.gh_line is some(end) and @line_number < end }
+
+// JSON says who wrote what, so there a line such as "@bo: thanks" doesn't begin a comment.
+fn Reader.ends_description(self, line: Str) -> Bool {
+  if @is_in_json() { github.is_comment_heading(line) } else { people.is_comment_heading(line) }
+}
+
+fn Reader.describes_a_pull_request(self, line: Str) -> Bool {
+  @described.details.is_pull_request
+    and not @is_below_description
+    and (@is_in_json() or people.speaker(line.trim()) is none)
+}
+
 // A text may have its issue more than once, and each copy gives the state anew.
 fn Reader.begin_copy(edit self, heading: Str) {
   (@is_at_top, @has_state) = (true, false)
+  if not @is_in_json() { @is_below_description = false }
   if closing.tag(heading.trim()) is some((_, event)) { @note(event) }
 }
 
@@ -216,10 +233,16 @@ fn Reader.only_restates(self) -> Bool {
 fn Reader.is_closed(self) -> Bool { (@closure else :open) != :open }
 
 fn Reader.read_links(edit self, line: Str) {
-  words = tokens.split(line, @scope)
-  found = phrases.find(words, @id)
+  var words = tokens.split(line, @scope)
+  var found = phrases.find(words, @id)
   item = @lists.read(line, words, found)
   if item is some(phrase) { @follow(phrase) }
+
+  if @describes_a_pull_request(line)
+      and fixing.with_verbs_as_fixes(line, words, found + [item].filter_map(phrase => phrase))
+        is some(changed) {
+    (found, words) = (phrases.find(changed, @id), changed)
+  }
 
   // In a list of duplicates, "- #3, closed as a duplicate" is about #3.
   is_listed = @lists.is_at_a_duplicate()

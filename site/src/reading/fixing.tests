@@ -1,0 +1,84 @@
+import json
+import ./paste
+
+table Verb | word: Str {
+  fix      | "fix"
+  fixed    | "Fixed"
+  close    | "Close"
+  closed   | "closed"
+  resolve  | "RESOLVE"
+  resolved | "Resolved"
+}
+
+fn links_in(text: Str) -> List<Text> {
+  paste.read(text, "").entries[0].links.map(link => {
+    "{link.waiter} {if link.is_fix { "fixed by" } else { "waits on" }} {link.blocker}"
+  })
+}
+
+fn pull_in_text(said: Str) -> Text { "#9 Mend\n{said}\nType: pull request" }
+
+fn in_json(kind: Str, body: Text, comment: Text = "") -> Text {
+  """
+    \{"number": 9, "title": "Mend", "state": "OPEN", "url": "https://github.com/ink/well/{kind}/9",
+     "body": {json.encode(body)}, "comments": [\{"body": {json.encode(comment)}}]}
+    """
+}
+
+test "in a pull request's description, each verb is read just as \"fixes\" is" {
+  verb = each(Verb.all)
+  for (said, count) in [
+    ("VERB #1", 1),
+    ("VERB: #1", 1),
+    ("- **VERB** `#1`", 1),
+    ("This will VERB #1 and #2.", 2),
+    ("VERB #1, VERB other/lib#2", 2),
+    ("VERB https://github.com/ink/well/issues/1", 1),
+    ("VERB #1 (depends on #3)", 2),
+    ("Blocked by #3, VERB #1", 2),
+    ("Might VERB #1", 0),
+    ("Fixes #1\nIt doesn't VERB #1", 0),
+    ("> VERB #1", 0),
+    ("<!-- VERB #1 -->", 0),
+  ] {
+    (written, plain) = (said.replace("VERB", verb.word), said.replace("VERB", "fixes"))
+    expect links_in(pull_in_text(written)) == links_in(pull_in_text(plain))
+    expect links_in(in_json("pull", written)) == links_in(in_json("pull", plain))
+    expect links_in(pull_in_text(written)).size == count
+    expect paste.read(pull_in_text(written), "").entries[0].issue.state == :open
+  }
+}
+
+test "anywhere else, or with no issue directly after it, a verb links nothing" {
+  verb = each(Verb.all).word
+  for text in [
+    "#9 Mend\n{verb} #1",
+    "#9 {verb} #1\nType: pull request",
+    pull_in_text("{verb} issue #1"),
+    pull_in_text("{verb} (#1)"),
+    pull_in_text("{verb} - #1"),
+    pull_in_text("{verb}:\n- #1"),
+    pull_in_text("@bo: {verb} #1"),
+    pull_in_text("bo commented on May 4\n{verb} #1"),
+    in_json("issues", "Type: pull request\n{verb} #1"),
+    in_json("pull", "", comment: "{verb} #1"),
+    in_json("pull", "", comment: "---\n#9 Mend\n{verb} #1"),
+  ] {
+    expect links_in(text).is_empty()
+  }
+}
+
+test "a description goes on past a one-line comment, and begins again in a second copy" {
+  for text in [
+    pull_in_text("@bo: +1\nFix #1"),
+    pull_in_text("bo commented\nThanks\n---\n#9 Mend\nFix #1"),
+    in_json("pull", "@bo:\n@cy: this will fix #1"),
+  ] {
+    expect links_in(text) == ["#1 fixed by #9"]
+  }
+}
+
+test "a pull request still waits on a fix that it names as its blocker" {
+  said = each("Blocked by the fix #3", "Depends on fix: #3", "Blocked by:\n- the upstream fix #3")
+  expect links_in(pull_in_text(said)) == ["#9 waits on #3"]
+}
