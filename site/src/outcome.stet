@@ -13,6 +13,8 @@ pub fn describe(change: Change, before: Board, after: Board) -> Text {
     :link(waiter, blocker) => "{waiter} now waits on {blocker}."
     :unlink(waiter, blocker) => "{waiter} no longer waits on {blocker}."
     :remove(id) => "{id} is removed."
+    :take_on(id) => "{id} is yours."
+    :give_up(id) => "You've given up {id}."
   }
 
   freed = after.tracker.issues.keys().filter(id => {

@@ -128,7 +128,7 @@ pub fn Paste.add_to(self, edit tracker: Tracker) {
       or is_carried_over(id, (old tracker).issues, tracker.issues, @home)
   }
 
-  claim tracker.home == @home
+  claim tracker.home == @home and tracker.mine == before.mine
 
   tracker = renaming.with_home(tracker, @home)
   for entry in @entries {

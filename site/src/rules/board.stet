@@ -128,6 +128,14 @@ pub fn Board.is_over(self, id: Id) -> Bool {
   @tracker.issues.get(@survivor(id))?.state is some(:finished | :dropped)
 }
 
+// Whether I've taken an issue, or any that's folded together with it.
+pub fn Board.is_mine(self, id: Id) -> Bool {
+  claim result == any marked in @tracker.mine { @survivor(marked) == @survivor(id) }
+
+  survivor = @survivor(id)
+  @tracker.mine.any(marked => @survivor(marked) == survivor)
+}
+
 // Whether a link is one of those that make one survivor wait on another.
 pub fn Board.joins(self, link: Link, waiter: Id, blocker: Id) -> Bool {
   @survivor(link.waiter) == waiter and @survivor(link.blocker) == blocker

@@ -21,18 +21,38 @@ pub spec fn makes_sense(change: Change, tracker: Tracker) -> Bool {
     }
     :unlink(waiter, blocker) => Board(tracker).blockers.has(waiter, blocker)
     :remove(id) => issues.has(id)
+    :take_on(id) => {
+      board = Board(tracker)
+      board.survivor(id) == id and board.status(id) == :ready and not board.is_mine(id)
+    }
+    :give_up(id) => Board(tracker).survivor(id) == id and Board(tracker).is_mine(id)
   }
 }
 
 // Each change does what it's asked to, and nothing else.
 pub spec fn is_carried_out(change: Change, before: Tracker, after: Tracker) -> Bool {
-  after.home == before.home and match change {
+  after.home == before.home and has_right_marks(change, before, after) and match change {
     :finish(id) => only_sets_state(id, :finished, before, after)
     :reopen(id) => only_sets_state(id, :open, before, after)
     :close_as_duplicate(id, original) => only_sets_state(id, :duplicate(original), before, after)
     :link(waiter, blocker) => only_links(waiter, blocker, before, after)
     :unlink(waiter, blocker) => only_unlinks(waiter, blocker, Board(before), after)
     :remove(id) => only_removes(id, before, after)
+    :take_on(_) | :give_up(_) =>
+      identical(after.issues, before.issues) and after.links == before.links
+  }
+}
+
+spec fn has_right_marks(change: Change, before: Tracker, after: Tracker) -> Bool {
+  match change {
+    :take_on(id) => after.mine == before.mine + [id]
+    :give_up(id) => every marked: Id {
+      after.mine.has(marked) == (before.mine.has(marked) and Board(before).survivor(marked) != id)
+    }
+    :remove(id) => every marked: Id {
+      after.mine.has(marked) == (before.mine.has(marked) and marked != id)
+    }
+    else => after.mine == before.mine
   }
 }
 
@@ -97,6 +117,8 @@ pub proof fn closing_as_a_duplicate_loses_nothing(
       after.status(link.waiter) != :ready
     }
   }
+
+  claim if before.tracker.mine.has(id) { after.is_mine(heir) }
 
   // It only counts as finished if it has joined another issue that already was.
   claim if after.status(id) == :finished {

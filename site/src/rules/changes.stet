@@ -11,6 +11,8 @@ pub type Change =
   | link(waiter: Id, blocker: Id)
   | unlink(waiter: Id, blocker: Id)
   | remove(Id)
+  | take_on(Id)
+  | give_up(Id)
 
 // Returns false, and changes nothing, if the change makes no sense. That can happen when another
 // tab has changed the tracker since a button was drawn.
@@ -26,6 +28,8 @@ pub fn apply(edit tracker: Tracker, change: Change) -> Bool {
     :link(waiter, blocker) => link(edit tracker, waiter, blocker)
     :unlink(waiter, blocker) => unlink(edit tracker, waiter, blocker)
     :remove(id) => remove(edit tracker, id)
+    :take_on(id) => take_on(edit tracker, id)
+    :give_up(id) => give_up(edit tracker, id)
   }
 }
 
@@ -79,6 +83,23 @@ fn remove(edit tracker: Tracker, id: Id) -> Bool {
   if not tracker.issues.has(id) { return false }
   tracker.issues.retain((other, _) => other != id)
   tracker.links.retain(link => link.waiter != id or (link.read_from else id) != id)
+  tracker.mine.retain(marked => marked != id)
+  true
+}
+
+// A task that somebody else has can be taken too.
+fn take_on(edit tracker: Tracker, id: Id) -> Bool {
+  board = Board(tracker)
+  if board.survivor(id) != id or board.status(id) != :ready or board.is_mine(id) { return false }
+  tracker.mine.push(id)
+  true
+}
+
+// Gives up the issue's duplicates too.
+fn give_up(edit tracker: Tracker, id: Id) -> Bool {
+  board = Board(tracker)
+  if board.survivor(id) != id or not board.is_mine(id) { return false }
+  tracker.mine.retain(marked => board.survivor(marked) != id)
   true
 }
 
@@ -131,7 +152,7 @@ pub fn put(edit tracker: Tracker, id: Id, take issue: Issue, links: [Link]) {
     other == id or tracker.issues.get(other) == (old tracker).issues.get(other)
   }
 
-  claim tracker.home == old tracker.home
+  claim tracker.home == old tracker.home and tracker.mine == old tracker.mine
 
   issue.state = state_after_paste(tracker, id, issue)
   tracker.issues[id] = issue

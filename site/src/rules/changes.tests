@@ -56,6 +56,21 @@ test "pasting a duplicate again, as a duplicate of nothing, leaves its survivor 
   expect Board(tracker).supporters.of("#2").keys() == ["ann"]
 }
 
+test "my mark passes to the survivor and comes back, unless the survivor is given up" {
+  var tracker = tracker_of([(1, :open, ""), (2, :open, ""), (3, :open, "")], [])
+  for change in [
+    Change.take_on("#1"), :close_as_duplicate("#1", "#2"), :close_as_duplicate("#2", "#3"),
+  ] {
+    expect apply(edit tracker, change)
+  }
+
+  expect Board(tracker).is_mine("#3") and not apply(edit tracker, :take_on("#3"))
+  gives_up = each(false, true)
+  if gives_up { expect apply(edit tracker, :give_up("#3")) }
+  expect apply(edit tracker, :reopen("#1"))
+  expect ["#1", "#2", "#3"].map(id => Board(tracker).is_mine(id)) == [not gives_up, false, false]
+}
+
 // There are few numbers and names, so that chains, circles and shared supporters are common.
 type Number = Int where 1 <= it <= 6
 type Name = ann | bo | cy | di

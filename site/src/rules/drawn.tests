@@ -88,6 +88,8 @@ type Step =
   | link(Number, Number)
   | unlink(Number, Number)
   | remove(Number)
+  | take_on(Number)
+  | give_up(Number)
 
 test "pastes and changes by hand, in any order, do what the model says" (
   first: [Draft; 6],
@@ -106,6 +108,8 @@ test "pastes and changes by hand, in any order, do what the model says" (
       :link(a, b) => change_both(edit tracker, edit meant, :link(a.id, b.id))
       :unlink(a, b) => change_both(edit tracker, edit meant, :unlink(a.id, b.id))
       :remove(a) => change_both(edit tracker, edit meant, :remove(a.id))
+      :take_on(a) => change_both(edit tracker, edit meant, :take_on(a.id))
+      :give_up(a) => change_both(edit tracker, edit meant, :give_up(a.id))
     }
 
     expect tracker == meant

@@ -81,6 +81,10 @@ pub fn leads(tracker: Tracker, id: Id) -> List<Id> {
   ranking(tracker).map(row => row.id).filter(task => others.has(task))
 }
 
+fn is_mine(tracker: Tracker, id: Id) -> Bool {
+  tracker.mine.map(marked => survivor(tracker, marked)).has(id)
+}
+
 // Returns none if the change is refused.
 pub fn after_change(take tracker: Tracker, change: Change) -> Tracker? {
   before = copy tracker
@@ -96,7 +100,12 @@ pub fn after_change(take tracker: Tracker, change: Change) -> Tracker? {
     :remove(id) if before.issues.has(id) => {
       tracker.issues.retain((other, _) => other != id)
       tracker.links = before.links.filter(link => not is_own_blocker(link, id))
+      tracker.mine = before.mine.filter(marked => marked != id)
     }
+    :take_on(id) if ranking(before).any(row => row.id == id) and not is_mine(before, id) =>
+      tracker.mine.push(id)
+    :give_up(id) if is_mine(before, id) =>
+      tracker.mine = before.mine.filter(marked => survivor(before, marked) != id)
     else => return none
   }
 

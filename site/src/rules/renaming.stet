@@ -1,8 +1,10 @@
 // Until a tracker knows its project, "ink/well#2" and "#2" are two issues. Once it's told that it's
 // ink/well, they have to become one.
 import ../reading/github
-import ./renaming_spec { is_carried_over, is_renamed, loses_no_issue, makes_up_nothing, takes_in }
-import ./tracker { Id, Issue, Link, Person, State, Tracker }
+import ./renaming_spec {
+  is_carried_over, is_renamed, keeps_details, loses_no_issue, makes_up_nothing, takes_in,
+}
+import ./tracker { Details, Id, Issue, Link, Person, State, Tracker }
 
 pub fn with_home(take tracker: Tracker, home: Str) -> Tracker {
   claim result.home == home
@@ -16,7 +18,8 @@ pub fn with_home(take tracker: Tracker, home: Str) -> Tracker {
     read_from: link.read_from.map(id => shorten(id, home)),
   })
 
-  Tracker { issues: shorten_issues(tracker.issues, home), links, home }
+  mine = tracker.mine.map(id => shorten(id, home))
+  Tracker { issues: shorten_issues(tracker.issues, home), links, home, mine }
 }
 
 fn shorten_issues(issues: Map<Id, Issue>, home: Str) -> Map<Id, Issue> {
@@ -68,6 +71,7 @@ fn join(first: Issue, second: Issue) -> Issue {
     ..first,
     text: "{first.text}\n---\n{second.text}",
     supporters: Set.of(first.supporters + second.supporters).keys(),
+    details: join_details(first.details, second.details),
   }
 
   if second.state == :open
@@ -79,6 +83,18 @@ fn join(first: Issue, second: Issue) -> Issue {
   }
 
   joined
+}
+
+// Nothing says which text is the newer, so whoever has the issue in either still has it.
+fn join_details(first: Details, second: Details) -> Details {
+  claim keeps_details(result, first) and keeps_details(result, second)
+
+  Details {
+    author: first.author else second.author,
+    assignees: Set.of(first.assignees + second.assignees).keys(),
+    labels: Set.of(first.labels + second.labels).keys(),
+    is_pull_request: first.is_pull_request or second.is_pull_request,
+  }
 }
 
 fn shorten_original(state: State, home: Str) -> State {
@@ -108,4 +124,18 @@ test "an issue that was pasted under both of its names loses no text or supporte
   expect issues.keys() == ["#2", "a/bc#2"]
   expect issues["#2"]
     == Issue { title: "Ours", text: "#2 Ours\n---\na/b#2 Full", supporters: ["ana", "bo", "cy"] }
+}
+
+test "a joined issue has the assignees and labels of both, and my mark from either" {
+  var tracker = Tracker { mine: [each(Text("#2"), "a/b#2"), "a/bc#2"] }
+  tracker.issues["#2"] = Issue { title: "", details: Details { assignees: ["bo"], labels: ["ui"] } }
+  tracker.issues["a/b#2"] = Issue {
+    title: "",
+    details: Details { author: "pat", assignees: ["cy", "bo"], is_pull_request: true },
+  }
+
+  renamed = with_home(tracker, "a/b")
+  expect renamed.mine == ["#2", "a/bc#2"]
+  expect renamed.issues["#2"].details
+    == Details { author: "pat", assignees: ["bo", "cy"], labels: ["ui"], is_pull_request: true }
 }

@@ -1,11 +1,12 @@
 // Says what choosing the project does: it shortens names, and joins an issue that's saved under
 // both. `renaming.with_home` is proved to follow this, and none of it runs.
 import ./renaming { shorten }
-import ./tracker { Id, Issue, Link, State, Tracker }
+import ./tracker { Details, Id, Issue, Link, State, Tracker }
 
 pub spec fn is_renamed(before: Tracker, after: Tracker) -> Bool {
   if before.home == after.home { return identical(after, before) }
   after.links == before.links.map(link => short_link(link, after.home))
+    and after.mine == before.mine.map(id => shorten(id, after.home))
     and loses_no_issue(before.issues, after.issues, after.home)
     and makes_up_nothing(before.issues, after.issues, after.home)
 }
@@ -55,11 +56,18 @@ spec fn is_only_shortened(kept: Issue, issue: Issue, home: Str) -> Bool {
   }
 }
 
-// Joining loses no text or supporter, and finishes nothing that wasn't over.
+// Joining loses no text, supporter or detail, and finishes nothing that wasn't over.
 pub spec fn takes_in(kept: Issue, issue: Issue) -> Bool {
   kept.text.contains(issue.text)
     and (every person in issue.supporters { kept.supporters.has(person) })
+    and keeps_details(kept.details, issue.details)
     and (kept.state is :open | :duplicate(_) or issue.state is :finished | :dropped)
+}
+
+pub spec fn keeps_details(kept: Details, details: Details) -> Bool {
+  (every person in details.assignees { kept.assignees.has(person) })
+    and (every label in details.labels { kept.labels.has(label) })
+    and (kept.is_pull_request or not details.is_pull_request)
 }
 
 // Each issue's title, states and supporters come from one that had its name.

@@ -42,8 +42,15 @@ pub data Issue {
 pub data Link { waiter: Id, blocker: Id, is_fix: Bool = false, read_from: Id? = none }
 
 // A link may name an issue that hasn't been pasted. `home` is the "owner/project" that a bare
-// number belongs to, and is empty until that's known.
-pub data Tracker { issues: Map<Id, Issue> = Map(), links: List<Link> = [], home: Text = "" }
+// number belongs to, and is empty until that's known. `mine` has the issues that I've taken. A
+// mark stays on its issue when that's folded, and the survivor only borrows it.
+pub data Tracker {
+  issues: Map<Id, Issue> = Map(),
+  links: List<Link> = [],
+  home: Text = "",
+  mine: List<Id> = [],
+}
+
 pub Tracker is Json
 
 // Returns the issue that this one was closed as a duplicate of.

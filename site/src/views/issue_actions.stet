@@ -34,6 +34,17 @@ pub view IssueActions(id: Id) {
   }
 
   <div class="row actions">
+    if workspace.board.survivor(id) == id and not workspace.board.is_over(id) {
+      if workspace.board.is_mine(id) {
+        <button class="small" on.click={make(:give_up(id))}>
+          <Icon name={icons.flag_off}/>"Give it up"
+        </button>
+      } else if workspace.board.status(id) == :ready {
+        <button class="primary small" on.click={make(:take_on(id))}>
+          <Icon name={icons.flag}/>"I'll take this"
+        </button>
+      }
+    }
     if @state is some(:open) {
       <button class="small" on.click={make(:finish(id))}>
         <Icon name={icons.check}/>"Mark finished"

@@ -1,4 +1,4 @@
-import test_tabs { BrowserTab, css, open_tab }
+import test_tabs { BrowserTab, css, open_tab, wait }
 import ./steps { answer_on, open_with, paste_issues, ranking_on }
 
 with test_tabs
@@ -136,4 +136,29 @@ test "a duplicate keeps its original when gh's JSON only says that it's a duplic
     `{"number": 1, "title": "Export crashes", "state": "CLOSED", "stateReason": "DUPLICATE", "body": "Supporters: ana, bo\nBlocked by #3"}`,
   )
   expect ranking_on(tab) == ["#3: 4"]
+}
+
+test "only a ready task can be taken, and taking it and giving it up can both be undone" {
+  tab = open_with(four_issues)
+  expect not tab.is_visible("I'll take this")
+  tab.visit("/?issue=3")
+  tab.click("I'll take this")
+  expect tab.is_visible("#3 is yours.")
+  wait(1s)
+  tab.click("Give it up")
+  expect tab.is_visible("You've given up #3.") and tab.is_visible("I'll take this")
+  for button in ["Give it up", "I'll take this"] {
+    tab.click("Undo")
+    expect tab.is_visible(button)
+  }
+}
+
+test "two tabs keep each other's marks" {
+  first = open_with(four_issues)
+  first.visit("/?issue=2")
+  second = open_tab("/?issue=3")
+  for tab in [first, second] { tab.click("I'll take this") }
+  first.visit("/?issue=3")
+  second.visit("/?issue=2")
+  for tab in [first, second] { expect tab.is_visible("Give it up") }
 }
