@@ -10,6 +10,8 @@
   --paper: light-dark(#f8f6f1, #161513);
   --ready: light-dark(#0b7350, #56d6a2);
   --ready-tint: light-dark(#e4f5ec, #14301f);
+  --yours: light-dark(#1a5fb4, #8ab8f5);
+  --yours-tint: light-dark(#e6effb, #16283f);
   --blocked: light-dark(#b1470f, #f5a471);
   --blocked-tint: light-dark(#fdeee2, #3a2213);
   --duplicate: light-dark(#6a46b8, #bfa8f5);
@@ -90,6 +92,11 @@ section > h2 { margin: 0; scroll-margin-top: calc(var(--top-height) + 1rem); }
 [data-status="ready"] { --ink: var(--ready); --tint: var(--ready-tint); }
 [data-status="blocked"] { --ink: var(--blocked); --tint: var(--blocked-tint); }
 [data-status="duplicate"], [data-status="stray"] { --ink: var(--duplicate); --tint: var(--duplicate-tint); }
+
+/* A ready task is green only if it's free. */
+[data-standing="free"] { --ink: var(--ready); --tint: var(--ready-tint); }
+[data-standing="yours"] { --ink: var(--yours); --tint: var(--yours-tint); }
+[data-standing="taken"] { --ink: light-dark(#59544b, #bdb7ac); --tint: light-dark(#eeebe4, #2b2925); }
 
 .pill {
   padding: 0.15rem 0.6rem;

@@ -16,7 +16,7 @@ test "the example's tasks are ranked by the different people behind them" {
     "#390",
   ]
   expect tab.texts(css(".task .count b")) == ["21", "16", "16", "5", "3"]
-  expect tab.is_visible("5 tasks have no open blocker, with 25 people waiting in all.")
+  expect tab.is_visible("5 tasks are free, with 25 people waiting in all.")
 }
 
 test "a long ranking comes a dozen at a time" {

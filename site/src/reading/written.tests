@@ -65,8 +65,8 @@ fn project_of(number: Number) -> Str {
   if number == :upstream { "ink/lib" } else { home }
 }
 
-fn address_of(number: Number) -> Text {
-  "https://github.com/{project_of(number)}/issues/{model.number_of(number.id)}"
+fn address_of(number: Number, kind: Str = "issues") -> Text {
+  "https://github.com/{project_of(number)}/{kind}/{model.number_of(number.id)}"
 }
 
 // A bare number names an issue in the project that it's written in.
@@ -112,6 +112,12 @@ fn write_text(draft: Draft, style: Style) -> Text {
 
   var text = "{heading}\n{badge}\n"
   if draft.supporters[0] is some(author) { text.add("Opened by @{style.handle(author)}\n") }
+  match draft.holder {
+    :assignee(name) => text.add("Assignees: @{style.handle(name)}\n")
+    :pull_request => text.add("Type: pull request\n")
+    :nobody => {}
+  }
+
   text.add("{style.noise.lines}\n")
   if style.links_in_comment { text.add("zed commented on May 3\n") }
   text.add("{write_links(draft, style)}\n")
@@ -131,6 +137,7 @@ fn write_json(draft: Draft, style: Style) -> Text {
   (state, reason) = match (draft.closing, style.badge) {
     (none, :event) => ("OPEN", "REOPENED")
     (none, _) => ("OPEN", "")
+    (some(:finished), _) if draft.holder == :pull_request => ("MERGED", "")
     (some(:finished), _) | (some(:duplicate(_)), :word) => ("CLOSED", "COMPLETED")
     (some(:dropped), _) | (some(:duplicate(_)), :field) => ("CLOSED", "NOT_PLANNED")
     (some(:duplicate_of_nothing), :event) => ("CLOSED", "COMPLETED")
@@ -140,6 +147,13 @@ fn write_json(draft: Draft, style: Style) -> Text {
   // As in the text, the label only matters once the issue is closed.
   is_labeled = style.badge == :event and draft.closing is none | some(:duplicate_of_nothing)
   label = if is_labeled { "status: duplicate" } else { "deduplicate" }
+
+  kind = if draft.holder == :pull_request { "pull" } else { "issues" }
+  assignee = if draft.holder is :assignee(name) {
+    "\{\"login\": \"{style.handle(name)}\"}"
+  } else {
+    ""
+  }
 
   var body = Text(style.noise.lines)
   var comments = draft.supporters[1..]
@@ -152,8 +166,8 @@ fn write_json(draft: Draft, style: Style) -> Text {
   }
 
   """
-    \{"number": {model.number_of(draft.number.id)}, "url": "{address_of(draft.number)}",
-     "title": "Crash", "state": "{state}", "stateReason": "{reason}",
+    \{"number": {model.number_of(draft.number.id)}, "url": "{address_of(draft.number, kind)}",
+     "title": "Crash", "state": "{state}", "stateReason": "{reason}", "assignees": [{assignee}],
      "labels": [\{"name": "blocker"}, \{"name": "{label}"}],
      {write_post(draft.supporters[0].map(author => style.handle(author)), body)},
      "comments": [{comments.map(comment => "\{{comment}}").join(", ")}]}

@@ -2,9 +2,10 @@
 import ./board { Board }
 import ./changes { Change }
 import ./model { Offer }
+import ./offers
 import ./ranking
 import ./tracing
-import ./tracker { Id, Issue, Link, State, Tracker }
+import ./tracker { Details, Id, Issue, Link, State, Tracker }
 
 // There are few issues and names, so that chains, circles, ties and shared supporters are common.
 // As text, the numbers would sort in another order, and two projects have a #9.
@@ -20,6 +21,8 @@ pub table Number | id: Str {
 pub type Name = ann | bo | cy | di
 pub type Closing = finished | dropped | duplicate(Number) | duplicate_of_nothing
 
+pub type Holder = nobody | assignee(Name) | pull_request
+
 // An issue as its text gives it.
 pub data Draft {
   number: Number,
@@ -27,6 +30,7 @@ pub data Draft {
   supporters: [Name?; 3],
   waits_on: [Number?; 2],
   blocks: Number?,
+  holder: Holder,
 }
 
 pub fn Draft.issue(self) -> Issue {
@@ -39,7 +43,12 @@ pub fn Draft.issue(self) -> Issue {
   }
 
   supporters = @supporters.filter_map(name => name).map(name => Text(name.name))
-  Issue { title: "Crash", state, state_in_text: state, supporters }
+  details = Details {
+    assignees: if @holder is :assignee(name) { [Text(name.name)] } else { [] },
+    is_pull_request: @holder == :pull_request,
+  }
+
+  Issue { title: "Crash", state, state_in_text: state, supporters, details }
 }
 
 pub fn Draft.links(self) -> List<Link> {
@@ -58,13 +67,18 @@ pub fn Draft.links(self) -> List<Link> {
 pub fn expect_agreement(tracker: Tracker, meant: Tracker) {
   board = Board(tracker)
   tasks = ranking.rank(board)
-  offers = tasks.map(task => Offer {
+  rows = tasks.map(task => Offer {
     id: task.id,
     people: task.people.keys().sorted(),
     held_up: task.issues.size - 1,
   })
 
-  expect offers == model.ranking(meant)
+  expect rows == model.ranking(meant)
+
+  lists = offers.sort_out(board, tasks)
+  expect [lists.yours, lists.free, lists.taken, offers.stalled(board)].map(
+    list => list.map(task => task.id)
+  ) == [model.yours(meant), model.free(meant), model.taken(meant), model.stalled(meant)]
   for number in Number.all {
     id: Id = number.id
     expect board.status(id) == model.status(meant, id)
@@ -93,10 +107,13 @@ type Step =
 
 test "pastes and changes by hand, in any order, do what the model says" (
   first: [Draft; 6],
+  taken: [Number; 2],
   steps: List<Step>,
 ) {
   var tracker = Tracker {}, meant = Tracker {}
-  for step in first.map(draft => Step.paste(draft)) + steps {
+  for step in first.map(draft => Step.paste(draft))
+      + taken.map(number => Step.take_on(number))
+      + steps {
     match step {
       :paste(draft) => {
         changes.put(edit tracker, draft.number.id, draft.issue(), draft.links())

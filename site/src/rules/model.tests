@@ -67,10 +67,38 @@ fn offer(tracker: Tracker, task: Id) -> Offer {
 }
 
 pub fn ranking(tracker: Tracker) -> List<Offer> {
-  tracker.issues.keys()
+  ready = tracker.issues.keys()
     .filter(id => tracker.issues[id].state == :open and open_blockers(tracker, id).is_empty())
-    .map(id => offer(tracker, id))
-    .sorted_by(row => (-row.people.size, -row.held_up, number_of(row.id), row.id[..]))
+  in_order(ready.map(id => offer(tracker, id)))
+}
+
+fn in_order(rows: [Offer]) -> List<Offer> {
+  rows.sorted_by(row => (-row.people.size, -row.held_up, number_of(row.id), row.id[..]))
+}
+
+pub fn yours(tracker: Tracker) -> List<Id> {
+  ranking(tracker).map(row => row.id).filter(id => is_mine(tracker, id))
+}
+
+pub fn taken(tracker: Tracker) -> List<Id> {
+  ranking(tracker).map(row => row.id).filter(id => {
+    details = tracker.issues[id].details
+    not is_mine(tracker, id) and (details.assignees != [] or details.is_pull_request)
+  })
+}
+
+pub fn free(tracker: Tracker) -> List<Id> {
+  others = yours(tracker) + taken(tracker)
+  ranking(tracker).map(row => row.id).filter(id => not others.has(id))
+}
+
+pub fn stalled(tracker: Tracker) -> List<Id> {
+  mine = Set.of(tracker.mine.map(id => survivor(tracker, id))).keys()
+  in_order(
+    mine
+      .filter(id => not is_over(tracker, id) and status(tracker, id) != :ready)
+      .map(id => offer(tracker, id))
+  ).map(row => row.id)
 }
 
 pub fn number_of(id: Id) -> Int { id.cut('#').1?.to_int() else panic("an id ends in a number") }

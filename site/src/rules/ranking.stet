@@ -30,7 +30,6 @@ pub fn supporters_of(board: Board, issues: [Id]) -> Set<Person> {
   people
 }
 
-// A tie goes to the task that holds up more issues, and then to the lower number.
 pub fn rank(board: Board) -> List<Demand> {
   // Every ready issue is offered once, under its survivor's number, and nothing else is.
   claim every id: Id {
@@ -49,12 +48,16 @@ pub fn rank(board: Board) -> List<Demand> {
     if is_task(board, id) { tasks.push(demand_for(board, id)) }
   }
 
+  put_in_order(edit tasks)
+  tasks
+}
+
+// A tie goes to the task that holds up more issues, and then to the lower number.
+pub fn put_in_order(edit tasks: List<Demand>) {
   tasks.sort_by(task => {
     digits = digits_of(task.id)
     (-task.people.size, -task.issues.size, digits.size, digits, task.id[..])
   })
-
-  tasks
 }
 
 fn digits_of(id: Str) -> Str { id.cut('#').1 else id }

@@ -1,5 +1,5 @@
-import test_tabs { BrowserTab, css, open_tab, wait }
-import ./steps { answer_on, open_with, paste_issues, ranking_on }
+import test_tabs { css, open_tab, wait }
+import ./steps { answer_on, open_with, paste_issues, pick, ranking_on }
 
 with test_tabs
 
@@ -14,12 +14,6 @@ const four_issues = """
   Supporters: di
   Blocked by #1
   """
-
-fn pick(tab: BrowserTab, button: Str, typed: Str) {
-  tab.click(button)
-  tab.type("Number or title", typed)
-  tab.press("enter")
-}
 
 test "closing as a duplicate passes on blockers and supporters, and finishes nothing" {
   tab = open_with(four_issues)

@@ -3,6 +3,7 @@ import avatar { Avatar }
 import icons { Icon }
 import ../navigation { address_of }
 import ../rules/board { Board, Status }
+import ../rules/offers
 import ../rules/tracker { Details, Id, Person }
 import ../workspace
 
@@ -68,6 +69,19 @@ pub view IssueLink(id: Id) {
 pub fn in_words(names: [Text]) -> Text {
   [.., _, last] = names else return names.join("")
   "{names[..names.size - 1].join(", ")} and {last}"
+}
+
+// Says who else has a survivor, as in "Taken by maya", or "maya has it too" if it's mine.
+pub fn who_has(board: Board, id: Id) -> Text? {
+  details = offers.details_of(board, id)
+  if not offers.has_holder(details) { return none }
+  if not board.is_mine(id) { return "Taken by {holder_names(details)}" }
+  "{holder_names(details)} {if offers.holders(details).size > 1 { "have" } else { "has" }} it too"
+}
+
+pub fn holder_names(details: Details) -> Text {
+  names = offers.holders(details)
+  if names.is_empty() { "somebody" } else { in_words(names) }
 }
 
 pub view DetailTags(details: Details) {

@@ -1,6 +1,6 @@
 section { display: grid; gap: 0.35rem; }
-.total { margin: 0 0 0.5rem; color: var(--muted-foreground); font-size: 0.875rem; }
-.tasks { display: grid; gap: 0.5rem; margin: 0; padding: 0; list-style: none; }
+.total { margin: 0; color: var(--muted-foreground); font-size: 0.875rem; }
+.tasks { display: grid; gap: 0.5rem; margin: 0.35rem 0 0; padding: 0; list-style: none; }
 .tasks li { margin: 0; }
 
 .task {
@@ -17,17 +17,19 @@ section { display: grid; gap: 0.35rem; }
   text-decoration: none;
 }
 
-.task:hover, .task[aria-current] { border-color: var(--ready); }
-.task[aria-current] { background: var(--ready-tint); }
+.task:hover, .task[aria-current] { border-color: var(--ink); }
+.task[aria-current] { background: var(--tint); }
 
 .count { grid-row: span 2; display: grid; align-content: center; text-align: center; line-height: 1.1; }
-.count b { color: var(--ready); font-size: 1.6rem; font-variant-numeric: tabular-nums; }
+.count b { color: var(--ink); font-size: 1.6rem; font-variant-numeric: tabular-nums; }
 .count small { color: var(--muted-foreground); font-size: 0.7rem; }
 .title { font-weight: 600; line-height: 1.3; overflow-wrap: anywhere; }
 .detail { display: flex; flex-wrap: wrap; gap: 0.25rem 0.5rem; align-items: center; justify-content: space-between; }
 .about { color: var(--muted-foreground); font-size: 0.8rem; }
+.note { flex-basis: 100%; color: var(--ink); font-size: 0.8rem; font-weight: 600; overflow-wrap: anywhere; }
+.stalled { --ink: var(--blocked); --tint: var(--blocked-tint); border-style: dashed; }
 
-.bar { position: absolute; inset: auto auto 0 0; height: 3px; background: var(--ready); }
+.bar { position: absolute; inset: auto auto 0 0; height: 3px; background: var(--ink); }
 
 @media (prefers-reduced-motion: no-preference) {
   .bar { transition: width 400ms; }

@@ -21,9 +21,27 @@ pub fn open_three(lines: Str) -> BrowserTab {
 }
 
 // Reads the ranking back, as in ["#3: 2"] where two people wait behind #3.
-pub fn ranking_on(tab: BrowserTab) -> List<Text> {
-  (abouts, counts) = (tab.texts(css(".task .about")), tab.texts(css(".task .count b")))
+pub fn ranking_on(tab: BrowserTab, within: Str = "aside") -> List<Text> {
+  (abouts, counts) =
+    (tab.texts(css("{within} .task .about")), tab.texts(css("{within} .task .count b")))
   List.filled_by(abouts.size, at => "{abouts[at].cut(' ').0}: {counts[at]}")
+}
+
+// Reads back "Yours", "Start today" and "Already taken", as in "#3: 3 | #4: 4, #5: 1 | ".
+pub fn lists_on(tab: BrowserTab) -> Text {
+  ["yours", "start-today", "already-taken"]
+    .map(heading => ranking_on(tab, "[aria-labelledby={heading}]").join(", "))
+    .join(" | ")
+}
+
+pub fn leads_on(tab: BrowserTab) -> List<Text> {
+  tab.texts(css(".leads small")).map(lead => Text(lead.cut(' ').0))
+}
+
+pub fn pick(tab: BrowserTab, button: Str, typed: Str) {
+  tab.click(button)
+  tab.type("Number or title", typed)
+  tab.press("enter")
 }
 
 pub fn answer_on(tab: BrowserTab) -> Text { tab.texts(css(".answer")).join("") }

@@ -1,7 +1,7 @@
 // No claim says what a view draws or what's saved, so a tracker that has every state is pasted into
 // the page and read back from the screen. The answers were worked out by hand.
-import test_tabs { BrowserTab, css }
-import ./steps { open_with, paste_issues, ranking_on }
+import test_tabs
+import ./steps { leads_on, open_with, paste_issues, ranking_on }
 
 with test_tabs
 
@@ -37,14 +37,10 @@ const tangle = """
   #9 Parser
   """
 
-fn leads_on(tab: BrowserTab) -> List<Text> {
-  tab.texts(css(".leads small")).map(lead => Text(lead.cut(' ').0))
-}
-
 test "a report leads through strays and circles of duplicates, but not through a dropped issue" {
   tab = open_with(tangle)
   expect ranking_on(tab) == ["#9: 5", "#10: 5", "#11: 1"]
-  expect tab.is_visible("3 tasks have no open blocker, with 6 people waiting in all.")
+  expect tab.is_visible("3 tasks are free, with 6 people waiting in all.")
   expect leads_on(tab) == ["#9", "#10"]
 }
 

@@ -1,0 +1,77 @@
+// Sorts the ready tasks by who has them: me, nobody, or somebody else.
+import ./board { Board }
+import ./ranking { Demand }
+import ./tracker { Details, Id, Person }
+
+pub type Standing = yours | free | taken
+
+// That's for a survivor. Of all that its duplicates have, only my mark counts.
+pub fn standing(board: Board, id: Id) -> Standing {
+  spec issue = board.tracker.issues.get(id)
+
+  claim (result == :yours) == board.is_mine(id)
+  claim (result == :taken)
+    == (not board.is_mine(id)
+      and issue is some(own)
+      and (own.details.assignees.size > 0 or own.details.is_pull_request))
+
+  if board.is_mine(id) { return :yours }
+  if has_holder(details_of(board, id)) { :taken } else { :free }
+}
+
+pub fn details_of(board: Board, id: Id) -> Details {
+  board.tracker.issues.get(id)?.details else Details {}
+}
+
+// Somebody has a pull request, even if its text doesn't say who.
+pub fn has_holder(details: Details) -> Bool {
+  details.is_pull_request or not details.assignees.is_empty()
+}
+
+pub fn holders(details: Details) -> List<Person> {
+  claim every person: Person {
+    result.has(person)
+      == (details.assignees.has(person) or (details.is_pull_request and details.author == person))
+  }
+
+  var people = copy details.assignees
+  if details.is_pull_request and details.author is some(author) and not people.has(author) {
+    people.push(author)
+  }
+
+  people
+}
+
+pub data Offers { yours: List<Demand>, free: List<Demand>, taken: List<Demand> }
+
+// Each list keeps the order of `tasks`.
+pub fn sort_out(board: Board, tasks: [Demand]) -> Offers {
+  claim result.yours == tasks.filter(task => standing(board, task.id) == :yours)
+  claim result.free == tasks.filter(task => standing(board, task.id) == :free)
+  claim result.taken == tasks.filter(task => standing(board, task.id) == :taken)
+
+  Offers {
+    yours: tasks.filter(task => standing(board, task.id) == :yours),
+    free: tasks.filter(task => standing(board, task.id) == :free),
+    taken: tasks.filter(task => standing(board, task.id) == :taken),
+  }
+}
+
+// Returns my tasks that aren't ready any more, and aren't over either.
+pub fn stalled(board: Board) -> List<Demand> {
+  claim every id: Id {
+    (any task in result { task.id == id })
+      == (board.status(id) is :blocked | :missing | :stray
+        and any marked in board.tracker.mine { board.survivor(marked) == id })
+  }
+
+  var tasks = List<Demand>()
+  for id in Set.of(board.tracker.mine.map(marked => board.survivor(marked))) {
+    if board.status(id) is :blocked | :missing | :stray {
+      tasks.push(ranking.demand_for(board, id))
+    }
+  }
+
+  ranking.put_in_order(edit tasks)
+  tasks
+}

@@ -1,0 +1,188 @@
+// Reads back whose each ready task is. The answers were worked out by hand.
+import test_tabs { BrowserTab, css }
+import ./steps { edit_text, lists_on, open_with, paste_issues, pick }
+
+with test_tabs
+
+const five_issues = """
+  #1 Crash
+  Opened by @ana
+  Supporters: bo, cy
+  Blocked by #2, #3 and #4
+  ---
+  #2 Parser
+  Opened by @di
+  Assignees: @maya
+  Labels: core
+  ---
+  #3 Lexer
+  Opened by @bo
+  Labels: Good First Issue, core
+  ---
+  #4 Events
+  Opened by @ed
+  Labels: needs design
+  ---
+  #5 Typo
+  Opened by @flo
+  Labels: good first issue
+  """
+
+const at_first = " | #4: 4, #3: 3, #5: 1 | #2: 4"
+
+fn press_on(tab: BrowserTab, number: Int, button: Str) {
+  tab.visit("/?issue={number}")
+  tab.click(button)
+}
+
+fn total_on(tab: BrowserTab) -> Text {
+  tab.texts(css("[aria-labelledby=start-today] .total")).join("")
+}
+
+fn notes_on(tab: BrowserTab) -> List<Text> { tab.texts(css(".task .note")) }
+
+test "an assigned task is listed apart, and its people are left out of the total" {
+  tab = open_with(five_issues)
+  expect tab.texts(css("aside h2")) == ["Yours", "Start today", "Already taken"]
+  expect lists_on(tab) == at_first and notes_on(tab) == ["Taken by maya"]
+  expect total_on(tab) == "3 tasks are free, with 5 people waiting in all."
+}
+
+test "my task stays mine through a paste, a reload and a blocker, until it's finished" {
+  set_time_limit(120s)
+  tab = open_with(five_issues)
+  press_on(tab, 3, "I'll take this")
+  expect lists_on(tab) == "#3: 3 | #4: 4, #5: 1 | #2: 4"
+  paste_issues(tab, five_issues)
+  tab.reload()
+  expect lists_on(tab) == "#3: 3 | #4: 4, #5: 1 | #2: 4"
+  expect total_on(tab) == "2 tasks are free, with 5 people waiting in all."
+
+  paste_issues(tab, "#3 Lexer\nOpened by @bo\nBlocked by #5")
+  expect lists_on(tab) == "#3: 3 | #5: 4, #4: 4 | #2: 4"
+  expect notes_on(tab) == ["Blocked by #5", "Taken by maya"]
+  press_on(tab, 5, "Mark finished")
+  expect lists_on(tab) == "#3: 3 | #4: 4 | #2: 4" and notes_on(tab) == ["Taken by maya"]
+  press_on(tab, 3, "Mark finished")
+  expect lists_on(tab) == " | #4: 4 | #2: 4"
+  press_on(tab, 3, "Reopen")
+  expect lists_on(tab) == "#3: 3 | #4: 4 | #2: 4"
+}
+
+test "my tasks that aren't ready come below the ready ones, and each says why" {
+  set_time_limit(120s)
+  tab = open_with("#1 A\n#2 B\n#3 C\n#4 D\n#5 E")
+  for number in 1..=5 { press_on(tab, number, "I'll take this") }
+  paste_issues(
+    tab,
+    "#1 A\nSupporters: ana\nNeeds #6, #7, #8, #10 and #11\n#2 B\nDuplicate of #9\n#3 C\nClosed as duplicate\n#4 D\nNot planned",
+  )
+  expect lists_on(tab) == "#5: 0, #1: 1, #3: 0, #9: 0 |  | "
+  expect notes_on(tab) == [
+    "Blocked by #6, #7, #8 and 2 more",
+    "It's a duplicate, but no issue survives it",
+    "It hasn't been pasted",
+  ]
+
+  for number in [1, 3, 9] { press_on(tab, number, "Give it up") }
+  expect lists_on(tab) == "#5: 0 |  | "
+}
+
+test "a duplicate passes on my mark, but not its assignees" {
+  set_time_limit(120s)
+  tab = open_with(five_issues)
+  tab.visit("/?issue=2")
+  pick(tab, "Duplicate of…", "5")
+  expect lists_on(tab) == " | #5: 5, #4: 4, #3: 3 | "
+  tab.click("Undo")
+  expect lists_on(tab) == at_first
+
+  press_on(tab, 3, "I'll take this")
+  pick(tab, "Duplicate of…", "2")
+  expect lists_on(tab) == "#2: 4 | #4: 4, #5: 1 | " and notes_on(tab) == ["maya has it too"]
+  tab.click("Not a duplicate")
+  expect lists_on(tab) == "#3: 3 | #4: 4, #5: 1 | #2: 4"
+}
+
+test "pasting again frees a task, and a pull request blocks what it resolves" {
+  set_time_limit(120s)
+  tab = open_with(five_issues)
+  paste_issues(tab, "#2 Parser\nOpened by @di\nAssignees: @maya\nAssignees: none")
+  expect lists_on(tab) == " | #2: 4, #4: 4, #3: 3, #5: 1 | "
+  expect total_on(tab) == "4 tasks are free, with 6 people waiting in all."
+  tab.click("Undo")
+  expect lists_on(tab) == at_first
+
+  paste_issues(tab, "#6 Mend the typo\nOpened by @pat\nType: pull request\nResolve #5")
+  expect lists_on(tab) == " | #4: 4, #3: 3 | #2: 4, #6: 2"
+  expect notes_on(tab) == ["Taken by maya", "Taken by pat"]
+  tab.visit("/?issue=5")
+  expect tab.texts(css(".pill")) == ["Blocked"]
+}
+
+const crash = `"number": 1, "title": "Crash", "state": "OPEN", "author": {"login": "ana"}`
+
+fn ninth(kind: Str, state: Str, posts: Str) -> Text {
+  """
+    \{"number": 9, "title": "Mend", "state": "{state}", "author": \{"login": "pat"},
+     "url": "https://github.com/ink/well/{kind}/9", {posts}}
+    """
+}
+
+const fix = `"body": "Fix #1"`
+
+test "a pull request in JSON is its author's, and holds up what it fixes until it's closed" {
+  set_time_limit(120s)
+  tab = open_with("[\{{crash}}, {ninth("pull", "OPEN", fix)}]")
+  expect lists_on(tab) == " |  | #9: 2" and notes_on(tab) == ["Taken by pat"]
+  expect total_on(tab) == "Nothing is free."
+  for (again, lists) in [
+    (ninth("pull", "CLOSED", fix), " | #1: 1 | "),
+    (ninth("issues", "OPEN", fix), " | #1: 1, #9: 1 | "),
+    (ninth("pull", "OPEN", "\"comments\": [\{{fix}}]"), " | #1: 1 | #9: 1"),
+  ] {
+    tab.reload()  // Otherwise the toasts pile up over the dialog's button.
+    paste_issues(tab, again)
+    expect lists_on(tab) == lists
+  }
+}
+
+const talked_about = `
+  "labels": [{"name": "status: closed"}, {"name": "blocked by #2"}, {"name": "ui, mobile"}],
+  "comments": [{"author": {"login": "bo"}, "body": "I'm working on this\nAssignees: @bo\nLabels: easy"}]
+  `
+
+test "in JSON a comment assigns nobody and a label is only a label, even after an edit" {
+  set_time_limit(120s)
+  labels: List<Text> = ["status: closed", "blocked by #2", "ui, mobile"]
+  tab = open_with("\{{crash}, {talked_about}, \"assignees\": []}")
+  expect lists_on(tab) == " | #1: 1 | " and tab.texts(css("article .tag")) == labels
+
+  edit_text(tab, "#1")
+  tab.type("Issue text", tab.value("Issue text").replace("#1 Crash", "#1 Crash again"))
+  tab.click("Save")
+  expect tab.texts(css("h1")) == ["Crash again"]
+  expect lists_on(tab) == " | #1: 1 | " and tab.texts(css("article .tag")) == labels
+
+  paste_issues(tab, "\{{crash}, {talked_about}, \"assignees\": [\{\"login\": \"maya\"}]}")
+  expect lists_on(tab) == " |  | #1: 1"
+}
+
+test "my mark outlasts choosing the project" {
+  tab = open_with("ink/well#1 Crash\nOpened by @ana")
+  tab.click("I'll take this")
+  tab.click("Paste issues")
+  tab.type("Issue texts", "ink/well#2 Parser\nOpened by @bo")
+  tab.type(css("select"), "ink/well")
+  tab.click("Add 1 issue")
+  expect lists_on(tab) == "#1: 1 | #2: 1 | "
+  press_on(tab, 1, "Give it up")
+  expect lists_on(tab) == " | #1: 1, #2: 1 | "
+}
+
+test "a pull request is taken even if nobody is named, and names each of its people once" {
+  tab = open_with("#1 A\nType: pull request\n#2 B\nOpened by @pat\nType: PR\nAssignees: @bo, @Pat")
+  expect notes_on(tab) == ["Taken by bo and pat", "Taken by somebody"]
+  press_on(tab, 2, "I'll take this")
+  expect notes_on(tab) == ["bo and pat have it too", "Taken by somebody"]
+}
