@@ -89,7 +89,6 @@ section > h2 { margin: 0; scroll-margin-top: calc(var(--top-height) + 1rem); }
 /* An issue's status sets the colors of whatever stands for it. */
 
 [data-status] { --ink: var(--muted-foreground); --tint: var(--muted); }
-[data-status="ready"] { --ink: var(--ready); --tint: var(--ready-tint); }
 [data-status="blocked"] { --ink: var(--blocked); --tint: var(--blocked-tint); }
 [data-status="duplicate"], [data-status="stray"] { --ink: var(--duplicate); --tint: var(--duplicate-tint); }
 

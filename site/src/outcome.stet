@@ -1,6 +1,7 @@
 // Puts into words what a change has done, including what it did further up the chains.
 import ./rules/board { Board }
 import ./rules/changes { Change }
+import ./rules/offers
 import ./rules/tracker { Id }
 
 const most_named = 4
@@ -21,9 +22,15 @@ pub fn describe(change: Change, before: Board, after: Board) -> Text {
     after.survivor(id) == id and after.status(id) == :ready and before.status(id) == :blocked
   })
 
-  if freed.is_empty() { return done }
-  if freed.size > most_named { return "{done} {freed.size} issues can start now." }
-  "{done} {freed.join(", ")} can start now."
+  taken = freed.filter(id => offers.standing(after, id) == :taken)
+  others = freed.filter(id => offers.standing(after, id) != :taken)
+  verb = if taken.size == 1 { "is" } else { "are" }
+  "{done}{sentence(others, "can start now")}{sentence(taken, "{verb} unblocked, but taken")}"
+}
+
+fn sentence(ids: [Id], news: Str) -> Text {
+  if ids.is_empty() { return "" }
+  if ids.size > most_named { " {ids.size} issues {news}." } else { " {ids.join(", ")} {news}." }
 }
 
 fn describe_folding(id: Id, before: Board, after: Board) -> Text {

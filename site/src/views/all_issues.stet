@@ -7,7 +7,7 @@ import ../rules/ranking
 import ../rules/tracing
 import ../rules/tracker { Id }
 import ../workspace
-import ./parts { IssueName, status_label }
+import ./parts { IssueName, StatusPill, status_label }
 
 // `duplicates` has their numbers and titles, so that a search for one finds its survivor.
 pub data Row { id: Id, title: Text, status: Text, people: Int, blockers: Int, duplicates: Text }
@@ -30,7 +30,7 @@ fn rows_of(board: Board) -> List<Row> {
   duplicates.map((id, folded) => Row {
     id,
     title: parts.title_of(board, id),
-    status: status_label(board.status(id)),
+    status: status_label(board, id),
     people: if board.is_over(id) { 0 } else { ranking.demand_for(board, id).people.size },
     blockers: if board.is_over(id) { 0 } else { tracing.open_blockers(board, id).size },
     duplicates: folded.join(" · "),
@@ -68,9 +68,7 @@ pub view AllIssues() {
             <small class="duplicates">"Folded in: {row.duplicates}"</small>
           }
         }
-        "status" => <span class="pill" data-status={workspace.board.status(row.id)}>
-          {row.status}
-        </span>
+        "status" => <StatusPill id={row.id}/>
         else => "{@table.cell_text(row, field)}"
       }
     }

@@ -9,7 +9,7 @@ test "the table has a row for each survivor, with the most awaited first" {
   )
   tab.click("All issues")
   expect tab.texts(css("tbody td")).chunks(4).map(row => row.join(" | ")) == [
-    "#3 Parser | Ready | 3 | 0",
+    "#3 Parser | Free | 3 | 0",
     "#2 Sync Folded in: #1 Crash | Blocked | 2 | 2",
     "#4 Lexer | Finished | 0 | 0",
   ]

@@ -1,6 +1,6 @@
 // Reads back whose each ready task is. The answers were worked out by hand.
 import test_tabs { BrowserTab, css }
-import ./steps { edit_text, lists_on, open_with, paste_issues, pick }
+import ./steps { answer_on, edit_text, leads_on, lists_on, open_with, paste_issues, pick }
 
 with test_tabs
 
@@ -185,4 +185,70 @@ test "a pull request is taken even if nobody is named, and names each of its peo
   expect notes_on(tab) == ["Taken by bo and pat", "Taken by somebody"]
   press_on(tab, 2, "I'll take this")
   expect notes_on(tab) == ["bo and pat have it too", "Taken by somebody"]
+}
+
+test "an issue's page leads to yours, the free and then the taken, and counts them apart" {
+  set_time_limit(120s)
+  tab = open_with(five_issues)
+  expect leads_on(tab) == ["#4", "#3", "#2"]
+  expect answer_on(tab)
+    == "This waits on 3 open issues. Underneath, 2 tasks can start today and 1 is taken."
+
+  press_on(tab, 3, "I'll take this")
+  tab.visit("/?issue=1")
+  expect tab.texts(css(".leads small")) == [
+    "#3 · 3 people waiting · Yours",
+    "#4 · 4 people waiting",
+    "#2 · 4 people waiting · Taken by maya",
+  ]
+  expect answer_on(tab)
+    == "This waits on 3 open issues. Underneath, 1 task is yours, 1 can start today and 1 is taken."
+
+  for number in [3, 4] { press_on(tab, number, "Mark finished") }
+  tab.visit("/?issue=1")
+  expect tab.texts(css(".pill")) == ["Blocked"] and leads_on(tab) == ["#2"]
+  expect answer_on(tab)
+    == "This waits on 1 open issue. Underneath, 1 task is taken. Nothing underneath is free."
+}
+
+test "a task's page says who has it" {
+  tab = open_with(five_issues)
+  tab.visit("/?issue=2")
+  expect answer_on(tab) == "This has no open blocker, but is taken by maya."
+  tab.click("I'll take this")
+  expect answer_on(tab) == "This has no open blocker. It's yours. maya has it too."
+  paste_issues(tab, "#2 Parser\nBlocked by #9")
+  expect answer_on(tab) == "This waits on 1 open issue. It's yours. Nothing underneath is free."
+}
+
+test "the map and the table tell the three apart" {
+  tab = open_with(five_issues)
+  press_on(tab, 3, "I'll take this")
+  expect tab.texts(css(".pill")) == ["Yours"]
+  tab.visit("/?issue=1")
+  expect tab.texts(css(".node .state")) == ["Blocked", "Taken", "Yours", "Free"]
+  expect ["yours", "free", "taken"].map(
+    it => tab.texts(css(".node[data-standing={it}] .id")).join("")
+  ) == ["#3", "#4", "#2"]
+
+  tab.click("All issues")
+  expect tab.texts(css("tbody td")).chunks(4).map(row => "{row[0]}: {row[1]}").sorted() == [
+    "#1 Crash: Blocked", "#2 Parser: Taken", "#3 Lexer: Yours", "#4 Events: Free", "#5 Typo: Free",
+  ]
+}
+
+test "finishing a blocker doesn't offer a task that's taken" {
+  tab = open_with("#1 Crash\nBlocks #2 and #3\n#2 Parser\nAssignee: @maya\n#3 Lexer")
+  tab.click("Mark finished")
+  expect tab.is_visible("#1 is finished. #3 can start now. #2 is unblocked, but taken.")
+}
+
+test "a page with many tasks underneath leads to the free ones before the taken" {
+  tasks = List.filled_by(
+    7,
+    at => "#{at + 2} Task\nBlocks #1\nAssignee: {if at < 3 { "@bo" } else { "none" }}",
+  )
+  tab = open_with("#1 Crash\n{tasks.join("\n")}")
+  expect leads_on(tab) == ["#5", "#6", "#7", "#8", "#2", "#3"]
+  expect tab.is_visible("These are the first 6: yours, then the free, and then the taken.")
 }

@@ -33,7 +33,7 @@ figcaption { color: var(--muted-foreground); font-size: 0.8rem; }
   text-decoration: none;
 }
 
-.node[data-status="ready"] { --edge: var(--ready); background: var(--ready-tint); }
+.node[data-standing] { --edge: var(--ink); background: var(--tint); }
 .node[data-status="missing"] { border-style: dashed; }
 .node:hover { --edge: var(--ink); }
 .node[aria-current] { --edge: var(--foreground); outline: 1px solid var(--foreground); }

@@ -46,6 +46,7 @@ view IssueCard(card: Card, is_focus: Bool) {
     class.folded={not card.duplicates.is_empty()}
     class.over={card.status is :finished | :dropped}
     data-status={card.status}
+    data-standing={parts.shown_standing(workspace.board, card.id)}
     aria-current={if is_focus { "true" }}
     href={address_of(card.id)}
     draggable="false"
@@ -56,10 +57,10 @@ view IssueCard(card: Card, is_focus: Bool) {
     style.height="{layout.box_height / units_per_em}em"
   >
     <span class="head">
-      <StatusIcon status={card.status}/>
+      <StatusIcon id={card.id}/>
       <span class="id">{card.id}</span>
       <span class="state" class.sr-only={card.status is :blocked | :missing | :stray}>
-        {status_label(card.status)}
+        {status_label(workspace.board, card.id)}
       </span>
       if not card.duplicates.is_empty() {
         <span class="duplicates" data-tip="Folded in: {card.duplicates.join(", ")}">

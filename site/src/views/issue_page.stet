@@ -6,20 +6,19 @@ import ./issue_actions { IssueActions }
 import ./issue_map { IssueMap }
 import ./issue_text { IssueText }
 import ./relations { Relations }
-import ./parts { DetailTags, status_label, title_of }
+import ./parts { DetailTags, StatusPill, title_of }
 import ./verdict { Verdict }
 import ./waiting { Waiting }
 
 pub view IssuePage(id: Id) {
   live survivor = workspace.board.survivor(id)
-  live status = workspace.board.status(id)
 
   <title>"{id} {title_of(workspace.board, id)} · What is really blocking this"</title>
   <article>
     <header>
       <p class="kicker">
         if @survivor == id {
-          <span class="pill" data-status={@status}>{status_label(@status)}</span>
+          <StatusPill id={id}/>
         } else {
           <span class="pill" data-status="duplicate">"Duplicate"</span>
         }

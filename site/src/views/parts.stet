@@ -3,7 +3,7 @@ import avatar { Avatar }
 import icons { Icon }
 import ../navigation { address_of }
 import ../rules/board { Board, Status }
-import ../rules/offers
+import ../rules/offers { Standing }
 import ../rules/tracker { Details, Id, Person }
 import ../workspace
 
@@ -13,18 +13,44 @@ pub fn title_of(board: Board, id: Id) -> Text {
   board.tracker.issues.get(id)?.title else "Not pasted yet"
 }
 
-pub table status_label(status: Status) -> Str {
-  :ready    => "Ready"
-  :blocked  => "Blocked"
-  :finished => "Finished"
-  :dropped  => "Not planned"
-  :missing  => "Not pasted"
-  :stray    => "Stray duplicate"
+// Only a ready task is shown as yours, free or taken.
+pub fn shown_standing(board: Board, id: Id) -> Standing? {
+  if board.status(id) == :ready { offers.standing(board, id) } else { none }
 }
 
-pub view StatusIcon(status: Status) {
-  <span class="status-icon" data-status={status}>
-    match status {
+pub fn status_label(board: Board, id: Id) -> Str {
+  label_for(board.status(id), offers.standing(board, id))
+}
+
+table label_for(status: Status, standing: Standing) -> Str {
+  :ready    | :yours => "Yours"
+  :ready    | :free  => "Free"
+  :ready    | :taken => "Taken"
+  :blocked  | _      => "Blocked"
+  :finished | _      => "Finished"
+  :dropped  | _      => "Not planned"
+  :missing  | _      => "Not pasted"
+  :stray    | _      => "Stray duplicate"
+}
+
+pub view StatusPill(id: Id) {
+  <span
+    class="pill"
+    data-status={workspace.board.status(id)}
+    data-standing={shown_standing(workspace.board, id)}
+  >
+    {status_label(workspace.board, id)}
+  </span>
+}
+
+pub view StatusIcon(id: Id) {
+  live status = workspace.board.status(id)
+  live standing = shown_standing(workspace.board, id)
+
+  <span class="status-icon" data-status={@status} data-standing={@standing}>
+    match @status {
+      :ready if @standing == Standing.yours => <Icon name={icons.flag}/>
+      :ready if @standing == Standing.taken => <Icon name={icons.user_check}/>
       :ready => <Icon name={icons.circle_play}/>
       :blocked => <Icon name={icons.circle_pause}/>
       :finished => <Icon name={icons.circle_check}/>
@@ -52,7 +78,7 @@ pub view Numbers(ids: [Id]) {
 
 pub view IssueName(id: Id) {
   if workspace.board.survivor(id) == id {
-    <StatusIcon status={workspace.board.status(id)}/>
+    <StatusIcon id={id}/>
   } else {
     <span class="status-icon" data-status="duplicate"><Icon name={icons.layers_2}/></span>
   }

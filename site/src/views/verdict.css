@@ -1,7 +1,7 @@
 .verdict { display: grid; gap: 0.85rem; }
 .verdict p { margin: 0; }
 .answer { font-size: 1.15rem; line-height: 1.5; }
-.answer :global(strong) { color: var(--ready); }
+.answer :global(strong) { color: var(--ink); }
 
 .leads {
   display: grid;
@@ -22,12 +22,12 @@
   padding: 0.55rem 0.85rem;
   border: 1px solid transparent;
   border-radius: var(--radius);
-  background: var(--ready-tint);
+  background: var(--tint);
   color: inherit;
   text-decoration: none;
   overflow-wrap: anywhere;
 }
 
-.leads a:hover { border-color: var(--ready); }
-.leads small { grid-column: 1; color: var(--ready); }
-.leads :global(svg) { grid-area: 1 / 2 / 3; color: var(--ready); }
+.leads a:hover { border-color: var(--ink); }
+.leads small { grid-column: 1; color: var(--ink); }
+.leads :global(svg) { grid-area: 1 / 2 / 3; color: var(--ink); }
