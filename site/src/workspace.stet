@@ -5,8 +5,9 @@ import extra/undo
 import ./reading/paste { Paste }
 import ./rules/board { Board }
 import ./rules/changes { Change }
+import ./rules/narrowing { Choice, Setting }
 import ./rules/ranking
-import ./rules/tracker { Tracker }
+import ./rules/tracker { Label, Tracker }
 
 data Saved { tracker: Tracker, is_example: Bool = false }
 Saved is Json
@@ -25,6 +26,10 @@ var history = undo.History<Saved>.new(max_steps: 30)
 // Undoing past another tab's change would erase it.
 live store = storage.slot("tracker", example(), on.outside_change: @history.clear())
 
+// The labels are saved apart, since choosing one isn't a step for Undo to take back.
+live chosen_labels = storage.slot("labels", Choice {})
+
+pub live choice = @chosen_labels.value
 pub live is_example = @store.value.is_example
 pub live board = Board(@store.value.tracker)
 pub live tasks = ranking.rank(@board)
@@ -71,6 +76,12 @@ fn replace_with(saved: Saved) {
   @history.record(@store.value)
   @store.set(saved)
 }
+
+pub fn set_labels(setting: Setting, labels: [Label]) {
+  @chosen_labels.change(choice => choice.set(setting, labels))
+}
+
+pub fn clear_labels() { @chosen_labels.set(Choice {}) }
 
 pub fn undo_step() {
   var saved = copy @store.value

@@ -2,10 +2,11 @@
 import ./board { Board }
 import ./changes { Change }
 import ./model { Offer }
+import ./narrowing { Choice }
 import ./offers
 import ./ranking
 import ./tracing
-import ./tracker { Details, Id, Issue, Link, State, Tracker }
+import ./tracker { Details, Id, Issue, Label, Link, State, Tracker }
 
 // There are few issues and names, so that chains, circles, ties and shared supporters are common.
 // As text, the numbers would sort in another order, and two projects have a #9.
@@ -92,6 +93,40 @@ test "any tracker is ranked and traced as the model says" (first: [Draft; 6], mo
     changes.put(edit tracker, draft.number.id, draft.issue(), draft.links())
     expect_agreement(tracker, tracker)
   }
+}
+
+type Tag = bug | core | docs
+
+fn labels_of(tags: [Tag?]) -> List<Label> { tags.filter_map(tag => tag).map(tag => Text(tag.name)) }
+
+test "labels narrow the free and the taken as the model says, and the rest are counted" (
+  drafts: [(Draft, [Tag?; 2]); 8],
+  marked: Number,
+  only: [Tag?; 2],
+  without: [Tag?; 1],
+) {
+  var tracker = Tracker { mine: [marked.id] }, choice = Choice {}
+  for (draft, tags) in drafts {
+    var issue = draft.issue()
+    issue.details.labels = labels_of(tags)
+    changes.put(
+      edit tracker,
+      draft.number.id,
+      issue,
+      draft.links().filter(link => link.blocker == draft.number.id),
+    )
+  }
+
+  choice.set(:only, labels_of(only))
+  choice.set(:without, labels_of(without))
+  wanted = labels_of(only).filter(label => not labels_of(without).has(label))
+  shown = tracker.issues.keys().filter(id => model.shows(tracker, id, wanted, labels_of(without)))
+
+  lists = offers.sort_out(Board(tracker), ranking.rank(Board(tracker)), choice)
+  expect lists.yours.map(task => task.id) == model.yours(tracker)
+  expect lists.free.map(task => task.id) == model.free(tracker).filter(id => shown.has(id))
+  expect lists.taken.map(task => task.id) == model.taken(tracker).filter(id => shown.has(id))
+  expect lists.hidden == (model.free(tracker) + model.taken(tracker)).count(id => not shown.has(id))
 }
 
 type Step =

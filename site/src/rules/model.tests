@@ -1,7 +1,7 @@
 // A slow and plain account of the rules in README.md. It shares only types with the real code.
 import ./board { Status }
 import ./changes { Change }
-import ./tracker { Id, Issue, Link, Person, State, Tracker }
+import ./tracker { Id, Issue, Label, Link, Person, State, Tracker }
 
 // A row of the ranking. `held_up` counts the other issues that wait on it.
 pub data Offer { id: Id, people: List<Person>, held_up: Int }
@@ -90,6 +90,12 @@ pub fn taken(tracker: Tracker) -> List<Id> {
 pub fn free(tracker: Tracker) -> List<Id> {
   others = yours(tracker) + taken(tracker)
   ranking(tracker).map(row => row.id).filter(id => not others.has(id))
+}
+
+pub fn shows(tracker: Tracker, id: Id, only: [Label], without: [Label]) -> Bool {
+  labels = tracker.issues[id].details.labels
+  not without.any(label => labels.has(label))
+    and (only.is_empty() or only.any(label => labels.has(label)))
 }
 
 pub fn stalled(tracker: Tracker) -> List<Id> {

@@ -1,5 +1,6 @@
 // Sorts the ready tasks by who has them: me, nobody, or somebody else.
 import ./board { Board }
+import ./narrowing { Choice }
 import ./ranking { Demand }
 import ./tracker { Details, Id, Person }
 
@@ -42,19 +43,39 @@ pub fn holders(details: Details) -> List<Person> {
   people
 }
 
-pub data Offers { yours: List<Demand>, free: List<Demand>, taken: List<Demand> }
+// `hidden` counts the tasks that the labels keep out of the lists.
+pub data Offers { yours: List<Demand>, free: List<Demand>, taken: List<Demand>, hidden: Int }
 
-// Each list keeps the order of `tasks`.
-pub fn sort_out(board: Board, tasks: [Demand]) -> Offers {
+// Each list keeps the order of `tasks`. The labels never hide one of mine.
+pub fn sort_out(board: Board, tasks: [Demand], choice: Choice = Choice {}) -> Offers {
   claim result.yours == tasks.filter(task => standing(board, task.id) == :yours)
-  claim result.free == tasks.filter(task => standing(board, task.id) == :free)
-  claim result.taken == tasks.filter(task => standing(board, task.id) == :taken)
+  claim result.free == tasks.filter(
+    task => standing(board, task.id) == :free and is_admitted(board, task.id, choice)
+  )
+  claim result.taken == tasks.filter(
+    task => standing(board, task.id) == :taken and is_admitted(board, task.id, choice)
+  )
+  claim result.hidden == tasks.count(
+    task => standing(board, task.id) != :yours and not is_admitted(board, task.id, choice)
+  )
+  claim result.yours.size + result.free.size + result.taken.size + result.hidden == tasks.size
 
-  Offers {
-    yours: tasks.filter(task => standing(board, task.id) == :yours),
-    free: tasks.filter(task => standing(board, task.id) == :free),
-    taken: tasks.filter(task => standing(board, task.id) == :taken),
+  var lists = Offers { yours: [], free: [], taken: [], hidden: 0 }
+  for task in tasks {
+    match standing(board, task.id) {
+      :yours => lists.yours.push(task)
+      _ if not choice.admits(details_of(board, task.id).labels) => lists.hidden += 1
+      :free => lists.free.push(task)
+      :taken => lists.taken.push(task)
+    }
   }
+
+  lists
+}
+
+// A survivor goes by its own labels, and not by those of its duplicates.
+spec fn is_admitted(board: Board, id: Id, choice: Choice) -> Bool {
+  choice.admits(if board.tracker.issues.get(id) is some(issue) { issue.details.labels } else { [] })
 }
 
 // Returns my tasks that aren't ready any more, and aren't over either.

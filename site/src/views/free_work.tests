@@ -1,43 +1,11 @@
 // Reads back whose each ready task is. The answers were worked out by hand.
 import test_tabs { BrowserTab, css }
-import ./steps { answer_on, edit_text, leads_on, lists_on, open_with, paste_issues, pick }
+import ./steps {
+  answer_on, at_first, edit_text, five_issues, leads_on, lists_on, open_with, paste_issues, pick,
+  press_on, total_on,
+}
 
 with test_tabs
-
-const five_issues = """
-  #1 Crash
-  Opened by @ana
-  Supporters: bo, cy
-  Blocked by #2, #3 and #4
-  ---
-  #2 Parser
-  Opened by @di
-  Assignees: @maya
-  Labels: core
-  ---
-  #3 Lexer
-  Opened by @bo
-  Labels: Good First Issue, core
-  ---
-  #4 Events
-  Opened by @ed
-  Labels: needs design
-  ---
-  #5 Typo
-  Opened by @flo
-  Labels: good first issue
-  """
-
-const at_first = " | #4: 4, #3: 3, #5: 1 | #2: 4"
-
-fn press_on(tab: BrowserTab, number: Int, button: Str) {
-  tab.visit("/?issue={number}")
-  tab.click(button)
-}
-
-fn total_on(tab: BrowserTab) -> Text {
-  tab.texts(css("[aria-labelledby=start-today] .total")).join("")
-}
 
 fn notes_on(tab: BrowserTab) -> List<Text> { tab.texts(css(".task .note")) }
 

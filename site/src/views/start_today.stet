@@ -6,16 +6,19 @@ import ../rules/ranking { Demand }
 import ../rules/tracing
 import ../rules/tracker { Id }
 import ../workspace
+import ./label_choice { LabelChoice }
 import ./parts { Faces, people_count, title_of }
 
 const page_size = 12
 const most_blockers_named = 3
 
 pub view StartToday() {
-  live lists = offers.sort_out(workspace.board, workspace.tasks)
+  live lists = offers.sort_out(workspace.board, workspace.tasks, workspace.choice)
   live yours = @lists.yours + offers.stalled(workspace.board)
   live people = ranking.supporters_of(workspace.board, @lists.free.flat_map(task => task.issues))
+  live narrowed = if @lists.hidden > 0 { " that fits the labels" } else { "" }
 
+  <LabelChoice hidden={@lists.hidden}/>
   <section aria-labelledby="yours">
     <h2 id="yours">"Yours"</h2>
     if @yours.is_empty() {
@@ -27,7 +30,11 @@ pub view StartToday() {
     <h2 id="start-today">"Start today"</h2>
     if @lists.free.is_empty() {
       <p class="total">
-        if workspace.tasks.is_empty() { "Nothing can start today." } else { "Nothing is free." }
+        if workspace.tasks.is_empty() {
+          "Nothing can start today."
+        } else {
+          "Nothing{@narrowed} is free."
+        }
       </p>
     } else {
       <p class="total">
@@ -38,7 +45,7 @@ pub view StartToday() {
   </section>
   <section aria-labelledby="already-taken">
     <h2 id="already-taken">"Already taken"</h2>
-    if @lists.taken.is_empty() { <p class="total">"Nothing is taken."</p> }
+    if @lists.taken.is_empty() { <p class="total">"Nothing{@narrowed} is taken."</p> }
     <Tasks tasks={@lists.taken} standing={:taken}/>
   </section>
 }

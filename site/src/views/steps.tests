@@ -50,3 +50,38 @@ pub fn edit_text(tab: BrowserTab, id: Str) {
   tab.click("More for {id}")
   tab.click("Edit the text")
 }
+
+pub const five_issues = """
+  #1 Crash
+  Opened by @ana
+  Supporters: bo, cy
+  Blocked by #2, #3 and #4
+  ---
+  #2 Parser
+  Opened by @di
+  Assignees: @maya
+  Labels: core
+  ---
+  #3 Lexer
+  Opened by @bo
+  Labels: Good First Issue, core
+  ---
+  #4 Events
+  Opened by @ed
+  Labels: needs design
+  ---
+  #5 Typo
+  Opened by @flo
+  Labels: good first issue
+  """
+
+pub const at_first = " | #4: 4, #3: 3, #5: 1 | #2: 4"
+
+pub fn press_on(tab: BrowserTab, number: Int, button: Str) {
+  tab.visit("/?issue={number}")
+  tab.click(button)
+}
+
+pub fn total_on(tab: BrowserTab) -> Text {
+  tab.texts(css("[aria-labelledby=start-today] .total")).join("")
+}
