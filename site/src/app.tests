@@ -1,5 +1,5 @@
 import test_tabs { css, open_tab }
-import ./views/steps { answer_on, open_with, paste_issues, ranking_on }
+import ./views/steps { answer_on, lists_on, open_with, paste_issues, ranking_on }
 
 with test_tabs
 
@@ -9,14 +9,18 @@ with test_tabs
 test "the example's tasks are ranked by the different people behind them" {
   tab = open_tab("/")
   expect tab.texts(css(".task .about")) == [
-    "#240 · holds up 5 issues",
     "#277 · holds up 2 issues",
-    "#402 · holds up 2 issues",
+    "#240 · holds up 5 issues",
     "#444",
     "#390",
+    "#402 · holds up 2 issues",
+    "#451",
   ]
-  expect tab.texts(css(".task .count b")) == ["21", "16", "16", "5", "3"]
-  expect tab.is_visible("5 tasks are free, with 25 people waiting in all.")
+  expect lists_on(tab) == "#277: 16 | #240: 21, #444: 5, #390: 3 | #402: 16, #451: 4"
+  expect tab.texts(css(".task .note")) == ["Taken by ravi", "Taken by noor"]
+
+  // Beyond #240's 21, that's luca, theo and ines. Ravi only waits behind #402.
+  expect tab.is_visible("3 tasks are free, with 24 people waiting in all.")
 }
 
 test "a long ranking comes a dozen at a time" {
@@ -62,7 +66,7 @@ test "damaged saved data gives the example" {
   tab = open_tab("/")
   tab.store(:local, "tracker", `{"tracker": 5`)
   tab.reload()
-  expect ranking_on(tab).size == 5
+  expect ranking_on(tab).size == 6
 }
 
 test "clicking and typing at random never breaks the page" {

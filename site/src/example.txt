@@ -15,6 +15,7 @@ Closed · opened by @felix
 
 #311 Offline edits overwrite each other
 Open · opened by @mira
+Labels: bug, sync
 The last device to sync wins, and the other one's edits are thrown away.
 
 Blocked by:
@@ -31,11 +32,13 @@ Closed · opened by @mira
 
 #290 Three-way merge for notes
 Open · opened by @mira
+Labels: sync
 Blocked by #254 and #277.
 @oskar: +1
 
 #305 Show conflicting edits side by side
 Open · opened by @yuki
+Labels: ui, needs design
 This depends on #240, since the two sides have to line up.
 @amara: +1
 
@@ -47,7 +50,9 @@ The log is never compacted, so the download times out.
 
 #402 Compact the sync log
 Open · opened by @ravi
-Fixes #298. It only lacks a migration and a review.
+Type: pull request
+Labels: sync
+Fix #298. It only lacks a migration and a review.
 
 #254 Paragraphs lose their identity on save
 Closed · opened by @elif
@@ -55,6 +60,7 @@ Closed · opened by @elif
 
 #240 Stable ids for paragraphs
 Open · opened by @mira
+Labels: file format, needs design
 Each paragraph should keep one id through edits, moves and syncs.
 Blocked by #198.
 Blocks #356 and #371.
@@ -64,10 +70,12 @@ Closed · opened by @ravi
 
 #277 Fuzz tests for the sync engine
 Open · opened by @yuki
+Labels: sync, tests
 Replay random edits from two devices, and compare the results.
 
 #356 Link to a single paragraph
 Open · opened by @bea
+Labels: ui
 +1 from @priya, @leila, @marco, @elif and @chen
 
 #371 Comments in the margin
@@ -78,16 +86,24 @@ Is this a duplicate of #356?
 
 #444 Scrollbars are white in dark mode
 Open · opened by @luca
+Labels: bug, ui, good first issue
 +1 from @sasha, @zara, @theo and @hana
 
 #390 Search ignores accents
 Open · opened by @ines
+Labels: bug, good first issue
 @luca: +1
 @diego: Same here, with "café".
 @ravi: Fixed by #391. Could someone check?
 
 #391 Fold accents in the search index
 Merged · opened by @ravi
+
+#451 Shortcuts for headings
+Open · opened by @hana
+Assignees: @noor
+Labels: ui, good first issue
++1 from @theo, @bea and @marco
 
 #415 Tables are cut off in PDF exports
 Open · opened by @theo

@@ -14,8 +14,9 @@ Saved is Json
 
 const example_text: Str = embed "example.txt"
 
+// One task is already mine, so that the first screen has all three lists.
 fn example() -> Saved {
-  var tracker = Tracker {}
+  var tracker = Tracker { mine: ["#277"] }
   paste.read(example_text, "").add_to(edit tracker)
   Saved { tracker, is_example: true }
 }

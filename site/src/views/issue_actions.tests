@@ -35,11 +35,11 @@ test "finishing a task fades it and offers what it held up, and reopening takes 
   tab.click("Mark finished")
   expect tab.is_visible("#240 is finished. #305, #356, #371 can start now.")
   expect ranking_on(tab)
-    == ["#277: 16", "#402: 16", "#305: 16", "#356: 6", "#444: 5", "#371: 4", "#390: 3"]
+    == ["#277: 16", "#305: 16", "#356: 6", "#444: 5", "#371: 4", "#390: 3", "#402: 16", "#451: 4"]
   expect tab.texts(css(".node.over .id")) == ["#240", "#198"]
 
   tab.click("Reopen")
-  expect ranking_on(tab) == ["#240: 21", "#277: 16", "#402: 16", "#444: 5", "#390: 3"]
+  expect ranking_on(tab) == ["#277: 16", "#240: 21", "#444: 5", "#390: 3", "#402: 16", "#451: 4"]
 }
 
 test "a blocker that's added by hand takes a task out of the ranking until it's unlinked" {

@@ -7,10 +7,13 @@ test "the page opens on the most popular report, and leads from it to work that 
   tab = open_tab("/")
   expect tab.texts(css("h1")) == ["My notes vanish when I edit on two devices"]
   expect tab.texts(css(".answer")) == [
-    "This is a duplicate of #311, which waits on 3 open issues. Underneath, 3 tasks can start today.",
+    "This is a duplicate of #311, which waits on 3 open issues. Underneath, 1 task is yours, 1 can start today and 1 is taken.",
   ]
-  expect tab.texts(css(".leads small"))
-    == ["#240 · 21 people waiting", "#277 · 16 people waiting", "#402 · 16 people waiting"]
+  expect tab.texts(css(".leads small")) == [
+    "#277 · 16 people waiting · Yours",
+    "#240 · 21 people waiting",
+    "#402 · 16 people waiting · Taken by ravi",
+  ]
 
   tab.click(css(".leads a", showing: "Stable ids for paragraphs"))
   expect tab.texts(css(".answer")) == [
@@ -25,7 +28,7 @@ test "each kind of issue has its own answer" {
   for (name, answer) in [
     (
       "467",
-      "This is a duplicate of #482, which is a duplicate of #311, which waits on 3 open issues. Underneath, 3 tasks can start today.",
+      "This is a duplicate of #482, which is a duplicate of #311, which waits on 3 open issues. Underneath, 1 task is yours, 1 can start today and 1 is taken.",
     ),
     (
       "254",

@@ -28,7 +28,7 @@ test "someone's own issues are only removed once they agree, and Undo brings the
   }
 
   tab.click("Show the example")
-  expect tab.is_visible("paste your own") and ranking_on(tab).size == 5
+  expect tab.is_visible("paste your own") and ranking_on(tab).size == 6
   for _ in 0..2 { tab.click("Undo") }
   expect ranking_on(tab) == ["#1: 0"] and not tab.is_visible("paste your own")
 }

@@ -5,7 +5,7 @@ import ./paste_dialog
 
 pub view ExampleNotice() {
   <p class="notice">
-    "These are made-up issues from a notes app. Follow one down, mark it finished, or "
+    "These are made-up issues from a notes app. Follow one down, take a task, mark it finished, or "
     <button class="link" on.click={paste_dialog.open()}>"paste your own"</button>
     "."
   </p>
