@@ -8,10 +8,8 @@ import ../workspace
 
 // `hidden` counts the ready tasks that the choice hides.
 pub view LabelChoice(hidden: Int) {
-  live counts = narrowing.label_counts(
-    workspace.board.tracker,
-    workspace.tasks.map(task => task.id).filter(id => not workspace.board.is_mine(id)),
-  )
+  live counts =
+    narrowing.label_counts(workspace.board.tracker, workspace.tasks.map(task => task.id))
   live has_choice = not workspace.choice.settings.is_empty()
 
   if @has_choice or not @counts.is_empty() {

@@ -16,6 +16,7 @@ pub view StartToday() {
   live lists = offers.sort_out(workspace.board, workspace.tasks, workspace.choice)
   live yours = @lists.yours + offers.stalled(workspace.board)
   live people = ranking.supporters_of(workspace.board, @lists.free.flat_map(task => task.issues))
+  live most = (@yours + @lists.free + @lists.taken).map(task => task.people.size).max() else 0
   live narrowed = if @lists.hidden > 0 { " that fits the labels" } else { "" }
 
   <LabelChoice hidden={@lists.hidden}/>
@@ -24,7 +25,7 @@ pub view StartToday() {
     if @yours.is_empty() {
       <p class="total">"To keep a task here, open it and take it."</p>
     }
-    <Tasks tasks={@yours} standing={:yours}/>
+    <Tasks tasks={@yours} standing={:yours} most={@most}/>
   </section>
   <section aria-labelledby="start-today">
     <h2 id="start-today">"Start today"</h2>
@@ -41,22 +42,21 @@ pub view StartToday() {
         "{@lists.free.size.with_noun("task is", "tasks are")} free, with {people_count(@people.size)} waiting in all."
       </p>
     }
-    <Tasks tasks={@lists.free} standing={:free}/>
+    <Tasks tasks={@lists.free} standing={:free} most={@most}/>
   </section>
   <section aria-labelledby="already-taken">
     <h2 id="already-taken">"Already taken"</h2>
     if @lists.taken.is_empty() { <p class="total">"Nothing{@narrowed} is taken."</p> }
-    <Tasks tasks={@lists.taken} standing={:taken}/>
+    <Tasks tasks={@lists.taken} standing={:taken} most={@most}/>
   </section>
 }
 
-view Tasks(tasks: [Demand], standing: Standing) {
+view Tasks(tasks: [Demand], standing: Standing, most: Int) {
   var shown = page_size
-  live most = tasks.map(task => task.people.size).max() else 0
 
   if not tasks.is_empty() {
     <ol class="tasks" data-standing={standing}>
-      for task in tasks[..min(@shown, tasks.size)] { <TaskRow task={task} most={@most}/> }
+      for task in tasks[..min(@shown, tasks.size)] { <TaskRow task={task} most={most}/> }
     </ol>
   }
   if tasks.size > @shown {
