@@ -5,10 +5,16 @@
   background: radial-gradient(var(--border) 1px, transparent 1px) 0 0 / 18px 18px, var(--paper);
 }
 
+/* In a narrow window, the frame has room for the zoomed map, and the buttons go below it. */
+@media (max-width: 62rem) {
+  .map :global(.zoomable-frame) { height: auto; min-height: var(--frame-height); }
+  .map :global(.zoomable-buttons) { position: static; justify-content: end; margin-top: 0.4rem; }
+}
+
 figcaption { color: var(--muted-foreground); font-size: 0.8rem; }
 
-.picture { container-type: inline-size; max-width: 100%; margin-inline: auto; }
-.scaled { position: relative; }
+.picture { position: relative; container-type: inline-size; max-width: 100%; margin-inline: auto; }
+.scaled { position: absolute; top: 0; left: 0; transform-origin: 0 0; }
 .scaled > svg { display: block; width: 100%; }
 
 .arrow { color: light-dark(#dba27c, #96603c); }

@@ -1,8 +1,9 @@
 // Draws an issue among those that it waits on and those that wait on it.
 import icons { Icon }
-import extra/zoomable { Zoomable }
+import viewport
+import extra/zoomable { Zoom, Zoomable }
 import ../map/layout { Point, Route }
-import ../map/scene { Arrow, Card }
+import ../map/scene { Arrow, Card, Scene }
 import ../navigation { address_of }
 import ../rules/tracker { Id }
 import ../workspace
@@ -12,32 +13,83 @@ import ./parts { StatusIcon, status_label, title_of }
 const units_per_em = 16.0
 const tip_length = 8.0
 
+// In a narrow window, a map that was shrunk to fit couldn't be read, so it opens zoomed in until
+// its cards have their full size. The first two follow style.css.
+const widest_narrow_window = 992
+const narrow_margins = 34
+const zoomed_frame_height = 360.0
+
 pub view IssueMap(id: Id) {
   live shown = scene.around(workspace.board, id)
-  live most_people = @shown.arrows.map(arrow => arrow.people).max() else 0
+  live scale = if viewport.width > widest_narrow_window {
+    1.0
+  } else {
+    max(1.0, @shown.width / F64(max(viewport.width - narrow_margins, 1)))
+  }
 
   if not @shown.arrows.is_empty() {
     <figure class="map">
-      <Zoomable label="Map of blockers">
-        <div class="picture" style.width="{@shown.width}px">
-          <div class="scaled" style.font-size="{100.0 * units_per_em / @shown.width}cqw">
-            <svg viewBox="0 0 {@shown.width} {@shown.height}" aria-hidden="true">
-              for arrow in @shown.arrows key "{arrow.waiter} {arrow.blocker}" {
-                <Line arrow={arrow} most_people={@most_people}/>
-              }
-            </svg>
-            for card in @shown.cards { <IssueCard card={card} is_focus={card.id == id}/> }
-          </div>
-        </div>
-      </Zoomable>
+      <Picture shown={@shown} id={id} scale={@scale} key="{id} {@scale}"/>
       <figcaption>
         "An arrow points at what has to come first, and is thicker where more people wait. A dashed one leads to a fix."
+        if @scale > 1.0 { " Drag the map to see the rest." }
         if @shown.left_out > 0 {
           " {@shown.left_out.with_noun("farther issue is", "farther issues are")} left out."
         }
       </figcaption>
     </figure>
   }
+}
+
+view Picture(shown: Scene, id: Id, scale: F64) {
+  var zoom = zoom_on(shown, id, scale)
+  live most_people = shown.arrows.map(arrow => arrow.people).max() else 0
+
+  <Zoomable
+    label="Map of blockers"
+    zoom={edit @zoom}
+    most={max(8.0, 2.0 * scale)}
+    style.--frame-height="{frame_height(shown, scale)}px"
+  >
+    <div
+      class="picture"
+      style.width="{shown.width}px"
+      style.aspect-ratio="{shown.width / shown.height}"
+    >
+      // It's drawn at the size that it opens at and then shrunk, so that its lines stay thin.
+      <div
+        class="scaled"
+        style.width="{100.0 * scale}%"
+        style.scale="{1.0 / scale}"
+        style.font-size="{100.0 * scale * units_per_em / shown.width}cqw"
+      >
+        <svg viewBox="0 0 {shown.width} {shown.height}" aria-hidden="true">
+          for arrow in shown.arrows key "{arrow.waiter} {arrow.blocker}" {
+            <Line arrow={arrow} most_people={@most_people}/>
+          }
+        </svg>
+        for card in shown.cards { <IssueCard card={card} is_focus={card.id == id}/> }
+      </div>
+    </div>
+  </Zoomable>
+}
+
+fn frame_height(shown: Scene, scale: F64) -> F64 {
+  max(shown.height / scale, min(shown.height, zoomed_frame_height))
+}
+
+// Puts an issue's card as near to the middle of the frame as the map's edges allow.
+fn zoom_on(shown: Scene, id: Id, scale: F64) -> Zoom {
+  card = shown.cards.first_where(it => it.id == id) else panic("a map has its own issue")
+  Zoom(
+    scale,
+    middle_for(card.corner.x + layout.box_width / 2.0, shown.width, shown.width / scale),
+    middle_for(card.corner.y + layout.box_height / 2.0, shown.height, frame_height(shown, scale)),
+  )
+}
+
+fn middle_for(wanted: F64, size: F64, frame: F64) -> F64 {
+  min(max(wanted, frame / 2.0), size - frame / 2.0) / size
 }
 
 view IssueCard(card: Card, is_focus: Bool) {

@@ -1,4 +1,5 @@
-import test_tabs { BrowserTab, css, open_tab }
+import test_tabs { BrowserTab, css, open_tab, wait }
+import ./steps { open_with }
 
 with test_tabs
 
@@ -54,4 +55,34 @@ test "an arrow's tip touches its blocker, even where a circle makes it point up"
   up = tab.bounding_box(css("[data-ends='#333 #330'] .tip"))
   expect (down.y + down.height - lower.y).abs() < 1.0
   expect (up.y - upper.y - upper.height).abs() < 1.0
+}
+
+test "on a phone, a map opens on its issue with cards at their full size, clear of the buttons" {
+  set_time_limit(120s)
+  wide = List.filled_by(23, at => "#{at + 2} Task\nBlocks #1").join("\n")
+  tab = match each("wide", "482", "402", "240") {
+    "wide" => open_with("#1 Crash\n{wide}")
+    name => open_tab("/?issue={name}")
+  }
+
+  tab.resize(390, 800)
+  frame = tab.bounding_box(css(".zoomable-frame"))
+  card = tab.bounding_box(css(".node[aria-current]"))
+  expect (card.width - layout.box_width).abs() < 2.0
+  expect frame.x < card.x < frame.x + frame.width - card.width
+  expect frame.y < card.y < frame.y + frame.height - card.height
+
+  buttons = tab.bounding_box(css(".zoomable-buttons"))
+  expect not buttons.overlaps(frame) and not buttons.overlaps(tab.bounding_box(css("figcaption")))
+  expect not tab.overflows_horizontally(css("html"))
+}
+
+test "on a phone, the whole map is still one press away" {
+  tab = open_tab("/?issue=482")
+  tab.resize(390, 800)
+  tab.click(css(".zoomable-buttons button:last-child"))
+  wait(1s)
+  frame = tab.bounding_box(css(".zoomable-frame"))
+  expect tab.bounding_boxes(css(".node"))
+    .all(card => frame.x < card.x < frame.x + frame.width - card.width)
 }
