@@ -38,6 +38,6 @@ view Browser() {
       if workspace.is_example { <ExampleNotice/> }
       if navigation.issue is some(id) { <IssuePage id={id} key={id}/> } else { <AllIssues/> }
     </main>
-    <aside><StartToday/><Stuck/></aside>
+    <aside id="lists"><StartToday/><Stuck/></aside>
   </div>
 }

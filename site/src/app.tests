@@ -36,15 +36,18 @@ test "following a link from far down the page shows the top of the next issue" {
   tab.click(css(".task[href='?issue=277']"))
   expect 0.0 < tab.bounding_box(css("h1")).y < 300.0
   tab.click("Tasks to start today")
-  expect 50.0 < tab.bounding_box(css("#start-today")).y < 300.0
+  expect 50.0 < tab.bounding_box(css(".labels")).y < 300.0
+  expect tab.bounding_box(css("#start-today")).y < 400.0
   expect tab.texts(css("h1")) == ["Fuzz tests for the sync engine"]
 }
 
 test "each screen fits a small phone, even with a title that has no spaces" {
   set_time_limit(120s)
   tab = open_with(
-    "#1 {"long".repeat(40)}\nOpened by @{"name".repeat(20)}\nNeeds #2 and a-long-owner/a-long-project#3\n#2 Parser"
+    "#1 {"long".repeat(40)}\nOpened by @{"name".repeat(20)}\nNeeds #2 and a-long-owner/a-long-project#3\n#2 Parser\nAssignee: @{"name".repeat(20)}\nLabels: {"kind".repeat(20)}"
   )
+  tab.type("Only these labels", "kind")
+  tab.press("enter")
   tab.resize(340, 700)
   for address in ["/?issue=1", "/?issue=2", "/?show=all"] {
     tab.visit(address)

@@ -49,7 +49,7 @@ pub view TopBar() {
       <Icon name={icons.search}/>
       <span class="words">"Find " <shortcuts.KeyCaps keys="/"/></span>
     </button>
-    <a class="button ghost to-ranking" href="#start-today" aria-label="Tasks to start today">
+    <a class="button ghost to-ranking" href="#lists" aria-label="Tasks to start today">
       <Icon name={icons.circle_play}/>
     </a>
     <UndoButtons/>

@@ -1,6 +1,6 @@
 .verdict { display: grid; gap: 0.85rem; }
 .verdict p { margin: 0; }
-.answer { font-size: 1.15rem; line-height: 1.5; }
+.answer { font-size: 1.15rem; line-height: 1.5; overflow-wrap: anywhere; }
 .answer :global(strong) { color: var(--ink); }
 
 .leads {
