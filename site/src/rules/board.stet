@@ -38,6 +38,7 @@ spec fn is_supported(issues: Map<Id, Issue>, folding: Folding, id: Id, person: P
 
 pub fn Board.new(tracker: Tracker) -> Board {
   claim identical(result.tracker, tracker)
+  claim identical(result.folding, folding.fold(tracker.issues))
 
   folded = folding.fold(tracker.issues)
   (blockers, waiters) = fold_links(tracker.links, folded)

@@ -3,7 +3,7 @@
 import ./board { Board }
 import ./changes { Change }
 import ./folding
-import ./tracker { Id, Issue, Link, State, Tracker }
+import ./tracker { Id, Issue, Link, Person, State, Tracker }
 
 pub spec fn makes_sense(change: Change, tracker: Tracker) -> Bool {
   issues = tracker.issues
@@ -123,5 +123,23 @@ pub proof fn closing_as_a_duplicate_loses_nothing(
   // It only counts as finished if it has joined another issue that already was.
   claim if after.status(id) == :finished {
     heir != id and before.tracker.issues.get(heir)?.state is some(:finished)
+  }
+}
+
+// Nor may taking a task or giving it up finish, block or unblock an issue, or change who waits.
+pub proof fn taking_changes_no_status(before: Tracker, after: Tracker, task: Id, id: Id) {
+  require is_carried_out(:take_on(task), before, after)
+    or is_carried_out(:give_up(task), before, after)
+
+  spec earlier = Board(before)
+  spec later = Board(after)
+
+  claim later.status(id) == earlier.status(id)
+  claim every other: Id {
+    later.waiters.has(id, other) == earlier.waiters.has(id, other)
+  }
+
+  claim every person: Person {
+    later.supporters.has(id, person) == earlier.supporters.has(id, person)
   }
 }

@@ -13,6 +13,17 @@ pub fn Choice.labels(self, setting: Setting) -> List<Label> {
 
 // Gives a setting to just these labels. One that had the other setting loses that.
 pub fn Choice.set(edit self, setting: Setting, labels: [Label]) {
+  claim every label: Label {
+    @settings.get(label)
+      == if labels.has(label) {
+        some(setting)
+      } else if (old @settings).get(label) == setting {
+        none
+      } else {
+        (old @settings).get(label)
+      }
+  }
+
   @settings.retain((_, given) => given != setting)
   for label in labels { @settings[label] = setting }
 }
