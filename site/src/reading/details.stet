@@ -18,6 +18,8 @@ pub fn read(all: [Line]) -> Found {
   var details = Details { author: author_of(all) }, latest: [Int?; 3] = [none, none, none]
   var gh_line: Int? = none
   for number, line in all {
+    if number == 0 { continue }  // That's the title.
+
     // It comes after the posts, so it outranks all that they say.
     if read_gh_line(line.text) is some(given) {
       (details, latest, gh_line) = (given, [none, none, none], number)

@@ -59,6 +59,11 @@ test "talk, code and quotations assign nobody, and take nobody off" {
     == Details { assignees: ["maya"], is_pull_request: true }
 }
 
+test "a title isn't a line of details" {
+  entry = paste.read("Labels: cut off in dark mode #1\nOpen", "").entries[0]
+  expect entry.issue.details == Details {}
+}
+
 test "the author is the first that's named above the comments" {
   expect details_in("Open · opened by @Pat\nReported by @ana").author == "pat"
   expect details_in("bo commented on May 4\nReported by @ana").author is none
