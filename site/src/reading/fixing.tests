@@ -82,3 +82,8 @@ test "a pull request still waits on a fix that it names as its blocker" {
   said = each("Blocked by the fix #3", "Depends on fix: #3", "Blocked by:\n- the upstream fix #3")
   expect links_in(pull_in_text(said)) == ["#9 waits on #3"]
 }
+
+test "a pull request isn't folded by telling of another issue that was closed as a duplicate" {
+  said = each("Closed #5 as a duplicate of #4", "I closed #5 in favor of #4")
+  expect paste.read(pull_in_text(said), "").entries[0].issue.state == :open
+}

@@ -233,16 +233,11 @@ fn Reader.only_restates(self) -> Bool {
 fn Reader.is_closed(self) -> Bool { (@closure else :open) != :open }
 
 fn Reader.read_links(edit self, line: Str) {
-  var words = tokens.split(line, @scope)
+  words = tokens.split(line, @scope)
   var found = phrases.find(words, @id)
   item = @lists.read(line, words, found)
   if item is some(phrase) { @follow(phrase) }
-
-  if @describes_a_pull_request(line)
-      and fixing.with_verbs_as_fixes(line, words, found + [item].filter_map(phrase => phrase))
-        is some(changed) {
-    (found, words) = (phrases.find(changed, @id), changed)
-  }
+  if @describes_a_pull_request(line) { found = fixing.phrases_in(line, words, @id, found, item) }
 
   // In a list of duplicates, "- #3, closed as a duplicate" is about #3.
   is_listed = @lists.is_at_a_duplicate()
