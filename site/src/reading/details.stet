@@ -157,7 +157,8 @@ fn is_handle(word: Text) -> Bool { word.has('@') }
 fn says_nobody(words: [Text]) -> Bool {
   said = plain(words.join(" ").replace("—", " "))
   not words.any(is_handle)
-    and said.words().list() is ["none" | "nobody" | "no-one" | "unassigned", ..] | ["no", "one", ..]
+    and said.words().list() is ["none" | "nobody" | "no-one" | "n/a" | "unassigned", ..]
+      | ["no", "one", ..]
 }
 
 fn plain(words: Str) -> Text {

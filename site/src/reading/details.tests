@@ -30,8 +30,13 @@ test "an assignee may be a bot, a team, or have a name that's also a word" {
 }
 
 test "the last line of each kind counts, and may say that there's nobody" {
-  nobody =
-    each("Assignees: None", "Assigned to no one.", "Assignee: No one—assign yourself", "Assignees:")
+  nobody = each(
+    "Assignees: None",
+    "Assigned to no one.",
+    "Assignee: No one—assign yourself",
+    "Assignees: N/A",
+    "Assignees:",
+  )
   first = "Assignees: @maya\nLabels: bug\nType: pull request"
   expect details_in(first)
     == Details { assignees: ["maya"], labels: ["bug"], is_pull_request: true }

@@ -51,7 +51,7 @@ view LabelField(setting: Setting, name: Str, counts: Map<Label, Int>) {
     view row(option) {
       <span class="option">
         <span class="label-name">{option.label}</span>
-        <small>"{counts.get(option.value) else 0} ready"</small>
+        <small>"{(counts.get(option.value) else 0).with_commas()} ready"</small>
       </span>
     }
   </MultiSelect>
