@@ -11,7 +11,7 @@ It's a web page with no server, and your issues stay in your browser. It's writt
 
 ## Using it
 
-It opens on a made-up project. Follow the report down its map, mark a task finished, and watch the ranking change. Then press **Paste issues**, or paste anywhere on the page. A preview shows what was read before anything is added.
+It opens on a made-up project. Follow the report down its map, take a task or mark it finished, and watch the lists change. On a phone the map opens zoomed in on the issue, so drag it, or press its last button to see it whole. Then press **Paste issues**, or paste anywhere on the page. A preview shows what was read before anything is added.
 
     #1 Export crashes on large files
     Opened by @ana
@@ -34,7 +34,7 @@ It opens on a made-up project. Follow the report down its map, mark a task finis
 | Supporters | `Opened by @ana`, `@bo: +1`, `@cy: same here`, `+1 from @di`, `Supporters: ed, flo`. In a list with commas each part is one person, and in one without, each word is. `@cy: same here` counts cy even inside bo's comment, where bo may only be answering cy |
 | State | `Closed` under the title, `State: closed`, `Closed as not planned`, `ana reopened this`. A question changes no state, and a sentence with "by mistake", "by accident" or "accidentally" closes nothing. If it tells of closing or marking the issue as a duplicate, that counts once the issue is closed. A last word `Closed` only counts if no state came before. If a text has an issue twice, the later state counts |
 
-It also takes the JSON from `gh issue list --json` and `gh pr list --json`. There, as in text, a closed issue with the label "duplicate" isn't finished. Only its own fields and address give the assignees and labels, and say whether it's a pull request. A post's words never do, and those fields make no other link, supporter or state.
+It also takes the JSON from `gh issue list --json` and `gh pr list --json`, one at a time, and the paste dialog has both commands. There, as in text, a closed issue with the label "duplicate" isn't finished. Only its own fields and address give the assignees and labels, and say whether it's a pull request. A post's words never do, and those fields make no other link, supporter or state. They're saved in the text's last line, which begins `> From gh:`. To change them, edit that line, or add one such as `Assignees: @bo` below it.
 
 Fenced code blocks, HTML comments, quotations and struck-out text are skipped. A code block or an HTML comment that's never closed is read as ordinary text. In JSON that goes for each post by itself, and the saved text gets a backslash before the opening line. In plain text, a post ends at a comment heading, or at a title that has `---` above it or a state or an author below. But two fences that are each left open look like one block, which hides all that's between.
 
@@ -81,7 +81,15 @@ A ready task is **yours** if you've taken it. Otherwise it's **taken** if it has
 
 - **Taking.** A ready task's page has **I'll take this**, and then **Give it up**. Your mark stays in this browser, and outlasts a reload, pasting again and choosing the project. If your task stops being ready, it stays under "Yours", below the ready ones, and says why. It isn't listed while it's finished or not planned.
 - **Duplicates.** Your mark passes to the survivor, and goes back with **Not a duplicate**. Giving up a survivor gives up its duplicates too. A duplicate's assignees and labels don't pass, and nor does being a pull request.
-- **Labels.** Above the lists, set any label to "only" or "without". A task shows if it has no "without" label and, if any are set, at least one "only" label. That narrows "Start today", its total and "Already taken", and nothing else. The choice outlasts a reload.
+- **Labels.** Above the lists, set any label to "only" or "without". A task shows if it has no "without" label and, if any are set, at least one "only" label. That narrows "Start today", its total and "Already taken", and nothing else. The choice outlasts a reload, and Undo leaves it alone.
+
+The reading has limits:
+
+- Only those three kinds of line are read, each with its value on the same line. `bo self-assigned this`, `@ana: assigned to @bo` and a list under `Assignees:` assign nobody. In plain text a comment's line counts like any other, and any later `Type:` line, such as `Type: bug`, replaces `Type: pull request`.
+- Commas part the labels in text, so only JSON can have a label with a comma. Without an "@", each part of a list of assignees is one person, and `Assigned to` only counts if each has one or two words.
+- Such a line may stand between a title and its state or author. In plain text, a phrase on it is still read, so `Labels: blocked by #2` links #2.
+- A pull request's description is what comes between its title and the first comment heading, apart from one-line comments such as `@bo: thanks`. So `Fix #1` doesn't count in the title, or under the author's own `pat commented` on a copied page. In JSON it's the body, as far as any line that's only `bo commented:`. A verb doesn't take its issue from a blocker phrase, so `Blocked by the fix #3` and `Waiting on a way to fix #3` wait on #3.
+- An issue that was saved before the page read any of this counts as free until it's pasted or edited again. Old JSON has to be pasted again, since its fields weren't kept. Editing it adds a `> From gh:` line, so that its posts assign nobody. So does editing an old text that's taken for JSON by its layout, and there you can delete the line.
 
 ## The rules
 
@@ -104,7 +112,8 @@ The brief leaves some things open, and these are the choices made here.
 - An issue that was closed as not planned stops blocking. Nobody waits through such an issue, or through a finished one. An issue doesn't wait on its own duplicate.
 - "Fixed by" makes an issue wait for its fix. Once that has landed, the issue is offered with a note that it may only need checking. It isn't closed for you.
 - A guessed blocker counts. A guessed duplicate only counts once the issue is closed. Only an issue's own text can make it a duplicate.
-- Another project's #12 is a different issue from this one's. Until the page knows your project, the preview asks whenever a paste names one in full. Only JSON that's pasted into an empty tracker settles it without asking. Saved issues and links that name your project then get plain numbers, and an issue that was pasted under both names gets both texts. It keeps the state of the one that was saved first, unless that's finished or not planned, or was only read from its text and gh's JSON says that the other is open.
+- Another project's #12 is a different issue from this one's. Until the page knows your project, the preview asks whenever a paste names one in full. Only JSON that's pasted into an empty tracker settles it without asking. Saved issues and links that name your project then get plain numbers, and an issue that was pasted under both names gets both texts. It keeps the state of the one that was saved first, unless that's finished or not planned, or was only read from its text and gh's JSON says that the other is open. It has the assignees and labels of both, and is a pull request or yours if either was. Once it's edited, the last line of each kind counts.
+- Removing an issue removes your mark on it. If your task is folded into an issue that hasn't been pasted, that one is listed under "Yours". Only a survivor's page has the buttons to take it and give it up.
 - A saved issue keeps the state and the links that were read when it was pasted, even if its text is now marked with more. Pasting or editing it again replaces what was read from it, so a link that you removed comes back if the text still has it. Links that you added stay, and so does a state that you set, unless the text has a new one. A duplicate keeps its original if the new text only says that it's closed, or that it's a duplicate and not of what. So to mend a finished issue that was folded by mistake, press **Not a duplicate** and then **Mark finished**.
 - A tie in the ranking goes to the task that holds up more issues, then to the lower number, and then to this project's issue.
 
@@ -114,19 +123,22 @@ These are proved for any issues and links. They're about calls that return, so t
 
 - **Folding.** A duplicate always ends up with its original, however long the chain, and nothing else is folded away. Its survivor is on its own chain, even in a circle (folding.stet).
 - **Survivors.** A survivor has exactly its own blockers and supporters and those of its duplicates, apart from links among them. An issue only counts as finished if its survivor was itself finished (board.stet).
-- **Changes by hand.** Each of the six is accepted just when it makes sense, and then does what was asked and nothing else. A refused one changes nothing. So closing an issue as a duplicate only sets its state to that. Its supporters, its blockers and whatever waited on it pass to the survivor, and it only counts as finished if that other issue already was (changes.stet, change_spec.stet).
-- **Pasting.** Once a tracker has issues, reading a paste never picks its project for you. Apart from shortening and joining when you do pick one, a paste does just this. Each issue is stored with the title, text, supporters and links that were read from it. No other issue's title, text, state or supporters change, no link is made up, and the only links that can go were read from a pasted issue's earlier text. A state that you set stays unless the text has a new one. A duplicate's own state never becomes finished, and it keeps its original unless the text is read as open or names another (changes.stet, paste.stet).
-- **Choosing the project.** Every link stays, with its names shortened, unless it was read from an issue that's in the same paste. Every other saved issue stays too. One that's saved under a single name has nothing changed but the names of itself and its original. One that's saved under both has both texts and exactly the supporters of both. Its title and state come from one of the two, and it's only finished or not planned if both were. Which of the two it takes is only tested (renaming.stet, renaming_spec.stet, paste.stet).
+- **Changes by hand.** Each of the eight is accepted just when it makes sense, and then does what was asked and nothing else. A refused one changes nothing. So closing an issue as a duplicate only sets its state to that. Its supporters, its blockers and whatever waited on it pass to the survivor, and it only counts as finished if that other issue already was (changes.stet, change_spec.stet).
+- **Taking.** Only a ready survivor that isn't yours can be taken. A survivor is yours just when it or a duplicate has your mark, and giving it up removes just those marks. Neither changes any issue's status, waiters or supporters. No other change by hand touches a mark, but for removing its issue. A paste keeps them all, and choosing the project only shortens their names (board.stet, change_spec.stet, paste.stet, renaming_spec.stet).
+- **Pasting.** Once a tracker has issues, reading a paste never picks its project for you. Apart from shortening and joining when you do pick one, a paste does just this. Each issue is stored with the title, text, supporters, assignees, labels and links that were read from it. No other issue's title, text, state or supporters change, no link is made up, and the only links that can go were read from a pasted issue's earlier text. A state that you set stays unless the text has a new one. A duplicate's own state never becomes finished, and it keeps its original unless the text is read as open or names another (changes.stet, paste.stet).
+- **Choosing the project.** Every link stays, with its names shortened, unless it was read from an issue that's in the same paste. Every other saved issue stays too. One that's saved under a single name has nothing changed but the names of itself and its original. One that's saved under both has both texts and exactly the supporters of both. It loses no assignee or label, and is a pull request if either was. Its title and state come from one of the two, and it's only finished or not planned if both were. Which of the two it takes is only tested (renaming.stet, renaming_spec.stet, paste.stet).
 - **What's offered.** The ranking has each open survivor whose blockers are all finished or not planned, once, and nothing else (board.stet, ranking.stet).
+- **The three lists.** Each ranked task is in exactly one list, or is counted as hidden. It's yours, taken or free by the rule above, so a free one has no assignee, isn't a pull request, and has no mark of yours on it or on a duplicate. It's hidden just when it isn't yours and its own labels don't fit the choice. Each list keeps the ranking's order. Your tasks that are neither ready nor over are each found once (offers.stet, narrowing.stet).
 - **The order.** A task's people are exactly the supporters of it and of the open issues that wait on it through any chain, each once. No task comes after one that has fewer, or after one that has as many and holds up fewer issues (chains.stet, ranking.stet).
-- **An issue's page.** It leads to exactly the ranked tasks that the issue waits on through any chain of open issues, in the ranking's order, and to none if it's finished or not planned. An issue that finishing a task is said to let start has no other open blocker (tracing.stet).
+- **An issue's page.** It leads to exactly the ranked tasks that the issue waits on through any chain of open issues, in the ranking's order, and to none if it's finished or not planned. Those are then sorted into the three lists in the same way. Putting the lists in turn and showing the first six are only tested. An issue that finishing a task is said to let start has no other open blocker (tracing.stet).
 
-The rest is only tested: cutting a paste into issues, reading text into links, states and names, the last tie by number, "Needs untangling", the map, saving, undo, which change a button asks for, and all that's on the screen. Of rules 4 to 7, only the storing is proved. No rule is left to a check at run time.
+The rest is only tested: cutting a paste into issues, reading text into links, states, names and labels, the last tie by number, the order of your tasks that aren't ready and the reasons given, which tasks the total is counted over, "Needs untangling", the map, saving, undo, which change a button asks for, and all that's on the screen. Of rules 4 to 7, only the storing is proved. Of rule 10, taking is proved, narrowing is never given a tracker to change, and assigning is only tested. No rule is left to a check at run time.
 
-- A plain model of the rules (rules/model.tests) is compared with the code after each random paste, paste again and change by hand. The trackers have issues that are missing or not planned, duplicates of nothing, circles and ties. The two have to agree on the ranking's order and people, and on each issue's status and the tasks that it leads to.
+- A plain model of the rules (rules/model.tests) is compared with the code after each random paste, paste again and change by hand. The trackers have issues that are missing or not planned, duplicates of nothing, circles and ties. The two have to agree on the ranking's order and people, on the three lists, and on each issue's status and the tasks that it leads to.
 - Whole trackers of up to six issues are drawn at random, written out as text or JSON, and pasted over each other. They have to give the model's answers for what was meant (reading/written.tests).
 - Lists, labels, "this issue" on either side of a phrase, and threads of comments are drawn too, and have to read back as they were meant. A drawn list of duplicates has to change no state, link or supporter.
 - So are denials, remarks on other issues, histories of closing and reopening, votes among other talk, and threads with code, hints and struck-out text. So are sentences that share a phrase, mistaken closings, and phrases in backticks.
+- A line of assignees is put at each place in drawn texts, and has to change no state, link or supporter. JSON is drawn with posts, labels and logins that look like phrases, and has to give just its own fields (reading/details.tests). Drawn choices of labels are compared with the model.
 - Threads that call an issue a duplicate, guess at it, deny it, close it and reopen it are drawn as text and as JSON, and have to end in the state that a plain model gives (reading/duplicates.tests).
 
 **The proofs begin where the reading ends.** A blocker that's written in words the page doesn't know isn't a link. So each text is shown with what was read marked in it, and a ready task points out the open issues that its text only mentions. The readers for GitHub's pages and JSON were tested on handwritten samples, and not against GitHub.
@@ -137,10 +149,10 @@ A browser keeps about 5 MB. Past that the page says that it couldn't save, and w
 
 | In site/src | |
 |-|-|
-| rules/ | The tracker, folding, readiness and the ranking, with their claims |
+| rules/ | The tracker, folding, readiness, the ranking and its three lists, with their claims |
 | reading/ | From pasted text to issues and links |
 | map/ | What an issue's map shows, and where |
 | views/ | The screens and dialogs |
 | workspace.stet, navigation.stet | What's saved, with its undo, and which screen is showing |
 
-It uses Stet's look, icons, avatar, dialog, toasts, tooltips, menus, combobox, shortcuts, code_view, data_table, zoomable and undo. It leaves out tree_view, because blockers form a graph in which several issues share one, and panes, because the ranking has a fixed width and goes below the issue on a phone. An issue's text isn't drawn with code_view, because it's prose with links in it.
+It uses Stet's look, icons, avatar, dialog, toasts, tooltips, menus, combobox with its MultiSelect, shortcuts, code_view, data_table, zoomable and undo. It leaves out tree_view, because blockers form a graph in which several issues share one, and panes, because the ranking has a fixed width and goes below the issue on a phone. An issue's text isn't drawn with code_view, because it's prose with links in it.
