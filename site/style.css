@@ -133,7 +133,7 @@ section > h2 { margin: 0; scroll-margin-top: calc(var(--top-height) + 1rem); }
 
 dialog.workbench { width: min(62rem, 100vw - 1.5rem); max-width: none; }
 .workbench form { max-width: none; }
-.workbench .sides { display: grid; grid-template-columns: repeat(2, minmax(0, 1fr)); gap: 1.25rem; height: min(38rem, 62dvh); }
+.workbench .sides { display: grid; grid-template-columns: repeat(2, minmax(0, 1fr)); gap: 1.25rem; height: min(28rem, 62dvh); }
 .workbench textarea { height: 100%; max-height: none; field-sizing: fixed; resize: none; font: 0.85rem/1.5 ui-monospace, monospace; }
 .workbench .reading { display: grid; grid-template-columns: minmax(0, 1fr); gap: 0.75rem; align-content: start; overflow-y: auto; }
 .workbench footer { align-items: center; justify-content: end; }
