@@ -9,6 +9,10 @@ It's a web page with no server, and your issues stay in your browser. It's writt
     stet prove          # proves the claims
     stet release        # writes the site to site/dist, which works in any folder
 
+## An open question
+
+**Clear closed issues** was asked to remove every closed duplicate. But a survivor only borrows its duplicates' blockers, supporters and marks, so that would offer blocked work as ready and lose people who are waiting, against rules 1, 3 and 9. So a duplicate stays while it has something to pass on, and the rest go. Should those go too, once their survivor has been given all that for good? That would take new saved data, since pasting a survivor again replaces what was read from it.
+
 ## Using it
 
 It opens on a made-up project. Follow the report down its map, take a task or mark it finished, and watch the lists change. On a phone the map opens zoomed in on the issue, so drag it, or press its last button to see it whole. Then press **Paste issues**, or paste anywhere on the page. A preview shows what was read before anything is added.
@@ -91,6 +95,20 @@ The reading has limits:
 - A pull request's description is what comes between its title and the first comment heading, apart from one-line comments such as `@bo: thanks`. So `Fix #1` doesn't count in the title, or under the author's own `pat commented` on a copied page. In JSON it's the body, as far as any line that's only `bo commented:`. A verb doesn't take its issue from a blocker phrase, so `Blocked by the fix #3` and `Waiting on a way to fix #3` wait on #3.
 - An issue that was saved before the page read any of this counts as free until it's pasted or edited again. Old JSON has to be pasted again, since its fields weren't kept. Editing it adds a `> From gh:` line, so that its posts assign nobody. So does editing an old text that's taken for JSON by its layout, and there you can delete the line.
 
+## Clearing closed issues
+
+On "All issues", **Clear closed issues** says how many would go, and removes them at one press: the issues and pull requests that are finished, merged, not planned or closed as duplicates, whether that was read or set by hand. Their texts, your marks on them and the links to and from them go too. It's one step for Undo, and leaves the project and the label choice alone. Pasting a cleared issue brings it back.
+
+**A finished or not planned issue stays if blocker or fix links join it to an open issue that you've pasted.** The chain may change direction, and may pass through an issue that hasn't been pasted. A duplicate's links count as its survivor's.
+
+**A duplicate stays while it has something to pass on.** That's when:
+
+- it has a link that's in such a chain, or that's between two issues of which neither is finished or not planned. A link to its own survivor, or to another duplicate of that, doesn't count;
+- its survivor is open or hasn't been pasted, and it has your mark or a supporter whom the survivor doesn't have itself. So it goes too if its survivor is a stray duplicate that stays for a link; or
+- another duplicate that stays leads through it.
+
+A link that a cleared issue's text gave between two other issues stays. The page doesn't remember what it has cleared, so if you later paste an issue that waits on one of those, that blocker counts as open until it's pasted again. Reopening a finished issue doesn't bring back the supporters of its cleared duplicates.
+
 ## The rules
 
 1. **Closing an issue as a duplicate passes its blockers and supporters to the survivor, and never finishes it.** Whatever waited on it now waits on the survivor.
@@ -103,6 +121,8 @@ The reading has limits:
 8. **Choosing the project loses no link and no supporter.**
 9. **Each ready task is in exactly one list or counted as hidden, and one that anybody has is never offered as free.**
 10. **Taking, assigning and narrowing never finish, block or unblock an issue, or change how many people wait on it.**
+11. **Clearing never removes an open issue,** or changes whether it's ready, whose it is or who waits on it.
+12. **One Undo brings back all that was cleared, as it was.**
 
 The brief leaves some things open, and these are the choices made here.
 
