@@ -25,3 +25,14 @@ pub fn Groups.add_all(edit self, owner: Text, members: [Text]) {
 
   for member in members { @add(owner, member) }
 }
+
+// Returns the starts, what's filed under them, what's filed under that, and so on.
+pub fn Groups.reach(self, starts: [Text]) -> Set<Text> {
+  var found = Set.of(starts), done = 0
+  while done < found.size {
+    found.add_all(@of(copy found.key_at(done)))
+    done += 1
+  }
+
+  found
+}
