@@ -16,6 +16,10 @@ pub fn describe(change: Change, before: Board, after: Board) -> Text {
     :remove(id) => "{id} is removed."
     :take_on(id) => "{id} is yours."
     :give_up(id) => "You've given up {id}."
+    :clear_closed => {
+      count = before.tracker.issues.size - after.tracker.issues.size
+      "Cleared {count.with_noun("closed issue", "closed issues")}."
+    }
   }
 
   freed = after.tracker.issues.keys().filter(id => {

@@ -2,6 +2,7 @@
 // this, and none of it runs.
 import ./board { Board }
 import ./changes { Change }
+import ./clearing { clearable }
 import ./folding
 import ./tracker { Id, Issue, Link, Person, State, Tracker }
 
@@ -26,6 +27,7 @@ pub spec fn makes_sense(change: Change, tracker: Tracker) -> Bool {
       board.survivor(id) == id and board.status(id) == :ready and not board.is_mine(id)
     }
     :give_up(id) => Board(tracker).survivor(id) == id and Board(tracker).is_mine(id)
+    :clear_closed => not clearable(Board(tracker)).is_empty()
   }
 }
 
@@ -40,6 +42,7 @@ pub spec fn is_carried_out(change: Change, before: Tracker, after: Tracker) -> B
     :remove(id) => only_removes(id, before, after)
     :take_on(_) | :give_up(_) =>
       identical(after.issues, before.issues) and after.links == before.links
+    :clear_closed => only_clears(clearable(Board(before)), before, after)
   }
 }
 
@@ -51,6 +54,9 @@ spec fn has_right_marks(change: Change, before: Tracker, after: Tracker) -> Bool
     }
     :remove(id) => every marked: Id {
       after.mine.has(marked) == (before.mine.has(marked) and marked != id)
+    }
+    :clear_closed => every marked: Id {
+      after.mine.has(marked) == (before.mine.has(marked) and not clearable(Board(before)).has(marked))
     }
     else => after.mine == before.mine
   }
@@ -82,6 +88,16 @@ spec fn only_removes(id: Id, before: Tracker, after: Tracker) -> Bool {
     after.links.has(link)
       == (before.links.has(link)
         and (link.waiter != id or (link.read_from is some(source) and source != id)))
+  }
+}
+
+// A link between two issues that stay is kept, even if it was read from one that goes.
+spec fn only_clears(cleared: Set<Id>, before: Tracker, after: Tracker) -> Bool {
+  (every id: Id {
+    after.issues.get(id) == if cleared.has(id) { none } else { before.issues.get(id) }
+  }) and every link: Link {
+    after.links.has(link)
+      == (before.links.has(link) and not cleared.has(link.waiter) and not cleared.has(link.blocker))
   }
 }
 

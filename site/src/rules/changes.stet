@@ -1,6 +1,7 @@
 // The changes that someone can make to a tracker.
 import ./board { Board }
 import ./change_spec { is_carried_out, makes_sense }
+import ./clearing
 import ./folding
 import ./tracker { Id, Issue, Link, State, Tracker }
 
@@ -13,6 +14,7 @@ pub type Change =
   | remove(Id)
   | take_on(Id)
   | give_up(Id)
+  | clear_closed
 
 // Returns false, and changes nothing, if the change makes no sense. That can happen when another
 // tab has changed the tracker since a button was drawn.
@@ -30,6 +32,7 @@ pub fn apply(edit tracker: Tracker, change: Change) -> Bool {
     :remove(id) => remove(edit tracker, id)
     :take_on(id) => take_on(edit tracker, id)
     :give_up(id) => give_up(edit tracker, id)
+    :clear_closed => clear_closed(edit tracker)
   }
 }
 
@@ -100,6 +103,17 @@ fn give_up(edit tracker: Tracker, id: Id) -> Bool {
   board = Board(tracker)
   if board.survivor(id) != id or not board.is_mine(id) { return false }
   tracker.mine.retain(marked => board.survivor(marked) != id)
+  true
+}
+
+// Unlike `remove`, this drops the links to what goes. Those hold nothing up, and would start to
+// once their blocker counted as not pasted.
+fn clear_closed(edit tracker: Tracker) -> Bool {
+  cleared = clearing.clearable(Board(tracker))
+  if cleared.is_empty() { return false }
+  tracker.issues.retain((id, _) => not cleared.has(id))
+  tracker.links.retain(link => not cleared.has(link.waiter) and not cleared.has(link.blocker))
+  tracker.mine.retain(marked => not cleared.has(marked))
   true
 }
 

@@ -71,6 +71,20 @@ test "my mark passes to the survivor and comes back, unless the survivor is give
   expect ["#1", "#2", "#3"].map(id => Board(tracker).is_mine(id)) == [not gives_up, false, false]
 }
 
+test "clearing keeps a link between open issues that was read from a cleared one" {
+  var tracker = tracker_of([(1, :open, ""), (2, :open, ""), (3, :finished, "")], [(3, 99), (98, 3)])
+  link = Link { waiter: "#1", blocker: "#2", read_from: "#3" }
+  tracker.links.push(link)
+  expect apply(edit tracker, :clear_closed)
+  expect tracker.issues.keys() == ["#1", "#2"] and tracker.links == [link]
+}
+
+test "clearing a duplicate doesn't leave its survivor waiting on it" {
+  var tracker = tracker_of([(1, :open, ""), (2, :duplicate("#1"), "")], [(1, 2)])
+  expect apply(edit tracker, :clear_closed)
+  expect Board(tracker).status("#1") == :ready
+}
+
 // There are few numbers and names, so that chains, circles and shared supporters are common.
 type Number = Int where 1 <= it <= 6
 type Name = ann | bo | cy | di

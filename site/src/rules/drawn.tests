@@ -139,6 +139,7 @@ type Step =
   | remove(Number)
   | take_on(Number)
   | give_up(Number)
+  | clear_closed
 
 test "pastes and changes by hand, in any order, do what the model says" (
   first: [Draft; 6],
@@ -162,11 +163,42 @@ test "pastes and changes by hand, in any order, do what the model says" (
       :remove(a) => change_both(edit tracker, edit meant, :remove(a.id))
       :take_on(a) => change_both(edit tracker, edit meant, :take_on(a.id))
       :give_up(a) => change_both(edit tracker, edit meant, :give_up(a.id))
+      :clear_closed => change_both(edit tracker, edit meant, :clear_closed)
     }
 
     expect tracker == meant
     expect_agreement(tracker, meant)
   }
+}
+
+// Most of these issues are closed and have few links, so that there's often something to clear.
+test "clearing does what the model says, changes no open work, and leaves nothing to clear" (
+  drafts: [(Draft, Closing?); 7],
+  links: [(Number, Number)?; 4],
+  marked: Number,
+) {
+  var tracker = Tracker { mine: [marked.id] }
+  for (draft, closing) in drafts {
+    tracker.issues[draft.number.id] = Draft { ..draft, closing: draft.closing else closing }.issue()
+  }
+
+  tracker.links =
+    links.filter_map(pair => pair).map(((a, b)) => Link { waiter: a.id, blocker: b.id })
+  before = copy tracker
+  var meant = copy tracker
+  change_both(edit tracker, edit meant, :clear_closed)
+  expect tracker == meant
+
+  expect model.ranking(tracker) == model.ranking(before)
+  expect model.yours(tracker) == model.yours(before) and model.free(tracker) == model.free(before)
+  for id, issue in before.issues {
+    if issue.state != :open { continue }
+    expect tracker.issues.get(id) == issue
+    expect model.status(tracker, id) == model.status(before, id)
+    expect ranking.demand_for(Board(tracker), id) == ranking.demand_for(Board(before), id)
+  }
+
+  expect not changes.apply(edit tracker, :clear_closed)
 }
 
 fn change_both(edit tracker: Tracker, edit meant: Tracker, change: Change) {

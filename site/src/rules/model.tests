@@ -140,6 +140,12 @@ pub fn after_change(take tracker: Tracker, change: Change) -> Tracker? {
       tracker.mine.push(id)
     :give_up(id) if is_mine(before, id) =>
       tracker.mine = before.mine.filter(marked => survivor(before, marked) != id)
+    :clear_closed if not cleared(before).is_empty() => {
+      gone = cleared(before)
+      tracker.issues.retain((id, _) => not gone.has(id))
+      tracker.links = before.links.filter(link => not gone.any(id => names(link, id)))
+      tracker.mine = before.mine.filter(marked => not gone.has(marked))
+    }
     else => return none
   }
 
@@ -165,6 +171,55 @@ fn ends(tracker: Tracker, link: Link) -> (Id, Id) {
 
 fn is_own_blocker(link: Link, id: Id) -> Bool {
   link.waiter == id and (link.read_from is none or link.read_from == id)
+}
+
+fn names(link: Link, id: Id) -> Bool { link.waiter == id or link.blocker == id }
+
+fn cleared(tracker: Tracker) -> List<Id> {
+  tracker.issues.keys().filter(id => match tracker.issues[id].state {
+    :open => false
+    :finished | :dropped => not is_joined_to_open(tracker, id)
+    :duplicate(_) => not tracker.issues.keys().any(other => {
+      has_something_to_pass_on(tracker, other) and leads_through(tracker, other, id)
+    })
+  })
+}
+
+fn is_joined_to_open(tracker: Tracker, id: Id) -> Bool {
+  var found: List<Id> = [survivor(tracker, id)]
+  for _ in tracker.links {
+    for (a, b) in tracker.links.map(link => ends(tracker, link)) {
+      if found.has(a) != found.has(b) { found.extend([a, b]) }
+    }
+  }
+
+  found.any(other => state_of(tracker, other) is some(:open))
+}
+
+fn links_that_count(tracker: Tracker) -> List<Link> {
+  tracker.links.filter(link => {
+    (a, b) = ends(tracker, link)
+    a != b and (is_joined_to_open(tracker, b) or [a, b].all(end => not is_over(tracker, end)))
+  })
+}
+
+fn has_something_to_pass_on(tracker: Tracker, id: Id) -> Bool {
+  (heir, links) = (survivor(tracker, id), links_that_count(tracker))
+  if links.any(link => names(link, id)) { return true }
+  is_linked = links.map(link => ends(tracker, link)).any(((a, b)) => a == heir or b == heir)
+  if is_over(tracker, id) or (status(tracker, id) == :stray and not is_linked) { return false }
+  tracker.mine.has(id) or tracker.issues[id].supporters.any(person => {
+    not tracker.issues.has(heir) or not tracker.issues[heir].supporters.has(person)
+  })
+}
+
+fn leads_through(tracker: Tracker, from: Id, id: Id) -> Bool {
+  var path: List<Id> = [from]
+  while state_of(tracker, path[path.size - 1]) is some(:duplicate(some(next))) and not path.has(next) {
+    path.push(next)
+  }
+
+  path.has(id)
 }
 
 pub fn after_paste(take tracker: Tracker, id: Id, issue: Issue, links: [Link]) -> Tracker {
