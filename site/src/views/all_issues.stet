@@ -1,12 +1,15 @@
 // A table of every issue, with duplicates folded into their survivors.
 import fields
+import icons { Icon }
 import extra/data_table { DataTable, Query }
 import ../navigation { address_of }
 import ../rules/board { Board }
+import ../rules/clearing
 import ../rules/ranking
 import ../rules/tracing
 import ../rules/tracker { Id }
 import ../workspace
+import ./issue_actions
 import ./parts { IssueName, StatusPill, status_label }
 
 // `duplicates` has their numbers and titles, so that a search for one finds its survivor.
@@ -52,7 +55,7 @@ pub view AllIssues() {
   )
 
   <title>"All issues · What is really blocking this"</title>
-  <h1>"All issues"</h1>
+  <header class="row"><h1>"All issues"</h1><ClearButton/></header>
   <DataTable table={@table} label="Issues">
     view cell(row, field) {
       match field {
@@ -73,4 +76,17 @@ pub view AllIssues() {
       }
     }
   </DataTable>
+}
+
+view ClearButton() {
+  live count = clearing.clearable(workspace.board).size
+
+  <button
+    class="small end"
+    data-tip="Those that are joined to open work stay"
+    disabled={@count == 0}
+    on.click={issue_actions.make(:clear_closed)}
+  >
+    <Icon name={icons.trash_2}/>"Clear closed issues ({@count.with_commas()})"
+  </button>
 }
