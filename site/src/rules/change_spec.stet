@@ -56,7 +56,8 @@ spec fn has_right_marks(change: Change, before: Tracker, after: Tracker) -> Bool
       after.mine.has(marked) == (before.mine.has(marked) and marked != id)
     }
     :clear_closed => every marked: Id {
-      after.mine.has(marked) == (before.mine.has(marked) and not clearable(Board(before)).has(marked))
+      after.mine.has(marked)
+        == (before.mine.has(marked) and not clearable(Board(before)).has(marked))
     }
     else => after.mine == before.mine
   }
@@ -95,10 +96,13 @@ spec fn only_removes(id: Id, before: Tracker, after: Tracker) -> Bool {
 spec fn only_clears(cleared: Set<Id>, before: Tracker, after: Tracker) -> Bool {
   (every id: Id {
     after.issues.get(id) == if cleared.has(id) { none } else { before.issues.get(id) }
-  }) and every link: Link {
-    after.links.has(link)
-      == (before.links.has(link) and not cleared.has(link.waiter) and not cleared.has(link.blocker))
-  }
+  })
+    and every link: Link {
+      after.links.has(link)
+        == (before.links.has(link)
+          and not cleared.has(link.waiter)
+          and not cleared.has(link.blocker))
+    }
 }
 
 spec fn keeps_other_issues(id: Id, before: Tracker, after: Tracker) -> Bool {

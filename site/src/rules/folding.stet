@@ -22,13 +22,13 @@ spec fn Folding.keeps_together(self, id: Id, issue: Issue) -> Bool {
   if issue.state is :duplicate(some(original)) { @survivor(id) == @survivor(original) }
 }
 
-spec fn has_its_originals(family: Set<Id>, issues: Map<Id, Issue>) -> Bool {
+pub spec fn has_its_originals(family: SpecSet<Id>, issues: Map<Id, Issue>) -> Bool {
   every id, issue in issues {
     if family.has(id) and issue.state is :duplicate(some(original)) { family.has(original) }
   }
 }
 
-spec fn Folding.stays_within(self, family: Set<Id>) -> Bool {
+pub spec fn Folding.stays_within(self, family: SpecSet<Id>) -> Bool {
   every id: Id {
     if family.has(id) { family.has(@survivor(id)) }
   }
@@ -39,7 +39,7 @@ pub fn fold(issues: Map<Id, Issue>) -> Folding {
   claim result.is_right_for(issues)
 
   // A survivor is on its duplicate's own chain, so not even a circle joins an unrelated issue.
-  claim every family: Set<Id> {
+  claim every family: SpecSet<Id> {
     if has_its_originals(family, issues) { result.stays_within(family) }
   }
 

@@ -215,7 +215,8 @@ fn has_something_to_pass_on(tracker: Tracker, id: Id) -> Bool {
 
 fn leads_through(tracker: Tracker, from: Id, id: Id) -> Bool {
   var path: List<Id> = [from]
-  while state_of(tracker, path[path.size - 1]) is some(:duplicate(some(next))) and not path.has(next) {
+  while state_of(tracker, path[path.size - 1]) is some(:duplicate(some(next)))
+      and not path.has(next) {
     path.push(next)
   }
 
