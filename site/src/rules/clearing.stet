@@ -25,30 +25,14 @@ pub fn clearable(board: Board) -> Set<Id> {
     cleared.has(id) == (board.tracker.issues.has(id) and not kept.has(id))
   }
 
-  prove every id, issue in board.tracker.issues {
-    if issue.state is :finished | :dropped and joined.has(id) { needed.has(id) }
-  }
-
-  prove every id, issue in board.tracker.issues {
-    if issue.state is :finished | :dropped and kept.has(id) { joined.has(id) }
-  }
-
   prove every link in board.tracker.links {
     if matters(board, link) { is_needed(board, link, joined) }
-  }
-
-  prove every link in board.tracker.links {
-    if is_needed(board, link, joined) {
-      is_end(board, link, link.waiter)
-        and is_end(board, link, link.blocker)
-        and not cleared.has(link.waiter)
-        and not cleared.has(link.blocker)
-    }
   }
 
   cleared
 }
 
+// Returns the issues that stay for their own sake, and not just as an original of one that does.
 fn needed_issues(board: Board, joined: Set<Id>) -> List<Id> {
   spec issues = board.tracker.issues
 
@@ -110,7 +94,7 @@ spec fn has_all_joined(found: SpecSet<Id>, board: Board) -> Bool {
     }
 }
 
-// Returns the issues that those links name, and their survivors.
+// Returns the issues that the needed links name, and their survivors.
 fn ends_of_needed_links(board: Board, joined: Set<Id>) -> Set<Id> {
   claim every id: Id {
     result.has(id) == any link in board.tracker.links {

@@ -3,7 +3,7 @@ import ./board { Board }
 import ./change_spec { is_carried_out }
 import ./clearing { clearable }
 import ./folding
-import ./tracker { Id, Issue, Link, Person, Tracker }
+import ./tracker { Id, Link, Person, Tracker }
 
 pub spec fn is_harmless(cleared: Set<Id>, board: Board) -> Bool {
   issues = board.tracker.issues
@@ -63,15 +63,6 @@ pub proof fn clearing_changes_no_open_issue(before: Tracker, after: Tracker, id:
     if not cleared.has(other) { folding_is_kept(earlier, later, cleared, other) }
   }
 
-  prove not cleared.has(id) and earlier.survivor(id) == id and later.survivor(id) == id
-  prove every other: Id {
-    cleared.has(other) or (later.survivor(other) == id) == (earlier.survivor(other) == id)
-  }
-
-  prove every other: Id {
-    cleared.has(other) or later.is_over(other) == earlier.is_over(other)
-  }
-
   prove every link in before.links {
     if earlier.survivor(link.waiter) == id and earlier.survivor(link.blocker) != id {
       matters(earlier, link) and after.links.has(link)
@@ -82,11 +73,10 @@ pub proof fn clearing_changes_no_open_issue(before: Tracker, after: Tracker, id:
     before.links.has(link) and not cleared.has(link.waiter) and not cleared.has(link.blocker)
   }
 
-  prove if earlier.status(id) == :ready { later.status(id) == :ready }
-  prove if later.status(id) == :ready { earlier.status(id) == :ready }
   proof passed_on_is_kept(earlier, later, cleared, id)
 }
 
+// Whatever an open issue had from a cleared duplicate, it also has of its own.
 proof fn passed_on_is_kept(earlier: Board, later: Board, cleared: Set<Id>, id: Id) {
   spec before = earlier.tracker
   spec after = later.tracker
@@ -112,17 +102,6 @@ proof fn passed_on_is_kept(earlier: Board, later: Board, cleared: Set<Id>, id: I
     later.supporters.has(id, person) == earlier.supporters.has(id, person)
   }
 
-  prove every marked in after.mine { before.mine.has(marked) and not cleared.has(marked) }
-  prove every marked in before.mine {
-    earlier.survivor(marked) != id or (after.mine.has(marked) and not cleared.has(marked))
-  }
-
-  prove every member, issue in after.issues {
-    if later.survivor(member) == id {
-      every person in issue.supporters { earlier.supporters.has(id, person) }
-    }
-  }
-
   prove every person in before.issues[id].supporters { later.supporters.has(id, person) }
   prove every member, issue in before.issues {
     if earlier.survivor(member) == id and not cleared.has(member) {
@@ -137,12 +116,11 @@ proof fn passed_on_is_kept(earlier: Board, later: Board, cleared: Set<Id>, id: I
   }
 }
 
-// Only in a circle of duplicates could another of them stand for it.
+// An issue keeps its survivor, unless it leads to a circle, where any member may stand for the
+// rest.
 spec fn folds_alike(earlier: Board, later: Board, id: Id) -> Bool {
-  earlier.tracker.issues.get(earlier.survivor(id))?.state
-        == later.tracker.issues.get(later.survivor(id))?.state
-      and earlier.survivor(id) == later.survivor(id)
-    or (earlier.status(id) == :stray and later.status(id) == :stray)
+  earlier.status(id) == :stray and later.status(id) == :stray
+    or (earlier.survivor(id) == later.survivor(id) and earlier.is_over(id) == later.is_over(id))
 }
 
 proof fn folding_is_kept(earlier: Board, later: Board, cleared: Set<Id>, id: Id) {
@@ -157,12 +135,11 @@ proof fn folding_is_kept(earlier: Board, later: Board, cleared: Set<Id>, id: Id)
 
   claim folds_alike(earlier, later, id)
 
+  // The issues that stay and fold with this one both times have all their originals among them, so
+  // both survivors are among them too.
   spec named = SpecSet.of(issues.keys())
     .union(SpecSet.of(issues.keys().map(other => issues[other].original() else other)))
     .with_key(id)
-  prove every _, issue in issues {
-    if issue.state is :duplicate(some(original)) { named.has(original) }
-  }
 
   spec family = named.filter(other => {
     not cleared.has(other)
@@ -170,7 +147,6 @@ proof fn folding_is_kept(earlier: Board, later: Board, cleared: Set<Id>, id: Id)
       and later.survivor(other) == later.survivor(id)
   })
 
-  prove family.has(id)
   prove every other, issue in issues {
     if not cleared.has(other) and issue.state is :duplicate(some(original)) {
       not cleared.has(original)
@@ -181,7 +157,5 @@ proof fn folding_is_kept(earlier: Board, later: Board, cleared: Set<Id>, id: Id)
   }
 
   prove folding.has_its_originals(family, issues)
-  prove folding.has_its_originals(family, later.tracker.issues)
-  prove family.has(earlier.survivor(id))
   prove family.has(later.survivor(id))
 }
