@@ -104,7 +104,7 @@ On "All issues", **Clear closed issues** says how many would go, and removes the
 **A duplicate stays while it has something to pass on.** That's when:
 
 - it has a link that's in such a chain, or that's between two issues of which neither is finished or not planned. A link to its own survivor, or to another duplicate of that, doesn't count;
-- its survivor is open or hasn't been pasted, and it has your mark or a supporter whom the survivor doesn't have itself. So it goes too if its survivor is a stray duplicate that stays for a link; or
+- its survivor is open or hasn't been pasted, and it has your mark or a supporter whom the survivor doesn't have itself. The same holds if its chain ends at a duplicate with no known survivor, and that one stays for a link; or
 - another duplicate that stays leads through it.
 
 A link that a cleared issue's text gave between two other issues stays. The page doesn't remember what it has cleared, so if you later paste an issue that waits on one of those, that blocker counts as open until it's pasted again. Reopening a finished issue doesn't bring back the supporters of its cleared duplicates.
@@ -143,8 +143,9 @@ These are proved for any issues and links. They're about calls that return, so t
 
 - **Folding.** A duplicate always ends up with its original, however long the chain, and nothing else is folded away. Its survivor is on its own chain, even in a circle (folding.stet).
 - **Survivors.** A survivor has exactly its own blockers and supporters and those of its duplicates, apart from links among them. An issue only counts as finished if its survivor was itself finished (board.stet).
-- **Changes by hand.** Each of the eight is accepted just when it makes sense, and then does what was asked and nothing else. A refused one changes nothing. So closing an issue as a duplicate only sets its state to that. Its supporters, its blockers and whatever waited on it pass to the survivor, and it only counts as finished if that other issue already was (changes.stet, change_spec.stet).
-- **Taking.** Only a ready survivor that isn't yours can be taken. A survivor is yours just when it or a duplicate has your mark, and giving it up removes just those marks. Neither changes any issue's status, waiters or supporters. No other change by hand touches a mark, but for removing its issue. A paste keeps them all, and choosing the project only shortens their names (board.stet, change_spec.stet, paste.stet, renaming_spec.stet).
+- **Changes by hand.** Each of the nine is accepted just when it makes sense, and then does what was asked and nothing else. A refused one changes nothing. So closing an issue as a duplicate only sets its state to that. Its supporters, its blockers and whatever waited on it pass to the survivor, and it only counts as finished if that other issue already was (changes.stet, change_spec.stet).
+- **Taking.** Only a ready survivor that isn't yours can be taken. A survivor is yours just when it or a duplicate has your mark, and giving it up removes just those marks. Neither changes any issue's status, waiters or supporters. No other change by hand touches a mark, but for removing or clearing its issue. A paste keeps them all, and choosing the project only shortens their names (board.stet, change_spec.stet, paste.stet, renaming_spec.stet).
+- **Clearing.** Every open issue stays as it was. It's ready just when it was before, has the same supporters, and is yours just when it was. A finished or not planned issue stays just when links join it to an open one, and when it goes, so do its duplicates. No link that holds something up is lost, and nor is the original of a duplicate that stays. Only the cleared issues, their marks and the links that name them go. Which other duplicates go is only tested, and so is that the ranking's counts and order stay the same (clearing.stet, clearing_spec.stet, change_spec.stet).
 - **Pasting.** Once a tracker has issues, reading a paste never picks its project for you. Apart from shortening and joining when you do pick one, a paste does just this. Each issue is stored with the title, text, supporters, assignees, labels and links that were read from it. No other issue's title, text, state or supporters change, no link is made up, and the only links that can go were read from a pasted issue's earlier text. A state that you set stays unless the text has a new one. A duplicate's own state never becomes finished, and it keeps its original unless the text is read as open or names another (changes.stet, paste.stet).
 - **Choosing the project.** Every link stays, with its names shortened, unless it was read from an issue that's in the same paste. Every other saved issue stays too. One that's saved under a single name has nothing changed but the names of itself and its original. One that's saved under both has both texts and exactly the supporters of both. It loses no assignee or label, and is a pull request if either was. Its title and state come from one of the two, and it's only finished or not planned if both were. Which of the two it takes is only tested (renaming.stet, renaming_spec.stet, paste.stet).
 - **What's offered.** The ranking has each open survivor whose blockers are all finished or not planned, once, and nothing else (board.stet, ranking.stet).
@@ -152,9 +153,10 @@ These are proved for any issues and links. They're about calls that return, so t
 - **The order.** A task's people are exactly the supporters of it and of the open issues that wait on it through any chain, each once. No task comes after one that has fewer, or after one that has as many and holds up fewer issues (chains.stet, ranking.stet).
 - **An issue's page.** It leads to exactly the ranked tasks that the issue waits on through any chain of open issues, in the ranking's order, and to none if it's finished or not planned. Those are then sorted into the three lists in the same way. Putting the lists in turn and showing the first six are only tested. An issue that finishing a task is said to let start has no other open blocker (tracing.stet).
 
-The rest is only tested: cutting a paste into issues, reading text into links, states, names and labels, the last tie by number, the order of your tasks that aren't ready and the reasons given, which tasks the total is counted over, "Needs untangling", the map, saving, undo, which change a button asks for, and all that's on the screen. Of rules 4 to 7, only the storing is proved. Of rule 10, taking is proved, narrowing is never given a tracker to change, and assigning is only tested. No rule is left to a check at run time.
+The rest is only tested: cutting a paste into issues, reading text into links, states, names and labels, the last tie by number, the order of your tasks that aren't ready and the reasons given, which tasks the total is counted over, "Needs untangling", the map, saving, undo, which change a button asks for, and all that's on the screen. Of rules 4 to 7, only the storing is proved. Of rule 10, taking is proved, narrowing is never given a tracker to change, and assigning is only tested. Rule 12 is only tested. No rule is left to a check at run time.
 
 - A plain model of the rules (rules/model.tests) is compared with the code after each random paste, paste again and change by hand. The trackers have issues that are missing or not planned, duplicates of nothing, circles and ties. The two have to agree on the ranking's order and people, on the three lists, and on each issue's status and the tasks that it leads to.
+- Trackers that are mostly closed are drawn and cleared. The ranking and the people behind each open issue have to stay the same, with nothing left for a second press (rules/drawn.tests).
 - Whole trackers of up to six issues are drawn at random, written out as text or JSON, and pasted over each other. They have to give the model's answers for what was meant (reading/written.tests).
 - Lists, labels, "this issue" on either side of a phrase, and threads of comments are drawn too, and have to read back as they were meant. A drawn list of duplicates has to change no state, link or supporter.
 - So are denials, remarks on other issues, histories of closing and reopening, votes among other talk, and threads with code, hints and struck-out text. So are sentences that share a phrase, mistaken closings, and phrases in backticks.
@@ -163,13 +165,13 @@ The rest is only tested: cutting a paste into issues, reading text into links, s
 
 **The proofs begin where the reading ends.** A blocker that's written in words the page doesn't know isn't a link. So each text is shown with what was read marked in it, and a ready task points out the open issues that its text only mentions. The readers for GitHub's pages and JSON were tested on handwritten samples, and not against GitHub.
 
-A browser keeps about 5 MB. Past that the page says that it couldn't save, and works on until it's reloaded.
+A browser keeps about 5 MB. Past that the page says that it couldn't save, and works on until it's reloaded. If clearing the closed issues makes enough room, the rest are saved.
 
 ## The code
 
 | In site/src | |
 |-|-|
-| rules/ | The tracker, folding, readiness, the ranking and its three lists, with their claims |
+| rules/ | The tracker, folding, readiness, the ranking, its three lists and clearing, with their claims |
 | reading/ | From pasted text to issues and links |
 | map/ | What an issue's map shows, and where |
 | views/ | The screens and dialogs |
