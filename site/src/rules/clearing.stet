@@ -25,6 +25,15 @@ pub fn clearable(board: Board) -> Set<Id> {
     cleared.has(id) == (board.tracker.issues.has(id) and not kept.has(id))
   }
 
+  // A finished issue that's joined is an end of a needed link, and no other is kept as an original.
+  prove every id, issue in board.tracker.issues {
+    if issue.state is :finished | :dropped and joined.has(id) { needed.has(id) }
+  }
+
+  prove every id, issue in board.tracker.issues {
+    if issue.state is :finished | :dropped and kept.has(id) { joined.has(id) }
+  }
+
   prove every link in board.tracker.links {
     if matters(board, link) { is_needed(board, link, joined) }
   }

@@ -102,6 +102,18 @@ proof fn passed_on_is_kept(earlier: Board, later: Board, cleared: Set<Id>, id: I
     later.supporters.has(id, person) == earlier.supporters.has(id, person)
   }
 
+  // Nobody is gained, and then nobody is lost, whether their issue stays or goes.
+  prove every member, issue in after.issues {
+    if later.survivor(member) == id {
+      every person in issue.supporters { earlier.supporters.has(id, person) }
+    }
+  }
+
+  prove every member, issue in before.issues {
+    cleared.has(member)
+      or (after.issues.has(member) and after.issues[member].supporters == issue.supporters)
+  }
+
   prove every person in before.issues[id].supporters { later.supporters.has(id, person) }
   prove every member, issue in before.issues {
     if earlier.survivor(member) == id and not cleared.has(member) {
@@ -140,6 +152,10 @@ proof fn folding_is_kept(earlier: Board, later: Board, cleared: Set<Id>, id: Id)
   spec named = SpecSet.of(issues.keys())
     .union(SpecSet.of(issues.keys().map(other => issues[other].original() else other)))
     .with_key(id)
+
+  prove every _, issue in issues {
+    if issue.state is :duplicate(some(original)) { named.has(original) }
+  }
 
   spec family = named.filter(other => {
     not cleared.has(other)

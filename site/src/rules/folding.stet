@@ -28,7 +28,7 @@ pub spec fn has_its_originals(family: SpecSet<Id>, issues: Map<Id, Issue>) -> Bo
   }
 }
 
-pub spec fn Folding.stays_within(self, family: SpecSet<Id>) -> Bool {
+spec fn Folding.stays_within(self, family: SpecSet<Id>) -> Bool {
   every id: Id {
     if family.has(id) { family.has(@survivor(id)) }
   }
