@@ -139,21 +139,34 @@ The brief leaves some things open, and these are the choices made here.
 
 ## What's proved, and what's only tested
 
-These are proved for any issues and links. They're about calls that return, so they don't show that the code ends or never panics.
+These are proved for any issues and links. **The proofs begin where the reading ends,** so a text that's misread can still get blocked work offered, or people miscounted. REVIEWS.md has such cases. The proofs don't show that the page never hangs or crashes, either.
 
-- **Folding.** A duplicate always ends up with its original, however long the chain, and nothing else is folded away. Its survivor is on its own chain, even in a circle (folding.stet).
+Here a *link* is a blocker or a fix, and not a "duplicate of". A *survivor* is the issue at the end of a chain of duplicates, or any issue that isn't a duplicate. Your *mark* is what **I'll take this** puts on an issue.
+
+- **Folding.** A duplicate always ends up with its original, however long the chain, and nothing else is folded away. Issues that are duplicates of each other end up under one of them (folding.stet).
 - **Survivors.** A survivor has exactly its own blockers and supporters and those of its duplicates, apart from links among them. An issue only counts as finished if its survivor was itself finished (board.stet).
-- **Changes by hand.** Each of the nine is accepted just when it makes sense, and then does what was asked and nothing else. A refused one changes nothing. So closing an issue as a duplicate only sets its state to that. Its supporters, its blockers and whatever waited on it pass to the survivor, and it only counts as finished if that other issue already was (changes.stet, change_spec.stet).
-- **Taking.** Only a ready survivor that isn't yours can be taken. A survivor is yours just when it or a duplicate has your mark, and giving it up removes just those marks. Neither changes any issue's status, waiters or supporters. No other change by hand touches a mark, but for removing or clearing its issue. A paste keeps them all, and choosing the project only shortens their names (board.stet, change_spec.stet, paste.stet, renaming_spec.stet).
-- **Clearing.** Every open issue stays as it was. It's ready just when it was before, has the same supporters, and is yours just when it was. A finished or not planned issue stays just when links join it to an open one, and when it goes, so do its duplicates. No link that holds something up is lost, and nor is the original of a duplicate that stays. Only the cleared issues, their marks and the links that name them go. Which other duplicates go is only tested, and so is that the ranking's counts and order stay the same (clearing.stet, clearing_spec.stet, change_spec.stet).
-- **Pasting.** Once a tracker has issues, reading a paste never picks its project for you. Apart from shortening and joining when you do pick one, a paste does just this. Each issue is stored with the title, text, supporters, assignees, labels and links that were read from it. No other issue's title, text, state or supporters change, no link is made up, and the only links that can go were read from a pasted issue's earlier text. A state that you set stays unless the text has a new one. A duplicate's own state never becomes finished, and it keeps its original unless the text is read as open or names another (changes.stet, paste.stet).
-- **Choosing the project.** Every link stays, with its names shortened, unless it was read from an issue that's in the same paste. Every other saved issue stays too. One that's saved under a single name has nothing changed but the names of itself and its original. One that's saved under both has both texts and exactly the supporters of both. It loses no assignee or label, and is a pull request if either was. Its title and state come from one of the two, and it's only finished or not planned if both were. Which of the two it takes is only tested (renaming.stet, renaming_spec.stet, paste.stet).
+- **Changes by hand.** Finishing, reopening, closing as a duplicate, linking, unlinking, removing, taking, giving up and clearing each change just what was asked. A change is refused just when it makes no sense, such as finishing a closed issue, and then nothing changes. Editing a text counts as a paste (changes.stet, change_spec.stet).
+- **Closing as a duplicate.** The issue's supporters, its blockers and whatever waited on it pass to the survivor. It only counts as finished if that other issue already was (change_spec.stet).
+- **Taking.** Only a ready survivor that isn't yours can be taken. A survivor is yours just when it or a duplicate has your mark, and giving it up removes just those marks. Neither changes any issue's status, waiters or supporters. No other change by hand touches a mark, but for removing or clearing its issue. Pasting and choosing the project keep them all (board.stet, change_spec.stet, paste.stet, renaming_spec.stet).
+- **Clearing.** Every open issue stays. It's ready just when it was before, has the same supporters, and is yours just when it was. A finished or not planned issue stays just when links join it to an open one, and when it goes, so do its duplicates. No link that holds something up is lost, and nor is the original of a duplicate that stays. Only the cleared issues, their marks and the links that name them go. Which other duplicates go is only tested (clearing.stet, clearing_spec.stet, change_spec.stet).
+- **Pasting.** Each issue is stored with the title, text, supporters, assignees, labels and links that were read from it. Unless the paste chooses the project, nothing else that's saved changes, except that the links from a pasted issue's earlier text go. A state that you set stays unless the text has a new one. A duplicate's own state never becomes finished, and it keeps its original unless the text is read as open or names another (changes.stet, paste.stet).
+- **Choosing the project.** Once a tracker has issues, reading a paste never picks its project for you. When you pick ink/well, `ink/well#2` becomes `#2`. Every saved issue and link stays, apart from what that paste replaces, and an issue that's saved under one name changes in no other way (renaming.stet, renaming_spec.stet, paste.stet).
+- **Joining an issue that's saved under both names.** It has both texts and exactly the supporters of both. It loses no assignee or label, and is a pull request if either was. Its title and state come from one of the two, and it's only finished or not planned if both were. Which state it takes is only tested. If the other was "duplicate of #3", then #3 loses the blockers and supporters that it had from it (renaming.stet, renaming_spec.stet).
 - **What's offered.** The ranking has each open survivor whose blockers are all finished or not planned, once, and nothing else (board.stet, ranking.stet).
-- **The three lists.** Each ranked task is in exactly one list, or is counted as hidden. It's yours, taken or free by the rule above, so a free one has no assignee, isn't a pull request, and has no mark of yours on it or on a duplicate. It's hidden just when it isn't yours and its own labels don't fit the choice. Each list keeps the ranking's order. Your tasks that are neither ready nor over are each found once (offers.stet, narrowing.stet).
-- **The order.** A task's people are exactly the supporters of it and of the open issues that wait on it through any chain, each once. No task comes after one that has fewer, or after one that has as many and holds up fewer issues (chains.stet, ranking.stet).
-- **An issue's page.** It leads to exactly the ranked tasks that the issue waits on through any chain of open issues, in the ranking's order, and to none if it's finished or not planned. Those are then sorted into the three lists in the same way. Putting the lists in turn and showing the first six are only tested. An issue that finishing a task is said to let start has no other open blocker (tracing.stet).
+- **The three lists.** Each ranked task is in exactly one list, or is counted as hidden. It's yours, taken or free by the rule above, so a free one has no assignee, isn't a pull request, and has no mark of yours on it or on a duplicate. It's hidden just when it isn't yours and its own labels don't fit the choice. Each list keeps the ranking's order. Each task of yours that isn't ready is found once, unless it's finished or not planned (offers.stet, narrowing.stet).
+- **The order.** A task's people are exactly the supporters of it and of the issues that wait on it, each once. That follows any chain, but stops at an issue that's finished or not planned. Tasks with more people come first, and in a tie, those that hold up more issues (chains.stet, ranking.stet).
+- **An issue's page.** It leads to exactly the ranked tasks that the issue waits on through such a chain, in the ranking's order, and to none if it's finished or not planned. Putting yours first and showing the first six are only tested. Where it says "Finishing it lets #1 start", #1 has no other open blocker (tracing.stet).
 
-The rest is only tested: cutting a paste into issues, reading text into links, states, names and labels, the last tie by number, the order of your tasks that aren't ready and the reasons given, which tasks the total is counted over, "Needs untangling", the map, saving, undo, which change a button asks for, and all that's on the screen. Of rules 4 to 7, only the storing is proved. Of rule 10, taking is proved, narrowing is never given a tracker to change, and assigning is only tested. Rule 12 is only tested. No rule is left to a check at run time.
+These rules are proved only in part, or not at all:
+
+- Of rule 3, it's proved that an issue with a link to an open blocker is never offered. Finding the links in a text, and which way they point, is only tested.
+- Of rules 4 to 7, only the storing is proved.
+- Of rule 8, it's proved that the links and each issue's own supporters stay. A survivor can lose a duplicate by joining, as above.
+- Of rule 10, taking is proved, and assigning is only tested. Narrowing by labels has no way to change an issue.
+- Of rule 11, "who waits on it" is proved for the issue's supporters and its duplicates'. That the ranking keeps its counts and order is only tested.
+- Rule 12 is only tested.
+
+The rest is only tested too: cutting a paste into issues, reading text into links, states, names and labels, the last tie by number, the order of your tasks that aren't ready and the reasons given, which tasks the total is counted over, "Needs untangling", the map, saving, undo, replacing the example, which change a button asks for, and all that's on the screen. No rule is left to a check at run time.
 
 - A plain model of the rules (rules/model.tests) is compared with the code after each random paste, paste again and change by hand. The trackers have issues that are missing or not planned, duplicates of nothing, circles and ties. The two have to agree on the ranking's order and people, on the three lists, and on each issue's status and the tasks that it leads to.
 - Trackers that are mostly closed are drawn and cleared. The ranking and the people behind each open issue have to stay the same, with nothing left for a second press (rules/drawn.tests).
@@ -163,7 +176,7 @@ The rest is only tested: cutting a paste into issues, reading text into links, s
 - A line of assignees is put at each place in drawn texts, and has to change no state, link or supporter. JSON is drawn with posts, labels and logins that look like phrases, and has to give just its own fields (reading/details.tests). Drawn choices of labels are compared with the model.
 - Threads that call an issue a duplicate, guess at it, deny it, close it and reopen it are drawn as text and as JSON, and have to end in the state that a plain model gives (reading/duplicates.tests).
 
-**The proofs begin where the reading ends.** A blocker that's written in words the page doesn't know isn't a link. So each text is shown with what was read marked in it, and a ready task points out the open issues that its text only mentions. The readers for GitHub's pages and JSON were tested on handwritten samples, and not against GitHub.
+A blocker that's written in words the page doesn't know isn't a link. So each text is shown with what was read marked in it, and a ready task points out the open issues that its text only mentions. The readers for GitHub's pages and JSON were tested on handwritten samples, and not against GitHub.
 
 A browser keeps about 5 MB. Past that the page says that it couldn't save, and works on until it's reloaded. If clearing the closed issues makes enough room, the rest are saved.
 
