@@ -18,6 +18,7 @@ table Statement | line: Str {
   plain         | "Duplicate of #2"
   spoken        | "@bo: This is a dupe of #2."
   label         | "Duplicate: #2"
+  short_label   | "Dupe: #2"
   superseded    | "Superseded by #2"
   listed        | "Duplicate of:\n- #2"
   marked        | "Marked as duplicate of #2"
@@ -53,6 +54,13 @@ table Unnamed | line: Str {
   label       | "Labels: bug, duplicate"
   older       | "@bo: This is a duplicate of an older report."
   marked      | "Marked as duplicate by @bo"
+  resolution  | "Resolution: duplicate"
+}
+
+// Each of these calls it a duplicate, and points at #2. That only counts once it's closed.
+table Referral | line: Str {
+  bare         | "@bo: Duplicate, see #2"
+  sentence     | "This is an exact duplicate. See #2"
 }
 
 table Guess | line: Str                                      | original: Str? {
@@ -74,6 +82,7 @@ type Step =
   | statement(Statement)
   | folding(Folding)
   | unnamed(Unnamed)
+  | referral(Referral)
   | guess(Guess)
   | denial(Denial)
   | closing(Closing)
@@ -84,6 +93,7 @@ fn line_of(step: Step) -> Str {
     :statement(statement) => statement.line
     :folding(folding) => folding.line
     :unnamed(unnamed) => unnamed.line
+    :referral(referral) => referral.line
     :guess(guess) => guess.line
     :denial(denial) => denial.line
     :closing(closing) => closing.line
@@ -114,8 +124,9 @@ fn last_state(badge: Badge, steps: [Step]) -> State? {
 
 // Whether it was called a duplicate, and hasn't been closed since that was denied.
 fn is_disputed(steps: [Step]) -> Bool {
-  called = steps.find_last_where(step => step is :statement(_) | :folding(_) | :unnamed(_))
-    else return false
+  called = steps.find_last_where(
+    step => step is :statement(_) | :folding(_) | :unnamed(_) | :referral(_)
+  ) else return false
   denied = steps[called..].find_where(step => step is :denial(_)) else return false
   not steps[called + denied..].any(step => step is :closing(_))
 }
@@ -127,7 +138,9 @@ fn meant(given: State?, steps: [Step]) -> State {
   if standing.any(step => step is :statement(_) | :folding(_)) { return :duplicate("#2") }
 
   closure = given else return :open
-  if standing.any(step => step is :guess(guess) and guess.original is not none) {
+  if standing.any(
+    step => step is :referral(_) or (step is :guess(guess) and guess.original is not none)
+  ) {
     return :duplicate("#2")
   }
 

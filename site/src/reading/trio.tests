@@ -1,4 +1,5 @@
-// Three issues by three authors, into which tests put a few lines, and the work that's then offered.
+// Three issues by three authors, into which tests put a few lines, and the work that's then
+// offered.
 import json
 import ../rules/board { Board }
 import ../rules/ranking

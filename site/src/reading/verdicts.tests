@@ -1,3 +1,7 @@
+// Draws the ways to call an issue a duplicate without "of" and a number, and the ways to use that
+// word for something else.
+import ../rules/tracker { State }
+import ./forms { Source, tracker_saying }
 import ./trio { board_of, in_blocker, in_blockers_json, offered }
 
 test "a closed issue that's called a duplicate is folded into the one that it says to see" {
@@ -25,4 +29,97 @@ test "calling an issue a duplicate doesn't close it" {
 test "a closed issue that only has the word \"duplicate\" in it is finished" {
   text = in_blocker("Closed\n@cy: {each("Duplicate rows are gone now", "Not a duplicate, see #3")}")
   expect board_of(text).status("#2") == :finished and offered(text) == "#1 (1), #3 (1)"
+}
+
+table Lead   | words: Str {
+  nothing    | ""
+  spoken     | "@cy: "
+  thanking   | "Thanks for the report! "
+  after_talk | "Duplicate rows again. "
+  this       | "This is a "
+  contracted | "Sorry, it's a "
+  report     | "I can't reproduce it, but this report was a "
+  opinion    | "I think that this one looks like a "
+  marking    | "Marking as "
+  resolution | "Resolution: "
+  bold       | "- **Close reason:** "
+}
+
+table Adjective | word: Str {
+  nothing       | ""
+  exact         | "exact "
+  possible      | "possible "
+  adverb        | "probably just another "
+}
+
+table Noun  | word: Str {
+  duplicate | "duplicate"
+  stressed  | "**Duplicate**"
+  dupe      | "dupe"
+  dup       | "dup"
+}
+
+table Sequel | words: Str                           | survivor: Str? {
+  nothing    | ""                                   | none
+  thanks     | ". Thanks anyway"                    | none
+  apology    | ", sorry"                            | none
+  question   | ". Can you follow the other one?"    | none
+  older      | " of an older report"                | none
+  field      | " | Priority: low"                   | none
+  further    | ", and for the log see #3"           | none
+  two        | ", see #3 and #4"                    | none
+  comma      | ", see #3"                           | "#3"
+  sentence   | ". See #3 for the rest. Is that OK?" | "#3"
+  dash       | " - see issue #3"                    | "#3"
+  bracket    | " (see #3)"                          | "#3"
+  colon      | ": see ink/lib#3"                    | "ink/lib#3"
+}
+
+fn state_of(said: Str, source: Source, state: Str) -> State {
+  tracker_saying(said, source, state: state).issues["#1"].state
+}
+
+test "an issue that's called a duplicate is one just when it's closed, and is never finished" (
+  adjective: Adjective,
+  noun: Noun,
+  source: Source,
+) {
+  for lead in Lead.all {
+    for sequel in Sequel.all {
+      said = "It crashes.\n{lead.words}{adjective.word}{noun.word}{sequel.words}"
+      expect state_of(said, source, "CLOSED") == :duplicate(sequel.survivor.map(id => Text(id)))
+      expect state_of(said, source, "OPEN") == :open and state_of(said, source, "") == :open
+    }
+  }
+}
+
+// "NOUN" isn't said of this issue in any of these.
+table Talk | line: Str {
+  rows     | "NOUN rows are gone now, see #3"
+  denied   | "This isn't an exact NOUN. See #3"
+  doubted  | "I don't think that this is really an exact NOUN, see #3"
+  asked    | "Is this an exact NOUN?"
+  answered | "NOUN: no"
+  key      | "This is a NOUN key, see #3"
+  hyphen   | "This is a NOUN-detection bug"
+  verb     | "The menu has cut, copy, NOUN."
+  made     | "It creates an exact NOUN. See #3"
+  row      | "The second row is an exact NOUN, so I took it out"
+  other    | "#4 is an exact NOUN. See #3"
+  listed   | "Related:\n- #4 (NOUN, see #3)"
+}
+
+test "the word's other uses leave a closed issue finished" (
+  talk: Talk,
+  noun: Noun,
+  source: Source,
+) {
+  expect state_of(talk.line.replace("NOUN", noun.word), source, "CLOSED") == :finished
+}
+
+test "\"Dupe:\" is read like \"Duplicate:\"" (source: Source) {
+  (before, after) = (each("", "@cy: ", "- ", "Triage: "), each(" #3", " #3?", " no", ""))
+  state = each("", "OPEN", "CLOSED")
+  expect state_of("It crashes.\n{before}Dupe:{after}", source, state)
+    == state_of("It crashes.\n{before}Duplicate:{after}", source, state)
 }
