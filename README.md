@@ -31,7 +31,7 @@ It opens on a made-up project. Follow the report down its map, take a task or ma
 | Blockers | blocked by, depends on, waiting on, needs, blocks, and `- [ ] #3` |
 | Lists | A list under `Blocked by:`, or under a line that ends in a colon and whose last sentence has a blocker or fix phrase that names no issue, such as `This blocks the following:` |
 | Fixes | fixed by, resolved by, fixes, closes |
-| Duplicates | duplicate of, dupe of, superseded by, in favor of |
+| Duplicates | duplicate of, dupe of, superseded by, in favor of, `Duplicate: #3`, `Dupe: #3`. For `Duplicate, see #3`, see below |
 | The issue after a phrase | `#3`, `ink/well#3` or its address. It may follow `this:`, or `this` and up to three words that end in issue, bug, ticket, PR, pull request or one, as in `blocked by this upstream bug: #3`. `waiting for this since PR #3` is only a mention. For `Issues blocked by this: #3`, see below |
 | Fixes, in a pull request's description | also fix, fixed, close, closed, resolve and resolved, directly before an issue |
 | Assignees, labels and pull requests | The lines `Assignees: @bo, @cy` (or `Assignee:`, or `Assigned to`), `Labels: bug, good first issue` and `Type: pull request`. The last line of each kind counts, and "none" or "no one" assigns nobody. Case doesn't matter |
@@ -67,6 +67,8 @@ Words such as "are", "also" and "no longer" may come between. Here "fix", "close
 **`Known duplicates: #2, #3` folds nothing,** in either direction. The issues after "duplicates" and a colon, or in a list that it heads, are only mentioned, even in unticked boxes. A blocker or fix phrase keeps its own list, though, as in `Depends on two PRs that remove duplicates:`. That goes by whether the phrase runs on to the colon or points at the list, so `Needs checking for duplicates:` links its list too, and `Blocked by two PRs, both about duplicates:` doesn't. `Duplicates #2` and `Duplicate of: #2` make this issue the duplicate. The text can't settle a line that's only `Duplicates: #2`, with one issue, so that's taken as a guess: once this issue is closed it's folded into #2, even if the line was meant as a list.
 
 **An issue that's said to be open isn't folded.** While its last state is `Open`, `State: open` or a reopening, `Duplicate of #2` and its like are only a guess, which counts once the issue is closed. In plain text, a later closing does that. So does one on the phrase's own line, as in `Thanks! Closing in favor of #2` or `Duplicate of #2, closing`, but not `I'll close this as a duplicate of #2`. In JSON, OPEN outranks every comment. A text or JSON that gives no state is folded by the phrase alone.
+
+**A closed issue that's called a duplicate is one,** even with no "of": `Duplicate, see #3`, `This is an exact duplicate` or `Resolution: duplicate`. Such words close nothing, and only count once the issue is closed. If "see" and one issue follow directly on that line, that's the survivor. Otherwise it needs untangling, as after `Duplicate, see #3 and #4` or `Duplicate, please see #3`. The rule is that "duplicate", "dupe" or "dup" ends its clause, and stands alone or is said of this issue, with no "not" or "if". So `Duplicate rows are gone now` and `Not a duplicate, see #3` leave an issue finished, but `Duplicate, rename and delete are broken` doesn't.
 
 **A denial doesn't finish a closed duplicate.** After `Closed`, `Duplicate of #2` and `it's not a duplicate of #2`, the issue is a duplicate with no known survivor, so it needs untangling and goes on blocking. So is one that was only labeled or called a duplicate, with no number. That ends if the text reopens it after calling it a duplicate, or closes it on a line below the denial, though "closed as a duplicate" is only undone by opening it again. Denying a mere guess leaves the issue as it was closed. JSON's own state doesn't come after the denial, and nor does the state at the top of a closed issue's second copy. JSON is saved as text, so any text that has a blank line under its title and author, and another above its last `State:`, is taken for JSON here.
 

@@ -5,7 +5,7 @@ import ./lines
 import ./moods
 import ./references { Scope }
 import ./tokens { Token }
-import ./vocabulary { denials, guesses }
+import ./vocabulary { denials, duplicate_words, guesses }
 
 const clause_ends = ascii_set(",.!?")
 
@@ -50,7 +50,7 @@ fn only_shows_a_duplicate(line: Str) -> Bool {
   (start, end) = lines.inline_code(line).first() else return false
   words_of(line[..start]).is_empty()
     and words_of(line[start..end])
-      .any(word => word is "duplicate" | "dupe" | "dup" | "favor" | "favour")
+      .any(word => duplicate_words.has(word) or word is "favor" | "favour")
 }
 
 // Whether a line only closes the issue once it gets to a sentence with "by mistake" or the like.
@@ -114,11 +114,11 @@ fn words_of(line: Str) -> List<Str> {
   unicode.split_where(line, c => not unicode.is_word_char(c)).filter(word => not word.is_empty())
 }
 
-// Reads a passing remark such as "looks like a dupe of an old one".
+// Reads a passing remark such as "looks like a dupe of an old one", whatever its subject is.
 pub fn called_in_passing(line: Str) -> Event? {
   lower = line.lower_ascii()
   words = words_of(lower)
-  at = try words.find_where(word => word is "duplicate" | "dupe" | "dup")
+  at = try words.find_where(word => duplicate_words.has(word))
   before = words[max(0, at - 4)..at]
   if line.has('?') or before.any(word => word is "not" | "t") { return none }
   if words.get(at + 1) is some(next) and next is not "of" | "see" | "by" | "closing" { return none }

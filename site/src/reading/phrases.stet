@@ -5,7 +5,7 @@ import ./nouns
 import ./sharing
 import ./subjects { subjects_of }
 import ./tokens { Token }
-import ./vocabulary { determiners, fillers, helpers, is_between, pointers }
+import ./vocabulary { determiners, duplicate_words, fillers, helpers, is_between, pointers }
 
 pub type Relation = blocked_by | blocks | fixed_by | fixes | duplicate_of
 
@@ -249,10 +249,13 @@ fn blockers_at(rest: [Token], before_list: Bool) -> (Wording, Int)? {
   (try wording("blockers"), size)
 }
 
-// That's "Duplicate: #3". Inside a sentence, "the duplicate #3" would mean the opposite.
+// That's "Duplicate: #3" or "Dupe: #3". Inside a sentence, "the duplicate #3" would mean the
+// opposite.
 fn label_at(line: [Token], at: Int) -> (Wording, Int)? {
   begins_clause = at == 0 or line[at - 1].is_before_pause
-  if not begins_clause or line[at].word() != "duplicate" or line.get(at + 1)?.issue() is none {
+  if not begins_clause
+      or not duplicate_words.has(line[at].word())
+      or line.get(at + 1)?.issue() is none {
     return none
   }
 

@@ -12,6 +12,7 @@ import ./people
 import ./phrases { Mood, Phrase, Relation }
 import ./references { Scope }
 import ./tokens { Token }
+import ./verdicts { Verdict }
 
 pub type Meaning =
   | link(Relation)
@@ -253,10 +254,12 @@ fn Reader.read_links(edit self, line: Str) {
     @note(:state(:finished))
   }
 
-  if not is_listed
-      and found.all(phrase => phrase.relation != :duplicate_of)
-      and closing.called_in_passing(line) is some(event) {
-    @note(event)
+  if not is_listed and found.all(phrase => phrase.relation != :duplicate_of) {
+    if verdicts.find(words) is some(verdict) {
+      @follow_verdict(verdict)
+    } else if closing.called_in_passing(line) is some(event) {
+      @note(event)
+    }
   }
 
   if @list_heading(line, words, found) is some(heading) { @lists.open(line, words, heading) }
@@ -319,6 +322,14 @@ fn Reader.follow_duplicate(edit self, phrase: Phrase) -> Meaning? {
       :denial
     }
   }
+}
+
+// Like a guess, it only counts once the issue is closed.
+fn Reader.follow_verdict(edit self, verdict: Verdict) {
+  @note(:called_duplicate(verdict.is_guess))
+  survivor = verdict.survivor else return
+  @suspicion = :duplicate(survivor)
+  @mark(verdict.start, verdict.end, :guess)
 }
 
 // A denial takes the survivor away, but it may be only a protest, so it finishes nothing.

@@ -37,6 +37,11 @@ test "an issue that's closed as a duplicate is never read as finished" {
     "Crashes.\nDuplicate of #2\nClosed",
     "Closed\n@ana: Can't repro but looks like a duplicate of #2",
     "Duplicate of:\n#2\nState: done",
+    "Closed\n@ana: This looks like a dupe, see #2",
+    "Closed as a duplicate, see #2",
+    "Open\nana closed this as a duplicate. See #2",
+    "Closed\nDuplicate? See #2",
+    "Closed\nClosing duplicate, see #2",
   ] {
     expect state_of(text) == :duplicate("#2")
   }
@@ -48,7 +53,6 @@ test "an issue that's closed as a duplicate is never read as finished" {
     "Closed\n@ana: This is a duplicate of an older report.",
     "Closed\nDuplicate of PROJ-12",
     "Closed\n@ana: Closing, duplicate.",
-    "Closed\n@ana: This looks like a dupe, see #2",
     "Marked as duplicate by @ana\nState: closed",
   ] {
     expect state_of(text) == :duplicate(none)
@@ -115,6 +119,10 @@ test "an issue is finished if it only talks about duplicates, or ends in the wor
     "Closed\nIt's not a duplicate",
     "Closed\nThere is a duplicate key",
     "Closed\nSee the duplicate #2",
+    "Closed\nSorry if this is a duplicate, I did search",
+    "Closed\nA duplicate of each row is saved",
+    "Closed\n@dup: thanks",
+    "Closed\n@ana: Closed duplicate #2 as well",
   ] {
     expect state_of(text) == :finished
   }

@@ -3,10 +3,12 @@ import ../rules/tracker { Id }
 import ./lines
 import ./people
 import ./references { Scope }
+import ./vocabulary { conjunctions }
 
 const word_bytes = ascii_set_where(c => c is 'a'..='z' | 'A'..='Z' | '0'..='9')
 const padding = ascii_set(" *_")
 const spacing = ascii_set(" *_`'")
+const dividers = ["|", "·", "•", "\t", " / ", " - ", "–", "—"]
 
 pub type Kind =
   | word(Text)  // It's in lower case. An apostrophe splits a word, so "isn't" is "isn" and "t".
@@ -22,8 +24,9 @@ pub data Token {
   kind: Kind,
   start: Int,
   end: Int,
-  is_after_space: Bool,   // "off-by-one" is three tokens, and only the first comes after a space.
-  is_before_pause: Bool,  // A pause is a colon or a dash, as in "No - blocked by #3".
+  is_after_space: Bool,    // "off-by-one" is three tokens, and only the first comes after a space.
+  is_after_divider: Bool,  // That's a dash, or a sign that parts two fields, such as "|".
+  is_before_pause: Bool,   // A pause is a colon or a dash, as in "No - blocked by #3".
   is_before_colon: Bool,
   is_before_word: Bool,  // A word comes next, with no sign such as "|" in between.
   is_in_backticks: Bool = false,
@@ -42,6 +45,11 @@ pub fn Token.issue(self) -> Id? {
 pub fn Token.ends_sentence(self) -> Bool { @ends_whole_sentence() or @kind == :semicolon }
 
 pub fn Token.ends_clause(self) -> Bool { @ends_sentence() or @kind == :comma or @is_before_pause }
+
+// Whether a new clause can begin after it.
+pub fn Token.parts_clauses(self) -> Bool {
+  @ends_clause() or @kind == :open_bracket or conjunctions.has(@word())
+}
 
 pub fn Token.ends_whole_sentence(self) -> Bool { @kind is :full_stop | :question_mark }
 
@@ -62,11 +70,13 @@ pub fn split(line: Str, scope: Scope) -> List<Token> {
 
     (kind, size) = leading(line[start..], scope)
     if kind is some(found) {
+      gap = line[(tokens.last()?.end else 0)..start]
       tokens.push(Token {
         kind: found,
         start,
         end: start + size,
-        is_after_space: line.bytes[(tokens.last()?.end else 0)..start].any(c => c.is_space()),
+        is_after_space: gap.bytes.any(c => c.is_space()),
+        is_after_divider: gap != " " and dividers.any(divider => gap.contains(divider)),
         is_before_pause: begins_with_pause(line[start + size..]),
         is_before_colon: line.bytes.get(line.bytes.skip(start + size, padding)) == ':',
         is_before_word: line.bytes.get(line.bytes.skip(start + size, spacing)) is some(c)

@@ -66,6 +66,9 @@ table Sequel | words: Str                           | survivor: Str? {
   question   | ". Can you follow the other one?"    | none
   older      | " of an older report"                | none
   field      | " | Priority: low"                   | none
+  report     | " report, see #3"                    | "#3"
+  reason     | " so I'm done here"                  | none
+  number     | " (#3)"                              | none
   further    | ", and for the log see #3"           | none
   two        | ", see #3 and #4"                    | none
   comma      | ", see #3"                           | "#3"

@@ -3,6 +3,7 @@ import ./tokens { Token }
 
 pub const fillers = word_set("issue issues pr prs pull request bug ticket both the")
 pub const denials = word_set("not t no never non isnt doesnt")
+pub const duplicate_words = word_set("duplicate dupe dup")
 
 pub const guesses = word_set(
   "possible possibly potential maybe perhaps probably likely might may could think if seems looks"
@@ -21,13 +22,14 @@ const more_helpers = word_set(
   "were weren aren do don did didn have haven has hasn had being get gets got can should must won seem to all both just already yet directly indirectly partly partially potentially"
 )
 
+pub const conjunctions = word_set("and but or so because then while though although")
 pub const prepositions = word_set("of to for from in by with as since after")
 pub const pointers = word_set("following these those below")
 
 pub const determiners =
   word_set("the these those two three four five several some many both all other a an")
 
-fn word_set(words: Str) -> Set<Text> { Set.of(words.words().list().map(word => Text(word))) }
+pub fn word_set(words: Str) -> Set<Text> { Set.of(words.words().list().map(word => Text(word))) }
 
 pub fn is_between(word: Str) -> Bool {
   helpers.has(word) or more_helpers.has(word) or guesses.has(word)
