@@ -367,14 +367,20 @@ test "whichever side of a phrase this issue is on, the blocker is offered and no
     == if is_crash_waiting { named } else { ["#1"] }
 }
 
-table Plural | word: Str {
-  issues     | "issues"
-  prs        | "PRs"
-  pulls      | "Pull Requests"
-  bugs       | "bugs"
-  tickets    | "tickets"
-  tasks      | "tasks"
-  things     | "things"
+table Kind | word: Str {
+  issues   | "issues"
+  prs      | "PRs"
+  pulls    | "Pull Requests"
+  bugs     | "bugs"
+  tickets  | "tickets"
+  tasks    | "tasks"
+  things   | "things"
+  issue    | "issue"
+  pr       | "PR"
+  pull     | "pull request"
+  bug      | "Bug"
+  ticket   | "ticket"
+  task     | "task"
 }
 
 // The ways to write a label at the start of a line. One without a colon can only head a list.
@@ -398,17 +404,17 @@ fn write_labeled(words: Str, label: Label, naming: Naming) -> (Text, List<Id>) {
 }
 
 test "\"Blocking issues\" are offered in place of this one, but what it's \"Blocking\" isn't" (
-  plural: Plural?,
+  kind: Kind?,
   label: Label,
   naming: Naming,
   source: Source,
 ) {
-  words = plural.map(it => "Blocking {it.word}") else "Blocking"
+  words = kind.map(it => "Blocking {it.word}") else "Blocking"
   (said, named) = write_labeled(words, label, naming)
   tracker = tracker_saying("{said}\nRelated:\n- #98", source)
-  wording = if plural is none { Wording.blocks } else { :blocked_by }
+  wording = if kind is none { Wording.blocks } else { :blocked_by }
   expect tracker.links == named.map(id => link_to(id, wording))
-  expect offered(tracker, named) == if plural is none { ["#1"] } else { named }
+  expect offered(tracker, named) == if kind is none { ["#1"] } else { named }
 }
 
 table Listing | words: Str {
