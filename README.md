@@ -62,7 +62,7 @@ A list's items may have bullets, or be numbered `1.` or `1)`. Each may name seve
 
 Words such as "are", "also" and "no longer" may come between. Here "fix", "close" and "resolve" count like "fixes", and "this task" and "this thing" like "this issue". Guesses and denials work as usual. **The rule goes by these words alone,** and not by what the sentence means. No other sentence is turned round, so `This issue is blocked by this PR: #2` waits on #2. So a few are read backwards, such as `Features blocked by this: #2` and `The following PR fixes this: #2`, which lack those words, and `This is a bug that is fixed by this PR: #2`, which happens to have them. So are unticked boxes under `Issues blocked by this` with no colon: this issue waits on them. And `Issues superseded by this: #2` folds this issue, and not #2.
 
-**`Blocking issues:` lists what this issue waits on.** At the start of a line, "Blocking" and one of those plurals means the same as "Blockers", before a colon or as a heading such as `### Blocking issues`. A bullet, an item's number or `@ana:` may come first, but no other word, so `Known blocking issues: #2` is read backwards. `Blocking:`, `Blocking #2` and `This is blocking issues: #2` mean that this issue blocks.
+**`Blocking issues:` lists what this issue waits on.** At the start of a line, "Blocking" and one of those plurals, or its singular as in `Blocking PR:`, means the same as "Blockers", before a colon or as a heading such as `### Blocking issues`. A bullet, an item's number or `@ana:` may come first, but no other word, so `Known blocking issues: #2` is read backwards. `Blocking:`, `Blocking #2` and `This is blocking issues: #2` mean that this issue blocks.
 
 **`Known duplicates: #2, #3` folds nothing,** in either direction. The issues after "duplicates" and a colon, or in a list that it heads, are only mentioned, even in unticked boxes. A blocker or fix phrase keeps its own list, though, as in `Depends on two PRs that remove duplicates:`. That goes by whether the phrase runs on to the colon or points at the list, so `Needs checking for duplicates:` links its list too, and `Blocked by two PRs, both about duplicates:` doesn't. `Duplicates #2` and `Duplicate of: #2` make this issue the duplicate. The text can't settle a line that's only `Duplicates: #2`, with one issue, so that's taken as a guess: once this issue is closed it's folded into #2, even if the line was meant as a list.
 

@@ -5,10 +5,12 @@ pub fn ends_in_singular(words: [Token]) -> Bool {
   last_two(words) is (_, "issue" | "pr" | "bug" | "ticket" | "task" | "thing") | ("pull", "request")
 }
 
-pub fn ends_in_plural(words: [Token]) -> Bool {
+fn ends_in_plural(words: [Token]) -> Bool {
   last_two(words) is (_, "issues" | "prs" | "bugs" | "tickets" | "tasks" | "things")
     | ("pull", "requests")
 }
+
+pub fn ends_in_noun(words: [Token]) -> Bool { ends_in_singular(words) or ends_in_plural(words) }
 
 // That's a plural, or a word that does for one.
 pub fn ends_in_several(words: [Token]) -> Bool {

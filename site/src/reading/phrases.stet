@@ -239,12 +239,12 @@ fn ends_in_subject(before: [Token]) -> Bool {
   }
 }
 
-// That's "Blocking issues: #3", or the same words as a heading. Elsewhere "blocking" is a verb, as
-// in "Blocking issues #3 and #4".
+// That's "Blocking issues: #3" or "Blocking PR: #3", or the same words as a heading. Elsewhere
+// "blocking" is a verb, as in "Blocking issues #3 and #4".
 fn blockers_at(rest: [Token], before_list: Bool) -> (Wording, Int)? {
   if not rest[0].is_first or rest[0].word() != "blocking" or rest[0].is_before_pause { return none }
   size = if rest.get(1)?.word() == "pull" { 3 } else { 2 }
-  if size > rest.size or not nouns.ends_in_plural(rest[..size]) { return none }
+  if size > rest.size or not nouns.ends_in_noun(rest[..size]) { return none }
   if not (rest[size - 1].is_before_colon or rest.size == size or before_list) { return none }
   (try wording("blockers"), size)
 }

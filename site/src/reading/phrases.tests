@@ -114,11 +114,12 @@ test "no other sentence is turned round" {
 
 test "\"blocking\" is a verb, unless it begins a label such as \"Blocking issues:\"" {
   expect read("Blocking pull requests: #2 and #3") == "this blocked_by #2 #3"
+  expect read("Blocking issue: #2") == "this blocked_by #2"
   for line in [
     "Blocking #2",
     "Blocking: #2",
     "Blocking: issues: #2",
-    "Blocking issue: #2",
+    "Blocking issue #2",
     "Blocking issues #2",
     "This is blocking issues: #2",
     "#1 Crash, blocking issues: #2",
