@@ -42,7 +42,7 @@ It also takes the JSON from `gh issue list --json` and `gh pr list --json`, one 
 
 Fenced code blocks, HTML comments, quotations and struck-out text are skipped. A code block or an HTML comment that's never closed is read as ordinary text. In JSON that goes for each post by itself, and the saved text gets a backslash before the opening line. In plain text, a post ends at a comment heading, or at a title that has `---` above it or a state or an author below. But two fences that are each left open look like one block, which hides all that's between.
 
-"No longer blocked by #3" takes a link back, as far as a "but" or a new clause, so `not blocked by #2, but by #3` links #3. A denial after "once", "when", "wish" and the like takes nothing back, and "can't wait for #3" is only a mention. "Please don't close this as a duplicate of #3" is taken as a guess. So is a duplicate phrase inside backticks that open and close on its line, and a denial of one in there says nothing. Backticks around just the number change nothing, and nor do those around a blocker or fix phrase.
+"No longer blocked by #3" takes a link back, as far as a "but" or a new clause, so `not blocked by #2, but by #3` links #3. `This isn't blocked by #2 alone` links #2, and so do `by #2 only` and `by just #2`. No other words do that, so `not blocked by #2 by itself` takes the link back. A denial after "once", "when", "wish" and the like takes nothing back, and "can't wait for #3" is only a mention. "Please don't close this as a duplicate of #3" is taken as a guess. So is a duplicate phrase inside backticks that open and close on its line, and a denial of one in there says nothing. Backticks around just the number change nothing, and nor do those around a blocker or fix phrase.
 
 A phrase is about the issues that are named just before it, as in `#2 and #3 block this`, `#2, which blocks #3` and `#2 (duplicate of #3)`. Otherwise it's about this issue, as in `Part of #2 - depends on #3`.
 

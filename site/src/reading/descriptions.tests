@@ -184,6 +184,6 @@ test "denying that some issues are the only ones links them" (wording: Wording, 
 
 test "\"just\" before the issue does that too, but a later issue's \"alone\" doesn't" {
   expect offered(in_crash("This isn't blocked by just #2")) == "#2 (2), #3 (1)"
-  said = each("by #2, but by #3 alone", "by #2 only by #3")
+  said = each("by #2, but by #3 alone", "by #2 only by #3", "by #2 only #3")
   expect offered(in_crash("Blocked by #2\nNot blocked {said}")) == "#3 (2), #2 (1)"
 }

@@ -75,6 +75,18 @@ fn last_statement(clause: [Token]) -> [Token] {
   clause[(last_break else -1) + 1..]
 }
 
+// "This isn't blocked by #2 alone" says that it's blocked by #2. `after` has the tokens that follow
+// the wording, and `places` has the issues that are listed among them.
+pub fn only_denies_being_alone(after: [Token], places: [Int]) -> Bool {
+  first = places.first() else return false
+  if after[0].word() is "just" | "only" | "solely" { return true }
+
+  end = first + denial_size(after[first..])
+  last = places.last_where(place => place < end) else return false
+  next = after.get(last + 1)?.word() else ""
+  next == "alone" or (next == "only" and (after.get(last + 2)?.ends_clause() else true))
+}
+
 // Cuts a denial down to the issues that it's about. "Not blocked by #2, but by #3" gives a second
 // phrase, which states its link. `after` has the tokens that follow the wording.
 pub fn split_denial(phrase: Phrase, after: [Token]) -> List<Phrase> {

@@ -149,7 +149,11 @@ fn scan(line: [Token], own: Id, before_list: Bool = false) -> List<Phrase> {
         listing_mood(line[at], after, used) else mood_of(before, line[end..], found.relation)
       }
 
-      if found.relation == :duplicate_of { mood = moods.of_duplicate(mood, line, at, size) }
+      if found.relation == :duplicate_of {
+        mood = moods.of_duplicate(mood, line, at, size)
+      } else if mood == :denied and moods.only_denies_being_alone(after, joined) {
+        mood = :stated
+      }
 
       start =
         named.first_where(token => token.start >= line[unread].start)?.start else line[at].start
@@ -383,6 +387,7 @@ fn separator_size(rest: [Token], is_described: Bool) -> Int? {
     size = try rest.find_where(token => token.kind == :comma or token.ends_sentence())
   }
 
+  if rest.first()?.word() == "alone" { size = 1 }
   if rest.first()?.kind is some(:open_bracket | :close_bracket) {
     size = (try rest.find_where(token => token.kind == :close_bracket)) + 1
   }
