@@ -46,6 +46,13 @@ Fenced code blocks, HTML comments, quotations and struck-out text are skipped. A
 
 A phrase is about the issues that are named just before it, as in `#2 and #3 block this`, `#2, which blocks #3` and `#2 (duplicate of #3)`. Otherwise it's about this issue, as in `Part of #2 - depends on #3`.
 
+**The words that describe a blocker are ordinary words.** `Depends on the fixes in #2`, `Depends on support for code blocks #2` and the item `- Remove duplicates #2` under `Blocked by:` all wait on #2. That goes for any phrase's words between a blocker phrase or "fixed by" and its issue, and anywhere in an item of a list of blockers or fixes. They're still a phrase where they begin the item or a new clause: after "and", "but", "so" and the like, a comma, a dash, a `|`, an opening bracket or an issue, with small words such as "this PR also" in between. A second "depends on #3" or the like always keeps its blocker. The rule goes by position, and not by what's meant:
+
+- `Waiting on CI but the patch fixes #2` waits on #2, and `Depends on tests and fixes in #2` only mentions it.
+- A phrase ends at a comma, so `Depends on tables, lists and code blocks #2` is read backwards. "Needs" and "requires" only link an issue that comes next, so `Needs the fixes in #2` is a mention.
+
+**The issues under `Related fixes:` or `I tried these fixes:` are only mentioned,** though an unticked box is a blocker there as anywhere. Before a colon or a list, "fixes" and "blocks" only link if they begin their clause, or have a subject: "this", "it", a word such as PR, bug or patch, or up to three words that begin with "this", "the", "my" or "our". So `Bug fixes:` and `The earlier fixes:` link their lists, and `Export blocks:` doesn't.
+
 **A sentence's later issues can share a blocker or fix phrase.** After the phrase and its issue, the sentence's next issue shares it if it comes right after a comma, a semicolon, "and" or "&", "plus" or "as well as", and has no phrase of its own. So it goes on, until an issue doesn't. `Blocked by #2; #3` and `Blocked by #2 Parser, #3 Lexer` link both, but `Blocked by #2; #3 depends on this` and `Blocked by #2, see also #3 and #4` wait only on #2. It's the same in a list's item. A plain list, such as `#2 or PR #3` or `#2 (see #9), #3`, is linked as well. A denial only reaches along a plain list, so `No longer blocked by #2; #3 is still open` takes back just #2.
 
 The words can't always settle this, so the rule has limits:

@@ -116,6 +116,7 @@ table Joint | before: Str          | after: Str {
   subject   | " and this PR also " | ""
   comma     | ", "                 | ""
   bracket   | " ("                 | ")"
+  square    | " ["                 | "]"
   sentence  | ". "                 | "."
   dash      | " - "                | ""
   bar       | " | "                | ""
@@ -142,21 +143,42 @@ test "an item's second blocker isn't lost for being in the middle of a clause" {
   expect offered(in_crash(said)) == "#2 (2), #3 (2)"
 }
 
-table Heading | before: Str                    | is_verb: Bool {
-  related     | "Related "                     | false
-  tried       | "I tried these "               | false
-  markdown    | "### Earlier "                 | false
-  spoken      | "@bo: Here are the upstream "  | false
-  counted     | "This one had two "            | false
-  bare        | ""                             | true
-  bare_spoken | "@bo: "                        | true
-  this        | "This "                        | true
-  adverb      | "It partially "                | true
-  pull        | "My pull request also "        | true
-  this_thing  | "I think this small refactor " | true
-  the_thing   | "The new parser "              | true
-  second      | "It's faster, and "            | true
-  field       | "Priority: high "              | true
+test "an item that describes its blocker doesn't turn the list under it round" {
+  said = "Blocked by:\n- a patch that fixes these:\n  - #2\n- #3"
+  expect offered(in_crash(said)) == "#2 (2), #3 (2)"
+}
+
+test "a phrase isn't taken for the description of one that's over, or that names no blocker" {
+  for said in [
+    "Bumping dependencies fixes #2",
+    "The bug that needs a restart blocks #2",
+    "Blocked by: Blocks: #2",
+    "Blocked by: none | The parser fixes #2",
+    "Blocked by #4, but the workaround fixes #2",
+  ] {
+    expect board_of(in_crash(said)).blockers.of("#2").keys() == ["#1"]
+  }
+
+  expect offered(in_crash("This needs to be closed as a duplicate of #2")) == "#2 (2), #3 (1)"
+  expect offered(in_crash("It needs {each("to be fixed in", "a parser that depends on")} #2"))
+    == "#2 (2), #3 (1)"
+}
+
+table Heading | before: Str                      | is_verb: Bool {
+  related     | "Related "                       | false
+  tried       | "I tried these "                 | false
+  markdown    | "### Earlier "                   | false
+  spoken      | "@bo: Here are the upstream "    | false
+  counted     | "This one had two "              | false
+  bare        | ""                               | true
+  bare_spoken | "@bo: "                          | true
+  this        | "This "                          | true
+  adverb      | "It partially "                  | true
+  pull        | "My pull request also "          | true
+  this_thing  | "With luck this small refactor " | true
+  the_thing   | "The new parser "                | true
+  second      | "It's faster, and "              | true
+  field       | "Priority: high "                | true
 }
 
 test "\"fixes:\" and \"blocks:\" link their issues just where they're verbs" (

@@ -1,7 +1,7 @@
 // Follows the lists in an issue's text from line to line, so that each item gets its heading's
 // phrase.
 import ./lines
-import ./phrases { Phrase }
+import ./phrases { Phrase, Relation }
 import ./tokens { Token }
 
 // An unticked box that begins with an issue needs no heading, since that's how a large job lists
@@ -21,8 +21,9 @@ const unticked_box = Phrase {
 type Heading { phrase: Phrase, depth: Int, is_label: Bool = false, has_items: Bool = false }
 
 // `words` runs from the latest issue that the item has named, and is empty until it names one.
-// `depth` is how far a bullet has to be indented to be inside it.
-type Item { phrase: Phrase?, depth: Int, words: List<Token> = [] }
+// `depth` is how far a bullet has to be indented to be inside it. `is_new` says that
+// the latest line began it.
+type Item { phrase: Phrase?, depth: Int, words: List<Token> = [], is_new: Bool = true }
 
 pub type Lists {
   headings: List<Heading>,  // The outermost comes first.
@@ -32,27 +33,31 @@ pub type Lists {
 
 pub fn Lists.new() -> Lists { Lists { headings: [], item: none, margin: 0 } }
 
-// Takes the next line that isn't blank, and returns what it says as part of an item. `found` has
-// the line's phrases.
-pub fn Lists.read(edit self, line: Str, words: [Token], found: [Phrase]) -> Phrase? {
+// Moves on to the next line that isn't blank.
+pub fn Lists.enter(edit self, line: Str, words: [Token]) {
   indent = lines.indent(line)
   first = words.find_where(word => word.issue() is not none)
   lead = first.map(at => line[..words[at].start].trim())
 
   if lines.list_item(line) is not none or (lead == "" and not @headings.is_empty()) {
     @begin_item(indent, lines.is_unticked_box(lead else ""))
-    if first is some(at)
-        and found.any(own => own.is_label and own.start < words[at].start < own.end) {
-      @item = Item { phrase: none, depth: indent + 1 }
-    }
   } else if indent > @margin and edit @item is some(item) {
-    item.depth = min(item.depth, indent)
+    (item.depth, item.is_new) = (min(item.depth, indent), false)
     if edit @headings.last() is some(heading) { heading.is_label = false }
   } else {
     (@headings, @item) = ([], none)
   }
+}
 
-  if edit @item is some(item) { item.read(words, first) } else { none }
+// Returns the relation of the list of blockers or fixes that the line is in.
+pub fn Lists.link_relation(self) -> Relation? {
+  relation = (try (try @item).phrase).relation
+  if relation == :duplicate_of { none } else { relation }
+}
+
+// Returns what the line says as part of an item. `found` has the line's phrases.
+pub fn Lists.read(edit self, words: [Token], found: [Phrase]) -> Phrase? {
+  if edit @item is some(item) { item.read(words, found) } else { none }
 }
 
 fn Lists.begin_item(edit self, indent: Int, is_box: Bool) {
@@ -75,8 +80,14 @@ fn Lists.begin_item(edit self, indent: Int, is_box: Bool) {
   @item = Item { phrase, depth: indent + 1 }
 }
 
-// `first` is where the first issue is among `words`.
-fn Item.read(edit self, words: [Token], first: Int?) -> Phrase? {
+fn Item.read(edit self, words: [Token], found: [Phrase]) -> Phrase? {
+  first = words.find_where(word => word.issue() is not none)
+  if @is_new
+      and first is some(at)
+      and found.any(own => own.is_label and own.start < words[at].start < own.end) {
+    @phrase = none
+  }
+
   earlier = @words.size
   @words.extend(if earlier > 0 { words } else { words[(try first)..] })
   start = words[try first].start

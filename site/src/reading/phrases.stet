@@ -104,13 +104,8 @@ fn is_description(sentence: [Token], phrase: Phrase) -> Bool {
 // `before_list` says that a list follows, so that a wording needn't end the line to head it.
 fn scan(line: [Token], own: Id, before_list: Bool = false) -> List<Phrase> {
   var phrases = List<Phrase>(), at = 0, unread = 0
-  may_turn = line.any(token => token.is_before_colon)
   while at < line.size {
-    turned = if may_turn { turned_at(line, at) } else { none }
-    (found, size) = (turned
-        else blockers_at(line[at..], before_list)
-        else wording_at(line[at..])
-        else label_at(line, at)) else {
+    (found, size) = begun_at(line, at, before_list: before_list) else {
       at += 1
       continue
     }
@@ -202,9 +197,17 @@ fn is_idiom(before: [Token], token: Token) -> Bool {
   }
 }
 
-// Returns the wording that the tokens begin with, and how many words it has.
+// Returns the wording of any kind that begins at a place in a line, and how many words it has.
+pub fn begun_at(line: [Token], at: Int, before_list: Bool = false) -> (Wording, Int)? {
+  turned_at(line, at)
+    else blockers_at(line[at..], before_list)
+    else wording_at(line[at..])
+    else label_at(line, at)
+}
+
+// Returns the plain wording that the tokens begin with, and how many words it has.
 pub fn wording_at(rest: [Token]) -> (Wording, Int)? {
-  if rest.first()?.kind is not some(:word(_)) { return none }
+  if rest.first()?.kind is not some(:word(_)) or rest[0].is_ordinary { return none }
   if rest is [first, second, ..]
       and second.kind is :word(_)
       and wording("{first.word()} {second.word()}") is some(found) {
@@ -369,19 +372,26 @@ pub fn next_joined(after: [Token], last: Int, found: Wording) -> Int? {
 pub fn next_issue(rest: [Token], is_loose: Bool) -> Int? {
   for at, token in rest {
     if token.issue() is not none { return at }
-    if token.ends_sentence() or token.kind == :comma or wording_at(rest[at..]) is not none { break }
-    if turned_at(rest, at) is not none { break }
+    if wording_at(rest[at..]) is not none or turned_at(rest, at) is not none { break }
     if pointed_at(rest[at..]) is some((_, size)) { return at + size - 1 }
-    if token.word() is "this" | "it" or begins_an_aside(token) { break }
+    if ends_reach(token) { break }
     if not fillers.has(token.word()) and not (is_loose and at < longest_loose_gap) { break }
   }
 
   none
 }
 
+// Whether a wording's issue can't come after this, unless it's pointed at.
+pub fn ends_reach(token: Token) -> Bool {
+  token.ends_sentence()
+    or token.kind == :comma
+    or token.word() is "this" | "it"
+    or begins_an_aside(token)
+}
+
 // Measures what may come between the issues of a list, as in "#3 (the parser), and #4" or
 // "#3 - the parser, #4".
-fn separator_size(rest: [Token], is_described: Bool) -> Int? {
+pub fn separator_size(rest: [Token], is_described: Bool) -> Int? {
   var size = 0
   if is_described {
     size = try rest.find_where(token => token.kind == :comma or token.ends_sentence())

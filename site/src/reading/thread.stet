@@ -2,6 +2,7 @@
 // earlier one, as "no longer blocked by #3" and "ana reopened this" do.
 import ../rules/tracker { Details, Id, Link, Person, State }
 import ./closing
+import ./descriptions
 import ./details
 import ./fixing
 import ./github
@@ -156,7 +157,7 @@ fn Reader.begin_copy(edit self, heading: Str) {
 
 fn Reader.read_heading(edit self, line: Str) {
   @begin_copy(line)
-  words = tokens.split(line, @scope)
+  words = descriptions.mark(tokens.split(line, @scope))
   for phrase in phrases.find(words, @id) {
     if phrase.objects.any(object => object != @id) { @follow(phrase) }
   }
@@ -234,9 +235,11 @@ fn Reader.only_restates(self) -> Bool {
 fn Reader.is_closed(self) -> Bool { (@closure else :open) != :open }
 
 fn Reader.read_links(edit self, line: Str) {
-  words = tokens.split(line, @scope)
+  unmarked = tokens.split(line, @scope)
+  @lists.enter(line, unmarked)
+  words = descriptions.mark(unmarked, listed: @lists.link_relation())
   var found = phrases.find(words, @id)
-  item = @lists.read(line, words, found)
+  item = @lists.read(words, found)
   if item is some(phrase) { @follow(phrase) }
   if @describes_a_pull_request(line) { found = fixing.phrases_in(line, words, @id, found, item) }
 

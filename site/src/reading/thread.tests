@@ -182,7 +182,7 @@ test "a list isn't linked unless the sentence before its colon has a phrase to s
 }
 
 test "a heading inside an item is for that item's own list" {
-  expect links_of("Blocked by:\n- a patch that fixes these:\n  - #5\n- #2")
+  expect links_of("Blocked by:\n- a patch, which fixes these:\n  - #5\n- #2")
     == ["#5 fixed by #1", "#1 after #2"]
   expect links_of("- [ ] #2, which blocks these:\n  - #5\n- [ ] #3")
     == ["#1 after #2", "#5 after #2", "#1 after #3"]

@@ -26,10 +26,13 @@ pub data Token {
   end: Int,
   is_after_space: Bool,    // "off-by-one" is three tokens, and only the first comes after a space.
   is_after_divider: Bool,  // That's a dash, or a sign that parts two fields, such as "|".
-  is_before_pause: Bool,   // A pause is a colon or a dash, as in "No - blocked by #3".
+  is_after_square_bracket: Bool,
+  is_before_pause: Bool,  // A pause is a colon or a dash, as in "No - blocked by #3".
   is_before_colon: Bool,
   is_before_word: Bool,  // A word comes next, with no sign such as "|" in between.
   is_in_backticks: Bool = false,
+  // It begins no phrase, as "fixes" doesn't in "Depends on the fixes in #2".
+  is_ordinary: Bool = false,
   is_first: Bool = false,  // It starts the line, but for any "@ana:" or an item's number.
 }
 
@@ -77,6 +80,7 @@ pub fn split(line: Str, scope: Scope) -> List<Token> {
         end: start + size,
         is_after_space: gap.bytes.any(c => c.is_space()),
         is_after_divider: gap != " " and dividers.any(divider => gap.contains(divider)),
+        is_after_square_bracket: gap.has('['),
         is_before_pause: begins_with_pause(line[start + size..]),
         is_before_colon: line.bytes.get(line.bytes.skip(start + size, padding)) == ':',
         is_before_word: line.bytes.get(line.bytes.skip(start + size, spacing)) is some(c)
