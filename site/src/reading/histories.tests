@@ -34,6 +34,9 @@ table Talk  | lines: Str {
   file      | "Reopening the file crashes it"
   badge     | "bo mentioned this issue\nAnother crash #7\nClosed"
   its_badge | "Sync stalls ink/lib#7\n\nMerged"
+  heading   | "## Status: done"
+  partly    | "Status: done for Linux, Windows still to do"
+  loading   | "State: open files leak"
   itself    | "#1 is still my top bug"
 }
 

@@ -1,3 +1,6 @@
+// Draws lines that begin like a state, and expects only those that are one to change the issue's.
+import ../rules/tracker { State }
+import ./paste
 import ./trio { in_blocker, offered }
 
 test "an open issue isn't finished by its own description" {
@@ -20,4 +23,119 @@ test "a real closing still counts" {
     "Open\ncy closed this",
   )
   expect offered(in_blocker(said)) == "#1 (1), #3 (1)"
+}
+
+table Start | words: Str            | state: State {
+  closed    | "Closed"              | :finished
+  stressed  | "**Closed**"          | :finished
+  field     | "State: closed"       | :finished
+  done      | "Status: Done"        | :finished
+  fixed     | "- **Status:** fixed" | :finished
+  merged    | "Status: merged"      | :finished
+  dropped   | "Status: wontfix"     | :dropped
+  duplicate | "State: duplicate"    | :duplicate(none)
+}
+
+// Each of these says who, when or why.
+const circumstances = [
+  "",
+  ".",
+  " ✅",
+  " by @cy",
+  " by cy",
+  " by Ana López",
+  " by the maintainer",
+  " by the triage bot after 30 days",
+  " by @cy after a long talk",
+  " by cy on May 4",
+  " by cy (who wrote it)",
+  " by #4",
+  " on May 4",
+  " on 4 May 2024 at 10:30 UTC",
+  " on 2024-05-04 by @cy",
+  " on Monday, thanks all",
+  " in v2.1",
+  " in the next release",
+  " in commit 3f2a1bc",
+  " in https://github.com/ink/well/pull/4",
+  " on May 4 because nobody answered",
+  " by cy due to the rewrite",
+  " as it was asked",
+  " on May 4 | Priority: low",
+]
+
+const other_matters = [
+  " by the watchdog", " by the watchdog after 30 s", " by peer after 30 s", " by remote host",
+  " by the user's browser", " on startup", " on Windows 10", " on the second click",
+  " in the background", " in 30 s", " in 日本語 mode", " not long after it starts",
+  " for Linux, Windows still to do", " loading", " connections: 5", " as soon as I click",
+]
+
+fn state_in(text: Str) -> State {
+  [entry] = paste.read(text, "").entries else panic("it's one issue")
+  entry.issue.state
+}
+
+test "a state counts with who, when or why, but not if its line goes on about something else" {
+  start = each(Start.all)
+  for rest in circumstances {
+    expect state_in("#1 Crash\nOpen\n{start.words}{rest}\nIt crashes.") == start.state
+  }
+
+  for rest in other_matters {
+    expect state_in("#1 Crash\n{start.words}{rest}") == :open
+    expect state_in("#1 Crash\nOpen\n{start.words}{rest}") == :open
+  }
+}
+
+test "work that's only done in part isn't finished" {
+  rest = each(
+    ", Windows still to do",
+    " (Linux only)",
+    " - except on Windows",
+    " in 2.1, but it's back",
+    " as far as Linux goes",
+  )
+  expect state_in("#1 Crash\nOpen\nStatus: {each("done", "fixed", "resolved")}{rest}") == :open
+}
+
+test "a heading gives no state, whatever it says" (start: Start, pick: u8) {
+  heading =
+    "{each("#", "##", "  ######")} {start.words}{circumstances[Int(pick) % circumstances.size]}"
+  expect state_in("#1 Crash\n{each("", "Open\n")}{heading}\n- [x] Tokens") == :open
+}
+
+test "nor does a word that heads a list, or a heading's second part" {
+  expect state_in("#1 Crash\nOpen\n{each("Done:", "**Fixed:**", "## Tokens · Done")}\n- Tokens")
+    == :open
+}
+
+test "a closed issue isn't opened by such a line, and a closed duplicate isn't finished" {
+  for said in ["## Open", "State: open files leak", "Status: duplicate rows are gone"] {
+    expect state_in("#1 Crash\nClosed\n{said}") == :finished
+  }
+
+  for said in [
+    "## Duplicate",
+    "## Closed as a duplicate",
+    "### Status: duplicate",
+    "## Labels: duplicate",
+    "Closed by the triage crew as a duplicate",
+    "Status: closed without ado (duplicate)",
+  ] {
+    expect state_in("#1 Crash\nClosed\n{said}") == :duplicate(none)
+  }
+}
+
+test "a title is still a title above such a line, and keeps such words in its brackets" {
+  for text in [
+    "Crash #1\nState: done loading",
+    "#7 Sync\nbo commented\n#1 Crash\nStatus: done for Linux",
+  ] {
+    expect paste.read(text, "").entries.last().map(entry => (entry.id, entry.issue.state))
+      == some(("#1", State.open))
+  }
+
+  issue = paste.read("#1 Crash (closed by the watchdog)", "").entries[0].issue
+  expect issue.title == "Crash (closed by the watchdog)" and issue.state == :open
 }
