@@ -75,6 +75,12 @@ Words such as "are", "also" and "no longer" may come between. Here "fix", "close
 
 **An issue that's said to be open isn't folded.** While its last state is `Open`, `State: open` or a reopening, `Duplicate of #2` and its like are only a guess, which counts once the issue is closed. In plain text, a later closing does that. So does one on the phrase's own line, as in `Thanks! Closing in favor of #2` or `Duplicate of #2, closing`, but not `I'll close this as a duplicate of #2`. In JSON, OPEN outranks every comment. A text or JSON that gives no state is folded by the phrase alone.
 
+**A line that only looks like a state gives none.** That's a Markdown heading such as `## Done`, a word that heads a list such as `Done:`, and a line that begins with `State:`, `Status:` or `Closed` and goes on about something else, as `State: done loading` and `Closed by the watchdog after 30 s` do. The rule is that the first clause may only say who, when or why. That's a name after "by" (a handle, one word, capitalized words, or a role such as "the maintainer"), a date, a version, a commit or an issue, or a reason after "as", "because" and the like. After `Status: done`, "fixed" or "resolved", a word such as "but", "only" or "still" in the sentence keeps the issue open too. It goes by a list of words, so it has limits:
+
+- `Closed by watchdog`, `Closed by Windows Defender` and `Status: done, Windows next` close the issue, and so does `**Done**` directly under the title or its state.
+- `Closed by the night shift` and `Closed on request` don't. Add a line `State: closed` below such a one.
+- An event such as `ana closed this on …` counts however it goes on.
+
 **A closed issue that's called a duplicate is one,** even with no "of": `Duplicate, see #3`, `This is an exact duplicate` or `Resolution: duplicate`. Such words close nothing, and only count once the issue is closed. If "see" and one issue follow directly on that line, that's the survivor. Otherwise it needs untangling, as after `Duplicate, see #3 and #4` or `Duplicate, please see #3`. The rule is that "duplicate", "dupe" or "dup" ends its clause, and stands alone or is said of this issue, with no "not" or "if". So `Duplicate rows are gone now` and `Not a duplicate, see #3` leave an issue finished, but `Duplicate, rename and delete are broken` doesn't.
 
 **A denial doesn't finish a closed duplicate.** After `Closed`, `Duplicate of #2` and `it's not a duplicate of #2`, the issue is a duplicate with no known survivor, so it needs untangling and goes on blocking. So is one that was only labeled or called a duplicate, with no number. That ends if the text reopens it after calling it a duplicate, or closes it on a line below the denial, though "closed as a duplicate" is only undone by opening it again. Denying a mere guess leaves the issue as it was closed. JSON's own state doesn't come after the denial, and nor does the state at the top of a closed issue's second copy. JSON is saved as text, so any text that has a blank line under its title and author, and another above its last `State:`, is taken for JSON here.

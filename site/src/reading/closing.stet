@@ -2,6 +2,7 @@
 import unicode
 import ../rules/tracker { State }
 import ./lines
+import ./lookalikes
 import ./moods
 import ./references { Scope }
 import ./tokens { Token }
@@ -17,7 +18,8 @@ pub type Event =
   | reopened
   | called_duplicate(is_guess: Bool)
   | mistaken_closing
-  | no_state  // gh's JSON gave none.
+  | lookalike  // It only begins like a state, though that's enough to show a title above it.
+  | no_state   // gh's JSON gave none.
 
 // A word such as "Closed" by itself only counts where `allows_bare_word`. Further down a copied
 // page, it's the badge of some other issue.
@@ -40,6 +42,7 @@ pub fn event(line: Str, allows_bare_word: Bool) -> Event? {
       _ if only_shows_a_duplicate(lower) => :called_duplicate(true)
       :state(:duplicate(_)) if is_mistaken(lower, allows_bare_word) => :called_duplicate(false)
       :state(:finished | :dropped) if is_mistaken(lower, allows_bare_word) => :mistaken_closing
+      :state(_) if lookalikes.is_one(line) => :lookalike
       found => found
     }
   }
@@ -110,7 +113,7 @@ pub fn is_badge(line: Str) -> Bool {
   }
 }
 
-fn words_of(line: Str) -> List<Str> {
+pub fn words_of(line: Str) -> List<Str> {
   unicode.split_where(line, c => not unicode.is_word_char(c)).filter(word => not word.is_empty())
 }
 
@@ -190,5 +193,6 @@ pub fn tag(heading: Str) -> (Str, Event)? {
   if not is_square and not heading.ends_with(")") { return none }
   (before, some(inside)) =
     heading[..heading.size - 1].cut_last(if is_square { '[' } else { '(' }) else return none
-  (before.trim(), try event(inside, true))
+  found = try event(inside, true)
+  if found == :lookalike { none } else { (before.trim(), found) }
 }

@@ -152,6 +152,11 @@ pub fn is_unticked_box(lead: Str) -> Bool {
     and rest.trim().bytes.all(c => c is '*' | '_' | '`')
 }
 
+pub fn is_markdown_heading(line: Str) -> Bool {
+  start = line.trim()
+  start.starts_with("#") and start.bytes[..start.find_in(blanks) else start.size].all(c => c == '#')
+}
+
 pub fn indent(line: Str) -> Int { line.bytes.skip(0, blanks) }
 
 // The colon may be in bold, as in "**Blocked by these:**".

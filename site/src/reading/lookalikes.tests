@@ -91,6 +91,7 @@ test "a state counts with who, when or why, but not if its line goes on about so
 test "work that's only done in part isn't finished" {
   rest = each(
     ", Windows still to do",
+    ", Windows to do",
     " (Linux only)",
     " - except on Windows",
     " in 2.1, but it's back",
@@ -105,9 +106,10 @@ test "a heading gives no state, whatever it says" (start: Start, pick: u8) {
   expect state_in("#1 Crash\n{each("", "Open\n")}{heading}\n- [x] Tokens") == :open
 }
 
-test "nor does a word that heads a list, or a heading's second part" {
-  expect state_in("#1 Crash\nOpen\n{each("Done:", "**Fixed:**", "## Tokens · Done")}\n- Tokens")
-    == :open
+test "nor does a word that heads a list, or any part of a heading" {
+  expect state_in(
+    "#1 Crash\nOpen\n{each("Done:", "**Fixed:**", "## Tokens · Done", "Not planned:", "## Closing in favor of #2")}\n- Tokens"
+  ) == :open
 }
 
 test "a closed issue isn't opened by such a line, and a closed duplicate isn't finished" {
@@ -125,6 +127,10 @@ test "a closed issue isn't opened by such a line, and a closed duplicate isn't f
   ] {
     expect state_in("#1 Crash\nClosed\n{said}") == :duplicate(none)
   }
+}
+
+test "an issue that's open for something is open" {
+  expect state_in("#1 Crash\nStatus: open for contributions\nDuplicate of #2") == :open
 }
 
 test "a title is still a title above such a line, and keeps such words in its brackets" {

@@ -46,6 +46,7 @@ type Reader {
   line_number: Int = 0,
   is_at_top: Bool = true,
   is_after_rule: Bool = false,
+  is_in_markdown_heading: Bool = false,
   has_state: Bool = false,
   speaker: Person? = none,
   is_in_comment: Bool = false,  // It's below a heading such as "ana commented".
@@ -117,6 +118,7 @@ fn Reader.read_line(edit self, line: Str) {
     return @read_heading(line)
   }
 
+  @is_in_markdown_heading = lines.is_markdown_heading(line)
   if @ends_description(line) { @is_below_description = true }
 
   var meaning: Meaning? = none
@@ -191,7 +193,7 @@ fn Reader.read_part(edit self, part: Str) -> Meaning? {
 }
 
 fn Reader.read_words(edit self, said: Str, speaker: Person?) -> Meaning? {
-  if closing.event(said, @is_at_top) is some(event) and event != :mistaken_closing {
+  if closing.event(said, @is_at_top) is some(event) and @counts(event) {
     @note(event)
     return :state
   }
@@ -207,6 +209,15 @@ fn Reader.read_words(edit self, said: Str, speaker: Person?) -> Meaning? {
   if waiting.is_empty() { none } else { :support }
 }
 
+// A Markdown heading gives no state, though it can call the issue a duplicate.
+fn Reader.counts(self, event: closing.Event) -> Bool {
+  match event {
+    :mistaken_closing | :lookalike => false
+    :called_duplicate(_) => true
+    else => not @is_in_markdown_heading
+  }
+}
+
 fn Reader.note(edit self, event: closing.Event) {
   if event is not :called_duplicate(_) | :mistaken_closing { @has_state = true }
   if @charge == :denied and event is :state(:finished | :dropped) and not @only_restates() {
@@ -217,7 +228,7 @@ fn Reader.note(edit self, event: closing.Event) {
     :state(:open) if @is_at_top and @is_closed() => @note(:reopened)
     :state(:finished | :dropped) if @closure is some(:duplicate(_)) => {}
     :state(state) => @closure = state
-    :mistaken_closing => {}
+    :mistaken_closing | :lookalike => {}
     :no_state => if @closure != State.open { @closure = none }
     :reopened => (@closure, @original, @suspicion, @charge) = (State.open, none, none, :not_made)
     :called_duplicate(is_guess) => {
@@ -252,6 +263,7 @@ fn Reader.read_links(edit self, line: Str) {
   }
 
   if @closure == State.open
+      and not @is_in_markdown_heading
       and found.last_where(phrase => @is_folded_by(phrase)) is some(folding)
       and closing.closes_in_passing(words, folding.start) {
     @note(:state(:finished))
