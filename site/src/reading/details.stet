@@ -83,6 +83,8 @@ pub fn only_assigns(line: Str) -> Bool {
 }
 
 fn field(part: Str) -> Field? {
+  claim never panics
+
   (name, value) = try cut(part)
   match name {
     "assignees" | "assignee" | "assigned to" =>
