@@ -70,12 +70,12 @@ fn author_of(all: [Line]) -> Person? {
 // Whether a line could stand between a title and its state. A bare "Labels:" heads a list instead.
 pub fn is_field(line: Str) -> Bool {
   line.split_text("·").list().all(part => field(part) is not none)
-    and cut(line) != some(("labels", ""))
+    and cut(line) is not some(("labels", _, ""))
 }
 
 // Whether a line names the assignees and says nothing else. A name is never a phrase.
 pub fn only_assigns(line: Str) -> Bool {
-  (name, value) = cut(line) else return false
+  (name, _, value) = cut(line) else return false
   name is "assignees" | "assignee" | "assigned to"
     and not ["#", "://", "·"].any(sign => value.contains(sign))
     and names_in(value)
@@ -85,18 +85,19 @@ pub fn only_assigns(line: Str) -> Bool {
 fn field(part: Str) -> Field? {
   claim never panics
 
-  (name, value) = try cut(part)
+  (name, has_colon, value) = try cut(part)
   match name {
     "assignees" | "assignee" | "assigned to" =>
-      :assignees(try assignees(value, is_sentence: not part[..part.size - value.size].has(':')))
+      :assignees(try assignees(value, is_sentence: not has_colon))
     "labels" => :labels(labels(value))
     "type" => :kind(plain(value) is "pull request" | "draft pull request" | "pr")
     else => none
   }
 }
 
-// Cuts a line into a field's name and its value. It may have a bullet, and the name may be in bold.
-fn cut(line: Str) -> (Str, Str)? {
+// Cuts a line into a field's name, whether a colon follows that, and its value. It may have a
+// bullet, and the name may be in bold.
+fn cut(line: Str) -> (Str, Bool, Str)? {
   item = lines.list_item(line) else line.trim()
   start = item.bytes.skip(0, emphasis)
   name = try ["assignees", "assignee", "assigned to", "labels", "type"].first_where(name => {
@@ -105,10 +106,10 @@ fn cut(line: Str) -> (Str, Str)? {
 
   rest = item[item.bytes.skip(start + name.size, emphasis)..]
   if rest.trim().strip_prefix(":") is some(value) {
-    return (name, value[value.bytes.skip(0, emphasis)..].trim())
+    return (name, true, value[value.bytes.skip(0, emphasis)..].trim())
   }
 
-  if name == "assigned to" and rest.starts_with(" ") { (name, rest.trim()) } else { none }
+  if name == "assigned to" and rest.starts_with(" ") { (name, false, rest.trim()) } else { none }
 }
 
 fn labels(value: Str) -> List<Label> {

@@ -56,6 +56,7 @@ test "talk, code and quotations assign nobody, and take nobody off" {
     "~~Assignees: @bo~~",
     "It should be assigned to @bo",
     "Assigned tokens are lost",
+    "Assigned to a:  b c, the value is lost      ",
     "Types: none",
     "Labels are cut off",
   )

@@ -19,3 +19,21 @@ test "such a name in a post doesn't keep an export out" {
   )
   expect lists_on(tab) == " | #1: 0 | "
 }
+
+test "names, labels and titles in any letters are shown on every screen" {
+  set_time_limit(120s)
+  names = ["İpek", "日本", "e\u{301}", "\u{301}", "🙂", "𝒜da", "ẞ", "שרה"]
+  issues = List.filled_by(names.size, at => {
+    name = names[at]
+    "#{at + 1} {name}\nOpened by @{name}\nAssignee: {name} · Labels: {name} \n@{name}x: +1 {name}\nNeeds {name} #1"
+  })
+
+  tab = open_with(issues.join("\n"))
+  for at, name in names {
+    tab.visit("/?issue={at + 1}")
+    expect tab.texts(css("h1")) == [name]
+  }
+
+  tab.visit("/?show=all")
+  expect tab.count(css("tbody tr")) == names.size
+}
