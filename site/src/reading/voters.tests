@@ -2,6 +2,7 @@
 import ../rules/drawn { Name }
 import ../rules/tracker { Person }
 import ./thread
+import ./trio { in_crash, offered }
 
 // None of these is a vote, or begins another comment.
 table Talk | line: Str {
@@ -67,4 +68,20 @@ test "a list with commas has one supporter for each of its parts" (
   text = "Supporters: {names.map(name => name.written).join(", ")}{each(", ", ", and ", ", & ")}{last.written}"
   expect thread.read("#1", text, "").supporters
     == Set.of((names + [last]).map(name => Text(name.person))).keys()
+}
+
+test "a comment that votes for each platform counts its writer once" {
+  export = `
+    {"number": 1, "title": "Crash", "state": "OPEN", "author": {"login": "ana"},
+     "comments": [{"author": {"login": "bo"}, "body": "Windows: +1\nLinux: +1\nmacOS: +1"}]}
+    `
+  expect offered(export) == "#1 (2)"
+
+  said = each("bo commented on May 4\nWindows: +1\nLinux: +1", "di: +1", "Supporters: di")
+  expect offered(in_crash(said)) == "#1 (2), #2 (1), #3 (1)"
+}
+
+test "words that name nobody add nobody" {
+  expect offered(in_crash(each("Supporters: none yet", "Opened by mistake")))
+    == "#1 (1), #2 (1), #3 (1)"
 }
