@@ -1,6 +1,8 @@
 // Draws threads in which people vote among other talk, and expects just the voters to be counted.
+import json
 import ../rules/drawn { Name }
 import ../rules/tracker { Person }
+import ./paste
 import ./thread
 import ./trio { in_crash, offered }
 
@@ -84,4 +86,79 @@ test "a comment that votes for each platform counts its writer once" {
 test "words that name nobody add nobody" {
   expect offered(in_crash(each("Supporters: none yet", "Opened by mistake")))
     == "#1 (1), #2 (1), #3 (1)"
+}
+
+// What's voted for may be any word, even another person's name.
+table Topic | word: Str {
+  platform  | "Windows"
+  accented  | "Téléphone"
+  version   | "v2.1"
+  bold      | "**Linux**"
+  person    | "ann"
+  edit      | "Edit"
+}
+
+table Ballot | words: Str {
+  plain      | "+1"
+  thumb      | "👍"
+  me_too     | "me too"
+  call       | "+1 @zed please have a look"
+}
+
+type Layout = dated | handle | json_comment | json_body
+type Line = vote(Topic, Ballot) | talk(Talk)
+
+test "a post counts its writer once if it has a vote, and nobody else, however many lines it has" (
+  layout: Layout,
+  writer: Name?,
+  lines: List<Line>,
+) {
+  // Nothing shows where a comment under "@bo:" ends, so "@zed: thanks" is taken for the next one.
+  said = lines.filter(line => layout != :handle or line != :talk(:reply))
+  body = said
+    .map(line => match line {
+      :vote(topic, ballot) => "{topic.word}: {ballot.words}"
+      :talk(talk) => Text(talk.line)
+    })
+    .join("\n")
+
+  login = writer?.name else "ghost"
+  post = "\"author\": \{\"login\": \"{login}\"}, \"body\": {json.encode(body)}"
+  text = match layout {
+    :dated => "#1 Crash\n{login} commented on May 4\n{body}"
+    :handle => "#1 Crash\n@{login}:\n{body}"
+    :json_comment => "\{\"number\": 1, \"title\": \"Crash\", \"comments\": [\{{post}}]}"
+    :json_body => "\{\"number\": 1, \"title\": \"Crash\", {post}}"
+  }
+
+  is_waiting = layout == :json_body or said.any(line => line is :vote(_, _))
+  expect paste.read(text, "").entries[0].issue.supporters
+    == if is_waiting and writer is not none { [Text(login)] } else { [] }
+}
+
+test "outside a post, a name before a vote is still a person" {
+  above = each("", "@bo: thanks\n", "@bo:\nHello\n@cy: thanks\n", "bo commented\n---\n#1 Crash\n")
+  expect thread.read("#1", "#1 Crash\n{above}di: +1", "").supporters == ["di"]
+}
+
+test "a list that says there's nobody has only the people that it names" {
+  nobody =
+    each("none", "None yet", "nobody so far", "no one", "no-one yet", "N/A", "not yet", "TBD")
+  for (said, named) in [
+    ("Supporters: {nobody}", ""),
+    ("Supporters: {nobody}, sorry", ""),
+    ("Supporters: _{nobody}_ (but ask around)", ""),
+    ("Supporters: {nobody} but @bo", "bo"),
+    ("Supporters: ana, {nobody}, bo", "ana bo"),
+    ("Supporters: ana and {nobody} else", "ana"),
+  ] {
+    expect thread.read("#1", said, "").supporters.join(" ") == named
+  }
+}
+
+test "how an issue was opened isn't who opened it, though it may stand under the title" {
+  (verb, how) = (each("Opened", "Filed", "Created"), each("mistake", "accident.", "error", "email"))
+  issue = paste.read("Crash #1\n{verb} by {how}\nClosed\nSorry", "").entries[0].issue
+  expect issue.supporters.is_empty() and issue.details.author is none and issue.state == :finished
+  expect thread.read("#1", "{verb} by @{how}", "").supporters.size == 1
 }
