@@ -35,7 +35,7 @@ It opens on a made-up project. Follow the report down its map, take a task or ma
 | The issue after a phrase | `#3`, `ink/well#3` or its address. It may follow `this:`, or `this` and up to three words that end in issue, bug, ticket, PR, pull request or one, as in `blocked by this upstream bug: #3`. `waiting for this since PR #3` is only a mention. For `Issues blocked by this: #3`, see below |
 | Fixes, in a pull request's description | also fix, fixed, close, closed, resolve and resolved, directly before an issue |
 | Assignees, labels and pull requests | The lines `Assignees: @bo, @cy` (or `Assignee:`, or `Assigned to`), `Labels: bug, good first issue` and `Type: pull request`. The last line of each kind counts, and "none" or "no one" assigns nobody. Case doesn't matter |
-| Supporters | `Opened by @ana`, `@bo: +1`, `@cy: same here`, `+1 from @di`, `Supporters: ed, flo`. In a list with commas each part is one person, and in one without, each word is. `@cy: same here` counts cy even inside bo's comment, where bo may only be answering cy |
+| Supporters | `Opened by @ana`, `@bo: +1`, `@cy: same here`, `+1 from @di`, `Supporters: ed, flo`. In a list with commas each part is one person, and in one without, each word is. `@cy: same here` counts cy even inside bo's comment, where bo may only be answering cy. Without its "@", `di: +1` only counts di outside a post of JSON and a comment with a heading. Inside one it's the writer's vote, as `Windows: +1` is, even if di is a person. `Supporters: none yet` and `Opened by mistake` add nobody, by a short list of such words, so `Supporters: everyone` and `Opened by request` still add one |
 | State | `Closed` under the title, `State: closed`, `Closed as not planned`, `ana reopened this`. A question changes no state, and a sentence with "by mistake", "by accident" or "accidentally" closes nothing. If it tells of closing or marking the issue as a duplicate, that counts once the issue is closed. A last word `Closed` only counts if no state came before. If a text has an issue twice, the later state counts |
 
 It also takes the JSON from `gh issue list --json` and `gh pr list --json`, one at a time, and the paste dialog has both commands. There, as in text, a closed issue with the label "duplicate" isn't finished. Only its own fields and address give the assignees and labels, and say whether it's a pull request. A post's words never do, and those fields make no other link, supporter or state. They're saved in the text's last line, which begins `> From gh:`. To change them, edit that line, or add one such as `Assignees: @bo` below it.

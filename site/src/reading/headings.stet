@@ -74,7 +74,7 @@ fn is_next(line: Str) -> Bool {
 
 fn gives_state_or_author(line: Str) -> Bool {
   line.split_text("·").list().any(part => {
-    closing.is_badge(part.trim()) or people.author(part.trim()) is not none
+    closing.is_badge(part.trim()) or people.is_byline(part.trim())
   })
 }
 
@@ -137,7 +137,7 @@ fn heading(rest: [Line], scope: Scope, may_trail: Bool, is_set_apart: Bool) -> (
   if not may_trail { return none }
 
   next = (try rest[1..].first_where(line => is_next(line.text))).text
-  if closing.event(next, true) is none and people.author(next) is none { return none }
+  if closing.event(next, true) is none and not people.is_byline(next) { return none }
   number_last(rest[0].text, scope)
 }
 

@@ -31,11 +31,8 @@ pub fn speaker(line: Str) -> (Person?, Str)? {
   (first, rest) = line.cut(' ')
   if first.starts_with("@") and first.ends_with(":") { return (person(first), rest else "") }
 
-  // Without its "@", a name could be any word, as in "Note: same here".
-  if first.ends_with(":")
-      and first.lower_ascii() is not "edit:" | "update:" | "note:" | "ps:"
-      and rest is some(vote)
-      and (after_vote(vote) is not none or vote.lower_ascii() == "me too") {
+  if labeled_vote(line) is some(vote)
+      and first.lower_ascii() is not "edit:" | "update:" | "note:" | "ps:" {
     return (person(first), vote)
   }
 
@@ -52,8 +49,26 @@ pub fn speaker(line: Str) -> (Person?, Str)? {
   if is_sentence { none } else { (person(first), "") }
 }
 
-// Reads "Opened by @ana", "Author: ana" or "ana opened this issue".
+// Returns the vote of "ana: +1" or "Linux: +1". Without its "@", a name could be any word, so only
+// a plain vote counts, and "Note: same here" doesn't.
+pub fn labeled_vote(line: Str) -> Str? {
+  (first, some(vote)) = line.cut(' ') else return none
+  if not first.ends_with(":") or first.starts_with("@") { return none }
+  if after_vote(vote) is not none or vote.lower_ascii() == "me too" { vote } else { none }
+}
+
+// "Opened by mistake" says how, and not who.
 pub fn author(line: Str) -> Person? {
+  name = try byline_name(line)
+  is_manner = name is "mistake" | "accident" | "error" | "chance" | "default" | "hand" | "email"
+  if is_manner and not line.has('@') { none } else { name }
+}
+
+// Whether a line stands under a title as its author does.
+pub fn is_byline(line: Str) -> Bool { byline_name(line) is not none }
+
+// Reads "Opened by @ana", "Author: ana" or "ana opened this issue".
+fn byline_name(line: Str) -> Person? {
   lower = line.lower_ascii()
   match lower.words().list() {
     ["opened" | "reported" | "filed" | "created", "by", name] | ["author:" | "reporter:", name] =>
@@ -87,16 +102,27 @@ pub fn includes_speaker(said: Str) -> Bool { words_of(said.lower_ascii()) is [_,
 
 // Where a list has commas, each part is one person, such as "Ana Lopez".
 fn people_listed(names: Str) -> List<Person> {
-  if not names.has(',') {
-    return words_of(names).filter(word => word != "and").filter_map(word => person(word))
+  words = words_of(names).filter(word => not word.is_empty())
+  end = words.find_where(word => begins_nobody(word)) else words.size
+  if end == 0 or not names.has(',') {
+    plain = words[..end].filter(word => word != "and").filter_map(word => person(word))
+    return plain + handles_among(words[end..])
   }
 
   parts = names.replace(" and ", ",").replace("&", ",")
   parts.split(',').list().flat_map(part => {
     if part.has('@') { return handles_among(words_of(part)) }
+    if begins_nobody(part.trim().cut(' ').0) { return [] }
     name = words_of(part.cut('(').0).filter_map(word => person(word)).join(" ")
     if name.is_empty() { List<Person>() } else { [name] }
   })
+}
+
+// That's the first word of "none yet", "no one so far" and their like.
+fn begins_nobody(word: Str) -> Bool {
+  not word.starts_with("@")
+    and unicode.trim_where(word, c => not unicode.is_word_char(c) or c == '_') is "none" | "nobody"
+      | "no" | "no-one" | "not" | "n/a" | "tbd"
 }
 
 fn handles_among(words: [Str]) -> List<Person> {

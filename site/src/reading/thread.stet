@@ -49,7 +49,8 @@ type Reader {
   is_in_markdown_heading: Bool = false,
   has_state: Bool = false,
   speaker: Person? = none,
-  is_in_comment: Bool = false,  // It's below a heading such as "ana commented".
+  is_in_comment: Bool = false,     // It's below a heading such as "ana commented".
+  is_under_speaker: Bool = false,  // It's in such a comment, or in one that "@ana:" heads.
   is_below_description: Bool = false,
   lists: Lists = Lists(),
   closure: State? = none,  // The latest state that the text has given.
@@ -123,7 +124,10 @@ fn Reader.read_line(edit self, line: Str) {
 
   var meaning: Meaning? = none
   for part in line.split_text("·") { meaning = @read_part(part.trim()) else meaning }
-  if meaning is none and not details.is_field(line) { @is_at_top = false }
+  if meaning is none and not details.is_field(line) and not people.is_byline(line) {
+    @is_at_top = false
+  }
+
   if meaning is none and @described.line_numbers.has(@line_number) { meaning = :details }
 
   mark_count = @marks.size
@@ -152,7 +156,7 @@ fn Reader.describes_a_pull_request(self, line: Str) -> Bool {
 
 // A text may have its issue more than once, and each copy gives the state anew.
 fn Reader.begin_copy(edit self, heading: Str) {
-  (@is_at_top, @has_state) = (true, false)
+  (@is_at_top, @has_state, @is_under_speaker) = (true, false, false)
   if not @is_in_json() { @is_below_description = false }
   if closing.tag(heading.trim()) is some((_, event)) { @note(event) }
 }
@@ -176,14 +180,20 @@ fn Reader.read_part(edit self, part: Str) -> Meaning? {
     return :support
   }
 
+  // In a post whose writer is known, "Linux: +1" is their vote.
+  if (@is_under_speaker or @is_in_json()) and people.labeled_vote(part) is some(vote) {
+    return @read_votes(vote, copy @speaker, has_speaker: true)
+  }
+
   // "@ana: +1" is a whole comment, but "ana commented" heads the lines that follow, even if one of
   // them is "@bo: thanks".
   if people.speaker(part) is some((speaker, said)) {
     @is_at_top = false
     if said.is_empty() {
       (@speaker, @is_in_comment) = (copy speaker, part.contains(" commented"))
+      @is_under_speaker = true
     } else if not @is_in_comment or part.contains(" commented:") {
-      (@speaker, @is_in_comment) = (none, false)
+      (@speaker, @is_in_comment, @is_under_speaker) = (none, false, false)
     }
 
     return @read_words(said, speaker)
@@ -198,7 +208,12 @@ fn Reader.read_words(edit self, said: Str, speaker: Person?) -> Meaning? {
     return :state
   }
 
-  var waiting = people.listed(said, speaker is not none or @is_in_comment)
+  @read_votes(said, speaker, has_speaker: speaker is not none or @is_in_comment)
+}
+
+// `has_speaker` is true for a bot or a deleted account too.
+fn Reader.read_votes(edit self, said: Str, speaker: Person?, has_speaker: Bool) -> Meaning? {
+  var waiting = people.listed(said, has_speaker)
   if (waiting.is_empty() or people.includes_speaker(said))
       and speaker is some(person)
       and people.is_agreement(said) {
