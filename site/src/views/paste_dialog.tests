@@ -149,3 +149,27 @@ test "a state that was set by hand stays when the same text is pasted and its pr
   paste_and_choose(tab, text, "ink/well")
   expect ranking_on(tab) == ["#1: 0", "#2: 0"]
 }
+
+fn is_covered_by_a_message(tab: BrowserTab, selector: Str) -> Bool {
+  (button, messages) =
+    (tab.bounding_box(css(selector)), tab.bounding_box(css("[aria-label=Notifications]")))
+  button.x < messages.x + messages.width
+    and messages.x < button.x + button.width
+    and button.y < messages.y + messages.height
+    and messages.y < button.y + button.height
+}
+
+test "the messages of three quick pastes leave the Add button in reach" {
+  set_time_limit(120s)
+  (width, height) = each((1366, 768), (390, 844))
+  tab = open_tab("/")
+  tab.resize(width, height)
+  for number in 1..=3 { paste_issues(tab, "#{number} Crash") }
+  tab.click("Paste issues")
+  tab.type("Issue texts", "#4 Crash")
+  expect tab.count(css("[data-kind=success]")) == 3
+  expect not is_covered_by_a_message(tab, ".workbench .primary")
+
+  tab.click("Add 1 issue")
+  expect ranking_on(tab) == ["#1: 0", "#2: 0", "#3: 0", "#4: 0"]
+}
