@@ -1,5 +1,5 @@
 import test_tabs { BrowserTab, css, open_tab }
-import ./steps { answer_on, open_with, paste_issues, ranking_on }
+import ./steps { answer_on, edit_text, open_with, paste_issues, ranking_on }
 
 with test_tabs
 
@@ -172,4 +172,24 @@ test "the messages of three quick pastes leave the Add button in reach" {
 
   tab.click("Add 1 issue")
   expect ranking_on(tab) == ["#1: 0", "#2: 0", "#3: 0", "#4: 0"]
+}
+
+test "no message covers the buttons of the paste or the edit dialog, in a window of any shape" {
+  set_time_limit(120s)
+  is_edit = each(false, true)
+  tab = open_with("#1 Crash\nBlocked by #2\n#2 Parser")
+  tab.visit("/?issue=2")
+  for button in ["Mark finished", "Undo", "Mark finished", "Undo", "Mark finished"] {
+    tab.click(button)
+  }
+
+  if is_edit { edit_text(tab, "#2") } else { tab.click("Paste issues") }
+
+  for (width, height) in [
+    (1920, 1080), (1366, 768), (800, 600), (844, 390), (390, 844), (340, 640),
+  ] {
+    tab.resize(width, height)
+    expect tab.count(css("[aria-label=Notifications] [data-kind]")) == 3
+    expect not is_covered_by_a_message(tab, ".workbench footer")
+  }
 }
