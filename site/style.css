@@ -139,6 +139,9 @@ dialog.workbench { width: min(62rem, 100vw - 1.5rem); max-width: none; }
 .workbench footer { align-items: center; justify-content: end; }
 .workbench footer .lead { margin-inline-end: auto; }
 
+/* Messages stay in front of a dialog, so they move to the top, away from its buttons. */
+.app:has(dialog.workbench) .toasts { --toasts-inset: 0.5rem 1rem auto auto; }
+
 @media (max-width: 44rem) {
   .workbench .sides { grid-template: repeat(2, minmax(0, 1fr)) / minmax(0, 1fr); gap: 0.75rem; }
   .workbench footer { flex-wrap: wrap; }

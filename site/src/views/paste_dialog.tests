@@ -151,8 +151,7 @@ test "a state that was set by hand stays when the same text is pasted and its pr
 }
 
 fn is_covered_by_a_message(tab: BrowserTab, selector: Str) -> Bool {
-  (button, messages) =
-    (tab.bounding_box(css(selector)), tab.bounding_box(css("[aria-label=Notifications]")))
+  (button, messages) = (tab.bounding_box(css(selector)), tab.bounding_box(css(".toasts")))
   button.x < messages.x + messages.width
     and messages.x < button.x + button.width
     and button.y < messages.y + messages.height
@@ -167,7 +166,7 @@ test "the messages of three quick pastes leave the Add button in reach" {
   for number in 1..=3 { paste_issues(tab, "#{number} Crash") }
   tab.click("Paste issues")
   tab.type("Issue texts", "#4 Crash")
-  expect tab.count(css("[data-kind=success]")) == 3
+  expect tab.count(css(".toast")) == 3
   expect not is_covered_by_a_message(tab, ".workbench .primary")
 
   tab.click("Add 1 issue")
@@ -189,7 +188,7 @@ test "no message covers the buttons of the paste or the edit dialog, in a window
     (1920, 1080), (1366, 768), (800, 600), (844, 390), (390, 844), (340, 640),
   ] {
     tab.resize(width, height)
-    expect tab.count(css("[aria-label=Notifications] [data-kind]")) == 3
+    expect tab.count(css(".toast")) == 3
     expect not is_covered_by_a_message(tab, ".workbench footer")
   }
 }
