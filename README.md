@@ -9,10 +9,6 @@ It's a web page with no server, and your issues stay in your browser. It's writt
     stet prove          # proves the claims
     stet release        # writes the site to site/dist, which works in any folder
 
-## An open question
-
-**Clear closed issues** was asked to remove every closed duplicate. But a survivor only borrows its duplicates' blockers, supporters and marks, so that would offer blocked work as ready and lose people who are waiting, against rules 1, 3 and 9. So a duplicate stays while it has something to pass on, and the rest go. Should those go too, once their survivor has been given all that for good? That would take new saved data, since pasting a survivor again replaces what was read from it.
-
 ## Using it
 
 It opens on a made-up project. Follow the report down its map, take a task or mark it finished, and watch the lists change. On a phone the map opens zoomed in on the issue, so drag it, or press its last button to see it whole. Then press **Paste issues**, or paste anywhere on the page. A preview shows what was read before anything is added.
@@ -122,7 +118,7 @@ On "All issues", **Clear closed issues** says how many would go, and removes the
 - its survivor is open or hasn't been pasted, and it has your mark or a supporter whom the survivor doesn't have itself. The same holds if its chain ends at a duplicate with no known survivor, and that one stays for a link; or
 - another duplicate that stays leads through it.
 
-A link that a cleared issue's text gave between two other issues stays. The page doesn't remember what it has cleared, so if you later paste an issue that waits on one of those, that blocker counts as open until it's pasted again. Reopening a finished issue doesn't bring back the supporters of its cleared duplicates.
+A link that a cleared issue's text gave between two other issues stays. The page doesn't remember what it has cleared, so if you later paste an issue that waits on one of those, that blocker counts as open until it's pasted again. That goes for an edit too, even one that saves the text unchanged. Reopening a finished issue doesn't bring back the supporters of its cleared duplicates.
 
 ## The rules
 
