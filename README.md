@@ -71,7 +71,7 @@ Words such as "are", "also" and "no longer" may come between. Here "fix", "close
 
 **An issue that's said to be open isn't folded.** While its last state is `Open`, `State: open` or a reopening, `Duplicate of #2` and its like are only a guess, which counts once the issue is closed. In plain text, a later closing does that. So does one on the phrase's own line, as in `Thanks! Closing in favor of #2` or `Duplicate of #2, closing`, but not `I'll close this as a duplicate of #2`. In JSON, OPEN outranks every comment. A text or JSON that gives no state is folded by the phrase alone.
 
-**A line that only looks like a state gives none.** That's a Markdown heading such as `## Done`, a word that heads a list such as `Done:`, and a line that begins with `State:`, `Status:` or `Closed` and goes on about something else, as `State: done loading` and `Closed by the watchdog after 30 s` do. The rule is that the first clause may only say who, when or why. That's a name after "by" (a handle, one word, capitalized words, or a role such as "the maintainer"), a date, a version, a commit or an issue, or a reason after "as", "because" and the like. After `Status: done`, "fixed" or "resolved", a word such as "but", "only" or "still" in the sentence keeps the issue open too. It goes by a list of words, so it has limits:
+**A line that only looks like a state gives none.** That's a Markdown heading such as `## Done`, a word that heads a list such as `Done:`, and a line that begins with `State:`, `Status:` or `Closed` and goes on about something else, as `State: done loading` and `Closed by the watchdog after 30 s` do. The rule is that the first clause may only say who, when or why. That's a name after "by" (a handle, one word, capitalized words, or a role such as "the maintainer"), a date, a version, a commit or an issue, or a reason after "as", "because" and the like. After `Status: done`, "fixed" or "resolved", a word such as "but", "only" or "still" in the sentence keeps the issue open too. Where such a line tells of closing it as a duplicate, that counts once the issue is closed. It goes by a list of words, so it has limits:
 
 - `Closed by watchdog`, `Closed by Windows Defender` and `Status: done, Windows next` close the issue, and so does `**Done**` directly under the title or its state.
 - `Closed by the night shift` and `Closed on request` don't. Add a line `State: closed` below such a one.

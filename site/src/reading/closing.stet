@@ -42,6 +42,8 @@ pub fn event(line: Str, allows_bare_word: Bool) -> Event? {
       _ if only_shows_a_duplicate(lower) => :called_duplicate(true)
       :state(:duplicate(_)) if is_mistaken(lower, allows_bare_word) => :called_duplicate(false)
       :state(:finished | :dropped) if is_mistaken(lower, allows_bare_word) => :mistaken_closing
+      :state(:duplicate(_)) if lookalikes.is_one(line) and lower.contains("closed") =>
+        :called_duplicate(false)
       :state(_) if lookalikes.is_one(line) => :lookalike
       found => found
     }

@@ -13,7 +13,7 @@ const reservations =
   word_set("but except only still yet far partly partially mostly pending remaining do todo")
 
 // Whatever follows one of these is a reason.
-const reason_leads = word_set("as because since due lack favor favour see thanks")
+const reason_leads = word_set("as because since due per lack favor favour see thanks")
 
 const roles = word_set("author maintainer maintainers reporter owner team bot admin")
 const most_words_in_name = 3

@@ -124,6 +124,9 @@ test "a closed issue isn't opened by such a line, and a closed duplicate isn't f
     "## Labels: duplicate",
     "Closed by the triage crew as a duplicate",
     "Status: closed without ado (duplicate)",
+    "Closed by the crew for being a duplicate",
+    "Status: duplicate per triage",
+    "## Closed as duplicate work",
   ] {
     expect state_in("#1 Crash\nClosed\n{said}") == :duplicate(none)
   }

@@ -203,7 +203,7 @@ fn Reader.read_part(edit self, part: Str) -> Meaning? {
 }
 
 fn Reader.read_words(edit self, said: Str, speaker: Person?) -> Meaning? {
-  if closing.event(said, @is_at_top) is some(event) and @counts(event) {
+  if @event_in(said) is some(event) {
     @note(event)
     return :state
   }
@@ -225,11 +225,13 @@ fn Reader.read_votes(edit self, said: Str, speaker: Person?, has_speaker: Bool) 
 }
 
 // A Markdown heading gives no state, though it can call the issue a duplicate.
-fn Reader.counts(self, event: closing.Event) -> Bool {
+fn Reader.event_in(self, said: Str) -> closing.Event? {
+  event = try closing.event(said, @is_at_top)
   match event {
-    :mistaken_closing | :lookalike => false
-    :called_duplicate(_) => true
-    else => not @is_in_markdown_heading
+    :mistaken_closing | :lookalike => none
+    :called_duplicate(_) => event
+    :state(:duplicate(_)) if @is_in_markdown_heading => :called_duplicate(false)
+    else => if @is_in_markdown_heading { none } else { event }
   }
 }
 
