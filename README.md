@@ -38,7 +38,7 @@ It also takes the JSON from `gh issue list --json` and `gh pr list --json`, one 
 
 Fenced code blocks, HTML comments, quotations and struck-out text are skipped. A code block or an HTML comment that's never closed is read as ordinary text. In JSON that goes for each post by itself, and the saved text gets a backslash before the opening line. In plain text, a post ends at a comment heading, or at a title that has `---` above it or a state or an author below. But two fences that are each left open look like one block, which hides all that's between.
 
-"No longer blocked by #3" takes a link back, as far as a "but" or a new clause, so `not blocked by #2, but by #3` links #3. `This isn't blocked by #2 alone` links #2, and so do `by #2 only` and `by just #2`. No other words do that, so `not blocked by #2 by itself` takes the link back. A denial after "once", "when", "wish" and the like takes nothing back, and "can't wait for #3" is only a mention. "Please don't close this as a duplicate of #3" is taken as a guess. So is a duplicate phrase inside backticks that open and close on its line, and a denial of one in there says nothing. Backticks around just the number change nothing, and nor do those around a blocker or fix phrase.
+"No longer blocked by #3" takes a link back, as far as a "but" or a new clause, so `not blocked by #2, but by #3` links #3. `This isn't blocked by #2 alone` links #2, and so do `by #2 only` and `by just #2`. It goes by those few words, so `not blocked by #2 by itself` takes the link back. A denial after "once", "when", "wish" and the like takes nothing back, and "can't wait for #3" is only a mention. "Please don't close this as a duplicate of #3" is taken as a guess. So is a duplicate phrase inside backticks that open and close on its line, and a denial of one in there says nothing. Backticks around just the number change nothing, and nor do those around a blocker or fix phrase.
 
 A phrase is about the issues that are named just before it, as in `#2 and #3 block this`, `#2, which blocks #3` and `#2 (duplicate of #3)`. Otherwise it's about this issue, as in `Part of #2 - depends on #3`.
 
@@ -134,6 +134,9 @@ A link that a cleared issue's text gave between two other issues stays. The page
 10. **Taking, assigning and narrowing never finish, block or unblock an issue, or change how many people wait on it.**
 11. **Clearing never removes an open issue,** or changes whether it's ready, whose it is or who waits on it.
 12. **One Undo brings back all that was cleared, as it was.**
+13. **An issue that's closed as a duplicate never counts as finished,** in any of the words above. It only stops blocking once its survivor does.
+14. **No pasted text stops the page, whatever letters it has.**
+15. **One person's comment counts them once, however many lines it has.** It only counts someone else whom it names in one of the forms above, such as `@cy: +1`.
 
 The brief leaves some things open, and these are the choices made here.
 
@@ -176,6 +179,9 @@ These rules are proved only in part, or not at all:
 - Of rule 10, taking is proved, and assigning is only tested. Narrowing by labels has no way to change an issue.
 - Of rule 11, "who waits on it" is proved for the issue's supporters and its duplicates'. That the ranking keeps its counts and order is only tested.
 - Rule 12 is only tested.
+- Of rule 13, it's proved that an issue which is read as a duplicate never finishes anything itself. Reading that from its words is only tested.
+- Of rule 14, it's proved that taking the assignees, labels or type from one line never crashes (details.stet). For the rest of the reading and the screens, that's only tested.
+- Of rule 15, it's proved that each name counts once. Finding whose vote a line gives is only tested.
 
 The rest is only tested too: cutting a paste into issues, reading text into links, states, names and labels, the last tie by number, the order of your tasks that aren't ready and the reasons given, which tasks the total is counted over, "Needs untangling", the map, saving, undo, replacing the example, which change a button asks for, and all that's on the screen. No rule is left to a check at run time.
 
@@ -186,6 +192,8 @@ The rest is only tested too: cutting a paste into issues, reading text into link
 - So are denials, remarks on other issues, histories of closing and reopening, votes among other talk, and threads with code, hints and struck-out text. So are sentences that share a phrase, mistaken closings, and phrases in backticks.
 - A line of assignees is put at each place in drawn texts, and has to change no state, link or supporter. JSON is drawn with posts, labels and logins that look like phrases, and has to give just its own fields (reading/details.tests). Drawn choices of labels are compared with the model.
 - Threads that call an issue a duplicate, guess at it, deny it, close it and reopen it are drawn as text and as JSON, and have to end in the state that a plain model gives (reading/duplicates.tests).
+- The ways to call an issue a duplicate without "of" are combined, and have to fold it just when it's closed (reading/verdicts.tests). A phrase's own words are put between phrases and their issues, and have to change no link (reading/descriptions.tests). States are followed by who, when and why, and by other matters (reading/lookalikes.tests). Posts with several votes have to count just their writer (reading/voters.tests).
+- Letters of several bytes are put at each place in each kind of line, which is then read, marked and read again (reading/letters.tests).
 
 A blocker that's written in words the page doesn't know isn't a link. So each text is shown with what was read marked in it, and a ready task points out the open issues that its text only mentions. The readers for GitHub's pages and JSON were tested on handwritten samples, and not against GitHub.
 

@@ -1,5 +1,6 @@
 // Pastes issues as people really write them, and reads back the work that's offered.
 import test_tabs { BrowserTab, css, open_tab }
+import ../reading/trio { in_blocker }
 import ./steps { answer_on, open_three, open_with, ranking_on }
 
 with test_tabs
@@ -240,4 +241,20 @@ test "a fixed issue is finished, whatever duplicates a bot suggested" {
 test "the duplicates that a ready issue lists are pointed out as mentions" {
   tab = open_three("Possible duplicates: #2, #3")
   expect tab.has_text(css(".loose-ends"), "The text of #1 also mentions #2 and #3, still open")
+}
+
+test "a closed \"Duplicate, see #3\" is folded, and its words are marked" {
+  tab = open_with(in_blocker("Closed\n@cy: Duplicate, see #3"))
+  expect ranking_on(tab) == ["#3: 3"]
+  tab.visit("/?issue=2")
+  expect answer_on(tab)
+    == "This is a duplicate of #3, which has no open blocker, and can start today. Finishing it lets #1 start."
+  expect tab.texts(css("mark[data-tone=unlinked]")) == ["Duplicate, see", "#3"]
+}
+
+test "ordinary words give no state, link or person" {
+  tab = open_three(
+    "Open\n## Done\nDepends on the fixes in #2\nRelated fixes:\n- #3\ndi commented\nLinux: +1\nmacOS: +1"
+  )
+  expect ranking_on(tab) == ["#2: 3", "#3: 1"]
 }
