@@ -209,3 +209,13 @@ test "\"just\" before the issue does that too, but a later issue's \"alone\" doe
   said = each("by #2, but by #3 alone", "by #2 only by #3", "by #2 only #3")
   expect offered(in_crash("Blocked by #2\nNot blocked {said}")) == "#3 (2), #2 (1)"
 }
+
+test "\"blocks\" heads a list by other rules where more words come before the colon" {
+  for heading in ["Export blocks the following:", "The parser blocks:", "This blocks for now:"] {
+    expect offered(in_crash("{heading}\n- #2")) == "#1 (2), #3 (1)"
+  }
+
+  for heading in ["Export blocks:", "The parser blocks for now:"] {
+    expect offered(in_crash("{heading}\n- #2")) == "#1 (1), #2 (1), #3 (1)"
+  }
+}

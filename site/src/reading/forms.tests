@@ -5,6 +5,7 @@ import ../rules/board { Board }
 import ../rules/ranking
 import ../rules/tracker { Id, Link, Tracker }
 import ./paste
+import ./trio
 
 pub table Wording | words: Str    | is_waiting: Bool | is_fix: Bool {
   blocked_by      | "blocked by"  | true             | false
@@ -507,4 +508,9 @@ test "each field of a form gives its own links, whatever fields are next to it" 
   }
 
   expect tracker_saying(said, source).links == meant
+}
+
+test "\"this ticket\" points at a blocker, and \"this task\" is this issue after \"Issues\"" {
+  expect trio.offered(trio.in_crash("Blocked by this ticket: #2")) == "#2 (2), #3 (1)"
+  expect trio.offered(trio.in_crash("Issues blocked by this task: #2")) == "#1 (2), #3 (1)"
 }

@@ -1,7 +1,7 @@
 // Draws lines that begin like a state, and expects only those that are one to change the issue's.
 import ../rules/tracker { State }
 import ./paste
-import ./trio { in_blocker, offered }
+import ./trio { board_of, in_blocker, offered }
 
 test "an open issue isn't finished by its own description" {
   said = each(
@@ -147,4 +147,10 @@ test "a title is still a title above such a line, and keeps such words in its br
 
   issue = paste.read("#1 Crash (closed by the watchdog)", "").entries[0].issue
   expect issue.title == "Crash (closed by the watchdog)" and issue.state == :open
+}
+
+test "who or why goes by a list of words, which has \"request\" but not \"night shift\"" {
+  text = in_blocker("Open\nClosed on request")
+  expect board_of(text).status("#2") == :finished and offered(text) == "#1 (1), #3 (1)"
+  expect offered(in_blocker("Closed by the night shift")) == "#2 (2), #3 (1)"
 }

@@ -1,6 +1,7 @@
 // Draws sentences that have a "not" in them, and expects only a plain denial to take anything back.
 import ../rules/tracker { State }
 import ./forms { Source, Wording, link_to, tracker_saying }
+import ./trio { in_crash, offered }
 
 table Denial | words: Str {
   not_       | "not"
@@ -87,4 +88,9 @@ test "an issue with no state is folded by a sentence with \"not\" in it, unless 
   said = "{lead.words} a {each("duplicate", "dupe")} of #2"
   expect tracker_saying(said, source).issues["#1"].state
     == if lead.objects { State.open } else { :duplicate("#2") }
+}
+
+test "a question makes a guess of a phrase past a comma, but not past a semicolon" {
+  expect offered(in_crash("Fixes #2; is that right?")) == "#1 (2), #3 (1)"
+  expect offered(in_crash("Fixes #2, is that right?")) == "#1 (1), #2 (1), #3 (1)"
 }

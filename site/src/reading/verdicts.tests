@@ -126,3 +126,13 @@ test "\"Dupe:\" is read like \"Duplicate:\"" (source: Source) {
   expect state_of("It crashes.\n{before}Dupe:{after}", source, state)
     == state_of("It crashes.\n{before}Duplicate:{after}", source, state)
 }
+
+test "a closed issue that's called a duplicate in passing needs untangling, even after \"if\"" {
+  text = in_blocker("Closed\nApologies if this is a duplicate.")
+  expect board_of(text).status("#2") == :stray and offered(text) == "#3 (1)"
+}
+
+test "a closed \"Duplicate ticket\" is folded like a plain duplicate" {
+  text = in_blocker("Closed\nDuplicate ticket, see #3")
+  expect board_of(text).survivor("#2") == "#3" and offered(text) == "#3 (3)"
+}

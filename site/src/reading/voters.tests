@@ -162,3 +162,9 @@ test "how an issue was opened isn't who opened it, though it may stand under the
   expect issue.supporters.is_empty() and issue.details.author is none and issue.state == :finished
   expect thread.read("#1", "{verb} by @{how}", "").supporters.size == 1
 }
+
+test "a one-line comment ends a post under \"@di:\", but not one under \"di commented\"" {
+  said = each("di commented on May 4\n@ed: thanks\n+1", "@di:\nHello\n+1")
+  expect offered(in_crash(said)) == "#1 (2), #2 (1), #3 (1)"
+  expect offered(in_crash("@di:\n@ed: thanks\n+1")) == "#1 (1), #2 (1), #3 (1)"
+}

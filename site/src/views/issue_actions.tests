@@ -156,3 +156,10 @@ test "two tabs keep each other's marks" {
   second.visit("/?issue=2")
   for tab in [first, second] { expect tab.is_visible("Give it up") }
 }
+
+test "finishing a task counts the issues that can start, where they're too many to name" {
+  tasks = List.filled_by(5, at => "#{at + 2} Task")
+  tab = open_with("#1 Crash\nBlocks #2, #3, #4, #5 and #6\n{tasks.join("\n")}")
+  tab.click("Mark finished")
+  expect tab.is_visible("#1 is finished. 5 issues can start now.")
+}

@@ -1,5 +1,5 @@
 import test_tabs { css, open_tab, wait }
-import ./steps { open_with }
+import ./steps { leads_on, open_with }
 
 with test_tabs
 
@@ -124,4 +124,11 @@ test "the keyboard can find out how each phrase was read" {
   tab.press("shift+tab")
   wait(1s)
   expect tab.is_visible(explanation)
+}
+
+test "an issue with seven free tasks underneath leads to the first six" {
+  tasks = List.filled_by(7, at => "#{at + 2} Task")
+  tab = open_with("#1 Crash\nBlocked by #2, #3, #4, #5, #6, #7 and #8\n{tasks.join("\n")}")
+  expect leads_on(tab) == ["#2", "#3", "#4", "#5", "#6", "#7"]
+  expect tab.is_visible("These are the 6 with the most people waiting.")
 }

@@ -192,3 +192,15 @@ test "no message covers the buttons of the paste or the edit dialog, in a window
     expect not is_covered_by_a_message(tab, ".workbench footer")
   }
 }
+
+test "the preview shows 50 issues and \"Needs untangling\" lists 20, and both count the rest" {
+  set_time_limit(120s)
+  issues = List.filled_by(52, at => "#{at + 1} Task\nBlocked by #{at + 101}")
+  tab = open_tab("/")
+  tab.paste(css("h1"), issues.join("\n"))
+  expect tab.count(css(".entry")) == 50 and tab.is_visible("And 2 more.")
+
+  tab.click("Add 52 issues")
+  snags = tab.texts(css("[aria-labelledby=stuck] li"))
+  expect snags.size == 21 and snags.last() == "And 32 more."
+}

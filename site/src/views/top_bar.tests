@@ -1,5 +1,5 @@
 import test_tabs { css, open_tab }
-import ./steps { open_with, ranking_on }
+import ./steps { open_with, paste_issues, ranking_on }
 
 with test_tabs
 
@@ -31,4 +31,12 @@ test "someone's own issues are only removed once they agree, and Undo brings the
   expect tab.is_visible("paste your own") and ranking_on(tab).size == 6
   for _ in 0..2 { tab.click("Undo") }
   expect ranking_on(tab) == ["#1: 0"] and not tab.is_visible("paste your own")
+}
+
+test "Undo goes back 30 steps, and no further" {
+  set_time_limit(300s)
+  tab = open_tab("/")
+  for number in 1..=32 { paste_issues(tab, "#{number} Task") }
+  for _ in 0..30 { tab.click("Undo") }
+  expect tab.is_disabled("Undo") and ranking_on(tab) == ["#1: 0", "#2: 0"]
 }
