@@ -8,7 +8,7 @@ import ./references { Scope }
 import ./tokens { Token }
 import ./vocabulary { denials, duplicate_words, guesses }
 
-const clause_ends = ascii_set(",.!?")
+const first_stops = ascii_set(",.!?")
 
 const name_bytes =
   ascii_set_where(c => c is 'a'..='z' | '0'..='9' | '@' | '-' | '_' | '.' | '[' | ']')
@@ -25,7 +25,7 @@ pub type Event =
 // page, it's the badge of some other issue.
 pub fn event(line: Str, allows_bare_word: Bool) -> Event? {
   lower = line.lower_ascii()
-  end = lower.find_in(clause_ends) else lower.size
+  end = lower.find_in(first_stops) else lower.size
   if lower.bytes.get(end) == '?' {
     // A question changes nothing, but like any guess at a duplicate, it counts once that's closed.
     return if statement(lower, allows_bare_word)
@@ -151,7 +151,7 @@ pub fn closes_in_passing(line: [Token], start: Int) -> Bool {
 fn begins_a_deed(before: [Token]) -> Bool {
   lead = before.last_where(token => token.word() is not "i" | "m" | "am" | "we" | "re" | "are")
     else return true
-  lead.ends_clause() or lead.word() is "so" | "and"
+  lead.is_break(down_to: :pause) or lead.word() is "so" | "and"
 }
 
 // That's "closing this as", and not "closing the lid" or "closing as soon as".

@@ -35,7 +35,7 @@ pub fn mark(take line: List<Token>, listed: Relation? = none) -> List<Token> {
 
     is_inside = (pending?.0 else listed) is some(outer)
       and not wording.is_turned
-      and not begins_clause(line, at, pending?.1)
+      and not stands_apart(line, at, pending?.1)
       and not adds_to(outer, wording, line[at + size..])
     if is_inside or is_noun(line, at) {
       line[at].is_ordinary = true
@@ -71,10 +71,10 @@ fn next_description(line: [Token], at: Int) -> Int? {
   if line.get(next)?.word() == "the" and line[next - 1].word() != "but" { next } else { none }
 }
 
-// Whether the word at `at` begins a clause, but for small words such as "this also". What comes
-// first in a phrase's `description` doesn't, unless it's another field, as in "Blocked by:
-// Blocks:".
-fn begins_clause(line: [Token], at: Int, description: Int?) -> Bool {
+// Whether the word at `at` follows a break, a divider or an issue, but for small words such as
+// "this also". What comes first in a phrase's `description` doesn't stand apart from it, unless
+// it's another field, as in "Blocked by: Blocks:".
+fn stands_apart(line: [Token], at: Int, description: Int?) -> Bool {
   for place in reverse 1..=at {
     (before, token) = (line[place - 1], line[place])
     if place == description {
@@ -82,7 +82,10 @@ fn begins_clause(line: [Token], at: Int, description: Int?) -> Bool {
         or (place == at and before.is_before_colon and token.is_before_colon)
     }
 
-    if token.is_first or token.is_after_divider or before.parts_clauses() { return true }
+    if token.is_first or token.is_after_divider or before.is_break(down_to: :conjunction) {
+      return true
+    }
+
     if token.is_after_square_bracket or before.issue() is not none { return true }
 
     is_subject = line.get(place - 2)?.word() == "this"
@@ -114,8 +117,8 @@ fn is_noun(line: [Token], at: Int) -> Bool {
 
   if not token.is_before_colon and at < line.size - 1 { return false }
 
-  start = (line[..at].find_last_where(other => other.parts_clauses()) else -1) + 1
-  clause = line[start..at]
+  clause = tokens.after_last_break(line[..at], down_to: :conjunction)
+  start = at - clause.size
   last = clause.last() else return false
   if determiners.has(last.word()) or pointers.has(last.word()) or last.word() == "related" {
     return true

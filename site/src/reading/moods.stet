@@ -5,7 +5,7 @@ import ./vocabulary { denials, guesses, has_any, helpers, hopes }
 
 // Only a plain denial takes a link back. "Is this no longer blocked by #3?" doesn't.
 pub fn mood_of(clause: [Token], rest: [Token], relation: Relation) -> Mood {
-  if rest.first_where(token => token.ends_sentence())?.kind is some(:question_mark) {
+  if rest.first_where(token => token.is_break(down_to: :semicolon))?.kind is some(:question_mark) {
     return :doubted
   }
 
@@ -20,15 +20,15 @@ pub fn mood_of(clause: [Token], rest: [Token], relation: Relation) -> Mood {
   last_other =
     clause.find_last_where(token => token.is_before_pause or not helpers.has(token.word()))
   run = clause[(last_other else -1) + 1..]
-  statement = last_statement(clause)
+  reach = after_last_turn(clause)
 
   // That's "Please don't close this as a duplicate of #3".
-  is_objection = relation == :duplicate_of and has_any(statement, denials)
+  is_objection = relation == :duplicate_of and has_any(reach, denials)
   if not has_any(run, denials) {
     return if is_objection { :doubted } else { :stated }
   }
 
-  is_future = has_any(statement, hopes) or run.any(token => token.word() is "will" | "would")
+  is_future = has_any(reach, hopes) or run.any(token => token.word() is "will" | "would")
   if is_future { :doubted } else { :denied }
 }
 
@@ -65,14 +65,16 @@ fn regrets_a_closing(sentence: [Token]) -> Bool {
     and sentence.any(token => token.word() is "close" | "closed" | "closing" | "marked")
 }
 
-fn last_statement(clause: [Token]) -> [Token] {
-  last_break = clause.find_last_where(token => {
+// A "not" or a "once" only bears on a phrase from this last part of its clause. Unlike a break, a
+// turn isn't made by "or" or "then", so "Don't lock or close this as" is all one objection.
+fn after_last_turn(clause: [Token]) -> [Token] {
+  last_turn = clause.find_last_where(token => {
     token.is_before_pause
       or token.kind == :open_bracket
       or token.word() is "but" | "and" | "so" | "because"
   })
 
-  clause[(last_break else -1) + 1..]
+  clause[(last_turn else -1) + 1..]
 }
 
 // "This isn't blocked by #2 alone" says that it's blocked by #2. `after` has the tokens that follow
@@ -84,7 +86,7 @@ pub fn only_denies_being_alone(after: [Token], places: [Int]) -> Bool {
   end = first + denial_size(after[first..])
   last = places.last_where(place => place < end) else return false
   next = after.get(last + 1)?.word() else ""
-  next == "alone" or (next == "only" and (after.get(last + 2)?.ends_clause() else true))
+  next == "alone" or (next == "only" and (after.get(last + 2)?.is_break(down_to: :pause) else true))
 }
 
 // Cuts a denial down to the issues that it's about. "Not blocked by #2, but by #3" gives a second
@@ -102,7 +104,7 @@ pub fn split_denial(phrase: Phrase, after: [Token]) -> List<Phrase> {
   if phrase.relation == :duplicate_of
       or not turn[..gap].any(is_contrast)
       or turn.get(gap)?.issue() is none
-      or begins_a_clause(turn[gap..]) {
+      or begins_with_a_subject(turn[gap..]) {
     return [denial]
   }
 
@@ -123,7 +125,9 @@ pub fn split_denial(phrase: Phrase, after: [Token]) -> List<Phrase> {
 // clause.
 pub fn denial_size(rest: [Token]) -> Int {
   var size = 1
-  while size < rest.size and not is_contrast(rest[size]) and not begins_a_clause(rest[size..]) {
+  while size < rest.size
+      and not is_contrast(rest[size])
+      and not begins_with_a_subject(rest[size..]) {
     size += 1
   }
 
@@ -132,8 +136,8 @@ pub fn denial_size(rest: [Token]) -> Int {
 
 fn is_contrast(token: Token) -> Bool { token.word() is "but" | "still" | "only" }
 
-// That's "#3 is the last one".
-fn begins_a_clause(rest: [Token]) -> Bool {
+// That's an issue with its own verb, as in "#3 is the last one".
+fn begins_with_a_subject(rest: [Token]) -> Bool {
   rest is [subject, verb, ..]
     and subject.issue() is not none
     and (verb.word() is "is" | "are" | "has" | "does" | "still" | "remains"

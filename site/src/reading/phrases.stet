@@ -4,7 +4,7 @@ import ./moods { denial_size, mood_of, split_denial }
 import ./nouns
 import ./sharing
 import ./subjects { subjects_of }
-import ./tokens { Token }
+import ./tokens { Token, after_last_break }
 import ./vocabulary { determiners, duplicate_words, fillers, helpers, is_between, pointers }
 
 pub type Relation = blocked_by | blocks | fixed_by | fixes | duplicate_of
@@ -67,7 +67,7 @@ pub fn find(line: [Token], own: Id) -> List<Phrase> { scan(line, own) }
 // Of several that name no issue, it's the one that ends the line or points at the list, or else the
 // last that doesn't merely describe something, as in "depends on a patch that fixes the crash:".
 pub fn introduction(line: [Token], own: Id) -> Phrase? {
-  sentence = line[(line.find_last_where(token => token.ends_sentence()) else -1) + 1..]
+  sentence = after_last_break(line, down_to: :semicolon)
   var open = scan(sentence, own, before_list: true).filter(phrase => phrase.objects.is_empty())
   if open is [.., earlier, listing]
       and listing.mood == :mentioned
@@ -110,7 +110,7 @@ fn scan(line: [Token], own: Id, before_list: Bool = false) -> List<Phrase> {
       continue
     }
 
-    (before, after) = (last_clause(line[unread..at]), line[at + size..])
+    (before, after) = (after_last_break(line[unread..at], down_to: :comma), line[at + size..])
     if is_idiom(before, line[at]) {
       at += size
       continue
@@ -259,19 +259,14 @@ fn blockers_at(rest: [Token], before_list: Bool) -> (Wording, Int)? {
 // That's "Duplicate: #3" or "Dupe: #3". Inside a sentence, "the duplicate #3" would mean the
 // opposite.
 fn label_at(line: [Token], at: Int) -> (Wording, Int)? {
-  begins_clause = at == 0 or line[at - 1].is_before_pause
-  if not begins_clause
+  begins_field = at == 0 or line[at - 1].is_before_pause
+  if not begins_field
       or not duplicate_words.has(line[at].word())
       or line.get(at + 1)?.issue() is none {
     return none
   }
 
   (Wording { relation: :duplicate_of }, 1)
-}
-
-fn last_clause(before: [Token]) -> [Token] {
-  last_break = before.find_last_where(token => token.ends_sentence() or token.kind == :comma)
-  before[(last_break else -1) + 1..]
 }
 
 fn word_before(before: [Token]) -> Str {
@@ -383,10 +378,7 @@ pub fn next_issue(rest: [Token], is_loose: Bool) -> Int? {
 
 // Whether a wording's issue can't come after this, unless it's pointed at.
 pub fn ends_reach(token: Token) -> Bool {
-  token.ends_sentence()
-    or token.kind == :comma
-    or token.word() is "this" | "it"
-    or begins_an_aside(token)
+  token.is_break(down_to: :comma) or token.word() is "this" | "it" or begins_an_aside(token)
 }
 
 // Measures what may come between the issues of a list, as in "#3 (the parser), and #4" or
@@ -394,7 +386,7 @@ pub fn ends_reach(token: Token) -> Bool {
 pub fn separator_size(rest: [Token], is_described: Bool) -> Int? {
   var size = 0
   if is_described {
-    size = try rest.find_where(token => token.kind == :comma or token.ends_sentence())
+    size = try rest.find_where(token => token.is_break(down_to: :comma))
   }
 
   if rest.first()?.word() == "alone" { size = 1 }
@@ -415,7 +407,8 @@ pub fn is_joiner(token: Token) -> Bool {
 // could mean either, so that's a guess. It took `used` tokens of `after` to name an issue.
 fn listing_mood(token: Token, after: [Token], used: Int) -> Mood? {
   if token.word() != "duplicates" or not (token.is_before_colon or after.is_empty()) { return none }
-  is_alone = token.is_first and used > 0 and after[used..].all(next => next.ends_sentence())
+  is_alone =
+    token.is_first and used > 0 and after[used..].all(next => next.is_break(down_to: :semicolon))
   if is_alone { :doubted } else { :mentioned }
 }
 

@@ -24,8 +24,9 @@ pub fn places(after: [Token], wording: Wording, joined: [Int], is_item: Bool) ->
 
 // Finds the sentence's next issue, if it's right after a joiner and no other phrase comes first.
 fn next_sharer(line: [Token], from: Int) -> Int? {
-  next = from
-    + try line[from..].find_where(token => token.issue() is not none or token.ends_whole_sentence())
+  next = from + try line[from..].find_where(
+    token => token.issue() is not none or token.is_break(down_to: :sentence)
+  )
 
   if line[next].issue() is none or not ends_in_joiner(line[from..next]) { return none }
   for at in from..next {
@@ -80,5 +81,7 @@ fn own_phrase_start(line: [Token], places: [Int], last_joined: Int, is_item: Boo
 fn heads_a_list(rest: [Token], size: Int) -> Bool {
   ends_in_colon = rest[rest.size - 1].is_before_colon
   if rest.size == size { return ends_in_colon or size > 1 }
-  ends_in_colon and has_any(rest, pointers) and not rest.any(token => token.ends_sentence())
+  ends_in_colon
+    and has_any(rest, pointers)
+    and not rest.any(token => token.is_break(down_to: :semicolon))
 }

@@ -44,22 +44,36 @@ pub fn Token.issue(self) -> Id? {
   if @kind is :issue(id) { id } else { none }
 }
 
-// Moods and subjects stop at a semicolon, though an issue after one can share a phrase.
-pub fn Token.ends_sentence(self) -> Bool { @ends_whole_sentence() or @kind == :semicolon }
+// What can part the words of a line, from the strongest to the weakest. Rules differ in how weak a
+// break they stop at, so each names its own.
+pub type Break =
+  | sentence  // That's a full stop or a question mark.
+  | semicolon
+  | comma
+  | pause        // That's a colon or a dash.
+  | conjunction  // That's "and", "but" and the like, or an opening bracket.
 
-pub fn Token.ends_clause(self) -> Bool { @ends_sentence() or @kind == :comma or @is_before_pause }
-
-// Whether a new clause can begin after it.
-pub fn Token.parts_clauses(self) -> Bool {
-  @ends_clause() or @kind == :open_bracket or conjunctions.has(@word())
+// Whether the token is a break of that kind or a stronger one. A pause has no token of its own, so
+// the one before it stands for it.
+pub fn Token.is_break(self, down_to: Break) -> Bool {
+  match @kind {
+    :full_stop | :question_mark => true
+    :semicolon => down_to != :sentence
+    :comma => down_to is :comma | :pause | :conjunction
+    _ if @is_before_pause => down_to is :pause | :conjunction
+    else => down_to == :conjunction and (@kind == :open_bracket or conjunctions.has(@word()))
+  }
 }
 
-pub fn Token.ends_whole_sentence(self) -> Bool { @kind is :full_stop | :question_mark }
+pub fn after_last_break(words: [Token], down_to: Break) -> [Token] {
+  words[(words.find_last_where(token => token.is_break(down_to)) else -1) + 1..]
+}
 
-// Returns the whole sentence that has the token at `at`.
+// Returns the sentence that has the token at `at`.
 pub fn sentence_at(line: [Token], at: Int) -> [Token] {
-  start = (line[..at].find_last_where(token => token.ends_whole_sentence()) else -1) + 1
-  size = line[start..].find_where(token => token.ends_whole_sentence()) else line.size - start
+  start = at - after_last_break(line[..at], down_to: :sentence).size
+  size =
+    line[start..].find_where(token => token.is_break(down_to: :sentence)) else line.size - start
   line[start..start + size]
 }
 

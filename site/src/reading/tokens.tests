@@ -32,3 +32,9 @@ test "the tokens of any line are in order, and can be cut out of it" (line: Text
     end = token.end
   }
 }
+
+test "a break of one kind is a break of every weaker kind too" {
+  words = split("a. b; c, d: e and f", Scope {})
+  firsts = Break.all.map(weakest => Text(after_last_break(words, weakest)[0].word()))
+  expect firsts == ["b", "c", "d", "e", "f"]
+}

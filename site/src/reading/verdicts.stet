@@ -1,7 +1,7 @@
 // Finds where a line calls its own issue a duplicate with no phrase, as "Duplicate, see #3" does.
 import ../rules/tracker { Id }
 import ./phrases { Wording }
-import ./tokens { Token }
+import ./tokens { Token, after_last_break }
 import ./vocabulary { denials, duplicate_words, guesses, has_any, is_between, word_set }
 
 const modifiers =
@@ -31,10 +31,10 @@ fn read(said: [Token], at: Int) -> Verdict? {
     said.get(at + 1) is some(next) and reports.has(next.word()) and not next.is_before_colon
   after = said[at + if is_adjective { 2 } else { 1 }..]
   seen = after_see(after)
-  if seen is none and not ends_clause(after) { return none }
+  if seen is none and not is_complete(after) { return none }
 
-  sentence = said[(said[..at].find_last_where(token => token.ends_sentence()) else -1) + 1..at]
-  clause = sentence[(sentence.find_last_where(token => token.parts_clauses()) else -1) + 1..]
+  sentence = after_last_break(said[..at], down_to: :semicolon)
+  clause = after_last_break(sentence, down_to: :conjunction)
   if has_any(clause, denials) or has_any(clause, conditions) { return none }
 
   // That's "A duplicate of each row is saved".
@@ -66,8 +66,9 @@ fn only_issue(rest: [Token]) -> Token? {
   }
 }
 
-// The word doesn't end its clause in "Duplicate rows are gone" or "Duplicate: no".
-fn ends_clause(after: [Token]) -> Bool {
+// Whether "duplicate" is a whole thought, going by what comes after it. It isn't in "Duplicate rows
+// are gone" or "Duplicate: no".
+fn is_complete(after: [Token]) -> Bool {
   next = after.first() else return true
   next.kind is :comma | :semicolon | :full_stop | :close_bracket
     or next.word() is "of" | "so" | "because" | "since"
