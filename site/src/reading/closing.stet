@@ -1,11 +1,10 @@
 // Reads the lines that say whether an issue is open, and how it was closed.
-import unicode
 import ../rules/tracker { State }
 import ./lines
 import ./lookalikes
 import ./moods
 import ./references { Scope }
-import ./tokens { Token }
+import ./tokens { Token, bare_words }
 import ./vocabulary { denials, duplicate_words, guesses }
 
 const first_stops = ascii_set(",.!?")
@@ -36,7 +35,7 @@ pub fn event(line: Str, allows_bare_word: Bool) -> Event? {
     }
   }
 
-  match words_of(lower[..end]) {
+  match bare_words(lower[..end]) {
     ["reopened" | "reopening"] | ["reopened" | "reopening", "since" | "because", ..] => :reopened
     else => match try statement(lower, allows_bare_word) {
       _ if only_shows_a_duplicate(lower) => :called_duplicate(true)
@@ -53,8 +52,8 @@ pub fn event(line: Str, allows_bare_word: Bool) -> Event? {
 // That's a line that begins with "`Closing as a duplicate of #3`".
 fn only_shows_a_duplicate(line: Str) -> Bool {
   (start, end) = lines.inline_code(line).first() else return false
-  words_of(line[..start]).is_empty()
-    and words_of(line[start..end])
+  bare_words(line[..start]).is_empty()
+    and bare_words(line[start..end])
       .any(word => duplicate_words.has(word) or word is "favor" | "favour")
 }
 
@@ -67,7 +66,7 @@ fn is_mistaken(line: Str, allows_bare_word: Bool) -> Bool {
 }
 
 fn statement(lower: Str, allows_bare_word: Bool) -> Event? {
-  words = words_of(with_a_plain_name(lower))
+  words = bare_words(with_a_plain_name(lower))
   match words {
     ["closing", "as", "soon", ..] | ["closing", "this", "as", "soon", ..] => none
     ["state" | "status", ..] if lower.has(':') => state_named(words[1..])
@@ -105,7 +104,7 @@ fn with_a_plain_name(line: Str) -> Text {
 // "Closing as stale" doesn't, since that follows a comment.
 pub fn is_badge(line: Str) -> Bool {
   lower = line.lower_ascii()
-  words = words_of(lower)
+  words = bare_words(lower)
   is_state = statement(lower, true) is some(:state(_) | :reopened)
   match words {
     ["state", ..] => is_state or lower.starts_with("state:")
@@ -115,14 +114,10 @@ pub fn is_badge(line: Str) -> Bool {
   }
 }
 
-pub fn words_of(line: Str) -> List<Str> {
-  unicode.split_where(line, c => not unicode.is_word_char(c)).filter(word => not word.is_empty())
-}
-
 // Reads a passing remark such as "looks like a dupe of an old one", whatever its subject is.
 pub fn called_in_passing(line: Str) -> Event? {
   lower = line.lower_ascii()
-  words = words_of(lower)
+  words = bare_words(lower)
   at = try words.find_where(word => duplicate_words.has(word))
   before = words[max(0, at - 4)..at]
   if line.has('?') or before.any(word => word is "not" | "t") { return none }

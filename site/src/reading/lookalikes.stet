@@ -1,10 +1,9 @@
 // Tells a state with its who, when or why from a line that only begins like one, as "Closed by the
 // watchdog after 30 s" and "State: done loading" do.
 import unicode
-import ./closing { words_of }
 import ./lines
 import ./references { Scope }
-import ./tokens
+import ./tokens { bare_words }
 import ./vocabulary { duplicate_words, word_set }
 
 const progress = word_set("done fixed resolved completed finished")
@@ -34,7 +33,7 @@ const state_words = word_set("""
 // `line` begins as a state does.
 pub fn is_one(line: Str) -> Bool {
   said = unicode.trim_where(line, c => not unicode.is_word_char(c))
-  match words_of(said.lower_ascii()) {
+  match bare_words(said.lower_ascii()) {
     ["state" | "status", "open", "for" | "to", ..] => false
     ["state" | "status", ..] => {
       (name, value) = said.cut(':')
@@ -57,7 +56,7 @@ fn goes_on(said: Str) -> Bool {
     }
 
     if at < name_end { continue }
-    for part in words_of(word.lower_ascii()) {
+    for part in bare_words(word.lower_ascii()) {
       if part == "as" and words.get(at + 1) == "soon" { return true }
       if reason_leads.has(part) or (part == "of" and duplicate_words.has(previous)) { return false }
       if not state_words.has(part) and not is_date_or_version(part) { return true }
@@ -72,7 +71,7 @@ fn goes_on(said: Str) -> Bool {
 // Counts the words of "cy", "Ana Lopez" or "the stale bot".
 fn name_size(rest: [Str]) -> Int {
   words = rest[..min(rest.size, most_words_in_name)]
-  role = words.find_last_where(word => words_of(word.lower_ascii()).any(part => roles.has(part)))
+  role = words.find_last_where(word => bare_words(word.lower_ascii()).any(part => roles.has(part)))
   if role is some(last) { return last + 1 }
   max(1, words.find_where(word => not is_capitalized(word)) else words.size)
 }
@@ -89,7 +88,7 @@ fn is_date_or_version(word: Str) -> Bool {
 
 // That's "Status: done, except on Windows". An issue that's "closed, but" is closed all the same.
 fn is_only_in_part(field: Str) -> Bool {
-  words = words_of(before_any(field, ["|", "!", ". "]).lower_ascii())
+  words = bare_words(before_any(field, ["|", "!", ". "]).lower_ascii())
   progress.has(words.get(1) else "") and words.any(word => reservations.has(word))
 }
 

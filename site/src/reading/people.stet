@@ -89,7 +89,7 @@ pub fn listed(line: Str, has_speaker: Bool) -> List<Person> {
   names = after_vote(lower) else return []
   if has_speaker and not names.starts_with(" from ") { return [] }
 
-  all = words_of(names).filter(word => not word.is_empty())
+  all = written_words(names).filter(word => not word.is_empty())
   words = all[..all.find_where(word => word is "cc" | "/cc" | "cc:" | "(cc") else all.size]
 
   // That's "+1 from me, @maintainer please fix this".
@@ -98,11 +98,13 @@ pub fn listed(line: Str, has_speaker: Bool) -> List<Person> {
 }
 
 // Whether a vote is the speaker's too, though it may name others.
-pub fn includes_speaker(said: Str) -> Bool { words_of(said.lower_ascii()) is [_, "from", "me", ..] }
+pub fn includes_speaker(said: Str) -> Bool {
+  written_words(said.lower_ascii()) is [_, "from", "me", ..]
+}
 
 // Where a list has commas, each part is one person, such as "Ana Lopez".
 fn people_listed(names: Str) -> List<Person> {
-  words = words_of(names).filter(word => not word.is_empty())
+  words = written_words(names).filter(word => not word.is_empty())
   end = words.find_where(word => begins_nobody(word)) else words.size
   if end == 0 or not names.has(',') {
     plain = words[..end].filter(word => word != "and").filter_map(word => person(word))
@@ -111,9 +113,9 @@ fn people_listed(names: Str) -> List<Person> {
 
   parts = names.replace(" and ", ",").replace("&", ",")
   parts.split(',').list().flat_map(part => {
-    if part.has('@') { return handles_among(words_of(part)) }
+    if part.has('@') { return handles_among(written_words(part)) }
     if begins_nobody(part.trim().cut(' ').0) { return [] }
-    name = words_of(part.cut('(').0).filter_map(word => person(word)).join(" ")
+    name = written_words(part.cut('(').0).filter_map(word => person(word)).join(" ")
     if name.is_empty() { List<Person>() } else { [name] }
   })
 }
@@ -131,13 +133,14 @@ fn handles_among(words: [Str]) -> List<Person> {
 
 fn after_vote(line: Str) -> Str? { line.strip_prefix("+1") else line.strip_prefix("👍") }
 
-fn words_of(text: Str) -> List<Str> { unicode.split_where(text, c => c is ' ' | ',' | '\t') }
+// Unlike `tokens.bare_words`, these keep their signs, as "@mary-jo" and "+1" have to.
+fn written_words(text: Str) -> List<Str> { unicode.split_where(text, c => c is ' ' | ',' | '\t') }
 
 // Whether the speaker says that they're waiting too. A thumb with a number is a count of reactions.
 pub fn is_agreement(said: Str) -> Bool {
   lower = said.lower_ascii()
   if lower.strip_prefix("👍") is some(rest) { return rest.trim().to_int() is none }
-  if words_of(lower).any(word => word is "+1" | "+1." | "+1!" | ":+1:") { return true }
+  if written_words(lower).any(word => word is "+1" | "+1." | "+1!" | ":+1:") { return true }
   agreements.any(words => says(lower, words))
 }
 

@@ -1,11 +1,11 @@
 // Finds phrases such as "blocked by #3 and #4" in one line.
 import ../rules/tracker { Id }
 import ./moods { denial_size, mood_of, split_denial }
-import ./nouns
+import ./nouns { fillers }
 import ./sharing
 import ./subjects { subjects_of }
 import ./tokens { Token, after_last_break }
-import ./vocabulary { determiners, duplicate_words, fillers, helpers, is_between, pointers }
+import ./vocabulary { determiners, duplicate_words, helpers, is_between, pointers }
 
 pub type Relation = blocked_by | blocks | fixed_by | fixes | duplicate_of
 
@@ -292,12 +292,7 @@ fn means_this(after: [Token], subject: Id) -> Bool {
 // Reads "this: #3" or "this upstream bug #3", and returns the issue and how many tokens that took.
 fn pointed_at(rest: [Token]) -> (Id, Int)? {
   this = try this_and_words(rest)
-  is_pointing = match this.map(token => token.word()) {
-    [_] => rest[0].is_before_colon
-    [.., "issue" | "bug" | "ticket" | "pr" | "one"] | [.., "pull", "request"] => true
-    else => false
-  }
-
+  is_pointing = if this.size == 1 { rest[0].is_before_colon } else { nouns.ends_in_pointing(this) }
   if not is_pointing { return none }
   size = this.size + if rest.get(this.size)?.kind is some(:open_bracket) { 1 } else { 0 }
   (try rest.get(size)?.issue(), size + 1)
@@ -306,7 +301,8 @@ fn pointed_at(rest: [Token]) -> (Id, Int)? {
 // Measures "this:" or "this upstream bug:".
 fn this_before_colon(rest: [Token]) -> Int? {
   size = (try (try this_and_words(rest)).find_where(token => token.is_before_colon)) + 1
-  if size == 1 or rest[size - 1].word() == "one" or nouns.ends_in_singular(rest[..size]) {
+  this = rest[..size]
+  if size == 1 or nouns.ends_in_pointing(this) or nouns.ends_in_singular(this) {
     size
   } else {
     none

@@ -1,4 +1,5 @@
 // Splits a line into the words, issues and punctuation that phrases are made of.
+import unicode
 import ../rules/tracker { Id }
 import ./lines
 import ./people
@@ -75,6 +76,12 @@ pub fn sentence_at(line: [Token], at: Int) -> [Token] {
   size =
     line[start..].find_where(token => token.is_break(down_to: :sentence)) else line.size - start
   line[start..start + size]
+}
+
+// Returns a text's words without any punctuation. Unlike a token, such a word may have any letters,
+// and "#3" is only "3".
+pub fn bare_words(text: Str) -> List<Str> {
+  unicode.split_where(text, c => not unicode.is_word_char(c)).filter(word => not word.is_empty())
 }
 
 pub fn split(line: Str, scope: Scope) -> List<Token> {

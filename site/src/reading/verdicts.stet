@@ -1,5 +1,6 @@
 // Finds where a line calls its own issue a duplicate with no phrase, as "Duplicate, see #3" does.
 import ../rules/tracker { Id }
+import ./nouns { reports }
 import ./phrases { Wording }
 import ./tokens { Token, after_last_break }
 import ./vocabulary { denials, duplicate_words, guesses, has_any, is_between, word_set }
@@ -7,7 +8,6 @@ import ./vocabulary { denials, duplicate_words, guesses, has_any, is_between, wo
 const modifiers =
   word_set("a an another just also indeed exact near complete direct obvious clear known")
 
-const reports = word_set("issue report bug ticket pr")
 const conditions = word_set("if whether unless case")
 const closings = word_set("closed closing marked marking resolved resolution reason status state")
 

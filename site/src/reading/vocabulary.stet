@@ -1,7 +1,6 @@
 // The small words that stand round a phrase, and say whom it's about and how surely.
 import ./tokens { Token }
 
-pub const fillers = word_set("issue issues pr prs pull request bug ticket both the")
 pub const denials = word_set("not t no never non isnt doesnt")
 pub const duplicate_words = word_set("duplicate dupe dup")
 
