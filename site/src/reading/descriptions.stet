@@ -1,9 +1,10 @@
 // Tells where a phrase's own words, such as "blocks" and "fixes", only describe something, as they
 // do in "Depends on the fixes in #2" and "Related fixes:".
 import ./nouns
-import ./phrases { Relation }
+import ./objects
 import ./tokens { Token }
 import ./vocabulary { determiners, is_between, pointers, word_set }
+import ./wordings { Relation, Wording }
 
 // These may come before the phrase that begins a clause. The "x" is that of a ticked box.
 const openers = word_set("this it that which i we s x closed closing marked like in")
@@ -20,12 +21,12 @@ pub fn mark(take line: List<Token>, listed: Relation? = none) -> List<Token> {
     is_next_field = at > 0 and line[at].is_after_divider and not line[at - 1].is_before_pause
     if is_next_field and pending?.1 != at { pending = none }
 
-    (wording, size) = phrases.begun_at(line, at) else {
+    (wording, size) = wordings.begun_at(line, at) else {
       if line[at].issue() is not none and pending is some((relation, _)) {
         next = next_description(line, at)
         pending = next.map(start => (relation, start))
         at = next else at
-      } else if phrases.ends_reach(line[at]) {
+      } else if objects.ends_reach(line[at]) {
         pending = none
       }
 
@@ -56,7 +57,7 @@ pub fn mark(take line: List<Token>, listed: Relation? = none) -> List<Token> {
 
 // In "Bumping dependencies fixes #2" and "The bug that needs a restart blocks #2", the first phrase
 // is the one that only describes. "Needs to be closed" isn't about a blocker.
-fn may_be_described(line: [Token], at: Int, wording: phrases.Wording, size: Int) -> Bool {
+fn may_be_described(line: [Token], at: Int, wording: Wording, size: Int) -> Bool {
   if wording.relation == :duplicate_of { return false }
   if wording.is_loose { return true }
   is_verb = line[at].word() is "needs" | "requires"
@@ -67,7 +68,7 @@ fn may_be_described(line: [Token], at: Int, wording: phrases.Wording, size: Int)
 
 // Finds the "the" of "#2 and the fixes in #3", where the issue at `at` is #2.
 fn next_description(line: [Token], at: Int) -> Int? {
-  next = at + 1 + try phrases.separator_size(line[at + 1..], line[at].is_before_pause)
+  next = at + 1 + try objects.separator_size(line[at + 1..], line[at].is_before_pause)
   if line.get(next)?.word() == "the" and line[next - 1].word() != "but" { next } else { none }
 }
 
@@ -100,11 +101,11 @@ fn is_opener(token: Token) -> Bool { openers.has(token.word()) or is_between(tok
 
 // A second phrase of the same kind stays one if it names an issue, and so does a plain "depends
 // on". Else a blocker would be lost from "Needs a parser that depends on #3".
-fn adds_to(outer: Relation, inner: phrases.Wording, after: [Token]) -> Bool {
+fn adds_to(outer: Relation, inner: Wording, after: [Token]) -> Bool {
   is_kept = inner.relation == outer
     or (outer, inner.relation) is (:blocked_by, :fixed_by)
     or (inner.is_loose and inner.relation != :duplicate_of)
-  is_kept and phrases.next_issue(after, inner.is_loose) is not none
+  is_kept and objects.next_issue(after, inner.is_loose) is not none
 }
 
 // Before a colon or a list, "fixes" and "blocks" are verbs if they begin a clause or have a subject

@@ -1,8 +1,10 @@
 // Follows the lists in an issue's text from line to line, so that each item gets its heading's
 // phrase.
 import ./lines
-import ./phrases { Phrase, Relation }
+import ./objects
+import ./phrases { Phrase }
 import ./tokens { Token }
+import ./wordings { Relation }
 
 // An unticked box that begins with an issue needs no heading, since that's how a large job lists
 // its parts.
@@ -93,7 +95,7 @@ fn Item.read(edit self, words: [Token], found: [Phrase]) -> Phrase? {
   start = words[try first].start
   phrase = try @phrase
 
-  (objects, used) = phrases.joined_issues(@words, phrase)
+  (objects, used) = objects.joined_issues(@words, phrase)
   if used <= earlier { return none }
   @words.remove_range(0, used - 1)
   Phrase { ..phrase, objects, start, end: @words[0].end }

@@ -1,7 +1,9 @@
 // Tells statements from guesses and denials, and finds how far a denial reaches.
-import ./phrases { Mood, Phrase, Relation }
+import ./objects
+import ./phrases { Mood, Phrase }
 import ./tokens { Token }
 import ./vocabulary { denials, guesses, has_any, helpers, hopes }
+import ./wordings { Relation }
 
 // Only a plain denial takes a link back. "Is this no longer blocked by #3?" doesn't.
 pub fn mood_of(clause: [Token], rest: [Token], relation: Relation) -> Mood {
@@ -95,11 +97,11 @@ pub fn split_denial(phrase: Phrase, after: [Token]) -> List<Phrase> {
   first = after.find_where(token => token.issue() is not none and token.end <= phrase.end)
   rest = after[(first else return [phrase])..]
   named = rest[..min(denial_size(rest), rest.count(token => token.end <= phrase.end))]
-  (denied, used) = phrases.joined_issues(named, phrase)
+  (denied, used) = objects.joined_issues(named, phrase)
   denial = Phrase { ..phrase, objects: denied, end: rest[used - 1].end }
 
   turn = rest[used..]
-  gap = turn.find_where(token => not phrases.is_joiner(token) and not is_contrast(token))
+  gap = turn.find_where(token => not objects.is_joiner(token) and not is_contrast(token))
     else turn.size
   if phrase.relation == :duplicate_of
       or not turn[..gap].any(is_contrast)
@@ -108,7 +110,7 @@ pub fn split_denial(phrase: Phrase, after: [Token]) -> List<Phrase> {
     return [denial]
   }
 
-  (objects, size) = phrases.joined_issues(turn[gap..], Phrase { ..phrase, mood: :stated })
+  (objects, size) = objects.joined_issues(turn[gap..], Phrase { ..phrase, mood: :stated })
   [
     denial,
     Phrase {
@@ -141,5 +143,5 @@ fn begins_with_a_subject(rest: [Token]) -> Bool {
   rest is [subject, verb, ..]
     and subject.issue() is not none
     and (verb.word() is "is" | "are" | "has" | "does" | "still" | "remains"
-      or phrases.wording_at(rest[1..]) is not none)
+      or wordings.wording_at(rest[1..]) is not none)
 }

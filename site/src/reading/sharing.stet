@@ -1,9 +1,10 @@
 // Finds the later issues of a sentence that share a blocker or fix phrase, as the lexer does in
 // "Blocked by #2 Parser, #3 Lexer". An issue is given by its place among the tokens.
-import ./phrases { Wording }
+import ./objects
 import ./subjects { subjects_of }
 import ./tokens { Token }
 import ./vocabulary { has_any, pointers }
+import ./wordings { Wording }
 
 // `joined` has the issues that are plainly listed. `is_item` says that `after` is a list's item.
 pub fn places(after: [Token], wording: Wording, joined: [Int], is_item: Bool) -> List<Int> {
@@ -13,7 +14,7 @@ pub fn places(after: [Token], wording: Wording, joined: [Int], is_item: Bool) ->
   loop {
     last = all[all.size - 1]
     next = next_sharer(after, last + 1)
-      else phrases.next_joined(after, last, wording)
+      else objects.next_joined(after, last, wording)
       else joined.first_where(place => place > last)
     all.push(next else break)
   }
@@ -31,7 +32,7 @@ fn next_sharer(line: [Token], from: Int) -> Int? {
   if line[next].issue() is none or not ends_in_joiner(line[from..next]) { return none }
   for at in from..next {
     (wording, size) =
-      (phrases.turned_at(line, at) else phrases.wording_at(line[at..])) else continue
+      (wordings.turned_at(line, at) else wordings.wording_at(line[at..])) else continue
     has_subject = not subjects_of(line[..=at], from, wording.relation).is_empty()
     if has_object(line[at + size..], wording, has_subject) { return none }
   }
@@ -47,7 +48,7 @@ fn ends_in_joiner(gap: [Token]) -> Bool {
 
 fn has_object(after: [Token], wording: Wording, has_subject: Bool) -> Bool {
   (has_subject and after.first()?.word() is some("this" | "it"))
-    or phrases.next_issue(after, wording.is_loose) is not none
+    or objects.next_issue(after, wording.is_loose) is not none
 }
 
 // Finds where the last of `places` begin a phrase of their own, as in "Blocked by #2, #3 depends on
@@ -56,12 +57,12 @@ fn has_object(after: [Token], wording: Wording, has_subject: Bool) -> Bool {
 fn own_phrase_start(line: [Token], places: [Int], last_joined: Int, is_item: Bool) -> Int? {
   [first, .., last] = places else return none
   var at = last + 1
-  while phrases.wording_at(line[at..]) is none {
+  while wordings.wording_at(line[at..]) is none {
     if (try line.get(at)).word() is "" | "which" | "that" { return none }
     at += 1
   }
 
-  (wording, size) = try phrases.wording_at(line[at..])
+  (wording, size) = try wordings.wording_at(line[at..])
   if not has_object(line[at + size..], wording, true) and not heads_a_list(line[at..], size) {
     return none
   }

@@ -1,8 +1,8 @@
 // Finds the issues that are named before a phrase, and that it's about.
 import ./nouns { fillers }
-import ./phrases { Relation }
 import ./tokens { Token }
 import ./vocabulary { helpers, is_between, prepositions }
+import ./wordings { Relation }
 
 // Returns the issues that a phrase is about. `line` ends at the phrase's first word, and what's
 // before `unread` belongs to an earlier phrase, so only a remark can be about that.

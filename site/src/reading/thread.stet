@@ -9,11 +9,13 @@ import ./github
 import ./headings
 import ./lines
 import ./lists { Lists }
+import ./objects
 import ./people
-import ./phrases { Mood, Phrase, Relation }
+import ./phrases { Phrase }
 import ./references { Scope }
 import ./tokens { Token }
 import ./verdicts { Verdict }
+import ./wordings { Relation }
 
 pub type Meaning =
   | link(Relation)
@@ -309,7 +311,7 @@ fn Reader.list_heading(self, line: Str, words: [Token], found: [Phrase]) -> Phra
   // A list can run on to the next line, as after "Blocked by #3 and".
   if found.last() is some(last) and last.relation != :duplicate_of {
     rest = words.filter(token => token.start >= last.end)
-    if not rest.is_empty() and rest.all(token => phrases.is_joiner(token)) { return last }
+    if not rest.is_empty() and rest.all(token => objects.is_joiner(token)) { return last }
   }
 
   if lines.ends_in_colon(line)

@@ -1,9 +1,10 @@
 // Finds where a line calls its own issue a duplicate with no phrase, as "Duplicate, see #3" does.
 import ../rules/tracker { Id }
 import ./nouns { reports }
-import ./phrases { Wording }
+import ./objects
 import ./tokens { Token, after_last_break }
 import ./vocabulary { denials, duplicate_words, guesses, has_any, is_between, word_set }
+import ./wordings { Wording }
 
 const modifiers =
   word_set("a an another just also indeed exact near complete direct obvious clear known")
@@ -58,8 +59,8 @@ fn after_see(rest: [Token]) -> [Token]? {
 }
 
 fn only_issue(rest: [Token]) -> Token? {
-  at = try phrases.next_issue(rest, false)
-  if phrases.next_joined(rest, at, Wording { relation: :duplicate_of }) is none {
+  at = try objects.next_issue(rest, false)
+  if objects.next_joined(rest, at, Wording { relation: :duplicate_of }) is none {
     rest[at]
   } else {
     none
