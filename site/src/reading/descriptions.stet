@@ -3,7 +3,7 @@
 import ./nouns
 import ./objects
 import ./tokens { Token }
-import ./vocabulary { determiners, is_between, pointers, word_set }
+import ./vocabulary { determiners, is_between, pointers, word_before, word_set }
 import ./wordings { Relation, Wording }
 
 // These may come before the phrase that begins a clause. The "x" is that of a ticked box.
@@ -38,7 +38,7 @@ pub fn mark(take line: List<Token>, listed: Relation? = none) -> List<Token> {
       and not wording.is_turned
       and not stands_apart(line, at, pending?.1)
       and not adds_to(outer, wording, line[at + size..])
-    if is_inside or is_noun(line, at) {
+    if is_inside or is_noun_at_colon(line, at) {
       line[at].is_ordinary = true
       at += 1
     } else {
@@ -108,9 +108,11 @@ fn adds_to(outer: Relation, inner: Wording, after: [Token]) -> Bool {
   is_kept and objects.next_issue(after, inner.is_loose) is not none
 }
 
-// Before a colon or a list, "fixes" and "blocks" are verbs if they begin a clause or have a subject
-// such as "this" or "the parser". In "Priority: high Blocks: #2", that's a second field.
-fn is_noun(line: [Token], at: Int) -> Bool {
+// "Fixes" and "blocks" can be nouns, and two rules say when. This one is for the word just before a
+// colon or the end of a line, where it has no object to go by. There it's a verb if it begins a
+// clause or has a subject such as "this" or "the parser". In "Priority: high Blocks: #2", that's a
+// second field.
+fn is_noun_at_colon(line: [Token], at: Int) -> Bool {
   token = line[at]
   if token.word() is not "fixes" | "blocks" or token.is_first or token.is_after_divider {
     return false
@@ -135,4 +137,15 @@ fn is_noun(line: [Token], at: Int) -> Bool {
     or subject.any(other => other.word() == "this")
     or (subject.size == clause.size and clause[0].word() is "the" | "my" | "our")
   not has_subject and not is_in_field
+}
+
+// The other rule is for such a word anywhere in a sentence that leads into a list, as in "Code
+// blocks are cut off in:". It takes an object such as "the following" to show a verb, but fewer
+// subjects. So "Export blocks the following:" heads a list, and "The parser blocks for now:"
+// doesn't.
+pub fn is_noun_in_introduction(clause: [Token], token: Token, after: [Token]) -> Bool {
+  token.word() is "blocks" | "block" | "blocking" | "fixes"
+    and not determiners.has(after.first()?.word() else "")
+    and word_before(clause) is not "" | "this" | "it" | "and" | "but" | "that" | "which" | "issue"
+      | "pr" | "one"
 }

@@ -95,10 +95,10 @@ fn Item.read(edit self, words: [Token], found: [Phrase]) -> Phrase? {
   start = words[try first].start
   phrase = try @phrase
 
-  (objects, used) = objects.joined_issues(@words, phrase)
-  if used <= earlier { return none }
-  @words.remove_range(0, used - 1)
-  Phrase { ..phrase, objects, start, end: @words[0].end }
+  named = objects.in_item(@words, phrase)
+  if named.size <= earlier { return none }
+  @words.remove_range(0, named.size - 1)
+  Phrase { ..phrase, objects: named.issues, start, end: @words[0].end }
 }
 
 // Whether the line which was just read is part of an item that names a listed duplicate.

@@ -1,12 +1,65 @@
 // Tells statements from guesses and denials, and finds how far a denial reaches.
-import ./objects
-import ./phrases { Mood, Phrase }
+import ./objects { Named }
+import ./phrases { Phrase, Site }
 import ./tokens { Token }
 import ./vocabulary { denials, guesses, has_any, helpers, hopes }
-import ./wordings { Relation }
+import ./wordings
+
+// A phrase is doubted if it's a question or a guess, as in "possible duplicate of #3". One that
+// lists duplicates, as "Known duplicates: #3, #4" does, says nothing of this issue, and only
+// mentions the others. A mistaken one tells of closing the issue as a duplicate by mistake.
+pub type Mood = stated | doubted | denied | mentioned | mistaken
+
+// `follows_listing` says that the line's last phrase was a list of duplicates.
+pub fn of_phrase(site: Site, named: Named, follows_listing: Bool) -> Mood {
+  if site.wording.relation == :duplicate_of { return of_duplicate(site, named, follows_listing) }
+  mood = of_clause(site, named)
+  if mood == :denied and only_denies_being_alone(site.after(), named.places) {
+    :stated
+  } else {
+    mood
+  }
+}
+
+// A duplicate phrase is weaker where it's only shown in backticks, or regretted. A denial that's in
+// the backticks too says nothing.
+fn of_duplicate(site: Site, named: Named, follows_listing: Bool) -> Mood {
+  (line, at) = (site.line, site.at)
+
+  // In "Duplicates: #3 (a dupe of #1)", the remark is about #3.
+  if follows_listing and is_in_brackets(line[site.unread..at]) { return :mentioned }
+  if of_listing(line[at], site.after(), named) is some(mood) { return mood }
+
+  is_shown = line[at..at + site.size].all(token => token.is_in_backticks)
+  match of_clause(site, named) {
+    :stated if is_shown => :doubted
+    :stated if regrets_a_closing(tokens.sentence_at(line, at)) => :mistaken
+    :denied
+      if is_shown
+        and line[..at].last_where(token => denials.has(token.word()))?.is_in_backticks == true =>
+          :mentioned
+    mood => mood
+  }
+}
+
+// "Duplicates" is a noun before a colon or above a list. But a line that's only "Duplicates: #3"
+// could mean either, so that's a guess.
+fn of_listing(token: Token, after: [Token], named: Named) -> Mood? {
+  if token.word() != "duplicates" or not (token.is_before_colon or after.is_empty()) { return none }
+  is_alone = token.is_first
+    and named.size > 0
+    and after[named.size..].all(next => next.is_break(down_to: :semicolon))
+  if is_alone { :doubted } else { :mentioned }
+}
+
+fn is_in_brackets(before: [Token]) -> Bool {
+  bracket = before.last_where(token => token.kind is :open_bracket | :close_bracket)
+  bracket?.kind is some(:open_bracket)
+}
 
 // Only a plain denial takes a link back. "Is this no longer blocked by #3?" doesn't.
-pub fn mood_of(clause: [Token], rest: [Token], relation: Relation) -> Mood {
+fn of_clause(site: Site, named: Named) -> Mood {
+  (clause, rest, relation) = (site.clause(), site.after()[named.size..], site.wording.relation)
   if rest.first_where(token => token.is_break(down_to: :semicolon))?.kind is some(:question_mark) {
     return :doubted
   }
@@ -32,21 +85,6 @@ pub fn mood_of(clause: [Token], rest: [Token], relation: Relation) -> Mood {
 
   is_future = has_any(reach, hopes) or run.any(token => token.word() is "will" | "would")
   if is_future { :doubted } else { :denied }
-}
-
-// Weakens the mood of a duplicate phrase whose wording is the `size` tokens from `at`, where that's
-// only shown in backticks, or regretted. A denial that's in the backticks too says nothing.
-pub fn of_duplicate(mood: Mood, line: [Token], at: Int, size: Int) -> Mood {
-  is_shown = line[at..at + size].all(token => token.is_in_backticks)
-  match mood {
-    :stated if is_shown => :doubted
-    :stated if regrets_a_closing(tokens.sentence_at(line, at)) => :mistaken
-    :denied
-      if is_shown
-        and line[..at].last_where(token => denials.has(token.word()))?.is_in_backticks == true =>
-          :mentioned
-    else => mood
-  }
 }
 
 // Finds "by mistake", "by accident" or "accidentally".
@@ -81,7 +119,7 @@ fn after_last_turn(clause: [Token]) -> [Token] {
 
 // "This isn't blocked by #2 alone" says that it's blocked by #2. `after` has the tokens that follow
 // the wording, and `places` has the issues that are listed among them.
-pub fn only_denies_being_alone(after: [Token], places: [Int]) -> Bool {
+fn only_denies_being_alone(after: [Token], places: [Int]) -> Bool {
   first = places.first() else return false
   if after[0].word() is "just" | "only" | "solely" { return true }
 
@@ -96,11 +134,11 @@ pub fn only_denies_being_alone(after: [Token], places: [Int]) -> Bool {
 pub fn split_denial(phrase: Phrase, after: [Token]) -> List<Phrase> {
   first = after.find_where(token => token.issue() is not none and token.end <= phrase.end)
   rest = after[(first else return [phrase])..]
-  named = rest[..min(denial_size(rest), rest.count(token => token.end <= phrase.end))]
-  (denied, used) = objects.joined_issues(named, phrase)
-  denial = Phrase { ..phrase, objects: denied, end: rest[used - 1].end }
+  reach = rest[..min(denial_size(rest), rest.count(token => token.end <= phrase.end))]
+  denied = objects.in_item(reach, phrase)
+  denial = Phrase { ..phrase, objects: denied.issues, end: rest[denied.size - 1].end }
 
-  turn = rest[used..]
+  turn = rest[denied.size..]
   gap = turn.find_where(token => not objects.is_joiner(token) and not is_contrast(token))
     else turn.size
   if phrase.relation == :duplicate_of
@@ -110,15 +148,15 @@ pub fn split_denial(phrase: Phrase, after: [Token]) -> List<Phrase> {
     return [denial]
   }
 
-  (objects, size) = objects.joined_issues(turn[gap..], Phrase { ..phrase, mood: :stated })
+  stated = objects.in_item(turn[gap..], Phrase { ..phrase, mood: :stated })
   [
     denial,
     Phrase {
       ..phrase,
       mood: :stated,
-      objects,
+      objects: stated.issues,
       start: turn[gap].start,
-      end: turn[gap + size - 1].end,
+      end: turn[gap + stated.size - 1].end,
     },
   ]
 }

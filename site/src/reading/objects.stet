@@ -11,9 +11,38 @@ import ./wordings { Wording, turned_at, wording_at }
 const longest_loose_gap = 14
 const most_words_after_this = 3
 
+// `size` is how many tokens it took to name the issues. One that's only called "this" has no place.
+pub data Named { issues: List<Id>, places: List<Int>, size: Int }
+
+// Finds the issues that are plainly named `after` a wording. `subject` is the last issue that the
+// phrase is about, and `own` is the one that it's written in.
+pub fn find(after: [Token], wording: Wording, subject: Id?, own: Id) -> Named {
+  if subject is some(id) and means_this(after, id) {
+    return Named { issues: [own], places: [], size: 1 }
+  }
+
+  at_places(after, joined_places(after, wording))
+}
+
+// Reads the issues that a list item names, from its first one on, as they're read after a wording.
+pub fn in_item(item: [Token], phrase: Phrase) -> Named {
+  wording = Wording { relation: phrase.relation, is_loose: true }
+  if phrase.mood == :denied {
+    return at_places(item, joined_places(item[..denial_size(item)], wording))
+  }
+
+  at_places(item, sharing.places(item, wording, joined_places(item, wording), true))
+}
+
+pub fn at_places(after: [Token], take places: List<Int>) -> Named {
+  issues = places.filter_map(place => after[place].issue())
+  size = (places.last() else -1) + 1
+  Named { issues, places, size }
+}
+
 // That is how "#3 blocks this" ends. So do "#3 blocks this and PR #4" and "#3 blocks this: #3 has
 // to land first", but "#3 blocks this PR #4" is about #4.
-pub fn means_this(after: [Token], subject: Id) -> Bool {
+fn means_this(after: [Token], subject: Id) -> Bool {
   (id, _) = pointed_at(after) else return after.first()?.word() is some("this" | "it")
   id == subject or after[1].word() is "and" | "or" | "but"
 }
@@ -57,36 +86,21 @@ fn this_and_words(rest: [Token]) -> [Token]? {
 
 fn begins_an_aside(token: Token) -> Bool { token.word() is "since" | "like" | "see" }
 
-// Reads the issues that a list item names, from its first one on, as they're read after a wording.
-pub fn joined_issues(item: [Token], phrase: Phrase) -> (List<Id>, Int) {
-  found = Wording { relation: phrase.relation, is_loose: true }
-  if phrase.mood == :denied {
-    return issues_at(item, joined_places(item[..denial_size(item)], found))
-  }
-
-  issues_at(item, sharing.places(item, found, joined_places(item, found), true))
-}
-
-// Returns the issues at some places, and how many tokens it took to name them.
-pub fn issues_at(after: [Token], places: [Int]) -> (List<Id>, Int) {
-  (places.filter_map(place => after[place].issue()), (places.last() else -1) + 1)
-}
-
 // Finds the issues that are plainly listed after a wording.
-pub fn joined_places(after: [Token], found: Wording) -> List<Int> {
-  var places = List<Int>(), next = next_issue(after, found.is_loose)
+fn joined_places(after: [Token], wording: Wording) -> List<Int> {
+  var places = List<Int>(), next = next_issue(after, wording.is_loose)
   while next is some(place) {
     places.push(place)
-    next = if found.relation == :duplicate_of { none } else { next_joined(after, place, found) }
+    next = if wording.relation == :duplicate_of { none } else { next_joined(after, place, wording) }
   }
 
   places
 }
 
 // Finds the issue that's listed next after the one at `last`.
-pub fn next_joined(after: [Token], last: Int, found: Wording) -> Int? {
+pub fn next_joined(after: [Token], last: Int, wording: Wording) -> Int? {
   at = last + 1 + try separator_size(after[last + 1..], after[last].is_before_pause)
-  at + try next_issue(after[at..], found.is_loose and after.get(at)?.word() == "the")
+  at + try next_issue(after[at..], wording.is_loose and after.get(at)?.word() == "the")
 }
 
 pub fn next_issue(rest: [Token], is_loose: Bool) -> Int? {

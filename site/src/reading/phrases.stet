@@ -1,17 +1,13 @@
 // Finds phrases such as "blocked by #3 and #4" in one line.
 import ../rules/tracker { Id }
-import ./moods { denial_size, mood_of, split_denial }
-import ./objects { issues_at, joined_places, means_this, this_before_colon }
+import ./descriptions
+import ./moods { Mood }
+import ./objects
 import ./sharing
 import ./subjects { subjects_of }
 import ./tokens { Token, after_last_break }
-import ./vocabulary { determiners, helpers, pointers }
-import ./wordings { Relation, Wording, begun_at, is_idiom }
-
-// A phrase is doubted if it's a question or a guess, as in "possible duplicate of #3". One that
-// lists duplicates, as "Known duplicates: #3, #4" does, says nothing of this issue, and only
-// mentions the others. A mistaken one tells of closing the issue as a duplicate by mistake.
-pub type Mood = stated | doubted | denied | mentioned | mistaken
+import ./vocabulary { pointers, word_before }
+import ./wordings { Relation, Wording }
 
 // `subjects` is empty if the phrase is about the issue that it's written in. `objects` is empty if
 // it names no issue, as in "Blocked by:" above a list. `start` and `end` are its place in the line.
@@ -25,15 +21,94 @@ pub data Phrase {
   is_label: Bool = false,  // It's a field of its own, as "- Blocks: #3" is, even in another's list.
 }
 
-// `own` is the issue that the line is written in.
-pub fn find(line: [Token], own: Id) -> List<Phrase> { scan(line, own) }
+// A wording at its place in a line, where it's the `size` tokens from `at`. Those before `unread`
+// belong to an earlier phrase.
+pub data Site { wording: Wording, line: [Token], unread: Int, at: Int, size: Int }
+
+// Returns the words that lead up to the wording.
+pub fn Site.clause(self) -> [Token] { after_last_break(@line[@unread..@at], down_to: :comma) }
+
+pub fn Site.after(self) -> [Token] { @line[@at + @size..] }
+
+// `own` is the issue that the line is written in. `before_list` says that a list follows, so that a
+// wording needn't end the line to head it.
+pub fn find(line: [Token], own: Id, before_list: Bool = false) -> List<Phrase> {
+  var phrases = List<Phrase>(), at = 0, unread = 0
+  while at < line.size {
+    (wording, size) = wordings.begun_at(line, at, before_list: before_list) else {
+      at += 1
+      continue
+    }
+
+    site = Site { wording, line, unread, at, size }
+    if wordings.is_idiom(site.clause(), line[at]) {
+      at += size
+      continue
+    }
+
+    follows_listing = phrases.last()?.mood is some(:mentioned)
+    found = phrases_at(site, own, before_list, follows_listing)
+    if found.last() is some(last) and not last.objects.is_empty() {
+      unread = line.partition_point(token => token.end <= last.end)
+      at = unread
+    } else {
+      // No phrase begins inside the "this blocking bug:" that one points at.
+      at += size + (objects.this_before_colon(site.after()) else 0)
+    }
+
+    phrases.append(found)
+  }
+
+  phrases
+}
+
+// A wording usually begins one phrase. It begins none if it neither names an issue nor heads a
+// list, and two in "not blocked by #2, but by #3".
+fn phrases_at(site: Site, own: Id, before_list: Bool, follows_listing: Bool) -> List<Phrase> {
+  (line, wording) = (site.line, site.wording)
+  before = subjects_of(line[..=site.at], site.unread, wording.relation)
+  about = before.filter_map(token => token.issue())
+  named = objects.find(site.after(), wording, about.last(), own)
+  if named.issues.is_empty() and not is_heading(site, before_list) { return [] }
+
+  (first, last) = (line[site.at], line[site.at + site.size - 1])
+  phrase = Phrase {
+    relation: wording.relation,
+    mood: moods.of_phrase(site, named, follows_listing),
+    subjects: about,
+    objects: named.issues,
+    start: before.first_where(token => token.start >= line[site.unread].start)?.start
+      else first.start,
+    end: line[site.at + site.size + named.size - 1].end,
+    is_label: wording.is_turned or (first.is_first and last.is_before_colon),
+  }
+
+  if phrase.mood == :denied { return moods.split_denial(phrase, site.after()) }
+  [with_sharers(phrase, site, named.places)]
+}
+
+// Whether a wording that names no issue heads a list.
+fn is_heading(site: Site, before_list: Bool) -> Bool {
+  if site.wording.is_turned { return before_list }
+  if not before_list or site.wording.relation == :duplicate_of { return site.after().is_empty() }
+  site.wording.relation == :blocked_by
+    or not descriptions.is_noun_in_introduction(site.clause(), site.line[site.at], site.after())
+}
+
+// Gives a phrase the issues that share it, in place of those that are plainly `joined` to it.
+fn with_sharers(phrase: Phrase, site: Site, joined: [Int]) -> Phrase {
+  if joined.is_empty() { return phrase }
+  after = site.after()
+  named = objects.at_places(after, sharing.places(after, site.wording, joined, false))
+  Phrase { ..phrase, objects: named.issues, end: after[named.size - 1].end }
+}
 
 // Returns the phrase that leads into a list, from the last sentence of a line that ends in a colon.
 // Of several that name no issue, it's the one that ends the line or points at the list, or else the
 // last that doesn't merely describe something, as in "depends on a patch that fixes the crash:".
 pub fn introduction(line: [Token], own: Id) -> Phrase? {
   sentence = after_last_break(line, down_to: :semicolon)
-  var open = scan(sentence, own, before_list: true).filter(phrase => phrase.objects.is_empty())
+  var open = find(sentence, own, before_list: true).filter(phrase => phrase.objects.is_empty())
   if open is [.., earlier, listing]
       and listing.mood == :mentioned
       and reaches_colon(sentence, earlier) {
@@ -64,117 +139,4 @@ fn reaches_colon(sentence: [Token], phrase: Phrase) -> Bool {
 fn is_description(sentence: [Token], phrase: Phrase) -> Bool {
   at = sentence.partition_point(token => token.start < phrase.start)
   word_before(sentence[..at]) is "that" | "which"
-}
-
-// `before_list` says that a list follows, so that a wording needn't end the line to head it.
-fn scan(line: [Token], own: Id, before_list: Bool = false) -> List<Phrase> {
-  var phrases = List<Phrase>(), at = 0, unread = 0
-  while at < line.size {
-    (found, size) = begun_at(line, at, before_list: before_list) else {
-      at += 1
-      continue
-    }
-
-    (before, after) = (after_last_break(line[unread..at], down_to: :comma), line[at + size..])
-    if is_idiom(before, line[at]) {
-      at += size
-      continue
-    }
-
-    named = subjects_of(line[..=at], unread, found.relation)
-    about = named.filter_map(token => token.issue())
-    is_about_own = about.last() is some(id) and means_this(after, id)
-    joined = if is_about_own { List<Int>() } else { joined_places(after, found) }
-    (objects, used) = if is_about_own { ([own], 1) } else { issues_at(after, joined) }
-
-    var end = at + size + used
-
-    // A wording with no issue after it only counts as the heading of a list.
-    may_head = after.is_empty() or (before_list and found.relation != :duplicate_of)
-    is_heading = if found.is_turned {
-      before_list
-    } else {
-      may_head
-        and not (before_list and found.relation != :blocked_by and is_noun(before, line[at], after))
-    }
-
-    if not objects.is_empty() or is_heading {
-      // In "Duplicates: #3 (a dupe of #1)", the remark is about #3.
-      is_remark = found.relation == :duplicate_of
-        and phrases.last()?.mood is some(:mentioned)
-        and is_in_brackets(line[unread..at])
-      var mood = if is_remark {
-        Mood.mentioned
-      } else {
-        listing_mood(line[at], after, used) else mood_of(before, line[end..], found.relation)
-      }
-
-      if found.relation == :duplicate_of {
-        mood = moods.of_duplicate(mood, line, at, size)
-      } else if mood == :denied and moods.only_denies_being_alone(after, joined) {
-        mood = :stated
-      }
-
-      start =
-        named.first_where(token => token.start >= line[unread].start)?.start else line[at].start
-      phrase = Phrase {
-        relation: found.relation,
-        mood,
-        subjects: about,
-        objects,
-        start,
-        end: line[end - 1].end,
-        is_label: found.is_turned or (line[at].is_first and line[at + size - 1].is_before_colon),
-      }
-
-      parts = if mood == :denied {
-        split_denial(phrase, after)
-      } else {
-        [shared(phrase, after, found, joined)]
-      }
-
-      end = line.partition_point(token => token.end <= parts[parts.size - 1].end)
-      phrases.extend(parts)
-      if not objects.is_empty() { unread = end }
-    }
-
-    // No phrase begins inside the "this blocking bug:" that one points at.
-    at = end + if objects.is_empty() { this_before_colon(after) else 0 } else { 0 }
-  }
-
-  phrases
-}
-
-// Gives a phrase the issues that share it, in place of those that are plainly joined to it.
-fn shared(phrase: Phrase, after: [Token], found: Wording, joined: [Int]) -> Phrase {
-  if joined.is_empty() { return phrase }
-  (objects, used) = issues_at(after, sharing.places(after, found, joined, false))
-  Phrase { ..phrase, objects, end: after[used - 1].end }
-}
-
-fn word_before(before: [Token]) -> Str {
-  before.last_where(token => not helpers.has(token.word()))?.word() else ""
-}
-
-// "Code blocks are cut off in:" and "Remaining fixes for 2.0:" don't say that this issue comes
-// first. A verb begins its clause, or has a subject such as "this" or an object such as "these".
-fn is_noun(clause: [Token], token: Token, after: [Token]) -> Bool {
-  token.word() is "blocks" | "block" | "blocking" | "fixes"
-    and not determiners.has(after.first()?.word() else "")
-    and word_before(clause) is not "" | "this" | "it" | "and" | "but" | "that" | "which" | "issue"
-      | "pr" | "one"
-}
-
-// "Duplicates" is a noun before a colon or above a list. But a line that's only "Duplicates: #3"
-// could mean either, so that's a guess. It took `used` tokens of `after` to name an issue.
-fn listing_mood(token: Token, after: [Token], used: Int) -> Mood? {
-  if token.word() != "duplicates" or not (token.is_before_colon or after.is_empty()) { return none }
-  is_alone =
-    token.is_first and used > 0 and after[used..].all(next => next.is_break(down_to: :semicolon))
-  if is_alone { :doubted } else { :mentioned }
-}
-
-fn is_in_brackets(before: [Token]) -> Bool {
-  bracket = before.last_where(token => token.kind is :open_bracket | :close_bracket)
-  bracket?.kind is some(:open_bracket)
 }

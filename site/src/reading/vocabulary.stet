@@ -37,3 +37,8 @@ pub fn is_between(word: Str) -> Bool {
 pub fn has_any(tokens: [Token], words: Set<Text>) -> Bool {
   tokens.any(token => words.has(token.word()))
 }
+
+// Returns the last word that isn't one of the `helpers`.
+pub fn word_before(before: [Token]) -> Str {
+  before.last_where(token => not helpers.has(token.word()))?.word() else ""
+}
