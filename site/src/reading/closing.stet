@@ -5,7 +5,8 @@ import ./lookalikes
 import ./moods
 import ./references { Scope }
 import ./tokens { Token, bare_words }
-import ./vocabulary { denials, duplicate_words, guesses }
+import ./verdicts
+import ./vocabulary { duplicate_words }
 
 const first_stops = ascii_set(",.!?")
 
@@ -16,37 +17,80 @@ pub type Event =
   | state(State)
   | reopened
   | called_duplicate(is_guess: Bool)
-  | mistaken_closing
-  | lookalike  // It only begins like a state, though that's enough to show a title above it.
-  | no_state   // gh's JSON gave none.
+  | no_state  // gh's JSON gave none.
 
-// A word such as "Closed" by itself only counts where `allows_bare_word`. Further down a copied
-// page, it's the badge of some other issue.
-pub fn event(line: Str, allows_bare_word: Bool) -> Event? {
+// What can keep a line from meaning all that it says.
+type Caveat =
+  | question
+  | backticks                        // It only shows how a duplicate is closed.
+  | mistake                          // That's "Closed by mistake".
+  | other_matter(says_closed: Bool)  // That's "Closed by the watchdog" or "State: done loading".
+  | markdown_heading
+
+data Statement { says: Event, caveat: Caveat? }
+
+// A line with a caveat gives no state. But to overlook a duplicate would finish it once it's
+// closed, so the line can still call the issue one.
+table effect(says: Event, caveat: Caveat?) -> Event? {
+  _                     | none                                    => says
+  _                     | some(:backticks)                        => :called_duplicate(true)
+  :called_duplicate(_) or :state(:duplicate(_)) | some(:question) => :called_duplicate(true)
+  :called_duplicate(_)  | _                                       => says
+  :state(:duplicate(_)) | some(:other_matter(false))              => none
+  :state(:duplicate(_)) | _                                       => :called_duplicate(false)
+  _                     | _                                       => none
+}
+
+fn Statement.event(self) -> Event? { effect(@says, @caveat) }
+
+pub fn event(line: Str, is_at_top: Bool, is_markdown_heading: Bool = false) -> Event? {
+  statement(line, is_at_top, is_markdown_heading)?.event()
+}
+
+// That's enough to show a title above the line, even if it gives no state, unless it only asks.
+pub fn begins_like_a_state(line: Str) -> Bool {
+  statement(line, is_at_top: true) is some(found)
+    and (found.event() is not none or found.caveat != Caveat.question)
+}
+
+// Reads a title that ends in "[closed]" or "(closed)", and returns what comes before that too.
+// "[closed by mistake]" is such a tag, though it has no event.
+pub fn tag(title: Str) -> (Str, Event?)? {
+  is_square = title.ends_with("]")
+  if not is_square and not title.ends_with(")") { return none }
+  (before, some(inside)) =
+    title[..title.size - 1].cut_last(if is_square { '[' } else { '(' }) else return none
+  found = try statement(inside, is_at_top: true)
+  if found.event() is none and found.caveat != Caveat.mistake { return none }
+  (before.trim(), found.event())
+}
+
+// Of several caveats, the first below is the one that counts.
+fn statement(line: Str, is_at_top: Bool, is_markdown_heading: Bool = false) -> Statement? {
   lower = line.lower_ascii()
-  end = lower.find_in(first_stops) else lower.size
-  if lower.bytes.get(end) == '?' {
-    // A question changes nothing, but like any guess at a duplicate, it counts once that's closed.
-    return if statement(lower, allows_bare_word)
-        is some(:called_duplicate(_) | :state(:duplicate(_))) {
-      :called_duplicate(true)
-    } else {
-      none
-    }
+  stop = lower.find_in(first_stops) else lower.size
+  is_question = lower.bytes.get(stop) == '?'
+  heading: Caveat? = if is_markdown_heading { :markdown_heading } else { none }
+  if not is_question and only_reopens(lower[..stop]) {
+    return Statement { says: :reopened, caveat: heading }
   }
 
-  match bare_words(lower[..end]) {
-    ["reopened" | "reopening"] | ["reopened" | "reopening", "since" | "because", ..] => :reopened
-    else => match try statement(lower, allows_bare_word) {
-      _ if only_shows_a_duplicate(lower) => :called_duplicate(true)
-      :state(:duplicate(_)) if is_mistaken(lower, allows_bare_word) => :called_duplicate(false)
-      :state(:finished | :dropped) if is_mistaken(lower, allows_bare_word) => :mistaken_closing
-      :state(:duplicate(_)) if lookalikes.is_one(line) and lower.contains("closed") =>
-        :called_duplicate(false)
-      :state(_) if lookalikes.is_one(line) => :lookalike
-      found => found
-    }
+  says = try at_face_value(lower, is_at_top)
+  caveat: Caveat? = match says {
+    _ if is_question => :question
+    _ if only_shows_a_duplicate(lower) => :backticks
+    :state(state) if state != :open and is_mistaken(lower, is_at_top) => :mistake
+    :state(_) if lookalikes.is_one(line) => :other_matter(lower.contains("closed"))
+    else => heading
   }
+
+  Statement { says, caveat }
+}
+
+// That's how "Reopening, since it still crashes" begins. It holds whatever the reason says.
+fn only_reopens(opening: Str) -> Bool {
+  bare_words(opening) is ["reopened" | "reopening"]
+    | ["reopened" | "reopening", "since" | "because", ..]
 }
 
 // That's a line that begins with "`Closing as a duplicate of #3`".
@@ -58,19 +102,22 @@ fn only_shows_a_duplicate(line: Str) -> Bool {
 }
 
 // Whether a line only closes the issue once it gets to a sentence with "by mistake" or the like.
-fn is_mistaken(line: Str, allows_bare_word: Bool) -> Bool {
+fn is_mistaken(line: Str, is_at_top: Bool) -> Bool {
   words = tokens.split(line, Scope {})
   sentence = tokens.sentence_at(words, moods.find_mistake(words) else return false)
-  earlier = statement(line[..sentence[0].start], allows_bare_word)
+  earlier = at_face_value(line[..sentence[0].start], is_at_top)
   earlier is not some(:state(:finished | :dropped | :duplicate(_)))
 }
 
-fn statement(lower: Str, allows_bare_word: Bool) -> Event? {
+// A word such as "Closed" by itself only counts under the title. Further down a copied page, it's
+// the badge of some other issue.
+fn at_face_value(lower: Str, is_at_top: Bool) -> Event? {
   words = bare_words(with_a_plain_name(lower))
   match words {
     ["closing", "as", "soon", ..] | ["closing", "this", "as", "soon", ..] => none
     ["state" | "status", ..] if lower.has(':') => state_named(words[1..])
-    ["labels" | "label", ..] if words.has("duplicate") => called(lower, words)
+    ["duplicate"] if is_at_top => state_named(words)
+    _ if verdicts.as_a_label(lower, words) is some(verdict) => :called_duplicate(verdict.is_guess)
     ["reopened" | "reopening"] | ["reopened" | "reopening", "as" | "this" | "by", ..] => :reopened
     [_, "reopened", "this", ..] => :reopened
     // That heads a list of other issues.
@@ -80,15 +127,9 @@ fn statement(lower: Str, allows_bare_word: Bool) -> Event? {
     [_]
         | ["not", "planned"]
         | ["closed", "duplicate" | "completed" | "fixed" | "not" | "by" | "in" | "on", ..]
-      if allows_bare_word => state_named(words)
-    ["duplicate"] | ["duplicate", "of", ..] => called(lower, [])
+      if is_at_top => state_named(words)
     else => none
   }
-}
-
-// `lead` has the words that could make a guess of it.
-fn called(line: Str, lead: [Str]) -> Event {
-  :called_duplicate(line.has('?') or lead.any(word => guesses.has(word) or denials.has(word)))
 }
 
 // A name such as "mary-jo" or "github-actions bot" would be split into several words.
@@ -105,28 +146,12 @@ fn with_a_plain_name(line: Str) -> Text {
 pub fn is_badge(line: Str) -> Bool {
   lower = line.lower_ascii()
   words = bare_words(lower)
-  is_state = statement(lower, true) is some(:state(_) | :reopened)
+  is_state = at_face_value(lower, true) is some(:state(_) | :reopened)
   match words {
     ["state", ..] => is_state or lower.starts_with("state:")
     ["status", ..] => is_state
     ["closing", ..] => false
     else => is_state and state_named(words) is not none
-  }
-}
-
-// Reads a passing remark such as "looks like a dupe of an old one", whatever its subject is.
-pub fn called_in_passing(line: Str) -> Event? {
-  lower = line.lower_ascii()
-  words = bare_words(lower)
-  at = try words.find_where(word => duplicate_words.has(word))
-  before = words[max(0, at - 4)..at]
-  if line.has('?') or before.any(word => word is "not" | "t") { return none }
-  if words.get(at + 1) is some(next) and next is not "of" | "see" | "by" | "closing" { return none }
-
-  match before {
-    [.., "as" | "closing" | "closed"] | [.., "is" | "s" | "as" | "like" | "be", "a"] =>
-      called(line, words[..at])
-    else => none
   }
 }
 
@@ -182,14 +207,4 @@ table reason(word: Str) -> State? {
   "planned" or "wontfix" or "won" or "stale" or "invalid" => :dropped
   "completed" or "fixed"         => :finished
   else                           => none
-}
-
-// Reads a heading that ends in "[closed]" or "(closed)", and returns what comes before that too.
-pub fn tag(heading: Str) -> (Str, Event)? {
-  is_square = heading.ends_with("]")
-  if not is_square and not heading.ends_with(")") { return none }
-  (before, some(inside)) =
-    heading[..heading.size - 1].cut_last(if is_square { '[' } else { '(' }) else return none
-  found = try event(inside, true)
-  if found == :lookalike { none } else { (before.trim(), found) }
 }

@@ -69,7 +69,7 @@ fn has_state_or_author(below: [Line]) -> Bool {
 
 // A line such as "Assignees: @bo" may come between a title and its state or author.
 fn is_next(line: Str) -> Bool {
-  not line.is_blank() and (not details.is_field(line) or closing.event(line, true) is not none)
+  not line.is_blank() and (not details.is_field(line) or closing.begins_like_a_state(line))
 }
 
 fn gives_state_or_author(line: Str) -> Bool {
@@ -137,7 +137,7 @@ fn heading(rest: [Line], scope: Scope, may_trail: Bool, is_set_apart: Bool) -> (
   if not may_trail { return none }
 
   next = (try rest[1..].first_where(line => is_next(line.text))).text
-  if closing.event(next, true) is none and not people.is_byline(next) { return none }
+  if not closing.begins_like_a_state(next) and not people.is_byline(next) { return none }
   number_last(rest[0].text, scope)
 }
 

@@ -160,7 +160,7 @@ fn Reader.describes_a_pull_request(self, line: Str) -> Bool {
 fn Reader.begin_copy(edit self, heading: Str) {
   (@is_at_top, @has_state, @is_under_speaker) = (true, false, false)
   if not @is_in_json() { @is_below_description = false }
-  if closing.tag(heading.trim()) is some((_, event)) { @note(event) }
+  if closing.tag(heading.trim()) is some((_, some(event))) { @note(event) }
 }
 
 fn Reader.read_heading(edit self, line: Str) {
@@ -205,7 +205,7 @@ fn Reader.read_part(edit self, part: Str) -> Meaning? {
 }
 
 fn Reader.read_words(edit self, said: Str, speaker: Person?) -> Meaning? {
-  if @event_in(said) is some(event) {
+  if closing.event(said, @is_at_top, is_markdown_heading: @is_in_markdown_heading) is some(event) {
     @note(event)
     return :state
   }
@@ -226,19 +226,8 @@ fn Reader.read_votes(edit self, said: Str, speaker: Person?, has_speaker: Bool) 
   if waiting.is_empty() { none } else { :support }
 }
 
-// A Markdown heading gives no state, though it can call the issue a duplicate.
-fn Reader.event_in(self, said: Str) -> closing.Event? {
-  event = try closing.event(said, @is_at_top)
-  match event {
-    :mistaken_closing | :lookalike => none
-    :called_duplicate(_) => event
-    :state(:duplicate(_)) if @is_in_markdown_heading => :called_duplicate(false)
-    else => if @is_in_markdown_heading { none } else { event }
-  }
-}
-
 fn Reader.note(edit self, event: closing.Event) {
-  if event is not :called_duplicate(_) | :mistaken_closing { @has_state = true }
+  if event is not :called_duplicate(_) { @has_state = true }
   if @charge == :denied and event is :state(:finished | :dropped) and not @only_restates() {
     @charge = :not_made
   }
@@ -247,7 +236,6 @@ fn Reader.note(edit self, event: closing.Event) {
     :state(:open) if @is_at_top and @is_closed() => @note(:reopened)
     :state(:finished | :dropped) if @closure is some(:duplicate(_)) => {}
     :state(state) => @closure = state
-    :mistaken_closing | :lookalike => {}
     :no_state => if @closure != State.open { @closure = none }
     :reopened => (@closure, @original, @suspicion, @charge) = (State.open, none, none, :not_made)
     :called_duplicate(is_guess) => {
@@ -288,12 +276,10 @@ fn Reader.read_links(edit self, line: Str) {
     @note(:state(:finished))
   }
 
-  if not is_listed and found.all(phrase => phrase.relation != :duplicate_of) {
-    if verdicts.find(words) is some(verdict) {
-      @follow_verdict(verdict)
-    } else if closing.called_in_passing(line) is some(event) {
-      @note(event)
-    }
+  if not is_listed
+      and found.all(phrase => phrase.relation != :duplicate_of)
+      and verdicts.in_a_sentence(line, words) is some(verdict) {
+    @follow_verdict(verdict)
   }
 
   if @list_heading(line, words, found) is some(heading) { @lists.open(line, words, heading) }
@@ -362,8 +348,8 @@ fn Reader.follow_duplicate(edit self, phrase: Phrase) -> Meaning? {
 fn Reader.follow_verdict(edit self, verdict: Verdict) {
   @note(:called_duplicate(verdict.is_guess))
   survivor = verdict.survivor else return
-  @suspicion = :duplicate(survivor)
-  @mark(verdict.start, verdict.end, :guess)
+  @suspicion = :duplicate(survivor.id)
+  @mark(survivor.start, survivor.end, :guess)
 }
 
 // A denial takes the survivor away, but it may be only a protest, so it finishes nothing.
