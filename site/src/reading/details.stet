@@ -10,36 +10,40 @@ const emphasis = ascii_set("*_")
 
 type Field = assignees(List<Person>) | labels(List<Label>) | kind(is_pull_request: Bool)
 
-// `line_numbers` has the lines that counted, which are the last of each kind. `gh_line` ends the
-// part of the text that came from JSON.
-pub data Found { details: Details, line_numbers: List<Int>, gh_line: Int? }
+// `line_numbers` has the lines that counted, which are the last of each kind.
+pub data Found { details: Details, line_numbers: List<Int> }
 
-pub fn read(all: [Line]) -> Found {
-  var details = Details { author: author_of(all) }, latest: [Int?; 3] = [none, none, none]
-  var gh_line: Int? = none
-  for number, line in all {
-    if number == 0 { continue }  // That's the title.
-
-    // It comes after the posts, so it outranks all that they say.
-    if read_gh_line(line.text) is some(given) {
-      (details, latest, gh_line) = (given, [none, none, none], number)
-    }
-
-    for part in line.words.split_text("·") {
+// gh's line comes after the posts, so it outranks all that they say. Line 0 is the title.
+pub fn read(all: [Line], gh_line: GhLine?) -> Found {
+  var details = gh_line?.details else Details { author: author_of(all) }
+  var assignees_line: Int? = none, labels_line: Int? = none, type_line: Int? = none
+  for number in (gh_line?.number else 1)..all.size {
+    for part in all[number].words.split_text("·") {
       match field(part) else continue {
-        :assignees(names) => (details.assignees, latest[0]) = (names, number)
-        :labels(names) => (details.labels, latest[1]) = (names, number)
-        :kind(is_pull_request) => (details.is_pull_request, latest[2]) = (is_pull_request, number)
+        :assignees(names) => (details.assignees, assignees_line) = (names, number)
+        :labels(names) => (details.labels, labels_line) = (names, number)
+        :kind(is_pull_request) => (details.is_pull_request, type_line) = (is_pull_request, number)
       }
     }
   }
 
-  Found { details, line_numbers: latest.filter_map(number => number), gh_line }
+  Found { details, line_numbers: [assignees_line, labels_line, type_line].filter_map(line => line) }
 }
 
 // JSON is saved as text, with its own fields on one line. That's a quotation, so a label such as
 // "blocked by #2" is never read as a phrase.
 const gh_prefix = "> From gh: "
+
+pub data GhLine { number: Int, details: Details }
+
+// A post could have such a line too, so it's the last that counts.
+pub fn find_gh_line(all: [Line]) -> GhLine? {
+  for number in reverse 1..all.size {
+    if read_gh_line(all[number].text) is some(details) { return GhLine { number, details } }
+  }
+
+  none
+}
 
 // A label mustn't close an HTML comment that a post has opened.
 pub fn write_gh_line(details: Details) -> Text {

@@ -2,9 +2,9 @@
 import json { Node }
 import ../rules/tracker { Details }
 import ./closing
-import ./details
+import ./details { GhLine }
 import ./headings { Section }
-import ./lines
+import ./lines { Line }
 import ./references { Reference, Scope }
 
 pub fn looks_like_json(text: Str) -> Bool {
@@ -62,9 +62,17 @@ fn section(issue: Node, edit home: Text, may_guess_home: Bool) -> Section {
   Section { id, title, text }
 }
 
+// The two lines with which `section` ends a text. They're found apart, since a text can have either
+// alone: an old save has no `gh_line`, and an edit can change the layout that shows `state_line`.
+pub data Ending { state_line: Int?, gh_line: GhLine? }
+
+pub fn ending(text: Str, all: [Line]) -> Ending {
+  Ending { state_line: state_line(text), gh_line: details.find_gh_line(all) }
+}
+
 // Finds the line that holds gh's state. Only the text is saved, so this goes by the layout that
 // `section` gives it: a blank line above the posts, and another above the state.
-pub fn state_line(text: Str) -> Int? {
+fn state_line(text: Str) -> Int? {
   all = text.lines()
   head = all.filter(line => not details.only_assigns(line))
   head_size = if (try head.get(1)).starts_with("Opened by @") { 2 } else { 1 }

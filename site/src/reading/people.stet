@@ -80,9 +80,22 @@ fn byline_name(line: Str) -> Person? {
   }
 }
 
+// Returns the people whom some words show to be waiting. `has_speaker` is true for a bot or a
+// deleted account too.
+pub fn voters(said: Str, speaker: Person?, has_speaker: Bool) -> List<Person> {
+  var waiting = listed(said, has_speaker)
+  if (waiting.is_empty() or includes_speaker(said))
+      and speaker is some(voter)
+      and is_agreement(said) {
+    waiting.push(voter)
+  }
+
+  waiting
+}
+
 // Reads "Supporters: ana, bo" or "+1 from @ana and @bo". Where somebody is speaking, as in "+1
 // @maintainer please fix this", the people that they name aren't the ones who are waiting.
-pub fn listed(line: Str, has_speaker: Bool) -> List<Person> {
+fn listed(line: Str, has_speaker: Bool) -> List<Person> {
   lower = line.lower_ascii()
   if lower.strip_prefix("supporters:") is some(names) { return people_listed(names) }
 
@@ -98,7 +111,7 @@ pub fn listed(line: Str, has_speaker: Bool) -> List<Person> {
 }
 
 // Whether a vote is the speaker's too, though it may name others.
-pub fn includes_speaker(said: Str) -> Bool {
+fn includes_speaker(said: Str) -> Bool {
   written_words(said.lower_ascii()) is [_, "from", "me", ..]
 }
 
@@ -137,7 +150,7 @@ fn after_vote(line: Str) -> Str? { line.strip_prefix("+1") else line.strip_prefi
 fn written_words(text: Str) -> List<Str> { unicode.split_where(text, c => c is ' ' | ',' | '\t') }
 
 // Whether the speaker says that they're waiting too. A thumb with a number is a count of reactions.
-pub fn is_agreement(said: Str) -> Bool {
+fn is_agreement(said: Str) -> Bool {
   lower = said.lower_ascii()
   if lower.strip_prefix("👍") is some(rest) { return rest.trim().to_int() is none }
   if written_words(lower).any(word => word is "+1" | "+1." | "+1!" | ":+1:") { return true }

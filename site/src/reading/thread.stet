@@ -12,6 +12,8 @@ import ./lists { Lists }
 import ./objects
 import ./people
 import ./phrases { Phrase }
+import ./position { Position }
+import ./posts { Post }
 import ./references { Scope }
 import ./tokens { Token }
 import ./verdicts { Verdict }
@@ -43,17 +45,10 @@ type Charge = not_made | made | denied
 type Reader {
   id: Id,
   scope: Scope,
-  gh_state_line: Int?,
   described: details.Found,
-  line_number: Int = 0,
-  is_at_top: Bool = true,
-  is_after_rule: Bool = false,
-  is_in_markdown_heading: Bool = false,
+  position: Position,
+  post: Post = Post(),
   has_state: Bool = false,
-  speaker: Person? = none,
-  is_in_comment: Bool = false,     // It's below a heading such as "ana commented".
-  is_under_speaker: Bool = false,  // It's in such a comment, or in one that "@ana:" heads.
-  is_below_description: Bool = false,
   lists: Lists = Lists(),
   closure: State? = none,  // The latest state that the text has given.
   original: Id? = none,
@@ -74,18 +69,31 @@ pub fn read(id: Id, text: Str, home: Str) -> Reading {
   claim every link in result.links { link.read_from == id }
 
   all = lines.split(text)
+  ending = github.ending(text, all)
   var reader = Reader {
     id,
     scope: scope_of(id, home),
-    gh_state_line: github.state_line(text),
-    described: details.read(all),
+    described: details.read(all, ending.gh_line),
+    position: Position(ending),
   }
 
+  var is_after_rule = false
   for number, line in all {
     invariant reader.id == id
 
-    reader.line_number = number
-    if not line.words.is_blank() { reader.read_line(line.words) }
+    reader.position.move_to(number)
+    if line.words.is_blank() { continue }
+    if number == 0 and tokens.split(line.words, reader.scope).any(token => token.issue() == id) {
+      reader.read_title(line.words)
+      continue
+    }
+
+    reader.read_line(line.words)
+    if headings.repeats(line.words, id, Scope { home, project: home }, is_after_rule) {
+      reader.begin_copy(line.words)
+    }
+
+    is_after_rule = line.words.trim() == "---"
   }
 
   // A copied page has its own state at the top, and may end in the badge of another issue.
@@ -117,53 +125,31 @@ fn Reader.state(self) -> State {
 fn Reader.read_line(edit self, line: Str) {
   claim @id == old @id
 
-  if @line_number == 0 and tokens.split(line, @scope).any(token => token.issue() == @id) {
-    return @read_heading(line)
-  }
-
-  @is_in_markdown_heading = lines.is_markdown_heading(line)
-  if @ends_description(line) { @is_below_description = true }
-
+  @position.enter(line)
   var meaning: Meaning? = none
   for part in line.split_text("·") { meaning = @read_part(part.trim()) else meaning }
   if meaning is none and not details.is_field(line) and not people.is_byline(line) {
-    @is_at_top = false
+    @position.leave_top()
   }
 
-  if meaning is none and @described.line_numbers.has(@line_number) { meaning = :details }
+  if meaning is none and @described.line_numbers.has(@position.line_number) { meaning = :details }
 
   mark_count = @marks.size
   if not details.only_assigns(line) { @read_links(line) }
   if @marks.size == mark_count and meaning is some(found) { @mark(0, line.size, found) }
-
-  if headings.repeats(line, @id, Scope { ..@scope, project: @scope.home }, @is_after_rule) {
-    @begin_copy(line)
-  }
-
-  @is_after_rule = line.trim() == "---"
-}
-
-fn Reader.is_in_json(self) -> Bool { @described.gh_line is some(end) and @line_number < end }
-
-// JSON says who wrote what, so there a line such as "@bo: thanks" doesn't begin a comment.
-fn Reader.ends_description(self, line: Str) -> Bool {
-  if @is_in_json() { github.is_comment_heading(line) } else { people.is_comment_heading(line) }
-}
-
-fn Reader.describes_a_pull_request(self, line: Str) -> Bool {
-  @described.details.is_pull_request
-    and not @is_below_description
-    and (@is_in_json() or people.speaker(line.trim()) is none)
 }
 
 // A text may have its issue more than once, and each copy gives the state anew.
-fn Reader.begin_copy(edit self, heading: Str) {
-  (@is_at_top, @has_state, @is_under_speaker) = (true, false, false)
-  if not @is_in_json() { @is_below_description = false }
-  if closing.tag(heading.trim()) is some((_, some(event))) { @note(event) }
+fn Reader.begin_copy(edit self, title: Str) {
+  @position.begin_copy()
+  @post.begin_copy()
+  @has_state = false
+  if closing.tag(title.trim()) is some((_, some(event))) { @note(event) }
 }
 
-fn Reader.read_heading(edit self, line: Str) {
+fn Reader.read_title(edit self, line: Str) {
+  claim @id == old @id
+
   @begin_copy(line)
   words = descriptions.mark(tokens.split(line, @scope))
   for phrase in phrases.find(words, @id) {
@@ -175,53 +161,32 @@ fn Reader.read_heading(edit self, line: Str) {
   }
 }
 
-// Reads what a line says about people and about the issue's state.
+// Reads what part of a line says about people, or about the issue's state.
 fn Reader.read_part(edit self, part: Str) -> Meaning? {
-  if people.author(part) is some(author) {
-    @supporters.add(author)
-    return :support
+  if people.author(part) is some(author) { return @add_supporters([author]) }
+  if (@post.owns_labeled_votes() or @position.is_in_json())
+      and people.labeled_vote(part) is some(vote) {
+    return @add_supporters(people.voters(vote, @post.writer, has_speaker: true))
   }
 
-  // In a post whose writer is known, "Linux: +1" is their vote.
-  if (@is_under_speaker or @is_in_json()) and people.labeled_vote(part) is some(vote) {
-    return @read_votes(vote, copy @speaker, has_speaker: true)
+  signed = people.speaker(part)
+  if signed is some((speaker, said)) {
+    @position.leave_top()
+    @post.hear(part, speaker, said)
   }
 
-  // "@ana: +1" is a whole comment, but "ana commented" heads the lines that follow, even if one of
-  // them is "@bo: thanks".
-  if people.speaker(part) is some((speaker, said)) {
-    @is_at_top = false
-    if said.is_empty() {
-      (@speaker, @is_in_comment) = (copy speaker, part.contains(" commented"))
-      @is_under_speaker = true
-    } else if not @is_in_comment or part.contains(" commented:") {
-      (@speaker, @is_in_comment, @is_under_speaker) = (none, false, false)
-    }
-
-    return @read_words(said, speaker)
-  }
-
-  @read_words(part, copy @speaker)
-}
-
-fn Reader.read_words(edit self, said: Str, speaker: Person?) -> Meaning? {
-  if closing.event(said, @is_at_top, is_markdown_heading: @is_in_markdown_heading) is some(event) {
+  (speaker, said) = signed else (copy @post.writer, part)
+  if closing.event(said, @position.is_at_top, is_markdown_heading: @position.is_markdown_heading)
+      is some(event) {
     @note(event)
     return :state
   }
 
-  @read_votes(said, speaker, has_speaker: speaker is not none or @is_in_comment)
+  has_speaker = speaker is not none or @post.is_comment()
+  @add_supporters(people.voters(said, speaker, has_speaker))
 }
 
-// `has_speaker` is true for a bot or a deleted account too.
-fn Reader.read_votes(edit self, said: Str, speaker: Person?, has_speaker: Bool) -> Meaning? {
-  var waiting = people.listed(said, has_speaker)
-  if (waiting.is_empty() or people.includes_speaker(said))
-      and speaker is some(person)
-      and people.is_agreement(said) {
-    waiting.push(person)
-  }
-
+fn Reader.add_supporters(edit self, waiting: [Person]) -> Meaning? {
   @supporters.extend(waiting)
   if waiting.is_empty() { none } else { :support }
 }
@@ -233,7 +198,7 @@ fn Reader.note(edit self, event: closing.Event) {
   }
 
   match event {
-    :state(:open) if @is_at_top and @is_closed() => @note(:reopened)
+    :state(:open) if @position.is_at_top and @is_closed() => @note(:reopened)
     :state(:finished | :dropped) if @closure is some(:duplicate(_)) => {}
     :state(state) => @closure = state
     :no_state => if @closure != State.open { @closure = none }
@@ -247,7 +212,7 @@ fn Reader.note(edit self, event: closing.Event) {
 
 // gh's state doesn't say when the issue was closed, and nor does the top of a closed issue's copy.
 fn Reader.only_restates(self) -> Bool {
-  @line_number == @gh_state_line or (@is_at_top and @is_closed())
+  @position.is_at_gh_state() or (@position.is_at_top and @is_closed())
 }
 
 fn Reader.is_closed(self) -> Bool { (@closure else :open) != :open }
@@ -259,7 +224,9 @@ fn Reader.read_links(edit self, line: Str) {
   var found = phrases.find(words, @id)
   item = @lists.read(words, found)
   if item is some(phrase) { @follow(phrase) }
-  if @describes_a_pull_request(line) { found = fixing.phrases_in(line, words, @id, found, item) }
+  if @described.details.is_pull_request and @position.is_in_description(line) {
+    found = fixing.phrases_in(line, words, @id, found, item)
+  }
 
   // In a list of duplicates, "- #3, closed as a duplicate" is about #3.
   is_listed = @lists.is_at_a_duplicate()
@@ -270,7 +237,7 @@ fn Reader.read_links(edit self, line: Str) {
   }
 
   if @closure == State.open
-      and not @is_in_markdown_heading
+      and not @position.is_markdown_heading
       and found.last_where(phrase => @is_folded_by(phrase)) is some(folding)
       and closing.closes_in_passing(words, folding.start) {
     @note(:state(:finished))
@@ -389,7 +356,7 @@ fn Reader.subjects_of(self, phrase: Phrase) -> List<Id> {
 }
 
 fn Reader.mark(edit self, start: Int, end: Int, meaning: Meaning) {
-  @marks.push(Mark { line: @line_number, start, end, meaning })
+  @marks.push(Mark { line: @position.line_number, start, end, meaning })
 }
 
 // A state further down can show that "Duplicate of #2" was only a guess.
