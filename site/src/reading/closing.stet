@@ -1,5 +1,7 @@
-// Reads the lines that say whether an issue is open, and how it was closed.
+// Reads the lines that say whether an issue is open, and how it was closed. history.stet decides
+// what they add up to.
 import ../rules/tracker { State }
+import ./history { Event }
 import ./lines
 import ./lookalikes
 import ./moods
@@ -13,12 +15,6 @@ const first_stops = ascii_set(",.!?")
 const name_bytes =
   ascii_set_where(c => c is 'a'..='z' | '0'..='9' | '@' | '-' | '_' | '.' | '[' | ']')
 
-pub type Event =
-  | state(State)
-  | reopened
-  | called_duplicate(is_guess: Bool)
-  | no_state  // gh's JSON gave none.
-
 // What can keep a line from meaning all that it says.
 type Caveat =
   | question
@@ -29,16 +25,18 @@ type Caveat =
 
 data Statement { says: Event, caveat: Caveat? }
 
+const guess = Event.called_duplicate(none, is_guess: true)
+
 // A line with a caveat gives no state. But to overlook a duplicate would finish it once it's
 // closed, so the line can still call the issue one.
 table effect(says: Event, caveat: Caveat?) -> Event? {
-  _                     | none                                    => says
-  _                     | some(:backticks)                        => :called_duplicate(true)
-  :called_duplicate(_) or :state(:duplicate(_)) | some(:question) => :called_duplicate(true)
-  :called_duplicate(_)  | _                                       => says
-  :state(:duplicate(_)) | some(:other_matter(false))              => none
-  :state(:duplicate(_)) | _                                       => :called_duplicate(false)
-  _                     | _                                       => none
+  _                       | none                                     => says
+  _                       | some(:backticks)                         => guess
+  :called_duplicate(_, _) or :state(:duplicate(_)) | some(:question) => guess
+  :called_duplicate(_, _) | _                                        => says
+  :state(:duplicate(_))   | some(:other_matter(false))               => none
+  :state(:duplicate(_))   | _                                        => :called_duplicate(none, is_guess: false)
+  _                       | _                                        => none
 }
 
 fn Statement.event(self) -> Event? { effect(@says, @caveat) }
@@ -117,7 +115,7 @@ fn at_face_value(lower: Str, is_at_top: Bool) -> Event? {
     ["closing", "as", "soon", ..] | ["closing", "this", "as", "soon", ..] => none
     ["state" | "status", ..] if lower.has(':') => state_named(words[1..])
     ["duplicate"] if is_at_top => state_named(words)
-    _ if verdicts.as_a_label(lower, words) is some(verdict) => :called_duplicate(verdict.is_guess)
+    _ if verdicts.as_a_label(lower, words) is some(verdict) => verdict.event()
     ["reopened" | "reopening"] | ["reopened" | "reopening", "as" | "this" | "by", ..] => :reopened
     [_, "reopened", "this", ..] => :reopened
     // That heads a list of other issues.

@@ -113,7 +113,7 @@ fn body(post: Node) -> Text {
 
 fn is_labeled_a_duplicate(issue: Node) -> Bool {
   names_in(issue.at("labels"), "name")
-    .any(name => closing.event("Labels: {name}", false) is some(:called_duplicate(_)))
+    .any(name => closing.event("Labels: {name}", false) is some(:called_duplicate(_, _)))
 }
 
 // A bot isn't a supporter, but it can have a pull request.

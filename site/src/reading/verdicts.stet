@@ -10,6 +10,7 @@
 // - `in_passing` looks at just the words next to it. So it takes "Apologies if this is a
 //   duplicate." and "The row was treated as a duplicate", which `said_of_this` refuses.
 import ../rules/tracker { Id }
+import ./history { Event }
 import ./nouns { reports }
 import ./objects
 import ./tokens { Token, after_last_break, bare_words }
@@ -26,6 +27,8 @@ pub data Verdict { is_guess: Bool, survivor: Survivor? = none }
 
 // `start` and `end` are its place in the line, from the word "duplicate" to the issue.
 pub data Survivor { id: Id, start: Int, end: Int }
+
+pub fn Verdict.event(self) -> Event { :called_duplicate(@survivor?.id, @is_guess) }
 
 // That's "Duplicate", "Duplicate of PROJ-12" or "Labels: bug, duplicate". Such a line stands where
 // a state does, so closing.stet asks for it. `words` has its words in lower case.
