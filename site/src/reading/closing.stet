@@ -25,18 +25,20 @@ type Caveat =
 
 data Statement { says: Event, caveat: Caveat? }
 
+const call = Event.called_duplicate(none, is_guess: false)
 const guess = Event.called_duplicate(none, is_guess: true)
 
 // A line with a caveat gives no state. But to overlook a duplicate would finish it once it's
 // closed, so the line can still call the issue one.
 table effect(says: Event, caveat: Caveat?) -> Event? {
-  _                       | none                                     => says
-  _                       | some(:backticks)                         => guess
-  :called_duplicate(_, _) or :state(:duplicate(_)) | some(:question) => guess
-  :called_duplicate(_, _) | _                                        => says
-  :state(:duplicate(_))   | some(:other_matter(false))               => none
-  :state(:duplicate(_))   | _                                        => :called_duplicate(none, is_guess: false)
-  _                       | _                                        => none
+  _                       | none                       => says
+  _                       | some(:backticks)           => guess
+  :called_duplicate(_, _) | some(:question)            => guess
+  :called_duplicate(_, _) | _                          => says
+  :state(:duplicate(_))   | some(:question)            => guess
+  :state(:duplicate(_))   | some(:other_matter(false)) => none
+  :state(:duplicate(_))   | _                          => call
+  _                       | _                          => none
 }
 
 fn Statement.event(self) -> Event? { effect(@says, @caveat) }

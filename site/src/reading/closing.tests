@@ -30,3 +30,16 @@ test "a bare word only counts where it's allowed, and everyday talk never does" 
     expect event(line, true) is none
   }
 }
+
+test "a line with a caveat closes nothing, but can still call the issue a duplicate" {
+  for (line, is_heading, duplicate) in [
+    ("Closed as REASON?", false, guess),
+    ("Closed as REASON by mistake", false, call),
+    ("Closed by the crew as REASON", false, call),
+    ("## Closed as REASON", true, call),
+  ] {
+    expect event(line.replace("REASON", "fixed"), true, is_markdown_heading: is_heading) is none
+    expect event(line.replace("REASON", "a duplicate"), true, is_markdown_heading: is_heading)
+      == duplicate
+  }
+}
