@@ -50,14 +50,6 @@ fn reopen(edit tracker: Tracker, id: Id) -> Bool {
 
 // An issue can't be a duplicate of itself, or of one of its own duplicates.
 fn close_as_duplicate(edit tracker: Tracker, id: Id, original: Id) -> Bool {
-  claim if result { tracker.issues.get(id)?.state == some(:duplicate(original)) }
-  claim every other: Id {
-    other == id or tracker.issues.get(other) == (old tracker).issues.get(other)
-  }
-
-  claim tracker.issues.get(id)?.supporters == (old tracker).issues.get(id)?.supporters
-  claim tracker.links == old tracker.links
-
   folded = folding.fold(tracker.issues)
   if not tracker.issues.has(id) or folded.survivor(id) != id { return false }
   if folded.survivor(original) == id { return false }

@@ -1,4 +1,3 @@
-import ./drawn
 import ./samples { tracker_of }
 import ./tracker { State }
 
@@ -83,63 +82,4 @@ test "clearing a duplicate doesn't leave its survivor waiting on it" {
   var tracker = tracker_of([(1, :open, ""), (2, :duplicate("#1"), "")], [(1, 2)])
   expect apply(edit tracker, :clear_closed)
   expect Board(tracker).status("#1") == :ready
-}
-
-// There are few numbers and names, so that chains, circles and shared supporters are common.
-type Number = Int where 1 <= it <= 6
-type Name = ann | bo | cy | di
-
-type Step =
-  | finish(Number)
-  | reopen(Number)
-  | fold(Number, Number)
-  | link(Number, Number)
-  | unlink(Number, Number)
-  | remove(Number)
-
-fn tracker_after(support: [(Number, Name)], steps: [Step]) -> Tracker {
-  var tracker = Tracker {}
-  for number in 1..=6 { tracker.issues["#{number}"] = Issue { title: "" } }
-  for (number, name) in support { tracker.issues["#{number}"].supporters.push(name.name) }
-  for step in steps {
-    _ = apply(edit tracker, match step {
-      :finish(a) => :finish("#{a}")
-      :reopen(a) => :reopen("#{a}")
-      :fold(a, b) => :close_as_duplicate("#{a}", "#{b}")
-      :link(a, b) => :link("#{a}", "#{b}")
-      :unlink(a, b) => :unlink("#{a}", "#{b}")
-      :remove(a) => :remove("#{a}")
-    })
-  }
-
-  tracker
-}
-
-test "closing as a duplicate hands everything over, finishes nothing, and can be taken back" (
-  support: List<(Number, Name)>,
-  steps: List<Step>,
-  a: Number,
-  b: Number,
-) {
-  var tracker = tracker_after(support, steps)
-  (id, before) = ("#{a}", Board(tracker))
-  if tracker.issues.get(id)?.state is not some(:open) { return }
-  if not apply(edit tracker, :close_as_duplicate(id, "#{b}")) { return }
-
-  (after, heir) = (Board(tracker), before.survivor("#{b}"))
-  expect after.survivor(id) == heir
-  expect after.supporters.of(heir) == before.supporters.of(heir).union(before.supporters.of(id))
-  expect before.blockers.of(id).all(blocker => blocker == heir or after.blockers.has(heir, blocker))
-  expect before.waiters.of(id).all(waiter => waiter == heir or after.waiters.has(heir, waiter))
-  if not before.is_over(heir) {
-    for other, _ in tracker.issues { expect after.is_over(other) == before.is_over(other) }
-  }
-
-  expect apply(edit tracker, :reopen(id))
-  expect tracker == before.tracker
-}
-
-test "the ranking matches a plain model" (support: List<(Number, Name)>, steps: List<Step>) {
-  tracker = tracker_after(support, steps)
-  drawn.expect_agreement(tracker, tracker)
 }

@@ -141,6 +141,24 @@ type Step =
   | give_up(Number)
   | clear_closed
 
+fn take_step(edit tracker: Tracker, edit meant: Tracker, step: Step) {
+  match step {
+    :paste(draft) => {
+      changes.put(edit tracker, draft.number.id, draft.issue(), draft.links())
+      meant = model.after_paste(meant, draft.number.id, draft.issue(), draft.links())
+    }
+    :finish(a) => change_both(edit tracker, edit meant, :finish(a.id))
+    :reopen(a) => change_both(edit tracker, edit meant, :reopen(a.id))
+    :fold(a, b) => change_both(edit tracker, edit meant, :close_as_duplicate(a.id, b.id))
+    :link(a, b) => change_both(edit tracker, edit meant, :link(a.id, b.id))
+    :unlink(a, b) => change_both(edit tracker, edit meant, :unlink(a.id, b.id))
+    :remove(a) => change_both(edit tracker, edit meant, :remove(a.id))
+    :take_on(a) => change_both(edit tracker, edit meant, :take_on(a.id))
+    :give_up(a) => change_both(edit tracker, edit meant, :give_up(a.id))
+    :clear_closed => change_both(edit tracker, edit meant, :clear_closed)
+  }
+}
+
 test "pastes and changes by hand, in any order, do what the model says" (
   first: [Draft; 6],
   taken: [Number; 2],
@@ -150,24 +168,40 @@ test "pastes and changes by hand, in any order, do what the model says" (
   for step in first.map(draft => Step.paste(draft))
       + taken.map(number => Step.take_on(number))
       + steps {
-    match step {
-      :paste(draft) => {
-        changes.put(edit tracker, draft.number.id, draft.issue(), draft.links())
-        meant = model.after_paste(meant, draft.number.id, draft.issue(), draft.links())
-      }
-      :finish(a) => change_both(edit tracker, edit meant, :finish(a.id))
-      :reopen(a) => change_both(edit tracker, edit meant, :reopen(a.id))
-      :fold(a, b) => change_both(edit tracker, edit meant, :close_as_duplicate(a.id, b.id))
-      :link(a, b) => change_both(edit tracker, edit meant, :link(a.id, b.id))
-      :unlink(a, b) => change_both(edit tracker, edit meant, :unlink(a.id, b.id))
-      :remove(a) => change_both(edit tracker, edit meant, :remove(a.id))
-      :take_on(a) => change_both(edit tracker, edit meant, :take_on(a.id))
-      :give_up(a) => change_both(edit tracker, edit meant, :give_up(a.id))
-      :clear_closed => change_both(edit tracker, edit meant, :clear_closed)
-    }
-
+    take_step(edit tracker, edit meant, step)
     expect tracker == meant
     expect_agreement(tracker, meant)
+  }
+}
+
+test "closing as a duplicate hands everything over, finishes nothing, and can be taken back" (
+  first: [Draft; 6],
+  steps: List<Step>,
+) {
+  var tracker = Tracker {}, meant = Tracker {}
+  for step in first.map(draft => Step.paste(draft)) + steps {
+    take_step(edit tracker, edit meant, step)
+  }
+
+  before = Board(tracker)
+  for id, issue in before.tracker.issues {
+    if issue.state != :open { continue }
+    for original in Number.all {
+      if not changes.apply(edit tracker, :close_as_duplicate(id, original.id)) { continue }
+      expect_handover(before, Board(tracker), id, before.survivor(original.id))
+      expect changes.apply(edit tracker, :reopen(id))
+      expect tracker == before.tracker
+    }
+  }
+}
+
+fn expect_handover(before: Board, after: Board, id: Id, heir: Id) {
+  expect after.survivor(id) == heir
+  expect after.supporters.of(heir) == before.supporters.of(heir).union(before.supporters.of(id))
+  expect before.blockers.of(id).all(blocker => blocker == heir or after.blockers.has(heir, blocker))
+  expect before.waiters.of(id).all(waiter => waiter == heir or after.waiters.has(heir, waiter))
+  if not before.is_over(heir) {
+    for other, _ in after.tracker.issues { expect after.is_over(other) == before.is_over(other) }
   }
 }
 

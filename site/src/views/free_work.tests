@@ -109,7 +109,6 @@ test "a pull request in JSON is its author's, and holds up what it fixes until i
     (ninth("issues", "OPEN", fix), " | #1: 1, #9: 1 | "),
     (ninth("pull", "OPEN", "\"comments\": [\{{fix}}]"), " | #1: 1 | #9: 1"),
   ] {
-    tab.reload()  // Otherwise the toasts pile up over the dialog's button.
     paste_issues(tab, again)
     expect lists_on(tab) == lists
   }
