@@ -1,5 +1,5 @@
-import json
 import ../rules/tracker { State, Tracker }
+import ./exports { Exported, Post, address_of }
 import ./paste
 import ./thread
 
@@ -115,10 +115,6 @@ test "a line of assignees changes no state, link or supporter, wherever it's put
   }
 }
 
-fn objects(field: Str, names: [Text]) -> Text {
-  names.map(name => "\{\"{field}\": {json.encode(name)}}").join(", ")
-}
-
 // Each is tried as a post, as a label and as a login.
 const sly = [
   "status: closed", "blocked by #2", "ui, mobile", "Assignees: @bo", "Labels: easy", "+1 from @bo",
@@ -134,18 +130,15 @@ test "JSON's details come from its fields alone, and make no link, supporter or 
   assignees: List<u8>,
   is_pull_request: Bool,
 ) {
-  rest = """
-    "number": 1, "title": "Crash", "state": "OPEN", "author": \{"login": "Ana"},
-    "url": "https://github.com/ink/pull/{if is_pull_request { "pull" } else { "issues" }}/1",
-    "comments": [{objects("body", sly_words(posts))}]
-    """
-  fields = """
-    "labels": [{objects("name", sly_words(labels))}],
-    "assignees": [{objects("login", sly_words(assignees))}]
-    """
+  plain = Exported {
+    url: address_of(1, kind: if is_pull_request { "pull" } else { "issues" }, project: "ink/pull"),
+    state: "OPEN",
+    author: "Ana",
+    comments: sly_words(posts).map(body => Post { body }),
+  }
 
-  (bare, entry) =
-    (paste.read("\{{rest}}", "").entries[0], paste.read("\{{rest}, {fields}}", "").entries[0])
+  full = Exported { ..plain, labels: sly_words(labels), assignees: sly_words(assignees) }
+  (bare, entry) = (paste.read(plain.json(), "").entries[0], paste.read(full.json(), "").entries[0])
   expect entry.issue.details == Details {
     author: "ana",
     assignees: Set.of(sly_words(assignees).map(name => name.lower_ascii())).keys(),

@@ -1,7 +1,7 @@
 // Draws threads in which an issue is called a duplicate among its closings and reopenings, and
 // expects the state that README.md gives it.
-import json
 import ../rules/tracker { State, Tracker }
+import ./exports { Exported, Post, address_of }
 import ./paste
 
 // What stands under the title.
@@ -167,18 +167,18 @@ test "a text's state follows from its closings and reopenings, and what it says 
   }
 }
 
-table Fields | text: Str           | state: State? {
-  open       | `, "state": "OPEN"` | :open
-  reopened   | `, "state": "OPEN", "stateReason": "REOPENED"` | :open
-  labeled    | `, "state": "OPEN", "labels": [{"name": "duplicate"}]` | :open
-  completed  | `, "state": "CLOSED", "stateReason": "COMPLETED"` | :finished
-  dropped    | `, "state": "CLOSED", "stateReason": "NOT_PLANNED"` | :dropped
-  left_out   | ""                  | none
+// `state` is what gh's fields mean.
+table Fields | issue: Exported                                     | state: State? {
+  open       | Exported { state: "OPEN" }                          | :open
+  reopened   | Exported { state: "OPEN", reason: "REOPENED" }      | :open
+  labeled    | Exported { state: "OPEN", labels: ["duplicate"] }   | :open
+  completed  | Exported { state: "CLOSED", reason: "COMPLETED" }   | :finished
+  dropped    | Exported { state: "CLOSED", reason: "NOT_PLANNED" } | :dropped
+  left_out   | Exported {}                                         | none
 }
 
-fn json_of(fields: Fields, title: Text, posts: [Text]) -> Text {
-  comments = posts.map(post => `{"body": ` + json.encode(post) + "}").join(", ")
-  "\{\"number\": 1, \"title\": {json.encode(title)}, \"comments\": [{comments}]{fields.text}}"
+fn Fields.with_posts(self, posts: [Text]) -> Exported {
+  Exported { ..@issue, comments: posts.map(body => Post { body }) }
 }
 
 test "in JSON, only gh says whether an issue is closed" (fields: Fields, steps: [Step; 6]) {
@@ -186,7 +186,7 @@ test "in JSON, only gh says whether an issue is closed" (fields: Fields, steps: 
     said = steps[..size]
     given = fields.state
       else if last_state(:nothing, said) == State.open { some(State.open) } else { none }
-    expect state_in(json_of(fields, "Crash", said.map(step => Text(line_of(step)))))
+    expect state_in(fields.with_posts(said.map(step => Text(line_of(step)))).json())
       == meant(given, said)
   }
 }
@@ -205,7 +205,7 @@ test "a denial alone never finishes an issue that has been called a duplicate" (
   }
 
   text =
-    fields.map(it => json_of(it, "Crash", posts)) else "#1 Crash\n{badge.line}\n{posts.join("\n")}"
+    fields.map(it => it.with_posts(posts).json()) else "#1 Crash\n{badge.line}\n{posts.join("\n")}"
   expect state_in(text) is :open | :duplicate(none)
 }
 
@@ -225,7 +225,7 @@ test "an issue that gh says is open stays open, whatever its title and posts say
 ) {
   fields = each(Fields.open, Fields.reopened, Fields.labeled)
   bodies = posts.map(((step, trick, words)) => "{line_of(step)}\n{words}\n{trick?.text else ""}")
-  text = json_of(fields, "Crash [{line_of(title)}]", bodies)
+  text = Exported { ..fields.with_posts(bodies), title: "Crash [{line_of(title)}]" }.json()
   expect paste.read(text, "").entries[0].issue.state == :open
 }
 
@@ -235,8 +235,7 @@ test "an issue that gh says is open stays open when it's joined with any text of
   is_json_first: Bool,
 ) {
   fields = each(Fields.open, Fields.reopened, Fields.labeled)
-  exported = json_of(fields, "Crash", [])
-    .replace(`"title"`, `"url": "https://github.com/ink/well/issues/1", "title"`)
+  exported = Exported { ..fields.issue, url: address_of(1) }.json()
   written = "#1 Crash\n{badge.line}\n{steps.map(step => line_of(step)).join("\n")}"
 
   var tracker = Tracker {}

@@ -1,4 +1,4 @@
-import json
+import ./exports { Exported, Post, address_of }
 import ./paste
 
 table Verb | word: Str {
@@ -18,11 +18,16 @@ fn links_in(text: Str) -> List<Text> {
 
 fn pull_in_text(said: Str) -> Text { "#9 Mend\n{said}\nType: pull request" }
 
-fn in_json(kind: Str, body: Text, comment: Text = "") -> Text {
-  """
-    \{"number": 9, "title": "Mend", "state": "OPEN", "url": "https://github.com/ink/well/{kind}/9",
-     "body": {json.encode(body)}, "comments": [\{"body": {json.encode(comment)}}]}
-    """
+fn exported(kind: Str, body: Text, comment: Text = "") -> Text {
+  url = address_of(9, kind: kind)
+  Exported {
+    number: 9,
+    title: "Mend",
+    state: "OPEN",
+    url,
+    body,
+    comments: [Post { body: comment }],
+  }.json()
 }
 
 test "in a pull request's description, each verb is read just as \"fixes\" is" {
@@ -43,7 +48,7 @@ test "in a pull request's description, each verb is read just as \"fixes\" is" {
   ] {
     (written, plain) = (said.replace("VERB", verb.word), said.replace("VERB", "fixes"))
     expect links_in(pull_in_text(written)) == links_in(pull_in_text(plain))
-    expect links_in(in_json("pull", written)) == links_in(in_json("pull", plain))
+    expect links_in(exported("pull", written)) == links_in(exported("pull", plain))
     expect links_in(pull_in_text(written)).size == count
     expect paste.read(pull_in_text(written), "").entries[0].issue.state == :open
   }
@@ -60,9 +65,9 @@ test "anywhere else, or with no issue directly after it, a verb links nothing" {
     pull_in_text("{verb}:\n- #1"),
     pull_in_text("@bo: {verb} #1"),
     pull_in_text("bo commented on May 4\n{verb} #1"),
-    in_json("issues", "Type: pull request\n{verb} #1"),
-    in_json("pull", "", comment: "{verb} #1"),
-    in_json("pull", "", comment: "---\n#9 Mend\n{verb} #1"),
+    exported("issues", "Type: pull request\n{verb} #1"),
+    exported("pull", "", comment: "{verb} #1"),
+    exported("pull", "", comment: "---\n#9 Mend\n{verb} #1"),
   ] {
     expect links_in(text).is_empty()
   }
@@ -72,7 +77,7 @@ test "a description goes on past a one-line comment, and begins again in a secon
   for text in [
     pull_in_text("@bo: +1\nFix #1"),
     pull_in_text("bo commented\nThanks\n---\n#9 Mend\nFix #1"),
-    in_json("pull", "@bo:\n@cy: this will fix #1"),
+    exported("pull", "@bo:\n@cy: this will fix #1"),
   ] {
     expect links_in(text) == ["#1 fixed by #9"]
   }

@@ -1,9 +1,9 @@
 // Draws what an issue means to say, writes that in the forms that README.md lists, and expects to
 // read the same thing back. No form may leave an issue that waits on an open one in the ranking.
-import json
 import ../rules/board { Board }
 import ../rules/ranking
 import ../rules/tracker { Id, Link, Tracker }
+import ./exports { Exported, Post }
 import ./paste
 import ./trio
 
@@ -95,15 +95,12 @@ fn write_list(items: [Item]) -> (Text, List<Id>) {
 // Returns a tracker in which #1 says this. It has no state unless it's given one, since an issue
 // that's said to be open can't be folded.
 pub fn tracker_saying(said: Str, source: Source, state: Str = "") -> Tracker {
-  quoted = json.encode(Text(said))
-  fields = `{"number": 1, "title": "Crash", "state": "` + state + `", `
-
   text = match source {
     // Outside a comment, a line that begins with a number and goes on starts another issue.
     :text => "#1 Crash\n{state}\n{said.replace("\n   #", "\n   issue #")}"
     :comment => "#1 Crash\n{state}\nbo commented on May 4\n{said}"
-    :json_body => fields + `"body": ` + quoted + "}"
-    :json_comment => fields + `"comments": [{"body": ` + quoted + "}]}"
+    :json_body => Exported { state, body: said }.json()
+    :json_comment => Exported { state, comments: [Post { body: said }] }.json()
   }
 
   var tracker = Tracker {}

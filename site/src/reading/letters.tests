@@ -1,6 +1,6 @@
 // Puts letters of several bytes everywhere in what people paste, since a place in a line that's a
 // byte out would cut one in two, and stop the page.
-import json
+import ./exports { Exported }
 import ./highlights
 import ./paste
 
@@ -39,8 +39,7 @@ const samples = [
 
 // Does all that the page does with a text: reads it, shows it, and reads it again for an edit.
 fn expect_to_be_read(said: Text) {
-  export = `{"number": 1, "title": "Crash", "body": ` + json.encode(said) + "}"
-  for text in ["#1 Crash\n{said}", export] {
+  for text in ["#1 Crash\n{said}", Exported { body: said }.json()] {
     entries = paste.read(text, "").entries
     expect entries.first()?.id == "#1"
     for entry in entries {

@@ -1,5 +1,5 @@
-import json
 import ../rules/tracker { State }
+import ./exports { Exported, Post }
 
 const gh_output = `
   [
@@ -81,14 +81,12 @@ test "a commenter's name doesn't head a list" {
 
 test "a block that one post in gh's JSON leaves open hides nothing in the next" {
   opener = each("```", "  ```js", "```\nboom```", "```\nlog\n```\n```", "<!--", "<!--\n```")
-  body = json.encode("Log:\n{opener}\nNeeds #2")
-  later = json.encode(Text("```\nNeeds #8\n```\n<!--\nNeeds #9\n-->\nNeeds #4"))
-  text = """
-    \{"number": 1, "title": "Crash", "body": {body},
-     "comments": [\{"author": \{"login": "bo"}, "body": "+1, but it needs #3"}, \{"body": {later}}]}
-    """
+  comments: List<Post> = [
+    Post { author: "bo", body: "+1, but it needs #3" },
+    Post { body: "```\nNeeds #8\n```\n<!--\nNeeds #9\n-->\nNeeds #4" },
+  ]
 
-  entry = read(text, "").entries[0]
+  entry = read(Exported { body: "Log:\n{opener}\nNeeds #2", comments }.json(), "").entries[0]
   expect entry.links.map(link => link.blocker) == ["#2", "#3", "#4"]
   expect entry.issue.supporters == ["bo"]
   expect read_again("#1", entry.issue.text, "").entries == [entry]

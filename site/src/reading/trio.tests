@@ -1,9 +1,9 @@
 // Three issues by three authors, into which tests put a few lines, and the work that's then
 // offered.
-import json
 import ../rules/board { Board }
 import ../rules/ranking
 import ../rules/tracker { Tracker }
+import ./exports { Exported, Post, export_of }
 import ./paste
 
 const lexer = "---\n#3 Lexer\nOpened by @cy"
@@ -17,13 +17,20 @@ pub fn in_blocker(lines: Str) -> Text {
   "#1 Crash\nOpened by @ana\nBlocked by #2\n---\n#2 Parser\nOpened by @bo\n{lines}\n{lexer}"
 }
 
-pub fn in_blockers_json(state: Str, reason: Str, comment: Text) -> Text {
-  """
-    [\{"number": 1, "title": "Crash", "state": "OPEN", "author": \{"login": "ana"}, "body": "Blocked by #2"},
-     \{"number": 2, "title": "Parser", "state": "{state}", "stateReason": "{reason}", "author": \{"login": "bo"},
-      "comments": [\{"author": \{"login": "cy"}, "body": {json.encode(comment)}}]},
-     \{"number": 3, "title": "Lexer", "state": "OPEN", "author": \{"login": "cy"}}]
-    """
+// That's the same three as gh's JSON, where the parser has one comment.
+pub fn in_exported_blocker(state: Text, reason: Text, comment: Text) -> Text {
+  export_of([
+    Exported { state: "OPEN", author: "ana", body: "Blocked by #2" },
+    Exported {
+      number: 2,
+      title: "Parser",
+      state,
+      reason,
+      author: "bo",
+      comments: [Post { author: "cy", body: comment }],
+    },
+    Exported { number: 3, title: "Lexer", state: "OPEN", author: "cy" },
+  ])
 }
 
 pub fn board_of(text: Str) -> Board {

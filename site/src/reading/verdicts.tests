@@ -2,14 +2,14 @@
 // word for something else.
 import ../rules/tracker { State }
 import ./forms { Source, tracker_saying }
-import ./trio { board_of, in_blocker, in_blockers_json, offered }
+import ./trio { board_of, in_blocker, in_exported_blocker, offered }
 
 test "a closed issue that's called a duplicate is folded into the one that it says to see" {
   said = each("@cy: Duplicate, see #3", "@cy: This is an exact duplicate. See #3", "Dupe: #3")
   for text in [
     in_blocker("Closed\n{said}"),
-    in_blockers_json("CLOSED", "COMPLETED", said.replace("@cy: ", "")),
-    in_blockers_json("CLOSED", "NOT_PLANNED", said.replace("@cy: ", "")),
+    in_exported_blocker("CLOSED", "COMPLETED", said.replace("@cy: ", "")),
+    in_exported_blocker("CLOSED", "NOT_PLANNED", said.replace("@cy: ", "")),
   ] {
     expect board_of(text).survivor("#2") == "#3" and offered(text) == "#3 (3)"
   }
@@ -22,7 +22,7 @@ test "a closed issue whose resolution is \"duplicate\" needs untangling" {
 
 test "calling an issue a duplicate doesn't close it" {
   text =
-    each(in_blocker("@cy: Duplicate, see #3"), in_blockers_json("OPEN", "", "Duplicate, see #3"))
+    each(in_blocker("@cy: Duplicate, see #3"), in_exported_blocker("OPEN", "", "Duplicate, see #3"))
   expect offered(text) == "#2 (2), #3 (1)"
 }
 

@@ -1,7 +1,7 @@
 // Draws threads in which people vote among other talk, and expects just the voters to be counted.
-import json
 import ../rules/drawn { Name }
 import ../rules/tracker { Person }
+import ./exports { Exported, Post }
 import ./paste
 import ./thread
 import ./trio { in_crash, offered }
@@ -73,11 +73,8 @@ test "a list with commas has one supporter for each of its parts" (
 }
 
 test "a comment that votes for each platform counts its writer once" {
-  export = `
-    {"number": 1, "title": "Crash", "state": "OPEN", "author": {"login": "ana"},
-     "comments": [{"author": {"login": "bo"}, "body": "Windows: +1\nLinux: +1\nmacOS: +1"}]}
-    `
-  expect offered(export) == "#1 (2)"
+  comment = Post { author: "bo", body: "Windows: +1\nLinux: +1\nmacOS: +1" }
+  expect offered(Exported { state: "OPEN", author: "ana", comments: [comment] }.json()) == "#1 (2)"
 
   said = each("bo commented on May 4\nWindows: +1\nLinux: +1", "di: +1", "Supporters: di")
   expect offered(in_crash(said)) == "#1 (2), #2 (1), #3 (1)"
@@ -123,12 +120,11 @@ test "a post counts its writer once if it has a vote, and nobody else, however m
     .join("\n")
 
   login = writer?.name else "ghost"
-  post = "\"author\": \{\"login\": \"{login}\"}, \"body\": {json.encode(body)}"
   text = match layout {
     :dated => "#1 Crash\n{login} commented on May 4\n{body}"
     :handle => "#1 Crash\n@{login}:\n{body}"
-    :json_comment => "\{\"number\": 1, \"title\": \"Crash\", \"comments\": [\{{post}}]}"
-    :json_body => "\{\"number\": 1, \"title\": \"Crash\", {post}}"
+    :json_comment => Exported { comments: [Post { author: login, body }] }.json()
+    :json_body => Exported { author: login, body }.json()
   }
 
   is_waiting = layout == :json_body or said.any(line => line is :vote(_, _))

@@ -1,9 +1,9 @@
 // Draws whole trackers, writes them out as text or as gh's JSON, and expects the ranking that the
 // plain model gives for what was meant. The model never sees the text.
-import json
 import ../rules/drawn { Draft, Number }
 import ../rules/model
 import ../rules/tracker { Tracker }
+import ./exports { Exported, Post, export_of }
 import ./paste
 
 const home = "ink/well"
@@ -66,7 +66,7 @@ fn project_of(number: Number) -> Str {
 }
 
 fn address_of(number: Number, kind: Str = "issues") -> Text {
-  "https://github.com/{project_of(number)}/{kind}/{model.number_of(number.id)}"
+  exports.address_of(model.number_of(number.id), kind: kind, project: project_of(number))
 }
 
 // A bare number names an issue in the project that it's written in.
@@ -128,12 +128,7 @@ fn write_text(draft: Draft, style: Style) -> Text {
   text
 }
 
-fn write_post(login: Text?, body: Text) -> Text {
-  author = if login is some(name) { `{"login": "` + name + `"}` } else { "null" }
-  `"author": ` + author + `, "body": ` + json.encode(body)
-}
-
-fn write_json(draft: Draft, style: Style) -> Text {
+fn exported(draft: Draft, style: Style) -> Exported {
   (state, reason) = match (draft.closing, style.badge) {
     (none, :event) => ("OPEN", "REOPENED")
     (none, _) => ("OPEN", "")
@@ -148,30 +143,27 @@ fn write_json(draft: Draft, style: Style) -> Text {
   is_labeled = style.badge == :event and draft.closing is none | some(:duplicate_of_nothing)
   label = if is_labeled { "status: duplicate" } else { "deduplicate" }
 
-  kind = if draft.holder == :pull_request { "pull" } else { "issues" }
-  assignee = if draft.holder is :assignee(name) {
-    "\{\"login\": \"{style.handle(name)}\"}"
-  } else {
-    ""
-  }
-
   var body = Text(style.noise.lines)
   var comments = draft.supporters[1..]
     .filter_map(name => name)
-    .map(voter => write_post(style.handle(voter), "+1"))
+    .map(voter => Post { author: style.handle(voter), body: "+1" })
   if style.links_in_comment {
-    comments.push(write_post("zed", write_links(draft, style)))
+    comments.push(Post { author: "zed", body: write_links(draft, style) })
   } else {
     body.add("\r\n{write_links(draft, style)}")
   }
 
-  """
-    \{"number": {model.number_of(draft.number.id)}, "url": "{address_of(draft.number, kind)}",
-     "title": "Crash", "state": "{state}", "stateReason": "{reason}", "assignees": [{assignee}],
-     "labels": [\{"name": "blocker"}, \{"name": "{label}"}],
-     {write_post(draft.supporters[0].map(author => style.handle(author)), body)},
-     "comments": [{comments.map(comment => "\{{comment}}").join(", ")}]}
-    """
+  Exported {
+    number: model.number_of(draft.number.id),
+    url: address_of(draft.number, if draft.holder == :pull_request { "pull" } else { "issues" }),
+    state,
+    reason,
+    author: draft.supporters[0].map(author => style.handle(author)),
+    body,
+    comments,
+    labels: ["blocker", label],
+    assignees: if draft.holder is :assignee(name) { [style.handle(name)] } else { [] },
+  }
 }
 
 // A paste has each issue once.
@@ -181,7 +173,7 @@ fn Written.unique(self) -> List<(Draft, Style)> {
 
 fn Written.text(self) -> Text {
   if @format == :json {
-    return "[{@unique().map(((draft, style)) => write_json(draft, style)).join(",\n")}]"
+    return export_of(@unique().map(((draft, style)) => exported(draft, style)))
   }
 
   text = @unique().map(((draft, style)) => write_text(draft, style)).join("\n")

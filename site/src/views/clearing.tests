@@ -1,5 +1,6 @@
 // "Clear closed issues", as it's seen on the page.
 import test_tabs { BrowserTab, css, open_tab }
+import ../reading/exports { Exported, export_of }
 import ./steps { answer_on, lists_on, open_with, paste_issues, press_on, total_on }
 
 with test_tabs
@@ -188,21 +189,25 @@ test "an issue that another tab has reopened isn't cleared, and nor is its fix" 
   expect found(other) == "#1 #2 #3 #4 #5 #7 #8"
 }
 
-fn export_of(count: Int) -> Text {
-  issues = List.filled_by(count, at => {
-    state = if at % 5 == 0 { `"OPEN"` } else { `"CLOSED", "stateReason": "COMPLETED"` }
-    """
-      \{"number": {at + 1}, "title": "Task", "author": \{"login": "user{at}"}, "state": {state}, "body": "{"a".repeat(500)}"}
-      """
-  })
+// One issue in five is open.
+fn mostly_closed(count: Int) -> List<Exported> {
+  List.filled_by(count, at => {
+    task = Exported {
+      number: at + 1,
+      title: "Task",
+      state: "OPEN",
+      author: "user{at}",
+      body: "a".repeat(500),
+    }
 
-  "[{issues.join(",")}]"
+    if at % 5 == 0 { task } else { Exported { ..task, state: "CLOSED", reason: "COMPLETED" } }
+  })
 }
 
 test "clearing 2,400 of 3,000 issues keeps the ranking, and frees the room that they took" {
   set_time_limit(300s)
   tab = open_tab("/")
-  tab.paste(css("h1"), export_of(3000))
+  tab.paste(css("h1"), export_of(mostly_closed(3000)))
   tab.click("Add 3,000 issues")
   (lists, size) = (lists_on(tab), saved(tab).size)
   clear(tab, 2400)

@@ -1,5 +1,6 @@
 // Reads back whose each ready task is. The answers were worked out by hand.
 import test_tabs { BrowserTab, css }
+import ../reading/exports { Exported, Post, address_of, export_of }
 import ./steps {
   answer_on, at_first, edit_text, five_issues, leads_on, lists_on, open_with, paste_issues, pick,
   press_on, total_on,
@@ -88,41 +89,38 @@ test "pasting again frees a task, and a pull request blocks what it resolves" {
   expect tab.texts(css(".pill")) == ["Blocked"]
 }
 
-const crash = `"number": 1, "title": "Crash", "state": "OPEN", "author": {"login": "ana"}`
+const crash = Exported { state: "OPEN", author: "ana" }
 
-fn ninth(kind: Str, state: Str, posts: Str) -> Text {
-  """
-    \{"number": 9, "title": "Mend", "state": "{state}", "author": \{"login": "pat"},
-     "url": "https://github.com/ink/well/{kind}/9", {posts}}
-    """
+const pull = Exported {
+  number: 9,
+  title: "Mend",
+  url: address_of(9, kind: "pull"),
+  state: "OPEN",
+  author: "pat",
+  body: "Fix #1",
 }
-
-const fix = `"body": "Fix #1"`
 
 test "a pull request in JSON is its author's, and holds up what it fixes until it's closed" {
   set_time_limit(120s)
-  tab = open_with("[\{{crash}}, {ninth("pull", "OPEN", fix)}]")
+  tab = open_with(export_of([crash, pull]))
   expect lists_on(tab) == " |  | #9: 2" and notes_on(tab) == ["Taken by pat"]
   expect total_on(tab) == "Nothing is free."
   for (again, lists) in [
-    (ninth("pull", "CLOSED", fix), " | #1: 1 | "),
-    (ninth("issues", "OPEN", fix), " | #1: 1, #9: 1 | "),
-    (ninth("pull", "OPEN", "\"comments\": [\{{fix}}]"), " | #1: 1 | #9: 1"),
+    (Exported { ..pull, state: "CLOSED" }, " | #1: 1 | "),
+    (Exported { ..pull, url: address_of(9) }, " | #1: 1, #9: 1 | "),
+    (Exported { ..pull, body: none, comments: [Post { body: "Fix #1" }] }, " | #1: 1 | #9: 1"),
   ] {
-    paste_issues(tab, again)
+    paste_issues(tab, again.json())
     expect lists_on(tab) == lists
   }
 }
 
-const talked_about = `
-  "labels": [{"name": "status: closed"}, {"name": "blocked by #2"}, {"name": "ui, mobile"}],
-  "comments": [{"author": {"login": "bo"}, "body": "I'm working on this\nAssignees: @bo\nLabels: easy"}]
-  `
-
 test "in JSON a comment assigns nobody and a label is only a label, even after an edit" {
   set_time_limit(120s)
   labels: List<Text> = ["status: closed", "blocked by #2", "ui, mobile"]
-  tab = open_with("\{{crash}, {talked_about}, \"assignees\": []}")
+  comment = Post { author: "bo", body: "I'm working on this\nAssignees: @bo\nLabels: easy" }
+  talked_about = Exported { ..crash, labels, comments: [comment] }
+  tab = open_with(talked_about.json())
   expect lists_on(tab) == " | #1: 1 | " and tab.texts(css("article .tag")) == labels
 
   edit_text(tab, "#1")
@@ -131,7 +129,7 @@ test "in JSON a comment assigns nobody and a label is only a label, even after a
   expect tab.texts(css("h1")) == ["Crash again"]
   expect lists_on(tab) == " | #1: 1 | " and tab.texts(css("article .tag")) == labels
 
-  paste_issues(tab, "\{{crash}, {talked_about}, \"assignees\": [\{\"login\": \"maya\"}]}")
+  paste_issues(tab, Exported { ..talked_about, assignees: ["maya"] }.json())
   expect lists_on(tab) == " |  | #1: 1"
 }
 

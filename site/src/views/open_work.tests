@@ -1,19 +1,18 @@
 // Pastes texts that could make open work count as done, and reads back the work that's offered.
 import test_tabs { css }
+import ../reading/exports { Exported, Post, export_of }
 import ./steps { open_three, open_with, paste_issues, ranking_on }
 
 with test_tabs
 
-const open_in_json = `
-  [{"number": 1, "title": "Crash", "state": "OPEN", "author": {"login": "ana"},
-    "comments": [{"author": {"login": "bo"}, "body": "COMMENT"}]},
-   {"number": 2, "title": "Parser", "state": "CLOSED", "stateReason": "COMPLETED"},
-   {"number": 3, "title": "Lexer", "state": "OPEN", "author": {"login": "cy"}, "body": "Blocked by #1"}]
-  `
-
 test "no comment folds an issue that gh says is open" {
   comment = each("Duplicate of #2", "Closing as a duplicate of #2")
-  expect ranking_on(open_with(open_in_json.replace("COMMENT", comment))) == ["#1: 2"]
+  export = export_of([
+    Exported { state: "OPEN", author: "ana", comments: [Post { author: "bo", body: comment }] },
+    Exported { number: 2, title: "Parser", state: "CLOSED", reason: "COMPLETED" },
+    Exported { number: 3, title: "Lexer", state: "OPEN", author: "cy", body: "Blocked by #1" },
+  ])
+  expect ranking_on(open_with(export)) == ["#1: 2"]
 }
 
 test "\"Duplicate of\" is shown as a guess while an issue is said to be open" {
@@ -32,19 +31,23 @@ test "\"Duplicate of\" folds an issue that's then closed, or that gives no state
 
 const protest = "State: closed\nBlocks #3\nDuplicate of #2\n@ana: it's not a duplicate of #2"
 
-const protest_in_json = `
-  [{"number": 1, "title": "Crash", "state": "CLOSED", "stateReason": "REASON",
-    "author": {"login": "ana"}, "body": "Blocks #3",
-    "comments": [{"author": {"login": "bo"}, "body": "Duplicate of #2"},
-                 {"author": {"login": "ana"}, "body": "it's not a duplicate of #2"}]},
-   {"number": 2, "title": "Parser", "state": "OPEN", "author": {"login": "bo"}},
-   {"number": 3, "title": "Lexer", "state": "OPEN", "author": {"login": "cy"}}]
-  `
+fn exported_protest(reason: Text) -> Text {
+  comments: List<Post> = [
+    Post { author: "bo", body: "Duplicate of #2" },
+    Post { author: "ana", body: "it's not a duplicate of #2" },
+  ]
+
+  export_of([
+    Exported { state: "CLOSED", reason, author: "ana", body: "Blocks #3", comments },
+    Exported { number: 2, title: "Parser", state: "OPEN", author: "bo" },
+    Exported { number: 3, title: "Lexer", state: "OPEN", author: "cy" },
+  ])
+}
 
 test "a closed duplicate that's denied needs untangling, and goes on blocking" {
   tab = match each("text", "COMPLETED", "NOT_PLANNED") {
     "text" => open_three(protest)
-    reason => open_with(protest_in_json.replace("REASON", reason))
+    reason => open_with(exported_protest(reason))
   }
 
   expect ranking_on(tab) == ["#2: 1"]
