@@ -1,7 +1,7 @@
 // Draws phrases in and among backticks, and expects only a duplicate phrase that's inside them to
 // become a guess.
 import ../rules/tracker { State }
-import ./forms { Source, Wording, link_to, tracker_saying }
+import ./samples { Source, Wording, link_to, state_saying, tracker_saying }
 
 table Duplicate | words: Str {
   plain         | "Duplicate of"
@@ -41,16 +41,11 @@ test "a duplicate phrase is a guess just where it's inside backticks" (
   // That's only a phrase at the start of a line, or after a colon or a dash.
   if duplicate == :label and frame is not :alone | :item | :tripled | :words | :number { return }
 
-  expect tracker_saying(said, source).issues["#1"].state
-    == if frame.is_inside { State.open } else { :duplicate("#3") }
-  expect tracker_saying(said, source, state: "CLOSED").issues["#1"].state == :duplicate("#3")
+  expect state_saying(said, source) == if frame.is_inside { State.open } else { :duplicate("#3") }
+  expect state_saying(said, source, state: "CLOSED") == :duplicate("#3")
   if frame.is_inside {
-    expect tracker_saying(said, source, state: "OPEN").issues["#1"].state == :open
-    expect tracker_saying(
-      "{said}\nNot a duplicate of #3",
-      source,
-      state: "CLOSED",
-    ).issues["#1"].state == :finished
+    expect state_saying(said, source, state: "OPEN") == :open
+    expect state_saying("{said}\nNot a duplicate of #3", source, state: "CLOSED") == :finished
   }
 }
 

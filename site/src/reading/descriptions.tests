@@ -1,7 +1,7 @@
 // Draws blockers that are described with a phrase's own words, and expects the links that were
 // meant.
 import ../rules/tracker { State }
-import ./forms { Source, link_to, tracker_saying }
+import ./samples { Source, link_to, tracker_saying }
 import ./trio { board_of, in_crash, offered }
 
 test "an issue waits on its blocker, whatever words describe that" {
@@ -59,7 +59,7 @@ table Description | words: Str {
 }
 
 // "THING" is what's linked, and is followed by its number.
-table Frame | lines: Str                                  | wording: forms.Wording {
+table Frame | lines: Str                                  | wording: samples.Wording {
   blocked   | "Blocked by THING"                          | :blocked_by
   colon     | "@bo: It probably depends on: THING, sadly" | :blocked_by
   second    | "Waiting on #2 and the rest of THING"       | :blocked_by
@@ -125,7 +125,7 @@ table Joint | before: Str          | after: Str {
 
 test "a phrase that begins a clause keeps its issue, whatever the clause before it waits on" (
   joint: Joint,
-  wording: forms.Wording,
+  wording: samples.Wording,
   source: Source,
 ) {
   lead = each(
@@ -185,14 +185,14 @@ test "\"fixes:\" and \"blocks:\" link their issues just where they're verbs" (
   heading: Heading,
   source: Source,
 ) {
-  wording = each(forms.Wording.fixes, forms.Wording.blocks)
+  wording = each(samples.Wording.fixes, samples.Wording.blocks)
   said = "{heading.before}{wording.words}:{each(" #2", "\n- #2", "\n#2")}"
   expect tracker_saying(said, source).links
     == if heading.is_verb { [link_to("#2", wording)] } else { [] }
 }
 
 test "denying that some issues are the only ones links them" (
-  wording: forms.Wording,
+  wording: samples.Wording,
   source: Source,
 ) {
   (named, count) = each(

@@ -1,6 +1,7 @@
 import ../rules/tracker { State, Tracker }
 import ./exports { Exported, Post, address_of }
 import ./paste
+import ./samples { tracker_of }
 import ./thread
 
 fn details_in(said: Str) -> Details { paste.read("#1 Crash\n{said}", "").entries[0].issue.details }
@@ -98,8 +99,7 @@ table Assigning | line: Str {
 
 // Returns all that decides what's ready, and who waits.
 fn without_details(text: Str) -> Tracker {
-  var tracker = Tracker {}
-  paste.read(text, "").add_to(edit tracker)
+  var tracker = tracker_of(text)
   for _, edit issue in tracker.issues { (issue.text, issue.details) = ("", Details {}) }
   tracker
 }

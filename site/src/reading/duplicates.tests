@@ -3,6 +3,7 @@
 import ../rules/tracker { State, Tracker }
 import ./exports { Exported, Post, address_of }
 import ./paste
+import ./samples { entry_of }
 
 // What stands under the title.
 table Badge | line: Str     | state: State? {
@@ -150,12 +151,6 @@ fn meant(given: State?, steps: [Step]) -> State {
   if is_stray { :duplicate(none) } else { closure }
 }
 
-fn state_in(text: Str) -> State {
-  entry = paste.read(text, "").entries[0]
-  expect paste.read_again("#1", entry.issue.text, "").entries == [entry]
-  entry.issue.state
-}
-
 test "a text's state follows from its closings and reopenings, and what it says of duplicates" (
   badge: Badge,
   steps: [Step; 6],
@@ -163,7 +158,7 @@ test "a text's state follows from its closings and reopenings, and what it says 
   var text = "#1 Crash\n{badge.line}"
   for at, step in steps {
     text.add("\n{line_of(step)}")
-    expect state_in(text) == meant(last_state(badge, steps[..=at]), steps[..=at])
+    expect entry_of(text).issue.state == meant(last_state(badge, steps[..=at]), steps[..=at])
   }
 }
 
@@ -186,7 +181,7 @@ test "in JSON, only gh says whether an issue is closed" (fields: Fields, steps: 
     said = steps[..size]
     given = fields.state
       else if last_state(:nothing, said) == State.open { some(State.open) } else { none }
-    expect state_in(fields.with_posts(said.map(step => Text(line_of(step)))).json())
+    expect entry_of(fields.with_posts(said.map(step => Text(line_of(step)))).json()).issue.state
       == meant(given, said)
   }
 }
@@ -206,7 +201,7 @@ test "a denial alone never finishes an issue that has been called a duplicate" (
 
   text =
     fields.map(it => it.with_posts(posts).json()) else "#1 Crash\n{badge.line}\n{posts.join("\n")}"
-  expect state_in(text) is :open | :duplicate(none)
+  expect entry_of(text).issue.state is :open | :duplicate(none)
 }
 
 // These could hide the line that gh's state is saved in, or seem to come after it.

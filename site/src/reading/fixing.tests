@@ -1,5 +1,5 @@
 import ./exports { Exported, Post, address_of }
-import ./paste
+import ./samples { entry_of, in_words }
 
 table Verb | word: Str {
   fix      | "fix"
@@ -8,12 +8,6 @@ table Verb | word: Str {
   closed   | "closed"
   resolve  | "RESOLVE"
   resolved | "Resolved"
-}
-
-fn links_in(text: Str) -> List<Text> {
-  paste.read(text, "").entries[0].links.map(link => {
-    "{link.waiter} {if link.is_fix { "fixed by" } else { "waits on" }} {link.blocker}"
-  })
 }
 
 fn pull_in_text(said: Str) -> Text { "#9 Mend\n{said}\nType: pull request" }
@@ -47,10 +41,10 @@ test "in a pull request's description, each verb is read just as \"fixes\" is" {
     ("<!-- VERB #1 -->", 0),
   ] {
     (written, plain) = (said.replace("VERB", verb.word), said.replace("VERB", "fixes"))
-    expect links_in(pull_in_text(written)) == links_in(pull_in_text(plain))
-    expect links_in(exported("pull", written)) == links_in(exported("pull", plain))
-    expect links_in(pull_in_text(written)).size == count
-    expect paste.read(pull_in_text(written), "").entries[0].issue.state == :open
+    expect entry_of(pull_in_text(written)).links == entry_of(pull_in_text(plain)).links
+    expect entry_of(exported("pull", written)).links == entry_of(exported("pull", plain)).links
+    expect entry_of(pull_in_text(written)).links.size == count
+    expect entry_of(pull_in_text(written)).issue.state == :open
   }
 }
 
@@ -69,7 +63,7 @@ test "anywhere else, or with no issue directly after it, a verb links nothing" {
     exported("pull", "", comment: "{verb} #1"),
     exported("pull", "", comment: "---\n#9 Mend\n{verb} #1"),
   ] {
-    expect links_in(text).is_empty()
+    expect entry_of(text).links.is_empty()
   }
 }
 
@@ -79,16 +73,16 @@ test "a description goes on past a one-line comment, and begins again in a secon
     pull_in_text("bo commented\nThanks\n---\n#9 Mend\nFix #1"),
     exported("pull", "@bo:\n@cy: this will fix #1"),
   ] {
-    expect links_in(text) == ["#1 fixed by #9"]
+    expect in_words(entry_of(text).links) == ["#1 fixed by #9"]
   }
 }
 
 test "a pull request still waits on a fix that it names as its blocker" {
   said = each("Blocked by the fix #3", "Depends on fix: #3", "Blocked by:\n- the upstream fix #3")
-  expect links_in(pull_in_text(said)) == ["#9 waits on #3"]
+  expect in_words(entry_of(pull_in_text(said)).links) == ["#9 after #3"]
 }
 
 test "a pull request isn't folded by telling of another issue that was closed as a duplicate" {
   said = each("Closed #5 as a duplicate of #4", "I closed #5 in favor of #4")
-  expect paste.read(pull_in_text(said), "").entries[0].issue.state == :open
+  expect entry_of(pull_in_text(said)).issue.state == :open
 }

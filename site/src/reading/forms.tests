@@ -3,21 +3,9 @@
 import ../rules/board { Board }
 import ../rules/ranking
 import ../rules/tracker { Id, Link, Tracker }
-import ./exports { Exported, Post }
 import ./paste
+import ./samples { Source, Wording, link_to, tracker_saying }
 import ./trio
-
-pub table Wording | words: Str    | is_waiting: Bool | is_fix: Bool {
-  blocked_by      | "blocked by"  | true             | false
-  depends_on      | "depends on"  | true             | false
-  waiting_on      | "waiting on"  | true             | false
-  needs           | "needs"       | true             | false
-  blocks          | "blocks"      | false            | false
-  fixed_by        | "fixed by"    | true             | true
-  resolved_by     | "resolved by" | true             | true
-  fixes           | "fixes"       | false            | true
-  closes          | "closes"      | false            | true
-}
 
 type Mood = stated | guessed | denied
 
@@ -71,8 +59,6 @@ table Aside         | after: Str {
   introduction      | ", which fixes the following:\n  a hang"
 }
 
-pub type Source = text | comment | json_body | json_comment
-
 data Item { bullet: Bullet, joiners: List<Joiner>, aside: Aside }
 
 // Returns the list, and the issues that it names, which are numbered from 2.
@@ -90,27 +76,6 @@ fn write_list(items: [Item]) -> (Text, List<Id>) {
   }
 
   (text, named)
-}
-
-// Returns a tracker in which #1 says this. It has no state unless it's given one, since an issue
-// that's said to be open can't be folded.
-pub fn tracker_saying(said: Str, source: Source, state: Str = "") -> Tracker {
-  text = match source {
-    // Outside a comment, a line that begins with a number and goes on starts another issue.
-    :text => "#1 Crash\n{state}\n{said.replace("\n   #", "\n   issue #")}"
-    :comment => "#1 Crash\n{state}\nbo commented on May 4\n{said}"
-    :json_body => Exported { state, body: said }.json()
-    :json_comment => Exported { state, comments: [Post { body: said }] }.json()
-  }
-
-  var tracker = Tracker {}
-  paste.read(text, "").add_to(edit tracker)
-  tracker
-}
-
-pub fn link_to(other: Id, wording: Wording) -> Link {
-  (waiter, blocker) = if wording.is_waiting { ("#1", other) } else { (other, "#1") }
-  Link { waiter, blocker, is_fix: wording.is_fix, read_from: "#1" }
 }
 
 test "a list gives a link for each issue that its items name, and no other" (

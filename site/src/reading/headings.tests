@@ -61,3 +61,16 @@ test "in a comment, an item under \"Blocked by:\" is never a heading, even above
     split("#1 Crash\nbo commented:\nBlocked by:\n#2 Parser\n#3 Lexer\nState: open", Scope {})
   expect sections.found.size == 1 and sections.kept_lines == 0
 }
+
+test "a title below a blank line starts an issue, whatever list or phrase is above it" {
+  above = each(
+    "Blocked by the following issues:\n- #2\n- #3",
+    "This depends on two things:\n1) #2\n2) #3",
+    "Blocked by:\n- #2, #3",
+    "Blocked by:\n- #2\n  which needs a rewrite\n- #3",
+    "Related issues:\n- #3",
+    "Blocked by this issue: #2",
+    "Closed\nDuplicate of this one: #2",
+  )
+  expect titles("#1 Crash\n{above}\n\n#2 Parser\n#3 Lexer") == ["#1 Crash", "#2 Parser", "#3 Lexer"]
+}

@@ -1,6 +1,7 @@
 // Draws lines that begin like a state, and expects only those that are one to change the issue's.
 import ../rules/tracker { State }
 import ./paste
+import ./samples { entry_of }
 import ./trio { board_of, in_blocker, offered }
 
 test "an open issue isn't finished by its own description" {
@@ -71,20 +72,15 @@ const other_matters = [
   " for Linux, Windows still to do", " loading", " connections: 5", " as soon as I click",
 ]
 
-fn state_in(text: Str) -> State {
-  [entry] = paste.read(text, "").entries else panic("it's one issue")
-  entry.issue.state
-}
-
 test "a state counts with who, when or why, but not if its line goes on about something else" {
   start = each(Start.all)
   for rest in circumstances {
-    expect state_in("#1 Crash\nOpen\n{start.words}{rest}\nIt crashes.") == start.state
+    expect entry_of("#1 Crash\nOpen\n{start.words}{rest}\nIt crashes.").issue.state == start.state
   }
 
   for rest in other_matters {
-    expect state_in("#1 Crash\n{start.words}{rest}") == :open
-    expect state_in("#1 Crash\nOpen\n{start.words}{rest}") == :open
+    expect entry_of("#1 Crash\n{start.words}{rest}").issue.state == :open
+    expect entry_of("#1 Crash\nOpen\n{start.words}{rest}").issue.state == :open
   }
 }
 
@@ -97,24 +93,25 @@ test "work that's only done in part isn't finished" {
     " in 2.1, but it's back",
     " as far as Linux goes",
   )
-  expect state_in("#1 Crash\nOpen\nStatus: {each("done", "fixed", "resolved")}{rest}") == :open
+  expect entry_of("#1 Crash\nOpen\nStatus: {each("done", "fixed", "resolved")}{rest}").issue.state
+    == :open
 }
 
 test "a heading gives no state, whatever it says" (start: Start, pick: u8) {
   heading =
     "{each("#", "##", "  ######")} {start.words}{circumstances[Int(pick) % circumstances.size]}"
-  expect state_in("#1 Crash\n{each("", "Open\n")}{heading}\n- [x] Tokens") == :open
+  expect entry_of("#1 Crash\n{each("", "Open\n")}{heading}\n- [x] Tokens").issue.state == :open
 }
 
 test "nor does a word that heads a list, or any part of a heading" {
-  expect state_in(
+  expect entry_of(
     "#1 Crash\nOpen\n{each("Done:", "**Fixed:**", "## Tokens · Done", "Not planned:", "## Closing in favor of #2")}\n- Tokens"
-  ) == :open
+  ).issue.state == :open
 }
 
 test "a closed issue isn't opened by such a line, and a closed duplicate isn't finished" {
   for said in ["## Open", "State: open files leak", "Status: duplicate rows are gone"] {
-    expect state_in("#1 Crash\nClosed\n{said}") == :finished
+    expect entry_of("#1 Crash\nClosed\n{said}").issue.state == :finished
   }
 
   for said in [
@@ -128,12 +125,12 @@ test "a closed issue isn't opened by such a line, and a closed duplicate isn't f
     "Status: duplicate per triage",
     "## Closed as duplicate work",
   ] {
-    expect state_in("#1 Crash\nClosed\n{said}") == :duplicate(none)
+    expect entry_of("#1 Crash\nClosed\n{said}").issue.state == :duplicate(none)
   }
 }
 
 test "an issue that's open for something is open" {
-  expect state_in("#1 Crash\nStatus: open for contributions\nDuplicate of #2") == :open
+  expect entry_of("#1 Crash\nStatus: open for contributions\nDuplicate of #2").issue.state == :open
 }
 
 test "a title is still a title above such a line, and keeps such words in its brackets" {

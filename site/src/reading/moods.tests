@@ -1,6 +1,6 @@
 // Draws sentences that have a "not" in them, and expects only a plain denial to take anything back.
 import ../rules/tracker { State }
-import ./forms { Source, Wording, link_to, tracker_saying }
+import ./samples { Source, Wording, link_to, state_saying, tracker_saying }
 import ./trio { in_crash, offered }
 
 table Denial | words: Str {
@@ -86,8 +86,7 @@ test "an issue with no state is folded by a sentence with \"not\" in it, unless 
   source: Source,
 ) {
   said = "{lead.words} a {each("duplicate", "dupe")} of #2"
-  expect tracker_saying(said, source).issues["#1"].state
-    == if lead.objects { State.open } else { :duplicate("#2") }
+  expect state_saying(said, source) == if lead.objects { State.open } else { :duplicate("#2") }
 }
 
 test "a question makes a guess of a phrase past a comma, but not past a semicolon" {

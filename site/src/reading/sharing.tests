@@ -1,6 +1,6 @@
 // Draws sentences that go on after a phrase and its issue, and expects the issues that share it.
 import ../rules/tracker { Id, Link, State }
-import ./forms { Source, link_to, tracker_saying }
+import ./samples { Source, link_to, tracker_saying }
 
 // What's said of an issue before the next one's joiner.
 table Description | words: Str {
@@ -40,7 +40,7 @@ table Break | words: Str {
 
 type Form = sentence | item | pointing
 
-data Sentence { form: Form, wording: forms.Wording, more: List<(Description, Joiner)> }
+data Sentence { form: Form, wording: samples.Wording, more: List<(Description, Joiner)> }
 
 // Returns its text, and the issues that it names, which are numbered from 2.
 fn Sentence.write(self, adverb: Str = "") -> (Text, List<Id>) {
@@ -98,7 +98,7 @@ test "an issue with a phrase of its own keeps that, and doesn't share another" (
 
 test "a denial doesn't reach an issue that could only share it by this rule" (
   form: Form,
-  wording: forms.Wording,
+  wording: samples.Wording,
   source: Source,
 ) {
   rest = each("; #3", " plus #3", " as well as #3", " Parser, #3 Lexer", " in the parser and #3")

@@ -1,6 +1,6 @@
 // Draws sentences that name issues before their phrase, and expects the phrase to be about those.
 import ../rules/tracker { Link, State }
-import ./forms { Source, Wording, link_to, tracker_saying }
+import ./samples { Source, Wording, link_to, state_saying, tracker_saying }
 
 // Each ends in #2, and says at most that this issue waits on it.
 table Mention | words: Str             | is_blocker: Bool {
@@ -65,7 +65,7 @@ test "a phrase after a reference and a pause is this issue's own" (
 ) {
   lead = "{reference.words}{each(" - ", ": ", " — just ", ", ")}"
   expect tracker_saying("{lead}{wording.words} #3", source).links == [link_to("#3", wording)]
-  expect tracker_saying("{lead}duplicate of #3", source).issues["#1"].state == :duplicate("#3")
+  expect state_saying("{lead}duplicate of #3", source) == :duplicate("#3")
 }
 
 test "no issue is taken for a duplicate of itself, in place of this one" (
@@ -73,7 +73,7 @@ test "no issue is taken for a duplicate of itself, in place of this one" (
   source: Source,
 ) {
   said = "{mention.words}{each(" (duplicate of #2)", " - closed as a dupe of #2")}"
-  expect tracker_saying(said, source).issues["#1"].state == :duplicate("#2")
+  expect state_saying(said, source) == :duplicate("#2")
 }
 
 test "\"which\" gives its link to the issue before it" (

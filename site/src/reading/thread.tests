@@ -1,9 +1,4 @@
-fn state_of(text: Str) -> State { read("#1", text, "").state }
-
-fn links_of(text: Str) -> List<Text> {
-  read("#1", text, "").links
-    .map(link => "{link.waiter} {if link.is_fix { "fixed by" } else { "after" }} {link.blocker}")
-}
+import ./samples { links_of, state_of }
 
 test "links point from whoever waits, whichever way they were written" {
   expect links_of("Blocked by #2. Blocks #3.\nFixed by #4\nFixes #5\n#6 blocks this")

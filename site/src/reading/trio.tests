@@ -2,9 +2,8 @@
 // offered.
 import ../rules/board { Board }
 import ../rules/ranking
-import ../rules/tracker { Tracker }
 import ./exports { Exported, Post, export_of }
-import ./paste
+import ./samples { tracker_of }
 
 const lexer = "---\n#3 Lexer\nOpened by @cy"
 
@@ -33,11 +32,7 @@ pub fn in_exported_blocker(state: Text, reason: Text, comment: Text) -> Text {
   ])
 }
 
-pub fn board_of(text: Str) -> Board {
-  var tracker = Tracker {}
-  paste.read(text, "").add_to(edit tracker)
-  Board(tracker)
-}
+pub fn board_of(text: Str) -> Board { Board(tracker_of(text)) }
 
 // Gives the ranking, as in "#2 (2), #3 (1)" where two people wait behind #2.
 pub fn offered(text: Str) -> Text {

@@ -1,7 +1,6 @@
 // Draws the ways to call an issue a duplicate without "of" and a number, and the ways to use that
 // word for something else.
-import ../rules/tracker { State }
-import ./forms { Source, tracker_saying }
+import ./samples { Source, state_saying }
 import ./trio { board_of, in_blocker, in_exported_blocker, offered }
 
 test "a closed issue that's called a duplicate is folded into the one that it says to see" {
@@ -78,10 +77,6 @@ table Sequel | words: Str                           | survivor: Str? {
   colon      | ": see ink/lib#3"                    | "ink/lib#3"
 }
 
-fn state_of(said: Str, source: Source, state: Str) -> State {
-  tracker_saying(said, source, state: state).issues["#1"].state
-}
-
 test "an issue that's called a duplicate is one just when it's closed, and is never finished" (
   adjective: Adjective,
   noun: Noun,
@@ -90,8 +85,10 @@ test "an issue that's called a duplicate is one just when it's closed, and is ne
   for lead in Lead.all {
     for sequel in Sequel.all {
       said = "It crashes.\n{lead.words}{adjective.word}{noun.word}{sequel.words}"
-      expect state_of(said, source, "CLOSED") == :duplicate(sequel.survivor.map(id => Text(id)))
-      expect state_of(said, source, "OPEN") == :open and state_of(said, source, "") == :open
+      expect state_saying(said, source, state: "CLOSED")
+        == :duplicate(sequel.survivor.map(id => Text(id)))
+      expect state_saying(said, source, state: "OPEN") == :open
+        and state_saying(said, source) == :open
     }
   }
 }
@@ -117,14 +114,14 @@ test "the word's other uses leave a closed issue finished" (
   noun: Noun,
   source: Source,
 ) {
-  expect state_of(talk.line.replace("NOUN", noun.word), source, "CLOSED") == :finished
+  expect state_saying(talk.line.replace("NOUN", noun.word), source, state: "CLOSED") == :finished
 }
 
 test "\"Dupe:\" is read like \"Duplicate:\"" (source: Source) {
   (before, after) = (each("", "@cy: ", "- ", "Triage: "), each(" #3", " #3?", " no", ""))
   state = each("", "OPEN", "CLOSED")
-  expect state_of("It crashes.\n{before}Dupe:{after}", source, state)
-    == state_of("It crashes.\n{before}Duplicate:{after}", source, state)
+  expect state_saying("It crashes.\n{before}Dupe:{after}", source, state: state)
+    == state_saying("It crashes.\n{before}Duplicate:{after}", source, state: state)
 }
 
 test "a closed issue that's called a duplicate in passing needs untangling, even after \"if\"" {

@@ -1,61 +1,59 @@
 // Pastes issues as people really write them, and reads back the work that's offered.
 import test_tabs { BrowserTab, css, open_tab }
-import ../reading/trio { in_blocker }
-import ./steps { answer_on, open_three, open_with, ranking_on }
+import ../reading/trio { in_blocker, in_crash }
+import ./steps { answer_on, open_with, ranking_on }
 
 with test_tabs
 
-fn open_crash(lines: Str) -> BrowserTab {
-  open_with("#1 Crash\nOpened by @ana\n{lines}\n\n#2 Parser\n#3 Lexer")
-}
-
 test "an issue waits on a list that a sentence leads into" {
-  tab = open_crash(
-    each(
-      "Blocked by the following issues:\n- #2\n- #3",
-      "This depends on two things:\n1) #2\n2) #3",
+  tab = open_with(
+    in_crash(
+      each(
+        "Blocked by the following issues:\n- #2\n- #3",
+        "This depends on two things:\n1) #2\n2) #3",
+      )
     )
   )
-  expect ranking_on(tab) == ["#2: 1", "#3: 1"]
+  expect ranking_on(tab) == ["#2: 2", "#3: 2"]
 }
 
 test "an issue still waits once the first of its listed blockers is finished" {
-  tab = open_crash(
-    each("Blocked by:\n- #2, #3", "Blocked by:\n- #2\n  which needs a rewrite\n- #3")
+  tab = open_with(
+    in_crash(each("Blocked by:\n- #2, #3", "Blocked by:\n- #2\n  which needs a rewrite\n- #3"))
   )
   tab.visit("/?issue=2")
   tab.click("Mark finished")
-  expect ranking_on(tab) == ["#3: 1"]
+  expect ranking_on(tab) == ["#3: 2"]
 }
 
 test "an issue holds up the list that it says it blocks" {
-  tab = open_crash("This blocks the following:\n- #2\n- #3")
-  expect ranking_on(tab) == ["#1: 1"]
+  tab = open_with(in_crash("This blocks the following:\n- #2\n- #3"))
+  expect ranking_on(tab) == ["#1: 3"]
   expect tab.texts(css(".task .about")) == ["#1 · holds up 2 issues"]
 }
 
 test "an issue waits on the one that's named after \"this\"" {
-  tab = open_crash(each("Blocked by this issue: #2", "Depends on this PR #2"))
-  expect ranking_on(tab) == ["#2: 1", "#3: 0"]
+  tab = open_with(in_crash(each("Blocked by this issue: #2", "Depends on this PR #2")))
+  expect ranking_on(tab) == ["#2: 2", "#3: 1"]
 }
 
 test "an upstream bug that's named after \"this\" needs untangling" {
-  tab = open_crash("Blocked by this upstream bug: ink/well#9")
-  expect ranking_on(tab) == ["#2: 0", "#3: 0"]
+  tab = open_with(in_crash("Blocked by this upstream bug: ink/well#9"))
+  expect ranking_on(tab) == ["#2: 1", "#3: 1"]
   expect tab.texts(css("[aria-labelledby=stuck] li"))
     == ["ink/well#9 hasn't been pasted, so it counts as open."]
 }
 
 test "a duplicate of \"this one\" is folded into it" {
-  tab = open_crash("Closed\nDuplicate of this one: #2")
+  tab = open_with(in_crash("Closed\nDuplicate of this one: #2"))
   expect answer_on(tab)
     == "This is a duplicate of #2, which has no open blocker, and can start today."
-  expect ranking_on(tab) == ["#2: 1", "#3: 0"]
+  expect ranking_on(tab) == ["#2: 2", "#3: 1"]
 }
 
 test "waiting for \"this\" links nothing, and nor does a list of related issues" {
-  tab = open_crash("I've been waiting for this ever since #2.\nRelated issues:\n- #3")
-  expect ranking_on(tab) == ["#1: 1", "#2: 0", "#3: 0"]
+  tab = open_with(in_crash("I've been waiting for this ever since #2.\nRelated issues:\n- #3"))
+  expect ranking_on(tab) == ["#1: 1", "#2: 1", "#3: 1"]
 }
 
 const thread = """
@@ -138,11 +136,13 @@ test "a saved issue opens as it was read, and is read afresh when it's edited" {
 }
 
 test "the issues that are \"blocked by this\" wait on it" {
-  tab = open_three(
-    each(
-      "Issues blocked by this:\n- #2\n- #3",
-      "These are waiting on this one: #2, #3",
-      "Other issues that depend on this:\n- #2\n- #3",
+  tab = open_with(
+    in_crash(
+      each(
+        "Issues blocked by this:\n- #2\n- #3",
+        "These are waiting on this one: #2, #3",
+        "Other issues that depend on this:\n- #2\n- #3",
+      )
     )
   )
   expect ranking_on(tab) == ["#1: 3"]
@@ -150,46 +150,47 @@ test "the issues that are \"blocked by this\" wait on it" {
 }
 
 test "an issue waits on the ones that \"block this\"" {
-  tab = open_three("The following issues block this:\n- #2\n- #3")
+  tab = open_with(in_crash("The following issues block this:\n- #2\n- #3"))
   expect ranking_on(tab) == ["#2: 2", "#3: 2"]
 }
 
 test "an issue waits on a PR that \"fixes this\"" {
-  tab = open_three("bo commented on May 4\nI opened a PR that fixes this: #2")
+  tab = open_with(in_crash("bo commented on May 4\nI opened a PR that fixes this: #2"))
   expect ranking_on(tab) == ["#2: 2", "#3: 1"]
   expect tab.attribute(css("mark:has(a)"), "data-tip") == "Read as: waits for a fix"
 }
 
 test "the issues that are \"fixed by this PR\" wait on it" {
-  tab = open_three("Issues fixed by this PR:\n- #2")
+  tab = open_with(in_crash("Issues fixed by this PR:\n- #2"))
   expect ranking_on(tab) == ["#1: 2", "#3: 1"]
   expect tab.attribute(css("mark:has(a)"), "data-tip") == "Read as: is a fix for"
 }
 
 test "an issue that's \"no longer blocked by this\" is set free" {
-  tab = open_three("Blocks #2 and #3\nIssues no longer blocked by this:\n- #3")
+  tab = open_with(in_crash("Blocks #2 and #3\nIssues no longer blocked by this:\n- #3"))
   expect ranking_on(tab) == ["#1: 2", "#3: 1"]
 }
 
 test "an issue that says it's \"blocked by this PR\" itself waits on that" {
-  expect ranking_on(open_three("This issue is blocked by this PR: #2")) == ["#2: 2", "#3: 1"]
+  expect ranking_on(open_with(in_crash("This issue is blocked by this PR: #2")))
+    == ["#2: 2", "#3: 1"]
 }
 
 test "an issue waits on its \"blocking issues\"" {
-  tab = open_three(each("Blocking issues: #2, #3", "### Blocking issues\n- #2\n- #3"))
+  tab = open_with(in_crash(each("Blocking issues: #2, #3", "### Blocking issues\n- #2\n- #3")))
   expect ranking_on(tab) == ["#2: 2", "#3: 2"]
 }
 
 test "an issue holds up what it says it's \"blocking\"" {
-  expect ranking_on(open_three("Blocking:\n- #2")) == ["#1: 2", "#3: 1"]
+  expect ranking_on(open_with(in_crash("Blocking:\n- #2"))) == ["#1: 2", "#3: 1"]
 }
 
 test "an open issue with a lone \"Duplicates: #2\" isn't folded" {
-  expect ranking_on(open_three("Duplicates: #2")) == ["#1: 1", "#2: 1", "#3: 1"]
+  expect ranking_on(open_with(in_crash("Duplicates: #2"))) == ["#1: 1", "#2: 1", "#3: 1"]
 }
 
 test "a closed issue with a lone \"Duplicates: #2\" is folded" {
-  tab = open_three("Closed\nDuplicates: #2")
+  tab = open_with(in_crash("Closed\nDuplicates: #2"))
   expect answer_on(tab)
     == "This is a duplicate of #2, which has no open blocker, and can start today."
   expect ranking_on(tab) == ["#2: 2", "#3: 1"]
@@ -239,7 +240,7 @@ test "a fixed issue is finished, whatever duplicates a bot suggested" {
 }
 
 test "the duplicates that a ready issue lists are pointed out as mentions" {
-  tab = open_three("Possible duplicates: #2, #3")
+  tab = open_with(in_crash("Possible duplicates: #2, #3"))
   expect tab.has_text(css(".loose-ends"), "The text of #1 also mentions #2 and #3, still open")
 }
 
@@ -253,8 +254,10 @@ test "a closed \"Duplicate, see #3\" is folded, and its words are marked" {
 }
 
 test "ordinary words give no state, link or person" {
-  tab = open_three(
-    "Open\n## Done\nDepends on the fixes in #2\nRelated fixes:\n- #3\ndi commented\nLinux: +1\nmacOS: +1"
+  tab = open_with(
+    in_crash(
+      "Open\n## Done\nDepends on the fixes in #2\nRelated fixes:\n- #3\ndi commented\nLinux: +1\nmacOS: +1"
+    )
   )
   expect ranking_on(tab) == ["#2: 3", "#3: 1"]
 }

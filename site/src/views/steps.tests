@@ -13,13 +13,6 @@ pub fn open_with(text: Str) -> BrowserTab {
   tab
 }
 
-// Each issue has an author here, so a ranking also shows whose people reach a task.
-pub fn open_three(lines: Str) -> BrowserTab {
-  open_with(
-    "#1 Crash\nOpened by @ana\n{lines}\n\n---\n#2 Parser\nOpened by @bo\n#3 Lexer\nOpened by @cy"
-  )
-}
-
 // Reads the ranking back, as in ["#3: 2"] where two people wait behind #3.
 pub fn ranking_on(tab: BrowserTab, within: Str = "aside") -> List<Text> {
   (abouts, counts) =
