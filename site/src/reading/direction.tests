@@ -1,0 +1,139 @@
+// "Issues blocked by this:" and "Blocking issues:" point the other way from their plain wordings.
+import ../rules/board { Board }
+import ../rules/ranking
+import ../rules/tracker { Id, Link, Tracker }
+import ./forms { Adjective, Label, Mood, Naming, Noun, write_labeled, write_naming, write_pointer }
+import ./paste
+import ./samples { Source, Wording, link_to, tracker_saying }
+
+// These stand for the issues that come after the colon.
+table Subject | words: Str {
+  these       | "These"
+  following   | "The following"
+  issues      | "Other issues"
+  prs         | "PRs"
+  pulls       | "### Open pull requests"
+  bugs        | "It's slow. Bugs"
+  tickets     | "@bo: Tickets"
+  tasks       | "- Sub-tasks"
+  things      | "It needs thought, and two things"
+  these_that  | "These that"
+  bugs_which  | "**Bugs** which"
+  issue_that  | "An issue that"
+  pr_that     | "I opened a PR that"
+  pull_which  | "There's a pull request, which"
+  bug_that    | "A bug that"
+  ticket_that | "The ticket that"
+  task_which  | "One task which"
+  thing_that  | "The only thing that"
+}
+
+// `is_waiting` says that the verb's subject is the one that waits.
+table Verb   | helper: Str | words: Str   | is_waiting: Bool | is_fix: Bool {
+  blocked_by | ""          | "blocked by" | true             | false
+  waiting_on | "are "      | "waiting on" | true             | false
+  depend_on  | "also "     | "depend on"  | true             | false
+  needs      | ""          | "needs"      | true             | false
+  block      | ""          | "block"      | false            | false
+  blocking   | "were "     | "blocking"   | false            | false
+  needed_for | "are all "  | "needed for" | false            | false
+  fixed_by   | "are "      | "fixed by"   | true             | true
+  closed_by  | "get "      | "closed by"  | true             | true
+  fixes      | ""          | "fixes"      | false            | true
+  fix        | ""          | "fix"        | false            | true
+  close      | "should "   | "close"      | false            | true
+  resolve    | "do "       | "resolve"    | false            | true
+}
+
+table Adverb | words: Str   | mood: Mood {
+  nothing    | ""           | :stated
+  still      | "still "     | :stated
+  probably   | "probably "  | :guessed
+  maybe      | "maybe "     | :guessed
+  no_longer  | "no longer " | :denied
+  contracted | "aren't "    | :denied
+}
+
+fn write_this(words: (List<Adjective>, Noun)?) -> Text {
+  (adjectives, noun) = words else return "this:"
+  write_pointer(:described(adjectives, noun, :colon)).trim()
+}
+
+test "issues that are a phrase's subject are linked as if they'd been written before it" (
+  subject: Subject,
+  adverb: Adverb,
+  verb: Verb,
+  this: (List<Adjective>, Noun)?,
+  naming: Naming,
+  source: Source,
+) {
+  (names, named) = write_naming(naming)
+  meant = named.map(id => {
+    (waiter, blocker) = if verb.is_waiting { (id, "#1") } else { ("#1", id) }
+    Link { waiter, blocker, is_fix: verb.is_fix, read_from: "#1" }
+  })
+
+  // A denial needs links to take back.
+  stated = meant.map(link => {
+    "So {link.waiter} is {if link.is_fix { "fixed" } else { "blocked" }} by {link.blocker}\n"
+  })
+
+  earlier = if adverb.mood == :denied { stated.join("") } else { "" }
+  words = "{verb.helper}{adverb.words}{verb.words}"
+  said = "{earlier}{subject.words} {words} {write_this(this)}{names}\nRelated:\n- #98"
+  counts = adverb.mood == :stated or (adverb.mood == :guessed and not verb.is_fix)
+  expect tracker_saying(said, source).links == if counts { meant } else { [] }
+}
+
+// Adds the named issues as open ones, and returns what's then offered.
+fn offered_with(take tracker: Tracker, named: [Id]) -> List<Id> {
+  for id in named { paste.read("{id} Task", "").add_to(edit tracker) }
+  ranking.rank(Board(tracker)).map(task => task.id)
+}
+
+test "whichever side of a phrase this issue is on, the blocker is offered and not the blocked" (
+  subject: Subject?,
+  verb: Verb,
+  this: (List<Adjective>, Noun)?,
+  naming: Naming,
+  source: Source,
+) {
+  // These don't go with "This issue".
+  if subject is none and verb is :blocking | :fix | :close | :resolve { return }
+
+  (names, named) = write_naming(naming)
+  said = "{subject?.words else "This issue"} {verb.helper}{verb.words} {write_this(this)}{names}"
+  is_crash_waiting = if subject is none { verb.is_waiting } else { not verb.is_waiting }
+  expect offered_with(tracker_saying(said, source), named)
+    == if is_crash_waiting { named } else { ["#1"] }
+}
+
+table Kind | word: Str {
+  issues   | "issues"
+  prs      | "PRs"
+  pulls    | "Pull Requests"
+  bugs     | "bugs"
+  tickets  | "tickets"
+  tasks    | "tasks"
+  things   | "things"
+  issue    | "issue"
+  pr       | "PR"
+  pull     | "pull request"
+  bug      | "Bug"
+  ticket   | "ticket"
+  task     | "task"
+}
+
+test "\"Blocking issues\" are offered in place of this one, but what it's \"Blocking\" isn't" (
+  kind: Kind?,
+  label: Label,
+  naming: Naming,
+  source: Source,
+) {
+  words = kind.map(it => "Blocking {it.word}") else "Blocking"
+  (said, named) = write_labeled(words, label, naming)
+  tracker = tracker_saying("{said}\nRelated:\n- #98", source)
+  wording = if kind is none { Wording.blocks } else { :blocked_by }
+  expect tracker.links == named.map(id => link_to(id, wording))
+  expect offered_with(tracker, named) == if kind is none { ["#1"] } else { named }
+}
