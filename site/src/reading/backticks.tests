@@ -1,7 +1,6 @@
-// Draws phrases in and among backticks, and expects only a duplicate phrase that's inside them to
-// become a guess.
+// Only a duplicate phrase becomes a guess inside backticks.
 import ../rules/tracker { State }
-import ./samples { Source, Wording, link_to, state_saying, tracker_saying }
+import ./samples { Source, Wording, link_to, state_of, state_saying, tracker_saying }
 
 table Duplicate | words: Str {
   plain         | "Duplicate of"
@@ -55,4 +54,16 @@ test "backticks change nothing about a blocker or a fix" (
   source: Source,
 ) {
   expect tracker_saying(frame.around(wording.words), source).links == [link_to("#3", wording)]
+}
+
+test "a denial in backticks says nothing, but one in front of them counts" {
+  shown = "Type `not a duplicate of #2` to undo it"
+  expect state_of("Closed\n{shown}") == :finished
+  expect state_of("Duplicate of #2\n{shown}") == :duplicate("#2")
+  expect state_of("Duplicate of #2\nIt's not a `duplicate of #2`") == :open
+}
+
+test "a closing still counts where only its duplicate phrase is in backticks" {
+  expect state_of("Open\nClosing as `duplicate of #2`") == :duplicate("#2")
+  expect state_of("Open\n`bo closed this in favor of #2`") == :open
 }

@@ -1,5 +1,4 @@
-// Draws threads whose comments have lines that look like headings, and pastes them over a tracker
-// that has the issues which those lines name.
+// A comment's line that looks like a heading stays in the comment, and changes no other issue.
 import ../rules/tracker { Tracker }
 import ./paste
 
@@ -107,4 +106,13 @@ test "an issue that's set apart and has a state or an author is read, whatever i
   for entry in entries {
     expect paste.read_again(entry.id, entry.issue.text, "").entries == [entry]
   }
+}
+
+test "a line that's kept in a comment is read like any other" {
+  pasted = paste.read(
+    "#1 Crash\nbo commented on May 4\n#2 would help, but it depends on #3\nBlocked by these:\n#4 Sync",
+    "",
+  )
+  expect pasted.entries.flat_map(entry => entry.links).map(link => "{link.waiter} {link.blocker}")
+    == ["#1 #3", "#1 #4"]
 }

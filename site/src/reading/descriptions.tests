@@ -1,7 +1,6 @@
-// Draws blockers that are described with a phrase's own words, and expects the links that were
-// meant.
+// A phrase's own words can describe a blocker, and then change no link.
 import ../rules/tracker { State }
-import ./samples { Source, link_to, tracker_saying }
+import ./samples { Source, link_to, links_of, tracker_saying }
 import ./trio { board_of, in_crash, offered }
 
 test "an issue waits on its blocker, whatever words describe that" {
@@ -221,4 +220,8 @@ test "\"blocks\" heads a list by other rules where more words come before the co
   for heading in ["Export blocks:", "The parser blocks for now:"] {
     expect offered(in_crash("{heading}\n- #2")) == "#1 (1), #2 (1), #3 (1)"
   }
+}
+
+test "an item that only has a phrase's word in it stays in its list" {
+  expect links_of("Blocked by:\n- {each("remove duplicates", "the parser")}: #2") == ["#1 after #2"]
 }

@@ -4,7 +4,7 @@ import ../rules/ranking
 import ../rules/tracker { Id, Link, Tracker }
 import ./forms { Adjective, Label, Mood, Naming, Noun, write_labeled, write_naming, write_pointer }
 import ./paste
-import ./samples { Source, Wording, link_to, tracker_saying }
+import ./samples { Source, Wording, link_to, phrases_of, tracker_saying }
 
 // These stand for the issues that come after the colon.
 table Subject | words: Str {
@@ -136,4 +136,56 @@ test "\"Blocking issues\" are offered in place of this one, but what it's \"Bloc
   wording = if kind is none { Wording.blocks } else { :blocked_by }
   expect tracker.links == named.map(id => link_to(id, wording))
   expect offered_with(tracker, named) == if kind is none { ["#1"] } else { named }
+}
+
+test "after a word such as \"issues\", the issues that follow \"this:\" are the subject" {
+  expect phrases_of("Issues blocked by this: #2 and #3") == "this blocks #2 #3"
+  expect phrases_of("Issues that block this task: the parser (#2), PR #3")
+    == "this blocked_by #2 #3"
+  expect phrases_of("Bugs no longer fixed by this one: issues #2, #3")
+    == "this fixes #2 #3 (denied)"
+  expect phrases_of("Will these fix this: #2, #3?") == "this fixed_by #2 #3 (doubted)"
+  expect phrases_of("A PR that fixes this: draft PR #2") == "this fixed_by #2"
+  expect phrases_of("Waiting on PRs that close this: #2") == "this fixed_by #2"
+  expect phrases_of("I have a PR that fixes this: the same way as #2") == ""
+}
+
+test "no other sentence is turned round" {
+  for line in [
+    "This issue is blocked by this PR: #2",
+    "Features blocked by this: #2",
+    "The following issue is blocked by this: #2",
+    "A feature that is blocked by this: #2",
+    "It has issues, blocked by this: #2",
+    "It has issues. Blocked by this: #2",
+    "It has issues and is blocked by this: #2",
+    "Known issues: blocked by this: #2",
+    "These are blocked by this PR #2",
+    "These are blocked by this PR #2: it's slow",
+    "These are blocked by: #2",
+    "Blocked by the fix in #2",
+  ] {
+    expect phrases_of(line) == "this blocked_by #2"
+  }
+
+  expect phrases_of("These are a duplicate of this one: #2") == "this duplicate_of #2"
+  for line in ["We should fix this: #2", "These fix #2", "These are blocked by this feature: #2"] {
+    expect phrases_of(line) == ""
+  }
+}
+
+test "\"blocking\" is a verb, unless it begins a label such as \"Blocking issues:\"" {
+  expect phrases_of("Blocking pull requests: #2 and #3") == "this blocked_by #2 #3"
+  expect phrases_of("Blocking issue: #2") == "this blocked_by #2"
+  for line in [
+    "Blocking #2",
+    "Blocking: #2",
+    "Blocking: issues: #2",
+    "Blocking issue #2",
+    "Blocking issues #2",
+    "This is blocking issues: #2",
+    "#1 Crash, blocking issues: #2",
+  ] {
+    expect phrases_of(line) == "this blocks #2"
+  }
 }

@@ -1,9 +1,9 @@
-// Draws threads in which an issue is called a duplicate among its closings and reopenings, and
-// expects the state that README.md gives it.
+// An issue's state follows from its closings and reopenings, and from what's said of its being a
+// duplicate. README.md gives the rules.
 import ../rules/tracker { State, Tracker }
 import ./exports { Exported, Post, address_of }
 import ./paste
-import ./samples { entry_of }
+import ./samples { entry_of, state_of }
 
 // What stands under the title.
 table Badge | line: Str     | state: State? {
@@ -240,4 +240,74 @@ test "an issue that gh says is open stays open when it's joined with any text of
 
   paste.read("", "ink/well").add_to(edit tracker)
   expect tracker.issues.map((id, issue) => (id, issue.state)) == [("#1", State.open)]
+}
+
+test "an issue that's closed as a duplicate is never read as finished" {
+  for text in [
+    "Closed\nDuplicate of #2",
+    "Duplicate of #2\nana closed this as completed",
+    "Closed as a duplicate of #2\nState: closed",
+    "Closed\n@ana: probably a dupe of #2",
+    "Closed\nDuplicate: #2",
+    "Crashes.\nDuplicate of #2\nClosed",
+    "Closed\n@ana: Can't repro but looks like a duplicate of #2",
+    "Duplicate of:\n#2\nState: done",
+    "Closed\n@ana: This looks like a dupe, see #2",
+    "Closed as a duplicate, see #2",
+    "Open\nana closed this as a duplicate. See #2",
+    "Closed\nDuplicate? See #2",
+    "Closed\nClosing duplicate, see #2",
+  ] {
+    expect state_of(text) == :duplicate("#2")
+  }
+
+  for text in [
+    "Closed as duplicate\nState: closed",
+    "Closed\nLabels: bug, duplicate",
+    "Closed\n@ana: Duplicate.",
+    "Closed\n@ana: This is a duplicate of an older report.",
+    "Closed\nDuplicate of PROJ-12",
+    "Closed\n@ana: Closing, duplicate.",
+    "Marked as duplicate by @ana\nState: closed",
+  ] {
+    expect state_of(text) == :duplicate(none)
+  }
+}
+
+test "an issue stays open if it's only guessed to be a duplicate, or is reopened" {
+  for text in [
+    "Is this a duplicate of #2?",
+    "#2 is a duplicate of this",
+    "Duplicate of #2\n@ana: it's not a duplicate of #2",
+    "Closed as a duplicate of #2\nana reopened this",
+    "Closed\nana reopened this\nDuplicate of #2",
+    "Steps\nMerged\nDone",
+    "@ana: Done",
+  ] {
+    expect state_of(text) == :open
+  }
+}
+
+test "a denial doesn't finish an issue that was called a duplicate without naming its original" {
+  called = each("Labels: duplicate", "@bo: This is a duplicate of an older report")
+  expect state_of("Closed\n{called}\n@ana: it's not a duplicate of #2") == :duplicate(none)
+}
+
+test "a closed issue's second copy doesn't close it after a denial" {
+  thread = "Duplicate of #2\nNot a duplicate of #2\n#1 Crash\nClosed"
+  expect state_of("#1 Crash\nClosed\n{thread}") == :duplicate(none)
+  expect state_of("#1 Crash\nOpen\n{thread}") == :finished
+}
+
+test "a last \"State:\" closes an issue after a denial, unless the text is laid out as JSON is saved" {
+  thread =
+    "bo commented:\nDuplicate of #2\n\nana commented:\nNot a duplicate of #2\n\nState: closed"
+  expect state_of("#1 Crash\nOpened by @ana\n{thread}") == :finished
+  expect state_of("#1 Crash\nOpened by @ana\n\n{thread}{each("", "\nBlocks #3")}")
+    == :duplicate(none)
+}
+
+test "a closed issue that gh's JSON labels a duplicate isn't finished" {
+  text = `{"number": 1, "title": "Crash", "state": "CLOSED", "labels": [{"name": "Duplicate"}]}`
+  expect paste.read(text, "").entries[0].issue.state == :duplicate(none)
 }

@@ -1,3 +1,6 @@
+import ../rules/tracker { State }
+import ./paste
+
 fn titles(text: Str) -> List<Text> {
   split(text, Scope {}).found.map(section => "{section.id} {section.title}")
 }
@@ -73,4 +76,17 @@ test "a title below a blank line starts an issue, whatever list or phrase is abo
     "Closed\nDuplicate of this one: #2",
   )
   expect titles("#1 Crash\n{above}\n\n#2 Parser\n#3 Lexer") == ["#1 Crash", "#2 Parser", "#3 Lexer"]
+}
+
+test "an issue whose title begins with a verb can be pasted and edited" {
+  pasted = paste.read("#1 Crash\nOpen\n\n#2 should support tabs\nState: closed", "")
+  expect pasted.entries.map(entry => (entry.id, entry.issue.state))
+    == [("#1", State.open), ("#2", :finished)]
+  expect paste.read_again("#2", "#2 should support tabs", "").problem is none
+}
+
+test "a title is still a title above \"Closed by mistake\"" {
+  entries =
+    paste.read(each("Crash #1\nClosed by mistake", "#1 Crash [closed by mistake]"), "").entries
+  expect entries.map(entry => (entry.issue.title, entry.issue.state)) == [("Crash", State.open)]
 }

@@ -1,6 +1,7 @@
-// Draws an issue's history, with talk among the events, and expects the state that it ends in.
+// An issue has the state that its last event gave it, and neither talk nor a mistake is an event.
 import ../rules/tracker { State }
 import ./paste
+import ./samples { state_of }
 
 table Handle | text: Str {
   plain      | "ana"
@@ -95,4 +96,44 @@ test "a mistake in another sentence doesn't keep an issue from closing" (excuse:
   closing = each("bo closed this as completed.", "Status: done!", "@bo: Closing as fixed.")
   text = "#1 Crash {excuse.words}\nOpen\n{closing} We had deleted the file {excuse.words}"
   expect paste.read(text, "").entries[0].issue.state == :finished
+}
+
+test "a name with a hyphen can close and reopen an issue" {
+  expect state_of("Closed\nmary-jo reopened this") == :open
+  expect state_of("Open\nmary-jo closed this as completed") == :finished
+}
+
+test "talk of closing an issue doesn't finish it, and nor does another issue's badge" {
+  text = each(
+    "@ana: Who closed this?",
+    "@ana: Closing as soon as #3 lands",
+    "bo mentioned this issue\nAnother crash #7\nClosed",
+  )
+  expect state_of("Open\n{text}") == :open
+}
+
+test "an issue is open once it's reopened with a reason" {
+  expect state_of("Closed\n@ana: Reopening, since it still crashes") == :open
+}
+
+test "a text that has an issue twice gives the later state" {
+  expect state_of("#1 Crash\nClosed\nIt crashes.\n#1 Crash\nOpen\nIt crashes.") == :open
+  expect state_of("#1 Crash\nOpen\nIt crashes.\n#1 Crash\nClosed\nIt crashes.") == :finished
+  expect state_of("#1 Crash\nClosed\nDuplicate of #2\n#1 Crash\nOpen") == :open
+}
+
+test "a duplicate that's closed by mistake isn't finished, even by a denial" {
+  text = "Closed\nClosed as a duplicate of #2 by mistake"
+  expect state_of(text) == :duplicate("#2")
+  expect state_of("{text}\nNot a duplicate of #2") == :duplicate(none)
+  expect state_of("Closed\nbo closed this as a duplicate by accident") == :duplicate(none)
+}
+
+test "a mistake doesn't keep an issue from being reopened, or folded for another reason" {
+  expect state_of("Closed\nReopening, since I closed it by mistake") == :open
+  expect state_of("I filed this by mistake, it's a duplicate of #2") == :duplicate("#2")
+}
+
+test "a closing beside a duplicate phrase doesn't count if it was a mistake" {
+  expect state_of("Open\nI closed it, by mistake. It's a duplicate of #2") == :open
 }

@@ -1,7 +1,7 @@
 // "Known duplicates: #2, #3" only mentions those issues, and folds nothing.
 import ../rules/board { Board }
 import ./forms { Label, Naming, write_labeled }
-import ./samples { Source, tracker_saying }
+import ./samples { Source, links_of, state_of, tracker_saying }
 
 table Listing | words: Str {
   bare        | "Duplicates"
@@ -56,4 +56,48 @@ test "a line that's only \"Duplicates: #2\" moves an issue's people just when it
   state = if is_closed { "CLOSED" } else { "" }
   board = Board(tracker_saying("Supporters: ana\n{line}", source, state: state))
   expect board.supporters.has(if is_closed { "#2" } else { "#1" }, "ana")
+}
+
+test "\"duplicates\" is still a verb before a bare number, and a list doesn't hide a real closing" {
+  text = each(
+    "Duplicates #2",
+    "This duplicates this one: #2",
+    "Duplicate of:\n- #2",
+    "Closed\nDuplicates: #2.",
+    "Possible duplicates: #2, #3. Closing as a duplicate of #2",
+    "Possible duplicates:\n- #3\n@ana: Duplicate of #2",
+    "- Duplicates:\n- Duplicate of: #2",
+  )
+  expect state_of(text) == :duplicate("#2")
+}
+
+test "a closed issue stays finished unless \"Duplicates: #2\" is the whole line" {
+  text = each(
+    "Duplicates: #2 and #3",
+    "Duplicates: #2, among others",
+    "This duplicates: #2",
+    "Duplicates:\n#2",
+    "Duplicates:\n- #2 - closed as a duplicate of #1",
+    "Duplicates:\n- #2\n  (a dupe of #9)",
+  )
+  expect state_of("Closed\n{text}") == :finished
+}
+
+test "a list of duplicates inside a list of blockers isn't linked" {
+  expect links_of("Blocked by:\n- #2, which has duplicates:\n  - #5\n- #3")
+    == ["#1 after #2", "#1 after #3"]
+}
+
+test "a heading that only ends in \"duplicates\" still has its list of blockers" {
+  heading = each(
+    "Depends on two PRs that remove duplicates:",
+    "Blocked by the following, which are duplicates:",
+    "Blocked by these duplicates:",
+  )
+  expect links_of("{heading}\n- #2") == ["#1 after #2"]
+}
+
+test "a list of duplicates isn't taken by a phrase that was over before it" {
+  heading = each("Needs triage, possible duplicates:", "Needs triage - these are duplicates:")
+  expect links_of("{heading}\n- #2").is_empty() and state_of("Closed\n{heading}\n- #2") == :finished
 }

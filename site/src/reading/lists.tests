@@ -4,7 +4,8 @@ import ../rules/ranking
 import ../rules/tracker { Link }
 import ./forms { Mood, Opening, write_list }
 import ./paste
-import ./samples { Source, Wording, link_to, tracker_saying }
+import ./samples { Source, Wording, link_to, links_of, phrases_of, state_of, tracker_saying }
+import ./thread
 
 table Ending | after: Str {
   colon      | ":"
@@ -119,4 +120,134 @@ test "each field of a form gives its own links, whatever fields are next to it" 
   }
 
   expect tracker_saying(said, source).links == meant
+}
+
+test "a wording at the end of a line heads a list" {
+  expect phrases_of("## Blocked by:") == "this blocked_by "
+}
+
+test "a list under a heading is read until it ends" {
+  expect links_of("Blocked by:\n\n- #2 like #7\n- legal\n* the lexer (#3)\n#4\nAlso see\n- #5")
+    == ["#1 after #2", "#1 after #3", "#1 after #4"]
+  expect links_of("Parts\n- [ ] #2\n- [x] #3\n- [ ] like #4") == ["#1 after #2"]
+}
+
+test "a list of blockers can describe each one, and run on to the next line" {
+  for text in [
+    "Blocked by #2 - parser, #3 - lexer",
+    "Blocked by #2 and\n#3",
+    "Not only blocked by #2 but also by #3",
+  ] {
+    expect links_of(text) == ["#1 after #2", "#1 after #3"]
+  }
+}
+
+test "a list is read under a whole sentence, and to the end of each item" {
+  text = each(
+    "Blocked by the following issues:\n- #2\n- #3",
+    "Blocked by these:\n- #2\n- #3",
+    "This depends on the following:\n- #2\n- #3",
+    "Blocked by:\n1) #2\n2) #3",
+    "Blocked by:\n- #2, #3",
+    "Blocked by:\n- #2\n  which needs a rewrite\n- #3",
+    "Blocked by:\n- #2 for code blocks\n- #3",
+    "- [ ] #2 and #3",
+  )
+  expect links_of(text) == ["#1 after #2", "#1 after #3"]
+}
+
+test "a list takes the phrase that leads into it, and not another that's in the line" {
+  for heading in [
+    "#1 Crash, blocked by these:",
+    "Waiting on two fixes:",
+    "Depends on a patch that fixes the crash:",
+    "This blocks the release, and depends on the following:",
+    "Blocked by the following, and blocks the release:",
+    "Not blocked by these any more, but depends on:",
+    "Fixes nothing. Blocked by this:",
+    "Depends on this blocking ticket:",
+    "Blocking issues for 2.0:",
+    "@bo: Blocking issues for 2.0:",
+  ] {
+    expect links_of("{heading}\n- #2") == ["#1 after #2"]
+  }
+
+  expect links_of("Blocking these:\n- #2") == ["#2 after #1"]
+  expect links_of("#3 depends on these:\n- #2") == ["#3 after #2"]
+  expect links_of("Needs #2\nNo longer blocked by these dependencies:\n- #2").is_empty()
+}
+
+test "a list isn't linked unless the sentence before its colon has a phrase to spare" {
+  for heading in [
+    "Blocked by legal. Related issues:",
+    "Blocked by the following issues",
+    "Duplicate of the following:",
+    "Code blocks look wrong in these:",
+  ] {
+    expect links_of("{heading}\n- #2").is_empty() and state_of("{heading}\n- #2") == :open
+  }
+
+  expect links_of("Blocked by #3, as found in:\n- #2") == ["#1 after #3"]
+  expect links_of("Remaining fixes for 2.0:\n- [ ] #2") == ["#1 after #2"]
+}
+
+test "a heading inside an item is for that item's own list" {
+  expect links_of("Blocked by:\n- a patch, which fixes these:\n  - #5\n- #2")
+    == ["#5 fixed by #1", "#1 after #2"]
+  expect links_of("- [ ] #2, which blocks these:\n  - #5\n- [ ] #3")
+    == ["#1 after #2", "#5 after #2", "#1 after #3"]
+  expect links_of("- [ ] #2 for code blocks\n- [ ] #3 and\n  #4")
+    == ["#1 after #2", "#1 after #3", "#1 after #4"]
+  for text in [
+    "- Blocks:\n  - #5\n- Blocked by:\n  - #2",
+    "- Blocks these:\n- #5\n- Blocked by these:\n- #2",
+    "Blocks:\n - #5\n Blocked by:\n - #2",
+    "Blocks:\n- #5\n  Blocked by:\n#2",
+    "- Blocks\n- #5\n- Blocked by\n- #2",
+  ] {
+    expect links_of(text) == ["#5 after #1", "#1 after #2"]
+  }
+}
+
+test "an item that only looks like a heading doesn't take the items beside it" {
+  for item in [
+    "#2 fixes",
+    "#2 fixes the crash:",
+    "#2\n- a patch that fixes the crash:\n  it hangs",
+  ] {
+    expect links_of("Blocked by:\n- {item}\n- #3") == ["#1 after #2", "#1 after #3"]
+  }
+}
+
+test "another issue's list can come straight after this one's" {
+  expect links_of("Blocked by:\n- #2\n#2 depends on these:\n- #3") == ["#1 after #2", "#2 after #3"]
+}
+
+test "a list ends at a line that's no more indented than it is" {
+  expect links_of("  Blocked by:\n  - #2\n  Also see\n  - #5") == ["#1 after #2"]
+}
+
+test "an item's issues are marked on the lines where they stand" {
+  text = "Blocked by these:\n- #2, #3 like #9\n- the lexer (#4)\n  and #5, sadly"
+  expect thread.read("#1", text, "").marks
+      .map(mark => Text(text.lines()[mark.line][mark.start..mark.end]))
+    == ["#2, #3", "#4", "#5"]
+}
+
+test "a label beside a list isn't one of its items" {
+  text = each(
+    "- Blocking issues:\n  - #2\n- Issues blocked by this: #3",
+    "- Blocked by:\n  - #2\n- Blocks: #3\n- Known duplicates: #4, #5",
+    "Dependencies:\n- #2\n- Blocks: #3\n- Duplicates: #4, #5",
+  )
+  expect links_of(text) == ["#1 after #2", "#3 after #1"]
+}
+
+test "an item is read though its number is in bold, or a tab follows its bullet" {
+  expect links_of(each("- [ ] **#2**", "Blocked by:\n-\t#2")) == ["#1 after #2"]
+}
+
+test "a commenter's name doesn't head a list" {
+  expect paste.read("#1 Crash\nneeds-coffee commented:\n#2 would help", "").entries[0].links
+    .is_empty()
 }

@@ -1,4 +1,4 @@
-// Draws lines that begin like a state, and expects only those that are one to change the issue's.
+// A line that only begins like a state gives none.
 import ../rules/tracker { State }
 import ./paste
 import ./samples { entry_of }

@@ -1,6 +1,8 @@
-// Draws sentences that have a "not" in them, and expects only a plain denial to take anything back.
+// A guess at a blocker counts, and only a plain denial takes anything back.
 import ../rules/tracker { State }
-import ./samples { Source, Wording, link_to, state_saying, tracker_saying }
+import ./samples {
+  Source, Wording, link_to, links_of, phrases_of, state_of, state_saying, tracker_saying,
+}
 import ./trio { in_crash, offered }
 
 table Denial | words: Str {
@@ -92,4 +94,58 @@ test "an issue with no state is folded by a sentence with \"not\" in it, unless 
 test "a question makes a guess of a phrase past a comma, but not past a semicolon" {
   expect offered(in_crash("Fixes #2; is that right?")) == "#1 (2), #3 (1)"
   expect offered(in_crash("Fixes #2, is that right?")) == "#1 (1), #2 (1), #3 (1)"
+}
+
+test "denials and guesses are told apart from statements" {
+  expect phrases_of("This isn’t a duplicate of #2") == "this duplicate_of #2 (denied)"
+  expect phrases_of("I don't think this is a duplicate of #2") == "this duplicate_of #2 (denied)"
+  expect phrases_of("No longer blocked by #2") == "this blocked_by #2 (denied)"
+  expect phrases_of("Is this a duplicate of #2?") == "this duplicate_of #2 (doubted)"
+  expect phrases_of("Possible dupe of #2") == "this duplicate_of #2 (doubted)"
+  expect phrases_of("We can't ship because it depends on #2") == "this blocked_by #2"
+  expect phrases_of("Not started, blocked by #2. Any takers?") == "this blocked_by #2"
+}
+
+test "a later line can take a link back, and a guess at a blocker counts" {
+  expect links_of("Blocked by #2 and #3\n@ana: no longer blocked by #2") == ["#1 after #3"]
+  expect links_of("Maybe blocked by #2\nWas this fixed by #3?\nBlocked by #1") == ["#1 after #2"]
+}
+
+test "only a plain denial takes a blocker back" {
+  for later in [
+    "Is this no longer blocked by #2?",
+    "Soon this will no longer be blocked by #2",
+    "Ready? No - blocked by #2",
+    "Can't: blocked by #2",
+    "@john-t: blocked by #2",
+  ] {
+    expect links_of("Blocked by #2\n{later}") == ["#1 after #2"]
+  }
+}
+
+test "looking forward to a blocker's end doesn't take it back" {
+  later = each(
+    "@bo: Can't wait for #2!",
+    "@bo: I'll start once this is no longer blocked by #2",
+    "@bo: I wish this wasn't blocked by #2",
+  )
+  expect links_of("Blocked by #2\n{later}") == ["#1 after #2"]
+}
+
+test "a denial stops short of the issue that still blocks" {
+  text = each(
+    "No longer blocked by #2, but by #3",
+    "Blocked by #2 and #3\nNo longer blocked by #2, #3 is the last one",
+    "Blocked by #2 and #3\nNo longer blocked by:\n- #2, but #3 remains",
+  )
+  expect links_of(text) == ["#1 after #3"]
+}
+
+test "an objection to being called a duplicate doesn't fold an open issue" {
+  text = each(
+    "Please don't close this as a duplicate of #2",
+    "This is not quite a duplicate of #2",
+    "Not sure this is a duplicate of #2",
+  )
+  expect state_of(text) == :open
 }

@@ -1,5 +1,4 @@
 import ../rules/tracker { State }
-import ./exports { Exported, Post }
 
 const gh_output = `
   [
@@ -64,59 +63,6 @@ test "any jumble of the things that issues say can be read, and each mark is wit
       expect not lines[mark.line][mark.start..mark.end].is_empty()
     }
   }
-}
-
-test "a line that's kept in a comment is read like any other" {
-  pasted = read(
-    "#1 Crash\nbo commented on May 4\n#2 would help, but it depends on #3\nBlocked by these:\n#4 Sync",
-    "",
-  )
-  expect pasted.entries.flat_map(entry => entry.links).map(link => "{link.waiter} {link.blocker}")
-    == ["#1 #3", "#1 #4"]
-}
-
-test "a commenter's name doesn't head a list" {
-  expect read("#1 Crash\nneeds-coffee commented:\n#2 would help", "").entries[0].links.is_empty()
-}
-
-test "a block that one post in gh's JSON leaves open hides nothing in the next" {
-  opener = each("```", "  ```js", "```\nboom```", "```\nlog\n```\n```", "<!--", "<!--\n```")
-  comments: List<Post> = [
-    Post { author: "bo", body: "+1, but it needs #3" },
-    Post { body: "```\nNeeds #8\n```\n<!--\nNeeds #9\n-->\nNeeds #4" },
-  ]
-
-  entry = read(Exported { body: "Log:\n{opener}\nNeeds #2", comments }.json(), "").entries[0]
-  expect entry.links.map(link => link.blocker) == ["#2", "#3", "#4"]
-  expect entry.issue.supporters == ["bo"]
-  expect read_again("#1", entry.issue.text, "").entries == [entry]
-}
-
-test "a block that's left open in plain text hides no later comment or issue" {
-  opener = each("```", "<!--")
-  later = "Needs #3\n```\nlog\n```\n<!-- hint -->"
-  expect read("#1 Crash\n{opener}\nboom\nbo commented on May 4\n{later}", "").entries[0].links
-    == [Link { waiter: "#1", blocker: "#3", read_from: "#1" }]
-  expect read("#1 Crash\n{opener}\nboom\n\n#2 Sync\nOpen\n{later}", "").entries
-      .map(entry => entry.id)
-    == ["#1", "#2"]
-}
-
-test "an issue whose title begins with a verb can be pasted and edited" {
-  pasted = read("#1 Crash\nOpen\n\n#2 should support tabs\nState: closed", "")
-  expect pasted.entries.map(entry => (entry.id, entry.issue.state))
-    == [("#1", State.open), ("#2", :finished)]
-  expect read_again("#2", "#2 should support tabs", "").problem is none
-}
-
-test "a closed issue that gh's JSON labels a duplicate isn't finished" {
-  text = `{"number": 1, "title": "Crash", "state": "CLOSED", "labels": [{"name": "Duplicate"}]}`
-  expect read(text, "").entries[0].issue.state == :duplicate(none)
-}
-
-test "a title is still a title above \"Closed by mistake\"" {
-  entries = read(each("Crash #1\nClosed by mistake", "#1 Crash [closed by mistake]"), "").entries
-  expect entries.map(entry => (entry.issue.title, entry.issue.state)) == [("Crash", State.open)]
 }
 
 test "an issue that gh says is open isn't folded by the text that it's joined with" {

@@ -2,7 +2,7 @@
 import ../rules/board { Board }
 import ../rules/tracker { Id, Link }
 import ./forms { Opening, Pointer, write_pointer }
-import ./samples { Source, Wording, link_to, tracker_saying }
+import ./samples { Source, Wording, link_to, links_of, phrases_of, state_of, tracker_saying }
 import ./trio { in_crash, offered }
 
 table Spelling | before: Str {
@@ -44,4 +44,42 @@ test "a duplicate's people reach its original, however it's pointed at" (
 test "\"this ticket\" points at a blocker, and \"this task\" is this issue after \"Issues\"" {
   expect offered(in_crash("Blocked by this ticket: #2")) == "#2 (2), #3 (1)"
   expect offered(in_crash("Issues blocked by this task: #2")) == "#1 (2), #3 (1)"
+}
+
+test "\"this\" points at the issue that's named right after it, with its subject and its mood" {
+  expect phrases_of("Blocked by this issue (#2)") == "this blocked_by #2"
+  expect phrases_of("Blocked by this: PR #2") == "this blocked_by #2"
+  expect phrases_of("#3 depends on this PR: #2") == "#3 blocked_by #2"
+  expect phrases_of("No longer blocked by this one: #2") == "this blocked_by #2 (denied)"
+  expect phrases_of("Is it a duplicate of this bug #2?") == "this duplicate_of #2 (doubted)"
+}
+
+test "otherwise \"this\" is the issue that it's written in" {
+  for line in [
+    "#3 depends on this",
+    "#3 depends on this issue, #2 doesn't",
+    "#3 depends on this and PR #2",
+    "#3 depends on this: #3 needs its parser",
+  ] {
+    expect phrases_of(line) == "#3 blocked_by #1"
+  }
+
+  for line in [
+    "Waiting for this #2",
+    "Waiting for this - #2 is similar",
+    "Waiting for this: it broke in #2",
+    "Waiting for this since PR #2",
+    "Waiting for this feature #2",
+    "Waiting for this one. #2 is similar",
+    "Waiting for this very old upstream bug #2",
+  ] {
+    expect phrases_of(line) == ""
+  }
+}
+
+test "\"this issue\" doesn't hide the number after it" {
+  text = each("Blocked by this issue: #2", "Depends on this PR #2", "Blocked by this: #2")
+  expect links_of(text) == ["#1 after #2"]
+  expect links_of("Fixed by this PR: #2") == ["#1 fixed by #2"]
+  expect state_of("Closed\nDuplicate of this one: #2") == :duplicate("#2")
 }

@@ -2,7 +2,10 @@
 import ../rules/tracker { Id, Link, State, Tracker }
 import ./exports { Exported, Post }
 import ./paste { Entry }
+import ./phrases
+import ./references { Scope }
 import ./thread
+import ./tokens
 
 // These read a text as #1's own, so it needs no title, and no line in it starts another issue.
 pub fn state_of(text: Str) -> State { thread.read("#1", text, "").state }
@@ -11,6 +14,17 @@ pub fn links_of(text: Str) -> List<Text> { in_words(thread.read("#1", text, "").
 
 pub fn in_words(links: [Link]) -> List<Text> {
   links.map(link => "{link.waiter} {if link.is_fix { "fixed by" } else { "after" }} {link.blocker}")
+}
+
+// Describes each phrase in a line of issue #1.
+pub fn phrases_of(line: Str) -> Text {
+  phrases.find(tokens.split(line, Scope {}), "#1")
+    .map(phrase => {
+      mood = if phrase.mood == :stated { "" } else { " ({phrase.mood.name})" }
+      subjects = if phrase.subjects.is_empty() { "this" } else { phrase.subjects.join(" ") }
+      "{subjects} {phrase.relation.name} {phrase.objects.join(" ")}{mood}"
+    })
+    .join("; ")
 }
 
 // Reads a paste that has to be one issue, and has to read the same when it's edited.

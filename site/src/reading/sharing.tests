@@ -1,6 +1,6 @@
-// Draws sentences that go on after a phrase and its issue, and expects the issues that share it.
+// A sentence's later issues share its phrase, until one doesn't.
 import ../rules/tracker { Id, Link, State }
-import ./samples { Source, link_to, tracker_saying }
+import ./samples { Source, link_to, links_of, phrases_of, tracker_saying }
 
 // What's said of an issue before the next one's joiner.
 table Description | words: Str {
@@ -105,4 +105,52 @@ test "a denial doesn't reach an issue that could only share it by this rule" (
   (denial, _) = Sentence { form, wording, more: [] }.write(adverb: "no longer ")
   expect tracker_saying("It {wording.words} #2 and #3\n{denial}{rest}", source).links
     == [link_to("#3", wording)]
+}
+
+test "an issue shares a phrase unless it's plainly the subject of the next" {
+  expect phrases_of("Blocked by #2; #3 and #4 depend on this")
+    == "this blocked_by #2; #3 #4 blocked_by #1"
+  expect phrases_of("Blocked by #2, #3 and #4 depend on this")
+    == "this blocked_by #2; #3 #4 blocked_by #1"
+  expect phrases_of("Blocked by #2 and #3, #4 fixed by #5")
+    == "this blocked_by #2 #3; #4 fixed_by #5"
+  expect phrases_of("Blocked by #2; #3 - duplicate of #4")
+    == "this blocked_by #2; #3 duplicate_of #4"
+  expect phrases_of("Blocked by #2; #3, which blocks #4") == "this blocked_by #2 #3; #3 blocks #4"
+  expect phrases_of("Blocked by #2 Parser, #3 Dependencies").starts_with("this blocked_by #2 #3")
+  for gap in [" | Blocks", " · Blocks", " - blocks", " Blocks:", ", blocks"] {
+    expect phrases_of("Blocked by #2, #3{gap} #4") == "this blocked_by #2 #3; this blocks #4"
+  }
+}
+
+test "an issue that a later phrase leads to doesn't share an earlier one" {
+  expect phrases_of("Blocks #2 and is waiting on the lexer and #3")
+    == "this blocks #2; this blocked_by #3"
+  expect phrases_of("Fixes #2, which depends on this; #3") == "this fixes #2; #2 blocked_by #1"
+}
+
+test "sharing doesn't change a phrase's mood, and no duplicate is shared" {
+  expect phrases_of("Fixes #2; #3?") == "this fixes #2 #3"
+  expect phrases_of("Not blocked by #2, but by #3; #4")
+    == "this blocked_by #2 (denied); this blocked_by #3 #4"
+  expect phrases_of("Duplicate of #2; #3") == "this duplicate_of #2"
+}
+
+test "a list goes on past an issue that's only mentioned after a dash or in brackets" {
+  expect phrases_of("Blocked by #2 - the parser and similar to #9, #3") == "this blocked_by #2 #3"
+  expect phrases_of("Blocked by #2 (see #9), #3") == "this blocked_by #2 #3"
+  expect phrases_of("Blocked by #2 - the parser plus #3 like #9, #4") == "this blocked_by #2 #3 #4"
+}
+
+test "a phrase is shared until an issue doesn't share it, and a denial isn't shared" {
+  expect links_of("Blocked by #2, see also #3 and #4") == ["#1 after #2"]
+  expect links_of("Blocked by #2 and #3\nNo longer blocked by #2; #3 is still open")
+    == ["#1 after #3"]
+  expect links_of("Blocked by #2{each(";", ",", " and")} #3 depends on this")
+    == ["#1 after #2", "#3 after #1"]
+}
+
+test "an item's issues all stay in its list when they're the subject of a phrase together" {
+  expect links_of("- [ ] #2 and #3 depend on #4")
+    == ["#1 after #2", "#1 after #3", "#2 after #4", "#3 after #4"]
 }

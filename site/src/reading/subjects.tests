@@ -1,6 +1,8 @@
-// Draws sentences that name issues before their phrase, and expects the phrase to be about those.
+// A phrase is about the issues that are named just before it, or else about this one.
 import ../rules/tracker { Link, State }
-import ./samples { Source, Wording, link_to, state_saying, tracker_saying }
+import ./samples {
+  Source, Wording, link_to, links_of, phrases_of, state_of, state_saying, tracker_saying,
+}
 
 // Each ends in #2, and says at most that this issue waits on it.
 table Mention | words: Str             | is_blocker: Bool {
@@ -118,4 +120,47 @@ test "each issue that's the subject of a phrase is linked" (
   }
 
   expect tracker_saying("{said} {plural.words}", source).links == meant
+}
+
+test "a phrase can be about another issue" {
+  expect phrases_of("#2 blocks this") == "#2 blocks #1"
+  expect phrases_of("Note that #2 is also blocked by #3") == "#2 blocked_by #3"
+  expect phrases_of("Blocked by #2 and blocks #3") == "this blocked_by #2; this blocks #3"
+  expect phrases_of("Like #2, blocked by #3") == "this blocked_by #3"
+  expect phrases_of("Like #2, #3 is blocked by #4") == "#3 blocked_by #4"
+  expect phrases_of("Fixes #2 (depends on #3)") == "this fixes #2; this blocked_by #3"
+  expect phrases_of("The crash from #2 should be fixed by #3") == "this fixed_by #3"
+  expect phrases_of("A regression from #2 that depends on #3") == "this blocked_by #3"
+}
+
+test "a remark that another issue is a duplicate doesn't fold this one" {
+  text = each(
+    "Blocked by #2, which is a duplicate of #3",
+    "Blocked by #2 (duplicate of #3)",
+    "Blocked by:\n- #2 (dupe of #3)",
+    "Blocked by #2. Note that #5 was closed as a duplicate of #3",
+    "Blocked by #2\n@ana: Closing #5 in favor of #1",
+    "Blocked by #2. Saving makes a duplicate of the row that was added in #3",
+  )
+  expect state_of(text) == :open and links_of(text) == ["#1 after #2"]
+}
+
+test "a remark on another issue's links doesn't change this one's" {
+  expect links_of("Blocked by #2, which blocks #3") == ["#1 after #2", "#3 after #2"]
+  expect links_of("Blocked by #2. See #3, which is not blocked by #2") == ["#1 after #2"]
+}
+
+test "each of several issues before a phrase is linked" {
+  expect links_of("#2 and #3 block this") == ["#1 after #2", "#1 after #3"]
+}
+
+test "an issue that's only referred to doesn't take the phrase after it" {
+  expect links_of(each("Part of #2 - depends on #3", "Part of #2: just waiting on #3"))
+    == ["#1 after #3"]
+  expect state_of("Closed\n@ana: See #2 (duplicate of #2)") == :duplicate("#2")
+}
+
+test "an issue after \"as well as\" can be the subject of a remark" {
+  text = "Blocked by #2 as well as #3 was closed as a duplicate of #4"
+  expect state_of(text) == :open and links_of(text) == ["#1 after #2"]
 }

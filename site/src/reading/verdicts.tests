@@ -1,6 +1,5 @@
-// Draws the ways to call an issue a duplicate without "of" and a number, and the ways to use that
-// word for something else.
-import ./samples { Source, state_saying }
+// An issue can be called a duplicate without "of" and a number, and that word has other uses too.
+import ./samples { Source, state_of, state_saying }
 import ./trio { board_of, in_blocker, in_exported_blocker, offered }
 
 test "a closed issue that's called a duplicate is folded into the one that it says to see" {
@@ -132,4 +131,21 @@ test "a closed issue that's called a duplicate in passing needs untangling, even
 test "a closed \"Duplicate ticket\" is folded like a plain duplicate" {
   text = in_blocker("Closed\nDuplicate ticket, see #3")
   expect board_of(text).survivor("#2") == "#3" and offered(text) == "#3 (3)"
+}
+
+test "an issue is finished if it only talks about duplicates, or ends in the word" {
+  for text in [
+    "Closed, fixed by #2",
+    "Crashes.\nClosed",
+    "Closed\nSaving makes a duplicate of each row",
+    "Closed\nIt's not a duplicate",
+    "Closed\nThere is a duplicate key",
+    "Closed\nSee the duplicate #2",
+    "Closed\nSorry if this is a duplicate, I did search",
+    "Closed\nA duplicate of each row is saved",
+    "Closed\n@dup: thanks",
+    "Closed\n@ana: Closed duplicate #2 as well",
+  ] {
+    expect state_of(text) == :finished
+  }
 }

@@ -1,4 +1,4 @@
-// Draws threads in which people vote among other talk, and expects just the voters to be counted.
+// An issue's supporters are its author and those who vote, whatever talk is among them.
 import ../rules/drawn { Name }
 import ../rules/tracker { Person }
 import ./exports { Exported, Post }
@@ -163,4 +163,30 @@ test "a one-line comment ends a post under \"@di:\", but not one under \"di comm
   said = each("di commented on May 4\n@ed: thanks\n+1", "@di:\nHello\n+1")
   expect offered(in_crash(said)) == "#1 (2), #2 (1), #3 (1)"
   expect offered(in_crash("@di:\n@ed: thanks\n+1")) == "#1 (1), #2 (1), #3 (1)"
+}
+
+test "the author and those who agree are supporters, each once, and other speakers aren't" {
+  text = "Open · opened by @Ana\n@bo: +1\n@cy: blocked by #2\ndi commented on May 3\nOh no.\nSame here\n@ANA: me too\nSupporters: bo, ed"
+  expect thread.read("#1", text, "").supporters == ["ana", "bo", "di", "ed"]
+}
+
+test "a +1 counts even if its name has no @" {
+  expect thread.read("#1", "ana: +1\nbo: Me too\nNote: same here", "").supporters == ["ana", "bo"]
+}
+
+test "a comment's +1 is its author's, whoever else it names" {
+  comment = each(
+    "@cy: thanks\n+1",
+    "I commented on the old one\n+1",
+    "Ana commented that it's slow.\nSame here",
+    "+1 from me, cc @cy",
+    "+1\nEdit: +1 again",
+  )
+  expect thread.read("#1", "bo commented on May 4\n{comment}", "").supporters == ["bo"]
+}
+
+test "a supporter with two names is one person" {
+  expect thread.read("#1", "Supporters: Ana Lopez, Bo Chen", "").supporters
+    == ["ana lopez", "bo chen"]
+  expect thread.read("#1", "Supporters: none", "").supporters.is_empty()
 }
