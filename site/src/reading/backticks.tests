@@ -1,6 +1,9 @@
 // Only a duplicate phrase becomes a guess inside backticks.
+import test_tabs
 import ../rules/tracker { State }
+import ../views/steps { open_with, paste_issues, ranking_on }
 import ./samples { Source, Wording, link_to, state_of, state_saying, tracker_saying }
+import ./trio { in_crash }
 
 table Duplicate | words: Str {
   plain         | "Duplicate of"
@@ -66,4 +69,13 @@ test "a denial in backticks says nothing, but one in front of them counts" {
 test "a closing still counts where only its duplicate phrase is in backticks" {
   expect state_of("Open\nClosing as `duplicate of #2`") == :duplicate("#2")
   expect state_of("Open\n`bo closed this in favor of #2`") == :open
+}
+
+test "a duplicate phrase in backticks folds nothing, but one with its number in them does"
+    with test_tabs {
+  tab = open_with(in_crash("Type `Duplicate of #3` to mark it"))
+  expect ranking_on(tab) == ["#1: 1", "#2: 1", "#3: 1"]
+
+  paste_issues(tab, "#1 Crash\nOpened by @ana\nDuplicate of `#3`")
+  expect ranking_on(tab) == ["#3: 2", "#2: 1"]
 }

@@ -1,5 +1,7 @@
 // A comment's line that looks like a heading stays in the comment, and changes no other issue.
+import test_tabs { css, open_tab }
 import ../rules/tracker { Tracker }
+import ../views/steps { open_with, ranking_on }
 import ./paste
 
 table Byline | line: Str {
@@ -115,4 +117,60 @@ test "a line that's kept in a comment is read like any other" {
   )
   expect pasted.entries.flat_map(entry => entry.links).map(link => "{link.waiter} {link.blocker}")
     == ["#1 #3", "#1 #4"]
+}
+
+const numbered_comment = """
+  #1 Crash
+  Opened by @ana
+  bo commented on May 4
+  #2 would help here.
+  cy commented on May 5
+  Blocked by #3
+  """
+
+test "a comment that begins with a number leaves that issue alone" with test_tabs {
+  tab = open_with("#2 Parser\nOpened by @bo\n+1 from @cy, @di\n#3 Lexer")
+  tab.click("Paste issues")
+  tab.type("Issue texts", numbered_comment)
+  expect tab.texts(css(".entry b")) == ["#1 Crash"]
+  expect tab.texts(css(".reading .alert")) == [
+    "1 line that looks like a heading was kept as text in a comment. Put --- above one to start a new issue.",
+  ]
+
+  tab.click("Add 1 issue")
+  expect ranking_on(tab) == ["#2: 3", "#3: 1"]
+  expect tab.texts(css(".task .title")) == ["Parser", "Lexer"]
+}
+
+test "a rule above a kept line makes it an issue, as the preview says" with test_tabs {
+  tab = open_tab("/")
+  tab.paste(css("h1"), numbered_comment.replace("#2 would", "---\n#2 would"))
+  expect tab.texts(css(".entry b")) == ["#1 Crash", "#2 would help here."]
+  expect tab.count(css(".reading .alert")) == 0
+}
+
+const backtrace = """
+  #1 Crash
+  bo commented on May 4
+  #0 0x7f in write ()
+  #1 0x7a in save ()
+  #2 0x7b in main ()
+  Blocked by #4
+  #4 Sync
+  Opened by @di
+  cy commented on May 5
+  +1
+  ---
+  #5 Export
+  """
+
+test "a backtrace in a comment makes up no issues" with test_tabs {
+  tab = open_tab("/")
+  tab.click("Paste issues")
+  tab.type("Issue texts", backtrace)
+  expect tab.texts(css(".entry b")) == ["#1 Crash", "#4 Sync", "#5 Export"]
+  expect tab.has_text(css(".reading .alert"), "3 lines that look like headings were kept as text")
+
+  tab.click("Add 3 issues")
+  expect ranking_on(tab) == ["#4: 2", "#5: 0"]
 }

@@ -1,5 +1,7 @@
 // A phrase's own words can describe a blocker, and then change no link.
+import test_tabs
 import ../rules/tracker { State }
+import ../views/steps { open_with, ranking_on }
 import ./samples { Source, link_to, links_of, tracker_saying }
 import ./trio { board_of, in_crash, offered }
 
@@ -224,4 +226,13 @@ test "\"blocks\" heads a list by other rules where more words come before the co
 
 test "an item that only has a phrase's word in it stays in its list" {
   expect links_of("Blocked by:\n- {each("remove duplicates", "the parser")}: #2") == ["#1 after #2"]
+}
+
+test "ordinary words give no state, link or person" with test_tabs {
+  tab = open_with(
+    in_crash(
+      "Open\n## Done\nDepends on the fixes in #2\nRelated fixes:\n- #3\ndi commented\nLinux: +1\nmacOS: +1"
+    )
+  )
+  expect ranking_on(tab) == ["#2: 3", "#3: 1"]
 }

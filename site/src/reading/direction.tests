@@ -1,10 +1,13 @@
 // "Issues blocked by this:" and "Blocking issues:" point the other way from their plain wordings.
+import test_tabs { css }
 import ../rules/board { Board }
 import ../rules/ranking
 import ../rules/tracker { Id, Link, Tracker }
+import ../views/steps { open_with, ranking_on }
 import ./forms { Adjective, Label, Mood, Naming, Noun, write_labeled, write_naming, write_pointer }
 import ./paste
 import ./samples { Source, Wording, link_to, phrases_of, tracker_saying }
+import ./trio { in_crash }
 
 // These stand for the issues that come after the colon.
 table Subject | words: Str {
@@ -188,4 +191,54 @@ test "\"blocking\" is a verb, unless it begins a label such as \"Blocking issues
   ] {
     expect phrases_of(line) == "this blocks #2"
   }
+}
+
+test "the issues that are \"blocked by this\" wait on it" with test_tabs {
+  tab = open_with(
+    in_crash(
+      each(
+        "Issues blocked by this:\n- #2\n- #3",
+        "These are waiting on this one: #2, #3",
+        "Other issues that depend on this:\n- #2\n- #3",
+      )
+    )
+  )
+  expect ranking_on(tab) == ["#1: 3"]
+  expect tab.texts(css(".task .about")) == ["#1 · holds up 2 issues"]
+}
+
+test "an issue waits on the ones that \"block this\"" with test_tabs {
+  tab = open_with(in_crash("The following issues block this:\n- #2\n- #3"))
+  expect ranking_on(tab) == ["#2: 2", "#3: 2"]
+}
+
+test "an issue waits on a PR that \"fixes this\"" with test_tabs {
+  tab = open_with(in_crash("bo commented on May 4\nI opened a PR that fixes this: #2"))
+  expect ranking_on(tab) == ["#2: 2", "#3: 1"]
+  expect tab.attribute(css("mark:has(a)"), "data-tip") == "Read as: waits for a fix"
+}
+
+test "the issues that are \"fixed by this PR\" wait on it" with test_tabs {
+  tab = open_with(in_crash("Issues fixed by this PR:\n- #2"))
+  expect ranking_on(tab) == ["#1: 2", "#3: 1"]
+  expect tab.attribute(css("mark:has(a)"), "data-tip") == "Read as: is a fix for"
+}
+
+test "an issue that's \"no longer blocked by this\" is set free" with test_tabs {
+  tab = open_with(in_crash("Blocks #2 and #3\nIssues no longer blocked by this:\n- #3"))
+  expect ranking_on(tab) == ["#1: 2", "#3: 1"]
+}
+
+test "an issue that says it's \"blocked by this PR\" itself waits on that" with test_tabs {
+  expect ranking_on(open_with(in_crash("This issue is blocked by this PR: #2")))
+    == ["#2: 2", "#3: 1"]
+}
+
+test "an issue waits on its \"blocking issues\"" with test_tabs {
+  tab = open_with(in_crash(each("Blocking issues: #2, #3", "### Blocking issues\n- #2\n- #3")))
+  expect ranking_on(tab) == ["#2: 2", "#3: 2"]
+}
+
+test "an issue holds up what it says it's \"blocking\"" with test_tabs {
+  expect ranking_on(open_with(in_crash("Blocking:\n- #2"))) == ["#1: 2", "#3: 1"]
 }

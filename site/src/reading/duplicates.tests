@@ -1,9 +1,12 @@
 // An issue's state follows from its closings and reopenings, and from what's said of its being a
 // duplicate. README.md gives the rules.
+import test_tabs { css }
 import ../rules/tracker { State, Tracker }
-import ./exports { Exported, Post, address_of }
+import ../views/steps { open_with, ranking_on }
+import ./exports { Exported, Post, address_of, export_of }
 import ./paste
 import ./samples { entry_of, state_of }
+import ./trio { in_crash }
 
 // What stands under the title.
 table Badge | line: Str     | state: State? {
@@ -310,4 +313,61 @@ test "a last \"State:\" closes an issue after a denial, unless the text is laid 
 test "a closed issue that gh's JSON labels a duplicate isn't finished" {
   text = `{"number": 1, "title": "Crash", "state": "CLOSED", "labels": [{"name": "Duplicate"}]}`
   expect paste.read(text, "").entries[0].issue.state == :duplicate(none)
+}
+
+test "no comment folds an issue that gh says is open" with test_tabs {
+  comment = each("Duplicate of #2", "Closing as a duplicate of #2")
+  export = export_of([
+    Exported { state: "OPEN", author: "ana", comments: [Post { author: "bo", body: comment }] },
+    Exported { number: 2, title: "Parser", state: "CLOSED", reason: "COMPLETED" },
+    Exported { number: 3, title: "Lexer", state: "OPEN", author: "cy", body: "Blocked by #1" },
+  ])
+  expect ranking_on(open_with(export)) == ["#1: 2"]
+}
+
+test "\"Duplicate of\" is shown as a guess while an issue is said to be open" with test_tabs {
+  tab = open_with(in_crash("State: open\nBlocks #3\nDuplicate of #2"))
+  expect ranking_on(tab) == ["#1: 2", "#2: 1"]
+  expect tab.texts(css("mark[data-tone=unlinked]")) == ["Duplicate of", "#2"]
+}
+
+test "\"Duplicate of\" folds an issue that's then closed, or that gives no state" with test_tabs {
+  tab = open_with(
+    in_crash(
+      each("State: open\nBlocks #3\nDuplicate of #2\nbo closed this", "Blocks #3\nDuplicate of #2")
+    )
+  )
+  expect ranking_on(tab) == ["#2: 3"]
+  expect tab.texts(css("mark[data-tone=duplicate]")) == ["Duplicate of", "#2"]
+}
+
+const protest = "State: closed\nBlocks #3\nDuplicate of #2\n@ana: it's not a duplicate of #2"
+
+fn exported_protest(reason: Text) -> Text {
+  comments: List<Post> = [
+    Post { author: "bo", body: "Duplicate of #2" },
+    Post { author: "ana", body: "it's not a duplicate of #2" },
+  ]
+
+  export_of([
+    Exported { state: "CLOSED", reason, author: "ana", body: "Blocks #3", comments },
+    Exported { number: 2, title: "Parser", state: "OPEN", author: "bo" },
+    Exported { number: 3, title: "Lexer", state: "OPEN", author: "cy" },
+  ])
+}
+
+test "a closed duplicate that's denied needs untangling, and goes on blocking" with test_tabs {
+  tab = match each("text", "COMPLETED", "NOT_PLANNED") {
+    "text" => open_with(in_crash(protest))
+    reason => open_with(exported_protest(reason))
+  }
+
+  expect ranking_on(tab) == ["#2: 1"]
+  expect tab.texts(css("[aria-labelledby=stuck] li"))
+    == ["#1 was closed as a duplicate, but no issue survives it."]
+}
+
+test "a denied duplicate is finished once it has been reopened and completed" with test_tabs {
+  tab = open_with(in_crash("{protest}\nbo reopened this\nbo closed this as completed"))
+  expect ranking_on(tab) == ["#2: 1", "#3: 1"]
 }

@@ -1,7 +1,10 @@
 // An issue has the state that its last event gave it, and neither talk nor a mistake is an event.
+import test_tabs
 import ../rules/tracker { State }
+import ../views/steps { open_with, ranking_on }
 import ./paste
 import ./samples { state_of }
+import ./trio { in_crash }
 
 table Handle | text: Str {
   plain      | "ana"
@@ -136,4 +139,13 @@ test "a mistake doesn't keep an issue from being reopened, or folded for another
 
 test "a closing beside a duplicate phrase doesn't count if it was a mistake" {
   expect state_of("Open\nI closed it, by mistake. It's a duplicate of #2") == :open
+}
+
+test "owning up to a mistaken closing doesn't close the issue again" with test_tabs {
+  tab = open_with(
+    in_crash(
+      "Blocks #3\nbo closed this\nbo reopened this\nbo commented on May 4\nI closed this issue by mistake"
+    )
+  )
+  expect ranking_on(tab) == ["#1: 2", "#2: 1"]
 }

@@ -1,7 +1,10 @@
 // "Known duplicates: #2, #3" only mentions those issues, and folds nothing.
+import test_tabs { css }
 import ../rules/board { Board }
+import ../views/steps { answer_on, open_with, ranking_on }
 import ./forms { Label, Naming, write_labeled }
 import ./samples { Source, links_of, state_of, tracker_saying }
+import ./trio { in_crash }
 
 table Listing | words: Str {
   bare        | "Duplicates"
@@ -100,4 +103,63 @@ test "a heading that only ends in \"duplicates\" still has its list of blockers"
 test "a list of duplicates isn't taken by a phrase that was over before it" {
   heading = each("Needs triage, possible duplicates:", "Needs triage - these are duplicates:")
   expect links_of("{heading}\n- #2").is_empty() and state_of("Closed\n{heading}\n- #2") == :finished
+}
+
+test "an open issue with a lone \"Duplicates: #2\" isn't folded" with test_tabs {
+  expect ranking_on(open_with(in_crash("Duplicates: #2"))) == ["#1: 1", "#2: 1", "#3: 1"]
+}
+
+test "a closed issue with a lone \"Duplicates: #2\" is folded" with test_tabs {
+  tab = open_with(in_crash("Closed\nDuplicates: #2"))
+  expect answer_on(tab)
+    == "This is a duplicate of #2, which has no open blocker, and can start today."
+  expect ranking_on(tab) == ["#2: 2", "#3: 1"]
+}
+
+const known_duplicates = """
+  #1 Crash
+  Opened by @ana
+  Known duplicates: #2, #3
+  #2 Parser
+  Closed
+  Opened by @bo
+  Duplicate of #1
+  #3 Lexer
+  Closed
+  Opened by @cy
+  Duplicate of #1
+  """
+
+test "a report that lists its duplicates is offered, with everyone's support" with test_tabs {
+  tab = open_with(known_duplicates)
+  expect ranking_on(tab) == ["#1: 3"]
+  expect not tab.is_visible("Needs untangling")
+}
+
+const possible_duplicates = """
+  #1 Crash
+  Closed
+  Opened by @ana
+  bot commented on May 3
+  Possible duplicates:
+  - #2
+  bo commented on May 4
+  Fixed in 2.1
+  ---
+  #2 Parser
+  Opened by @bo
+  #3 Lexer
+  Opened by @cy
+  Blocked by #1
+  """
+
+test "a fixed issue is finished, whatever duplicates a bot suggested" with test_tabs {
+  tab = open_with(possible_duplicates)
+  expect answer_on(tab) == "This is finished, and holds nothing up."
+  expect ranking_on(tab) == ["#2: 1", "#3: 1"]
+}
+
+test "the duplicates that a ready issue lists are pointed out as mentions" with test_tabs {
+  tab = open_with(in_crash("Possible duplicates: #2, #3"))
+  expect tab.has_text(css(".loose-ends"), "The text of #1 also mentions #2 and #3, still open")
 }

@@ -1,11 +1,14 @@
 // A list gets the phrase that heads it. No form of one may leave a blocked issue in the ranking.
+import test_tabs { css }
 import ../rules/board { Board }
 import ../rules/ranking
 import ../rules/tracker { Link }
+import ../views/steps { open_with, ranking_on }
 import ./forms { Mood, Opening, write_list }
 import ./paste
 import ./samples { Source, Wording, link_to, links_of, phrases_of, state_of, tracker_saying }
 import ./thread
+import ./trio { in_crash }
 
 table Ending | after: Str {
   colon      | ":"
@@ -250,4 +253,31 @@ test "an item is read though its number is in bold, or a tab follows its bullet"
 test "a commenter's name doesn't head a list" {
   expect paste.read("#1 Crash\nneeds-coffee commented:\n#2 would help", "").entries[0].links
     .is_empty()
+}
+
+test "an issue waits on a list that a sentence leads into" with test_tabs {
+  tab = open_with(
+    in_crash(
+      each(
+        "Blocked by the following issues:\n- #2\n- #3",
+        "This depends on two things:\n1) #2\n2) #3",
+      )
+    )
+  )
+  expect ranking_on(tab) == ["#2: 2", "#3: 2"]
+}
+
+test "an issue still waits once the first of its listed blockers is finished" with test_tabs {
+  tab = open_with(
+    in_crash(each("Blocked by:\n- #2, #3", "Blocked by:\n- #2\n  which needs a rewrite\n- #3"))
+  )
+  tab.visit("/?issue=2")
+  tab.click("Mark finished")
+  expect ranking_on(tab) == ["#3: 2"]
+}
+
+test "an issue holds up the list that it says it blocks" with test_tabs {
+  tab = open_with(in_crash("This blocks the following:\n- #2\n- #3"))
+  expect ranking_on(tab) == ["#1: 3"]
+  expect tab.texts(css(".task .about")) == ["#1 · holds up 2 issues"]
 }

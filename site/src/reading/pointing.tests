@@ -1,6 +1,8 @@
 // A phrase can point at its issue, as in "Blocked by this upstream bug: #2".
+import test_tabs { css }
 import ../rules/board { Board }
 import ../rules/tracker { Id, Link }
+import ../views/steps { answer_on, open_with, ranking_on }
 import ./forms { Opening, Pointer, write_pointer }
 import ./samples { Source, Wording, link_to, links_of, phrases_of, state_of, tracker_saying }
 import ./trio { in_crash, offered }
@@ -82,4 +84,28 @@ test "\"this issue\" doesn't hide the number after it" {
   expect links_of(text) == ["#1 after #2"]
   expect links_of("Fixed by this PR: #2") == ["#1 fixed by #2"]
   expect state_of("Closed\nDuplicate of this one: #2") == :duplicate("#2")
+}
+
+test "an issue waits on the one that's named after \"this\"" with test_tabs {
+  tab = open_with(in_crash(each("Blocked by this issue: #2", "Depends on this PR #2")))
+  expect ranking_on(tab) == ["#2: 2", "#3: 1"]
+}
+
+test "an upstream bug that's named after \"this\" needs untangling" with test_tabs {
+  tab = open_with(in_crash("Blocked by this upstream bug: ink/well#9"))
+  expect ranking_on(tab) == ["#2: 1", "#3: 1"]
+  expect tab.texts(css("[aria-labelledby=stuck] li"))
+    == ["ink/well#9 hasn't been pasted, so it counts as open."]
+}
+
+test "a duplicate of \"this one\" is folded into it" with test_tabs {
+  tab = open_with(in_crash("Closed\nDuplicate of this one: #2"))
+  expect answer_on(tab)
+    == "This is a duplicate of #2, which has no open blocker, and can start today."
+  expect ranking_on(tab) == ["#2: 2", "#3: 1"]
+}
+
+test "waiting for \"this\" links nothing, and nor does a list of related issues" with test_tabs {
+  tab = open_with(in_crash("I've been waiting for this ever since #2.\nRelated issues:\n- #3"))
+  expect ranking_on(tab) == ["#1: 1", "#2: 1", "#3: 1"]
 }

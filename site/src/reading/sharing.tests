@@ -1,6 +1,9 @@
 // A sentence's later issues share its phrase, until one doesn't.
+import test_tabs
 import ../rules/tracker { Id, Link, State }
+import ../views/steps { open_with, ranking_on }
 import ./samples { Source, link_to, links_of, phrases_of, tracker_saying }
+import ./trio { in_crash }
 
 // What's said of an issue before the next one's joiner.
 table Description | words: Str {
@@ -153,4 +156,29 @@ test "a phrase is shared until an issue doesn't share it, and a denial isn't sha
 test "an item's issues all stay in its list when they're the subject of a phrase together" {
   expect links_of("- [ ] #2 and #3 depend on #4")
     == ["#1 after #2", "#1 after #3", "#2 after #4", "#3 after #4"]
+}
+
+test "an issue waits on a second blocker, even once the first is finished" with test_tabs {
+  tab = open_with(
+    in_crash(
+      each(
+        "Blocked by #2; #3",
+        "Blocked by #2 as well as #3",
+        "Blocked by #2 Parser, #3 Lexer",
+        "Blocked by #2 in the parser and #3 in the lexer",
+      )
+    )
+  )
+  expect ranking_on(tab) == ["#2: 2", "#3: 2"]
+  tab.visit("/?issue=2")
+  tab.click("Mark finished")
+  expect ranking_on(tab) == ["#3: 2"]
+}
+
+test "an issue holds up both of the titled issues that it blocks" with test_tabs {
+  expect ranking_on(open_with(in_crash("Blocks #2 Parser, #3 Lexer"))) == ["#1: 3"]
+}
+
+test "a second issue with a phrase of its own isn't a blocker" with test_tabs {
+  expect ranking_on(open_with(in_crash("Blocked by #2; #3 depends on this"))) == ["#2: 3"]
 }

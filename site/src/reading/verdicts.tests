@@ -1,4 +1,6 @@
 // An issue can be called a duplicate without "of" and a number, and that word has other uses too.
+import test_tabs { css }
+import ../views/steps { answer_on, open_with, ranking_on }
 import ./samples { Source, state_of, state_saying }
 import ./trio { board_of, in_blocker, in_exported_blocker, offered }
 
@@ -148,4 +150,13 @@ test "an issue is finished if it only talks about duplicates, or ends in the wor
   ] {
     expect state_of(text) == :finished
   }
+}
+
+test "a closed \"Duplicate, see #3\" is folded, and its words are marked" with test_tabs {
+  tab = open_with(in_blocker("Closed\n@cy: Duplicate, see #3"))
+  expect ranking_on(tab) == ["#3: 3"]
+  tab.visit("/?issue=2")
+  expect answer_on(tab)
+    == "This is a duplicate of #3, which has no open blocker, and can start today. Finishing it lets #1 start."
+  expect tab.texts(css("mark[data-tone=unlinked]")) == ["Duplicate, see", "#3"]
 }

@@ -91,3 +91,26 @@ test "the example is only offered for replacing until it has an issue that's som
   tab.click("Paste issues")
   expect tab.is_visible("Replace the example") == not is_own
 }
+
+// This was saved before such a list gave any links.
+const saved_earlier = `
+  {"tracker": {"issues": {
+    "#1": {"title": "Crash", "text": "#1 Crash\nOpened by @ana\nBlocked by these:\n- #2",
+           "state": "open", "state_in_text": "open", "supporters": ["ana"]},
+    "#2": {"title": "Parser", "text": "#2 Parser",
+           "state": "open", "state_in_text": "open", "supporters": []}
+  }, "links": [], "home": ""}, "is_example": false}
+  `
+
+test "a saved issue opens as it was read, and is read afresh when it's edited" {
+  tab = open_tab("/")
+  tab.store(:local, "tracker", saved_earlier)
+  tab.visit("/?issue=1")
+  tab.reload()
+  expect ranking_on(tab) == ["#1: 1", "#2: 0"]
+
+  tab.click("More for #1")
+  tab.click("Edit the text")
+  tab.click("Save")
+  expect ranking_on(tab) == ["#2: 1"]
+}
