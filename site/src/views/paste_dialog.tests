@@ -1,5 +1,5 @@
 import test_tabs { BrowserTab, css, open_tab }
-import ./steps { answer_on, edit_text, open_with, paste_issues, ranking_on }
+import ./steps { answer_on, edit_text, open_with, paste_issues, press_on, ranking_on }
 
 with test_tabs
 
@@ -16,6 +16,17 @@ test "the sample is previewed, replaces the example, and is still there after a 
     == "This is a duplicate of #2, which waits on 1 open issue. Underneath, 1 task can start today."
   tab.reload()
   expect ranking_on(tab) == ["#3: 3"]
+}
+
+test "the sample leads on as README.md says" {
+  tab = open_tab("/")
+  for button in ["Paste issues", "Try a sample", "Add 4 issues"] { tab.click(button) }
+  expect tab.texts(css(".leads small")) == ["#3 · 3 people waiting"]
+  expect tab.texts(css(".person .handle")) == ["ana", "bo", "cy"]
+
+  press_on(tab, 3, "I'll take this")
+  press_on(tab, 3, "Mark finished")
+  expect ranking_on(tab) == ["#2: 3"]
 }
 
 test "a paste can join the example, and be undone and redone" {
